@@ -21,3 +21,6 @@
 .sign-in-again > .row { order: -1 }
 .sign-in-again::backdrop { background: var(--background) }
 .signed-in, .signed-in a { flex-wrap: nowrap; color: inherit; text-decoration: none }
+
+/* Parts that several screens use */
+.person { display: inline-flex; align-items: center; gap: 0.5rem }

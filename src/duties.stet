@@ -1,6 +1,5 @@
 // The duties that have to be filled on every working day, and who can do each.
 import server/backend { User }
-import ./account
 import ./state { State }
 
 pub data ListedDuty { key id: Text, name: Text, holder: Text }
@@ -9,6 +8,6 @@ export query list(_user: User, db: State) -> List<ListedDuty> {
   db.duties.all().map(row => ListedDuty {
     id: row.key(),
     name: row.value().name,
-    holder: account.name_of(db, row.value().holder_id),
+    holder: db.name_of(row.value().holder_id),
   })
 }

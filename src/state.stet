@@ -9,6 +9,9 @@ import ./roles { Role }
 pub type UserName = Text
   where not it.is_blank() and it.char_count() <= 100, "Enter a name of up to 100 characters."
 
+// Someone who has left keeps their row, so that old records still have their name.
+pub data Person { name: UserName, has_left: Bool = false }
+
 pub type DutyName = Text
   where not it.is_blank() and it.char_count() <= 60, "Name the duty, in up to 60 characters."
 
@@ -23,12 +26,15 @@ pub DutyIndexes is store.Indexes<Text, Duty> {
 }
 
 pub type State {
-  // By user id. Show these to others, and not email addresses.
-  pub names: store.Table<Text, UserName> = store.Table(),
+  pub people: store.Table<Text, Person> = store.Table(),  // by account id
   pub duties: store.Table<Text, Duty, store.InMemory, DutyIndexes> = store.Table(),  // by id
 }
 
 pub State is store.Tables
+
+pub fn State.name_of(self, person_id: Str) -> Text { @people.get(person_id)?.name else "" }
+
+pub fn State.is_employed(self, person_id: Str) -> Bool { @people.get(person_id)?.has_left == false }
 
 pub const database = saved_state.Database<State>.new()
 
@@ -46,24 +52,22 @@ pub const store_options: saved_state.Options = saved_state.Options {
 pub State is saved_state.Stored {
   keeps_members = true
   keeps_jobs = true
-  staff_role = Role.staff.rank()  // The lowest rank for an export that takes `Staff`.
+  staff_role = Role.manager.rank()  // The lowest rank for an export that takes `Staff`.
 
-  // This runs after every change, whichever mutation, job or sign-up made it. If a rule is broken,
-  // nothing is saved. To add a rule, copy one of these, and test it in state.tests.
+  // This runs after every change, whichever mutation or job made it. If a rule is broken, nothing
+  // is saved.
   fn rules(before: State, after: State, edit tx: saved_state.Tx) {
-    // A new table won't compile until it's listed here. Give it a rule, or write `name: _`.
-    State { names, duties } = after
+    // A new table won't compile until it's listed here.
+    State { people, duties } = after
+    is_manager = tx.role >= Role.manager.rank()
 
-    only_own_name = names.all_changes(before.names, (member_id, _, _) => member_id == tx.user_id)
-    tx.guard_rule(
-      "only staff can set someone else's name",
-      only_own_name or tx.role >= Role.staff.rank(),
+    only_own_name = people.all_changes(
+      before.people,
+      (id, _, person) => id == tx.user_id and person?.has_left == false,
     )
+    tx.guard_rule("only a manager changes who is in the department", is_manager or only_own_name)
 
-    are_duties_unchanged = duties.all_changes(before.duties, (_, _, _) => false)
-    tx.guard_rule(
-      "only a manager changes the duties",
-      are_duties_unchanged or tx.role >= Role.staff.rank(),
-    )
+    same_duties = duties.all_changes(before.duties, (_, _, _) => false)
+    tx.guard_rule("only a manager changes the duties", is_manager or same_duties)
   }
 }

@@ -12,13 +12,15 @@ fn is_allowed(user_id: Str, role: Int = 0, make_edit: fn(edit State)) -> Bool {
   tx.broken_rule is none  // It's an Error, whose text() is the rule's message, or else its name.
 }
 
-test "only staff can set someone else's name" {
-  expect is_allowed("ann", current => current.names.put("ann", "Ann"))
-  expect not is_allowed("bo", current => current.names.put("ann", "Ann"))
-  expect is_allowed("bo", Role.staff.rank(), current => current.names.put("ann", "Ann"))
+test "only a manager changes who is in the department" {
+  (ann, leaver) = (Person { name: "Annie" }, Person { name: "Ann", has_left: true })
+  expect is_allowed("ann", current => current.people.put("ann", ann))
+  expect not is_allowed("bo", current => current.people.put("ann", ann))
+  expect not is_allowed("ann", current => current.people.put("ann", leaver))
+  expect is_allowed("meg", Role.manager.rank(), current => current.people.put("ann", leaver))
 }
 
 test "only a manager changes the duties" {
-  expect is_allowed("meg", Role.staff.rank(), current => current.duties.remove("desk"))
+  expect is_allowed("meg", Role.manager.rank(), current => current.duties.remove("desk"))
   expect not is_allowed("ann", current => current.duties.remove("desk"))
 }

@@ -3,7 +3,7 @@ import ../../src/account
 import ./layout { Shell }
 
 view HomeScreen() at "/" in Shell {
-  live name = await Server.account.my_name()
+  live me = await Server.account.me()
 
-  <h1>"Hello, {@name}"</h1>
+  <h1>"Hello, {@me.name}"</h1>
 }

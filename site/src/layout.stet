@@ -34,7 +34,7 @@ pub view Porch(children: view()) in Layout {
 
 // Goes around the screens that need an account.
 pub view Shell(children: view()) in Layout {
-  live name = await Server.account.my_name()
+  live me = await Server.account.me()
 
   task live { await Server.follow_changes() }
 
@@ -46,10 +46,13 @@ pub view Shell(children: view()) in Layout {
         <NavLink section="duties" href="/duties">
           <Icon name={icons.clipboard_list}/>"Duties"
         </NavLink>
+        if @me.is_manager {
+          <NavLink section="people" href="/people"><Icon name={icons.users}/>"People"</NavLink>
+        }
       </nav>
       <div class="row signed-in">
         <a class="row" href="/account" aria-label="Your account">
-          <Avatar name={@name}/><span class="wide-only">{@name}</span>
+          <Avatar name={@me.name}/><span class="wide-only">{@me.name}</span>
         </a>
         <button
           class="ghost icon end"
