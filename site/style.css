@@ -24,3 +24,5 @@
 
 /* Parts that several screens use */
 .person { display: inline-flex; align-items: center; gap: 0.5rem }
+.chips { display: inline-flex; flex-wrap: wrap; gap: 0.375rem }
+.field-group { display: grid; gap: 0.375rem }

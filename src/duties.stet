@@ -1,13 +1,78 @@
 // The duties that have to be filled on every working day, and who can do each.
-import server/backend { User }
-import ./state { State }
+import calls { Edit, Seen }
+import unicode
+import server/backend { Staff, Tx, User }
+import ./state { Duty, DutyName, State }
 
-pub data ListedDuty { key id: Text, name: Text, holder: Text }
+pub data Colleague { key id: Text, name: Text, has_left: Bool }
+pub data Details { name: DutyName, holder_id: Text, trained_ids: List<Text> = [] }
+pub data ListedDuty { key id: Text, details: Details }
+pub data Roster { duties: List<ListedDuty>, people: List<Colleague> }
 
-export query list(_user: User, db: State) -> List<ListedDuty> {
-  db.duties.all().map(row => ListedDuty {
-    id: row.key(),
-    name: row.value().name,
-    holder: db.name_of(row.value().holder_id),
-  })
+fn Details.new(duty: Duty) -> Details {
+  Details { name: duty.name, holder_id: duty.holder_id, trained_ids: duty.trained_ids }
+}
+
+export query roster(_user: User, db: State) -> Roster {
+  Roster {
+    duties: db.duties.all().map(row => ListedDuty { id: row.key(), details: Details(row.value()) }),
+    people: db.people.all().map(row => Colleague {
+      id: row.key(),
+      name: row.value().name,
+      has_left: row.value().has_left,
+    }),
+  }
+}
+
+export mutation add(_: Staff, edit db: State, edit tx: Tx, details: Details) -> Text {
+  id = tx.new_id()
+  db.duties.insert(id, checked(db, id, details))
+  id
+}
+
+export mutation update(_: Staff, edit db: State, id: Text, change: Edit<Details>) -> Details {
+  duty = checked(db, id, change.over(Details(saved_duty(db, id))))
+  db.duties.put(id, duty)
+  Details(duty)
+}
+
+export mutation remove(_: Staff, edit db: State, seen: Seen<ListedDuty>) {
+  id = seen.value.id
+  seen.check_unchanged(ListedDuty { id, details: Details(saved_duty(db, id)) })
+  db.duties.remove(id)
+}
+
+fn saved_duty(db: State, id: Str) -> Duty {
+  db.duties.get(id) else fail calls.not_found("That duty has been removed.")
+}
+
+// Returns the duty to save under `id`, or tells the manager what's wrong with it.
+fn checked(db: State, id: Str, details: Details) -> Duty {
+  Details { name, holder_id, trained_ids } = details
+  if not db.is_employed(holder_id) { fail calls.invalid("Choose a usual holder who works here.") }
+
+  if not trained_ids.all(person_id => db.people.has(person_id)) {
+    fail calls.invalid("Choose stand-ins from the list of people.")
+  }
+
+  for row in db.duties.all() {
+    if row.key() == id { continue }
+    other = row.value()
+    if unicode.name_key(other.name) == unicode.name_key(name) {
+      fail calls.invalid("There's already a duty called {other.name}.")
+    }
+
+    if other.holder_id == holder_id {
+      fail calls.invalid(
+        "{db.name_of(holder_id)} already holds {other.name}, and nobody does two duties in a day."
+      )
+    }
+  }
+
+  var others = List<Text>()
+  for person_id in trained_ids {
+    if person_id != holder_id and not others.has(person_id) { others.push(person_id) }
+  }
+
+  Duty { name, holder_id, trained_ids: others }
 }

@@ -1,13 +1,74 @@
-import test_tabs
+import test_tabs { css }
 import server/scenarios { anonymous }
-import ./people { invited }
 import ./main { play }
+import ./office { Office }
+import ./people { invited }
 
 with scenarios
 
 test "a new department has no duties, and a visitor can't ask for them" with test_tabs {
   play(() => {
     expect invited("ann").0.open_tab("/duties").is_visible("No duties have been listed yet.")
-    expect anonymous().send(Server.duties.list()) fails e and e.kind is :signed_out
+    expect anonymous().send(Server.duties.roster()) fails e and e.kind is :signed_out
+  })
+}
+
+test "a manager adds a duty, trains someone for it, and removes it" with test_tabs {
+  play(() => {
+    tab = Office().manager.open_tab("/duties")
+    tab.click("Add a duty")
+    tab.type("Name of the duty", "Archive")
+    tab.type("Usually done by", "Di")
+    tab.click("Save")
+    expect tab.texts(css("td.holder .name")) == ["Ann", "Bo", "Ed", "Di"]
+    expect tab.texts(css("td.depth .status"))
+      == ["2 stand-ins", "1 stand-in", "1 stand-in", "No stand-in"]
+
+    tab.click("Edit Archive")
+    tab.type("Who else can do it", "e")
+    tab.click(css("[role=option]", text: "Ed"))
+    tab.click("Save")
+    expect tab.texts(css("td.trained .badge")) == ["Cy", "Di", "Ann", "Cy", "Ed"]
+
+    tab.click("Edit Archive")
+    tab.click("Remove this duty")
+    tab.click("Remove")
+    expect tab.texts(css("td strong")) == ["Reception", "Payroll", "Post"]
+  })
+}
+
+test "a duty needs its own name, and a holder who has no other" {
+  play(() => {
+    office = Office()
+    (name, holder_id, message) = each(
+      ("PAYROLL", office.di.id, "There's already a duty called Payroll."),
+      ("Archive", office.bo.id, "Bo already holds Payroll, and nobody does two duties in a day."),
+      ("Archive", Text("nobody"), "Choose a usual holder who works here."),
+    )
+    expect office.manager.send(Server.duties.add(Details { name, holder_id })) fails e
+      and e.message == message
+  })
+}
+
+test "a stand-in is listed once, and the holder isn't their own" {
+  play(() => {
+    office = Office()
+    office.add_duty("Archive", office.di, [office.cy.id, office.di.id, office.cy.id])
+    expect office.duty("Archive").details.trained_ids == [office.cy.id]
+  })
+}
+
+test "an employee can read the duties, but not change them" with test_tabs {
+  play(() => {
+    office = Office()
+    (ann, post) = (office.ann.client, office.duty("Post"))
+    tab = ann.open_tab("/duties")
+    expect tab.is_visible("Post")
+      and not tab.is_visible("Edit Post")
+      and not tab.is_visible("Add a duty")
+    expect ann.send(Server.duties.add(post.details)) fails e and e.kind is :forbidden
+    expect ann.send(Server.duties.update(post.id, Edit.of(post.details, post.details))) fails e
+      and e.kind is :forbidden
+    expect ann.send(Server.duties.remove(Seen.of(post))) fails e and e.kind is :forbidden
   })
 }

@@ -77,3 +77,7 @@ view NavLink(section: Str, children: view(), ...a) {
 // An input and its label. If what's typed is refused, Stet puts the reason after the label, inside
 // the div.
 pub view Field(label: Str, ...input) {<div><label>{label} <input .../></label></div>}
+
+pub view PersonName(name: Str) {
+  <span class="person"><Avatar name={name}/><span class="name">{name}</span></span>
+}

@@ -1,6 +1,5 @@
 // The managers' list of accounts. For anyone else the query is refused, and they get the error
 // page.
-import avatar { Avatar }
 import icons { Icon }
 import extra/data_table
 import widgets/dialog
@@ -9,7 +8,7 @@ import widgets/toasts
 import ../../src/account
 import ../../src/people { Account }
 import ../../src/roles { Role }
-import ./layout { Field, Shell }
+import ./layout { Field, PersonName, Shell }
 
 view PeopleScreen() at "/people" in Shell {
   live everyone = await Server.people.list()
@@ -36,7 +35,7 @@ view PeopleScreen() at "/people" in Shell {
   <data_table.DataTable table={@table} label="People">
     view cell(person, field) {
       match field {
-        "name" => <span class="person"><Avatar name={person.name}/>{person.name}</span>
+        "name" => <PersonName name={person.name}/>
         "role" => "{role_label(person.role)}"
         "standing" => match person.standing {
           :active => <span class="status success">"Active"</span>

@@ -1,0 +1,53 @@
+// The small department that most scenes are set in. The admin is its manager.
+//
+//   Duty       Usual holder  Also trained
+//   Reception  Ann           Cy, then Di
+//   Payroll    Bo            Ann
+//   Post       Ed            Cy
+//
+// So covering Bo takes two moves, and Ann and Bo can't both be away. Nor can Cy and Ed.
+import server/scenarios { TestClient }
+import ./account { signed_in }
+import ./duties { Details }
+import ./people { invited }
+
+pub type Worker { pub client: TestClient, pub id: Text }
+
+pub type Office {
+  pub manager: TestClient,
+  pub ann: Worker,
+  pub bo: Worker,
+  pub cy: Worker,
+  pub di: Worker,
+  pub ed: Worker,
+}
+
+pub fn hired(name: Str) -> Worker {
+  (client, id) = invited(name)
+  Worker { client, id }
+}
+
+pub fn Office.new() -> Office {
+  office = Office {
+    manager: signed_in("admin"),
+    ann: hired("Ann"),
+    bo: hired("Bo"),
+    cy: hired("Cy"),
+    di: hired("Di"),
+    ed: hired("Ed"),
+  }
+
+  office.add_duty("Reception", office.ann, [office.cy.id, office.di.id])
+  office.add_duty("Payroll", office.bo, [office.ann.id])
+  office.add_duty("Post", office.ed, [office.cy.id])
+  office
+}
+
+pub fn Office.add_duty(self, name: Str, holder: Worker, trained_ids: List<Text>) {
+  _ = @manager.send(Server.duties.add(Details { name, holder_id: holder.id, trained_ids }))
+}
+
+pub fn Office.duty(self, name: Str) -> duties.ListedDuty {
+  @manager.send(Server.duties.roster()).duties.first_where(duty => duty.details.name == name)
+    else panic("no such duty")
+}
