@@ -3,6 +3,7 @@
 //
 // Duties are filled one at a time. If the person who takes a duty leaves another empty, the gap has
 // moved there, and the search follows it until someone who was free steps in.
+part matching_proof
 
 pub data Candidate { person: Text, cost: Size }
 
@@ -41,7 +42,11 @@ pub fn cheapest(candidates: [List<Candidate>]) -> Matching {
   // A duty that's filled stays filled, so in this order any that are left empty are the costliest.
   var order = List.filled_by(candidates.size, duty => duty)
   order.sort_by(duty => candidates[duty].map(it => Int(it.cost)).min() else Int.max_value())
-  for duty in order {
+  for done, duty in order {
+    invariant is_sound(candidates, matching.lineup)
+    invariant is_hopeless(candidates)
+      or every i in 0..done { matching.lineup[order[i]] is not none }
+
     if matching.lineup[duty] is not none { continue }
     match fill(candidates, matching.lineup, duty) {
       :filled(lineup) => matching.lineup = lineup
@@ -56,32 +61,83 @@ type Outcome = filled(Lineup) | stuck(List<Int>)
 
 // Finds the cheapest way to fill one more duty, or else every duty that its gap can be moved to.
 fn fill(candidates: [List<Candidate>], lineup: [Candidate?], duty: Int) -> Outcome {
-  // For each duty that the gap has reached, this has the cheapest lineup that leaves it there.
-  var reached = List<Lineup?>.filled(lineup.size, none)
-  reached[duty] = lineup
-  var gaps: List<Int> = [duty]
-  var best: Lineup? = none
-  while gaps.pop() is some(gap) {
-    current = copy (reached[gap] else never)
-    for candidate in candidates[gap] {
-      next = moved(current, candidate, gap)
-      if duty_of(current, candidate.person) is some(vacated) {
-        if is_cheaper(next, reached[vacated]) {
-          reached[vacated] = next
-          gaps.push(vacated)
-        }
-      } else if is_cheaper(next, best) {
-        best = next
-      }
-    }
+  proved require is_sound(candidates, lineup) and 0 <= duty < lineup.size and lineup[duty] is none
+  claim if result is :filled(found) {
+    is_sound(candidates, found) and keeps_filled(lineup, duty, found, -1)
+  } else {
+    is_hopeless(candidates)
   }
 
-  if best is some(found) { return :filled(found) }
-  :stuck(List.filled_by(lineup.size, it => it).filter(it => reached[it] is not none))
+  var search = Search { reached: List.filled(lineup.size, none), gaps: [duty] }
+  search.reached[duty] = lineup
+  while search.gaps.pop() is some(gap) {
+    invariant search.is_consistent(candidates, lineup, duty)
+    invariant every other in 0..lineup.size {
+      search.reached[other] is none
+        or search.gaps.has(other)
+        or search.has_tried(lineup, candidates[other])
+    }
+
+    search.follow(candidates, lineup, duty, gap)
+  }
+
+  if search.best is some(found) { return :filled(found) }
+  prove every other: Lineup { not (is_sound(candidates, other) and is_full(other)) } by {
+    too_few_people(candidates, lineup, duty, search, other)
+  }
+
+  :stuck(List.filled_by(lineup.size, it => it).filter(it => search.reached[it] is not none))
+}
+
+type Search {
+  reached: List<Lineup?>,  // For each duty, the cheapest lineup so far that has the gap there.
+  gaps: List<Int>,         // The duties from which the gap has yet to be moved on.
+  best: Lineup? = none,    // The cheapest lineup so far that has closed the gap.
+}
+
+// Tries each candidate in a gap.
+fn Search.follow(
+  edit self,
+  candidates: [List<Candidate>],
+  start: [Candidate?],
+  duty: Int,
+  gap: Int,
+) {
+  proved require @is_consistent(candidates, start, duty)
+    and 0 <= gap < start.size
+    and @reached[gap] is not none
+  claim @is_consistent(candidates, start, duty) and @grew_from(old self)
+  claim @has_tried(start, candidates[gap])
+
+  current = copy (@reached[gap] else never)
+  for done, candidate in candidates[gap] {
+    invariant @is_consistent(candidates, start, duty) and @grew_from(old self)
+    invariant @best is not none
+      or every i in 0..done { @has_reached(start, candidates[gap][i].person) }
+
+    next = moved(current, candidate, gap)
+    prove is_sound(candidates, next)
+    if duty_of(current, candidate.person) is some(vacated) {
+      if is_cheaper(next, @reached[vacated]) {
+        @reached[vacated] = next
+        @gaps.push(vacated)
+      }
+    } else if is_cheaper(next, @best) {
+      @best = next
+    }
+  }
 }
 
 // Puts someone on a duty, and takes them off any other.
 fn moved(lineup: [Candidate?], candidate: Candidate, duty: Int) -> Lineup {
+  proved require 0 <= duty < lineup.size
+  claim result.size == lineup.size and result[duty] == candidate
+  claim every other in 0..lineup.size {
+    if other != duty {
+      result[other] == if lineup[other]?.person == candidate.person { none } else { lineup[other] }
+    }
+  }
+
   var next = lineup.map(it => if it?.person == candidate.person { none } else { it })
   next[duty] = candidate
   next
