@@ -26,3 +26,10 @@
 .person { display: inline-flex; align-items: center; gap: 0.5rem }
 .chips { display: inline-flex; flex-wrap: wrap; gap: 0.375rem }
 .field-group { display: grid; gap: 0.375rem }
+.pair { display: grid; grid-template-columns: repeat(auto-fit, minmax(9rem, 1fr)); gap: 1rem }
+.tick {
+  display: inline-flex; align-items: center; gap: 0.5rem; padding: 0.375rem 0.75rem;
+  border: 1px solid var(--border); border-radius: 2rem; background: var(--card); font-weight: 400; cursor: pointer;
+}
+.tick input { margin: 0 }
+.tick:has(:checked) { border-color: var(--primary) }

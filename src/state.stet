@@ -1,5 +1,7 @@
 // What the server saves, and the rules that it follows. Rows are held in memory, and each change is
 // synced to a log on disk before the reply is sent.
+import time { Date }
+import tzdata
 import server/members
 import server/saved_state
 import server/store
@@ -25,7 +27,16 @@ pub DutyIndexes is store.Indexes<Text, Duty> {
   fn add_keys(edit self, _id: Text, duty: Duty) { @holder.add_unique(duty.holder_id) }
 }
 
+// Monday is 1.
+pub type Weekday = Int where 1 <= it <= 7
+
+pub type Occasion = Text
+  where not it.is_blank() and it.char_count() <= 60, "Name the occasion, in up to 60 characters."
+
 pub type State {
+  pub weekdays: List<Weekday> = [1, 2, 3, 4, 5],
+  pub time_zone: Text? = none,  // With none, the department goes by UTC.
+  pub closed_days: store.Table<Date, Occasion> = store.Table(),
   pub people: store.Table<Text, Person> = store.Table(),  // by account id
   pub duties: store.Table<Text, Duty, store.InMemory, DutyIndexes> = store.Table(),  // by id
 }
@@ -35,6 +46,14 @@ pub State is store.Tables
 pub fn State.name_of(self, person_id: Str) -> Text { @people.get(person_id)?.name else "" }
 
 pub fn State.is_employed(self, person_id: Str) -> Bool { @people.get(person_id)?.has_left == false }
+
+pub fn State.today(self, now: Moment) -> Date {
+  tzdata.load(@time_zone else "UTC")?.to_local(now).date else time.date(now)
+}
+
+pub fn State.is_workday(self, date: Date) -> Bool {
+  @weekdays.has(date.weekday()) and not @closed_days.has(date)
+}
 
 pub const database = saved_state.Database<State>.new()
 
@@ -58,7 +77,7 @@ pub State is saved_state.Stored {
   // is saved.
   fn rules(before: State, after: State, edit tx: saved_state.Tx) {
     // A new table won't compile until it's listed here.
-    State { people, duties } = after
+    State { weekdays, time_zone, closed_days, people, duties } = after
     is_manager = tx.role >= Role.manager.rank()
 
     only_own_name = people.all_changes(
@@ -69,5 +88,10 @@ pub State is saved_state.Stored {
 
     same_duties = duties.all_changes(before.duties, (_, _, _) => false)
     tx.guard_rule("only a manager changes the duties", is_manager or same_duties)
+
+    same_workdays = weekdays == before.weekdays
+      and time_zone == before.time_zone
+      and closed_days.all_changes(before.closed_days, (_, _, _) => false)
+    tx.guard_rule("only a manager changes the working days", is_manager or same_workdays)
   }
 }

@@ -24,3 +24,19 @@ test "only a manager changes the duties" {
   expect is_allowed("meg", Role.manager.rank(), current => current.duties.remove("desk"))
   expect not is_allowed("ann", current => current.duties.remove("desk"))
 }
+
+test "only a manager changes the working days" {
+  role = each(Role.employee, Role.manager)
+  expect is_allowed("meg", role.rank(), current => { current.weekdays = [1] }) == (role is :manager)
+  expect is_allowed(
+    "meg",
+    role.rank(),
+    current => current.closed_days.put(time.date(Moment.epoch()), "Fair"),
+  ) == (role is :manager)
+}
+
+test "today is the date in the department's time zone" {
+  evening = time.parse("2027-03-01T20:00:00Z") else never
+  expect State {}.today(evening).day == 1
+  expect State { time_zone: "Asia/Tokyo" }.today(evening).day == 2
+}

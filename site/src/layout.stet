@@ -48,6 +48,9 @@ pub view Shell(children: view()) in Layout {
         </NavLink>
         if @me.is_manager {
           <NavLink section="people" href="/people"><Icon name={icons.users}/>"People"</NavLink>
+          <NavLink section="workdays" href="/workdays">
+            <Icon name={icons.calendar_cog}/>"Workdays"
+          </NavLink>
         }
       </nav>
       <div class="row signed-in">
