@@ -29,8 +29,17 @@ pub spec fn is_full(lineup: [Candidate?]) -> Bool {
   every duty in 0..lineup.size { lineup[duty] is not none }
 }
 
+// `people` has a different candidate for each duty.
+pub spec fn is_assignment(candidates: [List<Candidate>], people: [Text]) -> Bool {
+  people.size == candidates.size
+    and every duty in 0..people.size {
+      any candidate in candidates[duty] { candidate.person == people[duty] }
+        and every other in 0..people.size { other == duty or people[other] != people[duty] }
+    }
+}
+
 pub spec fn is_hopeless(candidates: [List<Candidate>]) -> Bool {
-  every lineup: Lineup { not (is_sound(candidates, lineup) and is_full(lineup)) }
+  every people: List<Text> { not is_assignment(candidates, people) }
 }
 
 pub fn cheapest(candidates: [List<Candidate>]) -> Matching {
@@ -82,8 +91,8 @@ fn fill(candidates: [List<Candidate>], lineup: [Candidate?], duty: Int) -> Outco
   }
 
   if search.best is some(found) { return :filled(found) }
-  prove every other: Lineup { not (is_sound(candidates, other) and is_full(other)) } by {
-    too_few_people(candidates, lineup, duty, search, other)
+  prove every people: List<Text> { not is_assignment(candidates, people) } by {
+    too_few_people(candidates, lineup, duty, search, people)
   }
 
   :stuck(List.filled_by(lineup.size, it => it).filter(it => search.reached[it] is not none))

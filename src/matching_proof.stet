@@ -69,7 +69,7 @@ proof fn too_few_people(
   start: [Candidate?],
   empty: Int,
   search: Search,
-  other: Lineup,
+  people: [Text],
 ) {
   require start.size == candidates.size and search.reached.size == start.size
   require 0 <= empty < start.size
@@ -80,24 +80,20 @@ proof fn too_few_people(
     search.reached[duty] is none or search.has_tried(start, candidates[duty])
   }
 
-  claim not (is_sound(candidates, other) and is_full(other))
+  claim not is_assignment(candidates, people)
 
-  if is_sound(candidates, other) and is_full(other) {
+  if is_assignment(candidates, people) {
     pigeonhole_in_range(
       range_list(0, start.size),
-      duty => origin(start, search, other, duty),
+      duty => origin(start, search, people, duty),
       0,
       start.size,
     )
   }
 }
 
-// Where the person that `other` has on a reached duty started. Any other duty stands for itself.
-spec fn origin(start: [Candidate?], search: Search, other: Lineup, duty: Int) -> Int {
-  if not (0 <= duty < min(search.reached.size, other.size)) { return duty }
-  if search.reached[duty] is not none and other[duty] is some(chosen) {
-    duty_of(start, chosen.person) else duty
-  } else {
-    duty
-  }
+// Where the person that `people` has on a reached duty started. Any other duty stands for itself.
+spec fn origin(start: [Candidate?], search: Search, people: [Text], duty: Int) -> Int {
+  is_reached = 0 <= duty < min(search.reached.size, people.size) and search.reached[duty] is not none
+  if is_reached { duty_of(start, people[duty]) else duty } else { duty }
 }

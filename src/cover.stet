@@ -1,0 +1,120 @@
+// Works out who does what on one day, from plain facts about that day.
+import ./matching { Candidate }
+
+// Where a stand-in stands on one duty for one day. A yes is `booked` once an absence relies on it.
+pub type Reply = asked | declined | accepted | booked
+
+pub fn Reply.is_yes(self) -> Bool { self is :accepted | :booked }
+
+pub data Need { duty_id: Text, holder_id: Text, trained_ids: List<Text> }
+
+pub data Day {
+  needs: List<Need>,
+  absent: Set<Text> = Set(),
+  hoping_for_leave: Set<Text> = Set(),
+  replies: Map<(Text, Text), Reply> = Map(),  // by duty and person
+}
+
+pub type Filling = holder | stand_in(Reply) | nobody
+
+pub data Post { duty_id: Text, person_id: Text?, filling: Filling }
+
+// A day is `declined` if the duties could all be filled, but only with someone who has said no.
+pub type Verdict = covered | waiting | declined | uncoverable
+
+// On an uncoverable day, `bottleneck` is a set of duties that have too few people between them.
+pub data Plan { posts: List<Post>, verdict: Verdict, bottleneck: List<Need> }
+
+// `people` has a different available, trained person for each duty. Replies play no part in this.
+spec fn Day.is_filled_by(self, people: [Text]) -> Bool {
+  people.size == @needs.size and every i in 0..people.size {
+    @can_do(people[i], @needs[i]) and every j in 0..people.size { i == j or people[i] != people[j] }
+  }
+}
+
+spec fn Day.can_do(self, person: Str, need: Need) -> Bool {
+  not @absent.has(person) and (person == need.holder_id or need.trained_ids.has(person))
+}
+
+pub fn Day.plan(self) -> Plan {
+  claim result.posts.size == @needs.size
+  claim every i in 0..@needs.size { result.posts[i].duty_id == @needs[i].duty_id }
+
+  // Nobody covers two duties, and everyone on a duty is at work and trained for it.
+  claim every i in 0..@needs.size {
+    if result.posts[i].person_id is some(person) {
+      @can_do(person, @needs[i])
+        and every j in 0..@needs.size { i == j or result.posts[j].person_id != person }
+    }
+  }
+
+  // A day is uncoverable just when a duty is left empty, and then no assignment fills them all.
+  claim (result.verdict is :uncoverable) == any post in result.posts { post.person_id is none }
+  claim if result.verdict is :uncoverable {
+    every people: List<Text> { not @is_filled_by(people) }
+  }
+
+  // On a covered day, each duty has its holder or someone who has said yes to it.
+  claim if result.verdict is :covered {
+    every i in 0..@needs.size {
+      result.posts[i].person_id is some(person)
+        and (person == @needs[i].holder_id
+          or @replies.get((@needs[i].duty_id, person)) is some(:accepted | :booked))
+    }
+  }
+
+  found = matching.cheapest(@needs.map(need => @candidates(need)))
+  posts = List.filled_by(@needs.size, i => @post(@needs[i], found.lineup[i]))
+  Plan { verdict: verdict_on(posts), posts, bottleneck: found.bottleneck.map(i => copy @needs[i]) }
+}
+
+fn Day.candidates(self, need: Need) -> List<Candidate> {
+  var everyone: List<Text> = [need.holder_id]
+  everyone.extend(need.trained_ids)
+  everyone
+    .filter(person => not @absent.has(person))
+    .map(person => Candidate { person, cost: @cost(need, person) })
+}
+
+// Each kind of cost dwarfs the one before, so nobody new is asked while those who have agreed will
+// do.
+fn Day.cost(self, need: Need, person: Str) -> Size {
+  if person == need.holder_id { return 0 }
+  kind = match @reply(need, person) {
+    :booked => 1_000
+    :accepted => 1_000_000
+    :asked => if @has_other_plans(person) { 3_000_000_000 } else { 1_000_000_000 }
+    :declined => 10_000_000_000_000
+  }
+
+  kind + min(need.trained_ids.find(person) else 0, 999)
+}
+
+fn Day.reply(self, need: Need, person: Str) -> Reply {
+  @replies.get((need.duty_id, person)) else :asked
+}
+
+// They've asked for the day off, or have already answered about another duty.
+fn Day.has_other_plans(self, person: Str) -> Bool {
+  @hoping_for_leave.has(person)
+    or @replies.any((key, reply) => key.1 == person and reply is not :asked)
+}
+
+fn Day.post(self, need: Need, chosen: Candidate?) -> Post {
+  person = chosen?.person
+    else return Post { duty_id: need.duty_id, person_id: none, filling: :nobody }
+  filling: Filling = if person == need.holder_id {
+    :holder
+  } else {
+    :stand_in(@reply(need, person))
+  }
+
+  Post { duty_id: need.duty_id, person_id: person, filling }
+}
+
+fn verdict_on(posts: [Post]) -> Verdict {
+  if posts.any(post => post.filling is :nobody) { return :uncoverable }
+  if posts.any(post => post.filling is :stand_in(:declined)) { return :declined }
+  if posts.any(post => post.filling is :stand_in(:asked)) { return :waiting }
+  :covered
+}

@@ -1,0 +1,101 @@
+import random
+
+// Ann is on the desk, and can do Bo's payroll. Cy and Di have no duty, and can do the desk.
+fn without(absent: List<Text>) -> Day {
+  desk = Need { duty_id: "desk", holder_id: "ann", trained_ids: ["cy", "di"] }
+  payroll = Need { duty_id: "payroll", holder_id: "bo", trained_ids: ["ann"] }
+  Day { needs: [desk, payroll], absent: Set.of(absent) }
+}
+
+fn Day.after(take self, person: Str, reply: Reply) -> Day {
+  @replies[("desk", person)] = reply
+  self
+}
+
+fn Day.summary(self) -> Text {
+  plan = @plan()
+  "{plan.verdict.name}: {plan.posts.map(post => Text(post.person_id else "-")).join(" ")}"
+}
+
+expect Day { needs: [] }.plan().verdict is :covered
+expect without([]).summary() == "covered: ann bo"
+expect without(["cy", "di"]).summary() == "covered: ann bo"
+expect without(["ann"]).summary() == "waiting: cy bo"
+
+test "a stand-in's own duty is covered in turn" {
+  expect without(["bo"]).summary() == "waiting: cy ann"
+}
+
+test "a no passes the question on, and is never called uncoverable" {
+  day = without(["ann"]).after("cy", :declined)
+  expect day.summary() == "waiting: di bo"
+  expect day.after("di", :declined).summary() == "declined: cy bo"
+}
+
+test "a yes comes before the manager's order, and a booking before a yes" {
+  expect without(["ann"]).after("di", :accepted).summary() == "covered: di bo"
+  expect without(["ann"]).after("cy", :accepted).after("di", :booked).summary() == "covered: di bo"
+}
+
+test "someone who wants the day off is asked last" {
+  expect Day { ..without(["ann"]), hoping_for_leave: Set.of([Text("cy")]) }.summary()
+    == "waiting: di bo"
+}
+
+test "an uncoverable day names the duties that are short, and leaves holders in place" {
+  day = without(["bo", "cy", "di"])
+  expect day.summary() == "uncoverable: ann -"
+  expect day.plan().bottleneck == day.needs
+}
+
+// The best verdict of any assignment of the duties from `first` on, found by trying them all.
+fn best_verdict(day: Day, first: Int, taken: List<Text>) -> Int {
+  need = day.needs.get(first) else return Int(Verdict.covered)
+  var best = Int(Verdict.uncoverable)
+  for person in need.trained_ids + [need.holder_id] {
+    if taken.has(person) or day.absent.has(person) { continue }
+    own: Verdict = match day.replies.get((need.duty_id, person)) {
+      _ if person == need.holder_id => :covered
+      some(:accepted | :booked) => :covered
+      some(:declined) => :declined
+      else => :waiting
+    }
+
+    best = min(best, max(Int(own), best_verdict(day, first + 1, taken + [person])))
+  }
+
+  best
+}
+
+fn random_day(edit rng: random.Rng) -> Day {
+  var day = Day { needs: [] }
+  for duty in 0..5 {
+    var need = Need { duty_id: "{duty}", holder_id: "{duty}", trained_ids: [] }
+    for person in 0..8 {
+      if person == duty or rng.below(5) < 3 { continue }
+      need.trained_ids.push("{person}")
+      day.replies[("{duty}", "{person}")] = Reply.all[rng.below(4)]
+    }
+
+    day.needs.push(need)
+  }
+
+  for _ in 0..3 {
+    day.absent.add("{rng.below(8)}")
+    day.hoping_for_leave.add("{rng.below(8)}")
+  }
+
+  day
+}
+
+test "the verdict is the best that any assignment could get" {
+  var rng = random.new(2), seen = Set<Verdict>()
+  for _ in 0..3000 {
+    day = random_day(edit rng)
+    verdict = day.plan().verdict
+    expect Int(verdict) == best_verdict(day, 0, [])
+    seen.add(verdict)
+  }
+
+  expect seen.size == Verdict.all.size
+}
