@@ -33,3 +33,8 @@
 }
 .tick input { margin: 0 }
 .tick:has(:checked) { border-color: var(--primary) }
+
+/* Requests */
+.ask-form { max-width: 40rem }
+.remark { margin: 0; padding-inline-start: 1rem; border-inline-start: 3px solid var(--border) }
+.remark p { margin: 0; white-space: pre-wrap; overflow-wrap: anywhere }

@@ -1,7 +1,45 @@
 // Who may see and do what. Queries and mutations ask these functions, and don't test the user
 // themselves. An export that takes `Staff` is for managers alone.
+import calls
+import time { Date }
 import server/backend { User }
+import server/private_rows { Private }
 import ./roles { Role }
+import ./state { Notes, Request, State }
 
 pub fn is_manager(user: User) -> Bool { user.role >= Role.manager.rank() }
 pub fn is_admin(user: User) -> Bool { user.role >= Role.admin.rank() }
+
+pub fn own_requests(db: State, user: User) -> List<(Text, Request)> {
+  db.requests.all_with_key(it => it.person, user.id).to_list()
+}
+
+// A request is opened only by the person whose it is, and by managers.
+pub fn request(db: State, user: User, id: Str) -> Request {
+  claim if succeeds {
+    result.person_id == user.id or user.role >= Role.manager.rank()
+  }
+
+  if db.requests.get(id) is some(found) and (found.person_id == user.id or is_manager(user)) {
+    return found
+  }
+
+  fail calls.not_found("That request doesn't exist, or isn't yours.")
+}
+
+// This is the only way into a request's notes, as main.stet claims.
+pub fn notes(user: User, stored: Private<Notes>) -> read Notes? {
+  from stored
+  claim (result is not none) == (stored.owner == user.id or user.role >= Role.manager.rank())
+
+  reader_id = if is_manager(user) { stored.owner } else { user.id }
+  stored.read(private_rows.read_as(reader_id))
+}
+
+// Says why the user can't withdraw a request, if they can't. The page offers only what this allows.
+pub fn withdrawal_refusal(user: User, saved: Request, today: Date) -> Str? {
+  if saved.person_id != user.id { return "Only the person who asked can withdraw a request." }
+  if not saved.is_open() { return "That request has already been closed." }
+  if saved.last < today { return "Those days have already passed." }
+  none
+}

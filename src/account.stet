@@ -1,22 +1,24 @@
 // Signing in, and a user's own account.
 import calls { Edit }
-import server/backend { Password, Session, User }
+import time
+import server/backend { Now, Password, Session, User }
 import ./access
 import ./state { database, Person, State }
 
 pub type UserName = state.UserName
 
-pub data Me { name: UserName, is_manager: Bool, is_admin: Bool }
+pub data Me { name: UserName, is_manager: Bool, is_admin: Bool, today: time.Date }
 
 fn own_name(db: State, user: User) -> UserName {
   db.people.get(user.id)?.name else fail calls.not_found()
 }
 
-export query me(user: User, db: State) -> Me {
+export query me(user: User, db: State, now: Now) -> Me {
   Me {
     name: own_name(db, user),
     is_manager: access.is_manager(user),
     is_admin: access.is_admin(user),
+    today: db.today(now),
   }
 }
 

@@ -31,11 +31,10 @@ pub spec fn is_full(lineup: [Candidate?]) -> Bool {
 
 // `people` has a different candidate for each duty.
 pub spec fn is_assignment(candidates: [List<Candidate>], people: [Text]) -> Bool {
-  people.size == candidates.size
-    and every duty in 0..people.size {
-      any candidate in candidates[duty] { candidate.person == people[duty] }
-        and every other in 0..people.size { other == duty or people[other] != people[duty] }
-    }
+  people.size == candidates.size and every duty in 0..people.size {
+    any candidate in candidates[duty] { candidate.person == people[duty] }
+      and every other in 0..people.size { other == duty or people[other] != people[duty] }
+  }
 }
 
 pub spec fn is_hopeless(candidates: [List<Candidate>]) -> Bool {

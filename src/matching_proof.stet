@@ -94,6 +94,7 @@ proof fn too_few_people(
 
 // Where the person that `people` has on a reached duty started. Any other duty stands for itself.
 spec fn origin(start: [Candidate?], search: Search, people: [Text], duty: Int) -> Int {
-  is_reached = 0 <= duty < min(search.reached.size, people.size) and search.reached[duty] is not none
+  is_reached =
+    0 <= duty < min(search.reached.size, people.size) and search.reached[duty] is not none
   if is_reached { duty_of(start, people[duty]) else duty } else { duty }
 }

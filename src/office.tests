@@ -6,10 +6,14 @@
 //   Post       Ed            Cy
 //
 // So covering Bo takes two moves, and Ann and Bo can't both be away. Nor can Cy and Ed.
+import calls { Seen }
+import time { Date }
 import server/scenarios { TestClient }
 import ./account { signed_in }
 import ./duties { Details }
 import ./people { invited }
+import ./request_views { Detail, Stage }
+import ./requests
 
 pub type Worker { pub client: TestClient, pub id: Text }
 
@@ -51,3 +55,20 @@ pub fn Office.duty(self, name: Str) -> duties.ListedDuty {
   @manager.send(Server.duties.roster()).duties.first_where(duty => duty.details.name == name)
     else panic("no such duty")
 }
+
+// A scene starts on Monday, March 1.
+pub fn march(day: Int) -> Date { Date.of(2027, 3, day) else panic("March has no such day") }
+
+// Asks for these days in March, and returns the request's id.
+pub fn Worker.ask(self, first: Int, last: Int) -> Text {
+  @client.send(Server.requests.ask(march(first), march(last), ""))
+}
+
+pub fn Worker.withdraw(self, id: Str) {
+  @client.send(
+    Server.requests.withdraw(Seen.of(@client.send(Server.request_views.one(id)).standing))
+  )
+}
+
+pub fn Office.detail(self, id: Str) -> Detail { @manager.send(Server.request_views.one(id)) }
+pub fn Office.stage(self, id: Str) -> Stage { @detail(id).summary.stage }

@@ -5,6 +5,8 @@ import ./account
 import ./account_mail
 import ./duties
 import ./people
+import ./request_views
+import ./requests
 import ./reset
 import ./state { database }
 import ./workdays
@@ -21,6 +23,8 @@ pub fn add(edit router: backend.Router) {
   account.add_routes(edit router)
   duties.add_routes(edit router)
   people.add_routes(edit router)
+  request_views.add_routes(edit router)
+  requests.add_routes(edit router)
   reset.add_routes(edit router)
   workdays.add_routes(edit router)
   backend.add_sign_out(edit router, database)

@@ -1,8 +1,10 @@
-// What the server saves, and the rules that it follows. Rows are held in memory, and each change is
-// synced to a log on disk before the reply is sent.
+// What the server saves. rules.stet says how it may change.
+part rules
+
 import time { Date }
 import tzdata
 import server/members
+import server/private_rows { Private }
 import server/saved_state
 import server/store
 import ./roles { Role }
@@ -33,12 +35,44 @@ pub type Weekday = Int where 1 <= it <= 7
 pub type Occasion = Text
   where not it.is_blank() and it.char_count() <= 60, "Name the occasion, in up to 60 characters."
 
+pub type Status = pending | approved | turned_down | withdrawn
+
+pub data Request {
+  person_id: Text,
+  first: Date,
+  last: Date,
+  status: Status,
+  made_at: Moment,
+  decided_by: Text? = none,
+} where first <= last
+
+pub fn Request.is_away(self) -> Bool { @status is :approved }
+pub fn Request.is_open(self) -> Bool { @is_away() or @status is :pending }
+
+pub data RequestIndexes { person: store.Index<Text>, open_on: store.Index<Date> }
+
+pub RequestIndexes is store.Indexes<Text, Request> {
+  fn add_keys(edit self, _id: Text, request: Request) {
+    @person.add(request.person_id)
+    if not request.is_open() { return }
+    for date in request.first.through(request.last) { @open_on.add(date) }
+  }
+}
+
+pub type Note = Text where it.char_count() <= 500, "Keep the note to 500 characters."
+
+// Why someone wants leave, and what their manager said. Either may be about their health.
+pub data Notes { reason: Note = "", reply: Note = "" }
+
 pub type State {
   pub weekdays: List<Weekday> = [1, 2, 3, 4, 5],
   pub time_zone: Text? = none,  // With none, the department goes by UTC.
   pub closed_days: store.Table<Date, Occasion> = store.Table(),
   pub people: store.Table<Text, Person> = store.Table(),  // by account id
   pub duties: store.Table<Text, Duty, store.InMemory, DutyIndexes> = store.Table(),  // by id
+  // by id
+  pub requests: store.Table<Text, Request, store.InMemory, RequestIndexes> = store.Table(),
+  pub notes: store.Table<Text, Private<Notes>> = store.Table(),  // by request id
 }
 
 pub State is store.Tables
@@ -55,6 +89,27 @@ pub fn State.is_workday(self, date: Date) -> Bool {
   @weekdays.has(date.weekday()) and not @closed_days.has(date)
 }
 
+pub fn State.workdays(self, first: Date, last: Date) -> List<Date> {
+  first.through(last).filter(date => @is_workday(date))
+}
+
+// A request that hasn't been decided lapses when its first day has passed, or its person has left.
+pub fn State.is_waiting(self, request: Request, today: Date) -> Bool {
+  request.status is :pending and request.first >= today and @is_employed(request.person_id)
+}
+
+// Finds another of the person's requests that's approved or waiting, and shares a day with this
+// one.
+pub fn State.overlap(self, id: Str, request: Request, today: Date) -> Request? {
+  for row in @requests.all_with_key(it => it.person, request.person_id) {
+    other = row.value()
+    counts = row.key() != id and (other.status is :approved or @is_waiting(other, today))
+    if counts and other.first <= request.last and request.first <= other.last { return other }
+  }
+
+  none
+}
+
 pub const database = saved_state.Database<State>.new()
 
 // Users sign in with an email address that they've shown is theirs. Their session is in a cookie.
@@ -66,32 +121,4 @@ pub const store_options: saved_state.Options = saved_state.Options {
     // the rest, so say that in your README.
     top_role: Role.admin.rank(),
   },
-}
-
-pub State is saved_state.Stored {
-  keeps_members = true
-  keeps_jobs = true
-  staff_role = Role.manager.rank()  // The lowest rank for an export that takes `Staff`.
-
-  // This runs after every change, whichever mutation or job made it. If a rule is broken, nothing
-  // is saved.
-  fn rules(before: State, after: State, edit tx: saved_state.Tx) {
-    // A new table won't compile until it's listed here.
-    State { weekdays, time_zone, closed_days, people, duties } = after
-    is_manager = tx.role >= Role.manager.rank()
-
-    only_own_name = people.all_changes(
-      before.people,
-      (id, _, person) => id == tx.user_id and person?.has_left == false,
-    )
-    tx.guard_rule("only a manager changes who is in the department", is_manager or only_own_name)
-
-    same_duties = duties.all_changes(before.duties, (_, _, _) => false)
-    tx.guard_rule("only a manager changes the duties", is_manager or same_duties)
-
-    same_workdays = weekdays == before.weekdays
-      and time_zone == before.time_zone
-      and closed_days.all_changes(before.closed_days, (_, _, _) => false)
-    tx.guard_rule("only a manager changes the working days", is_manager or same_workdays)
-  }
 }

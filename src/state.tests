@@ -1,42 +1,114 @@
-// These tests break each rule in `State.rules` on purpose. The mutations never do, so nothing else
-// would notice if a rule were weakened or removed. The same works for a rule that you add.
+// These tests break each rule on purpose. The mutations never do, so nothing else would notice if
+// one were weakened or removed.
+import ./office { march }
 
-// Returns whether the rules let `user_id` make this edit, starting from a State in which Ann has
-// one duty.
+fn leave(person_id: Str, status: Status, first: Int = 10, last: Int = 10) -> Request {
+  Request { person_id, first: march(first), last: march(last), status, made_at: Moment.epoch() }
+}
+
+// Ann is on the desk and Ed on the post, and Cy can do either. Both have asked for March 10.
+fn sample() -> State {
+  var db = State {}
+  for name in ["ann", "cy", "ed"] { db.people.insert(name, Person { name }) }
+  db.duties.insert("desk", Duty { name: "Desk", holder_id: "ann", trained_ids: ["cy"] })
+  db.duties.insert("post", Duty { name: "Post", holder_id: "ed", trained_ids: ["cy"] })
+  for name in ["ann", "ed"] { db.requests.insert(name, leave(name, :pending)) }
+  db
+}
+
+const as_manager = Role.manager.rank()
+
+// Returns whether the rules let `user_id` make this edit to the sample, on March 2.
 fn is_allowed(user_id: Str, role: Int = 0, make_edit: fn(edit State)) -> Bool {
-  var before = State {}
-  before.duties.insert("desk", Duty { name: "Desk", holder_id: "ann" })
-  var after = copy before, tx = saved_state.fake_tx(user_id, Moment.epoch(), role)
+  is_allowed_from(sample(), user_id, role, make_edit)
+}
+
+fn is_allowed_from(before: State, user_id: Str, role: Int, make_edit: fn(edit State)) -> Bool {
+  var after = copy before, tx = saved_state.fake_tx(user_id, march(2).start_of_day(), role)
   make_edit(edit after)
   saved_state.run_rules(before, after, edit tx)
-  tx.broken_rule is none  // It's an Error, whose text() is the rule's message, or else its name.
+  tx.broken_rule is none
 }
 
 test "only a manager changes who is in the department" {
   (ann, leaver) = (Person { name: "Annie" }, Person { name: "Ann", has_left: true })
-  expect is_allowed("ann", current => current.people.put("ann", ann))
-  expect not is_allowed("bo", current => current.people.put("ann", ann))
-  expect not is_allowed("ann", current => current.people.put("ann", leaver))
-  expect is_allowed("meg", Role.manager.rank(), current => current.people.put("ann", leaver))
+  expect is_allowed("ann", db => db.people.put("ann", ann))
+  expect not is_allowed("bo", db => db.people.put("ann", ann))
+  expect not is_allowed("ann", db => db.people.put("ann", leaver))
+  expect is_allowed("meg", as_manager, db => db.people.put("ann", leaver))
 }
 
 test "only a manager changes the duties" {
-  expect is_allowed("meg", Role.manager.rank(), current => current.duties.remove("desk"))
-  expect not is_allowed("ann", current => current.duties.remove("desk"))
+  expect is_allowed("meg", as_manager, db => db.duties.remove("desk"))
+  expect not is_allowed("ann", db => db.duties.remove("desk"))
 }
 
 test "only a manager changes the working days" {
   role = each(Role.employee, Role.manager)
-  expect is_allowed("meg", role.rank(), current => { current.weekdays = [1] }) == (role is :manager)
-  expect is_allowed(
-    "meg",
-    role.rank(),
-    current => current.closed_days.put(time.date(Moment.epoch()), "Fair"),
-  ) == (role is :manager)
+  expect is_allowed("meg", role.rank(), db => { db.weekdays = [1] }) == (role is :manager)
+  expect is_allowed("meg", role.rank(), db => db.closed_days.put(march(5), "Fair"))
+    == (role is :manager)
 }
 
 test "today is the date in the department's time zone" {
   evening = time.parse("2027-03-01T20:00:00Z") else never
   expect State {}.today(evening).day == 1
   expect State { time_zone: "Asia/Tokyo" }.today(evening).day == 2
+}
+
+test "a request is never removed, and never gains days or changes hands" {
+  expect not is_allowed("ann", db => db.requests.remove("ann"))
+  changed = each(
+    leave("ann", :turned_down, last: 11),
+    leave("ann", :turned_down, first: 9),
+    leave("cy", :turned_down),
+  )
+  expect not is_allowed("meg", as_manager, db => db.requests.put("ann", changed))
+}
+
+test "people ask and withdraw for themselves" {
+  user_id = each("ann", "meg")
+  (id, request) = each(("new", leave("ann", :pending, 12, 12)), ("ann", leave("ann", :withdrawn)))
+  expect is_allowed(user_id, as_manager, db => db.requests.put(id, request)) == (user_id == "ann")
+}
+
+test "only a manager decides, and never their own request" {
+  (user_id, role) = (each("ann", "meg"), each(0, as_manager))
+  expect is_allowed(user_id, role, db => db.requests.put("ann", leave("ann", :turned_down)))
+    == (user_id == "meg" and role == as_manager)
+}
+
+test "a closed request stays closed" {
+  var closed = sample()
+  closed.requests.put("cy", leave("cy", each(:withdrawn, :turned_down)))
+  reopened = leave("cy", each(:pending, :approved))
+  expect not is_allowed_from(
+    closed,
+    each("cy", "meg"),
+    as_manager,
+    db => db.requests.put("cy", reopened),
+  )
+}
+
+test "leave isn't asked for or approved once its first day has passed" {
+  first = each(1, 2)
+  expect is_allowed("cy", db => db.requests.put("cy", leave("cy", :pending, first))) == (first == 2)
+  var asked = sample()
+  asked.requests.put("cy", leave("cy", :pending, first))
+  expect is_allowed_from(
+    asked,
+    "meg",
+    as_manager,
+    db => db.requests.put("cy", leave("cy", :approved, first)),
+  ) == (first == 2)
+}
+
+test "nobody asks twice for the same day" {
+  expect not is_allowed("ann", db => db.requests.put("new", leave("ann", :pending, 8, 10)))
+}
+
+test "only a manager adds to someone's notes" {
+  notes = Private("ann", Notes { reply: "Enjoy!" })
+  expect is_allowed("meg", as_manager, db => db.notes.put("ann", notes))
+  expect not is_allowed("cy", db => db.notes.put("ann", notes))
 }

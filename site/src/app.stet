@@ -4,9 +4,11 @@ import calls { CallError }
 import site
 import ./layout { Porch }
 import ./account_screen
+import ./ask_screen
 import ./duties_screen
 import ./home_screen
 import ./people_screen
+import ./request_screen
 import ./reset_screens
 import ./sign_in { SignInForm }
 import ./workdays_screen

@@ -1,9 +1,27 @@
-// The first screen.
+// The first screen has whatever is waiting for this person, and what's coming up for them.
+import icons { Icon }
+import locale
 import ../../src/account
+import ../../src/request_views
 import ./layout { Shell }
+import ./request_parts { RequestList }
 
 view HomeScreen() at "/" in Shell {
   live me = await Server.account.me()
+  live my_requests = await Server.request_views.mine()
+  live coming = @my_requests
+    .filter(it => it.last >= @me.today and it.stage is not :withdrawn)
+    .sorted_by(it => it.first)
 
-  <h1>"Hello, {@me.name}"</h1>
+  <header>
+    <hgroup><h1>"Hello, {@me.name}"</h1><p>{locale.date(@me.today, :full)}</p></hgroup>
+    <a class="button primary" href="/ask"><Icon name={icons.tree_palm}/>"Ask for leave"</a>
+  </header>
+  <div class="columns">
+    <section id="my-leave">
+      <h2>"Your leave"</h2>
+      if @coming.is_empty() { <p class="muted">"You have no time off coming up."</p> }
+      <RequestList requests={@coming} shows_names={false}/>
+    </section>
+  </div>
 }

@@ -1,0 +1,58 @@
+// One request, as the person who asked and the managers see it.
+import calls
+import widgets/dialog
+import ../../src/request_views { Detail }
+import ../../src/requests
+import ./dates
+import ./layout { Shell }
+import ./request_parts { StageBadge }
+
+view RequestScreen(id: Text) at "/requests/{id}" in Shell {
+  live detail = await Server.request_views.one(id)
+  live summary = @detail.summary
+  live heading = if @detail.is_own { Text("Your leave") } else { "{@summary.person}'s leave" }
+
+  <title>{@heading}</title>
+  <header>
+    <hgroup>
+      <div class="row"><h1>{@heading}</h1><StageBadge stage={@summary.stage}/></div>
+      <p>"{dates.period(@summary.first, @summary.last)} · {dates.workdays(@summary.workdays)}"</p>
+    </hgroup>
+    if @detail.may_withdraw { <WithdrawButton detail={@detail}/> }
+  </header>
+  <Remark author={@summary.person} text={@detail.reason}/>
+  <Remark author={@detail.decided_by else ""} text={@detail.reply}/>
+}
+
+view Remark(author: Str, text: Str) {
+  if not text.is_blank() {
+    <figure class="remark"><p>{text}</p><figcaption class="muted">{author}</figcaption></figure>
+  }
+}
+
+view WithdrawButton(detail: Detail) {
+  live decision = calls.deciding_on(detail.standing)
+  live label = if detail.has_begun {
+    "Back at work today"
+  } else if detail.standing.status is :pending {
+    "Withdraw request"
+  } else {
+    "Cancel this leave"
+  }
+
+  <button
+    on.click={
+      if await dialog.confirm(
+        "{@label}?",
+        detail: "Stand-ins who are no longer needed will be let off. This can't be undone.",
+        accept: "Yes, go ahead",
+        decline: "Keep it",
+        is_destructive: true,
+      ) {
+        await Server.requests.withdraw(@decision.seen)
+      }
+    }
+  >
+    {@label}
+  </button>
+}

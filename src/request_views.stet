@@ -1,0 +1,80 @@
+// Requests as the page shows them.
+import calls
+import time { Date }
+import server/backend { Now, User }
+import ./access
+import ./state { Request, State, Status }
+
+pub type Stage = finding_cover | approved | turned_down | withdrawn | lapsed
+
+pub data Summary {
+  key id: Text,
+  person: Text,
+  first: Date,
+  last: Date,
+  workdays: Int,
+  stage: Stage,
+  made_at: Moment,
+}
+
+// What someone has to have seen of a request in order to close it.
+pub data Standing { id: Text, status: Status }
+
+pub data Detail {
+  summary: Summary,
+  standing: Standing,
+  reason: Text,
+  reply: Text,
+  decided_by: Text?,
+  is_own: Bool,
+  has_begun: Bool,
+  may_withdraw: Bool,
+}
+
+pub fn Standing.new(id: Str, request: Request) -> Standing {
+  Standing { id, status: request.status }
+}
+
+pub fn stage(db: State, request: Request, today: Date) -> Stage {
+  match request.status {
+    :approved => :approved
+    :turned_down => :turned_down
+    :withdrawn => :withdrawn
+    :pending if not db.is_waiting(request, today) => :lapsed
+    :pending => :finding_cover
+  }
+}
+
+pub fn Summary.new(db: State, id: Str, request: Request, today: Date) -> Summary {
+  Summary {
+    id,
+    person: db.name_of(request.person_id),
+    first: request.first,
+    last: request.last,
+    workdays: db.workdays(request.first, request.last).size,
+    stage: stage(db, request, today),
+    made_at: request.made_at,
+  }
+}
+
+export query mine(user: User, db: State, now: Now) -> List<Summary> {
+  today = db.today(now)
+  access.own_requests(db, user).map(((id, request)) => Summary(db, id, request, today))
+}
+
+export query one(user: User, db: State, now: Now, id: Text) -> Detail {
+  today = db.today(now)
+  request = access.request(db, user, id)
+  stored = db.notes.get(id) else panic("each request is saved with its notes")
+  notes = access.notes(user, stored) else fail calls.not_found()
+  Detail {
+    summary: Summary(db, id, request, today),
+    standing: Standing(id, request),
+    reason: notes.reason,
+    reply: notes.reply,
+    decided_by: request.decided_by.map(manager_id => db.name_of(manager_id)),
+    is_own: request.person_id == user.id,
+    has_begun: request.is_away() and request.first < today,
+    may_withdraw: access.withdrawal_refusal(user, request, today) is none,
+  }
+}

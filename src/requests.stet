@@ -1,0 +1,70 @@
+// Asking for leave, and withdrawing it.
+import calls { Seen }
+import time { Date }
+import server/backend { Tx, User }
+import server/private_rows { Private }
+import ./access
+import ./request_views { Standing }
+import ./state { Note, Notes, Request, State }
+import ./wording
+
+// These keep a slip in a year from asking colleagues about thousands of days.
+const max_days = 366
+const max_days_ahead = 731
+
+pub fn check_length(first: Date, last: Date) {
+  if last < first {
+    fail calls.invalid("The last day can't be before the first.")
+  }
+
+  if time.days_between(first, last) >= max_days {
+    fail calls.invalid("Keep it to a year at a time.")
+  }
+}
+
+// Returns the request that someone would make, or tells them why they can't.
+fn drafted(db: State, person_id: Str, first: Date, last: Date, now: Moment) -> Request {
+  today = db.today(now)
+  if first < today { fail calls.invalid("That first day has already passed.") }
+  if time.days_between(today, first) > max_days_ahead {
+    fail calls.invalid("You can ask up to two years ahead.")
+  }
+
+  check_length(first, last)
+  request = Request { person_id, first, last, status: :pending, made_at: now }
+  if db.workdays(first, last).is_empty() {
+    fail calls.invalid("The department is closed then, so you don't need leave.")
+  }
+
+  if db.overlap("", request, today) is some(other) {
+    fail calls.invalid("You've already asked for {wording.period(other.first, other.last)}.")
+  }
+
+  request
+}
+
+export mutation ask(edit db: State, edit tx: Tx, first: Date, last: Date, reason: Note) -> Text {
+  request = drafted(db, tx.user_id, first, last, tx.now)
+  id = tx.new_id()
+  db.requests.insert(id, request)
+  db.notes.insert(id, Private(tx.user_id, Notes { reason }))
+  id
+}
+
+// Leave that has begun keeps the days that have been taken, and the person is back from today.
+export mutation withdraw(user: User, edit db: State, edit tx: Tx, seen: Seen<Standing>) {
+  (id, today) = (seen.value.id, db.today(tx.now))
+  var request = access.request(db, user, id)
+  if access.withdrawal_refusal(user, request, today) is some(reason) {
+    fail calls.forbidden(reason)
+  }
+
+  seen.check_unchanged(Standing(id, request))
+  if request.first < today and request.status is not :pending {
+    request.last = today.plus_days(-1) else panic("today isn't the first day of the calendar")
+  } else {
+    request.status = :withdrawn
+  }
+
+  db.requests.put(id, request)
+}

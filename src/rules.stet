@@ -1,0 +1,85 @@
+// The rules that every change has to follow, whichever mutation or job makes it. If one is broken,
+// nothing is saved. Those with `proved require` are also proved never to be.
+part of state
+
+pub State is saved_state.Stored {
+  keeps_members = true
+  keeps_jobs = true
+  staff_role = Role.manager.rank()  // The lowest rank for an export that takes `Staff`.
+
+  fn rules(before: State, after: State, edit tx: saved_state.Tx) {
+    // A new table won't compile until it's listed here.
+    State { weekdays, time_zone, closed_days, people, duties, requests, notes } = after
+    is_manager = tx.role >= Role.manager.rank()
+    today = before.today(tx.now)
+
+    only_own_name = people.all_changes(
+      before.people,
+      (id, _, person) => id == tx.user_id and person?.has_left == false,
+    )
+    tx.guard_rule("only a manager changes who is in the department", is_manager or only_own_name)
+
+    same_duties = duties.all_changes(before.duties, (_, _, _) => false)
+    tx.guard_rule("only a manager changes the duties", is_manager or same_duties)
+
+    same_workdays = weekdays == before.weekdays
+      and time_zone == before.time_zone
+      and closed_days.all_changes(before.closed_days, (_, _, _) => false)
+    tx.guard_rule("only a manager changes the working days", is_manager or same_workdays)
+
+    never_grows = requests.all_changes(before.requests, (_, was, now) => is_within(was, now))
+    tx.guard_rule("a request is never removed, and never gains days or changes hands", never_grows)
+
+    by_right_person = requests.all_changes(before.requests, (_, was, now) => {
+      request = now else return true
+      may_move(
+        was?.status,
+        request.status,
+        is_own: request.person_id == tx.user_id,
+        is_manager: is_manager,
+      )
+    })
+
+    tx.guard_rule(
+      "people ask and withdraw for themselves, and another manager decides",
+      by_right_person,
+    )
+
+    in_time = requests.all_changes(before.requests, (_, was, now) => {
+      request = now else return true
+      was?.status == request.status
+        or request.status is not (:pending | :approved)
+        or request.first >= today
+    })
+
+    tx.guard_rule("leave isn't asked for or approved once its first day has passed", in_time)
+
+    asked_once = requests.all_changes(before.requests, (id, was, now) => {
+      request = now else return true
+      was is not none or request.status is not :pending or after.overlap(id, request, today) is none
+    })
+
+    tx.guard_rule("nobody asks twice for the same day", asked_once)
+
+    only_own_notes =
+      notes.all_changes(before.notes, (_, was, now) => was is none and now?.owner == tx.user_id)
+    tx.guard_rule("only a manager adds to someone's notes", is_manager or only_own_notes)
+  }
+}
+
+fn is_within(was: Request?, now: Request?) -> Bool {
+  earlier = was else return true
+  later = now else return false
+  later.person_id == earlier.person_id
+    and later.first == earlier.first
+    and later.last <= earlier.last
+}
+
+// Who may take a request from one status to another. The first row that matches wins.
+table may_move(from: Status?, to: Status, is_own: Bool, is_manager: Bool) -> Bool {
+  none                              | :pending                  | true  | _    => true
+  some(:pending)                    | :approved or :turned_down | false | true => true
+  some(:pending) or some(:approved) | :withdrawn                | true  | _    => true
+  some(:approved)                   | :approved                 | true  | _    => true  // They've come back early.
+  _                                 | _                         | _     | _    => false
+}
