@@ -38,3 +38,4 @@
 .ask-form { max-width: 40rem }
 .remark { margin: 0; padding-inline-start: 1rem; border-inline-start: 3px solid var(--border) }
 .remark p { margin: 0; white-space: pre-wrap; overflow-wrap: anywhere }
+.mark { display: inline-flex }

@@ -3,7 +3,9 @@ import server/scenarios { anonymous }
 import server/two_worlds
 import ./account { signed_in }
 import ./main { play }
+import ./office { Office, march }
 import ./people { invited }
+import ./requests
 
 // This fails if a user can see or change what's another's, or use what's only for staff. It finds
 // each export by itself, so keep it when you replace the example. If the app is meant to share
@@ -13,6 +15,8 @@ test "each route keeps users apart" with scenarios {
   access_test.run(play, set_up_users, [
     :shared("/_calls/reset/*"),
     :shared("/_calls/duties/*"),
+    // The calendar in these replies names colleagues. A test below covers the notes.
+    :shared_reply("/_calls/request_views/one /_calls/requests/preview"),
   ])
 }
 
@@ -28,6 +32,20 @@ test "only a manager can tell what an employee's email address is" with scenario
       outsiders: [bo, anonymous()],
       () => admin.post_call(Server.people.invite("Ann", "ann@example.com", :employee)),
       () => admin.post_call(Server.people.invite("Ann", "amy@example.com", :employee)),
+    )
+  })
+}
+
+test "a colleague can't tell what's in a request's note" with scenarios {
+  set_time_limit(5m)
+  two_worlds.run(play, worlds => {
+    office = Office()
+    ann = office.ann.client
+    _ = worlds.secretly_either(
+      owner: ann,
+      outsiders: [office.cy.client, anonymous()],
+      () => ann.post_call(Server.requests.ask(march(10), march(11), "surgery")),
+      () => ann.post_call(Server.requests.ask(march(10), march(11), "skiing")),
     )
   })
 }

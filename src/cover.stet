@@ -15,11 +15,17 @@ pub data Day {
   replies: Map<(Text, Text), Reply> = Map(),  // by duty and person
 }
 
+pub fn Day.without(take self, person: Str) -> Day {
+  @absent.add(person)
+  self
+}
+
 pub type Filling = holder | stand_in(Reply) | nobody
 
 pub data Post { duty_id: Text, person_id: Text?, filling: Filling }
 
-// A day is `declined` if the duties could all be filled, but only with someone who has said no.
+// These go from best to worst. A day is `declined` if the duties could all be filled, but only with
+// someone who has said no.
 pub type Verdict = covered | waiting | declined | uncoverable
 
 // On an uncoverable day, `bottleneck` is a set of duties that have too few people between them.

@@ -3,9 +3,19 @@ import calls
 import time { Date }
 import server/backend { Now, User }
 import ./access
+import ./calendar { Week }
+import ./schedule
 import ./state { Request, State, Status }
 
-pub type Stage = finding_cover | approved | turned_down | withdrawn | lapsed
+pub type Stage =
+  | ready
+  | finding_cover
+  | declined
+  | uncoverable
+  | approved
+  | turned_down
+  | withdrawn
+  | lapsed
 
 pub data Summary {
   key id: Text,
@@ -26,6 +36,7 @@ pub data Detail {
   reason: Text,
   reply: Text,
   decided_by: Text?,
+  weeks: List<Week>,  // A request that's closed or has lapsed has none.
   is_own: Bool,
   has_begun: Bool,
   may_withdraw: Bool,
@@ -41,7 +52,12 @@ pub fn stage(db: State, request: Request, today: Date) -> Stage {
     :turned_down => :turned_down
     :withdrawn => :withdrawn
     :pending if not db.is_waiting(request, today) => :lapsed
-    :pending => :finding_cover
+    :pending => match schedule.verdict(db, request, today) {
+      :covered => :ready
+      :waiting => :finding_cover
+      :declined => :declined
+      :uncoverable => :uncoverable
+    }
   }
 }
 
@@ -73,6 +89,11 @@ export query one(user: User, db: State, now: Now, id: Text) -> Detail {
     reason: notes.reason,
     reply: notes.reply,
     decided_by: request.decided_by.map(manager_id => db.name_of(manager_id)),
+    weeks: if request.is_away() or db.is_waiting(request, today) {
+      calendar.around(db, request, today)
+    } else {
+      []
+    },
     is_own: request.person_id == user.id,
     has_begun: request.is_away() and request.first < today,
     may_withdraw: access.withdrawal_refusal(user, request, today) is none,

@@ -1,9 +1,10 @@
 // Asking for leave, and withdrawing it.
 import calls { Seen }
 import time { Date }
-import server/backend { Tx, User }
+import server/backend { Now, Tx, User }
 import server/private_rows { Private }
 import ./access
+import ./calendar { Week }
 import ./request_views { Standing }
 import ./state { Note, Notes, Request, State }
 import ./wording
@@ -41,6 +42,11 @@ fn drafted(db: State, person_id: Str, first: Date, last: Date, now: Moment) -> R
   }
 
   request
+}
+
+// What cover would look like, before anyone is asked.
+export query preview(user: User, db: State, now: Now, first: Date, last: Date) -> List<Week> {
+  calendar.around(db, drafted(db, user.id, first, last, now), db.today(now))
 }
 
 export mutation ask(edit db: State, edit tx: Tx, first: Date, last: Date, reason: Note) -> Text {

@@ -79,6 +79,8 @@ pub State is store.Tables
 
 pub fn State.name_of(self, person_id: Str) -> Text { @people.get(person_id)?.name else "" }
 
+pub fn State.duty_name(self, duty_id: Str) -> Text { @duties.get(duty_id)?.name else "" }
+
 pub fn State.is_employed(self, person_id: Str) -> Bool { @people.get(person_id)?.has_left == false }
 
 pub fn State.today(self, now: Moment) -> Date {

@@ -1,10 +1,15 @@
 // Where someone asks for leave.
 import router
 import time { Date }
+import ../../src/account
 import ../../src/requests
+import ./cover_calendar { CoverCalendar }
 import ./layout { Field, Shell }
+import ./outlook { Outlook }
 
 view AskScreen(edit first: Date? = none, edit last: Date? = none) at "/ask" in Shell {
+  live me = await Server.account.me()
+
   // Most leave is short, so the last day keeps up with the first.
   fn keep_last_in_order() {
     start = @first else return
@@ -44,4 +49,22 @@ view AskScreen(edit first: Date? = none, edit last: Date? = none) at "/ask" in S
     </label>
     <footer><button class="primary">"Send request"</button></footer>
   </form>
+  if @first is some(start) and @last is some(end) {
+    <Preview first={start} last={end} today={@me.today}/>
+  } else {
+    <p class="empty">
+      "Choose your days, and you'll see here who would stand in. Nobody is asked until you send."
+    </p>
+  }
+}
+
+view Preview(first: Date, last: Date, today: Date) {
+  live weeks = Server.requests.preview(first, last)
+
+  if @weeks.failure is some(refusal) {
+    <p class="alert warning" role="status">{refusal.message}</p>
+  } else if @weeks is some(found) {
+    <Outlook weeks={found}/>
+    <CoverCalendar weeks={found} today={today}><h2>"If you were away"</h2></CoverCalendar>
+  }
 }

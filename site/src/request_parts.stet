@@ -5,6 +5,9 @@ import ./dates
 pub view StageBadge(stage: Stage) {
   match stage {
     :finding_cover => <span class="badge warning">"Asking stand-ins"</span>
+    :ready => <span class="badge primary">"Ready to sign"</span>
+    :declined => <span class="badge danger">"Stand-ins declined"</span>
+    :uncoverable => <span class="badge danger">"Can't be covered"</span>
     :approved => <span class="badge success">"Approved"</span>
     :turned_down => <span class="badge">"Turned down"</span>
     :withdrawn => <span class="badge">"Withdrawn"</span>

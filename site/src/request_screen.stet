@@ -1,14 +1,18 @@
 // One request, as the person who asked and the managers see it.
 import calls
 import widgets/dialog
+import ../../src/account
 import ../../src/request_views { Detail }
 import ../../src/requests
+import ./cover_calendar { CoverCalendar }
 import ./dates
 import ./layout { Shell }
+import ./outlook { Outlook }
 import ./request_parts { StageBadge }
 
 view RequestScreen(id: Text) at "/requests/{id}" in Shell {
   live detail = await Server.request_views.one(id)
+  live me = await Server.account.me()
   live summary = @detail.summary
   live heading = if @detail.is_own { Text("Your leave") } else { "{@summary.person}'s leave" }
 
@@ -22,6 +26,14 @@ view RequestScreen(id: Text) at "/requests/{id}" in Shell {
   </header>
   <Remark author={@summary.person} text={@detail.reason}/>
   <Remark author={@detail.decided_by else ""} text={@detail.reply}/>
+  if not @detail.weeks.is_empty() {
+    if @summary.last >= @me.today { <Outlook weeks={@detail.weeks}/> }
+    <CoverCalendar weeks={@detail.weeks} today={@me.today}>
+      <h2>
+        if @detail.standing.status is :pending { "Cover if this is approved" } else { "Cover" }
+      </h2>
+    </CoverCalendar>
+  }
 }
 
 view Remark(author: Str, text: Str) {

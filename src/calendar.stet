@@ -1,0 +1,100 @@
+// The calendar of cover, as it stands or as it would be if some leave were approved.
+import time { Date }
+import ./cover { Day, Filling, Need, Verdict }
+import ./schedule
+import ./state { Request, State }
+
+pub data Assignment { key duty_id: Text, duty: Text, holder: Text, person: Text?, filling: Filling }
+
+// These duties have only these people between them, which is one too few.
+pub data Shortage { duties: List<Text>, people: List<Text> }
+
+pub data Cover { verdict: Verdict, assignments: List<Assignment>, shortage: Shortage? }
+
+pub data CalendarDay {
+  key date: Date,
+  is_requested: Bool,
+  closed_for: Text?,
+  away: List<Text>,
+  hoping_for_leave: List<Text>,
+  cover: Cover?,  // A day that's closed or past has none.
+}
+
+pub data Week { key monday: Date, days: List<CalendarDay> }
+
+// The weeks that a request touches. If it's waiting, they're shown as if it were approved.
+pub fn around(db: State, request: Request, today: Date) -> List<Week> {
+  weeks(db, request.first, request.last, date => {
+    is_requested = request.first <= date <= request.last
+    var facts = schedule.day(db, date, today)
+    if is_requested { facts = facts.without(request.person_id) }
+    CalendarDay { ..describe(db, facts, date, today), is_requested }
+  })
+}
+
+fn weeks(db: State, first: Date, last: Date, describe_day: fn(Date) -> CalendarDay) -> List<Week> {
+  sunday = last.monday().plus_days(6) else last
+  dates = first.monday().through(sunday).filter(date => db.weekdays.has(date.weekday()))
+  var listed = List<Week>()
+  for date in dates {
+    if listed.last()?.monday != date.monday() {
+      listed.push(Week { monday: date.monday(), days: [] })
+    }
+
+    listed[listed.size - 1].days.push(describe_day(date))
+  }
+
+  listed
+}
+
+fn describe(db: State, facts: Day, date: Date, today: Date) -> CalendarDay {
+  CalendarDay {
+    date,
+    is_requested: false,
+    closed_for: db.closed_days.get(date),
+    away: names(db, id => facts.absent.has(id)),
+    hoping_for_leave: names(db, id => facts.hoping_for_leave.has(id) and not facts.absent.has(id)),
+    cover: if date >= today and db.is_workday(date) { Cover(db, facts) } else { none },
+  }
+}
+
+fn Cover.new(db: State, facts: Day) -> Cover {
+  plan = facts.plan()
+  assignments = plan.posts.map(post => {
+    duty = db.duties.get(post.duty_id) else panic("the plan was made from the saved duties")
+    Assignment {
+      duty_id: post.duty_id,
+      duty: duty.name,
+      holder: db.name_of(duty.holder_id),
+      person: post.person_id.map(id => db.name_of(id)),
+      filling: post.filling,
+    }
+  })
+
+  shortage = if plan.verdict is :uncoverable {
+    some(Shortage(db, facts, plan.bottleneck))
+  } else {
+    none
+  }
+
+  Cover { verdict: plan.verdict, assignments, shortage }
+}
+
+fn Shortage.new(db: State, facts: Day, needs: [Need]) -> Shortage {
+  Shortage {
+    duties: needs.map(need => db.duty_name(need.duty_id)),
+    people: names(
+      db,
+      id => not facts.absent.has(id)
+        and needs.any(need => need.holder_id == id or need.trained_ids.has(id)),
+    ),
+  }
+}
+
+fn names(db: State, is_wanted: fn(Str) -> Bool) -> List<Text> {
+  db.people.all()
+    .keys()
+    .filter(id => is_wanted(id) and db.is_employed(id))
+    .map(id => db.name_of(id))
+    .sorted()
+}

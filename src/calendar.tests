@@ -1,0 +1,42 @@
+import test_tabs { BrowserTab, css }
+import server/scenarios
+import ./main { play }
+import ./office { Office, march }
+
+with scenarios, test_tabs
+
+// Reads a day in March from the calendar that's on the screen.
+pub fn shown_on(tab: BrowserTab, day: Int) -> Text {
+  tab.texts(css("[data-date='{march(day)}'] :is(.status, .line)")).join(" / ")
+}
+
+test "before asking, someone sees who would stand in, and who'd cover for them in turn" {
+  play(() => {
+    office = Office()
+    _ = office.di.ask(11, 11)
+    tab = office.bo.client.open_tab("/ask")
+    tab.type("First day", "2027-03-10")
+    tab.type("Last day", "2027-03-11")
+    expect shown_on(tab, 9) == "Covered"
+    expect shown_on(tab, 10) == "Needs a yes / Bo away / Cy on Reception / Ann on Payroll"
+    expect shown_on(tab, 11)
+      == "Needs a yes / Bo away / Cy on Reception / Ann on Payroll / Di has asked"
+    expect shown_on(tab, 12) == "Covered"
+
+    tab.click("By duty")
+    expect tab.texts(css("td .name")) == ["Cy", "Ann", "Ed", "Cy", "Ann", "Ed"]
+  })
+}
+
+test "an uncoverable day says which duties are short of people" {
+  play(() => {
+    office = Office()
+    office.add_duty("Archive", office.cy, [])
+    tab = office.ed.client.open_tab("/requests/{office.ed.ask(10, 10)}")
+    expect tab.texts(css("main header .badge")) == ["Can't be covered"]
+    expect shown_on(tab, 10) == "Uncoverable / Ed away / Nobody on Post"
+    tab.click("Wednesday, March 10, 2027")
+    expect tab.texts(css("dialog .alert"))
+      == ["Post and Archive need 2 people, and only Cy is at work and trained for them."]
+  })
+}

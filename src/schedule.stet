@@ -1,0 +1,33 @@
+// Gathers the facts about a day from the saved data, for cover.stet to plan with.
+import time { Date }
+import ./cover { Day, Need, Verdict }
+import ./state { Request, State }
+
+// The day as it stands, without the requests that are still waiting.
+pub fn day(db: State, date: Date, today: Date) -> Day {
+  var facts = Day {
+    needs: db.duties.all().map(row => {
+      duty = row.value()
+      Need { duty_id: row.key(), holder_id: duty.holder_id, trained_ids: duty.trained_ids }
+    }),
+  }
+
+  for row in db.people.all() {
+    if row.value().has_left { facts.absent.add(row.key()) }
+  }
+
+  for request in db.requests.all_with_key(it => it.open_on, date).values() {
+    if request.is_away() { facts.absent.add(request.person_id) }
+    if db.is_waiting(request, today) { facts.hoping_for_leave.add(request.person_id) }
+  }
+
+  facts
+}
+
+// How the worst of a request's days would stand if it were approved.
+pub fn verdict(db: State, request: Request, today: Date) -> Verdict {
+  db.workdays(request.first, request.last)
+      .map(date => day(db, date, today).without(request.person_id).plan().verdict)
+      .max_by(it => Int(it))
+    else :covered
+}
