@@ -39,3 +39,5 @@
 .remark { margin: 0; padding-inline-start: 1rem; border-inline-start: 3px solid var(--border) }
 .remark p { margin: 0; white-space: pre-wrap; overflow-wrap: anywhere }
 .mark { display: inline-flex }
+#questions { display: grid; grid-template-columns: repeat(auto-fit, minmax(min(22rem, 100%), 1fr)); gap: 1rem }
+.question { border-inline-start: 4px solid var(--warning) }

@@ -4,14 +4,19 @@ import calls
 import time { Date }
 import server/backend { User }
 import server/private_rows { Private }
+import ./cover { Reply }
 import ./roles { Role }
-import ./state { Notes, Request, State }
+import ./state { Notes, Request, Shift, State }
 
 pub fn is_manager(user: User) -> Bool { user.role >= Role.manager.rank() }
 pub fn is_admin(user: User) -> Bool { user.role >= Role.admin.rank() }
 
 pub fn own_requests(db: State, user: User) -> List<(Text, Request)> {
   db.requests.all_with_key(it => it.person, user.id).to_list()
+}
+
+pub fn own_stand_ins(db: State, user_id: Str, today: Date) -> List<(Shift, Reply)> {
+  db.stand_ins.all_with_key(it => it.person, user_id).from(today).to_list()
 }
 
 // A request is opened only by the person whose it is, and by managers.

@@ -31,6 +31,13 @@ pub type Verdict = covered | waiting | declined | uncoverable
 // On an uncoverable day, `bottleneck` is a set of duties that have too few people between them.
 pub data Plan { posts: List<Post>, verdict: Verdict, bottleneck: List<Need> }
 
+// The duty and the person, for each post that isn't filled by its holder.
+pub fn Plan.stand_ins(self) -> List<(Text, Text)> {
+  @posts
+    .filter(post => post.filling is :stand_in(_))
+    .filter_map(post => some((copy post.duty_id, copy try post.person_id)))
+}
+
 // `people` has a different available, trained person for each duty. Replies play no part in this.
 spec fn Day.is_filled_by(self, people: [Text]) -> Bool {
   people.size == @needs.size and every i in 0..people.size {

@@ -2,6 +2,7 @@
 import calls { Edit, Seen }
 import unicode
 import server/backend { Staff, Tx, User }
+import ./replanning
 import ./state { Duty, DutyName, State }
 
 pub data Colleague { key id: Text, name: Text, has_left: Bool }
@@ -27,19 +28,28 @@ export query roster(_user: User, db: State) -> Roster {
 export mutation add(_: Staff, edit db: State, edit tx: Tx, details: Details) -> Text {
   id = tx.new_id()
   db.duties.insert(id, checked(db, id, details))
+  replanning.replan_all(edit db, edit tx)
   id
 }
 
-export mutation update(_: Staff, edit db: State, id: Text, change: Edit<Details>) -> Details {
+export mutation update(
+  _: Staff,
+  edit db: State,
+  edit tx: Tx,
+  id: Text,
+  change: Edit<Details>,
+) -> Details {
   duty = checked(db, id, change.over(Details(saved_duty(db, id))))
   db.duties.put(id, duty)
+  replanning.replan_all(edit db, edit tx)
   Details(duty)
 }
 
-export mutation remove(_: Staff, edit db: State, seen: Seen<ListedDuty>) {
+export mutation remove(_: Staff, edit db: State, edit tx: Tx, seen: Seen<ListedDuty>) {
   id = seen.value.id
   seen.check_unchanged(ListedDuty { id, details: Details(saved_duty(db, id)) })
   db.duties.remove(id)
+  replanning.replan_all(edit db, edit tx)
 }
 
 fn saved_duty(db: State, id: Str) -> Duty {

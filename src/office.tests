@@ -6,7 +6,7 @@
 //   Post       Ed            Cy
 //
 // So covering Bo takes two moves, and Ann and Bo can't both be away. Nor can Cy and Ed.
-import calls { Seen }
+import calls { Edit, Seen }
 import time { Date }
 import server/scenarios { TestClient }
 import ./account { signed_in }
@@ -14,6 +14,7 @@ import ./duties { Details }
 import ./people { invited }
 import ./request_views { Detail, Stage }
 import ./requests
+import ./stand_ins
 
 pub type Worker { pub client: TestClient, pub id: Text }
 
@@ -72,3 +73,26 @@ pub fn Worker.withdraw(self, id: Str) {
 
 pub fn Office.detail(self, id: Str) -> Detail { @manager.send(Server.request_views.one(id)) }
 pub fn Office.stage(self, id: Str) -> Stage { @detail(id).summary.stage }
+
+pub fn Office.train(self, name: Str, trained_ids: List<Text>) {
+  duty = @duty(name)
+  _ = @manager.send(Server.duties.update(duty.id, Edit.of(duty.details, Details {
+    ..duty.details,
+    trained_ids,
+  })))
+}
+
+// Each is a duty, a reply and some days in March, as in "Post asked 10 11".
+pub fn Worker.favors(self) -> List<Text> {
+  @client.send(Server.stand_ins.mine()).map(favor => {
+    days = favor.dates.map(date => Text("{date.day}"))
+    "{favor.duty} {favor.reply.name} {days.join(" ")}"
+  })
+}
+
+// Answers all the days of the first question that's open.
+pub fn Worker.say(self, answer: stand_ins.Answer) {
+  favor = @client.send(Server.stand_ins.mine()).first_where(it => it.reply is :asked)
+    else panic("they haven't been asked")
+  @client.send(Server.stand_ins.answer(Seen.of(favor), favor.dates, answer))
+}

@@ -10,6 +10,7 @@ import server/members
 import server/password_reset
 import ./account { UserName }
 import ./account_mail
+import ./replanning
 import ./roles
 import ./roles { Role }
 import ./state { database, Person, State }
@@ -75,7 +76,7 @@ Invitation is backend.Change {
 // Removes someone who hasn't accepted, which ends their link and frees their address.
 export mutation withdraw(staff: Staff, edit db: State, edit tx: Tx, id: Text) {
   members.withdraw_invitation(edit tx, id, members.as_staff(staff), database)
-  set_has_left(edit db, id, true)
+  set_has_left(edit db, edit tx, id, true)
 }
 
 export mutation set_role(staff: Staff, edit _db: State, edit tx: Tx, id: Text, role: Role) {
@@ -97,9 +98,10 @@ export mutation set_disabled(
     members.enable(edit tx, id, members.as_staff(staff), database)
   }
 
-  set_has_left(edit db, id, is_disabled)
+  set_has_left(edit db, edit tx, id, is_disabled)
 }
 
-fn set_has_left(edit db: State, id: Str, has_left: Bool) {
+fn set_has_left(edit db: State, edit tx: Tx, id: Str, has_left: Bool) {
   _ = db.people.update(id, person => { person.has_left = has_left })
+  replanning.replan_all(edit db, edit tx)
 }

@@ -5,6 +5,7 @@ import server/backend { Now, Tx, User }
 import server/private_rows { Private }
 import ./access
 import ./calendar { Week }
+import ./replanning
 import ./request_views { Standing }
 import ./state { Note, Notes, Request, State }
 import ./wording
@@ -54,6 +55,7 @@ export mutation ask(edit db: State, edit tx: Tx, first: Date, last: Date, reason
   id = tx.new_id()
   db.requests.insert(id, request)
   db.notes.insert(id, Private(tx.user_id, Notes { reason }))
+  replanning.replan_request(edit db, edit tx, request)
   id
 }
 
@@ -66,6 +68,7 @@ export mutation withdraw(user: User, edit db: State, edit tx: Tx, seen: Seen<Sta
   }
 
   seen.check_unchanged(Standing(id, request))
+  dates = request.first.through(request.last)
   if request.first < today and request.status is not :pending {
     request.last = today.plus_days(-1) else panic("today isn't the first day of the calendar")
   } else {
@@ -73,4 +76,5 @@ export mutation withdraw(user: User, edit db: State, edit tx: Tx, seen: Seen<Sta
   }
 
   db.requests.put(id, request)
+  replanning.replan(edit db, edit tx, dates)
 }

@@ -1,13 +1,16 @@
 // The server's routes.
 import server/backend
 import server/http
+import server/jobs
 import ./account
 import ./account_mail
 import ./duties
 import ./people
+import ./replanning
 import ./request_views
 import ./requests
 import ./reset
+import ./stand_ins
 import ./state { database }
 import ./workdays
 
@@ -26,9 +29,13 @@ pub fn add(edit router: backend.Router) {
   request_views.add_routes(edit router)
   requests.add_routes(edit router)
   reset.add_routes(edit router)
+  stand_ins.add_routes(edit router)
   workdays.add_routes(edit router)
   backend.add_sign_out(edit router, database)
   router.background(() => account_mail.send_links(database))
+
+  // Requests lapse at midnight, which depends on the time zone.
+  router.background(() => jobs.every(database, "replan", 1h, replanning.replan_all))
 }
 
 // Says who sent each request.

@@ -9,7 +9,7 @@ pub State is saved_state.Stored {
 
   fn rules(before: State, after: State, edit tx: saved_state.Tx) {
     // A new table won't compile until it's listed here.
-    State { weekdays, time_zone, closed_days, people, duties, requests, notes } = after
+    State { weekdays, time_zone, closed_days, people, duties, requests, notes, stand_ins } = after
     is_manager = tx.role >= Role.manager.rank()
     today = before.today(tx.now)
 
@@ -64,6 +64,18 @@ pub State is saved_state.Stored {
     only_own_notes =
       notes.all_changes(before.notes, (_, was, now) => was is none and now?.owner == tx.user_id)
     tx.guard_rule("only a manager adds to someone's notes", is_manager or only_own_notes)
+
+    own_answers = stand_ins.all_changes(
+      before.stand_ins,
+      (shift, was, now) => shift.2 == tx.user_id or not is_new_answer(was, now),
+    )
+    tx.guard_rule("nobody accepts or declines in someone else's name", own_answers)
+
+    keeps_word = stand_ins.all_changes(
+      before.stand_ins,
+      (_, was, now) => was != :booked or now is not some(:asked | :declined),
+    )
+    tx.guard_rule("a stand-in can't back out once they're booked", keeps_word)
   }
 }
 
@@ -82,4 +94,10 @@ table may_move(from: Status?, to: Status, is_own: Bool, is_manager: Bool) -> Boo
   some(:pending) or some(:approved) | :withdrawn                | true  | _    => true
   some(:approved)                   | :approved                 | true  | _    => true  // They've come back early.
   _                                 | _                         | _     | _    => false
+}
+
+table is_new_answer(was: Reply?, now: Reply?) -> Bool {
+  _                                | none or some(:asked)             => false
+  some(:accepted) or some(:booked) | some(:accepted) or some(:booked) => false
+  _                                | _                                => true
 }

@@ -21,6 +21,10 @@ pub fn day(db: State, date: Date, today: Date) -> Day {
     if db.is_waiting(request, today) { facts.hoping_for_leave.add(request.person_id) }
   }
 
+  for ((_, duty_id, person_id), reply) in db.stand_ins.all().under(date).to_list() {
+    facts.replies[(duty_id, person_id)] = reply
+  }
+
   facts
 }
 

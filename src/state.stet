@@ -7,6 +7,7 @@ import server/members
 import server/private_rows { Private }
 import server/saved_state
 import server/store
+import ./cover { Reply }
 import ./roles { Role }
 
 // A form shows the message that follows each `where`.
@@ -64,6 +65,15 @@ pub type Note = Text where it.char_count() <= 500, "Keep the note to 500 charact
 // Why someone wants leave, and what their manager said. Either may be about their health.
 pub data Notes { reason: Note = "", reply: Note = "" }
 
+// A day, a duty's id and a person's id.
+pub type Shift = (Date, Text, Text)
+
+pub data StandInIndexes { person: store.Index<Text> }
+
+pub StandInIndexes is store.Indexes<Shift, Reply> {
+  fn add_keys(edit self, shift: Shift, _reply: Reply) { @person.add(shift.2) }
+}
+
 pub type State {
   pub weekdays: List<Weekday> = [1, 2, 3, 4, 5],
   pub time_zone: Text? = none,  // With none, the department goes by UTC.
@@ -73,6 +83,7 @@ pub type State {
   // by id
   pub requests: store.Table<Text, Request, store.InMemory, RequestIndexes> = store.Table(),
   pub notes: store.Table<Text, Private<Notes>> = store.Table(),  // by request id
+  pub stand_ins: store.Table<Shift, Reply, store.InMemory, StandInIndexes> = store.Table(),
 }
 
 pub State is store.Tables

@@ -112,3 +112,19 @@ test "only a manager adds to someone's notes" {
   expect is_allowed("meg", as_manager, db => db.notes.put("ann", notes))
   expect not is_allowed("cy", db => db.notes.put("ann", notes))
 }
+
+fn cy_on(duty_id: Str) -> Shift { (march(10), Text(duty_id), Text("cy")) }
+
+test "nobody accepts or declines in someone else's name" {
+  (user_id, reply) = (each("cy", "meg"), each(Reply.accepted, Reply.booked, Reply.declined))
+  expect is_allowed(user_id, as_manager, db => db.stand_ins.put(cy_on("desk"), reply))
+    == (user_id == "cy")
+}
+
+test "a stand-in can't back out once they're booked" {
+  (was, now) = (each(Reply.accepted, Reply.booked), each(Reply.asked, Reply.declined))
+  var agreed = sample()
+  agreed.stand_ins.put(cy_on("desk"), was)
+  expect is_allowed_from(agreed, "cy", 0, db => db.stand_ins.put(cy_on("desk"), now))
+    == (was is :accepted)
+}

@@ -3,7 +3,8 @@ import calls { Edit }
 import text_search
 import time { Date }
 import tzdata
-import server/backend { Now, Staff }
+import server/backend { Now, Staff, Tx }
+import ./replanning
 import ./state { Occasion, State, Weekday }
 
 pub data Workweek { weekdays: List<Weekday>, time_zone: Text? = none }
@@ -27,7 +28,12 @@ export query time_zones(_: Staff, search: Text) -> List<Text> {
   names
 }
 
-export mutation set_workweek(_: Staff, edit db: State, change: Edit<Workweek>) -> Workweek {
+export mutation set_workweek(
+  _: Staff,
+  edit db: State,
+  edit tx: Tx,
+  change: Edit<Workweek>,
+) -> Workweek {
   workweek = change.over(saved_workweek(db))
   if workweek.weekdays.is_empty() { fail calls.invalid("Choose at least one working day.") }
   if workweek.time_zone is some(name) and tzdata.load(name) is none {
@@ -36,15 +42,20 @@ export mutation set_workweek(_: Staff, edit db: State, change: Edit<Workweek>) -
 
   db.weekdays = workweek.weekdays
   db.time_zone = workweek.time_zone
+  replanning.replan_all(edit db, edit tx)
   workweek
 }
 
-export mutation close(_: Staff, edit db: State, now: Now, date: Date, occasion: Occasion) {
-  if date < db.today(now) {
+export mutation close(_: Staff, edit db: State, edit tx: Tx, date: Date, occasion: Occasion) {
+  if date < db.today(tx.now) {
     fail calls.invalid("That day has already passed.", field: "date")
   }
 
   db.closed_days.put(date, occasion)
+  replanning.replan(edit db, edit tx, [date])
 }
 
-export mutation reopen(_: Staff, edit db: State, date: Date) { db.closed_days.remove(date) }
+export mutation reopen(_: Staff, edit db: State, edit tx: Tx, date: Date) {
+  db.closed_days.remove(date)
+  replanning.replan(edit db, edit tx, [date])
+}

@@ -15,3 +15,25 @@ pub fn period(first: Date, last: Date) -> Text {
 }
 
 pub fn workdays(count: Int) -> Text { count.with_noun("working day", "working days") }
+
+// Lists dates that are in order, and joins those that follow one another.
+pub fn runs(days: [Date]) -> Text {
+  var found = List<(Date, Date)>()
+  for date in days {
+    if edit found.last() is some(run) and run.1.plus_days(1) == date {
+      run.1 = date
+    } else {
+      found.push((date, date))
+    }
+  }
+
+  found
+    .map(((first, last)) => if first == last {
+      short(first)
+    } else {
+      "{short(first)} – {short(last)}"
+    })
+    .join(", ")
+}
+
+fn short(date: Date) -> Text { locale.date(date, :month_and_day) }

@@ -3,12 +3,17 @@ import icons { Icon }
 import locale
 import ../../src/account
 import ../../src/request_views
+import ../../src/stand_ins
+import ./favors { AnsweredFavor, Question }
 import ./layout { Shell }
 import ./request_parts { RequestList }
 
 view HomeScreen() at "/" in Shell {
   live me = await Server.account.me()
   live my_requests = await Server.request_views.mine()
+  live my_favors = await Server.stand_ins.mine()
+  live questions = @my_favors.filter(it => it.reply is :asked)
+  live answered = @my_favors.filter(it => it.reply is not :asked)
   live coming = @my_requests
     .filter(it => it.last >= @me.today and it.stage is not :withdrawn)
     .sorted_by(it => it.first)
@@ -17,11 +22,23 @@ view HomeScreen() at "/" in Shell {
     <hgroup><h1>"Hello, {@me.name}"</h1><p>{locale.date(@me.today, :full)}</p></hgroup>
     <a class="button primary" href="/ask"><Icon name={icons.tree_palm}/>"Ask for leave"</a>
   </header>
+  if not @questions.is_empty() {
+    <div id="questions">
+      for favor in @questions { <Question favor={favor}/> }
+    </div>
+  }
   <div class="columns">
     <section id="my-leave">
       <h2>"Your leave"</h2>
       if @coming.is_empty() { <p class="muted">"You have no time off coming up."</p> }
       <RequestList requests={@coming} shows_names={false}/>
+    </section>
+    <section id="my-cover">
+      <h2>"Your cover for others"</h2>
+      if @answered.is_empty() { <p class="muted">"You haven't agreed to cover anything."</p> }
+      <ul class="list">
+        for favor in @answered { <AnsweredFavor favor={favor}/> }
+      </ul>
     </section>
   </div>
 }

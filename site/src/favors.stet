@@ -1,0 +1,90 @@
+// What someone has been asked to cover, and what they've said.
+import calls
+import locale
+import time { Date }
+import ../../src/stand_ins { Answer, Favor }
+import ./dates
+
+fn reason_for(favor: Favor) -> Text {
+  if favor.depends_on.is_empty() {
+    return "{favor.holder} usually does this, and won't be able to."
+  }
+
+  hopefuls = locale.list(favor.depends_on)
+  if favor.depends_on.has(favor.holder) { return "{hopefuls} would like time off." }
+  "{hopefuls} would like time off, which would leave {favor.holder}'s usual duty open."
+}
+
+pub view Question(favor: Favor) {
+  live decision = calls.deciding_on(favor)
+  var unticked: List<Date> = []
+  live ticked = favor.dates.filter(date => not @unticked.has(date))
+  live extent = if @ticked.size == favor.dates.size {
+    Text("")
+  } else {
+    " {@ticked.size.with_noun("day", "days")}"
+  }
+
+  fn answer(given: Answer) {
+    await Server.stand_ins.answer(@decision.seen, @ticked, given)
+    @unticked = []
+  }
+
+  <article class="card stack question">
+    <hgroup><h3>"Can you cover {favor.duty}?"</h3><p>{reason_for(favor)}</p></hgroup>
+    <div class="chips" role="group" aria-label="Days to answer for">
+      for date in favor.dates key date {
+        <label class="tick">
+          <input
+            type="checkbox"
+            checked={not @unticked.has(date)}
+            on.change={
+              if checked { @unticked.retain(it => it != date) } else { @unticked.push(date) }
+            }
+          />
+          {dates.day(date)}
+        </label>
+      }
+    </div>
+    <div class="row">
+      <button class="primary" disabled={@ticked.is_empty()} on.click={await answer(:accept)}>
+        "Accept{@extent}"
+      </button>
+      <button disabled={@ticked.is_empty()} on.click={await answer(:decline)}>
+        "Decline{@extent}"
+      </button>
+      <small class="muted">
+        if favor.depends_on.is_empty() {
+          "A yes is final."
+        } else {
+          "You can back out until it's approved."
+        }
+      </small>
+    </div>
+  </article>
+}
+
+pub view AnsweredFavor(favor: Favor) {
+  live decision = calls.deciding_on(favor)
+
+  fn answer(given: Answer) {
+    await Server.stand_ins.answer(@decision.seen, favor.dates, given)
+  }
+
+  <li>
+    <div>{favor.duty}<small class="when">{dates.runs(favor.dates)}</small></div>
+    match favor.reply {
+      :booked => <span class="badge success">"Confirmed"</span>
+      :declined => {
+        <button class="ghost small" on.click={await answer(:reconsider)}>
+          "I'm free after all"
+        </button>
+        <span class="badge">"Declined"</span>
+      }
+      else => {
+        <button class="ghost small" on.click={await answer(:decline)}>"Back out"</button>
+        <span class="badge warning">"If approved"</span>
+      }
+    }
+  </li>
+}

@@ -1,0 +1,86 @@
+// What someone has been asked to cover, and their answers.
+import calls { Seen }
+import time { Date }
+import server/backend { Now, Tx, User }
+import ./access
+import ./cover { Reply }
+import ./replanning
+import ./state { State }
+
+// The days on which someone is wanted for one duty, for the same reason and with the same reply.
+pub data Favor {
+  key id: Text,
+  duty_id: Text,
+  duty: Text,
+  holder: Text,
+  depends_on: List<Text>,  // It's only needed if one of these people gets leave.
+  reply: Reply,
+  dates: List<Date> = [],
+}
+
+pub type Answer = accept | decline | reconsider
+
+fn favors(db: State, person_id: Str, today: Date) -> List<Favor> {
+  var grouped = Map<Text, Favor>()
+  for ((date, duty_id, _), reply) in access.own_stand_ins(db, person_id, today) {
+    duty = db.duties.get(duty_id) else continue
+    hopefuls: List<Text> = match replanning.wanted(db, date, today).get((duty_id, person_id)) {
+      some(:leave_for(people)) => people
+      else => []
+    }
+
+    id: Text = "{duty_id} {reply.name} {hopefuls.join(" ")}"
+    favor = Favor {
+      id,
+      duty_id,
+      duty: duty.name,
+      holder: db.name_of(duty.holder_id),
+      depends_on: hopefuls.map(it => db.name_of(it)),
+      reply,
+    }
+
+    grouped.get_or_insert(id, favor).dates.push(date)
+  }
+
+  grouped.values()
+}
+
+export query mine(user: User, db: State, now: Now) -> List<Favor> {
+  favors(db, user.id, db.today(now))
+}
+
+// Answers for some or all of a favor's days.
+export mutation answer(
+  edit db: State,
+  edit tx: Tx,
+  seen: Seen<Favor>,
+  dates: List<Date>,
+  given: Answer,
+) {
+  favor = favors(db, tx.user_id, db.today(tx.now)).first_where(it => it.id == seen.value.id)
+    else fail calls.not_found("That cover has changed, or is no longer needed.")
+  seen.check_unchanged(favor)
+  if favor.reply is :booked {
+    fail calls.forbidden(
+      "A colleague's leave now relies on you. If you can't be there, ask for that day off."
+    )
+  }
+
+  chosen = favor.dates.filter(date => dates.has(date))
+  if chosen.is_empty() or chosen.size != dates.size {
+    fail calls.invalid("Choose from the days that you were asked about.")
+  }
+
+  for date in chosen {
+    db.stand_ins.put((date, favor.duty_id, tx.user_id), reply_for(given))
+  }
+
+  replanning.replan(edit db, edit tx, chosen)
+}
+
+// Someone who takes back a no doesn't displace whoever has said yes since. They can be asked again.
+table reply_for(given: Answer) -> Reply {
+  :accept     => :accepted
+  :decline    => :declined
+  :reconsider => :asked
+}

@@ -1,0 +1,112 @@
+import test_tabs { css }
+import server/scenarios { wait }
+import ./main { play }
+import ./office { Office, march }
+import ./workdays
+import ./duties
+import ./people
+
+with scenarios
+
+test "each stand-in in a chain is asked, and the request is ready when all have agreed" {
+  play(() => {
+    office = Office()
+    id = office.bo.ask(12, 15)
+    expect office.ann.favors() == ["Payroll asked 12 15"]
+    expect office.cy.favors() == ["Reception asked 12 15"]
+    expect office.di.favors().is_empty()
+    office.ann.say(:accept)
+    expect office.stage(id) is :finding_cover
+    office.cy.say(:accept)
+    expect office.stage(id) is :ready
+  })
+}
+
+test "a stand-in takes some days, and the rest go to the next person" with test_tabs {
+  play(() => {
+    office = Office()
+    _ = office.ann.ask(10, 12)
+    tab = office.cy.client.open_tab("/")
+    expect tab.texts(css("#questions h3")) == ["Can you cover Reception?"]
+    expect tab.texts(css("#questions .tick")) == ["Wed, Mar 10", "Thu, Mar 11", "Fri, Mar 12"]
+    tab.click("Thu, Mar 11")
+    tab.click("Accept 2 days")
+    tab.click("Decline")
+    expect office.cy.favors() == ["Reception accepted 10 12", "Reception declined 11"]
+    expect office.di.favors() == ["Reception asked 11"]
+    expect tab.texts(css("#my-cover .when")) == ["Mar 10, Mar 12", "Mar 11"]
+
+    tab.click("Back out")
+    expect office.di.favors() == ["Reception asked 10 11 12"]
+  })
+}
+
+test "if everyone declines, the day isn't called uncoverable, and one of them can reconsider"
+    with test_tabs {
+  play(() => {
+    office = Office()
+    id = office.ann.ask(10, 10)
+    office.cy.say(:decline)
+    office.di.say(:decline)
+    expect office.stage(id) is :declined
+    tab = office.di.client.open_tab("/")
+    tab.click("I'm free after all")
+    tab.click("Accept")
+    expect office.stage(id) is :ready
+  })
+}
+
+test "a yes ends with the request that it was for" {
+  play(() => {
+    office = Office()
+    id = office.ann.ask(1, 5)
+    office.cy.say(:accept)
+    if each(true, false) { office.ann.withdraw(id) } else { wait(24h) }
+    expect office.cy.favors().is_empty()
+    _ = office.ann.ask(4, 5)
+    expect office.cy.favors() == ["Reception asked 4 5"]
+  })
+}
+
+test "nobody answers a question that wasn't put to them, or has gone" {
+  play(() => {
+    office = Office()
+    id = office.ann.ask(10, 10)
+    seen = Seen.of(office.cy.client.send(Server.stand_ins.mine())[0])
+    accepting = Server.stand_ins.answer(seen, [march(10)], :accept)
+    expect office.di.client.send(accepting) fails e and e.kind is :not_found
+    expect office.manager.send(accepting) fails e and e.kind is :not_found
+    expect office.cy.client.send(
+      Server.stand_ins.answer(seen, [march(10), march(11)], :accept)
+    ) fails e and e.kind is :invalid
+    office.ann.withdraw(id)
+    expect office.cy.client.send(accepting) fails e
+      and e.message == "That cover has changed, or is no longer needed."
+  })
+}
+
+test "the questions follow the manager's changes to days and duties" {
+  play(() => {
+    office = Office()
+    _ = office.ann.ask(10, 11)
+    office.cy.say(:accept)
+    office.manager.send(Server.workdays.close(march(11), "Fair"))
+    expect office.cy.favors() == ["Reception accepted 10"]
+    office.manager.send(Server.workdays.reopen(march(11)))
+    expect office.cy.favors() == ["Reception accepted 10", "Reception asked 11"]
+    office.train("Reception", [office.di.id])
+    expect office.cy.favors().is_empty() and office.di.favors() == ["Reception asked 10 11"]
+    office.manager.send(Server.duties.remove(Seen.of(office.duty("Reception"))))
+    expect office.di.favors().is_empty()
+  })
+}
+
+test "a leaver's duty is offered two weeks ahead, day by day" {
+  play(() => {
+    office = Office()
+    office.manager.send(Server.people.set_disabled(office.ed.id, true))
+    expect office.cy.favors() == ["Post asked 1 2 3 4 5 8 9 10 11 12 15"]
+    wait(24h)
+    expect office.cy.favors() == ["Post asked 2 3 4 5 8 9 10 11 12 15 16"]
+  })
+}
