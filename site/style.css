@@ -41,3 +41,4 @@
 .mark { display: inline-flex }
 #questions { display: grid; grid-template-columns: repeat(auto-fit, minmax(min(22rem, 100%), 1fr)); gap: 1rem }
 .question { border-inline-start: 4px solid var(--warning) }
+.decision input { flex: 1 1 16rem; width: auto }

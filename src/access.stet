@@ -41,6 +41,20 @@ pub fn notes(user: User, stored: Private<Notes>) -> read Notes? {
   stored.read(private_rows.read_as(reader_id))
 }
 
+pub fn notes_on(db: State, user: User, request_id: Str) -> Notes {
+  stored = db.notes.get(request_id) else fail calls.not_found()
+  copy (notes(user, stored) else fail calls.not_found())
+}
+
+// Says why the user can't decide a request, if they can't.
+pub fn decision_refusal(db: State, user: User, saved: Request, today: Date) -> Literal? {
+  if not is_manager(user) { return "Only a manager can decide a request." }
+  if saved.person_id == user.id { return "Another manager has to decide your own request." }
+  if saved.status is not :pending { return "That request has already been decided or withdrawn." }
+  if not db.is_waiting(saved, today) { return "That request has lapsed." }
+  none
+}
+
 // Says why the user can't withdraw a request, if they can't. The page offers only what this allows.
 pub fn withdrawal_refusal(user: User, saved: Request, today: Date) -> Str? {
   if saved.person_id != user.id { return "Only the person who asked can withdraw a request." }

@@ -81,6 +81,17 @@ pub fn Day.plan(self) -> Plan {
   Plan { verdict: verdict_on(posts), posts, bottleneck: found.bottleneck.map(i => copy @needs[i]) }
 }
 
+// Those who hope for the day off and could have it, as this person could, but not both together.
+pub fn Day.rivals_of(self, person: Str) -> List<Text> {
+  if not @can_spare([person]) { return [] }
+  @hoping_for_leave.keys().filter(rival => @can_spare([rival]) and not @can_spare([person, rival]))
+}
+
+fn Day.can_spare(take self, people: [Str]) -> Bool {
+  for person in people { @absent.add(person) }
+  @plan().verdict is not :uncoverable
+}
+
 fn Day.candidates(self, need: Need) -> List<Candidate> {
   var everyone: List<Text> = [need.holder_id]
   everyone.extend(need.trained_ids)

@@ -10,6 +10,7 @@ import calls { Edit, Seen }
 import time { Date }
 import server/scenarios { TestClient }
 import ./account { signed_in }
+import ./decisions
 import ./duties { Details }
 import ./people { invited }
 import ./request_views { Detail, Stage }
@@ -95,4 +96,28 @@ pub fn Worker.say(self, answer: stand_ins.Answer) {
   favor = @client.send(Server.stand_ins.mine()).first_where(it => it.reply is :asked)
     else panic("they haven't been asked")
   @client.send(Server.stand_ins.answer(Seen.of(favor), favor.dates, answer))
+}
+
+pub fn Office.workers(self) -> List<Worker> { [@ann, @bo, @cy, @di, @ed] }
+
+// Everyone says yes until nobody has a question left.
+pub fn Office.all_accept(self) {
+  while @workers().first_where(worker => worker.favors().any(it => it.contains("asked")))
+      is some(asked) {
+    asked.say(:accept)
+  }
+}
+
+pub fn Office.approval(self, id: Str) -> calls.ExportCall<()> {
+  Server.decisions.decide(Seen.of(@detail(id).proposal), :approve, "")
+}
+
+pub fn Office.approve(self, id: Str) { @manager.send(@approval(id)) }
+
+// Takes a request all the way to its approval, and returns its id.
+pub fn Office.grant(self, worker: Worker, first: Int, last: Int) -> Text {
+  id = worker.ask(first, last)
+  @all_accept()
+  @approve(id)
+  id
 }

@@ -37,20 +37,24 @@ pub fn days_in_play(db: State, today: Date) -> List<Date> {
   dates.into_list().sorted()
 }
 
+fn is_in_play(db: State, date: Date, today: Date) -> Bool {
+  time.days_between(today, date) <= vacancy_notice_days
+    or db.requests.count_by(it => it.open_on, date) > 0
+    or db.stand_ins.all().under(date).values().has(:booked)
+}
+
 // Why a stand-in is wanted: for the day as it stands, or only if one of these people gets leave.
 pub type Cause = absence | leave_for(List<Text>)
 
 // The stand-ins that a day's plans have, by duty and person.
 pub fn wanted(db: State, date: Date, today: Date) -> Map<(Text, Text), Cause> {
   var causes = Map<(Text, Text), Cause>()
-  is_in_play = time.days_between(today, date) <= vacancy_notice_days
-    or db.requests.count_by(it => it.open_on, date) > 0
-  if not db.is_workday(date) or not is_in_play { return causes }
+  if not db.is_workday(date) or not is_in_play(db, date, today) { return causes }
 
   facts = schedule.day(db, date, today)
   for key in facts.plan().stand_ins() { causes[key] = :absence }
   for person_id in facts.hoping_for_leave {
-    plan = facts.without(person_id).plan()
+    plan = (copy facts).without(person_id).plan()
     if plan.verdict is :uncoverable { continue }  // No answer could help.
     for key in plan.stand_ins() {
       if edit causes.get_or_insert(key, :leave_for([])) is :leave_for(people) {

@@ -1,6 +1,6 @@
 // Gathers the facts about a day from the saved data, for cover.stet to plan with.
 import time { Date }
-import ./cover { Day, Need, Verdict }
+import ./cover { Day, Need, Plan, Verdict }
 import ./state { Request, State }
 
 // The day as it stands, without the requests that are still waiting.
@@ -28,10 +28,15 @@ pub fn day(db: State, date: Date, today: Date) -> Day {
   facts
 }
 
+// One of a request's days, as it would be if the request were approved.
+pub fn plan_with(db: State, request: Request, date: Date, today: Date) -> Plan {
+  day(db, date, today).without(request.person_id).plan()
+}
+
 // How the worst of a request's days would stand if it were approved.
 pub fn verdict(db: State, request: Request, today: Date) -> Verdict {
   db.workdays(request.first, request.last)
-      .map(date => day(db, date, today).without(request.person_id).plan().verdict)
+      .map(date => plan_with(db, request, date, today).verdict)
       .max_by(it => Int(it))
     else :covered
 }

@@ -110,3 +110,15 @@ test "a leaver's duty is offered two weeks ahead, day by day" {
     expect office.cy.favors() == ["Post asked 2 3 4 5 8 9 10 11 12 15 16"]
   })
 }
+
+test "a far-off booking for a leaver's duty outlasts the request that led to it" {
+  play(() => {
+    office = Office()
+    office.manager.send(Server.people.set_disabled(office.ed.id, true))
+    office.cy.say(:accept)
+    id = office.di.ask(30, 30)
+    office.cy.say(:accept)
+    office.di.withdraw(id)
+    expect office.cy.favors() == ["Post booked 1 2 3 4 5 8 9 10 11 12 15 30"]
+  })
+}

@@ -128,3 +128,29 @@ test "a stand-in can't back out once they're booked" {
   expect is_allowed_from(agreed, "cy", 0, db => db.stand_ins.put(cy_on("desk"), now))
     == (was is :accepted)
 }
+
+fn approve(edit db: State, person_id: Str, duty_id: Str) {
+  db.requests.put(person_id, leave(person_id, :approved))
+  db.stand_ins.put(cy_on(duty_id), :booked)
+}
+
+test "leave is approved only if every duty is then filled" {
+  var db = sample()
+  for duty_id in ["desk", "post"] { db.stand_ins.put(cy_on(duty_id), :accepted) }
+  db.requests.put("cy", leave("cy", :pending))
+  expect is_allowed_from(db, "meg", as_manager, next => approve(edit next, "ed", "post"))
+  expect not is_allowed_from(db, "meg", as_manager, next => approve(edit next, "ed", "desk"))
+
+  // Now Cy would be on two duties, or on one while away.
+  approve(edit db, "ann", "desk")
+  expect not is_allowed_from(db, "meg", as_manager, next => approve(edit next, "ed", "post"))
+  expect not is_allowed_from(db, "meg", as_manager, next => approve(edit next, "cy", "desk"))
+}
+
+test "only a manager's change can open a gap" {
+  var db = sample()
+  approve(edit db, "ann", "desk")
+  role = each(0, as_manager)
+  expect is_allowed_from(db, "cy", role, next => next.stand_ins.remove(cy_on("desk")))
+    == (role == as_manager)
+}

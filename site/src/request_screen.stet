@@ -6,6 +6,7 @@ import ../../src/request_views { Detail }
 import ../../src/requests
 import ./cover_calendar { CoverCalendar }
 import ./dates
+import ./decision_form { DecisionForm }
 import ./layout { Shell }
 import ./outlook { Outlook }
 import ./request_parts { StageBadge }
@@ -28,6 +29,12 @@ view RequestScreen(id: Text) at "/requests/{id}" in Shell {
   <Remark author={@detail.decided_by else ""} text={@detail.reply}/>
   if not @detail.weeks.is_empty() {
     if @summary.last >= @me.today { <Outlook weeks={@detail.weeks}/> }
+    for clash in @detail.clashes {
+      <p class="alert warning clash">
+        "{clash.person} has asked for {dates.runs(clash.dates)} too. Either request can be covered, but not both."
+      </p>
+    }
+    if @detail.may_decide { <DecisionForm detail={@detail}/> }
     <CoverCalendar weeks={@detail.weeks} today={@me.today}>
       <h2>
         if @detail.standing.status is :pending { "Cover if this is approved" } else { "Cover" }

@@ -1,0 +1,56 @@
+// A manager approves a request or turns it down.
+import calls { Seen }
+import time { Date }
+import server/backend { Tx, User }
+import server/private_rows { Private }
+import ./access
+import ./cover { Verdict }
+import ./replanning
+import ./request_views { Proposal }
+import ./schedule
+import ./state { Notes, Request, State }
+import ./wording
+
+pub type Note = state.Note
+pub type Decision = approve | turn_down
+
+// Cover is worked out again here, in the transaction. So of two requests that leave a gap between
+// them, the second is refused, whatever the manager's screen showed.
+export mutation decide(
+  user: User,
+  edit db: State,
+  edit tx: Tx,
+  seen: Seen<Proposal>,
+  decision: Decision,
+  reply: Note,
+) {
+  (id, today) = (seen.value.id, db.today(tx.now))
+  var request = access.request(db, user, id)
+  if access.decision_refusal(db, user, request, today) is some(reason) {
+    fail calls.forbidden(reason)
+  }
+
+  if decision is :approve { check_covered(db, request, today) }
+  seen.check_unchanged(Proposal(db, id, request, today))
+
+  request.status = if decision is :approve { :approved } else { :turned_down }
+  request.decided_by = user.id
+  db.requests.put(id, request)
+  db.notes.put(id, Private(request.person_id, Notes { ..access.notes_on(db, user, id), reply }))
+  replanning.replan_request(edit db, edit tx, request)
+}
+
+fn check_covered(db: State, request: Request, today: Date) {
+  for date in db.workdays(request.first, request.last) {
+    if objection(schedule.plan_with(db, request, date, today).verdict) is some(reason) {
+      fail calls.invalid("This can't be approved, since {wording.day(date)} {reason}.")
+    }
+  }
+}
+
+table objection(verdict: Verdict) -> Str? {
+  :covered     => none
+  :waiting     => "still needs a stand-in's yes"
+  :declined    => "needs a stand-in who has declined"
+  :uncoverable => "would be left with a duty that nobody can fill"
+}
