@@ -24,6 +24,7 @@
 
 /* Parts that several screens use */
 .person { display: inline-flex; align-items: center; gap: 0.5rem }
+.sections { --gap: 2rem; align-content: start }
 .chips { display: inline-flex; flex-wrap: wrap; gap: 0.375rem }
 .field-group { display: grid; gap: 0.375rem }
 .pair { display: grid; grid-template-columns: repeat(auto-fit, minmax(9rem, 1fr)); gap: 1rem }

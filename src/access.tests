@@ -16,7 +16,7 @@ test "each route keeps users apart" with scenarios {
     :shared("/_calls/reset/*"),
     :shared("/_calls/duties/*"),
     // The calendar in these replies names colleagues. A test below covers the notes.
-    :shared_reply("/_calls/request_views/one /_calls/requests/preview"),
+    :shared_reply("/_calls/calendar/* /_calls/request_views/one /_calls/requests/preview"),
   ])
 }
 

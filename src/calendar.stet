@@ -1,5 +1,6 @@
 // The calendar of cover, as it stands or as it would be if some leave were approved.
 import time { Date }
+import server/backend { Now, User }
 import ./cover { Day, Filling, Need, Verdict }
 import ./schedule
 import ./state { Request, State }
@@ -21,6 +22,22 @@ pub data CalendarDay {
 }
 
 pub data Week { key monday: Date, days: List<CalendarDay> }
+
+// Starts with the week that has `from` in it, or else this week.
+export query four_weeks(_user: User, db: State, now: Now, from: Date?) -> List<Week> {
+  today = db.today(now)
+  first = from else today
+  weeks(db, first, first.plus_days(21) else first, date => as_it_stands(db, date, today))
+}
+
+export query current_day(_user: User, db: State, now: Now) -> CalendarDay {
+  today = db.today(now)
+  as_it_stands(db, today, today)
+}
+
+pub fn as_it_stands(db: State, date: Date, today: Date) -> CalendarDay {
+  describe(db, schedule.day(db, date, today), date, today)
+}
 
 // The weeks that a request touches. If it's waiting, they're shown as if it were approved.
 pub fn around(db: State, request: Request, today: Date) -> List<Week> {

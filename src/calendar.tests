@@ -1,7 +1,8 @@
 import test_tabs { BrowserTab, css }
-import server/scenarios
+import server/scenarios { wait }
 import ./main { play }
 import ./office { Office, march }
+import ./workdays
 
 with scenarios, test_tabs
 
@@ -38,5 +39,38 @@ test "an uncoverable day says which duties are short of people" {
     tab.click("Wednesday, March 10, 2027")
     expect tab.texts(css("dialog .alert"))
       == ["Post and Archive need 2 people, and only Cy is at work and trained for them."]
+  })
+}
+
+test "the calendar counts approved leave, and only mentions what's been asked for" {
+  play(() => {
+    office = Office()
+    _ = office.grant(office.bo, 1, 3)
+    _ = office.grant(office.ed, 29, 29)
+    _ = office.ann.ask(9, 9)
+    office.di.withdraw(office.di.ask(9, 9))
+    office.manager.send(Server.workdays.close(march(26), "Good Friday"))
+    wait(24h)
+
+    tab = office.di.client.open_tab("/calendar")
+    expect tab.count(css(".day")) == 20
+    expect shown_on(tab, 1) == "Bo away"
+    expect shown_on(tab, 3) == "Covered / Bo away / Cy on Reception / Ann on Payroll"
+    expect shown_on(tab, 4) == "Covered"
+    expect shown_on(tab, 9) == "Covered / Ann has asked"
+    expect shown_on(tab, 26) == "Closed for Good Friday"
+    tab.click("Later")
+    expect shown_on(tab, 29) == "Covered / Ed away / Cy on Post"
+    expect tab.is_visible("March – April 2027")
+
+    tab.click("Home")
+    expect tab.texts(css("#today .name")) == ["Cy", "Ann", "Ed"]
+  })
+}
+
+test "the calendar can be opened at either end of time" {
+  play(() => {
+    tab = Office().di.client.open_tab("/calendar?from={each("0000-01-01", "9999-12-31")}")
+    expect tab.count(css(".day")) > 0
   })
 }

@@ -15,9 +15,10 @@ pub data Day {
   replies: Map<(Text, Text), Reply> = Map(),  // by duty and person
 }
 
-pub fn Day.without(take self, person: Str) -> Day {
-  @absent.add(person)
-  self
+pub fn Day.without(self, person: Str) -> Day {
+  var day = copy self
+  day.absent.add(person)
+  day
 }
 
 pub type Filling = holder | stand_in(Reply) | nobody
@@ -83,14 +84,12 @@ pub fn Day.plan(self) -> Plan {
 
 // Those who hope for the day off and could have it, as this person could, but not both together.
 pub fn Day.rivals_of(self, person: Str) -> List<Text> {
-  if not @can_spare([person]) { return [] }
-  @hoping_for_leave.keys().filter(rival => @can_spare([rival]) and not @can_spare([person, rival]))
+  if not @can_spare(person) { return [] }
+  short_handed = @without(person)
+  @hoping_for_leave.keys().filter(rival => not short_handed.can_spare(rival) and @can_spare(rival))
 }
 
-fn Day.can_spare(take self, people: [Str]) -> Bool {
-  for person in people { @absent.add(person) }
-  @plan().verdict is not :uncoverable
-}
+fn Day.can_spare(self, person: Str) -> Bool { @without(person).plan().verdict is not :uncoverable }
 
 fn Day.candidates(self, need: Need) -> List<Candidate> {
   var everyone: List<Text> = [need.holder_id]

@@ -54,7 +54,7 @@ pub fn wanted(db: State, date: Date, today: Date) -> Map<(Text, Text), Cause> {
   facts = schedule.day(db, date, today)
   for key in facts.plan().stand_ins() { causes[key] = :absence }
   for person_id in facts.hoping_for_leave {
-    plan = (copy facts).without(person_id).plan()
+    plan = facts.without(person_id).plan()
     if plan.verdict is :uncoverable { continue }  // No answer could help.
     for key in plan.stand_ins() {
       if edit causes.get_or_insert(key, :leave_for([])) is :leave_for(people) {

@@ -4,6 +4,7 @@ import server/http
 import server/jobs
 import ./account
 import ./account_mail
+import ./calendar
 import ./decisions
 import ./duties
 import ./people
@@ -25,6 +26,7 @@ pub fn config() -> http.Config {
 // A file's add_routes serves its queries and mutations.
 pub fn add(edit router: backend.Router) {
   account.add_routes(edit router)
+  calendar.add_routes(edit router)
   decisions.add_routes(edit router)
   duties.add_routes(edit router)
   people.add_routes(edit router)

@@ -5,6 +5,7 @@ import site
 import ./layout { Porch }
 import ./account_screen
 import ./ask_screen
+import ./calendar_screen
 import ./duties_screen
 import ./home_screen
 import ./people_screen

@@ -37,3 +37,8 @@ pub fn runs(days: [Date]) -> Text {
 }
 
 fn short(date: Date) -> Text { locale.date(date, :month_and_day) }
+
+pub fn months(first: Date, last: Date) -> Text {
+  end = locale.date(last, :month_and_year)
+  if first.month == last.month { end } else { "{locale.date(first, :month)} – {end}" }
+}

@@ -2,14 +2,17 @@
 import icons { Icon }
 import locale
 import ../../src/account
+import ../../src/calendar { CalendarDay }
 import ../../src/request_views
 import ../../src/stand_ins
+import ./cover_parts { Lineup }
 import ./favors { AnsweredFavor, Question }
 import ./layout { Shell }
 import ./request_parts { RequestList }
 
 view HomeScreen() at "/" in Shell {
   live me = await Server.account.me()
+  live today = await Server.calendar.current_day()
   live my_requests = await Server.request_views.mine()
   live my_favors = await Server.stand_ins.mine()
   live questions = @my_favors.filter(it => it.reply is :asked)
@@ -28,17 +31,30 @@ view HomeScreen() at "/" in Shell {
     </div>
   }
   <div class="columns">
-    <section id="my-leave">
-      <h2>"Your leave"</h2>
-      if @coming.is_empty() { <p class="muted">"You have no time off coming up."</p> }
-      <RequestList requests={@coming} shows_names={false}/>
-    </section>
-    <section id="my-cover">
-      <h2>"Your cover for others"</h2>
-      if @answered.is_empty() { <p class="muted">"You haven't agreed to cover anything."</p> }
-      <ul class="list">
-        for favor in @answered { <AnsweredFavor favor={favor}/> }
-      </ul>
-    </section>
+    <div class="stack sections">
+      <section id="my-leave">
+        <h2>"Your leave"</h2>
+        if @coming.is_empty() { <p class="muted">"You have no time off coming up."</p> }
+        <RequestList requests={@coming} shows_names={false}/>
+      </section>
+      <section id="my-cover">
+        <h2>"Your cover for others"</h2>
+        if @answered.is_empty() { <p class="muted">"You haven't agreed to cover anything."</p> }
+        <ul class="list">
+          for favor in @answered { <AnsweredFavor favor={favor}/> }
+        </ul>
+      </section>
+    </div>
+    <section id="today"><h2>"On duty today"</h2><Today day={@today}/></section>
   </div>
+}
+
+view Today(day: CalendarDay) {
+  if day.cover is some(planned) {
+    if planned.assignments.is_empty() { <p class="muted">"No duties have been listed yet."</p> }
+    <Lineup planned={planned}/>
+    if not day.away.is_empty() { <p class="muted">"Away: {locale.list(day.away)}"</p> }
+  } else {
+    <p class="muted">"The department is closed today."</p>
+  }
 }

@@ -45,6 +45,9 @@ pub view Shell(children: view()) in Layout {
       <a class="brand" href="/"><Icon name={icons.umbrella}/>"Covered"</a>
       <nav>
         <NavLink section="" href="/"><Icon name={icons.house}/>"Home"</NavLink>
+        <NavLink section="calendar" href="/calendar">
+          <Icon name={icons.calendar_days}/>"Calendar"
+        </NavLink>
         <NavLink section="duties" href="/duties">
           <Icon name={icons.clipboard_list}/>"Duties"
         </NavLink>
