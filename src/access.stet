@@ -2,7 +2,7 @@
 // themselves. An export that takes `Staff` is for managers alone.
 import calls
 import time { Date }
-import server/backend { User }
+import server/backend { Staff, User }
 import server/private_rows { Private }
 import ./cover { Reply }
 import ./roles { Role }
@@ -10,6 +10,10 @@ import ./state { Notes, Request, Shift, State }
 
 pub fn is_manager(user: User) -> Bool { user.role >= Role.manager.rank() }
 pub fn is_admin(user: User) -> Bool { user.role >= Role.admin.rank() }
+
+pub fn all_requests(db: State, _manager: Staff) -> List<(Text, Request)> {
+  db.requests.all().to_list()
+}
 
 pub fn own_requests(db: State, user: User) -> List<(Text, Request)> {
   db.requests.all_with_key(it => it.person, user.id).to_list()

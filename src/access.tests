@@ -69,6 +69,7 @@ fn set_up_users(name: Str) -> Customer {
     staff_only: [
       "/_calls/people/*",
       "/_calls/workdays/*",
+      "/_calls/desk/*",
       "/_calls/duties/* except /_calls/duties/roster",
     ],
     refused: [(signed_out, "/_calls/account/me"), (clerk, only_for_admins)],

@@ -1,4 +1,5 @@
 // Requests as the page shows them.
+import fields
 import time { Date }
 import server/backend { Now, User }
 import ./access
@@ -25,6 +26,8 @@ pub data Summary {
   stage: Stage,
   made_at: Moment,
 }
+
+pub Summary is fields.Fields
 
 // What someone has to have seen of a request in order to close it.
 pub data Standing { id: Text, status: Status }

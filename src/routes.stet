@@ -6,6 +6,7 @@ import ./account
 import ./account_mail
 import ./calendar
 import ./decisions
+import ./desk
 import ./duties
 import ./people
 import ./replanning
@@ -28,6 +29,7 @@ pub fn add(edit router: backend.Router) {
   account.add_routes(edit router)
   calendar.add_routes(edit router)
   decisions.add_routes(edit router)
+  desk.add_routes(edit router)
   duties.add_routes(edit router)
   people.add_routes(edit router)
   request_views.add_routes(edit router)

@@ -10,6 +10,7 @@ import ./duties_screen
 import ./home_screen
 import ./people_screen
 import ./request_screen
+import ./requests_screen
 import ./reset_screens
 import ./sign_in { SignInForm }
 import ./workdays_screen

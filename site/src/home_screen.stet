@@ -8,6 +8,7 @@ import ../../src/stand_ins
 import ./cover_parts { Lineup }
 import ./favors { AnsweredFavor, Question }
 import ./layout { Shell }
+import ./managers_desk { ManagersDesk }
 import ./request_parts { RequestList }
 
 view HomeScreen() at "/" in Shell {
@@ -30,6 +31,7 @@ view HomeScreen() at "/" in Shell {
       for favor in @questions { <Question favor={favor}/> }
     </div>
   }
+  if @me.is_manager { <ManagersDesk/> }
   <div class="columns">
     <div class="stack sections">
       <section id="my-leave">

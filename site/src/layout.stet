@@ -48,6 +48,7 @@ pub view Shell(children: view()) in Layout {
         <NavLink section="calendar" href="/calendar">
           <Icon name={icons.calendar_days}/>"Calendar"
         </NavLink>
+        <NavLink section="requests" href="/requests"><Icon name={icons.inbox}/>"Requests"</NavLink>
         <NavLink section="duties" href="/duties">
           <Icon name={icons.clipboard_list}/>"Duties"
         </NavLink>

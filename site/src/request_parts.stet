@@ -2,17 +2,22 @@
 import ../../src/request_views { Stage, Summary }
 import ./dates
 
+// A stage's label and its tone.
+pub table stage_look(stage: Stage) -> (Literal, Literal) {
+  :ready         => ("Ready to sign", "primary")
+  :finding_cover => ("Asking stand-ins", "warning")
+  :declined      => ("Stand-ins declined", "danger")
+  :uncoverable   => ("Can't be covered", "danger")
+  :approved      => ("Approved", "success")
+  :turned_down   => ("Turned down", "")
+  :withdrawn     => ("Withdrawn", "")
+  :lapsed        => ("Lapsed", "")
+}
+
 pub view StageBadge(stage: Stage) {
-  match stage {
-    :finding_cover => <span class="badge warning">"Asking stand-ins"</span>
-    :ready => <span class="badge primary">"Ready to sign"</span>
-    :declined => <span class="badge danger">"Stand-ins declined"</span>
-    :uncoverable => <span class="badge danger">"Can't be covered"</span>
-    :approved => <span class="badge success">"Approved"</span>
-    :turned_down => <span class="badge">"Turned down"</span>
-    :withdrawn => <span class="badge">"Withdrawn"</span>
-    :lapsed => <span class="badge">"Lapsed"</span>
-  }
+  (label, tone) = stage_look(stage)
+
+  <span class="badge {tone}">{label}</span>
 }
 
 pub view RequestList(requests: List<Summary>, shows_names: Bool, ...ul) {

@@ -1,0 +1,48 @@
+import test_tabs { css }
+import server/scenarios
+import ./account { signed_in }
+import ./main { play }
+import ./office { Office }
+import ./people
+
+with scenarios, test_tabs
+
+test "a new manager is told how to begin" {
+  play(() => {
+    expect signed_in("admin").open_tab("/").is_visible("Set up your department")
+  })
+}
+
+test "a manager sees what's ready to sign first, and an employee sees only their own requests" {
+  play(() => {
+    office = Office()
+    _ = office.grant(office.ed, 2, 2)
+    _ = (office.ann.ask(3, 9), office.di.ask(22, 23))
+    tab = office.manager.open_tab("/")
+    expect tab.texts(css("#to-decide a")) == ["Di", "Ann"]
+    expect tab.texts(css("#to-decide .badge")) == ["Ready to sign", "Asking stand-ins"]
+    tab.click("Requests")
+    expect tab.texts(css("td .name")) == ["Di", "Ann", "Ed"]
+    expect tab.texts(css("td .workdays")) == ["2", "5", "1"]
+
+    anns = office.ann.client.open_tab("/")
+    expect anns.count(css("#to-decide")) == 0
+    expect anns.texts(css("#my-leave a")) == ["Wed, Mar 3 – Tue, Mar 9, 2027"]
+    anns.click("Requests")
+    expect anns.texts(css("td .name")) == ["Ann"]
+  })
+}
+
+test "when a booked stand-in leaves, the next is asked, and the day is shown as open until they agree" {
+  play(() => {
+    office = Office()
+    _ = office.grant(office.ann, 24, 25)
+    office.manager.send(Server.people.set_disabled(office.cy.id, true))
+    tab = office.manager.open_tab("/")
+    expect tab.texts(css("#open-days li a")) == ["Wed, Mar 24", "Thu, Mar 25"]
+    expect tab.texts(css("#open-days small"))[0] == "Di has been asked to cover Reception."
+    office.di.say(:accept)
+    tab.reload()
+    expect tab.count(css("#open-days")) == 0 and office.di.favors() == ["Reception booked 24 25"]
+  })
+}
