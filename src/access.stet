@@ -61,7 +61,8 @@ pub fn decision_refusal(db: State, user: User, saved: Request, today: Date) -> L
 
 // Says why the user can't withdraw a request, if they can't. The page offers only what this allows.
 pub fn withdrawal_refusal(user: User, saved: Request, today: Date) -> Str? {
-  if saved.person_id != user.id { return "Only the person who asked can withdraw a request." }
+  is_theirs_to_end = saved.person_id == user.id or (saved.status is :unplanned and is_manager(user))
+  if not is_theirs_to_end { return "Only the person who asked can withdraw a request." }
   if not saved.is_open() { return "That request has already been closed." }
   if saved.last < today { return "Those days have already passed." }
   none

@@ -70,6 +70,7 @@ fn set_up_users(name: Str) -> Customer {
       "/_calls/people/*",
       "/_calls/workdays/*",
       "/_calls/desk/*",
+      "/_calls/absences/*",
       "/_calls/duties/* except /_calls/duties/roster",
     ],
     refused: [(signed_out, "/_calls/account/me"), (clerk, only_for_admins)],

@@ -5,14 +5,18 @@ import server/backend { Now, User }
 import ./access
 import ./calendar { Week }
 import ./schedule
-import ./state { Request, State, Status }
+import ./state { Request, State }
 
+pub type Status = state.Status
+
+// The first four are for a request that's waiting, and depend on its cover.
 pub type Stage =
   | ready
   | finding_cover
   | declined
   | uncoverable
   | approved
+  | unplanned
   | turned_down
   | withdrawn
   | lapsed
@@ -86,6 +90,7 @@ fn clashes(db: State, request: Request, today: Date) -> List<Clash> {
 pub fn stage(db: State, request: Request, today: Date) -> Stage {
   match request.status {
     :approved => :approved
+    :unplanned => :unplanned
     :turned_down => :turned_down
     :withdrawn => :withdrawn
     :pending if not db.is_waiting(request, today) => :lapsed

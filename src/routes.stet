@@ -2,6 +2,7 @@
 import server/backend
 import server/http
 import server/jobs
+import ./absences
 import ./account
 import ./account_mail
 import ./calendar
@@ -26,6 +27,7 @@ pub fn config() -> http.Config {
 
 // A file's add_routes serves its queries and mutations.
 pub fn add(edit router: backend.Router) {
+  absences.add_routes(edit router)
   account.add_routes(edit router)
   calendar.add_routes(edit router)
   decisions.add_routes(edit router)

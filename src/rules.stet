@@ -124,6 +124,8 @@ table may_move(from: Status?, to: Status, is_own: Bool, is_manager: Bool) -> Boo
   some(:pending)                    | :approved or :turned_down | false | true => true
   some(:pending) or some(:approved) | :withdrawn                | true  | _    => true
   some(:approved)                   | :approved                 | true  | _    => true  // They've come back early.
+  none                              | :unplanned                | _     | true => true
+  some(:unplanned)                  | :unplanned or :withdrawn  | _     | _    => is_own or is_manager
   _                                 | _                         | _     | _    => false
 }
 

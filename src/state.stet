@@ -36,7 +36,8 @@ pub type Weekday = Int where 1 <= it <= 7
 pub type Occasion = Text
   where not it.is_blank() and it.char_count() <= 60, "Name the occasion, in up to 60 characters."
 
-pub type Status = pending | approved | turned_down | withdrawn
+// An `unplanned` absence is recorded by a manager, and is never asked for or approved.
+pub type Status = pending | approved | unplanned | turned_down | withdrawn
 
 pub data Request {
   person_id: Text,
@@ -47,7 +48,7 @@ pub data Request {
   decided_by: Text? = none,
 } where first <= last
 
-pub fn Request.is_away(self) -> Bool { @status is :approved }
+pub fn Request.is_away(self) -> Bool { @status is :approved | :unplanned }
 pub fn Request.is_open(self) -> Bool { @is_away() or @status is :pending }
 
 pub data RequestIndexes { person: store.Index<Text>, open_on: store.Index<Date> }
@@ -111,12 +112,14 @@ pub fn State.is_waiting(self, request: Request, today: Date) -> Bool {
   request.status is :pending and request.first >= today and @is_employed(request.person_id)
 }
 
-// Finds another of the person's requests that's approved or waiting, and shares a day with this
-// one.
+// Finds another of the person's requests that's live, and shares a day with this one. Someone can
+// fall ill on a day that they've asked for, so unplanned absences are compared only with each
+// other.
 pub fn State.overlap(self, id: Str, request: Request, today: Date) -> Request? {
   for row in @requests.all_with_key(it => it.person, request.person_id) {
     other = row.value()
-    counts = row.key() != id and (other.status is :approved or @is_waiting(other, today))
+    is_same_kind = (other.status is :unplanned) == (request.status is :unplanned)
+    counts = row.key() != id and is_same_kind and (other.is_away() or @is_waiting(other, today))
     if counts and other.first <= request.last and request.first <= other.last { return other }
   }
 

@@ -78,6 +78,12 @@ test "only a manager decides, and never their own request" {
     == (user_id == "meg" and role == as_manager)
 }
 
+test "only a manager records an unplanned absence" {
+  role = each(0, as_manager)
+  expect is_allowed("ann", role, db => db.requests.put("new", leave("ann", :unplanned)))
+    == (role == as_manager)
+}
+
 test "a closed request stays closed" {
   var closed = sample()
   closed.requests.put("cy", leave("cy", each(:withdrawn, :turned_down)))

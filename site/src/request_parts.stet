@@ -9,6 +9,7 @@ pub table stage_look(stage: Stage) -> (Literal, Literal) {
   :declined      => ("Stand-ins declined", "danger")
   :uncoverable   => ("Can't be covered", "danger")
   :approved      => ("Approved", "success")
+  :unplanned     => ("Unplanned absence", "hue-4")
   :turned_down   => ("Turned down", "")
   :withdrawn     => ("Withdrawn", "")
   :lapsed        => ("Lapsed", "")

@@ -49,15 +49,16 @@ view Remark(author: Str, text: Str) {
   }
 }
 
+table withdrawal_label(status: request_views.Status, has_begun: Bool) -> Literal {
+  _          | true => "Back at work today"
+  :pending   | _    => "Withdraw request"
+  :unplanned | _    => "Cancel this absence"
+  _          | _    => "Cancel this leave"
+}
+
 view WithdrawButton(detail: Detail) {
   live decision = calls.deciding_on(detail.standing)
-  live label = if detail.has_begun {
-    "Back at work today"
-  } else if detail.standing.status is :pending {
-    "Withdraw request"
-  } else {
-    "Cancel this leave"
-  }
+  live label = withdrawal_label(detail.standing.status, has_begun: detail.has_begun)
 
   <button
     on.click={

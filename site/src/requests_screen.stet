@@ -5,6 +5,7 @@ import widgets/relative_time { RelativeTime }
 import ../../src/account
 import ../../src/desk
 import ../../src/request_views { Stage, Summary }
+import ./absence_dialog { AbsenceDialog }
 import ./dates
 import ./layout { PersonName, Shell }
 import ./request_parts { StageBadge, stage_look }
@@ -12,6 +13,7 @@ import ./request_parts { StageBadge, stage_look }
 view RequestsScreen() at "/requests" in Shell {
   live me = await Server.account.me()
   live mine = await Server.request_views.mine()
+  var is_recording = false
 
   <title>"Requests"</title>
   <header>
@@ -25,9 +27,15 @@ view RequestsScreen() at "/requests" in Shell {
         }
       </p>
     </hgroup>
+    if @me.is_manager {
+      <button on.click={@is_recording = true}>"Record an absence"</button>
+    }
     <a class="button primary" href="/ask"><Icon name={icons.tree_palm}/>"Ask for leave"</a>
   </header>
   if @me.is_manager { <EveryonesRequests/> } else { <RequestTable requests={@mine}/> }
+  if @is_recording {
+    <AbsenceDialog today={@me.today} on.close={@is_recording = false}/>
+  }
 }
 
 view EveryonesRequests() {

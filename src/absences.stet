@@ -1,0 +1,50 @@
+// An absence that nobody planned, such as sickness. It's a fact and not a request, so it counts at
+// once, even if it leaves a gap, and stand-ins are asked afterward.
+import calls
+import time { Date }
+import server/backend { Staff, Tx }
+import server/private_rows { Private }
+import ./replanning
+import ./requests
+import ./state { Note, Notes, Request, State }
+import ./wording
+
+export mutation record(
+  _: Staff,
+  edit db: State,
+  edit tx: Tx,
+  person_id: Text,
+  first: Date,
+  last: Date,
+  note: Note,
+) -> Text {
+  today = db.today(tx.now)
+  if not db.is_employed(person_id) { fail calls.invalid("Choose someone who works here.") }
+  if not (0 <= time.days_between(today, first) <= 7) {
+    fail calls.invalid(
+      "An unplanned absence begins today or within a week. Later leave has to be asked for."
+    )
+  }
+
+  requests.check_length(first, last)
+  absence = Request {
+    person_id,
+    first,
+    last,
+    status: :unplanned,
+    made_at: tx.now,
+    decided_by: tx.user_id,
+  }
+
+  if db.overlap("", absence, today) is some(other) {
+    fail calls.invalid(
+      "An absence is already recorded for {wording.period(other.first, other.last)}."
+    )
+  }
+
+  id = tx.new_id()
+  db.requests.insert(id, absence)
+  db.notes.insert(id, Private(person_id, Notes { reply: note }))
+  replanning.replan_request(edit db, edit tx, absence)
+  id
+}

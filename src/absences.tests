@@ -1,0 +1,44 @@
+import test_tabs { css }
+import server/scenarios
+import ./calendar { shown_on }
+import ./main { play }
+import ./office { Office, march }
+
+with scenarios
+
+test "a sick stand-in is replaced where that's possible, and the gap is shown where it isn't"
+    with test_tabs {
+  play(() => {
+    office = Office()
+    _ = office.grant(office.ann, 1, 1)
+    eds = office.grant(office.ed, 2, 2)
+    tab = office.manager.open_tab("/requests")
+    tab.click("Record an absence")
+    tab.type("Who is away", "Cy")
+    tab.type("Last day", "2027-03-02")
+    tab.click("Record")
+    expect shown_on(tab, 1) == "Needs a yes / Ann away / Cy away / Di on Reception"
+    expect shown_on(tab, 2) == "Uncoverable / Cy away / Ed away / Nobody on Post"
+    expect tab.texts(css(".outlook .danger"))
+      == ["Tue, Mar 2: Nobody who's trained for Post is at work."]
+    expect office.di.favors() == ["Reception asked 1"] and office.stage(eds) is :approved
+
+    tab.click("Cancel this absence")
+    tab.click("Yes, go ahead")
+    expect office.cy.favors() == ["Reception asked 1", "Post asked 2"]
+  })
+}
+
+test "an absence is recorded once, by a manager, and only for the coming days" {
+  play(() => {
+    office = Office()
+    recording = Server.absences.record(office.bo.id, march(8), march(9), "")
+    expect office.bo.client.send(recording) fails e and e.kind is :forbidden
+    _ = office.manager.send(recording)
+    expect office.manager.send(recording) fails e
+      and e.message == "An absence is already recorded for Mon, Mar 8 to Tue, Mar 9."
+    expect office.manager.send(
+      Server.absences.record(office.ann.id, march(9), march(9), "")
+    ) fails e and e.message.contains("within a week")
+  })
+}
