@@ -3,6 +3,7 @@
 @palette { color: #2456a6; gray: warm }
 
 :root {
+  --asking: #f5b400;
   --radius: 0.625rem;
   --font-heading: "Iowan Old Style", Charter, Georgia, serif;
 }
@@ -23,8 +24,7 @@
 .signed-in, .signed-in a { flex-wrap: nowrap; color: inherit; text-decoration: none }
 
 /* Parts that several screens use */
-.person { display: inline-flex; align-items: center; gap: 0.5rem }
-.sections { --gap: 2rem; align-content: start }
+.person { display: inline-flex; align-items: center; gap: 0.5rem; vertical-align: middle }
 .chips { display: inline-flex; flex-wrap: wrap; gap: 0.375rem }
 .field-group { display: grid; gap: 0.375rem }
 .pair { display: grid; grid-template-columns: repeat(auto-fit, minmax(9rem, 1fr)); gap: 1rem }
@@ -35,11 +35,22 @@
 .tick input { margin: 0 }
 .tick:has(:checked) { border-color: var(--primary) }
 
+/* The home screen */
+.home { --gap: 1.25rem }
+.home .columns { gap: 1.25rem; margin: 0; align-items: start }
+.home .card { --gap: 0.75rem }
+.home .list:empty { display: none }
+#questions { display: grid; grid-template-columns: repeat(auto-fit, minmax(min(22rem, 100%), 1fr)); gap: 1.25rem }
+.question { background: color-mix(in srgb, var(--asking) 12%, var(--card)); border-color: var(--asking) }
+.question h3 { font-size: 1.125rem }
+
 /* Requests */
-.ask-form { max-width: 40rem }
+.findings { gap: 1.25rem; align-items: start }
+.findings .stack, .outlook { --gap: 0.75rem }
+.findings .alert, .outlook .alert { max-width: none }
 .remark { margin: 0; padding-inline-start: 1rem; border-inline-start: 3px solid var(--border) }
 .remark p { margin: 0; white-space: pre-wrap; overflow-wrap: anywhere }
-.mark { display: inline-flex }
-#questions { display: grid; grid-template-columns: repeat(auto-fit, minmax(min(22rem, 100%), 1fr)); gap: 1rem }
-.question { border-inline-start: 4px solid var(--warning) }
-.decision input { flex: 1 1 16rem; width: auto }
+
+@media (min-width: 70rem) {
+  .ask-form { display: grid; grid-template-columns: 22rem 1fr auto; align-items: end; max-width: none }
+}

@@ -21,7 +21,7 @@ test "before asking, someone sees who would stand in, and who'd cover for them i
     expect shown_on(tab, 9) == "Covered"
     expect shown_on(tab, 10) == "Needs a yes / Bo away / Cy on Reception / Ann on Payroll"
     expect shown_on(tab, 11)
-      == "Needs a yes / Bo away / Cy on Reception / Ann on Payroll / Di has asked"
+      == "Needs a yes / Bo away / Cy on Reception / Ann on Payroll / Di wants leave"
     expect shown_on(tab, 12) == "Covered"
 
     tab.click("By duty")
@@ -57,7 +57,7 @@ test "the calendar counts approved leave, and only mentions what's been asked fo
     expect shown_on(tab, 1) == "Bo away"
     expect shown_on(tab, 3) == "Covered / Bo away / Cy on Reception / Ann on Payroll"
     expect shown_on(tab, 4) == "Covered"
-    expect shown_on(tab, 9) == "Covered / Ann has asked"
+    expect shown_on(tab, 9) == "Covered / Ann wants leave"
     expect shown_on(tab, 26) == "Closed for Good Friday"
     tab.click("Later")
     expect shown_on(tab, 29) == "Covered / Ed away / Cy on Post"

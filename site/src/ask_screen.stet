@@ -42,12 +42,14 @@ view AskScreen(edit first: Date? = none, edit last: Date? = none) at "/ask" in S
     </div>
     <label>
       "Note for your manager"
-      <textarea
+      <input
         name="reason"
-        placeholder="This is optional, and your colleagues won't see it."
-      ></textarea>
+        placeholder="Optional, and private"
+        autocomplete="off"
+        data-never-store=""
+      />
     </label>
-    <footer><button class="primary">"Send request"</button></footer>
+    <button class="primary">"Send request"</button>
   </form>
   if @first is some(start) and @last is some(end) {
     <Preview first={start} last={end} today={@me.today}/>

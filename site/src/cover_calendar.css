@@ -12,7 +12,7 @@
   border: 1px solid var(--border); border-radius: var(--radius); background: var(--card);
 }
 .day.idle { background: var(--muted); border-color: transparent }
-.day.waiting { background: color-mix(in srgb, var(--warning) 8%, var(--card)) }
+.day.waiting { background: color-mix(in srgb, var(--asking) 14%, var(--card)) }
 .day.declined, .day.uncoverable { background: color-mix(in srgb, var(--destructive) 9%, var(--card)) }
 .day:hover, .day.requested { border-color: var(--primary) }
 .day.requested { box-shadow: 0 0 0 1px var(--primary) }
@@ -29,12 +29,13 @@
 
 .line { display: flex; gap: 0.375rem; margin: 0; padding: 0.125rem 0.25rem; border-radius: 0.375rem; overflow-wrap: anywhere }
 .line :global(svg) { flex: none; width: 0.875rem; height: 0.875rem; margin-top: 0.125rem }
-.away { background: color-mix(in srgb, var(--primary) 12%, var(--card)); color: var(--primary-text); font-weight: 500 }
+.away { background: color-mix(in srgb, var(--primary-text) 13%, transparent); color: var(--primary-text); font-weight: 500 }
 .hoping { color: var(--muted-foreground); outline: 1px dashed var(--input); outline-offset: -1px }
 
 @media (max-width: 60rem) {
   .panel { gap: 1.5rem }
   .week { grid-auto-flow: row }
   .day { min-height: 0 }
+  .for-request .day:not(.requested) { display: none }
   .head:last-child { padding-bottom: 0 }
 }

@@ -35,7 +35,7 @@ pub view CoverCalendar(weeks: List<Week>, today: Date, children: view()) {
         view label(tab) { {tab.label} }
       </tabs.Tabs>
     </div>
-    <tabs.Panel id="cover" class="panel">
+    <tabs.Panel id="cover" class="panel" class.for-request={not @requested.is_empty()}>
       if @shown is :by_duty {
         <CoverTable days={if @requested.is_empty() { @days } else { @requested }}/>
       } else {
@@ -81,7 +81,7 @@ view DayCell(day: CalendarDay, today: Date, on.open) {
       <p class="line muted">"Closed for {occasion}"</p>
     } else {
       for i, name in day.away key i {
-        <p class="line away"><Icon name={icons.plane}/><span>"{name} away"</span></p>
+        <p class="line away"><Icon name={icons.user_minus}/><span>"{name} away"</span></p>
       }
       for assignment in day.cover?.assignments else [] if assignment.filling is not :holder {
         <p class="line">
@@ -92,7 +92,7 @@ view DayCell(day: CalendarDay, today: Date, on.open) {
         </p>
       }
       for i, name in day.hoping_for_leave key i {
-        <p class="line hoping"><Icon name={icons.plane}/><span>"{name} has asked"</span></p>
+        <p class="line hoping"><Icon name={icons.hand}/><span>"{name} wants leave"</span></p>
       }
     }
   </li>

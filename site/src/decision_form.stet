@@ -17,31 +17,32 @@ pub view DecisionForm(detail: Detail) {
     toasts.show("Your decision has been saved.", kind: :success)
   }
 
-  <div class="card row decision">
-    <input
-      aria-label="Reply to {@name}"
-      placeholder="Add a reply to {@name}, if you like"
-      value={edit @reply}
-    />
-    <button
-      on.click={
-        if await dialog.confirm(
-          "Turn down {@name}'s request?",
-          accept: "Yes, turn it down",
-          is_destructive: true,
-        ) {
-          await decide(:turn_down)
+  <div class="card stack">
+    <label>
+      "Reply to {@name}" <textarea placeholder="This is optional." value={edit @reply}></textarea>
+    </label>
+    <div class="row">
+      <button
+        class="end"
+        on.click={
+          if await dialog.confirm(
+            "Turn down {@name}'s request?",
+            accept: "Yes, turn it down",
+            is_destructive: true,
+          ) {
+            await decide(:turn_down)
+          }
         }
-      }
-    >
-      "Turn down"
-    </button>
-    <button
-      class="primary"
-      disabled={detail.summary.stage is not :ready}
-      on.click={await decide(:approve)}
-    >
-      <Icon name={icons.signature}/>"Approve"
-    </button>
+      >
+        "Turn down"
+      </button>
+      <button
+        class="primary"
+        disabled={detail.summary.stage is not :ready}
+        on.click={await decide(:approve)}
+      >
+        <Icon name={icons.signature}/>"Approve"
+      </button>
+    </div>
   </div>
 }

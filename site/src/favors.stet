@@ -72,17 +72,21 @@ pub view AnsweredFavor(favor: Favor) {
   }
 
   <li>
-    <div>{favor.duty}<small class="when">{dates.runs(favor.dates)}</small></div>
+    <div>
+      {favor.duty}
+      <small class="when">{dates.runs(favor.dates)}</small>
+      if favor.reply is :accepted {
+        <small>"For {locale.list(favor.depends_on, :disjunction)}"</small>
+      }
+    </div>
     match favor.reply {
       :booked => <span class="badge success">"Confirmed"</span>
       :declined => {
-        <button class="ghost small" on.click={await answer(:reconsider)}>
-          "I'm free after all"
-        </button>
+        <button class="small" on.click={await answer(:reconsider)}>"I'm free after all"</button>
         <span class="badge">"Declined"</span>
       }
       else => {
-        <button class="ghost small" on.click={await answer(:decline)}>"Back out"</button>
+        <button class="small" on.click={await answer(:decline)}>"Back out"</button>
         <span class="badge warning">"If approved"</span>
       }
     }

@@ -26,28 +26,30 @@ view HomeScreen() at "/" in Shell {
     <hgroup><h1>"Hello, {@me.name}"</h1><p>{locale.date(@me.today, :full)}</p></hgroup>
     <a class="button primary" href="/ask"><Icon name={icons.tree_palm}/>"Ask for leave"</a>
   </header>
-  if not @questions.is_empty() {
-    <div id="questions">
-      for favor in @questions { <Question favor={favor}/> }
+  <div class="stack home">
+    if not @questions.is_empty() {
+      <div id="questions">
+        for favor in @questions { <Question favor={favor}/> }
+      </div>
+    }
+    if @me.is_manager { <ManagersDesk/> }
+    <div class="columns">
+      <div class="stack">
+        <section class="card stack" id="my-leave">
+          <h2>"Your leave"</h2>
+          if @coming.is_empty() { <p class="muted">"You have no time off coming up."</p> }
+          <RequestList requests={@coming} shows_names={false}/>
+        </section>
+        <section class="card stack" id="my-cover">
+          <h2>"Your cover for others"</h2>
+          if @answered.is_empty() { <p class="muted">"You haven't agreed to cover anything."</p> }
+          <ul class="list">
+            for favor in @answered { <AnsweredFavor favor={favor}/> }
+          </ul>
+        </section>
+      </div>
+      <section class="card stack" id="today"><h2>"On duty today"</h2><Today day={@today}/></section>
     </div>
-  }
-  if @me.is_manager { <ManagersDesk/> }
-  <div class="columns">
-    <div class="stack sections">
-      <section id="my-leave">
-        <h2>"Your leave"</h2>
-        if @coming.is_empty() { <p class="muted">"You have no time off coming up."</p> }
-        <RequestList requests={@coming} shows_names={false}/>
-      </section>
-      <section id="my-cover">
-        <h2>"Your cover for others"</h2>
-        if @answered.is_empty() { <p class="muted">"You haven't agreed to cover anything."</p> }
-        <ul class="list">
-          for favor in @answered { <AnsweredFavor favor={favor}/> }
-        </ul>
-      </section>
-    </div>
-    <section id="today"><h2>"On duty today"</h2><Today day={@today}/></section>
   </div>
 }
 

@@ -23,8 +23,8 @@ pub view Layout(children: view()) {
   if Server.session_ended { <title>"Sign in again"</title> }
 }
 
-// Goes around the screens that a visitor can see.
-pub view Porch(children: view()) in Layout {
+// The frame for what a visitor can see.
+pub view Porch(children: view()) {
   <main class="flow porch">
     <hgroup>
       <p class="wordmark"><Icon name={icons.umbrella}/>"Covered"</p>

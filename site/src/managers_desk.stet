@@ -16,7 +16,7 @@ pub view ManagersDesk() {
 
   if not waiting.has_duties { <FirstSteps/> }
   <div class="columns">
-    <section id="to-decide">
+    <section class="card stack" id="to-decide">
       <h2>"For you to decide"</h2>
       if waiting.to_decide.is_empty() { <p class="muted">"Nobody is waiting for you."</p> }
       <RequestList requests={waiting.to_decide} shows_names={true}/>
@@ -46,7 +46,7 @@ fn open_questions(planned: Cover) -> Text {
 }
 
 view OpenDays(days: List<CalendarDay>) {
-  <section id="open-days">
+  <section class="card stack" id="open-days">
     <h2>"Days that aren't covered"</h2>
     <ul class="list">
       for day in days[..min(days.size, days_shown)] {

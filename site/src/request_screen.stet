@@ -1,5 +1,6 @@
 // One request, as the person who asked and the managers see it.
 import calls
+import time { Date }
 import widgets/dialog
 import ../../src/account
 import ../../src/request_views { Detail }
@@ -25,22 +26,40 @@ view RequestScreen(id: Text) at "/requests/{id}" in Shell {
     </hgroup>
     if @detail.may_withdraw { <WithdrawButton detail={@detail}/> }
   </header>
-  <Remark author={@summary.person} text={@detail.reason}/>
-  <Remark author={@detail.decided_by else ""} text={@detail.reply}/>
-  if not @detail.weeks.is_empty() {
-    if @summary.last >= @me.today { <Outlook weeks={@detail.weeks}/> }
-    for clash in @detail.clashes {
-      <p class="alert warning clash">
-        "{clash.person} has asked for {dates.runs(clash.dates)} too. Either request can be covered, but not both."
-      </p>
-    }
+  <div class="columns findings">
+    <Findings detail={@detail} today={@me.today}/>
     if @detail.may_decide { <DecisionForm detail={@detail}/> }
+  </div>
+  if not @detail.weeks.is_empty() {
     <CoverCalendar weeks={@detail.weeks} today={@me.today}>
       <h2>
         if @detail.standing.status is :pending { "Cover if this is approved" } else { "Cover" }
       </h2>
     </CoverCalendar>
   }
+}
+
+view Findings(detail: Detail, today: Date) {
+  <div class="stack">
+    <Remark author={detail.summary.person} text={detail.reason}/>
+    <Remark author={detail.decided_by else ""} text={detail.reply}/>
+    if not detail.weeks.is_empty() and detail.summary.last >= today {
+      <Outlook weeks={detail.weeks}/>
+    }
+    for clash in detail.clashes {
+      <p class="alert warning clash">
+        "{clash.person} has asked for {dates.runs(clash.dates)} too. Either request can be covered, but not both."
+      </p>
+    }
+    if detail.summary.stage is :lapsed {
+      <p class="alert">"This wasn't decided in time, so it no longer counts."</p>
+    }
+    if detail.decided_by is some(manager) and detail.summary.stage is not :withdrawn {
+      <p class="muted">
+        "{if detail.summary.stage is :unplanned { "Recorded" } else { "Decided" }} by {manager}."
+      </p>
+    }
+  </div>
 }
 
 view Remark(author: Str, text: Str) {
