@@ -53,4 +53,6 @@
 
 @media (min-width: 70rem) {
   .ask-form { display: grid; grid-template-columns: 22rem 1fr auto; align-items: end; max-width: none }
+  .ask-form > button { align-self: end }
+  .ask-form > button ~ * { grid-column: 1 / -1 }
 }

@@ -61,8 +61,10 @@ const only_for_admins = """
 fn set_up_users(name: Str) -> Customer {
   (user, signed_out, admin) = (invited(name).0, invited("old-{name}").0, signed_in("admin"))
   expect signed_out.post("/_calls/sign_out", "").status() == 204
+
+  // Managers are mailed about everyone, so their addresses mustn't look like one user's.
   ((clerk, _), (leaver, leaver_id)) =
-    (invited("clerk-{name}", :manager), invited("left-{name}", :manager))
+    (invited("clerk-{name[..1]}", :manager), invited("left-{name[..1]}", :manager))
   Customer {
     people: [user],
     staff: [copy admin, copy clerk],  // They may see every user's data.

@@ -29,6 +29,8 @@ pub data Post { duty_id: Text, person_id: Text?, filling: Filling }
 // someone who has said no.
 pub type Verdict = covered | waiting | declined | uncoverable
 
+pub fn Verdict.is_stuck(self) -> Bool { self is :declined | :uncoverable }
+
 // On an uncoverable day, `bottleneck` is a set of duties that have too few people between them.
 pub data Plan { posts: List<Post>, verdict: Verdict, bottleneck: List<Need> }
 

@@ -9,6 +9,7 @@ import ./calendar
 import ./decisions
 import ./desk
 import ./duties
+import ./notice_mail
 import ./people
 import ./replanning
 import ./request_views
@@ -41,6 +42,7 @@ pub fn add(edit router: backend.Router) {
   workdays.add_routes(edit router)
   backend.add_sign_out(edit router, database)
   router.background(() => account_mail.send_links(database))
+  router.background(() => notice_mail.send_all())
 
   // Requests lapse at midnight, which depends on the time zone.
   router.background(() => jobs.every(database, "replan", 1h, replanning.replan_all))

@@ -8,6 +8,7 @@ import server/private_rows { Private }
 import server/saved_state
 import server/store
 import ./cover { Reply }
+import ./notices
 import ./roles { Role }
 
 // A form shows the message that follows each `where`.

@@ -1,0 +1,136 @@
+// Works out who has to hear of a change, by comparing the data before it and after. So no mutation
+// can forget to tell someone. Nobody is told of what they did themselves, and no note is ever
+// mailed.
+import time { Date }
+import server/saved_state { Tx }
+import ./cover { Reply }
+import ./notice_mail { Notice }
+import ./replanning
+import ./schedule
+import ./state { Request, State, Status }
+import ./wording
+
+pub fn send(before: State, after: State, edit tx: Tx) {
+  today = after.today(tx.now)
+  dates = changed_days(before, after, today)
+  tell_stand_ins(before, after, edit tx)
+  tell_of_decisions(before, after, edit tx)
+  tell_of_progress(before, after, edit tx, dates, today)
+  tell_of_gaps(before, after, edit tx, dates, today)
+}
+
+// The days from today on whose cover may be different now.
+fn changed_days(before: State, after: State, today: Date) -> List<Date> {
+  is_same_department = after.weekdays == before.weekdays
+    and after.closed_days.all_changes(before.closed_days, (_, _, _) => false)
+    and after.duties.all_changes(before.duties, (_, _, _) => false)
+    and after.people.all_changes(
+      before.people,
+      (_, was, now) => was is none or was?.has_left == now?.has_left,
+    )
+  if not is_same_department { return replanning.days_in_play(after, today) }
+
+  var dates = Set<Date>()
+  _ = after.stand_ins.all_changes(before.stand_ins, ((date, _, _), _, _) => {
+    dates.add(date)
+    true
+  })
+
+  for (_, request) in changed_requests(before, after) {
+    for date in request.first.through(request.last) { dates.add(date) }
+  }
+
+  dates.into_list().filter(date => date >= today).sorted()
+}
+
+fn changed_requests(before: State, after: State) -> List<(Text, Request)> {
+  var changed = List<(Text, Request)>()
+  _ = after.requests.all_changes(before.requests, (id, _, now) => {
+    if now is some(request) { changed.push((id, request)) }
+    true
+  })
+
+  changed
+}
+
+table stand_in_news(was: Reply?, now: Reply?) -> Literal? {
+  none                             | some(:asked)    => "Can you cover"
+  some(:accepted)                  | some(:booked)   => "You're confirmed for"
+  some(:booked)                    | some(:accepted) => "It now depends on a manager's decision whether you're needed for"
+  some(:accepted) or some(:booked) | none            => "You're no longer needed for"
+  _                                | _               => none
+}
+
+// Each person gets one mail, with a line for each day.
+fn tell_stand_ins(before: State, after: State, edit tx: Tx) {
+  var lines = Map<Text, List<Text>>(), asked = Set<Text>()
+  _ = after.stand_ins.all_changes(before.stand_ins, ((date, duty_id, person_id), was, now) => {
+    news = stand_in_news(was, now) else return true
+    duty = if now is none { before.duty_name(duty_id) } else { after.duty_name(duty_id) }
+    lines.get_or_insert(person_id, [])
+      .push("{news} {duty} on {wording.day(date)}{if now == :asked { "?" } else { "." }}")
+    if now == :asked { asked.add(person_id) }
+    true
+  })
+
+  for person_id, news in lines {
+    subject = if asked.has(person_id) { "Can you stand in?" } else { "Your cover has changed" }
+    notice_mail.tell(edit tx, person_id, Notice { subject, text: news.join("\n") })
+  }
+}
+
+table decision_news(status: Status) -> Literal {
+  :approved    => "Your leave is approved"
+  :turned_down => "Your request was turned down"
+  :withdrawn   => "Your absence has been canceled"
+  else         => "Your absence has been recorded"
+}
+
+fn tell_of_decisions(before: State, after: State, edit tx: Tx) {
+  for (id, request) in changed_requests(before, after) {
+    notice_mail.tell(edit tx, request.person_id, about(id, request, decision_news(request.status)))
+  }
+}
+
+fn about(id: Str, request: Request, subject: Str) -> Notice {
+  Notice {
+    subject,
+    text: "{subject}: {wording.period(request.first, request.last)}.",
+    request_id: id,
+  }
+}
+
+// Managers hear when a request becomes ready to sign, and its person hears if it gets stuck.
+fn tell_of_progress(before: State, after: State, edit tx: Tx, dates: [Date], today: Date) {
+  for id in Set.of(
+    dates.flat_map(date => after.requests.all_with_key(it => it.open_on, date).keys())
+  ) {
+    request = after.requests.get(id) else continue
+    if not after.is_waiting(request, today) { continue }
+    was = before.requests.get(id).map(earlier => schedule.verdict(before, earlier, today))
+    now = schedule.verdict(after, request, today)
+    if now is :covered and was != :covered {
+      news =
+        about(id, request, "A request from {after.name_of(request.person_id)} is ready to sign")
+      notice = Notice { ..news, subject: "A request is ready to sign" }
+      notice_mail.tell_managers(edit tx, notice, except_id: request.person_id)
+    } else if now.is_stuck() and was != now {
+      notice_mail.tell(
+        edit tx,
+        request.person_id,
+        about(id, request, "Cover can't be found for your leave"),
+      )
+    }
+  }
+}
+
+fn tell_of_gaps(before: State, after: State, edit tx: Tx, dates: [Date], today: Date) {
+  gaps = dates.filter(date => has_gap(after, date, today) and not has_gap(before, date, today))
+  if gaps.is_empty() { return }
+  text: Text = "There's nobody left to ask for a duty on:\n{gaps.map(wording.day).join("\n")}"
+  notice_mail.tell_managers(edit tx, Notice { subject: "A day has lost its cover", text })
+}
+
+fn has_gap(db: State, date: Date, today: Date) -> Bool {
+  db.is_workday(date) and schedule.day(db, date, today).plan().verdict.is_stuck()
+}

@@ -1,0 +1,63 @@
+import server/scenarios { checkpoint, wait }
+import ./absences
+import ./main { play }
+import ./office { Office, march }
+
+with scenarios
+
+// Returns who was mailed because of a step, and what each was told, without the link.
+fn mail_from<E>(step: fn() fails E) -> List<Text> fails E {
+  since = checkpoint()
+  step()
+  wait(1m)
+  names: [Str] = ["admin", "ann", "bo", "cy", "di", "ed"]
+  names.flat_map(name => since.outgoing_calls("MAIL {name}@").map(sent => {
+    Text(
+      "{name}: {sent.body.lines().filter(line => not line.is_blank() and not line.starts_with("https://")).join(" ")}"
+    )
+  }))
+}
+
+test "each person is mailed when it's their turn" {
+  play(() => {
+    office = Office()
+    var id = Text("")
+    expect mail_from(() => { id = office.ann.ask(10, 11) })
+      == ["cy: Can you cover Reception on Wed, Mar 10? Can you cover Reception on Thu, Mar 11?"]
+    expect mail_from(() => office.cy.say(:accept))
+      == ["admin: A request from Ann is ready to sign: Wed, Mar 10 to Thu, Mar 11."]
+    expect mail_from(() => office.approve(id)) == [
+      "ann: Your leave is approved: Wed, Mar 10 to Thu, Mar 11.",
+      "cy: You're confirmed for Reception on Wed, Mar 10. You're confirmed for Reception on Thu, Mar 11.",
+    ]
+    expect mail_from(() => wait(3h)).is_empty()
+  })
+}
+
+test "a stand-in hears that they've been let off" {
+  play(() => {
+    office = Office()
+    id = office.grant(office.ann, 10, 10)
+    wait(1m)
+    expect mail_from(() => office.ann.withdraw(id))
+      == ["cy: You're no longer needed for Reception on Wed, Mar 10."]
+  })
+}
+
+test "when the last stand-in declines, the person hears of it, or the managers if it's an absence" {
+  play(() => {
+    office = Office()
+    _ = office.ed.ask(10, 10)
+    wait(1m)
+    expect mail_from(() => office.cy.say(:decline))
+      == ["ed: Cover can't be found for your leave: Wed, Mar 10."]
+
+    recording = Server.absences.record(office.ed.id, march(2), march(2), "Flu")
+    expect mail_from(() => { _ = office.manager.send(recording) }) == [
+      "cy: Can you cover Post on Tue, Mar 2?",
+      "ed: Your absence has been recorded: Tue, Mar 2.",
+    ]
+    expect mail_from(() => office.cy.say(:decline))
+      == ["admin: There's nobody left to ask for a duty on: Tue, Mar 2"]
+  })
+}
