@@ -1,11 +1,15 @@
+import calls { Seen }
 import server/access_test { Customer }
 import server/scenarios { anonymous }
 import server/two_worlds
 import ./account { signed_in }
+import ./decisions
+import ./duties { Details }
 import ./main { play }
-import ./office { Office, march }
+import ./office { Office, hired, march }
 import ./people { invited }
 import ./requests
+import ./request_views
 
 // This fails if a user can see or change what's another's, or use what's only for staff. It finds
 // each export by itself, so keep it when you replace the example. If the app is meant to share
@@ -59,19 +63,31 @@ const only_for_admins = """
 // This is called for each of two users, on one server. If the test can't make an export work, it
 // prints a line to add here, and a release waits for that.
 fn set_up_users(name: Str) -> Customer {
-  (user, signed_out, admin) = (invited(name).0, invited("old-{name}").0, signed_in("admin"))
+  (user, signed_out, admin) = (hired(name), invited("old-{name}").0, signed_in("admin"))
   expect signed_out.post("/_calls/sign_out", "").status() == 204
 
   // Managers are mailed about everyone, so their addresses mustn't look like one user's.
   ((clerk, _), (leaver, leaver_id)) =
     (invited("clerk-{name[..1]}", :manager), invited("left-{name[..1]}", :manager))
+
+  // The user agrees to stand in for a colleague, who also has a request turned down.
+  colleague = hired("pal-{name}")
+  duty = Details { name: "Desk of {name}", holder_id: colleague.id, trained_ids: [user.id] }
+  _ = admin.send(Server.duties.add(duty))
+  _ = colleague.ask(10, 10)
+  user.say(:accept)
+  id = colleague.ask(11, 11)
+  proposal = admin.send(Server.request_views.one(id)).proposal
+  admin.send(Server.decisions.decide(Seen.of(proposal), :turn_down, "Sorry, {name}"))
+
   Customer {
-    people: [user],
+    people: [user.client, colleague.client],
     staff: [copy admin, copy clerk],  // They may see every user's data.
     staff_only: [
       "/_calls/people/*",
       "/_calls/workdays/*",
       "/_calls/desk/*",
+      "/_calls/decisions/*",
       "/_calls/absences/*",
       "/_calls/duties/* except /_calls/duties/roster",
     ],

@@ -13,6 +13,7 @@ pub view AbsenceDialog(today: Date, on.close) {
     <h2>"Record an absence"</h2>
     <form
       on.submit={
+        // allow(unchecked-edit): This adds an absence, and only suggests today's date.
         id = await Server.absences.record(form)
         router.push("/requests/{id}")
       }
