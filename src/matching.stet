@@ -56,6 +56,14 @@ pub fn cheapest(candidates: [List<Candidate>]) -> Matching {
       or every i in 0..done { matching.lineup[order[i]] is not none }
 
     if matching.lineup[duty] is not none { continue }
+
+    // Most duties just get their holder, and need no search.
+    if candidates[duty].min_by(it => it.cost) is some(first_choice)
+        and duty_of(matching.lineup, first_choice.person) is none {
+      matching.lineup[duty] = first_choice
+      continue
+    }
+
     match fill(candidates, matching.lineup, duty) {
       :filled(lineup) => matching.lineup = lineup
       :stuck(duties) => matching.bottleneck = duties
@@ -118,6 +126,9 @@ fn Search.follow(
   claim @has_tried(start, candidates[gap])
 
   current = copy (@reached[gap] else never)
+
+  // The search began from the cheapest lineup, so closing a gap never lowers the cost.
+  if not is_cheaper(current, @best) { return }
   for done, candidate in candidates[gap] {
     invariant @is_consistent(candidates, start, duty) and @grew_from(old self)
     invariant @best is not none
@@ -128,7 +139,7 @@ fn Search.follow(
     if duty_of(current, candidate.person) is some(vacated) {
       if is_cheaper(next, @reached[vacated]) {
         @reached[vacated] = next
-        @gaps.push(vacated)
+        if not @gaps.has(vacated) { @gaps.insert(0, vacated) }
       }
     } else if is_cheaper(next, @best) {
       @best = next

@@ -1,0 +1,109 @@
+#!/usr/bin/env python3
+"""Runs a large department through the built server: 80 people, 50 duties and a year of requests.
+
+It fails if a call is refused unexpectedly or takes far too long, and prints the slowest of each kind.
+"""
+import datetime, json, os, random, re, subprocess, time, urllib.error, urllib.request, uuid
+
+PEOPLE, DUTIES, REQUESTS_EACH, MAX_SECONDS = 80, 50, 2, 10
+URL, PASSWORD = os.environ["URL"], "a-long-password"
+slowest = {}
+
+
+def call(client, name, /, **arguments):
+    headers = {"content-type": "application/json", "origin": URL, "idempotency-key": uuid.uuid4().hex}
+    request = urllib.request.Request(f"{URL}/_calls/{name}", json.dumps(arguments).encode(), headers)
+    began = time.monotonic()
+    try:
+        body = client.open(request, timeout=MAX_SECONDS).read()
+    except urllib.error.HTTPError as error:
+        raise SystemExit(f"{name} got {error.code}: {error.read().decode()}")
+    slowest[name] = max(slowest.get(name, 0), time.monotonic() - began)
+    return json.loads(body or "null")
+
+
+def new_client():
+    return urllib.request.build_opener(urllib.request.ProxyHandler({}), urllib.request.HTTPCookieProcessor())
+
+
+def signed_in(email):
+    client = new_client()
+    call(client, "account/sign_in", email=email, password=PASSWORD)
+    return client
+
+
+def eventually(attempt):
+    for _ in range(3000):
+        try:
+            return attempt()
+        except (OSError, IndexError):
+            time.sleep(0.01)
+    return attempt()
+
+
+def hire(manager, number):
+    email = f"p{number}@example.com"
+    call(manager, "people/invite", name=f"Person {number}", email=email, role="employee")
+    code = eventually(lambda: re.findall(r"reset#(\w+)\W", open("server.log").read())[number])
+    call(new_client(), "reset/set_password", code=code, password=PASSWORD)
+    return signed_in(email)
+
+
+def ask(client, days_ahead, length):
+    first = datetime.date.today() + datetime.timedelta(days_ahead)
+    last = first + datetime.timedelta(length - 1)
+    return call(client, "requests/ask", first=str(first), last=str(last), reason="")
+
+
+def accept_all(client):
+    while asked := [favor for favor in call(client, "stand_ins/mine") if favor["reply"] == "asked"]:
+        call(client, "stand_ins/answer", seen=asked[0], dates=asked[0]["dates"], given="accept")
+
+
+def approve_if_ready(manager, request_id):
+    detail = call(manager, "request_views/one", id=request_id)
+    is_ready = detail["summary"]["stage"] == "ready"
+    if is_ready:
+        call(manager, "decisions/decide", seen=detail["proposal"], decision="approve", reply="")
+    return is_ready
+
+
+def play():
+    eventually(lambda: new_client().open(f"{URL}/healthz"))
+    manager = signed_in("admin@example.com")
+    staff = [hire(manager, number) for number in range(PEOPLE)]
+    by_name = {person["name"]: person["id"] for person in call(manager, "duties/roster")["people"]}
+    ids = [by_name[f"Person {number}"] for number in range(PEOPLE)]
+    for number in range(DUTIES):
+        details = {"name": f"Duty {number}", "holder_id": ids[number], "trained_ids": random.sample(ids, 8)}
+        call(manager, "duties/add", details=details)
+
+    # The first is the longest request that's allowed.
+    requests = [ask(staff[0], 2, 366)]
+    for client in staff[1:]:
+        requests += [ask(client, 2 + 180 * turn + random.randrange(170), 7) for turn in range(REQUESTS_EACH)]
+    for name in ["desk/waiting", "desk/all_requests"]:
+        call(manager, name)
+    week = call(manager, "workdays/upcoming")["workweek"]
+    call(manager, "workdays/set_workweek", change={"was": week, "now": week})
+    for client in staff:
+        accept_all(client)
+
+    approved = sum(approve_if_ready(manager, request_id) for request_id in requests)
+    print(f"{approved} of {len(requests)} requests were approved")
+    assert approved > len(requests) / 4
+    assert call(manager, "desk/waiting")["open_days"] == []
+    call(manager, "calendar/four_weeks", **{"from": None})
+
+
+random.seed(1)
+settings = {"ADMIN_EMAIL": "admin@example.com", "ADMIN_PASSWORD": PASSWORD, "SMTP": "log"}
+with open("server.log", "w") as log:
+    server = subprocess.Popen([os.environ["PROGRAM"]], env=os.environ | settings, stdout=log, stderr=log)
+    try:
+        play()
+    finally:
+        server.kill()
+        server.wait()
+        for name, seconds in sorted(slowest.items()):
+            print(f"{seconds * 1000:6.0f} ms  {name}")
