@@ -3,12 +3,25 @@
 import time { Date }
 import server/saved_state { Tx }
 import ./schedule
-import ./state { Request, State }
+import ./state { Request, Shift, State }
 
 // A duty whose holder has left needs cover with no end, so people are asked only this far ahead.
 const vacancy_notice_days = 14
 
+// Only stand-ins have changed, and nobody has been given a yes or a no that they didn't say.
+pub spec fn invents_nothing(before: State, after: State) -> Bool {
+  identical(after, State { ..before, stand_ins: after.stand_ins }) and every shift: Shift {
+    match after.stand_ins.row(shift) {
+      some(:accepted | :booked) => before.stand_ins.row(shift) is some(:accepted | :booked)
+      some(:declined) => before.stand_ins.row(shift) is some(:declined)
+      else => true
+    }
+  }
+}
+
 pub fn replan(edit db: State, edit tx: Tx, dates: [Date]) {
+  claim invents_nothing(old db, db)
+
   today = db.today(tx.now)
   for date in dates {
     if date >= today { replan_day(edit db, date, today) }
@@ -67,6 +80,8 @@ pub fn wanted(db: State, date: Date, today: Date) -> Map<(Text, Text), Cause> {
 }
 
 fn replan_day(edit db: State, date: Date, today: Date) {
+  claim invents_nothing(old db, db)
+
   // Letting someone off can change who is best to ask, so the asking waits until that's done.
   while book_or_let_off(edit db, date, today) {}
 
@@ -84,6 +99,8 @@ fn replan_day(edit db: State, date: Date, today: Date) {
 
 // Goes through those who have said yes, and returns whether any was let off.
 fn book_or_let_off(edit db: State, date: Date, today: Date) -> Bool {
+  claim invents_nothing(old db, db)
+
   agreed = db.stand_ins.all().under(date).to_list().filter(((_, reply)) => reply.is_yes())
   if agreed.is_empty() { return false }
 

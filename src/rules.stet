@@ -12,90 +12,106 @@ pub State is saved_state.Stored {
   }
 
   fn rules(before: State, after: State, edit tx: saved_state.Tx) {
-    // A new table won't compile until it's listed here.
-    State { weekdays, time_zone, closed_days, people, duties, requests, notes, stand_ins } = after
+    // A new table won't compile until it's listed here. Give it a rule too.
+    State {
+      weekdays: _,
+      time_zone: _,
+      closed_days: _,
+      people,
+      duties,
+      requests,
+      notes,
+      stand_ins,
+    } = after
+
+    (user_id, today) = (copy tx.user_id, before.today(tx.now))
     is_manager = tx.role >= Role.manager.rank()
-    today = before.today(tx.now)
 
-    only_own_name = people.all_changes(
-      before.people,
-      (id, _, person) => id == tx.user_id and person?.has_left == false,
-    )
-    tx.guard_rule("only a manager changes who is in the department", is_manager or only_own_name)
-
+    only_own_name =
+      people.all_changes(before.people, (id, _, now) => id == user_id and now?.has_left == false)
     same_duties = duties.all_changes(before.duties, (_, _, _) => false)
-    tx.guard_rule("only a manager changes the duties", is_manager or same_duties)
+    kept_department = tx.keeps_rule(
+      "only a manager changes the people, the duties or the working days",
+      is_manager or (only_own_name and same_duties and after.has_workdays_of(before)),
+    )
+    proved require kept_department
 
-    same_workdays = weekdays == before.weekdays
-      and time_zone == before.time_zone
-      and closed_days.all_changes(before.closed_days, (_, _, _) => false)
-    tx.guard_rule("only a manager changes the working days", is_manager or same_workdays)
+    kept_days = tx.keeps_rule(
+      "a request is never removed, and never gains days or changes hands",
+      requests.all_changes(before.requests, (_, was, now) => is_within(was, now)),
+    )
+    proved require kept_days
 
-    never_grows = requests.all_changes(before.requests, (_, was, now) => is_within(was, now))
-    tx.guard_rule("a request is never removed, and never gains days or changes hands", never_grows)
-
-    by_right_person = requests.all_changes(before.requests, (_, was, now) => {
-      request = now else return true
-      may_move(
-        was?.status,
-        request.status,
-        is_own: request.person_id == tx.user_id,
-        is_manager: is_manager,
-      )
-    })
-
-    tx.guard_rule(
+    kept_roles = tx.keeps_rule(
       "people ask and withdraw for themselves, and another manager decides",
-      by_right_person,
+      requests.all_changes(
+        before.requests,
+        (_, was, now) => is_theirs_to_do(was, now, user_id, is_manager),
+      ),
     )
+    proved require kept_roles
 
-    in_time = requests.all_changes(before.requests, (_, was, now) => {
-      request = now else return true
-      was?.status == request.status
-        or request.status is not (:pending | :approved)
-        or request.first >= today
-    })
-
-    tx.guard_rule("leave isn't asked for or approved once its first day has passed", in_time)
-
-    asked_once = requests.all_changes(before.requests, (id, was, now) => {
-      request = now else return true
-      was is not none or request.status is not :pending or after.overlap(id, request, today) is none
-    })
-
-    tx.guard_rule("nobody asks twice for the same day", asked_once)
-
-    only_own_notes =
-      notes.all_changes(before.notes, (_, was, now) => was is none and now?.owner == tx.user_id)
-    tx.guard_rule("only a manager adds to someone's notes", is_manager or only_own_notes)
-
-    own_answers = stand_ins.all_changes(
-      before.stand_ins,
-      (shift, was, now) => shift.2 == tx.user_id or not is_new_answer(was, now),
+    kept_deadline = tx.keeps_rule(
+      "leave isn't asked for or approved once its first day has passed",
+      requests.all_changes(before.requests, (_, was, now) => is_in_time(was, now, today)),
     )
-    tx.guard_rule("nobody accepts or declines in someone else's name", own_answers)
+    proved require kept_deadline
 
-    keeps_word = stand_ins.all_changes(
-      before.stand_ins,
-      (_, was, now) => was != :booked or now is not some(:asked | :declined),
+    kept_notes = tx.keeps_rule(
+      "only a manager adds to someone's notes",
+      is_manager
+        or notes.all_changes(before.notes, (_, was, now) => was is none and now?.owner == user_id),
     )
-    tx.guard_rule("a stand-in can't back out once they're booked", keeps_word)
+    proved require kept_notes
 
-    approved_with_cover = requests.all_changes(before.requests, (_, was, now) => {
-      request = now else return true
-      is_approval = request.status is :approved and was?.status != :approved
-      not is_approval
-        or after.workdays(request.first, request.last).all(date => after.is_staffed(date))
-    })
-
-    tx.guard_rule("leave is approved only if every duty is then filled", approved_with_cover)
-
-    stays_staffed = stand_ins.all_changes(
-      before.stand_ins,
-      ((date, _, _), _, _) => after.is_staffed(date) or not before.is_staffed(date),
+    kept_answers = tx.keeps_rule(
+      "nobody accepts or declines in someone else's name",
+      stand_ins.all_changes(
+        before.stand_ins,
+        (shift, was, now) => shift.2 == user_id or not is_new_answer(was, now),
+      ),
     )
-    tx.guard_rule("only a manager's change can open a gap", is_manager or stays_staffed)
+    proved require kept_answers
+
+    kept_bookings = tx.keeps_rule(
+      "a booked stand-in can't decline",
+      stand_ins.all_changes(before.stand_ins, (_, was, now) => was != :booked or now != :declined),
+    )
+    proved require kept_bookings
+
+    tx.guard_rule("nobody asks twice for the same day", asks_once(before, after, today))
+    tx.guard_rule(
+      "leave is approved only if every duty is then filled",
+      approves_with_cover(before, after),
+    )
+    tx.guard_rule(
+      "only a manager's change can open a gap",
+      is_manager or opens_no_gap(before, after),
+    )
   }
+}
+
+fn asks_once(before: State, after: State, today: Date) -> Bool {
+  after.requests.all_changes(before.requests, (id, was, now) => {
+    request = now else return true
+    was is not none or request.status is not :pending or after.overlap(id, request, today) is none
+  })
+}
+
+fn approves_with_cover(before: State, after: State) -> Bool {
+  after.requests.all_changes(before.requests, (_, was, now) => {
+    request = now else return true
+    is_approval = request.status is :approved and was?.status != :approved
+    not is_approval
+      or after.workdays(request.first, request.last).all(date => after.is_staffed(date))
+  })
+}
+
+fn opens_no_gap(before: State, after: State) -> Bool {
+  after.stand_ins.all_changes(
+    before.stand_ins,
+    ((date, _, _), _, _) => after.is_staffed(date) or not before.is_staffed(date),
+  )
 }
 
 // Each duty has its booked stand-in, or else its holder, who is trained, at work and on no other.
@@ -120,6 +136,23 @@ fn is_within(was: Request?, now: Request?) -> Bool {
   later.person_id == earlier.person_id
     and later.first == earlier.first
     and later.last <= earlier.last
+}
+
+fn is_in_time(was: Request?, now: Request?, today: Date) -> Bool {
+  request = now else return true
+  was?.status == request.status
+    or request.status is not (:pending | :approved)
+    or request.first >= today
+}
+
+fn is_theirs_to_do(was: Request?, now: Request?, user_id: Str, is_manager: Bool) -> Bool {
+  request = now else return true
+  may_move(
+    was?.status,
+    request.status,
+    is_own: request.person_id == user_id,
+    is_manager: is_manager,
+  )
 }
 
 // Who may take a request from one status to another. The first row that matches wins.

@@ -5,7 +5,7 @@ import server/backend { Now, Tx, User }
 import ./access
 import ./cover { Reply }
 import ./replanning
-import ./state { State }
+import ./state { Shift, State }
 
 // The days on which someone is wanted for one duty, for the same reason and with the same reply.
 pub data Favor {
@@ -60,22 +60,35 @@ export mutation answer(
   favor = favors(db, tx.user_id, db.today(tx.now)).first_where(it => it.id == seen.value.id)
     else fail calls.not_found("That cover has changed, or is no longer needed.")
   seen.check_unchanged(favor)
-  if favor.reply is :booked {
-    fail calls.forbidden(
-      "A colleague's leave now relies on you. If you can't be there, ask for that day off."
-    )
-  }
-
   chosen = favor.dates.filter(date => dates.has(date))
   if chosen.is_empty() or chosen.size != dates.size {
     fail calls.invalid("Choose from the days that you were asked about.")
   }
 
-  for date in chosen {
-    db.stand_ins.put((date, favor.duty_id, tx.user_id), reply_for(given))
+  save_reply(
+    edit db,
+    chosen.map(date => (date, copy favor.duty_id, copy tx.user_id)),
+    reply_for(given),
+  )
+  replanning.replan(edit db, edit tx, chosen)
+}
+
+fn save_reply(edit db: State, shifts: [Shift], reply: Reply) {
+  claim identical(db, State { ..old db, stand_ins: db.stand_ins })
+  claim every shift: Shift {
+    db.stand_ins.row(shift) == (old db).stand_ins.row(shift)
+      or (shifts.has(shift) and (old db).stand_ins.row(shift) != :booked)
   }
 
-  replanning.replan(edit db, edit tx, chosen)
+  for shift in shifts {
+    if db.stand_ins.get(shift) == :booked {
+      fail calls.forbidden(
+        "A colleague's leave now relies on you. If you can't be there, ask for that day off."
+      )
+    }
+
+    db.stand_ins.put(shift, reply)
+  }
 }
 
 // Someone who takes back a no doesn't displace whoever has said yes since. They can be asked again.

@@ -104,6 +104,12 @@ pub fn State.is_workday(self, date: Date) -> Bool {
   @weekdays.has(date.weekday()) and not @closed_days.has(date)
 }
 
+pub fn State.has_workdays_of(self, earlier: State) -> Bool {
+  @weekdays == earlier.weekdays
+    and @time_zone == earlier.time_zone
+    and @closed_days.all_changes(earlier.closed_days, (_, _, _) => false)
+}
+
 pub fn State.workdays(self, first: Date, last: Date) -> List<Date> {
   first.through(last).filter(date => @is_workday(date))
 }

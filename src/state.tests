@@ -127,11 +127,11 @@ test "nobody accepts or declines in someone else's name" {
     == (user_id == "cy")
 }
 
-test "a stand-in can't back out once they're booked" {
-  (was, now) = (each(Reply.accepted, Reply.booked), each(Reply.asked, Reply.declined))
+test "a booked stand-in can't decline" {
+  was = each(Reply.accepted, Reply.booked)
   var agreed = sample()
   agreed.stand_ins.put(cy_on("desk"), was)
-  expect is_allowed_from(agreed, "cy", 0, db => db.stand_ins.put(cy_on("desk"), now))
+  expect is_allowed_from(agreed, "cy", 0, db => db.stand_ins.put(cy_on("desk"), :declined))
     == (was is :accepted)
 }
 
@@ -156,6 +156,7 @@ test "leave is approved only if every duty is then filled" {
 test "only a manager's change can open a gap" {
   var db = sample()
   approve(edit db, "ann", "desk")
+  expect not is_allowed_from(db, "cy", 0, next => next.stand_ins.put(cy_on("desk"), :asked))
   role = each(0, as_manager)
   expect is_allowed_from(db, "cy", role, next => next.stand_ins.remove(cy_on("desk")))
     == (role == as_manager)
