@@ -3,6 +3,7 @@ import server/access_test { Customer }
 import server/scenarios { anonymous }
 import server/two_worlds
 import ./account { signed_in }
+import ./chasing
 import ./decisions
 import ./duties { Details }
 import ./main { play }
@@ -71,10 +72,15 @@ fn set_up_users(name: Str) -> Customer {
     (invited("clerk-{name[..1]}", :manager), invited("left-{name[..1]}", :manager))
 
   // The user agrees to stand in for a colleague, who also has a request turned down.
-  colleague = hired("pal-{name}")
-  duty = Details { name: "Desk of {name}", holder_id: colleague.id, trained_ids: [user.id] }
+  (colleague, silent) = (hired("pal-{name}"), hired("mute-{name}"))
+  duty = Details {
+    name: "Desk of {name}",
+    holder_id: colleague.id,
+    trained_ids: [silent.id, user.id],
+  }
+
   _ = admin.send(Server.duties.add(duty))
-  _ = colleague.ask(10, 10)
+  colleague.client.send(Server.chasing.pass_over(colleague.ask(10, 10), silent.id))
   user.say(:accept)
   id = colleague.ask(11, 11)
   proposal = admin.send(Server.request_views.one(id)).proposal

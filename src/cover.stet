@@ -12,6 +12,7 @@ pub data Day {
   needs: List<Need>,
   absent: Set<Text> = Set(),
   hoping_for_leave: Set<Text> = Set(),
+  passed_over: Set<Text> = Set(),             // They didn't answer, so others are asked first.
   replies: Map<(Text, Text), Reply> = Map(),  // by duty and person
 }
 
@@ -108,8 +109,9 @@ fn Day.cost(self, need: Need, person: Str) -> Size {
   kind = match @reply(need, person) {
     :booked => 1_000
     :accepted => 1_000_000
+    :asked if @passed_over.has(person) => 1_000_000_000_000
     :asked => if @has_other_plans(person) { 3_000_000_000 } else { 1_000_000_000 }
-    :declined => 10_000_000_000_000
+    :declined => 1_000_000_000_000_000
   }
 
   kind + min(need.trained_ids.find(person) else 0, 999)

@@ -82,6 +82,7 @@ fn random_day(edit rng: random.Rng) -> Day {
 
   for _ in 0..3 {
     day.absent.add("{rng.below(8)}")
+    day.passed_over.add("{rng.below(8)}")
     day.hoping_for_leave.add("{rng.below(8)}")
   }
 

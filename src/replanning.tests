@@ -5,6 +5,7 @@ import random
 import server/scenarios { wait }
 import ./absences
 import ./calendar { CalendarDay }
+import ./chasing
 import ./cover
 import ./desk
 import ./main { play }
@@ -51,7 +52,7 @@ fn act(office: Office, edit rng: random.Rng, today: Int, has_sickness: Bool) {
   first = today + rng.below(6 - today)
   last = min(first + rng.below(2), 5)
   requests = office.manager.send(Server.desk.all_requests())
-  match rng.below(12) {
+  match rng.below(13) {
     0..=2 => _ = worker.ask(first, last)
     3 => if pick(requests.filter(it => it.person == names[who]), edit rng) is some(own) {
       worker.withdraw(own.id)
@@ -62,6 +63,10 @@ fn act(office: Office, edit rng: random.Rng, today: Int, has_sickness: Bool) {
     }
     7 if has_sickness =>
       _ = office.manager.send(Server.absences.record(worker.id, march(first), march(first), ""))
+    8 => if pick(requests, edit rng) is some(request)
+        and pick(office.detail(request.id).replaceable, edit rng) is some(silent) {
+      office.manager.send(Server.chasing.pass_over(request.id, silent.person_id))
+    }
     else => for asked in office.workers() {
       favor = pick(
         asked.client.send(Server.stand_ins.mine()).filter(it => it.reply is not :booked),

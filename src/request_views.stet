@@ -4,6 +4,7 @@ import time { Date }
 import server/backend { Now, User }
 import ./access
 import ./calendar { Week }
+import ./chasing { Awaited }
 import ./schedule
 import ./state { Request, State }
 
@@ -47,6 +48,7 @@ pub data Detail {
   standing: Standing,
   proposal: Proposal,
   clashes: List<Clash>,
+  replaceable: List<Awaited>,
   reason: Text,
   reply: Text,
   decided_by: Text?,
@@ -129,14 +131,11 @@ export query one(user: User, db: State, now: Now, id: Text) -> Detail {
     standing: Standing(id, request),
     proposal: Proposal(db, id, request, today),
     clashes: clashes(db, request, today),
+    replaceable: chasing.replaceable(db, request, today),
     reason: notes.reason,
     reply: notes.reply,
     decided_by: request.decided_by.map(manager_id => db.name_of(manager_id)),
-    weeks: if request.is_away() or db.is_waiting(request, today) {
-      calendar.around(db, request, today)
-    } else {
-      []
-    },
+    weeks: if db.is_live(request, today) { calendar.around(db, request, today) } else { [] },
     is_own: request.person_id == user.id,
     has_begun: request.is_away() and request.first < today,
     may_withdraw: access.withdrawal_refusal(user, request, today) is none,

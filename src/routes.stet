@@ -6,6 +6,7 @@ import ./absences
 import ./account
 import ./account_mail
 import ./calendar
+import ./chasing
 import ./decisions
 import ./desk
 import ./duties
@@ -31,6 +32,7 @@ pub fn add(edit router: backend.Router) {
   absences.add_routes(edit router)
   account.add_routes(edit router)
   calendar.add_routes(edit router)
+  chasing.add_routes(edit router)
   decisions.add_routes(edit router)
   desk.add_routes(edit router)
   duties.add_routes(edit router)

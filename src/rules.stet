@@ -22,6 +22,7 @@ pub State is saved_state.Stored {
       requests,
       notes,
       stand_ins,
+      passed_over,
     } = after
 
     (user_id, today) = (copy tx.user_id, before.today(tx.now))
@@ -78,6 +79,16 @@ pub State is saved_state.Stored {
       stand_ins.all_changes(before.stand_ins, (_, was, now) => was != :booked or now != :declined),
     )
     proved require kept_bookings
+
+    kept_choice = tx.keeps_rule(
+      "only a manager passes over a stand-in for someone else's request",
+      is_manager
+        or passed_over.all_changes(
+          before.passed_over,
+          (key, _, _) => requests.get(key.0)?.person_id == user_id,
+        ),
+    )
+    proved require kept_choice
 
     tx.guard_rule("nobody asks twice for the same day", asks_once(before, after, today))
     tx.guard_rule(

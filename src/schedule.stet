@@ -16,9 +16,15 @@ pub fn day(db: State, date: Date, today: Date) -> Day {
     if row.value().has_left { facts.absent.add(row.key()) }
   }
 
-  for request in db.requests.all_with_key(it => it.open_on, date).values() {
-    if request.is_away() { facts.absent.add(request.person_id) }
-    if db.is_waiting(request, today) { facts.hoping_for_leave.add(request.person_id) }
+  for (id, request) in db.requests.all_with_key(it => it.open_on, date).to_list() {
+    if not db.is_live(request, today) { continue }
+    if request.is_away() {
+      facts.absent.add(request.person_id)
+    } else {
+      facts.hoping_for_leave.add(request.person_id)
+    }
+
+    for (_, person_id) in db.passed_over.all().under(id).keys() { facts.passed_over.add(person_id) }
   }
 
   for ((_, duty_id, person_id), reply) in db.stand_ins.all().under(date).to_list() {

@@ -86,6 +86,7 @@ pub type State {
   pub requests: store.Table<Text, Request, store.InMemory, RequestIndexes> = store.Table(),
   pub notes: store.Table<Text, Private<Notes>> = store.Table(),  // by request id
   pub stand_ins: store.Table<Shift, Reply, store.InMemory, StandInIndexes> = store.Table(),
+  pub passed_over: store.Table<(Text, Text), Moment> = store.Table(),  // by request and stand-in
 }
 
 pub State is store.Tables
@@ -119,6 +120,10 @@ pub fn State.is_waiting(self, request: Request, today: Date) -> Bool {
   request.status is :pending and request.first >= today and @is_employed(request.person_id)
 }
 
+pub fn State.is_live(self, request: Request, today: Date) -> Bool {
+  request.is_away() or @is_waiting(request, today)
+}
+
 // Finds another of the person's requests that's live, and shares a day with this one. Someone can
 // fall ill on a day that they've asked for, so unplanned absences are compared only with each
 // other.
@@ -126,7 +131,7 @@ pub fn State.overlap(self, id: Str, request: Request, today: Date) -> Request? {
   for row in @requests.all_with_key(it => it.person, request.person_id) {
     other = row.value()
     is_same_kind = (other.status is :unplanned) == (request.status is :unplanned)
-    counts = row.key() != id and is_same_kind and (other.is_away() or @is_waiting(other, today))
+    counts = row.key() != id and is_same_kind and @is_live(other, today)
     if counts and other.first <= request.last and request.first <= other.last { return other }
   }
 

@@ -161,3 +161,9 @@ test "only a manager's change can open a gap" {
   expect is_allowed_from(db, "cy", role, next => next.stand_ins.remove(cy_on("desk")))
     == (role == as_manager)
 }
+
+test "only a manager passes over a stand-in for someone else's request" {
+  (user_id, role) = (each("ann", "ed"), each(0, as_manager))
+  expect is_allowed(user_id, role, db => db.passed_over.put(("ann", "cy"), Moment.epoch()))
+    == (user_id == "ann" or role == as_manager)
+}

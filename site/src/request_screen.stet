@@ -3,6 +3,7 @@ import calls
 import time { Date }
 import widgets/dialog
 import ../../src/account
+import ../../src/chasing
 import ../../src/request_views { Detail }
 import ../../src/requests
 import ./cover_calendar { CoverCalendar }
@@ -45,6 +46,19 @@ view Findings(detail: Detail, today: Date) {
     <Remark author={detail.decided_by else ""} text={detail.reply}/>
     if not detail.weeks.is_empty() and detail.summary.last >= today {
       <Outlook weeks={detail.weeks}/>
+    }
+    if not detail.replaceable.is_empty() {
+      <div class="row">
+        <span class="muted">"No answer?"</span>
+        for awaited in detail.replaceable {
+          <button
+            class="small"
+            on.click={await Server.chasing.pass_over(detail.summary.id, awaited.person_id)}
+          >
+            "Ask someone other than {awaited.person}"
+          </button>
+        }
+      </div>
     }
     for clash in detail.clashes {
       <p class="alert warning clash">

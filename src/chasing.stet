@@ -1,0 +1,43 @@
+// A stand-in who never answers mustn't hold up a request that someone else could cover.
+import calls
+import time { Date }
+import server/backend { Tx, User }
+import ./access
+import ./cover { Day }
+import ./replanning
+import ./schedule
+import ./state { Request, State }
+
+pub data Awaited { key person_id: Text, person: Text }
+
+// Those whose answers a request is waiting for, though someone else could be asked instead.
+pub fn replaceable(db: State, request: Request, today: Date) -> List<Awaited> {
+  if not db.is_live(request, today) { return [] }
+  var found = Set<Text>()
+  for date in db.workdays(max(request.first, today), request.last) {
+    facts = schedule.day(db, date, today).without(request.person_id)
+    for key in facts.plan().stand_ins() {
+      if facts.replies.get(key) == :asked and can_do_without(facts, key.1) { found.add(key.1) }
+    }
+  }
+
+  found.map(person_id => Awaited { person_id, person: db.name_of(person_id) })
+}
+
+fn can_do_without(facts: Day, person_id: Str) -> Bool {
+  var other = copy facts
+  other.passed_over.add(person_id)
+  not other.plan().posts
+    .any(post => post.person_id == person_id and post.filling is :stand_in(:asked))
+}
+
+// This isn't a no. They go to the back of the line, and are asked again if the others decline.
+export mutation pass_over(user: User, edit db: State, edit tx: Tx, id: Text, person_id: Text) {
+  request = access.request(db, user, id)
+  if not replaceable(db, request, db.today(tx.now)).any(it => it.person_id == person_id) {
+    fail calls.invalid("They've just answered, or there's nobody else to ask.")
+  }
+
+  db.passed_over.put((id, person_id), tx.now)
+  replanning.replan_request(edit db, edit tx, request)
+}
