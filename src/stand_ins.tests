@@ -1,10 +1,12 @@
 import test_tabs { css }
 import server/scenarios { wait }
+import ./calendar { shown_on }
 import ./main { play }
 import ./office { Office, march }
 import ./workdays
 import ./duties
 import ./people
+import ./requests
 
 with scenarios
 
@@ -49,6 +51,9 @@ test "if everyone declines, the day isn't called uncoverable, and one of them ca
     office.cy.say(:decline)
     office.di.say(:decline)
     expect office.stage(id) is :declined
+    anns = office.ann.client.open_tab("/requests/{id}")
+    expect shown_on(anns, 10) == "Declined / Ann away / Cy declined Reception"
+
     tab = office.di.client.open_tab("/")
     tab.click("I'm free after all")
     tab.click("Accept")
@@ -120,5 +125,17 @@ test "a far-off booking for a leaver's duty outlasts the request that led to it"
     office.cy.say(:accept)
     office.di.withdraw(id)
     expect office.cy.favors() == ["Post booked 1 2 3 4 5 8 9 10 11 12 15 30"]
+  })
+}
+
+test "days in a row are joined, and one in another year says so" with test_tabs {
+  play(() => {
+    office = Office()
+    (first, last) = (Date.of(2027, 12, 30) else never, Date.of(2028, 1, 3) else never)
+    _ = office.ann.client.send(Server.requests.ask(first, last, ""))
+    tab = office.cy.client.open_tab("/")
+    expect tab.texts(css(".tick")) == ["Thu, Dec 30", "Fri, Dec 31", "Mon, Jan 3, 2028"]
+    tab.click("Accept")
+    expect tab.texts(css("#my-cover small")) == ["Dec 30 – Dec 31, Jan 3, 2028", "For Ann"]
   })
 }

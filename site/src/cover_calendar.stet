@@ -84,10 +84,11 @@ view DayCell(day: CalendarDay, today: Date, on.open) {
         <p class="line away"><Icon name={icons.user_minus}/><span>"{name} away"</span></p>
       }
       for assignment in day.cover?.assignments else [] if assignment.filling is not :holder {
+        verb = if assignment.filling is :stand_in(:declined) { "declined" } else { "on" }
         <p class="line">
           <FillingMark filling={assignment.filling}/>
           <span>
-            {assignment.person else "Nobody"}<span class="muted">" on {assignment.duty}"</span>
+            {assignment.person else "Nobody"}<span class="muted">" {verb} {assignment.duty}"</span>
           </span>
         </p>
       }

@@ -17,7 +17,7 @@ pub fn period(first: Date, last: Date) -> Text {
 pub fn workdays(count: Int) -> Text { count.with_noun("working day", "working days") }
 
 // Lists dates that are in order, and joins those that follow one another.
-pub fn runs(days: [Date]) -> Text {
+pub fn runs(days: [Date], today: Date) -> Text {
   var found = List<(Date, Date)>()
   for date in days {
     if edit found.last() is some(run) and run.1.plus_days(1) == date {
@@ -27,13 +27,17 @@ pub fn runs(days: [Date]) -> Text {
     }
   }
 
-  found
-    .map(((first, last)) => if first == last {
-      short(first)
-    } else {
-      "{short(first)} – {short(last)}"
-    })
-    .join(", ")
+  texts = found.map(((first, last)) => {
+    end: Text = "{short(last)}{other_year(last, today)}"
+    if first == last { end } else { "{short(first)} – {end}" }
+  })
+
+  texts.join(", ")
+}
+
+// What to write after a date that isn't in this year.
+pub fn other_year(date: Date, today: Date) -> Text {
+  if date.year == today.year { "" } else { ", {date.year}" }
 }
 
 fn short(date: Date) -> Text { locale.date(date, :month_and_day) }

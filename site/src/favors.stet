@@ -15,7 +15,7 @@ fn reason_for(favor: Favor) -> Text {
   "{hopefuls} would like time off, which would leave {favor.holder}'s usual duty open."
 }
 
-pub view Question(favor: Favor) {
+pub view Question(favor: Favor, today: Date) {
   live decision = calls.deciding_on(favor)
   var unticked: List<Date> = []
   live ticked = favor.dates.filter(date => not @unticked.has(date))
@@ -42,7 +42,7 @@ pub view Question(favor: Favor) {
               if checked { @unticked.retain(it => it != date) } else { @unticked.push(date) }
             }
           />
-          {dates.day(date)}
+          "{dates.day(date)}{dates.other_year(date, today)}"
         </label>
       }
     </div>
@@ -64,7 +64,7 @@ pub view Question(favor: Favor) {
   </article>
 }
 
-pub view AnsweredFavor(favor: Favor) {
+pub view AnsweredFavor(favor: Favor, today: Date) {
   live decision = calls.deciding_on(favor)
 
   fn answer(given: Answer) {
@@ -74,7 +74,7 @@ pub view AnsweredFavor(favor: Favor) {
   <li>
     <div>
       {favor.duty}
-      <small class="when">{dates.runs(favor.dates)}</small>
+      <small class="when">{dates.runs(favor.dates, today)}</small>
       if favor.reply is :accepted {
         <small>"For {locale.list(favor.depends_on, :disjunction)}"</small>
       }

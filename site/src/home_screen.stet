@@ -29,7 +29,7 @@ view HomeScreen() at "/" in Shell {
   <div class="stack home">
     if not @questions.is_empty() {
       <div id="questions">
-        for favor in @questions { <Question favor={favor}/> }
+        for favor in @questions { <Question favor={favor} today={@me.today}/> }
       </div>
     }
     if @me.is_manager { <ManagersDesk/> }
@@ -44,7 +44,7 @@ view HomeScreen() at "/" in Shell {
           <h2>"Your cover for others"</h2>
           if @answered.is_empty() { <p class="muted">"You haven't agreed to cover anything."</p> }
           <ul class="list">
-            for favor in @answered { <AnsweredFavor favor={favor}/> }
+            for favor in @answered { <AnsweredFavor favor={favor} today={@me.today}/> }
           </ul>
         </section>
       </div>

@@ -62,7 +62,7 @@ view Findings(detail: Detail, today: Date) {
     }
     for clash in detail.clashes {
       <p class="alert warning clash">
-        "{clash.person} has asked for {dates.runs(clash.dates)} too. Either request can be covered, but not both."
+        "{clash.person} has asked for {dates.runs(clash.dates, today)} too. Either request can be covered, but not both."
       </p>
     }
     if detail.summary.stage is :lapsed {
