@@ -74,3 +74,16 @@ test "the calendar can be opened at either end of time" {
     expect tab.count(css(".day")) > 0
   })
 }
+
+test "a day's sheet marks who has agreed, and names each usual holder" {
+  play(() => {
+    office = Office()
+    id = office.bo.ask(10, 10)
+    office.ann.say(:accept)
+    tab = office.manager.open_tab("/requests/{id}")
+    tab.click("Wednesday, March 10, 2027")
+    expect tab.texts(css("dialog small")) == ["Usually Ann", "Usually Bo"]
+    expect tab.texts(css("dialog [aria-label='Has agreed'] + .name")) == ["Ann"]
+    expect tab.texts(css("dialog [aria-label='Yet to agree'] + .name")) == ["Cy"]
+  })
+}

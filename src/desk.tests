@@ -1,8 +1,8 @@
 import test_tabs { css }
-import server/scenarios
+import server/scenarios { wait }
 import ./account { signed_in }
 import ./main { play }
-import ./office { Office }
+import ./office { Office, Worker }
 import ./people
 
 with scenarios, test_tabs
@@ -44,5 +44,25 @@ test "when a booked stand-in leaves, the next is asked, and the day is shown as 
     office.di.say(:accept)
     tab.reload()
     expect tab.count(css("#open-days")) == 0 and office.di.favors() == ["Reception booked 24 25"]
+  })
+}
+
+test "a manager's own request is listed as their leave, and not as theirs to decide" {
+  play(() => {
+    manager = signed_in("admin")
+    _ = Worker { client: manager, id: "" }.ask(3, 3)
+    tab = manager.open_tab("/")
+    expect tab.texts(css("#my-leave a")) == ["Wed, Mar 3, 2027"]
+    expect tab.is_visible("Nobody is waiting for you.")
+  })
+}
+
+test "the home screen keeps leave that has begun, and drops what's over" {
+  play(() => {
+    office = Office()
+    _ = (office.grant(office.di, 1, 1), office.grant(office.di, 2, 3))
+    wait(48h)
+    expect office.di.client.open_tab("/").texts(css("#my-leave a"))
+      == ["Tue, Mar 2 – Wed, Mar 3, 2027"]
   })
 }

@@ -72,3 +72,14 @@ test "an employee can read the duties, but not change them" with test_tabs {
     expect ann.send(Server.duties.remove(Seen.of(post))) fails e and e.kind is :forbidden
   })
 }
+
+test "someone who has left isn't counted as a stand-in, and their own duty is flagged"
+    with test_tabs {
+  play(() => {
+    office = Office()
+    office.manager.send(Server.people.set_disabled(office.ann.id, true))
+    tab = office.manager.open_tab("/duties")
+    expect tab.texts(css("td.depth .status")) == ["2 stand-ins", "No stand-in", "1 stand-in"]
+    expect tab.texts(css("td.holder .badge")) == ["Ann has left"]
+  })
+}
