@@ -28,8 +28,24 @@
 | Who | Sees | Does |
 |-|-|-|
 | A visitor | The sign-in form | Nothing. People join only by invitation |
-| An employee | The duties, and the calendar with who is away, has asked to be, or stands in. Their own requests, and what they've been asked to cover | Asks for leave and withdraws it. Accepts or declines cover. Changes their own name and password |
+| An employee | The duties, and the calendar with who is away, has asked to be, stands in or has declined. Their own requests, and what they've been asked to cover | Asks for leave and withdraws it. Accepts or declines cover. Changes their own name and password |
 | A manager | Also every request with its notes, and everyone's email address | Also edits the duties and the working days, decides requests, records unplanned absences, and invites or disables employees |
 | An admin | The same | Also gives out roles, and can demote or disable managers and other admins |
 
 13. A request's note, and the manager's reply, are read only by the person whose leave it is and by managers.
+
+## Other rules that a user would notice
+- Those who have already said yes are used first. After that the app asks as few people as it can, in the order listed on the duty, but avoids anyone who wants that day off or has answered about another duty on it.
+- Each waiting request is planned against approved leave and absences, and not against other waiting requests.
+- A request that can't be covered can still be sent, in case things change. Nobody is asked about its uncoverable days.
+- A yes is for one duty on one day, whoever's absence needs it, and is final once any absence does. It's forgotten as soon as none could need it.
+- A no is remembered for that duty and day until it's taken back. Taking it back displaces nobody.
+- The person who asked, or a manager, can pass over a stand-in who hasn't answered. They're asked again if there's nobody else.
+- A request is for whole days, lasts up to 366 of them, begins within two years and has at least one working day. It can't be edited.
+- A request lapses if its first day passes undecided, or while its person is marked as having left.
+- Leave that has begun can be ended from today, and keeps the days already taken.
+- An unplanned absence begins today or within a week, needs no approval, and can be ended by its person or a manager. A manager may record their own. Colleagues see only that someone is away.
+- If a duty's holder has left, stand-ins are asked 14 days ahead, and for any later day that a request touches.
+- A past day shows who was away, but not who covered. A request's count of working days follows the present working week.
+- "Today" is the date in the department's time zone, which is UTC until a manager sets it.
+- Stand-ins are mailed when they're asked, confirmed or let off. A request's person is mailed when it's decided or gets stuck, and managers when one is ready to sign or a day has nobody left to ask. Nobody is mailed about their own action, and notes are never mailed.
