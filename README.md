@@ -21,7 +21,7 @@ Gathering a day's facts from the saved data, and showing its plan, are only test
 **Proved, for every mutation and job** (src/rules.stet):
 - Nobody accepts or declines in someone else's name, and a booking never turns into a no.
 - People ask for leave and withdraw it only for themselves. Only a manager decides, and never their own request.
-- A request never gains days, changes hands or reopens, and isn't made or approved once its first day has passed. Working out today's date is only tested.
+- A request never gains days, changes hands or reopens. Leave isn't asked for or approved once its first day has passed. Working out today's date is only tested.
 - Only a manager changes the duties, the working days or who works here, or records an absence.
 
 It's also proved that a request's notes are opened only for its person and for managers. That each export asks as the real caller, and passes the text to nobody else, is tested.

@@ -3,7 +3,7 @@ import calls { Edit }
 import time
 import server/backend { Now, Password, Session, User }
 import ./access
-import ./state { database, Person, State }
+import ./state { database, State }
 
 pub type UserName = state.UserName
 
@@ -24,7 +24,7 @@ export query me(user: User, db: State, now: Now) -> Me {
 
 export mutation rename(user: User, edit db: State, change: Edit<UserName>) -> UserName {
   name = change.over(own_name(db, user))
-  db.people.put(user.id, Person { name })
+  _ = db.people.update(user.id, person => { person.name = name })
   name
 }
 

@@ -28,8 +28,10 @@ pub State is saved_state.Stored {
     (user_id, today) = (copy tx.user_id, before.today(tx.now))
     is_manager = tx.role >= Role.manager.rank()
 
-    only_own_name =
-      people.all_changes(before.people, (id, _, now) => id == user_id and now?.has_left == false)
+    only_own_name = people.all_changes(
+      before.people,
+      (id, was, now) => id == user_id and now?.has_left == was?.has_left,
+    )
     same_duties = duties.all_changes(before.duties, (_, _, _) => false)
     kept_department = tx.keeps_rule(
       "only a manager changes the people, the duties or the working days",

@@ -35,6 +35,7 @@ test "only a manager changes who is in the department" {
   expect is_allowed("ann", db => db.people.put("ann", ann))
   expect not is_allowed("bo", db => db.people.put("ann", ann))
   expect not is_allowed("ann", db => db.people.put("ann", leaver))
+  expect not is_allowed("zed", db => db.people.put("zed", ann))
   expect is_allowed("meg", as_manager, db => db.people.put("ann", leaver))
 }
 
