@@ -1,81 +1,142 @@
-// Plays long random stories in the office, and checks the brief's rules after every step against a
-// model that tries every assignment.
-import calls { Seen }
+// Plays long random stories, and checks the brief's rules after every step against a model that
+// tries every assignment.
+import calls { Edit, Seen }
 import random
 import server/scenarios { wait }
 import ./absences
+import ./account { signed_in }
 import ./calendar { CalendarDay }
 import ./chasing
 import ./cover
+import ./decisions
 import ./desk
+import ./duties { Details }
 import ./main { play }
-import ./office { Office, march }
+import ./office { Office, Worker, hired, march }
+import ./people { invited }
 import ./request_views { Summary }
 import ./stand_ins { Answer }
-
-const names: List<Text> = ["Ann", "Bo", "Cy", "Di", "Ed"]
-
-// Who can do Reception, Payroll and Post.
-const trained: List<List<Text>> = [["Ann", "Cy", "Di"], ["Bo", "Ann"], ["Ed", "Cy"]]
-
-fn can_be_filled(duties: [List<Text>], taken: List<Text>) -> Bool {
-  first = duties.first() else return true
-  first.any(name => not taken.has(name) and can_be_filled(duties[1..], taken + [name]))
-}
+import ./workdays { Workweek }
 
 test "whatever people do, approved leave stays covered, and no request is left stranded"
     with scenarios {
   set_time_limit(5m)
   seed = each(0..8)
   play(() => {
-    office = Office()
-    has_sickness = seed >= 5
-    var rng = random.new(u64(seed)), today = 1
-    for step in 1..=90 {
-      if step % 30 == 0 {
-        wait(24h)
-        today += 1
-      }
-
-      act(office, edit rng, today, has_sickness) catch refusal {
-        expect refusal.kind is :invalid | :forbidden
-      }
-
-      check_everything(office, has_sickness)
-    }
+    var story = Story(seed, has_sickness: seed >= 5)
+    story.tell(has_upheavals: false)
   })
 }
 
-fn act(office: Office, edit rng: random.Rng, today: Int, has_sickness: Bool) {
-  who = rng.below(names.size)
-  worker = office.workers()[who]
-  first = today + rng.below(6 - today)
-  last = min(first + rng.below(2), 5)
+test "the rules hold in any department, as duties are edited, people leave and days are closed"
+    with scenarios {
+  set_time_limit(10m)
+  seed = each(8..24)
+  play(() => {
+    var story = Story(seed, has_sickness: true)
+    story.reorganize()
+    story.tell(has_upheavals: true)
+  })
+}
+
+// Only the first five are in the office at first. Meg is a manager, who works as the others do.
+const names: List<Text> = ["Ann", "Bo", "Cy", "Di", "Ed", "Flo", "Meg"]
+const duty_names: List<Text> = ["Reception", "Payroll", "Post", "Phones"]
+
+// What each person's own screen says, by name, duty and day.
+type Replies = Map<(Text, Text, Date), cover.Reply>
+
+// A story is set in the week of March 1. It keeps its own record of what the manager has arranged.
+type Story {
+  office: Office,
+  workers: List<Worker>,
+  rng: random.Rng,
+  has_sickness: Bool,
+  trained: Map<Text, List<Text>>,  // Who can do each duty, beginning with its holder.
+  leavers: Set<Text> = Set(),
+  closed_days: Set<Int> = Set(),
+  weekdays: List<state.Weekday> = [1, 2, 3, 4, 5],
+  today: Int = 1,
+}
+
+fn Story.new(seed: Int, has_sickness: Bool) -> Story {
+  office = Office()
+  var trained = Map<Text, List<Text>>()
+  trained["Reception"] = ["Ann", "Cy", "Di"]
+  trained["Payroll"] = ["Bo", "Ann"]
+  trained["Post"] = ["Ed", "Cy"]
+  Story { workers: office.workers(), office, rng: random.new(u64(seed)), has_sickness, trained }
+}
+
+fn Story.tell(edit self, has_upheavals: Bool) {
+  var earlier = @checked_week()
+  for step in 1..=90 {
+    if step % 30 == 0 {
+      wait(24h)
+      @today += 1
+    }
+
+    var may_open_gap = has_upheavals and @rng.below(5) == 0
+    if may_open_gap {
+      @upset()
+    } else {
+      @act(edit may_open_gap) catch refusal { expect refusal.kind is :invalid | :forbidden }
+    }
+
+    week = @checked_week()
+    for date in earlier.covered {
+      expect may_open_gap or date.day < @today or week.covered.has(date)
+    }
+
+    earlier = week
+  }
+}
+
+// ## What people do
+
+fn Story.act(edit self, edit may_open_gap: Bool) {
+  who = @rng.below(@workers.size)
+  if @leavers.has(names[who]) { return }
+  (office, worker) = (copy @office, copy @workers[who])
+  first = @today + @rng.below(6 - @today)
+  last = min(first + @rng.below(2), 5)
   requests = office.manager.send(Server.desk.all_requests())
-  match rng.below(13) {
+  match @rng.below(13) {
     0..=2 => _ = worker.ask(first, last)
-    3 => if pick(requests.filter(it => it.person == names[who]), edit rng) is some(own) {
+    3 => if pick(requests.filter(it => it.person == names[who]), edit @rng) is some(own) {
       worker.withdraw(own.id)
     }
-    4..=6 => if pick(requests.filter(is_waiting), edit rng) is some(request) {
+    4..=6 => if pick(requests.filter(is_waiting), edit @rng) is some(request) {
       expect (office.approve(request.id) fails e and e.kind is :invalid)
         == (request.stage is not :ready)
+      for day in @days() {
+        is_granted = request.stage is :ready and request.first <= day.date <= request.last
+        if is_granted and day.cover is some(planned) { expect planned.verdict is :covered }
+      }
     }
-    7 if has_sickness =>
+    7 if @has_sickness => {
       _ = office.manager.send(Server.absences.record(worker.id, march(first), march(first), ""))
-    8 => if pick(requests, edit rng) is some(request)
-        and pick(office.detail(request.id).replaceable, edit rng) is some(silent) {
+      may_open_gap = true
+    }
+    8 => if pick(requests, edit @rng) is some(request)
+        and pick(office.detail(request.id).replaceable, edit @rng) is some(silent) {
       office.manager.send(Server.chasing.pass_over(request.id, silent.person_id))
     }
-    else => for asked in office.workers() {
+    else => for (_, asked) in @staff() {
       favor = pick(
         asked.client.send(Server.stand_ins.mine()).filter(it => it.reply is not :booked),
-        edit rng,
+        edit @rng,
       ) else continue
-      answer = [Answer.accept, :accept, :accept, :decline, :reconsider][rng.below(5)]
+      answer = [Answer.accept, :accept, :accept, :decline, :reconsider][@rng.below(5)]
       asked.client.send(Server.stand_ins.answer(Seen.of(favor), favor.dates, answer))
     }
   }
+}
+
+fn Story.staff(self) -> List<(Text, Worker)> {
+  List
+    .filled_by(@workers.size, who => (copy names[who], copy @workers[who]))
+    .filter(((name, _)) => not @leavers.has(name))
 }
 
 fn pick<T: Copy + Owned>(items: [T], edit rng: random.Rng) -> T? {
@@ -86,43 +147,124 @@ fn is_waiting(request: Summary) -> Bool {
   request.stage is :ready | :finding_cover | :declined | :uncoverable
 }
 
-// What each person's own screen says, by name, duty and day.
-type Replies = Map<(Text, Text, Date), cover.Reply>
+// ## What the manager does to the department
 
-fn check_everything(office: Office, has_sickness: Bool) {
-  var replies: Replies = Map()
-  for who, worker in office.workers() {
-    for favor in worker.client.send(Server.stand_ins.mine()) {
-      for date in favor.dates { replies[(names[who], favor.duty, date)] = favor.reply }
+// Hires two more people, and draws up new duties.
+fn Story.reorganize(edit self) {
+  @workers.push(hired("Flo"))
+  (client, id) = invited("Meg", :manager)
+  @workers.push(Worker { client, id })
+  for name in @trained.keys() { @remove_duty(name) }
+  for name in duty_names[@rng.below(2)..] { @draw_up_duty(name) }
+}
+
+fn Story.upset(edit self) {
+  manager = copy @office.manager
+  (duty_name, day) = (duty_names[@rng.below(duty_names.size)], @today + @rng.below(6 - @today))
+  match @rng.below(10) {
+    0..=3 => @draw_up_duty(duty_name)
+    4 => if @trained.has(duty_name) { @remove_duty(duty_name) }
+    5..=6 => @leave_or_return()
+    7..=8 => if @closed_days.has(day) {
+      manager.send(Server.workdays.reopen(march(day)))
+      _ = @closed_days.swap_remove(day)
+    } else {
+      manager.send(Server.workdays.close(march(day), "Fair"))
+      @closed_days.add(day)
     }
-  }
-
-  requests = office.manager.send(Server.desk.all_requests())
-  for day in office.manager.send(Server.calendar.four_weeks(none))[0].days {
-    away =
-      requests.filter(it => it.stage is :approved | :unplanned and it.first <= day.date <= it.last)
-    expect Set.of(day.away) == Set.of(away.map(it => copy it.person))
-    check_day(day, replies, asks_on_gaps: true)
-    planned = day.cover else continue
-    expect has_sickness or planned.verdict is :covered
-    expect planned.assignments.count(it => it.filling is :stand_in(:accepted | :booked))
-      == replies.count((key, reply) => key.2 == day.date and reply is :booked)
-  }
-
-  for request in requests.filter(is_waiting) {
-    for day in office.detail(request.id).weeks[0].days {
-      check_day(day, replies, asks_on_gaps: false)
+    else => {
+      was = Workweek { weekdays: @weekdays }
+      @weekdays = [1, 2, 3, 4, 5]
+      if was.weekdays.size == 5 { @weekdays.retain(weekday => weekday != day) }
+      _ = manager.send(Server.workdays.set_workweek(Edit.of(was, Workweek { weekdays: @weekdays })))
     }
   }
 }
 
-fn check_day(day: CalendarDay, replies: Replies, asks_on_gaps: Bool) {
+// Adds the duty, or gives it a new holder and new stand-ins.
+fn Story.draw_up_duty(edit self, name: Str) {
+  var staff = @staff()
+  @rng.shuffle(edit staff)
+  (holder_name, holder) = staff.first_where(((person, _)) => {
+    not @trained.any((duty, people) => duty != name and people[0] == person)
+  }) else return
+
+  others = staff.filter(((person, _)) => person != holder_name and @rng.below(2) == 0)
+  details = Details { name, holder_id: holder.id, trained_ids: others.map(it => copy it.1.id) }
+  if @trained.has(name) {
+    duty = @office.duty(name)
+    _ = @office.manager.send(Server.duties.update(duty.id, Edit.of(duty.details, details)))
+  } else {
+    _ = @office.manager.send(Server.duties.add(details))
+  }
+
+  @trained[name] = [holder_name]
+  @trained[name].extend(others.map(it => copy it.0))
+}
+
+fn Story.remove_duty(edit self, name: Str) {
+  @office.manager.send(Server.duties.remove(Seen.of(@office.duty(name))))
+  _ = @trained.swap_remove(name)
+}
+
+fn Story.leave_or_return(edit self) {
+  who = @rng.below(names.size)
+  is_leaving = not @leavers.has(names[who])
+  @office.manager.send(Server.people.set_disabled(@workers[who].id, is_leaving))
+  if is_leaving {
+    @leavers.add(names[who])
+  } else {
+    _ = @leavers.swap_remove(names[who])
+    @workers[who].client = signed_in(names[who])
+  }
+}
+
+// ## What has to be true after each step
+
+data Week { covered: List<Date> = [], replies: Replies = Map() }
+
+fn Story.days(self) -> List<CalendarDay> {
+  copy @office.manager.send(Server.calendar.four_weeks(none))[0].days
+}
+
+fn Story.checked_week(self) -> Week {
+  var week = Week {}
+  for (name, worker) in @staff() {
+    for favor in worker.client.send(Server.stand_ins.mine()) {
+      for date in favor.dates { week.replies[(name, favor.duty, date)] = favor.reply }
+    }
+  }
+
+  requests = @office.manager.send(Server.desk.all_requests())
+  for day in @days() {
+    away =
+      requests.filter(it => it.stage is :approved | :unplanned and it.first <= day.date <= it.last)
+    expect Set.of(day.away)
+      == Set.of(away.map(it => copy it.person).filter(name => not @leavers.has(name)))
+    expect (day.cover is none) == (day.date.day < @today or @closed_days.has(day.date.day))
+    @check_day(day, week.replies, asks_on_gaps: true)
+    check_bookings(day, week.replies)
+    if day.cover?.verdict == :covered { week.covered.push(day.date) }
+    expect @has_sickness or day.cover is none or week.covered.has(day.date)
+  }
+
+  for request in requests.filter(is_waiting) {
+    for day in @office.detail(request.id).weeks[0].days {
+      @check_day(day, week.replies, asks_on_gaps: false)
+    }
+  }
+
+  week
+}
+
+fn Story.check_day(self, day: CalendarDay, replies: Replies, asks_on_gaps: Bool) {
   planned = day.cover else return
-  expect (planned.verdict is :uncoverable) == not can_be_filled(trained, day.away)
-  var taken = copy day.away
-  for i, assignment in planned.assignments {
+  var taken = day.away + @leavers.keys()
+  expect (planned.verdict is :uncoverable) == not can_be_filled(@trained.values(), taken)
+  expect planned.assignments.map(it => copy it.duty).sorted() == @trained.keys().sorted()
+  for assignment in planned.assignments {
     name = assignment.person else continue
-    expect trained[i].has(name) and not taken.has(name)
+    expect @trained[assignment.duty].has(name) and not taken.has(name)
     taken.push(name)
 
     // Whoever a calendar is waiting for has really been asked.
@@ -131,4 +273,16 @@ fn check_day(day: CalendarDay, replies: Replies, asks_on_gaps: Bool) {
       expect replies.get((name, assignment.duty, day.date)) == reply
     }
   }
+}
+
+fn can_be_filled(trained: [List<Text>], taken: List<Text>) -> Bool {
+  first = trained.first() else return true
+  first.any(name => not taken.has(name) and can_be_filled(trained[1..], taken + [name]))
+}
+
+// The stand-ins who are booked are those on the calendar who have said yes.
+fn check_bookings(day: CalendarDay, replies: Replies) {
+  assignments = day.cover?.assignments else []
+  expect assignments.count(it => it.filling is :stand_in(:accepted | :booked))
+    == replies.count((key, reply) => key.2 == day.date and reply is :booked)
 }
