@@ -14,7 +14,7 @@
 3. A day is called uncoverable only when no assignment of the available people fills every duty.
 4. Leave is approved only if, counting all other approved leave, every duty is filled on each of its working days, by its usual holder or by a stand-in who has agreed. So two requests that together leave a gap are never both approved.
 5. Nobody accepts or declines in someone else's name.
-6. A stand-in can't back out once an absence relies on them.
+6. A stand-in can't back out once an absence relies on them. While they can still do the duty and it needs doing, their booking ends only if it's filled without them, or they go to another duty that day.
 7. Nothing that an employee does opens a gap on a day that was covered.
 8. Nobody is the usual holder of two duties.
 
@@ -39,6 +39,7 @@
 - Each waiting request is planned against approved leave and absences, and not against other waiting requests.
 - A request that can't be covered can still be sent, in case things change. Nobody is asked about its uncoverable days.
 - A yes is for one duty on one day, whoever's absence needs it, and is final once any absence does. It's forgotten as soon as none could need it.
+- A booked stand-in may be asked to move to another duty. They stay booked for the first until they agree to the second, or someone else agrees to the first. Meanwhile the calendar shows the move that's proposed.
 - A no is remembered for that duty and day until it's taken back. Taking it back displaces nobody.
 - The person who asked, or a manager, can pass over a stand-in who hasn't answered. They're asked again if there's nobody else.
 - A request is for whole days, lasts up to 366 of them, begins within two years and has at least one working day. It can't be edited.

@@ -1,8 +1,10 @@
 import test_tabs { css }
 import server/scenarios
 import ./calendar { shown_on }
+import ./chasing
 import ./main { play }
-import ./office { Office, march }
+import ./office { Office, hired, march }
+import ./stand_ins { Answer }
 
 with scenarios
 
@@ -40,5 +42,38 @@ test "an absence is recorded once, by a manager, and only for the coming days" {
     expect office.manager.send(
       Server.absences.record(office.ann.id, march(9), march(9), "")
     ) fails e and e.message.contains("within a week")
+  })
+}
+
+test "a stand-in who is asked to move for someone's sickness stays booked until they've agreed" {
+  play(() => {
+    office = Office()
+    _ = office.grant(office.ann, 2, 2)
+    _ = office.manager.send(Server.absences.record(office.ed.id, march(2), march(2), ""))
+    expect office.cy.favors() == ["Reception booked 2", "Post asked 2"]
+    expect office.di.favors() == ["Reception asked 2"]
+
+    (worker, answer, expected) = each(
+      (office.cy, Answer.decline, "Reception booked 2, Post declined 2"),
+      (office.cy, Answer.accept, "Post booked 2"),
+      (office.di, Answer.accept, "Post asked 2"),
+    )
+    worker.say(answer)
+    expect office.cy.favors().join(", ") == expected
+  })
+}
+
+test "a booked stand-in can't get out of it by passing over a colleague" {
+  play(() => {
+    (office, flo) = (Office(), hired("Flo"))
+    office.train("Post", [flo.id, office.cy.id, office.di.id])
+    office.train("Reception", [office.cy.id, hired("Gus").id])
+    _ = office.grant(office.ann, 2, 2)
+    sickness = office.manager.send(Server.absences.record(office.ed.id, march(2), march(2), ""))
+    office.manager.send(Server.chasing.pass_over(sickness, flo.id))
+    id = office.cy.ask(2, 3)
+    expect office.cy.favors() == ["Reception booked 2"]
+    office.cy.client.send(Server.chasing.pass_over(id, office.di.id))
+    expect office.cy.favors() == ["Reception booked 2", "Post asked 2"]
   })
 }

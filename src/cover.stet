@@ -26,6 +26,8 @@ pub type Filling = holder | stand_in(Reply) | nobody
 
 pub data Post { duty_id: Text, person_id: Text?, filling: Filling }
 
+pub fn Post.is_settled(self) -> Bool { @filling is :holder | :stand_in(:accepted | :booked) }
+
 // These go from best to worst. A day is `declined` if the duties could all be filled, but only with
 // someone who has said no.
 pub type Verdict = covered | waiting | declined | uncoverable
@@ -83,6 +85,18 @@ pub fn Day.plan(self) -> Plan {
   found = matching.cheapest(@needs.map(need => @candidates(need)))
   posts = List.filled_by(@needs.size, i => @post(@needs[i], found.lineup[i]))
   Plan { verdict: verdict_on(posts), posts, bottleneck: found.bottleneck.map(i => copy @needs[i]) }
+}
+
+// Whether to book someone. A plan may ask a booked stand-in to move, and they then keep their
+// booking until they've agreed, or someone else has agreed to take it over.
+pub fn Day.relies_on(self, plan: Plan, duty_id: Str, person: Str, was_booked: Bool) -> Bool {
+  i = @needs.find_where(need => need.duty_id == duty_id) else return false
+  if person == @needs[i].holder_id { return false }
+  if plan.posts[i].is_settled() { return plan.posts[i].person_id == person }
+  was_booked
+    and @needs[i].trained_ids.has(person)
+    and not @absent.has(person)
+    and not plan.posts.any(post => post.is_settled() and post.person_id == person)
 }
 
 // Those who hope for the day off and could have it, as this person could, but not both together.

@@ -2,6 +2,7 @@
 // it asks whoever is now needed, books those whom an absence relies on, and lets off the rest.
 import time { Date }
 import server/saved_state { Tx }
+import ./cover { Day, Plan, Reply }
 import ./schedule
 import ./state { Request, Shift, State }
 
@@ -51,6 +52,7 @@ pub fn days_in_play(db: State, today: Date) -> List<Date> {
 }
 
 fn is_in_play(db: State, date: Date, today: Date) -> Bool {
+  if not db.is_workday(date) { return false }
   time.days_between(today, date) <= vacancy_notice_days
     or db.requests.count_by(it => it.open_on, date) > 0
     or db.stand_ins.all().under(date).values().has(:booked)
@@ -61,11 +63,14 @@ pub type Cause = absence | leave_for(List<Text>)
 
 // The stand-ins that a day's plans have, by duty and person.
 pub fn wanted(db: State, date: Date, today: Date) -> Map<(Text, Text), Cause> {
-  var causes = Map<(Text, Text), Cause>()
-  if not db.is_workday(date) or not is_in_play(db, date, today) { return causes }
-
+  if not is_in_play(db, date, today) { return Map() }
   facts = schedule.day(db, date, today)
-  for key in facts.plan().stand_ins() { causes[key] = :absence }
+  wanted_for(facts, facts.plan())
+}
+
+fn wanted_for(facts: Day, as_it_stands: Plan) -> Map<(Text, Text), Cause> {
+  var causes = Map<(Text, Text), Cause>()
+  for key in as_it_stands.stand_ins() { causes[key] = :absence }
   for person_id in facts.hoping_for_leave {
     plan = facts.without(person_id).plan()
     if plan.verdict is :uncoverable { continue }  // No answer could help.
@@ -83,7 +88,12 @@ fn replan_day(edit db: State, date: Date, today: Date) {
   claim invents_nothing(old db, db)
 
   // Letting someone off can change who is best to ask, so the asking waits until that's done.
-  while book_or_let_off(edit db, date, today) {}
+  settle(edit db, date, today)
+  ask(edit db, date, today)
+}
+
+fn ask(edit db: State, date: Date, today: Date) {
+  claim invents_nothing(old db, db)
 
   causes = wanted(db, date, today)
   for (key, reply) in db.stand_ins.all().under(date).to_list() {
@@ -97,21 +107,41 @@ fn replan_day(edit db: State, date: Date, today: Date) {
   }
 }
 
-// Goes through those who have said yes, and returns whether any was let off.
-fn book_or_let_off(edit db: State, date: Date, today: Date) -> Bool {
+// Books or lets off those who have said yes. Letting one off can change the plans, so this goes
+// round until nobody else is.
+fn settle(edit db: State, date: Date, today: Date) {
   claim invents_nothing(old db, db)
 
-  agreed = db.stand_ins.all().under(date).to_list().filter(((_, reply)) => reply.is_yes())
-  if agreed.is_empty() { return false }
-
-  causes = wanted(db, date, today)
-  for (key, _) in agreed {
-    match causes.get((key.1, key.2)) {
-      some(:absence) => db.stand_ins.put(key, :booked)
-      some(:leave_for(_)) => db.stand_ins.put(key, :accepted)
-      none => db.stand_ins.remove(key)
-    }
+  agreed = yeses(db, date)
+  if not is_in_play(db, date, today) {
+    for (shift, _) in agreed { db.stand_ins.remove(shift) }
+    return
   }
 
-  agreed.any(((key, _)) => not db.stand_ins.has(key))
+  var count = agreed.size
+  while count > 0 {
+    book_or_let_off(edit db, date, today, agreed)
+    count_before = replace(edit count, yeses(db, date).size)
+    if count >= count_before { return }
+  }
+}
+
+fn yeses(db: State, date: Date) -> List<(Shift, Reply)> {
+  db.stand_ins.all().under(date).to_list().filter(((_, reply)) => reply.is_yes())
+}
+
+// `agreed` has the day's yeses as they were before the first round.
+fn book_or_let_off(edit db: State, date: Date, today: Date, agreed: [(Shift, Reply)]) {
+  facts = schedule.day(db, date, today)
+  plan = facts.plan()
+  causes = wanted_for(facts, plan)
+  for (shift, was) in agreed {
+    if facts.relies_on(plan, shift.1, shift.2, was_booked: was is :booked) {
+      db.stand_ins.put(shift, :booked)
+    } else if causes.has((shift.1, shift.2)) and db.stand_ins.has(shift) {
+      db.stand_ins.put(shift, :accepted)
+    } else {
+      db.stand_ins.remove(shift)
+    }
+  }
 }

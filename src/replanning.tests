@@ -69,7 +69,7 @@ fn Story.new(seed: Int, has_sickness: Bool) -> Story {
 }
 
 fn Story.tell(edit self, has_upheavals: Bool) {
-  var earlier = @checked_week()
+  var earlier = @checked_week(Week {})
   for step in 1..=90 {
     if step % 30 == 0 {
       wait(24h)
@@ -83,7 +83,7 @@ fn Story.tell(edit self, has_upheavals: Bool) {
       @act(edit may_open_gap) catch refusal { expect refusal.kind is :invalid | :forbidden }
     }
 
-    week = @checked_week()
+    week = @checked_week(earlier)
     for date in earlier.covered {
       expect may_open_gap or date.day < @today or week.covered.has(date)
     }
@@ -227,7 +227,7 @@ fn Story.days(self) -> List<CalendarDay> {
   copy @office.manager.send(Server.calendar.four_weeks(none))[0].days
 }
 
-fn Story.checked_week(self) -> Week {
+fn Story.checked_week(self, earlier: Week) -> Week {
   var week = Week {}
   for (name, worker) in @staff() {
     for favor in worker.client.send(Server.stand_ins.mine()) {
@@ -243,7 +243,7 @@ fn Story.checked_week(self) -> Week {
       == Set.of(away.map(it => copy it.person).filter(name => not @leavers.has(name)))
     expect (day.cover is none) == (day.date.day < @today or @closed_days.has(day.date.day))
     @check_day(day, week.replies, asks_on_gaps: true)
-    check_bookings(day, week.replies)
+    @check_bookings(day, week.replies, earlier.replies)
     if day.cover?.verdict == :covered { week.covered.push(day.date) }
     expect @has_sickness or day.cover is none or week.covered.has(day.date)
   }
@@ -280,9 +280,31 @@ fn can_be_filled(trained: [List<Text>], taken: List<Text>) -> Bool {
   first.any(name => not taken.has(name) and can_be_filled(trained[1..], taken + [name]))
 }
 
-// The stand-ins who are booked are those on the calendar who have said yes.
-fn check_bookings(day: CalendarDay, replies: Replies) {
-  assignments = day.cover?.assignments else []
-  expect assignments.count(it => it.filling is :stand_in(:accepted | :booked))
-    == replies.count((key, reply) => key.2 == day.date and reply is :booked)
+// The stand-ins who are booked are those on the calendar who have said yes, and those who were
+// booked, can still do it, and have neither been replaced nor gone to another duty.
+fn Story.check_bookings(self, day: CalendarDay, replies: Replies, earlier: Replies) {
+  settled = (day.cover?.assignments else []).filter(
+    it => it.filling is :holder | :stand_in(:accepted | :booked)
+  )
+  var expected = settled
+    .filter(it => it.filling is not :holder)
+    .map(it => (Text(it.person else ""), copy it.duty))
+  for (name, duty) in booked_on(day.date, earlier) {
+    can_still = day.cover is not none
+      and @trained.get(duty) is some(people)
+      and people[1..].has(name)
+      and not day.away.has(name)
+      and not @leavers.has(name)
+    if can_still and not settled.any(it => it.duty == duty or it.person == name) {
+      expected.push((name, duty))
+    }
+  }
+
+  expect booked_on(day.date, replies).sorted() == expected.sorted()
+}
+
+fn booked_on(date: Date, replies: Replies) -> List<(Text, Text)> {
+  replies.keys()
+    .filter(key => key.2 == date and replies[key] is :booked)
+    .map(key => (copy key.0, copy key.1))
 }

@@ -97,6 +97,7 @@ pub State is saved_state.Stored {
       "leave is approved only if every duty is then filled",
       approves_with_cover(before, after),
     )
+    tx.guard_rule("a booking is kept while it's relied on", keeps_bookings(before, after))
     tx.guard_rule(
       "only a manager's change can open a gap",
       is_manager or opens_no_gap(before, after),
@@ -120,27 +121,18 @@ fn approves_with_cover(before: State, after: State) -> Bool {
   })
 }
 
+fn keeps_bookings(before: State, after: State) -> Bool {
+  after.stand_ins.all_changes(
+    before.stand_ins,
+    (shift, was, _) => was != :booked or not after.is_left_undone(shift),
+  )
+}
+
 fn opens_no_gap(before: State, after: State) -> Bool {
   after.stand_ins.all_changes(
     before.stand_ins,
     ((date, _, _), _, _) => after.is_staffed(date) or not before.is_staffed(date),
   )
-}
-
-// Each duty has its booked stand-in, or else its holder, who is trained, at work and on no other.
-// This reads only the saved rows, so that a mistake in the planning can't get past it.
-fn State.is_staffed(self, date: Date) -> Bool {
-  away = @requests.all_with_key(it => it.open_on, date).values().filter(it => it.is_away())
-  booked = @stand_ins.all().under(date).keys().filter(shift => @stand_ins.get(shift) == :booked)
-  var taken = Set.of(away.map(request => copy request.person_id))
-  for (duty_id, duty) in @duties.all().to_list() {
-    person_id = booked.first_where(shift => shift.1 == duty_id)?.2 else duty.holder_id
-    is_trained = person_id == duty.holder_id or duty.trained_ids.has(person_id)
-    if not is_trained or not @is_employed(person_id) or taken.has(person_id) { return false }
-    taken.add(person_id)
-  }
-
-  true
 }
 
 fn is_within(was: Request?, now: Request?) -> Bool {

@@ -25,7 +25,7 @@ fn favors(db: State, person_id: Str, today: Date) -> List<Favor> {
   for ((date, duty_id, _), reply) in access.own_stand_ins(db, person_id, today) {
     duty = db.duties.get(duty_id) else continue
     hopefuls: List<Text> = match replanning.wanted(db, date, today).get((duty_id, person_id)) {
-      some(:leave_for(people)) => people
+      some(:leave_for(people)) if reply is not :booked => people
       else => []
     }
 

@@ -154,13 +154,44 @@ test "leave is approved only if every duty is then filled" {
   expect not is_allowed_from(db, "meg", as_manager, next => approve(edit next, "cy", "desk"))
 }
 
-test "only a manager's change can open a gap" {
+// Ann's leave is approved, and Cy is booked for the desk.
+fn with_cy_booked() -> State {
   var db = sample()
   approve(edit db, "ann", "desk")
-  expect not is_allowed_from(db, "cy", 0, next => next.stand_ins.put(cy_on("desk"), :asked))
-  role = each(0, as_manager)
-  expect is_allowed_from(db, "cy", role, next => next.stand_ins.remove(cy_on("desk")))
-    == (role == as_manager)
+  db
+}
+
+test "a booking that's relied on is kept, whoever acts, and even on a day that has another gap" {
+  var db = with_cy_booked()
+  if each(false, true) { db.requests.put("flu", leave("ed", :unplanned)) }
+  (user_id, role) = (each("cy", "meg"), each(0, as_manager))
+  expect not is_allowed_from(db, user_id, role, next => next.stand_ins.remove(cy_on("desk")))
+  for reply in [Reply.asked, :accepted] {
+    expect not is_allowed_from(db, user_id, role, next => next.stand_ins.put(cy_on("desk"), reply))
+  }
+}
+
+type Release = holder_back | day_closed | duty_removed | untrained | sick | left | moved | promoted
+
+test "a booking ends when it isn't needed or can't be kept, or its stand-in has another duty" {
+  var db = with_cy_booked()
+  db.requests.put("flu", leave("ed", :unplanned))
+  db.stand_ins.put(cy_on("post"), :accepted)
+  for release in Release.all {
+    expect is_allowed_from(db, "ann", as_manager, next => {
+      next.stand_ins.remove(cy_on("desk"))
+      match release {
+        :holder_back => next.requests.put("ann", leave("ann", :withdrawn))
+        :day_closed => next.closed_days.put(march(10), "Fair")
+        :duty_removed => next.duties.remove("desk")
+        :untrained => next.duties.put("desk", Duty { name: "Desk", holder_id: "ann" })
+        :sick => next.requests.put("cold", leave("cy", :unplanned))
+        :left => next.people.put("cy", Person { name: "Cy", has_left: true })
+        :moved => next.stand_ins.put(cy_on("post"), :booked)
+        :promoted => next.duties.put("post", Duty { name: "Post", holder_id: "cy" })
+      }
+    })
+  }
 }
 
 test "only a manager passes over a stand-in for someone else's request" {

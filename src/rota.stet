@@ -1,0 +1,46 @@
+// Who is on duty on a day, for rules.stet to check. This reads only the saved rows, so that a
+// mistake in the planning can't get past it.
+part of state
+
+// Each duty has its booked stand-in, or else its holder, who is trained, at work and on no other.
+fn State.is_staffed(self, date: Date) -> Bool {
+  booked = @bookings(date)
+  var taken = @away_on(date)
+  for (duty_id, duty) in @duties.all().to_list() {
+    person_id = booked.first_where(shift => shift.1 == duty_id)?.2 else duty.holder_id
+    is_trained = person_id == duty.holder_id or duty.trained_ids.has(person_id)
+    if not is_trained or not @is_employed(person_id) or taken.has(person_id) { return false }
+    taken.add(person_id)
+  }
+
+  true
+}
+
+// The duty has nobody, though this person could stand in and is on no other.
+fn State.is_left_undone(self, shift: Shift) -> Bool {
+  (date, duty_id, person_id) = shift
+  duty = @duties.get(duty_id) else return false
+  (booked, away) = (@bookings(date), @away_on(date))
+  is_on_own_duty = @duties.find(it => it.holder, person_id) is some((own_id, _))
+    and not booked.any(it => it.1 == own_id)
+
+  @is_workday(date)
+    and not booked.any(it => it.1 == duty_id)
+    and not @is_unbooked_at_work(duty.holder_id, booked, away)
+    and duty.trained_ids.has(person_id)
+    and @is_unbooked_at_work(person_id, booked, away)
+    and not is_on_own_duty
+}
+
+fn State.is_unbooked_at_work(self, person_id: Str, booked: [Shift], away: Set<Text>) -> Bool {
+  @is_employed(person_id) and not away.has(person_id) and not booked.any(it => it.2 == person_id)
+}
+
+fn State.bookings(self, date: Date) -> List<Shift> {
+  @stand_ins.all().under(date).keys().filter(shift => @stand_ins.get(shift) == :booked)
+}
+
+fn State.away_on(self, date: Date) -> Set<Text> {
+  away = @requests.all_with_key(it => it.open_on, date).values().filter(it => it.is_away())
+  Set.of(away.map(request => copy request.person_id))
+}
