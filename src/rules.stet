@@ -98,11 +98,32 @@ pub State is saved_state.Stored {
       approves_with_cover(before, after),
     )
     tx.guard_rule("a booking is kept while it's relied on", keeps_bookings(before, after))
+
+    dates = touched_days(before, after)
     tx.guard_rule(
-      "only a manager's change can open a gap",
-      is_manager or opens_no_gap(before, after),
+      "only sickness, a leaver or a changed duty can open a gap",
+      is_upheaval(before, after) or dates.all(date => opens_no_gap(before, after, date)),
     )
   }
+}
+
+// The days on which a stand-in's row has changed, or someone may be newly away.
+fn touched_days(before: State, after: State) -> List<Date> {
+  var dates = Set<Date>()
+  _ = after.stand_ins.all_changes(before.stand_ins, ((date, _, _), _, _) => {
+    dates.add(date)
+    true
+  })
+
+  _ = after.requests.all_changes(before.requests, (_, _, now) => {
+    if now is some(request) and request.is_away() {
+      for date in request.first.through(request.last) { dates.add(date) }
+    }
+
+    true
+  })
+
+  dates.into_list()
 }
 
 fn asks_once(before: State, after: State, today: Date) -> Bool {
@@ -128,11 +149,24 @@ fn keeps_bookings(before: State, after: State) -> Bool {
   )
 }
 
-fn opens_no_gap(before: State, after: State) -> Bool {
-  after.stand_ins.all_changes(
-    before.stand_ins,
-    ((date, _, _), _, _) => after.is_staffed(date) or not before.is_staffed(date),
-  )
+// A duty has been added or edited, or someone has left.
+fn is_upheaval(before: State, after: State) -> Bool {
+  not after.duties.all_changes(before.duties, (_, _, now) => now is none)
+    or not after.people.all_changes(
+      before.people,
+      (_, was, now) => was?.has_left == true or now?.has_left != true,
+    )
+}
+
+fn opens_no_gap(before: State, after: State, date: Date) -> Bool {
+  has_new_sickness = after.requests
+    .all_with_key(it => it.open_on, date)
+    .to_list()
+    .any(((id, request)) => request.status is :unplanned and not before.requests.has(id))
+  has_new_sickness
+    or not after.is_workday(date)
+    or after.is_staffed(date)
+    or not before.is_staffed(date)
 }
 
 fn is_within(was: Request?, now: Request?) -> Bool {

@@ -24,10 +24,14 @@ fn is_allowed(user_id: Str, role: Int = 0, make_edit: fn(edit State)) -> Bool {
 }
 
 fn is_allowed_from(before: State, user_id: Str, role: Int, make_edit: fn(edit State)) -> Bool {
+  rule_broken_by(before, user_id, role, make_edit) is none
+}
+
+fn rule_broken_by(before: State, user_id: Str, role: Int, make_edit: fn(edit State)) -> Text? {
   var after = copy before, tx = saved_state.fake_tx(user_id, march(2).start_of_day(), role)
   make_edit(edit after)
   saved_state.run_rules(before, after, edit tx)
-  tx.broken_rule is none
+  tx.broken_rule.map(broken => Text(broken.text()))
 }
 
 test "only a manager changes who is in the department" {
@@ -192,6 +196,34 @@ test "a booking ends when it isn't needed or can't be kept, or its stand-in has 
       }
     })
   }
+}
+
+test "a stand-in who leaves their own duty empty opens a gap, even if they're a manager" {
+  var db = with_cy_booked()
+  db.duties.put("desk", Duty { name: "Desk", holder_id: "ann", trained_ids: ["cy", "ed"] })
+  expect rule_broken_by(db, "ed", each(0, as_manager), next => {
+    next.stand_ins.remove(cy_on("desk"))
+    next.stand_ins.put((march(10), "desk", "ed"), :booked)
+  }) == "only sickness, a leaver or a changed duty can open a gap"
+}
+
+test "sickness excuses a gap only on its own days" {
+  var db = sample()
+  db.duties.put("desk", Duty { name: "Desk", holder_id: "ann", trained_ids: ["ed"] })
+  day = each(9, 10)
+  expect is_allowed_from(db, "ed", as_manager, next => {
+    next.requests.put("flu", leave("ann", :unplanned, day, day))
+    next.stand_ins.put((march(10), "desk", "ed"), :booked)
+  }) == (day == 10)
+}
+
+// Other rules refuse this change too, so this asks just the one about gaps.
+test "a gap is noticed on a day when no stand-in's row has changed" {
+  before = sample()
+  var after = copy before
+  after.requests.put("ann", leave("ann", :approved))
+  expect touched_days(before, after) == [march(10)]
+  expect not is_upheaval(before, after) and not opens_no_gap(before, after, march(10))
 }
 
 test "only a manager passes over a stand-in for someone else's request" {
