@@ -9,8 +9,8 @@
 ## Rules that always hold
 
 ### Cover
-1. Nobody covers two duties on one day.
-2. A duty only goes to someone who is trained for it and is at work that day.
+1. Nobody covers two duties on one day, or is booked for two.
+2. A duty only goes to someone who is trained for it and is at work that day. From today on, nobody else is booked for it, and it has one booking at most.
 3. A day is called uncoverable only when no assignment of the available people fills every duty.
 4. Leave is approved only if, counting all other approved leave, every duty is filled on each of its working days, by its usual holder or by a stand-in who has agreed. So two requests that together leave a gap are never both approved.
 5. Nobody accepts or declines in someone else's name.

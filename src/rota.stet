@@ -16,6 +16,20 @@ fn State.is_staffed(self, date: Date) -> Bool {
   true
 }
 
+// Each booked stand-in is trained and at work, and no two bookings share a person or a duty.
+fn State.has_sound_bookings(self, date: Date) -> Bool {
+  var taken = @away_on(date), filled = Set<Text>()
+  for (_, duty_id, person_id) in @bookings(date) {
+    duty = @duties.get(duty_id) else return false
+    if not duty.trained_ids.has(person_id) or not @is_employed(person_id) { return false }
+    if taken.has(person_id) or filled.has(duty_id) { return false }
+    taken.add(person_id)
+    filled.add(duty_id)
+  }
+
+  true
+}
+
 // The duty has nobody, though this person could stand in and is on no other.
 fn State.is_left_undone(self, shift: Shift) -> Bool {
   (date, duty_id, person_id) = shift

@@ -101,6 +101,10 @@ pub State is saved_state.Stored {
 
     dates = touched_days(before, after)
     tx.guard_rule(
+      "a booked stand-in is trained, at work, and the only one on their only duty",
+      books_soundly(before, after, dates, after.today(tx.now)),
+    )
+    tx.guard_rule(
       "only sickness, a leaver or a changed duty can open a gap",
       is_upheaval(before, after) or dates.all(date => opens_no_gap(before, after, date)),
     )
@@ -140,6 +144,16 @@ fn approves_with_cover(before: State, after: State) -> Bool {
     not is_approval
       or after.workdays(request.first, request.last).all(date => after.is_staffed(date))
   })
+}
+
+// Past days are left as they were, even if someone who was booked then has since left.
+fn books_soundly(before: State, after: State, touched: [Date], today: Date) -> Bool {
+  var dates = Set.of(touched)
+  if is_upheaval(before, after) or after.duties.size() < before.duties.size() {
+    for (date, _, _) in after.stand_ins.all().from(today).keys() { dates.add(date) }
+  }
+
+  dates.into_list().all(date => date < today or after.has_sound_bookings(date))
 }
 
 fn keeps_bookings(before: State, after: State) -> Bool {

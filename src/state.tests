@@ -150,12 +150,29 @@ test "leave is approved only if every duty is then filled" {
   for duty_id in ["desk", "post"] { db.stand_ins.put(cy_on(duty_id), :accepted) }
   db.requests.put("cy", leave("cy", :pending))
   expect is_allowed_from(db, "meg", as_manager, next => approve(edit next, "ed", "post"))
-  expect not is_allowed_from(db, "meg", as_manager, next => approve(edit next, "ed", "desk"))
+  expect lacks_cover(db, "ed", "desk")
 
   // Now Cy would be on two duties, or on one while away.
   approve(edit db, "ann", "desk")
-  expect not is_allowed_from(db, "meg", as_manager, next => approve(edit next, "ed", "post"))
-  expect not is_allowed_from(db, "meg", as_manager, next => approve(edit next, "cy", "desk"))
+  expect lacks_cover(db, "ed", "post") and lacks_cover(db, "cy", "desk")
+}
+
+test "leave isn't approved on a day that already has a gap, or with only its first day covered" {
+  var db = sample()
+  db.stand_ins.put(cy_on("desk"), :accepted)
+  db.requests.put("ann", leave("ann", :pending, 10, 11))
+  expect rule_broken_by(db, "meg", as_manager, next => {
+    next.requests.put("ann", leave("ann", :approved, 10, 11))
+    next.stand_ins.put(cy_on("desk"), :booked)
+  }) == "leave is approved only if every duty is then filled"
+
+  db.requests.put("flu", leave("ed", :unplanned))
+  expect lacks_cover(db, "ann", "desk")
+}
+
+fn lacks_cover(db: State, person_id: Str, duty_id: Str) -> Bool {
+  rule_broken_by(db, "meg", as_manager, next => approve(edit next, person_id, duty_id))
+    == "leave is approved only if every duty is then filled"
 }
 
 // Ann's leave is approved, and Cy is booked for the desk.
@@ -173,6 +190,33 @@ test "a booking that's relied on is kept, whoever acts, and even on a day that h
   for reply in [Reply.asked, :accepted] {
     expect not is_allowed_from(db, user_id, role, next => next.stand_ins.put(cy_on("desk"), reply))
   }
+}
+
+type Fault = two_duties | two_stand_ins | sick | left | untrained | duty_removed
+
+test "nobody is left booked twice, or while away, or for a duty that they can't do" {
+  var db = with_cy_booked()
+  db.duties.put("desk", Duty { name: "Desk", holder_id: "ann", trained_ids: ["cy", "ed"] })
+  ed_on_desk: Shift = (march(10), "desk", "ed")
+  for shift in [cy_on("post"), ed_on_desk] { db.stand_ins.put(shift, :accepted) }
+  for fault in Fault.all {
+    expect rule_broken_by(db, "meg", as_manager, next => match fault {
+      :two_duties => next.stand_ins.put(cy_on("post"), :booked)
+      :two_stand_ins => next.stand_ins.put(ed_on_desk, :booked)
+      :sick => next.requests.put("cold", leave("cy", :unplanned, 9, 11))
+      :left => next.people.put("cy", Person { name: "Cy", has_left: true })
+      :untrained => next.duties.put("desk", Duty { name: "Desk", holder_id: "ann" })
+      :duty_removed => next.duties.remove("desk")
+    }) == "a booked stand-in is trained, at work, and the only one on their only duty"
+  }
+}
+
+test "a past booking doesn't stop its stand-in from leaving" {
+  var db = sample()
+  day = each(1, 2)
+  db.stand_ins.put((march(day), "desk", "cy"), :booked)
+  leaver = Person { name: "Cy", has_left: true }
+  expect is_allowed_from(db, "meg", as_manager, next => next.people.put("cy", leaver)) == (day == 1)
 }
 
 type Release = holder_back | day_closed | duty_removed | untrained | sick | left | moved | promoted
