@@ -1,7 +1,8 @@
-import calls { Seen }
+import calls { Edit, Seen }
 import server/access_test { Customer }
-import server/scenarios { anonymous }
+import server/scenarios { TestClient, anonymous }
 import server/two_worlds
+import ./absences
 import ./account { signed_in }
 import ./chasing
 import ./decisions
@@ -11,6 +12,7 @@ import ./office { Office, hired, march }
 import ./people { invited }
 import ./requests
 import ./request_views
+import ./stand_ins
 
 // This fails if a user can see or change what's another's, or use what's only for staff. It finds
 // each export by itself, so keep it when you replace the example. If the app is meant to share
@@ -31,13 +33,15 @@ test "each route keeps users apart" with scenarios {
 test "only a manager can tell what an employee's email address is" with scenarios {
   set_time_limit(5m)
   two_worlds.run(play, worlds => {
-    (admin, (bo, _)) = (signed_in("admin"), invited("bo"))
+    office = Office()
+    (admin, id) = (office.manager, office.ann.ask(2, 3))
     _ = worlds.secretly_either(
       owner: admin,
-      outsiders: [bo, anonymous()],
-      () => admin.post_call(Server.people.invite("Ann", "ann@example.com", :employee)),
-      () => admin.post_call(Server.people.invite("Ann", "amy@example.com", :employee)),
+      outsiders: outsiders(office),
+      () => admin.post_call(Server.people.invite("Flo", "flo@example.com", :employee)),
+      () => admin.post_call(Server.people.invite("Flo", "fay@example.com", :employee)),
     )
+    pry(office, id)
   })
 }
 
@@ -48,11 +52,71 @@ test "a colleague can't tell what's in a request's note" with scenarios {
     ann = office.ann.client
     _ = worlds.secretly_either(
       owner: ann,
-      outsiders: [office.cy.client, anonymous()],
+      outsiders: outsiders(office),
       () => ann.post_call(Server.requests.ask(march(10), march(11), "surgery")),
       () => ann.post_call(Server.requests.ask(march(10), march(11), "skiing")),
     )
+    pry(office, ann.send(Server.request_views.mine())[0].id)
   })
+}
+
+// One world has no reply, so this also fails if a colleague can tell that there was one.
+test "a colleague can't tell what the manager replied" with scenarios {
+  set_time_limit(5m)
+  decision = each(decisions.Decision.approve, decisions.Decision.turn_down)
+  two_worlds.run(play, worlds => {
+    office = Office()
+    (manager, id, _) = (office.manager, office.ann.ask(10, 11), office.ed.ask(12, 12))
+    office.all_accept()
+    seen = Seen.of(office.detail(id).proposal)
+    _ = worlds.secretly_either(
+      owner: office.ann.client,
+      outsiders: outsiders(office),
+      () => manager.post_call(Server.decisions.decide(seen, decision, "Get well soon")),
+      () => manager.post_call(Server.decisions.decide(seen, decision, "")),
+    )
+    pry(office, id)
+  })
+}
+
+test "a colleague can't tell what's in the note on an absence" with scenarios {
+  set_time_limit(5m)
+  two_worlds.run(play, worlds => {
+    office = Office()
+    (manager, ann) = (office.manager, office.ann)
+    _ = worlds.secretly_either(
+      owner: ann.client,
+      outsiders: outsiders(office),
+      () => manager.post_call(Server.absences.record(ann.id, march(2), march(3), "Migraine")),
+      () => manager.post_call(Server.absences.record(ann.id, march(2), march(3), "")),
+    )
+    pry(office, ann.client.send(Server.request_views.mine())[0].id)
+  })
+}
+
+// Cy stands in for Ann, and so has the most to do with her leave.
+fn outsiders(office: Office) -> List<TestClient> { [office.cy.client, anonymous()] }
+
+// The outsiders make the calls for which two_worlds can't make up arguments, about Ann's request.
+fn pry(office: Office, id: Str) {
+  (detail, duty) = (office.detail(id), office.duty("Reception"))
+  for client in outsiders(office) {
+    for decision in decisions.Decision.all {
+      _ = client.post_call(Server.decisions.decide(Seen.of(detail.proposal), decision, ""))
+    }
+
+    _ = client.post_call(Server.requests.preview(detail.summary.first, detail.summary.last))
+    _ = client.post_call(Server.requests.withdraw(Seen.of(detail.standing)))
+    _ = client.post_call(Server.chasing.pass_over(id, office.cy.id))
+    for favor in office.cy.client.send(Server.stand_ins.mine()) {
+      _ = client.post_call(Server.stand_ins.answer(Seen.of(favor), favor.dates, :decline))
+    }
+
+    _ = client.post_call(Server.account.rename(Edit.of("Cy", "Ann")))
+    retrained = Details { ..duty.details, trained_ids: [] }
+    _ = client.post_call(Server.duties.update(duty.id, Edit.of(duty.details, retrained)))
+    _ = client.post_call(Server.absences.record(office.ann.id, march(2), march(3), ""))
+  }
 }
 
 // List what a lower role may use after `except`, so that a route that's added later is refused too.
