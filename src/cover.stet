@@ -1,5 +1,5 @@
 // Works out who does what on one day, from plain facts about that day.
-import ./matching { Candidate }
+import ./matching { Candidate, Matching }
 
 // Where a stand-in stands on one duty for one day. A yes is `booked` once an absence relies on it.
 pub type Reply = asked | declined | accepted | booked
@@ -45,27 +45,42 @@ pub fn Plan.stand_ins(self) -> List<(Text, Text)> {
 }
 
 // `people` has a different available, trained person for each duty. Replies play no part in this.
-spec fn Day.is_filled_by(self, people: [Text]) -> Bool {
+pub spec fn Day.is_filled_by(self, people: [Text]) -> Bool {
   people.size == @needs.size and every i in 0..people.size {
     @can_do(people[i], @needs[i]) and every j in 0..people.size { i == j or people[i] != people[j] }
   }
+}
+
+// Each of them is also the duty's holder, or has said yes to it.
+pub spec fn Day.is_covered_by(self, people: [Text]) -> Bool {
+  @is_filled_by(people) and every i in 0..people.size { @has_agreed(people[i], @needs[i]) }
 }
 
 spec fn Day.can_do(self, person: Str, need: Need) -> Bool {
   not @absent.has(person) and (person == need.holder_id or need.trained_ids.has(person))
 }
 
-pub fn Day.plan(self) -> Plan {
-  claim result.posts.size == @needs.size
-  claim every i in 0..@needs.size { result.posts[i].duty_id == @needs[i].duty_id }
+spec fn Day.has_agreed(self, person: Str, need: Need) -> Bool {
+  person == need.holder_id or @replies.get((need.duty_id, person)) is some(:accepted | :booked)
+}
 
-  // Nobody covers two duties, and everyone on a duty is at work and trained for it.
-  claim every i in 0..@needs.size {
-    if result.posts[i].person_id is some(person) {
-      @can_do(person, @needs[i])
-        and every j in 0..@needs.size { i == j or result.posts[j].person_id != person }
-    }
+// Nobody covers two duties, and everyone on a duty is at work and trained for it. A post is settled
+// just when it has its holder, or someone who has said yes to it.
+pub spec fn Day.has_sound_posts(self, posts: [Post]) -> Bool {
+  posts.size == @needs.size and every i in 0..posts.size {
+    posts[i].duty_id == @needs[i].duty_id
+      and if posts[i].person_id is some(person) {
+        @can_do(person, @needs[i])
+          and posts[i].is_settled() == @has_agreed(person, @needs[i])
+          and every j in 0..posts.size { i == j or posts[j].person_id != person }
+      } else {
+        not posts[i].is_settled()
+      }
   }
+}
+
+pub fn Day.plan(self) -> Plan {
+  claim @has_sound_posts(result.posts)
 
   // A day is uncoverable just when a duty is left empty, and then no assignment fills them all.
   claim (result.verdict is :uncoverable) == any post in result.posts { post.person_id is none }
@@ -73,18 +88,45 @@ pub fn Day.plan(self) -> Plan {
     every people: List<Text> { not @is_filled_by(people) }
   }
 
-  // On a covered day, each duty has its holder or someone who has said yes to it.
-  claim if result.verdict is :covered {
-    every i in 0..@needs.size {
-      result.posts[i].person_id is some(person)
-        and (person == @needs[i].holder_id
-          or @replies.get((@needs[i].duty_id, person)) is some(:accepted | :booked))
-    }
-  }
+  // A day is covered just when every post is settled, and it is if those who have agreed will do.
+  claim (result.verdict is :covered) == every post in result.posts { post.is_settled() }
+  claim result.verdict is :covered or every people: List<Text> { not @is_covered_by(people) }
 
-  found = matching.cheapest(@needs.map(need => @candidates(need)))
+  found = @match_the_willing() else @match_anyone()
   posts = List.filled_by(@needs.size, i => @post(@needs[i], found.lineup[i]))
   Plan { verdict: verdict_on(posts), posts, bottleneck: found.bottleneck.map(i => copy @needs[i]) }
+}
+
+spec fn Day.allows(self, lineup: [Candidate?]) -> Bool {
+  lineup.size == @needs.size and every i in 0..lineup.size {
+    if lineup[i] is some(chosen) {
+      @can_do(chosen.person, @needs[i])
+        and every j in 0..lineup.size { i == j or lineup[j]?.person != chosen.person }
+    }
+  }
+}
+
+// Fills every duty with its holder or someone who has said yes, if that can be done.
+fn Day.match_the_willing(self) -> Matching? {
+  claim if result is some(found) {
+    @allows(found.lineup) and every i in 0..@needs.size {
+      found.lineup[i] is some(chosen) and @has_agreed(chosen.person, @needs[i])
+    }
+  } else {
+    every people: List<Text> { not @is_covered_by(people) }
+  }
+
+  willing = @needs.map(need => @willing(need))
+  if willing.any(it => it.is_empty()) { return none }
+  found = matching.cheapest(willing)
+  if found.lineup.all(it => it is not none) { found } else { none }
+}
+
+fn Day.match_anyone(self) -> Matching {
+  claim @allows(result.lineup)
+  claim matching.is_full(result.lineup) or every people: List<Text> { not @is_filled_by(people) }
+
+  matching.cheapest(@needs.map(need => @candidates(need)))
 }
 
 // Whether to book someone. A plan may ask a booked stand-in to move, and they then keep their
@@ -109,11 +151,22 @@ pub fn Day.rivals_of(self, person: Str) -> List<Text> {
 fn Day.can_spare(self, person: Str) -> Bool { @without(person).plan().verdict is not :uncoverable }
 
 fn Day.candidates(self, need: Need) -> List<Candidate> {
+  @available(need).map(person => Candidate { person, cost: @cost(need, person) })
+}
+
+fn Day.willing(self, need: Need) -> List<Candidate> {
+  @available(need)
+    .filter(person => person == need.holder_id or @reply(need, person).is_yes())
+    .map(person => Candidate { person, cost: @cost(need, person) })
+}
+
+fn Day.available(self, need: Need) -> List<Text> {
+  claim every person: Text { result.has(person) == @can_do(person, need) }
+
   var everyone: List<Text> = [need.holder_id]
   everyone.extend(need.trained_ids)
+  everyone.retain(person => not @absent.has(person))
   everyone
-    .filter(person => not @absent.has(person))
-    .map(person => Candidate { person, cost: @cost(need, person) })
 }
 
 // Each kind of cost dwarfs the one before, so nobody new is asked while those who have agreed will
