@@ -1,42 +1,145 @@
 // Gathers the facts about a day from the saved data, for cover.stet to plan with.
 import time { Date }
-import ./cover { Day, Need, Plan, Verdict }
-import ./state { Request, State }
+import ./cover { Day, Need, Plan, Reply, Verdict }
+import ./state { Request, Shift, State }
+
+// The facts have just the saved duties, the people who are away or have left, and the replies.
+pub spec fn describes(facts: Day, db: State, date: Date) -> Bool {
+  lists_duties(facts.needs, db)
+    and every person_id: Text { facts.absent.has(person_id) == db.is_absent(date, person_id) }
+    and every key: (Text, Text) {
+      facts.replies.get(key) == db.stand_ins.row((date, key.0, key.1))
+    }
+}
+
+spec fn lists_duties(needs: [Need], db: State) -> Bool {
+  duties = db.duties.entries()
+  needs.size == duties.size and every i in 0..needs.size {
+    needs[i].duty_id == duties[i].0
+      and needs[i].holder_id == duties[i].1.holder_id
+      and needs[i].trained_ids == duties[i].1.trained_ids
+  }
+}
 
 // The day as it stands, without the requests that are still waiting.
 pub fn day(db: State, date: Date, today: Date) -> Day {
-  var facts = Day {
-    needs: db.duties.all().map(row => {
-      duty = row.value()
-      Need { duty_id: row.key(), holder_id: duty.holder_id, trained_ids: duty.trained_ids }
-    }),
-  }
+  claim describes(result, db, date)
 
-  for row in db.people.all() {
-    if row.value().has_left { facts.absent.add(row.key()) }
-  }
-
-  for (id, request) in db.requests.all_with_key(it => it.open_on, date).to_list() {
+  var hoping_for_leave = Set<Text>(), passed_over = Set<Text>()
+  for (id, request) in open_requests(db, date) {
     if not db.is_live(request, today) { continue }
-    if request.is_away() {
-      facts.absent.add(request.person_id)
-    } else {
-      facts.hoping_for_leave.add(request.person_id)
+    if not request.is_away() { hoping_for_leave.add(request.person_id) }
+    for (_, person_id) in db.passed_over.all().under(id).keys() { passed_over.add(person_id) }
+  }
+
+  Day {
+    needs: needs_of(db),
+    absent: absent_on(db, date),
+    hoping_for_leave,
+    passed_over,
+    replies: replies_on(db, date),
+  }
+}
+
+fn needs_of(db: State) -> List<Need> {
+  claim lists_duties(result, db)
+
+  db.duties.all().to_list().map(((duty_id, duty)) => Need {
+    duty_id,
+    holder_id: duty.holder_id,
+    trained_ids: duty.trained_ids,
+  })
+}
+
+fn absent_on(db: State, date: Date) -> Set<Text> {
+  claim every person_id: Text { result.has(person_id) == db.is_absent(date, person_id) }
+
+  people = db.people.all().to_list()
+  leavers = people.filter(((_, person)) => person.has_left).map(((id, _)) => copy id)
+  prove every id: Text { leavers.has(id) == (db.people.row(id)?.has_left == true) }
+  away = open_requests(db, date)
+    .filter(((_, request)) => request.is_away())
+    .map(((_, request)) => copy request.person_id)
+  prove every id: Text { away.has(id) == db.is_on_leave(date, id) }
+  Set.of(leavers + away)
+}
+
+fn open_requests(db: State, date: Date) -> List<(Text, Request)> {
+  claim every (id, request) in result {
+    identical(db.requests.row(id), some(request)) and request.first <= date <= request.last
+  }
+
+  claim every id: Text {
+    if db.requests.row(id) is some(request)
+        and request.is_open()
+        and request.first <= date <= request.last {
+      any row in result { row.0 == id }
     }
-
-    for (_, person_id) in db.passed_over.all().under(id).keys() { facts.passed_over.add(person_id) }
   }
 
-  for ((_, duty_id, person_id), reply) in db.stand_ins.all().under(date).to_list() {
-    facts.replies[(duty_id, person_id)] = reply
+  db.requests.all_with_key(it => it.open_on, date).to_list()
+}
+
+fn replies_on(db: State, date: Date) -> Map<(Text, Text), Reply> {
+  claim every key: (Text, Text) { result.get(key) == db.stand_ins.row((date, key.0, key.1)) }
+
+  var replies = Map<(Text, Text), Reply>()
+  rows = stand_ins(db, date)
+  for done, ((_, duty_id, person_id), reply) in rows {
+    invariant every key, saved in replies { db.stand_ins.row((date, key.0, key.1)) == saved }
+    invariant every i in 0..done { replies.has((rows[i].0.1, rows[i].0.2)) }
+
+    replies[(duty_id, person_id)] = reply
   }
 
-  facts
+  replies
+}
+
+// The day's rows of `db.stand_ins`.
+pub fn stand_ins(db: State, date: Date) -> List<(Shift, Reply)> {
+  claim every (shift, reply) in result { shift.0 == date and db.stand_ins.row(shift) == reply }
+  claim every shift: Shift {
+    if shift.0 == date and db.stand_ins.row(shift) is not none {
+      any row in result { row.0 == shift }
+    }
+  }
+
+  db.stand_ins.all().under(date).to_list()
 }
 
 // One of a request's days, as it would be if the request were approved.
 pub fn plan_with(db: State, request: Request, date: Date, today: Date) -> Plan {
+  claim is_true_to(result, db, date, without: request.person_id)
+
   day(db, date, today).without(request.person_id).plan()
+}
+
+pub proof fn a_day_as_it_stands_is_true_to_the_rows(db: State, date: Date, today: Date) {
+  claim if day(db, date, today) returns facts and facts.plan() returns plan {
+    is_true_to(plan, db, date, without: none)
+  }
+}
+
+// Rules 1 to 3, by the saved rows: whoever is on a duty is trained, at work and on no other, and
+// the day is uncoverable just when a duty is empty, in which case no assignment could fill them
+// all.
+spec fn is_true_to(plan: Plan, db: State, date: Date, without: Text?) -> Bool {
+  (duties, posts) = (db.duties.entries(), plan.posts)
+  posts.size == duties.size
+    and every i in 0..posts.size {
+      posts[i].duty_id == duties[i].0
+        and if posts[i].person_id is some(person_id) {
+          db.can_do(date, duties[i].0, person_id)
+            and without != person_id
+            and every j in 0..posts.size { i == j or posts[j].person_id != person_id }
+        }
+    }
+    and (plan.verdict is :uncoverable) == any post in posts { post.person_id is none }
+    and if plan.verdict is :uncoverable {
+      every people: List<Text> {
+        not db.is_filled_by(date, people) or (without is some(person_id) and people.has(person_id))
+      }
+    }
 }
 
 // How the worst of a request's days would stand if it were approved.

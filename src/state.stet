@@ -1,5 +1,6 @@
 // What the server saves. rules.stet says how it may change.
 part rota
+part rota_terms
 part rules
 
 import time { Date }
@@ -53,13 +54,32 @@ pub data Request {
 pub fn Request.is_away(self) -> Bool { @status is :approved | :unplanned }
 pub fn Request.is_open(self) -> Bool { @is_away() or @status is :pending }
 
+pub fn Request.days(self) -> List<Date> {
+  claim every date: Date { result.has(date) == (@first <= date <= @last) }
+
+  @first.through(@last)
+}
+
 pub data RequestIndexes { person: store.Index<Text>, open_on: store.Index<Date> }
 
 pub RequestIndexes is store.Indexes<Text, Request> {
   fn add_keys(edit self, _id: Text, request: Request) {
+    claim every date: Date {
+      @open_on.has(date)
+        == ((old @open_on).has(date)
+          or (request.is_open() and request.first <= date <= request.last))
+    }
+
     @person.add(request.person_id)
     if not request.is_open() { return }
-    for date in request.first.through(request.last) { @open_on.add(date) }
+    days = request.days()
+    for done, day in days {
+      invariant every date: Date {
+        @open_on.has(date) == ((old @open_on).has(date) or days[..done].has(date))
+      }
+
+      @open_on.add(day)
+    }
   }
 }
 
