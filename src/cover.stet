@@ -132,6 +132,12 @@ fn Day.match_anyone(self) -> Matching {
 // Whether to book someone. A plan may ask a booked stand-in to move, and they then keep their
 // booking until they've agreed, or someone else has agreed to take it over.
 pub fn Day.relies_on(self, plan: Plan, duty_id: Str, person: Str, was_booked: Bool) -> Bool {
+  proved require plan.posts.size == @needs.size and @lists_each_duty_once()
+  claim if result { any at in 0..@needs.size { @needs[at].duty_id == duty_id } }
+  claim every at in 0..@needs.size {
+    @needs[at].duty_id != duty_id or result == @books(plan.posts, at, person, was_booked)
+  }
+
   i = @needs.find_where(need => need.duty_id == duty_id) else return false
   if person == @needs[i].holder_id { return false }
   if plan.posts[i].is_settled() { return plan.posts[i].person_id == person }
@@ -139,6 +145,22 @@ pub fn Day.relies_on(self, plan: Plan, duty_id: Str, person: Str, was_booked: Bo
     and @needs[i].trained_ids.has(person)
     and not @absent.has(person)
     and not plan.posts.any(post => post.is_settled() and post.person_id == person)
+}
+
+pub spec fn Day.lists_each_duty_once(self) -> Bool {
+  every i in 0..@needs.size {
+    every j in 0..@needs.size { i == j or @needs[i].duty_id != @needs[j].duty_id }
+  }
+}
+
+pub spec fn Day.books(self, posts: [Post], i: Int, person: Str, was_booked: Bool) -> Bool {
+  person != @needs[i].holder_id and if posts[i].is_settled() {
+    posts[i].person_id == person
+  } else {
+    was_booked
+      and @can_do(person, @needs[i])
+      and every j in 0..posts.size { not posts[j].is_settled() or posts[j].person_id != person }
+  }
 }
 
 // Those who hope for the day off and could have it, as this person could, but not both together.

@@ -1,8 +1,10 @@
 // Keeps the saved stand-ins in step with the plans. Whatever changes a day's facts calls this, and
 // it asks whoever is now needed, books those whom an absence relies on, and lets off the rest.
+part replanning_proof
+
 import time { Date }
 import server/saved_state { Tx }
-import ./cover { Day, Plan, Reply }
+import ./cover { Day, Need, Plan }
 import ./schedule
 import ./state { Request, Shift, State }
 
@@ -11,13 +13,45 @@ const vacancy_notice_days = 14
 
 // Only stand-ins have changed, and nobody has been given a yes or a no that they didn't say.
 pub spec fn invents_nothing(before: State, after: State) -> Bool {
-  identical(after, State { ..before, stand_ins: after.stand_ins }) and every shift: Shift {
+  changes_only_stand_ins(before, after) and every shift: Shift {
     match after.stand_ins.row(shift) {
       some(:accepted | :booked) => before.stand_ins.row(shift) is some(:accepted | :booked)
       some(:declined) => before.stand_ins.row(shift) is some(:declined)
       else => true
     }
   }
+}
+
+spec fn changes_only_stand_ins(before: State, after: State) -> Bool {
+  identical(after, State { ..before, stand_ins: after.stand_ins })
+}
+
+spec fn changes_only_day(before: State, after: State, date: Date) -> Bool {
+  every shift: Shift {
+    shift.0 == date or after.stand_ins.row(shift) == before.stand_ins.row(shift)
+  }
+}
+
+spec fn has_same_bookings(before: State, after: State, date: Date) -> Bool {
+  every duty_id: Text, person_id: Text {
+    after.is_booked(date, duty_id, person_id) == before.is_booked(date, duty_id, person_id)
+  }
+}
+
+// What planning a day again does to its bookings.
+pub spec fn is_replanned(before: State, after: State, date: Date) -> Bool {
+  after.books_the_able(date)
+    and (after.books_once(date) or not before.books_once(date))
+    and after.keeps_bookings_of(before, date)
+    and if before.is_workday(date) and (before.is_covered(date) or has_agreed_cover(before, date)) {
+      after.is_covered(date)
+    }
+}
+
+// Someone is on leave, and those who have agreed can fill every duty.
+pub spec fn has_agreed_cover(db: State, date: Date) -> Bool {
+  any person_id: Text { db.is_on_leave(date, person_id) }
+    and any people: List<Text> { db.is_covered_by(date, people) }
 }
 
 pub fn replan(edit db: State, edit tx: Tx, dates: [Date]) {
@@ -52,10 +86,15 @@ pub fn days_in_play(db: State, today: Date) -> List<Date> {
 }
 
 fn is_in_play(db: State, date: Date, today: Date) -> Bool {
+  claim if db.is_workday(date) and not result {
+    every person_id: Text { not db.is_on_leave(date, person_id) }
+      and every duty_id: Text, person_id: Text { not db.is_booked(date, duty_id, person_id) }
+  }
+
   if not db.is_workday(date) { return false }
   time.days_between(today, date) <= vacancy_notice_days
     or db.requests.count_by(it => it.open_on, date) > 0
-    or db.stand_ins.all().under(date).values().has(:booked)
+    or schedule.stand_ins(db, date).any(((_, reply)) => reply is :booked)
 }
 
 // Why a stand-in is wanted: for the day as it stands, or only if one of these people gets leave.
@@ -85,7 +124,8 @@ fn wanted_for(facts: Day, as_it_stands: Plan) -> Map<(Text, Text), Cause> {
 }
 
 fn replan_day(edit db: State, date: Date, today: Date) {
-  claim invents_nothing(old db, db)
+  claim invents_nothing(old db, db) and changes_only_day(old db, db, date)
+  claim is_replanned(old db, db, date)
 
   // Letting someone off can change who is best to ask, so the asking waits until that's done.
   settle(edit db, date, today)
@@ -93,10 +133,12 @@ fn replan_day(edit db: State, date: Date, today: Date) {
 }
 
 fn ask(edit db: State, date: Date, today: Date) {
-  claim invents_nothing(old db, db)
+  proved require db.books_the_able(date)
+  claim invents_nothing(old db, db) and changes_only_day(old db, db, date)
+  claim has_same_bookings(old db, db, date)
 
   causes = wanted(db, date, today)
-  for (key, reply) in db.stand_ins.all().under(date).to_list() {
+  for (key, reply) in schedule.stand_ins(db, date) {
     is_moot = reply is :asked and not causes.has((key.1, key.2))
     if is_moot or not db.duties.has(key.1) { db.stand_ins.remove(key) }
   }
@@ -110,33 +152,120 @@ fn ask(edit db: State, date: Date, today: Date) {
 // Books or lets off those who have said yes. Letting one off can change the plans, so this goes
 // round until nobody else is.
 fn settle(edit db: State, date: Date, today: Date) {
-  claim invents_nothing(old db, db)
+  claim invents_nothing(old db, db) and changes_only_day(old db, db, date)
+  claim is_replanned(old db, db, date)
 
   agreed = yeses(db, date)
   if not is_in_play(db, date, today) {
-    for (shift, _) in agreed { db.stand_ins.remove(shift) }
+    let_off(edit db, agreed)
     return
   }
 
+  if agreed.is_empty() { return }
+  booked = agreed.filter(shift => db.stand_ins.get(shift) == :booked)
+  prove every shift: Shift {
+    booked.has(shift) == (shift.0 == date and db.stand_ins.row(shift) == :booked)
+  }
+
+  prove if db.books_once(date) { are_apart(booked) }
+  spec is_owed_cover = db.is_covered(date) or has_agreed_cover(db, date)
   var count = agreed.size
-  while count > 0 {
-    book_or_let_off(edit db, date, today, agreed)
+  loop {
+    invariant changes_only(old db, db, agreed)
+    invariant if is_owed_cover { db.is_covered(date) or has_agreed_cover(db, date) }
+
+    book_or_let_off(edit db, date, today, agreed, booked)
     count_before = replace(edit count, yeses(db, date).size)
-    if count >= count_before { return }
+    if count == 0 or count >= count_before { return }
   }
 }
 
-fn yeses(db: State, date: Date) -> List<(Shift, Reply)> {
-  db.stand_ins.all().under(date).to_list().filter(((_, reply)) => reply.is_yes())
+fn yeses(db: State, date: Date) -> List<Shift> {
+  claim every shift: Shift {
+    result.has(shift) == (shift.0 == date and db.stand_ins.row(shift) is some(:accepted | :booked))
+  }
+
+  schedule.stand_ins(db, date)
+    .filter(((_, reply)) => reply.is_yes())
+    .map(((shift, _)) => copy shift)
 }
 
-// `agreed` has the day's yeses as they were before the first round.
-fn book_or_let_off(edit db: State, date: Date, today: Date, agreed: [(Shift, Reply)]) {
+// Only these shifts have changed, and none of them to a no.
+spec fn changes_only(before: State, after: State, shifts: [Shift]) -> Bool {
+  changes_only_stand_ins(before, after) and every shift: Shift {
+    after.stand_ins.row(shift) == before.stand_ins.row(shift)
+      or (shifts.has(shift) and after.stand_ins.row(shift) != :declined)
+  }
+}
+
+spec fn are_apart(shifts: [Shift]) -> Bool {
+  every a in shifts {
+    every b in shifts { (a.1 == b.1) == (a.2 == b.2) }
+  }
+}
+
+fn let_off(edit db: State, shifts: [Shift]) {
+  claim changes_only(old db, db, shifts)
+  claim every shift in shifts { db.stand_ins.row(shift) is none }
+
+  for shift in shifts { db.stand_ins.remove(shift) }
+}
+
+// `agreed` has the day's yeses as they were before the first round, and `booked` its bookings.
+fn book_or_let_off(edit db: State, date: Date, today: Date, agreed: [Shift], booked: [Shift]) {
+  proved require every shift: Shift {
+    if booked.has(shift)
+        or (shift.0 == date and db.stand_ins.row(shift) is some(:accepted | :booked)) {
+      agreed.has(shift)
+    }
+  }
+
+  claim changes_only(old db, db, agreed)
+  claim db.books_the_able(date)
+  claim if are_apart(booked) { db.books_once(date) }
+  claim every shift in booked {
+    shift.0 != date or not db.is_deserted_by(date, shift.1, shift.2)
+  }
+
+  claim if (old db).is_covered(date) or has_agreed_cover(old db, date) { db.is_covered(date) }
+
   facts = schedule.day(db, date, today)
   plan = facts.plan()
+  proof covered_day_has_an_assignment(db, date, facts)
+  prove every people: List<Text> {
+    if db.is_covered_by(date, people) { facts.is_covered_by(people) }
+  }
+
+  save_yeses(edit db, facts, plan, agreed, booked)
+
+  prove every duty_id: Text, person_id: Text {
+    follows(facts, plan, booked, (date, duty_id, person_id), db.is_booked(date, duty_id, person_id))
+  } by {
+    cases agreed.has((date, duty_id, person_id))
+  }
+
+  prove is_round(old db, db, date, facts, plan, booked)
+  proof round_books_the_able(old db, db, date, facts, plan, booked)
+  proof round_books_once(old db, db, date, facts, plan, booked)
+  proof round_keeps_bookings(old db, db, date, facts, plan, booked)
+  proof round_covers(old db, db, date, facts, plan, booked)
+}
+
+fn save_yeses(edit db: State, facts: Day, plan: Plan, agreed: [Shift], booked: [Shift]) {
+  proved require plan.posts.size == facts.needs.size and facts.lists_each_duty_once()
+  claim changes_only(old db, db, agreed)
+  claim every shift in agreed {
+    follows(facts, plan, booked, shift, db.stand_ins.row(shift) == :booked)
+  }
+
   causes = wanted_for(facts, plan)
-  for (shift, was) in agreed {
-    if facts.relies_on(plan, shift.1, shift.2, was_booked: was is :booked) {
+  for done, shift in agreed {
+    invariant changes_only(old db, db, agreed)
+    invariant every i in 0..done {
+      follows(facts, plan, booked, agreed[i], db.stand_ins.row(agreed[i]) == :booked)
+    }
+
+    if facts.relies_on(plan, shift.1, shift.2, was_booked: booked.has(shift)) {
       db.stand_ins.put(shift, :booked)
     } else if causes.has((shift.1, shift.2)) and db.stand_ins.has(shift) {
       db.stand_ins.put(shift, :accepted)

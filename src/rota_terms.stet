@@ -29,3 +29,67 @@ pub spec fn State.is_filled_by(self, date: Date, people: [Text]) -> Bool {
       and every j in 0..people.size { i == j or people[i] != people[j] }
   }
 }
+
+// Each of them is also the duty's holder, or has said yes to it.
+pub spec fn State.is_covered_by(self, date: Date, people: [Text]) -> Bool {
+  @is_filled_by(date, people) and every i in 0..people.size {
+    people[i] == @duties.entries()[i].1.holder_id
+      or @stand_ins.row((date, @duties.entries()[i].0, people[i])) is some(:accepted | :booked)
+  }
+}
+
+pub spec fn State.is_booked(self, date: Date, duty_id: Text, person_id: Text) -> Bool {
+  @stand_ins.row((date, duty_id, person_id)) == :booked
+}
+
+// A duty falls to whoever is booked for it, or else to its holder.
+pub spec fn State.falls_to(self, date: Date, duty_id: Text, person_id: Text) -> Bool {
+  @duties.row(duty_id) is some(duty)
+    and (@is_booked(date, duty_id, person_id)
+      or (person_id == duty.holder_id
+        and every other: Text { not @is_booked(date, duty_id, other) }))
+}
+
+// Rules 4 and 7. Every duty falls to someone who is trained, at work and on no other.
+pub spec fn State.is_covered(self, date: Date) -> Bool {
+  every duty_id: Text, person_id: Text {
+    if @falls_to(date, duty_id, person_id) {
+      @can_do(date, duty_id, person_id)
+        and every other: Text { other == duty_id or not @falls_to(date, other, person_id) }
+    }
+  }
+}
+
+// Rule 1. No two of the day's bookings are for the same person, or for the same duty.
+pub spec fn State.books_once(self, date: Date) -> Bool {
+  every duty_id: Text, person_id: Text, other: Text {
+    if @is_booked(date, duty_id, person_id) {
+      (other == duty_id or not @is_booked(date, other, person_id))
+        and (other == person_id or not @is_booked(date, duty_id, other))
+    }
+  }
+}
+
+// Rule 2. Everyone who is booked that day is trained for the duty, and at work.
+pub spec fn State.books_the_able(self, date: Date) -> Bool {
+  every duty_id: Text, person_id: Text {
+    if @is_booked(date, duty_id, person_id) { @can_do(date, duty_id, person_id) }
+  }
+}
+
+// Rule 6. On a working day the duty has nobody, though this person could do it and has no other.
+pub spec fn State.is_deserted_by(self, date: Date, duty_id: Text, person_id: Text) -> Bool {
+  @is_workday(date)
+    and @duties.row(duty_id) is some(duty)
+    and every other: Text { not @is_booked(date, duty_id, other) }
+    and (@is_absent(date, duty.holder_id)
+      or any other: Text { @is_booked(date, other, duty.holder_id) })
+    and @can_do(date, duty_id, person_id)
+    and every other: Text { not @falls_to(date, other, person_id) }
+}
+
+pub spec fn State.keeps_bookings_of(self, earlier: State, date: Date) -> Bool {
+  every duty_id: Text, person_id: Text {
+    if earlier.is_booked(date, duty_id, person_id) { not @is_deserted_by(date, duty_id, person_id) }
+  }
+}

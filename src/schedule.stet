@@ -23,7 +23,7 @@ spec fn lists_duties(needs: [Need], db: State) -> Bool {
 
 // The day as it stands, without the requests that are still waiting.
 pub fn day(db: State, date: Date, today: Date) -> Day {
-  claim describes(result, db, date)
+  claim describes(result, db, date) and result.lists_each_duty_once()
 
   var hoping_for_leave = Set<Text>(), passed_over = Set<Text>()
   for (id, request) in open_requests(db, date) {

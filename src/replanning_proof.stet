@@ -1,0 +1,127 @@
+// Why the bookings that are saved from a plan keep the rules. None of this is built into the
+// program.
+part of replanning
+
+// A shift is booked just when the plan calls for that.
+spec fn follows(facts: Day, plan: Plan, booked: [Shift], shift: Shift, is_booked: Bool) -> Bool {
+  (not is_booked or any i in 0..facts.needs.size { facts.needs[i].duty_id == shift.1 })
+    and every i in 0..facts.needs.size {
+      facts.needs[i].duty_id != shift.1
+        or is_booked == facts.books(plan.posts, i, shift.2, booked.has(shift))
+    }
+}
+
+// `after` has the bookings that one round makes from a sound plan of the day in `before`.
+spec fn is_round(
+  before: State,
+  after: State,
+  date: Date,
+  facts: Day,
+  plan: Plan,
+  booked: [Shift],
+) -> Bool {
+  schedule.describes(facts, before, date)
+    and facts.has_sound_posts(plan.posts)
+    and changes_only_stand_ins(before, after)
+    and every duty_id: Text, person_id: Text {
+      if after.is_booked(date, duty_id, person_id) { after.duties.row(duty_id) is not none }
+    }
+    and every i in 0..facts.needs.size {
+      every person_id: Text {
+        after.is_booked(date, facts.needs[i].duty_id, person_id) == facts.books(
+          plan.posts,
+          i,
+          person_id,
+          booked.has((date, facts.needs[i].duty_id, person_id)),
+        )
+      }
+    }
+}
+
+proof fn round_books_the_able(
+  before: State,
+  after: State,
+  date: Date,
+  facts: Day,
+  plan: Plan,
+  booked: [Shift],
+) {
+  require is_round(before, after, date, facts, plan, booked)
+  claim after.books_the_able(date)
+}
+
+proof fn round_books_once(
+  before: State,
+  after: State,
+  date: Date,
+  facts: Day,
+  plan: Plan,
+  booked: [Shift],
+) {
+  require is_round(before, after, date, facts, plan, booked)
+  claim if are_apart(booked) { after.books_once(date) }
+}
+
+proof fn round_keeps_bookings(
+  before: State,
+  after: State,
+  date: Date,
+  facts: Day,
+  plan: Plan,
+  booked: [Shift],
+) {
+  require is_round(before, after, date, facts, plan, booked)
+  claim every shift in booked {
+    shift.0 != date or not after.is_deserted_by(date, shift.1, shift.2)
+  }
+
+  prove every i in 0..plan.posts.size {
+    if plan.posts[i].is_settled() and plan.posts[i].person_id is some(person_id) {
+      after.falls_to(date, facts.needs[i].duty_id, person_id)
+        and not after.is_absent(date, person_id)
+        and every other: Text {
+          other == facts.needs[i].duty_id or not after.is_booked(date, other, person_id)
+        }
+    }
+  }
+
+  prove every i in 0..plan.posts.size {
+    every person_id: Text {
+      if booked.has((date, facts.needs[i].duty_id, person_id)) {
+        not after.is_deserted_by(date, facts.needs[i].duty_id, person_id)
+      }
+    }
+  } by {
+    cases plan.posts[i].is_settled()
+  }
+}
+
+proof fn round_covers(
+  before: State,
+  after: State,
+  date: Date,
+  facts: Day,
+  plan: Plan,
+  booked: [Shift],
+) {
+  require is_round(before, after, date, facts, plan, booked)
+  claim if every post in plan.posts { post.is_settled() } { after.is_covered(date) }
+}
+
+// On a covered day, those to whom the duties fall are an assignment that everyone has agreed to.
+proof fn covered_day_has_an_assignment(db: State, date: Date, facts: Day) {
+  require schedule.describes(facts, db, date) and facts.needs.size <= Size.max_items()
+  claim if db.is_covered(date) {
+    any people: List<Text> { facts.is_covered_by(people) }
+  }
+
+  if db.is_covered(date) {
+    people = facts.needs.map(need => person_on(db, date, need))
+    prove every i in 0..people.size { db.falls_to(date, facts.needs[i].duty_id, people[i]) }
+    prove facts.is_covered_by(people)
+  }
+}
+
+spec fn person_on(db: State, date: Date, need: Need) -> Text {
+  need.trained_ids.first_where(id => db.is_booked(date, need.duty_id, id)) else need.holder_id
+}
