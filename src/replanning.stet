@@ -38,14 +38,19 @@ spec fn has_same_bookings(before: State, after: State, date: Date) -> Bool {
   }
 }
 
-// What planning a day again does to its bookings.
-pub spec fn is_replanned(before: State, after: State, date: Date) -> Bool {
-  after.books_the_able(date)
-    and (after.books_once(date) or not before.books_once(date))
+// Each rule of cover that held for the day still does, and no booking that's needed has gone.
+pub spec fn is_no_worse(before: State, after: State, date: Date) -> Bool {
+  (after.books_once(date) or not before.books_once(date))
+    and (after.books_the_able(date) or not before.books_the_able(date))
     and after.keeps_bookings_of(before, date)
-    and if before.is_workday(date) and (before.is_covered(date) or has_agreed_cover(before, date)) {
-      after.is_covered(date)
-    }
+    and if before.is_workday(date) and before.is_covered(date) { after.is_covered(date) }
+}
+
+// Nobody who can't do their duty is still booked, and if enough people have agreed, they're booked.
+pub spec fn is_replanned(before: State, after: State, date: Date) -> Bool {
+  is_no_worse(before, after, date)
+    and after.books_the_able(date)
+    and if before.is_workday(date) and has_agreed_cover(before, date) { after.is_covered(date) }
 }
 
 // Someone is on leave, and those who have agreed can fill every duty.
@@ -56,30 +61,65 @@ pub spec fn has_agreed_cover(db: State, date: Date) -> Bool {
 
 pub fn replan(edit db: State, edit tx: Tx, dates: [Date]) {
   claim invents_nothing(old db, db)
+  claim every date: Date { is_no_worse(old db, db, date) }
+  claim every date in dates {
+    date < (old db).today(tx.now) or is_replanned(old db, db, date)
+  }
 
   today = db.today(tx.now)
-  for date in dates {
-    if date >= today { replan_day(edit db, date, today) }
+  var done = Set<Date>()
+  for at, day in dates {
+    invariant invents_nothing(old db, db)
+    invariant every date: Date { has_reached(old db, db, date, done.has(date)) }
+    invariant every i in 0..at { dates[i] < today or done.has(dates[i]) }
+
+    if day < today or done.has(day) { continue }
+    spec was = db
+    replan_day(edit db, day, today)
+    prove every date: Date { has_reached(old db, db, date, done.has(date) or date == day) } by {
+      one_more_day(old db, was, db, day, date, done.has(date))
+    }
+
+    done.add(day)
+  }
+
+  prove every date: Date { is_no_worse(old db, db, date) } by {
+    no_day_is_worse(old db, db, date, done.has(date))
   }
 }
 
 pub fn replan_request(edit db: State, edit tx: Tx, request: Request) {
-  replan(edit db, edit tx, request.first.through(request.last))
+  replan(edit db, edit tx, request.days())
 }
 
 // For a change that may touch any day, and for the passing of time.
 pub fn replan_all(edit db: State, edit tx: Tx) {
+  claim invents_nothing(old db, db)
+  claim every date: Date { is_no_worse(old db, db, date) }
+  claim every date: Date { date < (old db).today(tx.now) or db.books_the_able(date) }
+
   dates = days_in_play(db, db.today(tx.now))
   replan(edit db, edit tx, dates)
 }
 
 // Every day from today on for which anyone is, or may have to be, asked.
 pub fn days_in_play(db: State, today: Date) -> List<Date> {
+  claim every shift: Shift {
+    shift.0 < today or db.stand_ins.row(shift) is none or result.has(shift.0)
+  }
+
   var dates = Set.of(today.through(today.plus_days(vacancy_notice_days) else today))
-  for (date, _, _) in db.stand_ins.all().from(today).keys() { dates.add(date) }
   for request in db.requests.all().values() {
     if not request.is_open() { continue }
     for date in max(request.first, today).through(request.last) { dates.add(date) }
+  }
+
+  // A proof can't tell that `from(today)` skips only earlier dates.
+  shifts = db.stand_ins.all().keys()
+  for done, (date, _, _) in shifts {
+    invariant every i in 0..done { shifts[i].0 < today or dates.has(shifts[i].0) }
+
+    if date >= today { dates.add(date) }
   }
 
   dates.into_list().sorted()

@@ -125,3 +125,57 @@ proof fn covered_day_has_an_assignment(db: State, date: Date, facts: Day) {
 spec fn person_on(db: State, date: Date, need: Need) -> Text {
   need.trained_ids.first_where(id => db.is_booked(date, need.duty_id, id)) else need.holder_id
 }
+
+spec fn has_same_day(a: State, b: State, date: Date) -> Bool {
+  changes_only_stand_ins(a, b) and every shift: Shift {
+    shift.0 != date or a.stand_ins.row(shift) == b.stand_ins.row(shift)
+  }
+}
+
+// The rules about a day don't depend on the stand-ins of any other.
+proof fn days_are_separate(a: State, b: State, date: Date) {
+  require has_same_day(a, b, date)
+  claim a.books_once(date) == b.books_once(date)
+  claim a.books_the_able(date) == b.books_the_able(date)
+  claim a.is_covered(date) == b.is_covered(date)
+  claim has_agreed_cover(a, date) == has_agreed_cover(b, date)
+  claim a.is_workday(date) == b.is_workday(date)
+  claim has_same_bookings(a, b, date)
+  claim every duty_id: Text, person_id: Text {
+    a.is_deserted_by(date, duty_id, person_id) == b.is_deserted_by(date, duty_id, person_id)
+  }
+}
+
+// A day has been planned again if it's done, and is otherwise as it was.
+spec fn has_reached(start: State, now: State, date: Date, is_done: Bool) -> Bool {
+  opaque
+
+  if is_done { is_replanned(start, now, date) } else { has_same_day(start, now, date) }
+}
+
+proof fn one_more_day(
+  start: State,
+  was: State,
+  now: State,
+  planned: Date,
+  date: Date,
+  is_done: Bool,
+) {
+  require changes_only_stand_ins(start, was) and changes_only_stand_ins(was, now)
+  require changes_only_day(was, now, planned) and is_replanned(was, now, planned)
+  require has_reached(start, was, date, is_done) and not (is_done and date == planned)
+  claim has_reached(start, now, date, is_done or date == planned)
+
+  if date == planned {
+    days_are_separate(start, was, date)
+  } else {
+    days_are_separate(was, now, date)
+  }
+}
+
+proof fn no_day_is_worse(start: State, now: State, date: Date, is_done: Bool) {
+  require has_reached(start, now, date, is_done)
+  claim is_no_worse(start, now, date)
+
+  if not is_done { days_are_separate(start, now, date) }
+}
