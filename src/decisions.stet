@@ -1,4 +1,6 @@
 // A manager approves a request or turns it down.
+part decisions_proof
+
 import calls { Seen }
 import time { Date }
 import server/backend { Tx, User }
@@ -33,14 +35,27 @@ export mutation decide(
   if decision is :approve { check_covered(db, request, today) }
   seen.check_unchanged(Proposal(db, id, request, today))
 
+  spec before = db
   request.status = if decision is :approve { :approved } else { :turned_down }
   request.decided_by = user.id
   db.requests.put(id, request)
   db.notes.put(id, Private(request.person_id, Notes { ..access.notes_on(db, user, id), reply }))
+  spec decided = db
   replanning.replan_request(edit db, edit tx, request)
+  prove if decision is :approve {
+    every date: Date { is_covered_if_due(before, db, request, date) }
+  } by {
+    approval_is_covered(before, decided, db, id, request)
+  }
 }
 
 fn check_covered(db: State, request: Request, today: Date) {
+  claim succeeds == every date: Date {
+    if request.first <= date <= request.last and db.is_workday(date) {
+      db.can_spare(date, request.person_id)
+    }
+  }
+
   for date in db.workdays(request.first, request.last) {
     if objection(schedule.plan_with(db, request, date, today).verdict) is some(reason) {
       fail calls.invalid("This can't be approved, since {wording.day(date)} {reason}.")

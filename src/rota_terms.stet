@@ -38,6 +38,11 @@ pub spec fn State.is_covered_by(self, date: Date, people: [Text]) -> Bool {
   }
 }
 
+// The others who have agreed can fill every duty without this person.
+pub spec fn State.can_spare(self, date: Date, person_id: Text) -> Bool {
+  any people: List<Text> { @is_covered_by(date, people) and not people.has(person_id) }
+}
+
 pub spec fn State.is_booked(self, date: Date, duty_id: Text, person_id: Text) -> Bool {
   @stand_ins.row((date, duty_id, person_id)) == :booked
 }

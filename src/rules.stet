@@ -108,6 +108,15 @@ pub State is saved_state.Stored {
       "only sickness, a leaver or a changed duty can open a gap",
       is_upheaval(before, after) or dates.all(date => opens_no_gap(before, after, date)),
     )
+
+    // Only tests skip proofs, since package.stet lets no mutation do so.
+    if not tx.skips_proof {
+      proved require still_books_once(before, after)
+      proved require still_books_the_able(before, after, tx.now)
+      proved require covers_what_it_approves(before, after)
+      proved require keeps_needed_bookings(before, after)
+      proved require keeps_days_covered(before, after)
+    }
   }
 }
 

@@ -110,8 +110,20 @@ pub fn stand_ins(db: State, date: Date) -> List<(Shift, Reply)> {
 // One of a request's days, as it would be if the request were approved.
 pub fn plan_with(db: State, request: Request, date: Date, today: Date) -> Plan {
   claim is_true_to(result, db, date, without: request.person_id)
+  claim (result.verdict is :covered) == db.can_spare(date, request.person_id)
 
-  day(db, date, today).without(request.person_id).plan()
+  facts = day(db, date, today).without(request.person_id)
+  prove every people: List<Text> {
+    facts.is_covered_by(people)
+      == (db.is_covered_by(date, people) and not people.has(request.person_id))
+  }
+
+  plan = facts.plan()
+  prove if plan.verdict is :covered {
+    facts.is_covered_by(plan.posts.map(post => post.person_id else ""))
+  }
+
+  plan
 }
 
 pub proof fn a_day_as_it_stands_is_true_to_the_rows(db: State, date: Date, today: Date) {

@@ -1,4 +1,5 @@
 // What the server saves. rules.stet says how it may change.
+part cover_rules
 part rota
 part rota_terms
 part rules
@@ -133,6 +134,10 @@ pub fn State.has_workdays_of(self, earlier: State) -> Bool {
 }
 
 pub fn State.workdays(self, first: Date, last: Date) -> List<Date> {
+  claim every date: Date {
+    result.has(date) == (first <= date <= last and @is_workday(date))
+  }
+
   first.through(last).filter(date => @is_workday(date))
 }
 

@@ -1,0 +1,63 @@
+// The rules of cover, as they're proved of every mutation and job. rules.stet also checks each of
+// them as the server runs, in other words. None of this is built into the program.
+part of state
+
+// Rules 1 and 2 hold of a new server, and each change keeps them.
+pub proof fn a_new_server_books_nobody(date: Date) {
+  claim State {}.books_once(date) and State {}.books_the_able(date)
+}
+
+// Rule 1.
+spec fn still_books_once(before: State, after: State) -> Bool {
+  every date: Date {
+    if before.books_once(date) { after.books_once(date) }
+  }
+}
+
+// Rule 2, from today on. A change of time zone can move today.
+spec fn still_books_the_able(before: State, after: State, now: Moment) -> Bool {
+  every date: Date {
+    if date >= after.today(now) and (date < before.today(now) or before.books_the_able(date)) {
+      after.books_the_able(date)
+    }
+  }
+}
+
+// Rule 4.
+spec fn covers_what_it_approves(before: State, after: State) -> Bool {
+  every id: Text, date: Date {
+    if after.has_leave(id, :approved, date) and before.requests.row(id)?.status != :approved {
+      after.is_covered(date) or not after.is_workday(date)
+    }
+  }
+}
+
+// Rule 6.
+spec fn keeps_needed_bookings(before: State, after: State) -> Bool {
+  every date: Date { after.keeps_bookings_of(before, date) }
+}
+
+// Rule 7.
+spec fn keeps_days_covered(before: State, after: State) -> Bool {
+  every date: Date {
+    if before.is_covered(date) and after.is_workday(date) {
+      after.is_covered(date) or excuses_gap(before, after, date)
+    }
+  }
+}
+
+// A duty has been added or edited, someone has left, or an absence has been recorded for that day.
+spec fn excuses_gap(before: State, after: State, date: Date) -> Bool {
+  any id: Text {
+    (after.duties.row(id) is not none
+        and not identical(after.duties.row(id), before.duties.row(id)))
+      or (after.people.row(id)?.has_left == true and before.people.row(id)?.has_left != true)
+      or (after.has_leave(id, :unplanned, date) and before.requests.row(id) is none)
+  }
+}
+
+spec fn State.has_leave(self, id: Text, status: Status, date: Date) -> Bool {
+  @requests.row(id) is some(request)
+    and request.status == status
+    and request.first <= date <= request.last
+}
