@@ -13,12 +13,17 @@ import server/http
 import server/private_rows
 import server/saved_state
 import ./access
+import ./decisions
 import ./people
+import ./request_views
 import ./routes
 import ./state { database }
 
 // Only access.notes can look inside a request's notes.
 claim never uses private_rows.read_as except [access.notes]
+
+// Only showing a request and deciding it open them, so no list, calendar or mail can.
+claim never uses access.notes except [request_views.one, decisions.decide]
 
 fn main() {
   system.private_file_modes()  // so that this machine's other users can't read what it saves

@@ -67,6 +67,16 @@ pub State is saved_state.Stored {
     )
     proved require kept_notes
 
+    // Whoever owns a request's notes can read them.
+    kept_owner = tx.keeps_rule(
+      "a request's notes belong to its person",
+      notes.all_changes(
+        before.notes,
+        (id, _, now) => now is none or now?.owner == requests.get(id)?.person_id,
+      ),
+    )
+    proved require kept_owner
+
     kept_answers = tx.keeps_rule(
       "nobody accepts or declines in someone else's name",
       stand_ins.all_changes(

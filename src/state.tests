@@ -124,6 +124,17 @@ test "only a manager adds to someone's notes" {
   expect not is_allowed("cy", db => db.notes.put("ann", notes))
 }
 
+test "a request's notes belong to its person" {
+  notes = Private("cy", Notes { reply: "Get well soon" })
+  expect not is_allowed("meg", as_manager, db => db.notes.put("ann", notes))
+}
+
+test "nobody is the usual holder of two duties" {
+  holder_id = each("ann", "cy")
+  expect sample().duties.has_conflict("phones", Duty { name: "Phones", holder_id })
+    == (holder_id == "ann")
+}
+
 fn cy_on(duty_id: Str) -> Shift { (march(10), Text(duty_id), Text("cy")) }
 
 test "nobody accepts or declines in someone else's name" {
