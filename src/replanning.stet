@@ -190,7 +190,7 @@ fn ask(edit db: State, date: Date, today: Date) {
 }
 
 // Books or lets off those who have said yes. Letting one off can change the plans, so this goes
-// round until nobody else is.
+// round until nobody else is. A round may also give back a booking, and another then follows it.
 fn settle(edit db: State, date: Date, today: Date) {
   claim invents_nothing(old db, db) and changes_only_day(old db, db, date)
   claim is_replanned(old db, db, date)
@@ -209,14 +209,15 @@ fn settle(edit db: State, date: Date, today: Date) {
 
   prove if db.books_once(date) { are_apart(booked) }
   spec is_owed_cover = db.is_covered(date) or has_agreed_cover(db, date)
-  var count = agreed.size
+  var count = agreed.size, fewest = agreed.size
   loop {
     invariant changes_only(old db, db, agreed)
     invariant if is_owed_cover { db.is_covered(date) or has_agreed_cover(db, date) }
 
     book_or_let_off(edit db, date, today, agreed, booked)
     count_before = replace(edit count, yeses(db, date).size)
-    if count == 0 or count >= count_before { return }
+    if count == 0 or fewest <= count <= count_before { return }
+    fewest = min(fewest, count)
   }
 }
 

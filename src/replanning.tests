@@ -39,6 +39,31 @@ test "the rules hold in any department, as duties are edited, people leave and d
   })
 }
 
+// While Meg is booked, the plan puts her on her own duty. Once she isn't, it asks her to move,
+// which would have let her keep the booking. She mustn't be left both booked and shown on her own
+// duty.
+test "someone who is sent back to their own duty isn't left booked for another" {
+  var db = State {}
+  for name in ["bo", "cy", "gus", "meg"] { db.people.insert(name, state.Person { name }) }
+  db.duties.insert("post", state.Duty { name: "Post", holder_id: "meg", trained_ids: ["bo"] })
+  vacancies: [(Text, List<Text>)] = [
+    ("payroll", ["meg"]),
+    ("phones", ["cy", "meg"]),
+    ("reception", ["bo"]),
+    ("stores", ["gus"]),
+  ]
+  for (name, trained_ids) in vacancies {
+    db.people.insert(name, state.Person { name, has_left: true })
+    db.duties.insert(name, state.Duty { name, holder_id: name, trained_ids })
+  }
+
+  db.stand_ins.put((march(2), "phones", "meg"), :booked)
+  if each(false, true) { db.stand_ins.put((march(2), "stores", "gus"), :booked) }
+  replan_day(edit db, march(2), march(1))
+  expect not db.stand_ins.has((march(2), "phones", "meg"))
+  expect db.stand_ins.get((march(2), "payroll", "meg")) == :asked
+}
+
 // Only the first five are in the office at first. Meg is a manager, who works as the others do.
 const names: List<Text> = ["Ann", "Bo", "Cy", "Di", "Ed", "Flo", "Meg"]
 const duty_names: List<Text> = ["Reception", "Payroll", "Post", "Phones"]
@@ -57,6 +82,7 @@ type Story {
   closed_days: Set<Int> = Set(),
   weekdays: List<state.Weekday> = [1, 2, 3, 4, 5],
   today: Int = 1,
+  last_seen: Week = Week {},
 }
 
 fn Story.new(seed: Int, has_sickness: Bool) -> Story {
@@ -69,7 +95,7 @@ fn Story.new(seed: Int, has_sickness: Bool) -> Story {
 }
 
 fn Story.tell(edit self, has_upheavals: Bool) {
-  var earlier = @checked_week(Week {})
+  @check(may_open_gap: false)
   for step in 1..=90 {
     if step % 30 == 0 {
       wait(24h)
@@ -83,12 +109,7 @@ fn Story.tell(edit self, has_upheavals: Bool) {
       @act(edit may_open_gap) catch refusal { expect refusal.kind is :invalid | :forbidden }
     }
 
-    week = @checked_week(earlier)
-    for date in earlier.covered {
-      expect may_open_gap or date.day < @today or week.covered.has(date)
-    }
-
-    earlier = week
+    @check(may_open_gap)
   }
 }
 
@@ -129,6 +150,7 @@ fn Story.act(edit self, edit may_open_gap: Bool) {
       ) else continue
       answer = [Answer.accept, :accept, :accept, :decline, :reconsider][@rng.below(5)]
       asked.client.send(Server.stand_ins.answer(Seen.of(favor), favor.dates, answer))
+      @check(may_open_gap: false)
     }
   }
 }
@@ -227,7 +249,16 @@ fn Story.days(self) -> List<CalendarDay> {
   copy @office.manager.send(Server.calendar.four_weeks(none))[0].days
 }
 
-fn Story.checked_week(self, earlier: Week) -> Week {
+fn Story.check(edit self, may_open_gap: Bool) {
+  week = @checked_week()
+  for date in @last_seen.covered {
+    expect may_open_gap or date.day < @today or week.covered.has(date)
+  }
+
+  @last_seen = week
+}
+
+fn Story.checked_week(self) -> Week {
   var week = Week {}
   for (name, worker) in @staff() {
     for favor in worker.client.send(Server.stand_ins.mine()) {
@@ -243,7 +274,7 @@ fn Story.checked_week(self, earlier: Week) -> Week {
       == Set.of(away.map(it => copy it.person).filter(name => not @leavers.has(name)))
     expect (day.cover is none) == (day.date.day < @today or @closed_days.has(day.date.day))
     @check_day(day, week.replies, asks_on_gaps: true)
-    @check_bookings(day, week.replies, earlier.replies)
+    @check_bookings(day, week.replies, @last_seen.replies)
     if day.cover?.verdict == :covered { week.covered.push(day.date) }
     expect @has_sickness or day.cover is none or week.covered.has(day.date)
   }
@@ -281,7 +312,8 @@ fn can_be_filled(trained: [List<Text>], taken: List<Text>) -> Bool {
 }
 
 // The stand-ins who are booked are those on the calendar who have said yes, and those who were
-// booked, can still do it, and have neither been replaced nor gone to another duty.
+// booked, can still do it, and have neither been replaced nor gone to another duty. That may be
+// their own, if nobody is booked for it, even though the calendar now asks them to move again.
 fn Story.check_bookings(self, day: CalendarDay, replies: Replies, earlier: Replies) {
   settled = (day.cover?.assignments else []).filter(
     it => it.filling is :holder | :stand_in(:accepted | :booked)
@@ -289,18 +321,21 @@ fn Story.check_bookings(self, day: CalendarDay, replies: Replies, earlier: Repli
   var expected = settled
     .filter(it => it.filling is not :holder)
     .map(it => (Text(it.person else ""), copy it.duty))
+  booked = booked_on(day.date, replies)
   for (name, duty) in booked_on(day.date, earlier) {
     can_still = day.cover is not none
       and @trained.get(duty) is some(people)
       and people[1..].has(name)
       and not day.away.has(name)
       and not @leavers.has(name)
-    if can_still and not settled.any(it => it.duty == duty or it.person == name) {
+    went_back = replies.get((name, duty, day.date)) != :booked
+      and @trained.any((own, trained) => trained[0] == name and not booked.any(it => it.1 == own))
+    if can_still and not went_back and not settled.any(it => it.duty == duty or it.person == name) {
       expected.push((name, duty))
     }
   }
 
-  expect booked_on(day.date, replies).sorted() == expected.sorted()
+  expect booked.sorted() == expected.sorted()
 }
 
 fn booked_on(date: Date, replies: Replies) -> List<(Text, Text)> {
