@@ -167,20 +167,36 @@ fn replan_day(edit db: State, date: Date, today: Date) {
   claim invents_nothing(old db, db) and changes_only_day(old db, db, date)
   claim is_replanned(old db, db, date)
 
-  // Letting someone off can change who is best to ask, so the asking waits until that's done.
+  // Dropping a no or a yes can change who is best to ask, so the asking waits until that's done.
+  forget_removed_duties(edit db, date)
+  proof only_yeses_count(old db, db, date)
   settle(edit db, date, today)
+  spec settled = db
+  prove is_replanned(old db, settled, date)
   ask(edit db, date, today)
+  proof only_yeses_count(settled, db, date)
+}
+
+// A no is otherwise kept, though nothing needs the person.
+fn forget_removed_duties(edit db: State, date: Date) {
+  claim changes_only_stand_ins(old db, db) and changes_only_day(old db, db, date)
+  claim every shift: Shift {
+    db.stand_ins.row(shift) == (old db).stand_ins.row(shift)
+      or ((old db).stand_ins.row(shift) == :declined and db.stand_ins.row(shift) is none)
+  }
+
+  for (shift, reply) in schedule.stand_ins(db, date) {
+    if reply is :declined and not db.duties.has(shift.1) { db.stand_ins.remove(shift) }
+  }
 }
 
 fn ask(edit db: State, date: Date, today: Date) {
-  proved require db.books_the_able(date)
   claim invents_nothing(old db, db) and changes_only_day(old db, db, date)
   claim has_same_bookings(old db, db, date)
 
   causes = wanted(db, date, today)
   for (key, reply) in schedule.stand_ins(db, date) {
-    is_moot = reply is :asked and not causes.has((key.1, key.2))
-    if is_moot or not db.duties.has(key.1) { db.stand_ins.remove(key) }
+    if reply is :asked and not causes.has((key.1, key.2)) { db.stand_ins.remove(key) }
   }
 
   for (duty_id, person_id) in causes.keys() {

@@ -126,15 +126,21 @@ spec fn person_on(db: State, date: Date, need: Need) -> Text {
   need.trained_ids.first_where(id => db.is_booked(date, need.duty_id, id)) else need.holder_id
 }
 
-spec fn has_same_day(a: State, b: State, date: Date) -> Bool {
+spec fn has_same_yeses(a: State, b: State, date: Date) -> Bool {
   changes_only_stand_ins(a, b) and every shift: Shift {
-    shift.0 != date or a.stand_ins.row(shift) == b.stand_ins.row(shift)
+    if shift.0 == date and (has_said_yes(a, shift) or has_said_yes(b, shift)) {
+      a.stand_ins.row(shift) == b.stand_ins.row(shift)
+    }
   }
 }
 
-// The rules about a day don't depend on the stand-ins of any other.
-proof fn days_are_separate(a: State, b: State, date: Date) {
-  require has_same_day(a, b, date)
+spec fn has_said_yes(db: State, shift: Shift) -> Bool {
+  db.stand_ins.row(shift) is some(:accepted | :booked)
+}
+
+// The rules about a day depend on no stand-in's row but its own yeses.
+proof fn only_yeses_count(a: State, b: State, date: Date) {
+  require has_same_yeses(a, b, date)
   claim a.books_once(date) == b.books_once(date)
   claim a.books_the_able(date) == b.books_the_able(date)
   claim a.is_covered(date) == b.is_covered(date)
@@ -150,7 +156,7 @@ proof fn days_are_separate(a: State, b: State, date: Date) {
 spec fn has_reached(start: State, now: State, date: Date, is_done: Bool) -> Bool {
   opaque
 
-  if is_done { is_replanned(start, now, date) } else { has_same_day(start, now, date) }
+  if is_done { is_replanned(start, now, date) } else { has_same_yeses(start, now, date) }
 }
 
 proof fn one_more_day(
@@ -167,9 +173,9 @@ proof fn one_more_day(
   claim has_reached(start, now, date, is_done or date == planned)
 
   if date == planned {
-    days_are_separate(start, was, date)
+    only_yeses_count(start, was, date)
   } else {
-    days_are_separate(was, now, date)
+    only_yeses_count(was, now, date)
   }
 }
 
@@ -177,5 +183,5 @@ proof fn no_day_is_worse(start: State, now: State, date: Date, is_done: Bool) {
   require has_reached(start, now, date, is_done)
   claim is_no_worse(start, now, date)
 
-  if not is_done { days_are_separate(start, now, date) }
+  if not is_done { only_yeses_count(start, now, date) }
 }

@@ -106,6 +106,19 @@ test "the questions follow the manager's changes to days and duties" {
   })
 }
 
+test "when a duty is removed, whoever the calendar then waits for is asked" {
+  play(() => {
+    office = Office()
+    _ = office.ed.ask(10, 10)
+    office.cy.say(:decline)
+    id = office.ann.ask(10, 10)
+    expect office.di.favors() == ["Reception asked 10"]
+    office.manager.send(Server.duties.remove(Seen.of(office.duty("Post"))))
+    expect office.detail(id).proposal.stand_ins.map(it => copy it.2) == [office.cy.id]
+    expect office.cy.favors() == ["Reception asked 10"] and office.di.favors().is_empty()
+  })
+}
+
 test "a leaver's duty is offered two weeks ahead, day by day" {
   play(() => {
     office = Office()
