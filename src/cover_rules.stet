@@ -1,5 +1,5 @@
 // The rules of cover, as they're proved of every mutation and job. rules.stet also checks each of
-// them as the server runs, in other words. None of this is built into the program.
+// them as the server runs, by separate code. None of this is built into the program.
 part of state
 
 // Rules 1 and 2 hold of a new server, and each change keeps them.

@@ -22,22 +22,6 @@ pub spec fn invents_nothing(before: State, after: State) -> Bool {
   }
 }
 
-spec fn changes_only_stand_ins(before: State, after: State) -> Bool {
-  identical(after, State { ..before, stand_ins: after.stand_ins })
-}
-
-spec fn changes_only_day(before: State, after: State, date: Date) -> Bool {
-  every shift: Shift {
-    shift.0 == date or after.stand_ins.row(shift) == before.stand_ins.row(shift)
-  }
-}
-
-spec fn has_same_bookings(before: State, after: State, date: Date) -> Bool {
-  every duty_id: Text, person_id: Text {
-    after.is_booked(date, duty_id, person_id) == before.is_booked(date, duty_id, person_id)
-  }
-}
-
 // Each rule of cover that held for the day still does, and no booking that's needed has gone.
 pub spec fn is_no_worse(before: State, after: State, date: Date) -> Bool {
   (after.books_once(date) or not before.books_once(date))
@@ -245,20 +229,6 @@ fn yeses(db: State, date: Date) -> List<Shift> {
   schedule.stand_ins(db, date)
     .filter(((_, reply)) => reply.is_yes())
     .map(((shift, _)) => copy shift)
-}
-
-// Only these shifts have changed, and none of them to a no.
-spec fn changes_only(before: State, after: State, shifts: [Shift]) -> Bool {
-  changes_only_stand_ins(before, after) and every shift: Shift {
-    after.stand_ins.row(shift) == before.stand_ins.row(shift)
-      or (shifts.has(shift) and after.stand_ins.row(shift) != :declined)
-  }
-}
-
-spec fn are_apart(shifts: [Shift]) -> Bool {
-  every a in shifts {
-    every b in shifts { (a.1 == b.1) == (a.2 == b.2) }
-  }
 }
 
 fn let_off(edit db: State, shifts: [Shift]) {

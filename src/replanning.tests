@@ -8,7 +8,6 @@ import ./account { signed_in }
 import ./calendar { CalendarDay }
 import ./chasing
 import ./cover
-import ./decisions
 import ./desk
 import ./duties { Details }
 import ./main { play }

@@ -2,6 +2,39 @@
 // program.
 part of replanning
 
+spec fn changes_only_stand_ins(before: State, after: State) -> Bool {
+  identical(after, State { ..before, stand_ins: after.stand_ins })
+}
+
+spec fn changes_only_day(before: State, after: State, date: Date) -> Bool {
+  every shift: Shift {
+    shift.0 == date or after.stand_ins.row(shift) == before.stand_ins.row(shift)
+  }
+}
+
+spec fn has_same_bookings(before: State, after: State, date: Date) -> Bool {
+  every duty_id: Text, person_id: Text {
+    after.is_booked(date, duty_id, person_id) == before.is_booked(date, duty_id, person_id)
+  }
+}
+
+// Only these shifts have changed, and none of them to a no.
+spec fn changes_only(before: State, after: State, shifts: [Shift]) -> Bool {
+  changes_only_stand_ins(before, after) and every shift: Shift {
+    after.stand_ins.row(shift) == before.stand_ins.row(shift)
+      or (shifts.has(shift) and after.stand_ins.row(shift) != :declined)
+  }
+}
+
+// No two share just a duty, or just a person.
+spec fn are_apart(shifts: [Shift]) -> Bool {
+  every a in shifts {
+    every b in shifts { (a.1 == b.1) == (a.2 == b.2) }
+  }
+}
+
+// ## One round of booking
+
 // A shift is booked just when the plan calls for that.
 spec fn follows(facts: Day, plan: Plan, booked: [Shift], shift: Shift, is_booked: Bool) -> Bool {
   (not is_booked or any i in 0..facts.needs.size { facts.needs[i].duty_id == shift.1 })
@@ -125,6 +158,8 @@ proof fn covered_day_has_an_assignment(db: State, date: Date, facts: Day) {
 spec fn person_on(db: State, date: Date, need: Need) -> Text {
   need.trained_ids.first_where(id => db.is_booked(date, need.duty_id, id)) else need.holder_id
 }
+
+// ## From one day to many
 
 spec fn has_same_yeses(a: State, b: State, date: Date) -> Bool {
   changes_only_stand_ins(a, b) and every shift: Shift {

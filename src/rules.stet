@@ -119,7 +119,7 @@ pub State is saved_state.Stored {
       is_upheaval(before, after) or dates.all(date => opens_no_gap(before, after, date)),
     )
 
-    // Only tests skip proofs, since package.stet lets no mutation do so.
+    // These are in cover_rules.stet. Only tests skip proofs, since package.stet forbids it.
     if not tx.skips_proof {
       proved require still_books_once(before, after)
       proved require still_books_the_able(before, after, tx.now)
