@@ -11,30 +11,38 @@ Open http://127.0.0.1:8080 and sign in. Then invite your people and list the dut
 NOTES.md has the rules, and who may see and do what. Any admin can demote or disable another.
 
 ## What's proved, and what isn't
-**Proved, for the plan of any day** (src/matching.stet and src/cover.stet):
-- Nobody is on two duties, and everyone on a duty is at work and trained for it.
-- A day is called uncoverable exactly when no assignment of the available people fills every duty.
-- A day is called covered only if each duty has its usual holder or someone who has said yes to it.
+The numbers are those of the rules in NOTES.md.
 
-Gathering a day's facts from the saved data, and showing its plan, are only tested. So is that the search ends, and that it asks no more people than it has to.
+**Proved, for the plan of any day,** as it stands or with a request's person away. The proof starts from the saved duties, people, leave and answers (src/matching.stet, cover.stet and schedule.stet):
+- Nobody is on two duties, and everyone on a duty is at work and trained for it (1, 2).
+- A day is called uncoverable exactly when no assignment of the available people fills every duty (3).
+- A day is called covered exactly when the usual holders and those who have said yes can fill every duty. The check of cover before an approval passes exactly when that's so on each of the request's working days.
 
-**Proved, for every mutation and job** (src/rules.stet):
-- Nobody accepts or declines in someone else's name, and a booking never turns into a no.
-- People ask for leave and withdraw it only for themselves. Only a manager decides, and never their own request.
-- A request never gains days, changes hands or reopens. Leave isn't asked for or approved once its first day has passed. Working out today's date is only tested.
+**Proved, for every mutation and job** (src/rules.stet and cover_rules.stet). Here a day is covered if each duty has a booked stand-in, or else its holder, who is trained, at work and on no other duty:
+- No change books a person for two duties on one day, or two people for one duty (1). From today on, none leaves a person booked who is away, has left or isn't trained (2).
+- Leave is approved only if each of its working days is then covered, counting all other leave and absences. So two requests that together leave a gap are never both approved (4).
+- Nobody accepts or declines in someone else's name, and a booking never turns into a no (5).
+- While a duty needs doing and its booked stand-in can do it, the booking ends only if the duty is filled without them, or they go to another duty, which may be their own (6).
+- A covered working day stays covered, whoever acts, unless the change records an absence on it, marks someone as having left, or adds or edits a duty (7).
+- People ask for leave and withdraw it only for themselves. Only a manager decides, and never their own request (9, 10).
+- A request never gains days, changes hands or reopens. Leave isn't asked for or approved once its first day has passed (11, 12).
 - Only a manager changes the duties, the working days or who works here, or records an absence.
+- A request's notes belong to its person. It's also proved that they're opened only for that person and for managers, and only to show or decide a request (13).
 
-It's also proved that a request's notes are opened only for its person and for managers. That each export asks as the real caller, and passes the text to nobody else, is tested.
+**Where the proofs stop.** These are only tested:
+- Working out today's date, and which days are working days. The code and the claims share those two functions.
+- Turning a plan into a calendar, a request's stage or a mail.
+- That the search and the replanning end, that everyone whom a plan needs is asked, and that no more people are asked, or stay booked, than have to.
+- That the two exports which open notes do so as the real caller, and pass the text to nobody else. The leak tests change a request's note, a manager's reply, an absence's note or an email address, and compare what a colleague and a visitor are then sent.
 
-**Checked on every change,** by code that reads the saved bookings and doesn't use the planner. A change that fails saves nothing:
-- Leave is approved only if every duty is then filled on each of its working days. So two requests that together leave a gap are never both approved.
-- Nothing that an employee does opens a gap.
-- Nobody asks twice for one day, or is the usual holder of two duties.
+The proofs trust Stet's store. They're about this program's changes, and say nothing of rows that got there another way, as from an older release.
 
-**Only tested:** everything else, including the screens and the mail. The tests compare the planner with trying every assignment, play random stories, race two managers, lose replies and crash the server. test/large_department.py runs 80 people and 50 duties through the built program.
+**Checked on every change, and not proved:** nobody asks twice for one day (9), or is the usual holder of two duties (8). A change that fails saves nothing. The rules that are proved for every mutation are checked in this way too, by code that doesn't use the planner.
+
+**Only tested:** everything else, including the screens and the mail. The tests compare the planner with trying every assignment, race two managers, lose replies and crash the server. They play random stories in random departments, where people fall ill or leave, duties are edited and days are closed. test/large_department.py runs 80 people and 50 duties through the built program.
 
 ## Reading the code
-In src/, read matching and cover, which plan one day, then state and rules, and then replanning, which asks, books and lets off the stand-ins. access says who may do what. Most other files export what the screens in site/src/ call, and office.tests has the department that the tests are set in.
+In src/, read matching and cover, which plan one day, then state and rules, and then replanning, which asks, books and lets off the stand-ins. rota_terms and cover_rules say what's proved of the bookings, and you can skip the files whose names end in _proof. access says who may do what. Most other files export what the screens in site/src/ call, and office.tests has the department that most tests are set in.
 
 The page uses Stet's look, data table, dialogs, toasts, tabs, menus, tooltips and comboboxes. The calendar's weeks are drawn by hand, since this copy of Stet has no part for them. We left out extra/sortable, since a duty's few stand-ins are put in order as they're chosen, and widgets/shortcuts, since a visit is usually one or two clicks.
 
