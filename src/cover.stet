@@ -133,7 +133,10 @@ fn Day.match_anyone(self) -> Matching {
 // booking until they've agreed, or someone else has agreed to take it over.
 pub fn Day.relies_on(self, plan: Plan, duty_id: Str, person: Str, was_booked: Bool) -> Bool {
   proved require plan.posts.size == @needs.size and @lists_each_duty_once()
-  claim if result { any at in 0..@needs.size { @needs[at].duty_id == duty_id } }
+  claim if result {
+    any at in 0..@needs.size { @needs[at].duty_id == duty_id }
+  }
+
   claim every at in 0..@needs.size {
     @needs[at].duty_id != duty_id or result == @books(plan.posts, at, person, was_booked)
   }
@@ -154,13 +157,14 @@ pub spec fn Day.lists_each_duty_once(self) -> Bool {
 }
 
 pub spec fn Day.books(self, posts: [Post], i: Int, person: Str, was_booked: Bool) -> Bool {
-  person != @needs[i].holder_id and if posts[i].is_settled() {
-    posts[i].person_id == person
-  } else {
-    was_booked
-      and @can_do(person, @needs[i])
-      and every j in 0..posts.size { not posts[j].is_settled() or posts[j].person_id != person }
-  }
+  person != @needs[i].holder_id
+    and if posts[i].is_settled() {
+      posts[i].person_id == person
+    } else {
+      was_booked
+        and @can_do(person, @needs[i])
+        and every j in 0..posts.size { not posts[j].is_settled() or posts[j].person_id != person }
+    }
 }
 
 // Those who hope for the day off and could have it, as this person could, but not both together.
