@@ -83,3 +83,13 @@ test "someone who has left isn't counted as a stand-in, and their own duty is fl
     expect tab.texts(css("td.holder .badge")) == ["Ann has left"]
   })
 }
+
+test "a manager trains another stand-in for a duty whose holder has left" {
+  play(() => {
+    office = Office()
+    office.manager.send(Server.people.set_disabled(office.ed.id, true))
+    office.cy.say(:decline)
+    office.train("Post", [office.cy.id, office.di.id])
+    expect office.di.favors() == ["Post asked 1 2 3 4 5 8 9 10 11 12 15"]
+  })
+}
