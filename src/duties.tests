@@ -93,3 +93,23 @@ test "a manager trains another stand-in for a duty whose holder has left" {
     expect office.di.favors() == ["Post asked 1 2 3 4 5 8 9 10 11 12 15"]
   })
 }
+
+test "whoever has left, each duty can keep its people, and no other can be handed to a leaver" {
+  (first, second) = (each(0..5), each(2, 4))
+  play(() => {
+    office = Office()
+    leaver_ids = Set.of([first, second].map(who => copy office.workers()[who].id))
+    for id in leaver_ids { office.manager.send(Server.people.set_disabled(id, true)) }
+    for duty in office.manager.send(Server.duties.roster()).duties {
+      for holder_id in leaver_ids.keys().filter(id => id != duty.details.holder_id) {
+        handover = Edit.of(duty.details, Details { ..duty.details, holder_id })
+        expect office.manager.send(Server.duties.update(duty.id, handover)) fails e
+          and e.message == "Choose a usual holder who works here."
+      }
+
+      renamed = Details { ..duty.details, name: "New {duty.details.name}" }
+      expect office.manager.send(Server.duties.update(duty.id, Edit.of(duty.details, renamed)))
+        == renamed
+    }
+  })
+}
