@@ -59,7 +59,12 @@ fn saved_duty(db: State, id: Str) -> Duty {
 // Returns the duty to save under `id`, or tells the manager what's wrong with it.
 fn checked(db: State, id: Str, details: Details) -> Duty {
   Details { name, holder_id, trained_ids } = details
-  if not db.is_employed(holder_id) { fail calls.invalid("Choose a usual holder who works here.") }
+
+  // A leaver's duty stays in their name until it has a new holder, and may need other stand-ins.
+  is_new_holder = db.duties.get(id)?.holder_id != holder_id
+  if is_new_holder and not db.is_employed(holder_id) {
+    fail calls.invalid("Choose a usual holder who works here.")
+  }
 
   if not trained_ids.all(person_id => db.people.has(person_id)) {
     fail calls.invalid("Choose stand-ins from the list of people.")
