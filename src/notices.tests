@@ -1,7 +1,9 @@
+import calls { Seen }
 import server/scenarios { checkpoint, wait }
 import ./absences
 import ./main { play }
 import ./office { Office, march }
+import ./requests
 
 with scenarios
 
@@ -59,5 +61,19 @@ test "when the last stand-in declines, the person hears of it, or the managers i
     ]
     expect mail_from(() => office.cy.say(:decline))
       == ["admin: There's nobody left to ask for a duty on: Tue, Mar 2"]
+  })
+}
+
+fn end_absence(office: Office, id: Str) {
+  office.manager.send(Server.requests.withdraw(Seen.of(office.detail(id).standing)))
+}
+
+test "someone whose absence a manager cuts short hears which days it no longer has" {
+  play(() => {
+    office = Office()
+    id = office.manager.send(Server.absences.record(office.di.id, march(1), march(5), ""))
+    wait(48h)
+    expect mail_from(() => end_absence(office, id))
+      == ["di: Your absence has been canceled: Wed, Mar 3 to Fri, Mar 5."]
   })
 }
