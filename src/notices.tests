@@ -77,3 +77,16 @@ test "someone whose absence a manager cuts short hears which days it no longer h
       == ["di: Your absence has been canceled: Wed, Mar 3 to Fri, Mar 5."]
   })
 }
+
+test "whenever an absence is ended, its person is told of just the days that it has lost" {
+  (first, today) = (each(1, 3), each(1..=4))
+  play(() => {
+    office = Office()
+    id = office.manager.send(Server.absences.record(office.di.id, march(first), march(4), ""))
+    wait(24h * (today - 1))
+    from = ["Mon, Mar 1 to ", "Tue, Mar 2 to ", "Wed, Mar 3 to ", ""][max(first, today) - 1]
+    wait(1m)
+    expect mail_from(() => end_absence(office, id))
+      == ["di: Your absence has been canceled: {from}Thu, Mar 4."]
+  })
+}
