@@ -87,8 +87,16 @@ table decision_news(status: Status) -> Literal {
 
 fn tell_of_decisions(before: State, after: State, edit tx: Tx) {
   for (id, request) in changed_requests(before, after) {
-    notice_mail.tell(edit tx, request.person_id, about(id, request, decision_news(request.status)))
+    changed = changed_part(before.requests.get(id), request)
+    notice_mail.tell(edit tx, request.person_id, about(id, changed, decision_news(changed.status)))
   }
+}
+
+// Cutting a request short withdraws its last days.
+fn changed_part(was: Request?, now: Request) -> Request {
+  if was is not some(earlier) or earlier.last == now.last { return now }
+  first = now.last.plus_days(1) else panic("a request never gains days")
+  Request { ..earlier, first, status: :withdrawn }
 }
 
 fn about(id: Str, request: Request, subject: Str) -> Notice {
