@@ -90,3 +90,12 @@ test "whenever an absence is ended, its person is told of just the days that it 
       == ["di: Your absence has been canceled: {from}Thu, Mar 4."]
   })
 }
+
+test "a mail about a day in another year says so" {
+  play(() => {
+    (office, date) = (Office(), Date.of(2028, 3, 10) else never)
+    expect mail_from(() => {
+      _ = office.ann.client.send(Server.requests.ask(date, date, ""))
+    }) == ["cy: Can you cover Reception on Fri, Mar 10, 2028?"]
+  })
+}
