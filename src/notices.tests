@@ -99,3 +99,26 @@ test "a mail about a day in another year says so" {
     }) == ["cy: Can you cover Reception on Fri, Mar 10, 2028?"]
   })
 }
+
+test "each mail about a request gives the year just when it isn't this one" {
+  date = Date.parse(each("2027-12-31", "2028-01-03", "2029-03-01")) else never
+  play(() => {
+    office = Office()
+    mails = mail_from(() => {
+      id = office.ed.client.send(Server.requests.ask(date, date, ""))
+      office.cy.say(:accept)
+      office.approve(id)
+      _ = office.ann.client.send(Server.requests.ask(date, date, ""))
+      office.train("Post", [office.di.id])
+      office.di.say(:decline)
+    })
+
+    for news in [
+      "Can you", "confirmed", "no longer", "ready", "approved", "can't be", "nobody left",
+    ] {
+      expect mails.any(mail => mail.contains(news))
+    }
+
+    for mail in mails { expect mail.contains("{date.year}") == (date.year != 2027) }
+  })
+}
