@@ -38,7 +38,7 @@ export mutation record(
 
   if db.overlap("", absence, today) is some(other) {
     fail calls.invalid(
-      "An absence is already recorded for {wording.period(other.first, other.last)}."
+      "An absence is already recorded for {wording.period(other.first, other.last, today)}."
     )
   }
 

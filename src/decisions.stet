@@ -58,7 +58,7 @@ fn check_covered(db: State, request: Request, today: Date) {
 
   for date in db.workdays(request.first, request.last) {
     if objection(schedule.plan_with(db, request, date, today).verdict) is some(reason) {
-      fail calls.invalid("This can't be approved, since {wording.day(date)} {reason}.")
+      fail calls.invalid("This can't be approved, since {wording.day(date, today)} {reason}.")
     }
   }
 }

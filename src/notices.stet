@@ -13,8 +13,8 @@ import ./wording
 pub fn send(before: State, after: State, edit tx: Tx) {
   today = after.today(tx.now)
   dates = changed_days(before, after, today)
-  tell_stand_ins(before, after, edit tx)
-  tell_of_decisions(before, after, edit tx)
+  tell_stand_ins(before, after, edit tx, today)
+  tell_of_decisions(before, after, edit tx, today)
   tell_of_progress(before, after, edit tx, dates, today)
   tell_of_gaps(before, after, edit tx, dates, today)
 }
@@ -61,13 +61,13 @@ table stand_in_news(was: Reply?, now: Reply?) -> Literal? {
 }
 
 // Each person gets one mail, with a line for each day.
-fn tell_stand_ins(before: State, after: State, edit tx: Tx) {
+fn tell_stand_ins(before: State, after: State, edit tx: Tx, today: Date) {
   var lines = Map<Text, List<Text>>(), asked = Set<Text>()
   _ = after.stand_ins.all_changes(before.stand_ins, ((date, duty_id, person_id), was, now) => {
     news = stand_in_news(was, now) else return true
     duty = if now is none { before.duty_name(duty_id) } else { after.duty_name(duty_id) }
     lines.get_or_insert(person_id, [])
-      .push("{news} {duty} on {wording.day(date)}{if now == :asked { "?" } else { "." }}")
+      .push("{news} {duty} on {wording.day(date, today)}{if now == :asked { "?" } else { "." }}")
     if now == :asked { asked.add(person_id) }
     true
   })
@@ -85,10 +85,11 @@ table decision_news(status: Status) -> Literal {
   else         => "Your absence has been recorded"
 }
 
-fn tell_of_decisions(before: State, after: State, edit tx: Tx) {
+fn tell_of_decisions(before: State, after: State, edit tx: Tx, today: Date) {
   for (id, request) in changed_requests(before, after) {
     changed = changed_part(before.requests.get(id), request)
-    notice_mail.tell(edit tx, request.person_id, about(id, changed, decision_news(changed.status)))
+    notice = about(id, changed, decision_news(changed.status), today)
+    notice_mail.tell(edit tx, request.person_id, notice)
   }
 }
 
@@ -99,10 +100,10 @@ fn changed_part(was: Request?, now: Request) -> Request {
   Request { ..earlier, first, status: :withdrawn }
 }
 
-fn about(id: Str, request: Request, subject: Str) -> Notice {
+fn about(id: Str, request: Request, subject: Str, today: Date) -> Notice {
   Notice {
     subject,
-    text: "{subject}: {wording.period(request.first, request.last)}.",
+    text: "{subject}: {wording.period(request.first, request.last, today)}.",
     request_id: id,
   }
 }
@@ -117,15 +118,19 @@ fn tell_of_progress(before: State, after: State, edit tx: Tx, dates: [Date], tod
     was = before.requests.get(id).map(earlier => schedule.verdict(before, earlier, today))
     now = schedule.verdict(after, request, today)
     if now is :covered and was != :covered {
-      news =
-        about(id, request, "A request from {after.name_of(request.person_id)} is ready to sign")
+      news = about(
+        id,
+        request,
+        "A request from {after.name_of(request.person_id)} is ready to sign",
+        today,
+      )
       notice = Notice { ..news, subject: "A request is ready to sign" }
       notice_mail.tell_managers(edit tx, notice, except_id: request.person_id)
     } else if now.is_stuck() and was != now {
       notice_mail.tell(
         edit tx,
         request.person_id,
-        about(id, request, "Cover can't be found for your leave"),
+        about(id, request, "Cover can't be found for your leave", today),
       )
     }
   }
@@ -134,7 +139,8 @@ fn tell_of_progress(before: State, after: State, edit tx: Tx, dates: [Date], tod
 fn tell_of_gaps(before: State, after: State, edit tx: Tx, dates: [Date], today: Date) {
   gaps = dates.filter(date => has_gap(after, date, today) and not has_gap(before, date, today))
   if gaps.is_empty() { return }
-  text: Text = "There's nobody left to ask for a duty on:\n{gaps.map(wording.day).join("\n")}"
+  days = gaps.map(date => wording.day(date, today))
+  text: Text = "There's nobody left to ask for a duty on:\n{days.join("\n")}"
   notice_mail.tell_managers(edit tx, Notice { subject: "A day has lost its cover", text })
 }
 

@@ -39,7 +39,7 @@ fn drafted(db: State, person_id: Str, first: Date, last: Date, now: Moment) -> R
   }
 
   if db.overlap("", request, today) is some(other) {
-    fail calls.invalid("You've already asked for {wording.period(other.first, other.last)}.")
+    fail calls.invalid("You've already asked for {wording.period(other.first, other.last, today)}.")
   }
 
   request

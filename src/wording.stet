@@ -2,8 +2,12 @@
 import time { Date }
 import zone
 
-pub fn day(date: Date) -> Text { zone.format("%a, %b %-d", date.start_of_day()) }
+// A day in another year says so.
+pub fn day(date: Date, today: Date) -> Text {
+  pattern = if date.year == today.year { "%a, %b %-d" } else { "%a, %b %-d, %Y" }
+  zone.format(pattern, date.start_of_day())
+}
 
-pub fn period(first: Date, last: Date) -> Text {
-  if first == last { day(first) } else { "{day(first)} to {day(last)}" }
+pub fn period(first: Date, last: Date, today: Date) -> Text {
+  if first == last { day(first, today) } else { "{day(first, today)} to {day(last, today)}" }
 }
