@@ -1,4 +1,5 @@
 import calls { Edit, Seen }
+import test_tabs
 import server/access_test { Customer }
 import server/scenarios { TestClient, anonymous }
 import server/two_worlds
@@ -91,6 +92,23 @@ test "a colleague can't tell what's in the note on an absence" with scenarios {
       () => manager.post_call(Server.absences.record(ann.id, march(2), march(3), "")),
     )
     pry(office, ann.client.send(Server.request_views.mine())[0].id)
+  })
+}
+
+test "a note that's being typed isn't left on the device" with scenarios, test_tabs {
+  play(() => {
+    office = Office()
+    (address, opener, field) = each(
+      (Text("/ask"), "", "Note for your manager"),
+      (Text("/requests"), "Record an absence", "Note, which only they and managers see"),
+      (Text("/requests/{office.ann.ask(10, 10)}"), "", "Reply to Ann"),
+    )
+    tab = office.manager.open_tab(address)
+    if not opener.is_empty() { tab.click(opener) }
+    tab.type(field, "Surgery")
+    tab.reload()
+    if not opener.is_empty() { tab.click(opener) }
+    expect tab.value(field) == "" and not tab.screen().contains("Surgery")
   })
 }
 
