@@ -49,5 +49,6 @@
 - An unplanned absence begins today or within a week, needs no approval, and can be ended by its person or a manager. A manager may record their own. Colleagues see only that someone is away.
 - If a duty's holder has left, stand-ins are asked 14 days ahead, and for any later day that a request touches. The duty can be edited without naming a new holder.
 - A past day shows who was away, but not who covered. A request's count of working days follows the present working week.
+- A note or a reply that's being typed isn't stored on the device, so a reload loses it.
 - "Today" is the date in the department's time zone, which is UTC until a manager sets it.
 - Stand-ins are mailed when they're asked, confirmed or let off. A request's person is mailed when it's decided or gets stuck, and managers when one is ready to sign or a day has nobody left to ask. Nobody is mailed about their own action, and notes are never mailed.

@@ -19,7 +19,8 @@ pub view DecisionForm(detail: Detail) {
 
   <div class="card stack">
     <label>
-      "Reply to {@name}" <textarea placeholder="This is optional." value={edit @reply}></textarea>
+      "Reply to {@name}"
+      <textarea placeholder="This is optional." value={edit @reply} data-never-store=""></textarea>
     </label>
     <div class="row">
       <button
