@@ -66,3 +66,16 @@ test "the home screen keeps leave that has begun, and drops what's over" {
       == ["Tue, Mar 2 – Wed, Mar 3, 2027"]
   })
 }
+
+test "a far-off no for a leaver's duty doesn't leave the desk waiting for someone who wasn't asked" {
+  play(() => {
+    office = Office()
+    office.manager.send(Server.people.set_disabled(office.ann.id, true))
+    office.cy.say(:accept)
+    id = office.ed.ask(30, 30)
+    office.cy.say(:decline)
+    office.ed.withdraw(id)
+    expect office.di.favors().is_empty()
+    expect office.manager.open_tab("/").texts(css("#open-days small")) == []
+  })
+}
