@@ -4,6 +4,7 @@ import ./account { signed_in }
 import ./main { play }
 import ./office { Office, Worker }
 import ./people
+import ./stand_ins { Answer }
 
 with scenarios, test_tabs
 
@@ -77,5 +78,26 @@ test "a far-off no for a leaver's duty doesn't leave the desk waiting for someon
     office.ed.withdraw(id)
     expect office.di.favors().is_empty()
     expect office.manager.open_tab("/").texts(css("#open-days small")) == []
+  })
+}
+
+test "the desk lists just the days on which someone is being asked to do a leaver's duty" {
+  (day, is_withdrawn) = (each(16, 17, 30), each(false, true))
+  answer = each(none, some(Answer.accept), some(Answer.decline))
+  play(() => {
+    office = Office()
+    office.manager.send(Server.people.set_disabled(office.ann.id, true))
+    office.cy.say(:accept)
+    id = office.bo.ask(day, day)
+    if answer is some(given) { office.cy.say(given) }
+    if is_withdrawn { office.bo.withdraw(id) }
+    wait(24h)
+
+    asked_about = [office.cy, office.di]
+      .flat_map(worker => worker.client.send(Server.stand_ins.mine()))
+      .filter(favor => favor.reply is :asked)
+      .flat_map(favor => copy favor.dates)
+    open_days = office.manager.send(Server.desk.waiting()).open_days
+    expect open_days.map(it => it.date) == asked_about.sorted()
   })
 }
