@@ -16,6 +16,7 @@ export query waiting(manager: Staff, db: State, now: Now) -> Desk {
     .map(((id, request)) => Summary(db, id, request, today))
     .sorted_by(summary => (Int(summary.stage), summary.first))
   open_days = replanning.days_in_play(db, today)
+    .filter(date => replanning.is_in_play(db, date, today))
     .map(date => calendar.as_it_stands(db, date, today))
     .filter(day => day.cover is some(planned) and planned.verdict is not :covered)
 

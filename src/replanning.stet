@@ -109,7 +109,8 @@ pub fn days_in_play(db: State, today: Date) -> List<Date> {
   dates.into_list().sorted()
 }
 
-fn is_in_play(db: State, date: Date, today: Date) -> Bool {
+// Whether the stand-ins that a day needs are asked yet.
+pub fn is_in_play(db: State, date: Date, today: Date) -> Bool {
   claim if db.is_workday(date) and not result {
     every person_id: Text { not db.is_on_leave(date, person_id) }
       and every duty_id: Text, person_id: Text { not db.is_booked(date, duty_id, person_id) }
