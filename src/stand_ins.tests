@@ -152,3 +152,17 @@ test "days in a row are joined, and one in another year says so" with test_tabs 
     expect tab.texts(css("#my-cover small")) == ["Dec 30 – Dec 31, Jan 3, 2028", "For Ann"]
   })
 }
+
+test "someone who has declined can't push aside the colleague who then said yes" {
+  play(() => {
+    office = Office()
+    _ = office.ann.ask(10, 10)
+    office.cy.say(:decline)
+    office.di.say(:accept)
+    seen = Seen.of(office.cy.client.send(Server.stand_ins.mine())[0])
+    expect office.cy.client.send(Server.stand_ins.answer(seen, [march(10)], :accept)) fails e
+      and e.kind is :invalid
+    office.cy.client.send(Server.stand_ins.answer(seen, [march(10)], :reconsider))
+    expect office.cy.favors().is_empty() and office.di.favors() == ["Reception accepted 10"]
+  })
+}
