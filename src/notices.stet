@@ -95,8 +95,8 @@ fn tell_of_decisions(before: State, after: State, edit tx: Tx, today: Date) {
 
 // Cutting a request short withdraws its last days.
 fn changed_part(was: Request?, now: Request) -> Request {
-  if was is not some(earlier) or earlier.last == now.last { return now }
-  first = now.last.plus_days(1) else panic("a request never gains days")
+  if was is not some(earlier) or earlier.last <= now.last { return now }
+  first = now.last.plus_days(1) else panic("it used to end on a later day")
   Request { ..earlier, first, status: :withdrawn }
 }
 
