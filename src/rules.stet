@@ -86,6 +86,16 @@ pub State is saved_state.Stored {
     )
     proved require kept_answers
 
+    kept_questions = tx.keeps_rule(
+      "a yes answers a question that's open",
+      stand_ins.all_changes(
+        before.stand_ins,
+        (_, was, now) => now is not some(:accepted | :booked)
+          or was is some(:asked | :accepted | :booked),
+      ),
+    )
+    proved require kept_questions
+
     kept_bookings = tx.keeps_rule(
       "a booked stand-in can't decline",
       stand_ins.all_changes(before.stand_ins, (_, was, now) => was != :booked or now != :declined),

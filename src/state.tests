@@ -139,8 +139,18 @@ fn cy_on(duty_id: Str) -> Shift { (march(10), Text(duty_id), Text("cy")) }
 
 test "nobody accepts or declines in someone else's name" {
   (user_id, reply) = (each("cy", "meg"), each(Reply.accepted, Reply.booked, Reply.declined))
-  expect is_allowed(user_id, as_manager, db => db.stand_ins.put(cy_on("desk"), reply))
+  var asked = sample()
+  asked.stand_ins.put(cy_on("desk"), :asked)
+  expect is_allowed_from(asked, user_id, as_manager, db => db.stand_ins.put(cy_on("desk"), reply))
     == (user_id == "cy")
+}
+
+test "a yes answers a question that's open" {
+  var db = sample()
+  if each(false, true) { db.stand_ins.put(cy_on("desk"), :declined) }
+  yes = each(Reply.accepted, Reply.booked)
+  expect rule_broken_by(db, "cy", 0, next => next.stand_ins.put(cy_on("desk"), yes))
+    == "a yes answers a question that's open"
 }
 
 test "a booked stand-in can't decline" {
@@ -256,6 +266,7 @@ test "a booking ends when it isn't needed or can't be kept, or its stand-in has 
 test "a stand-in who leaves their own duty empty opens a gap, even if they're a manager" {
   var db = with_cy_booked()
   db.duties.put("desk", Duty { name: "Desk", holder_id: "ann", trained_ids: ["cy", "ed"] })
+  db.stand_ins.put((march(10), "desk", "ed"), :asked)
   expect rule_broken_by(db, "ed", each(0, as_manager), next => {
     next.stand_ins.remove(cy_on("desk"))
     next.stand_ins.put((march(10), "desk", "ed"), :booked)
@@ -265,6 +276,7 @@ test "a stand-in who leaves their own duty empty opens a gap, even if they're a 
 test "sickness excuses a gap only on its own days" {
   var db = sample()
   db.duties.put("desk", Duty { name: "Desk", holder_id: "ann", trained_ids: ["ed"] })
+  db.stand_ins.put((march(10), "desk", "ed"), :asked)
   day = each(9, 10)
   expect is_allowed_from(db, "ed", as_manager, next => {
     next.requests.put("flu", leave("ann", :unplanned, day, day))
