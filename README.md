@@ -21,7 +21,7 @@ The numbers are those of the rules in NOTES.md.
 **Proved, for every mutation and job** (src/rules.stet and cover_rules.stet). Here a day is covered if each duty has a booked stand-in, or else its holder, who is trained, at work and on no other duty:
 - No change books a person for two duties on one day, or two people for one duty (1). From today on, none leaves a person booked who is away, has left or isn't trained (2).
 - Leave is approved only if each of its working days is then covered, counting all other leave and absences. So two requests that together leave a gap are never both approved (4).
-- Nobody accepts or declines in someone else's name, and a booking never turns into a no (5).
+- Nobody accepts or declines in someone else's name, a yes only follows a question, and a booking never turns into a no (5).
 - While a duty needs doing and its booked stand-in can do it, the booking ends only if the duty is filled without them, or they go to another duty, which may be their own (6).
 - A covered working day stays covered, whoever acts, unless the change records an absence on it, marks someone as having left, or adds or edits a duty (7).
 - People ask for leave and withdraw it only for themselves. Only a manager decides, and never their own request (9, 10).

@@ -148,7 +148,13 @@ fn Story.act(edit self, edit may_open_gap: Bool) {
         edit @rng,
       ) else continue
       answer = [Answer.accept, :accept, :accept, :decline, :reconsider][@rng.below(5)]
-      asked.client.send(Server.stand_ins.answer(Seen.of(favor), favor.dates, answer))
+      answering = Server.stand_ins.answer(Seen.of(favor), favor.dates, answer)
+      if favor.reply is :declined and answer is :accept {
+        expect asked.client.send(answering) fails e and e.kind is :invalid
+      } else {
+        asked.client.send(answering)
+      }
+
       @check(may_open_gap: false)
     }
   }

@@ -77,7 +77,9 @@ fn save_reply(edit db: State, shifts: [Shift], reply: Reply) {
   claim identical(db, State { ..old db, stand_ins: db.stand_ins })
   claim every shift: Shift {
     db.stand_ins.row(shift) == (old db).stand_ins.row(shift)
-      or (shifts.has(shift) and (old db).stand_ins.row(shift) != :booked)
+      or (shifts.has(shift)
+        and (old db).stand_ins.row(shift) != :booked
+        and (not reply.is_yes() or (old db).stand_ins.row(shift) is some(:asked | :accepted)))
   }
 
   for shift in shifts {
@@ -85,6 +87,10 @@ fn save_reply(edit db: State, shifts: [Shift], reply: Reply) {
       fail calls.forbidden(
         "A colleague's leave now relies on you. If you can't be there, ask for that day off."
       )
+    }
+
+    if reply.is_yes() and db.stand_ins.get(shift) is not some(:asked | :accepted) {
+      fail calls.invalid("Take back your no first, and you'll be asked if you're still needed.")
     }
 
     db.stand_ins.put(shift, reply)
