@@ -1,8 +1,9 @@
+import calls { Edit }
 import test_tabs { css }
 import server/scenarios { wait }
 import ./main { play }
 import ./office { Office, march }
-import ./workdays
+import ./workdays { Workweek }
 
 with scenarios
 
@@ -52,6 +53,20 @@ test "a request lapses once its first day has passed, and the rest can be asked 
     wait(24h)
     expect office.stage(id) is :lapsed
     expect office.stage(office.ann.ask(2, 3)) is :finding_cover
+  })
+}
+
+test "a lapsed request that's been asked for again doesn't come back with a change of time zone" {
+  play(() => {
+    office = Office()
+    first = office.di.ask(1, 3)
+    wait(16h)  // It's now March 2, but not yet in New York.
+    second = office.di.ask(2, 3)
+    was = Workweek { weekdays: [1, 2, 3, 4, 5] }
+    change = Edit.of(was, Workweek { ..was, time_zone: "America/New_York" })
+    _ = office.manager.send(Server.workdays.set_workweek(change))
+    expect office.approve(first) fails e and e.kind is :forbidden
+    office.approve(second)
   })
 }
 
