@@ -112,7 +112,7 @@ pub State is saved_state.Stored {
     )
     proved require kept_choice
 
-    tx.guard_rule("nobody asks twice for the same day", asks_once(before, after, today))
+    tx.guard_rule("nobody asks twice for the same day", asks_once(before, after))
     tx.guard_rule(
       "leave is approved only if every duty is then filled",
       approves_with_cover(before, after),
@@ -159,10 +159,14 @@ fn touched_days(before: State, after: State) -> List<Date> {
   dates.into_list()
 }
 
-fn asks_once(before: State, after: State, today: Date) -> Bool {
-  after.requests.all_changes(before.requests, (id, was, now) => {
+// A lapsed request counts too, since a change of time zone can bring its first day back.
+fn asks_once(before: State, after: State) -> Bool {
+  after.requests.all_changes(before.requests, (_, was, now) => {
     request = now else return true
-    was is not none or request.status is not :pending or after.overlap(id, request, today) is none
+    if was is not none or request.status is not :pending { return true }
+    own = after.requests.all_with_key(it => it.person, request.person_id).values()
+    sharing_a_day = own.filter(other => other.first <= request.last and request.first <= other.last)
+    sharing_a_day.count(other => other.status is :pending | :approved) == 1
   })
 }
 

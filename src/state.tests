@@ -118,6 +118,14 @@ test "nobody asks twice for the same day" {
   expect not is_allowed("ann", db => db.requests.put("new", leave("ann", :pending, 8, 10)))
 }
 
+test "a lapsed request has to be closed before its days are asked for again" {
+  var db = sample()
+  status = each(Status.pending, Status.withdrawn)
+  db.requests.put("lapsed", leave("cy", status, 1, 3))
+  expect is_allowed_from(db, "cy", 0, next => next.requests.put("new", leave("cy", :pending, 3, 4)))
+    == (status is :withdrawn)
+}
+
 test "only a manager adds to someone's notes" {
   notes = Private("ann", Notes { reply: "Enjoy!" })
   expect is_allowed("meg", as_manager, db => db.notes.put("ann", notes))
