@@ -44,7 +44,7 @@
 - A no is remembered for that duty and day until it's taken back. Taking it back displaces nobody.
 - The person who asked, or a manager, can pass over a stand-in who hasn't answered. They're asked again if there's nobody else.
 - A request is for whole days, lasts up to 366 of them, begins within two years and has at least one working day. It can't be edited.
-- A request lapses if its first day passes undecided, or while its person is marked as having left.
+- A request lapses if its first day passes undecided, or while its person is marked as having left. Asking again for any of its days withdraws it.
 - Leave that has begun can be ended from today, and keeps the days already taken.
 - An unplanned absence begins today or within a week, needs no approval, and can be ended by its person or a manager. A manager may record their own. Colleagues see only that someone is away.
 - If a duty's holder has left, stand-ins are asked 14 days ahead, and for any later day that a request touches. The duty can be edited without naming a new holder.

@@ -52,11 +52,31 @@ export query preview(user: User, db: State, now: Now, first: Date, last: Date) -
 
 export mutation ask(edit db: State, edit tx: Tx, first: Date, last: Date, reason: Note) -> Text {
   request = drafted(db, tx.user_id, first, last, tx.now)
+  withdraw_lapsed(edit db, request)
   id = tx.new_id()
   db.requests.insert(id, request)
   db.notes.insert(id, Private(tx.user_id, Notes { reason }))
   replanning.replan_request(edit db, edit tx, request)
   id
+}
+
+// A new request replaces any lapsed one for the same days, which a change of time zone could
+// revive.
+fn withdraw_lapsed(edit db: State, new: Request) {
+  claim identical(db, State { ..old db, requests: db.requests })
+  claim every id: Text {
+    identical(db.requests.row(id), (old db).requests.row(id))
+      or ((old db).requests.row(id) is some(was)
+        and was.person_id == new.person_id
+        and was.status is :pending
+        and identical(db.requests.row(id), some(Request { ..was, status: :withdrawn })))
+  }
+
+  for (id, other) in db.requests.all_with_key(it => it.open_on, new.first).to_list() {
+    if other.person_id == new.person_id and other.status is :pending {
+      db.requests.put(id, Request { ..other, status: :withdrawn })
+    }
+  }
 }
 
 // Leave that has begun keeps the days that have been taken, and the person is back from today.
