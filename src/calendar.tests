@@ -1,5 +1,6 @@
 import test_tabs { BrowserTab, css }
 import server/scenarios { wait }
+import ./absences
 import ./main { play }
 import ./office { Office, march }
 import ./workdays
@@ -85,5 +86,22 @@ test "a day's sheet marks who has agreed, and names each usual holder" {
     expect tab.texts(css("dialog small")) == ["Usually Ann", "Usually Bo"]
     expect tab.texts(css("dialog [aria-label='Has agreed'] + .name")) == ["Ann"]
     expect tab.texts(css("dialog [aria-label='Yet to agree'] + .name")) == ["Cy"]
+  })
+}
+
+test "a day with a gap says who is really on a duty, and not just who has been asked" {
+  play(() => {
+    office = Office()
+    _ = office.grant(office.ann, 1, 1)
+    id = office.manager.send(Server.absences.record(office.ed.id, march(1), march(1), ""))
+    office.cy.say(:decline)
+    office.di.say(:decline)
+    expect office.cy.favors() == ["Reception booked 1", "Post declined 1"]
+
+    tab = office.manager.open_tab(each(Text("/calendar"), "/requests/{id}"))
+    expect shown_on(tab, 1)
+      == "Declined / Ann away / Ed away / Di declined Reception / Cy declined Post / Cy on Reception for now"
+    tab.click("Home")
+    expect tab.texts(css("#today small")) == ["Usually Ann", "Cy does it for now", "Usually Ed"]
   })
 }
