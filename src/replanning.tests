@@ -280,6 +280,11 @@ fn Story.checked_week(self) -> Week {
     expect (day.cover is none) == (day.date.day < @today or @closed_days.has(day.date.day))
     @check_day(day, week.replies, asks_on_gaps: true)
     @check_bookings(day, week.replies, @last_seen.replies)
+    for assignment in day.cover?.assignments else [] {
+      on_duty = @on_duty(day, booked_on(day.date, week.replies), assignment.duty)
+      expect on_duty is none or on_duty == assignment.person
+    }
+
     if day.cover?.verdict == :covered { week.covered.push(day.date) }
     expect @has_sickness or day.cover is none or week.covered.has(day.date)
   }
@@ -328,11 +333,7 @@ fn Story.check_bookings(self, day: CalendarDay, replies: Replies, earlier: Repli
     .map(it => (Text(it.person else ""), copy it.duty))
   booked = booked_on(day.date, replies)
   for (name, duty) in booked_on(day.date, earlier) {
-    can_still = day.cover is not none
-      and @trained.get(duty) is some(people)
-      and people[1..].has(name)
-      and not day.away.has(name)
-      and not @leavers.has(name)
+    can_still = @can_stand_in(day, name, duty)
     went_back = replies.get((name, duty, day.date)) != :booked
       and @trained.any((own, trained) => trained[0] == name and not booked.any(it => it.1 == own))
     if can_still and not went_back and not settled.any(it => it.duty == duty or it.person == name) {
@@ -341,6 +342,22 @@ fn Story.check_bookings(self, day: CalendarDay, replies: Replies, earlier: Repli
   }
 
   expect booked.sorted() == expected.sorted()
+}
+
+// Who would do a duty, given these bookings by name and duty.
+fn Story.on_duty(self, day: CalendarDay, booked: [(Text, Text)], duty: Str) -> Text? {
+  usable = booked.filter(it => @can_stand_in(day, it.0, it.1))
+  if usable.first_where(it => it.1 == duty) is some((name, _)) { return name }
+  holder = @trained[duty][0]
+  if @is_at_work(day, holder) and not usable.any(it => it.0 == holder) { holder } else { none }
+}
+
+fn Story.can_stand_in(self, day: CalendarDay, name: Str, duty: Str) -> Bool {
+  @trained.get(duty) is some(people) and people[1..].has(name) and @is_at_work(day, name)
+}
+
+fn Story.is_at_work(self, day: CalendarDay, name: Str) -> Bool {
+  day.cover is not none and not day.away.has(name) and not @leavers.has(name)
 }
 
 fn booked_on(date: Date, replies: Replies) -> List<(Text, Text)> {
