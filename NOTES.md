@@ -40,7 +40,7 @@
 - Each waiting request is planned against approved leave and absences, and not against other waiting requests.
 - A request that can't be covered can still be sent, in case things change. Nobody is asked about its uncoverable days.
 - A yes is for one duty on one day, whoever's absence needs it, and is final once any absence does. It's forgotten as soon as none could need it.
-- A booked stand-in may be asked to move to another duty. They stay booked for the first until they agree to the second, or someone else agrees to the first. Meanwhile the calendar shows the move that's proposed. They can be sent back to their own duty without being asked.
+- A booked stand-in may be asked to move to another duty. They stay booked for the first until they agree to the second, or someone else agrees to the first. Meanwhile the calendar shows the move that's proposed, and who is on each duty for now. They can be sent back to their own duty without being asked.
 - A no is remembered for that duty and day until it's taken back. Taking it back displaces nobody.
 - The person who asked, or a manager, can pass over a stand-in who hasn't answered. They're asked again if there's nobody else.
 - A request is for whole days, lasts up to 366 of them, begins within two years and has at least one working day. It can't be edited.

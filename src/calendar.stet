@@ -5,7 +5,14 @@ import ./cover { Day, Filling, Need, Verdict }
 import ./schedule
 import ./state { Request, State }
 
-pub data Assignment { key duty_id: Text, duty: Text, holder: Text, person: Text?, filling: Filling }
+pub data Assignment {
+  key duty_id: Text,
+  duty: Text,
+  holder: Text,
+  person: Text?,
+  filling: Filling,
+  for_now: Text?,  // Who is on the duty, while it's only proposed that `person` takes it over.
+}
 
 // These duties have only these people between them, which is one too few.
 pub data Shortage { duties: List<Text>, people: List<Text> }
@@ -36,7 +43,7 @@ export query current_day(_user: User, db: State, now: Now) -> CalendarDay {
 }
 
 pub fn as_it_stands(db: State, date: Date, today: Date) -> CalendarDay {
-  describe(db, schedule.day(db, date, today), date, today)
+  describe(db, schedule.day(db, date, today), date, today, is_real: true)
 }
 
 // The weeks that a request touches. If it's waiting, they're shown as if it were approved.
@@ -44,8 +51,9 @@ pub fn around(db: State, request: Request, today: Date) -> List<Week> {
   weeks(db, request.first, request.last, date => {
     is_requested = request.first <= date <= request.last
     var facts = schedule.day(db, date, today)
-    if is_requested { facts = facts.without(request.person_id) }
-    CalendarDay { ..describe(db, facts, date, today), is_requested }
+    is_real = not is_requested or request.is_away()
+    if not is_real { facts = facts.without(request.person_id) }
+    CalendarDay { ..describe(db, facts, date, today, is_real), is_requested }
   })
 }
 
@@ -64,20 +72,22 @@ fn weeks(db: State, first: Date, last: Date, describe_day: fn(Date) -> CalendarD
   listed
 }
 
-fn describe(db: State, facts: Day, date: Date, today: Date) -> CalendarDay {
+fn describe(db: State, facts: Day, date: Date, today: Date, is_real: Bool) -> CalendarDay {
   CalendarDay {
     date,
     is_requested: false,
     closed_for: db.closed_days.get(date),
     away: names(db, id => facts.absent.has(id)),
     hoping_for_leave: names(db, id => facts.hoping_for_leave.has(id) and not facts.absent.has(id)),
-    cover: if date >= today and db.is_workday(date) { Cover(db, facts) } else { none },
+    cover: if date >= today and db.is_workday(date) { Cover(db, facts, is_real) } else { none },
   }
 }
 
-fn Cover.new(db: State, facts: Day) -> Cover {
+fn Cover.new(db: State, facts: Day, is_real: Bool) -> Cover {
   plan = facts.plan()
-  assignments = plan.posts.map(post => {
+  rota = facts.rota(facts.replies.keys().filter(key => facts.replies[key] is :booked))
+  assignments = List.filled_by(plan.posts.size, i => {
+    post = plan.posts[i]
     duty = db.duties.get(post.duty_id) else panic("the plan was made from the saved duties")
     Assignment {
       duty_id: post.duty_id,
@@ -85,6 +95,11 @@ fn Cover.new(db: State, facts: Day) -> Cover {
       holder: db.name_of(duty.holder_id),
       person: post.person_id.map(id => db.name_of(id)),
       filling: post.filling,
+      for_now: if is_real and rota[i] != post.person_id {
+        rota[i].map(id => db.name_of(id))
+      } else {
+        none
+      },
     }
   })
 

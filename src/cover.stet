@@ -129,6 +129,30 @@ fn Day.match_anyone(self) -> Matching {
   matching.cheapest(@needs.map(need => @candidates(need)))
 }
 
+// Who is on each duty, if anyone, whatever a plan may propose.
+pub type Rota = List<Text?>
+
+// A duty has its booked stand-in if they can do it, or else its holder if they're free.
+pub fn Day.rota(self, booked: [(Text, Text)]) -> Rota {
+  @needs.map(need => @person_on(need, booked))
+}
+
+fn Day.person_on(self, need: Need, booked: [(Text, Text)]) -> Text? {
+  if need.trained_ids.first_where(person => @can_keep(booked, need, person)) is some(stand_in) {
+    return stand_in
+  }
+
+  is_elsewhere = @needs.any(other => @can_keep(booked, other, need.holder_id))
+  if is_elsewhere or @absent.has(need.holder_id) { none } else { need.holder_id }
+}
+
+fn Day.can_keep(self, booked: [(Text, Text)], need: Need, person: Text) -> Bool {
+  need.trained_ids.has(person)
+    and booked.has((need.duty_id, person))
+    and person != need.holder_id
+    and not @absent.has(person)
+}
+
 // Whether to book someone. A plan may ask a booked stand-in to move, and they then keep their
 // booking until they've agreed, or someone else has agreed to take it over.
 pub fn Day.relies_on(self, plan: Plan, duty_id: Str, person: Str, was_booked: Bool) -> Bool {

@@ -282,7 +282,7 @@ fn Story.checked_week(self) -> Week {
     @check_bookings(day, week.replies, @last_seen.replies)
     for assignment in day.cover?.assignments else [] {
       on_duty = @on_duty(day, booked_on(day.date, week.replies), assignment.duty)
-      expect on_duty is none or on_duty == assignment.person
+      expect assignment.for_now == if on_duty == assignment.person { none } else { on_duty }
     }
 
     if day.cover?.verdict == :covered { week.covered.push(day.date) }

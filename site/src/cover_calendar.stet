@@ -92,6 +92,13 @@ view DayCell(day: CalendarDay, today: Date, on.open) {
           </span>
         </p>
       }
+      for assignment in day.cover?.assignments else [] {
+        name = assignment.for_now else continue
+        <p class="line">
+          <Icon name={icons.pin}/>
+          <span>{name}<span class="muted">" on {assignment.duty} for now"</span></span>
+        </p>
+      }
       for i, name in day.hoping_for_leave key i {
         <p class="line hoping"><Icon name={icons.hand}/><span>"{name} wants leave"</span></p>
       }

@@ -40,6 +40,7 @@ pub view CoverTable(days: List<CalendarDay>) {
         "verdict" => <VerdictMark verdict={planned.verdict}/>
         else => for assignment in planned.assignments if assignment.duty_id == field {
           <Assignee assignment={assignment}/>
+          if assignment.for_now is some(name) { <div class="muted">"{name} for now"</div> }
         }
       }
     }
