@@ -1,5 +1,6 @@
 import test_tabs { css }
 import server/scenarios { wait }
+import ./absences
 import ./calendar { shown_on }
 import ./main { play }
 import ./office { Office, march }
@@ -164,5 +165,19 @@ test "someone who has declined can't push aside the colleague who then said yes"
       and e.kind is :invalid
     office.cy.client.send(Server.stand_ins.answer(seen, [march(10)], :reconsider))
     expect office.cy.favors().is_empty() and office.di.favors() == ["Reception accepted 10"]
+  })
+}
+
+test "a stand-in isn't told that they can back out of a yes that would book them at once"
+    with test_tabs {
+  play(() => {
+    office = Office()
+    _ = office.manager.send(Server.absences.record(office.ann.id, march(2), march(2), ""))
+    _ = office.ed.ask(2, 2)  // Di is asked for Ed's sake, but Ann's absence could use her yes too.
+    tab = office.di.client.open_tab("/")
+    warning = tab.texts(css("#questions small"))
+    tab.click("Accept")
+    expect office.di.favors() == ["Reception booked 2"]
+    expect warning == ["A yes may be final at once."]
   })
 }
