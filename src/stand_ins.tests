@@ -181,3 +181,26 @@ test "a stand-in isn't told that they can back out of a yes that would book them
     expect warning == ["A yes may be final at once."]
   })
 }
+
+test "whoever is ill and whoever asks for leave, a stand-in who is told they can back out can"
+    with test_tabs {
+  (sick, hopeful) = (each(0..5), each(0, 1, 4))
+  play(() => {
+    office = Office()
+    workers = office.workers()
+    _ = office.manager.send(Server.absences.record(workers[sick].id, march(2), march(2), ""))
+    _ = workers[hopeful].ask(2, 3)
+    for worker in [office.di, office.cy, office.ann] {
+      tab = worker.client.open_tab("/")
+      while tab.texts(css(".question small")).first() is some(warning) {
+        booked = worker.favors().filter(it => it.contains("booked"))
+        tab.click(css(".question:first-child .primary"))
+        if warning.contains("You can back out") {
+          expect worker.favors().filter(it => it.contains("booked")) == booked
+        } else {
+          expect sick is 0 | 1 | 4  // Only a holder's sickness opens a gap.
+        }
+      }
+    }
+  })
+}
