@@ -5,6 +5,7 @@ import server/backend { Now, Tx, User }
 import ./access
 import ./cover { Reply }
 import ./replanning
+import ./schedule
 import ./state { Shift, State }
 
 // The days on which someone is wanted for one duty, for the same reason and with the same reply.
@@ -16,6 +17,7 @@ pub data Favor {
   depends_on: List<Text>,  // It's only needed if one of these people gets leave.
   reply: Reply,
   dates: List<Date> = [],
+  may_be_final: Bool = false,  // One of the days has a gap, for which a yes may be booked at once.
 }
 
 pub type Answer = accept | decline | reconsider
@@ -39,7 +41,11 @@ fn favors(db: State, person_id: Str, today: Date) -> List<Favor> {
       reply,
     }
 
-    grouped.get_or_insert(id, favor).dates.push(date)
+    edit group = grouped.get_or_insert(id, favor)
+    group.dates.push(date)
+    if reply is :asked and schedule.day(db, date, today).plan().verdict is not :covered {
+      group.may_be_final = true
+    }
   }
 
   grouped.values()

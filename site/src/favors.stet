@@ -54,10 +54,10 @@ pub view Question(favor: Favor, today: Date) {
         "Decline{@extent}"
       </button>
       <small class="muted">
-        if favor.depends_on.is_empty() {
-          "A yes is final."
+        if favor.may_be_final {
+          "A yes may be final at once."
         } else {
-          "You can back out until it's approved."
+          "You can back out until it's approved, or another absence relies on you."
         }
       </small>
     </div>
