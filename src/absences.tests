@@ -77,3 +77,19 @@ test "a booked stand-in can't get out of it by passing over a colleague" {
     expect office.cy.favors() == ["Reception booked 2", "Post asked 2"]
   })
 }
+
+test "one person's sickness doesn't cost approved leave its cover too" {
+  play(() => {
+    (office, flo) = (Office(), hired("Flo"))
+    office.train("Reception", [office.cy.id])
+    _ = office.grant(office.bo, 2, 2)
+    office.train("Payroll", [office.ann.id, flo.id])
+
+    // Only Cy can do the Post, and he'd be free if Flo took over from Ann.
+    _ = office.manager.send(Server.absences.record(office.ed.id, march(2), march(2), ""))
+    office.cy.say(:decline)
+    flo.say(:decline)
+    expect office.ann.favors() == ["Payroll booked 2"]
+    expect office.cy.favors() == ["Reception booked 2", "Post declined 2"]
+  })
+}
