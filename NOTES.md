@@ -15,7 +15,7 @@
 3. A day is called uncoverable only when no assignment of the available people fills every duty.
 4. Leave is approved only if, counting all other approved leave, every duty is filled on each of its working days, by its usual holder or by a stand-in who has agreed. So two requests that together leave a gap are never both approved.
 5. Nobody accepts or declines in someone else's name, or accepts what they aren't being asked.
-6. A stand-in can't back out once an absence relies on them. While they can still do the duty and it needs doing, their booking ends only if it's filled without them, or they go to another duty that day.
+6. A stand-in can't back out once they're booked. While someone can still do the duty that they're on and it needs doing, they're moved off it only if it's filled without them, or to go back to their own duty when that has nobody. This holds on a day that has a gap too.
 7. Nothing that an employee does opens a gap on a day that was covered. Nor does anything that a manager does, except recording an absence on that day, marking someone as having left, or adding or editing a duty.
 8. Nobody is the usual holder of two duties.
 

@@ -27,6 +27,7 @@ pub spec fn is_no_worse(before: State, after: State, date: Date) -> Bool {
   (after.books_once(date) or not before.books_once(date))
     and (after.books_the_able(date) or not before.books_the_able(date))
     and after.keeps_bookings_of(before, date)
+    and after.fills_as_much_as(before, date)
     and if before.is_workday(date) and before.is_covered(date) { after.is_covered(date) }
 }
 

@@ -46,6 +46,36 @@ fn State.is_left_undone(self, shift: Shift) -> Bool {
     and not is_on_own_duty
 }
 
+// Each duty that the earlier bookings would still fill is filled, unless its stand-in has gone back
+// to their own duty, which would have had nobody.
+fn State.empties_no_duty(self, earlier: State, date: Date) -> Bool {
+  (was, now) = (@on_duty(earlier.bookings(date), date), @on_duty(@bookings(date), date))
+  was.all((duty_id, person_id) => {
+    now.has(duty_id)
+      or (@duties.find(it => it.holder, person_id) is some((own_id, _))
+        and now.get(own_id) == person_id
+        and not was.has(own_id))
+  })
+}
+
+// Who would be on each duty that has anyone, by duty, if the day had these bookings.
+fn State.on_duty(self, bookings: [Shift], date: Date) -> Map<Text, Text> {
+  away = @away_on(date)
+  usable = bookings.filter(((_, duty_id, person_id)) => {
+    is_trained = @duties.get(duty_id) is some(duty) and duty.trained_ids.has(person_id)
+    is_trained and @is_employed(person_id) and not away.has(person_id)
+  })
+
+  var people = Map.of(usable, ((_, duty_id, person_id)) => (copy duty_id, copy person_id))
+  for (duty_id, duty) in @duties.all().to_list() {
+    if not people.has(duty_id) and @is_unbooked_at_work(duty.holder_id, usable, away) {
+      people[duty_id] = duty.holder_id
+    }
+  }
+
+  people
+}
+
 fn State.is_unbooked_at_work(self, person_id: Str, booked: [Shift], away: Set<Text>) -> Bool {
   @is_employed(person_id) and not away.has(person_id) and not booked.any(it => it.2 == person_id)
 }

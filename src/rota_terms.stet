@@ -98,3 +98,54 @@ pub spec fn State.keeps_bookings_of(self, earlier: State, date: Date) -> Bool {
     if earlier.is_booked(date, duty_id, person_id) { not @is_deserted_by(date, duty_id, person_id) }
   }
 }
+
+// The person would be on the duty, if the day's bookings were those in `rota`. A booking counts
+// only if it can be kept, and a holder is on their own duty unless it or they are booked.
+pub spec fn State.would_have_on(
+  self,
+  rota: State,
+  date: Date,
+  duty_id: Text,
+  person_id: Text,
+) -> Bool {
+  @would_keep(rota, date, duty_id, person_id)
+    or (@duties.row(duty_id)?.holder_id == person_id
+      and not @is_absent(date, person_id)
+      and every other: Text {
+        not @would_keep(rota, date, duty_id, other)
+          and not @would_keep(rota, date, other, person_id)
+      })
+}
+
+pub spec fn State.would_keep(
+  self,
+  rota: State,
+  date: Date,
+  duty_id: Text,
+  person_id: Text,
+) -> Bool {
+  rota.is_booked(date, duty_id, person_id)
+    and @can_do(date, duty_id, person_id)
+    and @duties.row(duty_id)?.holder_id != person_id
+}
+
+pub spec fn State.would_fill(self, rota: State, date: Date, duty_id: Text) -> Bool {
+  any person_id: Text { @would_have_on(rota, date, duty_id, person_id) }
+}
+
+// Rule 6. Each duty that the earlier bookings would still fill is filled, unless its stand-in has
+// gone back to their own duty, which would have had nobody.
+pub spec fn State.fills_as_much_as(self, earlier: State, date: Date) -> Bool {
+  opaque
+
+  every duty_id: Text {
+    if @is_workday(date) and @would_fill(earlier, date, duty_id) {
+      @would_fill(self, date, duty_id) or any own_id: Text {
+        @duties.row(own_id) is some(own)
+          and @would_have_on(earlier, date, duty_id, own.holder_id)
+          and @would_have_on(self, date, own_id, own.holder_id)
+          and not @would_fill(earlier, date, own_id)
+      }
+    }
+  }
+}

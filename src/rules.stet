@@ -128,6 +128,10 @@ pub State is saved_state.Stored {
       "only sickness, a leaver or a changed duty can open a gap",
       is_upheaval(before, after) or dates.all(date => opens_no_gap(before, after, date)),
     )
+    tx.guard_rule(
+      "nobody is moved off a duty until someone takes it over",
+      dates.all(date => not after.is_workday(date) or after.empties_no_duty(before, date)),
+    )
 
     // These are in cover_rules.stet. Only tests skip proofs, since package.stet forbids it.
     if not tx.skips_proof {

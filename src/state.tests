@@ -248,12 +248,11 @@ test "a past booking doesn't stop its stand-in from leaving" {
   expect is_allowed_from(db, "meg", as_manager, next => next.people.put("cy", leaver)) == (day == 1)
 }
 
-type Release = holder_back | day_closed | duty_removed | untrained | sick | left | moved | promoted
+type Release = holder_back | day_closed | duty_removed | untrained | sick | left | promoted
 
-test "a booking ends when it isn't needed or can't be kept, or its stand-in has another duty" {
+test "a booking ends when it isn't needed or can't be kept, or its stand-in's own duty is empty" {
   var db = with_cy_booked()
   db.requests.put("flu", leave("ed", :unplanned))
-  db.stand_ins.put(cy_on("post"), :accepted)
   for release in Release.all {
     expect is_allowed_from(db, "ann", as_manager, next => {
       next.stand_ins.remove(cy_on("desk"))
@@ -264,11 +263,25 @@ test "a booking ends when it isn't needed or can't be kept, or its stand-in has 
         :untrained => next.duties.put("desk", Duty { name: "Desk", holder_id: "ann" })
         :sick => next.requests.put("cold", leave("cy", :unplanned))
         :left => next.people.put("cy", Person { name: "Cy", has_left: true })
-        :moved => next.stand_ins.put(cy_on("post"), :booked)
         :promoted => next.duties.put("post", Duty { name: "Post", holder_id: "cy" })
       }
     })
   }
+}
+
+test "on a day that has a gap, nobody is moved off a duty until someone takes it over" {
+  var db = with_cy_booked()
+  db.people.insert("di", Person { name: "di" })
+  db.duties.put("desk", Duty { name: "Desk", holder_id: "ann", trained_ids: ["cy", "di"] })
+  db.requests.put("flu", leave("ed", :unplanned))
+  di_on_desk: Shift = (march(10), "desk", "di")
+  for shift in [cy_on("post"), di_on_desk] { db.stand_ins.put(shift, :accepted) }
+  is_taken_over = each(false, true)
+  expect is_allowed_from(db, "meg", as_manager, next => {
+    next.stand_ins.remove(cy_on("desk"))
+    next.stand_ins.put(cy_on("post"), :booked)
+    if is_taken_over { next.stand_ins.put(di_on_desk, :booked) }
+  }) == is_taken_over
 }
 
 test "a stand-in who leaves their own duty empty opens a gap, even if they're a manager" {
@@ -286,10 +299,19 @@ test "sickness excuses a gap only on its own days" {
   db.duties.put("desk", Duty { name: "Desk", holder_id: "ann", trained_ids: ["ed"] })
   db.stand_ins.put((march(10), "desk", "ed"), :asked)
   day = each(9, 10)
-  expect is_allowed_from(db, "ed", as_manager, next => {
+  broken = rule_broken_by(db, "ed", as_manager, next => {
     next.requests.put("flu", leave("ann", :unplanned, day, day))
     next.stand_ins.put((march(10), "desk", "ed"), :booked)
-  }) == (day == 10)
+  })
+
+  expect broken
+    == if day == 10 {
+      "nobody is moved off a duty until someone takes it over"
+    } else {
+      "only sickness, a leaver or a changed duty can open a gap"
+    }
+
+  expect is_allowed("ed", as_manager, next => next.requests.put("flu", leave("ann", :unplanned)))
 }
 
 // Other rules refuse this change too, so this asks just the one about gaps.
