@@ -5,7 +5,7 @@
 - **Who signs a manager's leave?** We say another manager, so a department with one manager needs a deputy.
 - **What if cover breaks after approval,** through sickness, a leaver or a changed duty? We keep the leave approved, ask new stand-ins, and show the managers any day that's left open.
 - **May leave be approved on a day that already has an unrelated gap?** We say no: every duty has to be filled.
-- **May a booked stand-in move to another duty before anyone has taken over the first?** We say yes, on a day that already has a gap, if the app asks them to and they agree. The gap is then on the first duty, and others are asked for it.
+- **If a day can't be filled, which duty is left empty?** We say the one that has lost its person, so nobody moves until their present duty is taken over. The exception is a holder who stands in elsewhere: if their own duty loses its stand-in, they may be sent back to it, even from covering approved leave. The alternative is to let the manager rank the duties.
 
 ## Rules that always hold
 
@@ -39,8 +39,8 @@
 - Those who have already said yes are used first. After that the app asks as few people as it can, in the order listed on the duty, but avoids anyone who wants that day off or has answered about another duty on it.
 - Each waiting request is planned against approved leave and absences, and not against other waiting requests.
 - A request that can't be covered can still be sent, in case things change. Nobody is asked about its uncoverable days.
-- A yes is for one duty on one day, whoever's absence needs it, and is final once any absence does. It's forgotten as soon as none could need it.
-- A booked stand-in may be asked to move to another duty. They stay booked for the first until they agree to the second, or someone else agrees to the first. Meanwhile the calendar shows the move that's proposed, and who is on each duty for now. They can be sent back to their own duty without being asked.
+- A yes is for one duty on one day, whoever's absence needs it, and is final once it's booked for any. It's forgotten as soon as none could need it.
+- A holder or a booked stand-in may be asked to move to another duty. Their yes is on hold, and can be taken back, until someone else takes over the first. Meanwhile the calendar shows the move that's proposed, and who is on each duty for now. A holder can be sent back to their own duty without being asked.
 - A no is remembered for that duty and day until it's taken back. Taking it back displaces nobody.
 - The person who asked, or a manager, can pass over a stand-in who hasn't answered. They're asked again if there's nobody else.
 - A request is for whole days, lasts up to 366 of them, begins within two years and has at least one working day. It can't be edited.

@@ -45,7 +45,7 @@ test "an absence is recorded once, by a manager, and only for the coming days" {
   })
 }
 
-test "a stand-in who is asked to move for someone's sickness stays booked until they've agreed" {
+test "a stand-in who is asked to move for someone's sickness stays booked until they're replaced" {
   play(() => {
     office = Office()
     _ = office.grant(office.ann, 2, 2)
@@ -55,7 +55,7 @@ test "a stand-in who is asked to move for someone's sickness stays booked until 
 
     (worker, answer, expected) = each(
       (office.cy, Answer.decline, "Reception booked 2, Post declined 2"),
-      (office.cy, Answer.accept, "Post booked 2"),
+      (office.cy, Answer.accept, "Reception booked 2, Post accepted 2"),
       (office.di, Answer.accept, "Post asked 2"),
     )
     worker.say(answer)
@@ -91,5 +91,23 @@ test "one person's sickness doesn't cost approved leave its cover too" {
     flo.say(:decline)
     expect office.ann.favors() == ["Payroll booked 2"]
     expect office.cy.favors() == ["Reception booked 2", "Post declined 2"]
+  })
+}
+
+test "a holder who agrees to move stays on their own duty until someone takes it over"
+    with test_tabs {
+  play(() => {
+    office = Office()
+    _ = office.manager.send(Server.absences.record(office.bo.id, march(2), march(2), ""))
+    tab = office.ann.client.open_tab("/")
+    tab.click("Accept")
+    expect tab.texts(css("#my-cover :is(small, .badge)"))
+      == ["Mar 2", "Once someone takes over the duty that you're on", "On hold"]
+    tab.click("Calendar")
+    expect shown_on(tab, 2)
+      == "Needs a yes / Bo away / Cy on Reception / Ann on Payroll / Ann on Reception for now"
+    office.cy.say(:accept)
+    expect office.ann.favors() == ["Payroll booked 2"]
+      and office.cy.favors() == ["Reception booked 2"]
   })
 }

@@ -4,7 +4,7 @@ part replanning_proof
 
 import time { Date }
 import server/saved_state { Tx }
-import ./cover { Day, Need, Plan }
+import ./cover { Day, Need, Plan, Post }
 import ./schedule
 import ./state { Request, Shift, State }
 
@@ -156,11 +156,14 @@ fn replan_day(edit db: State, date: Date, today: Date) {
   // Dropping a no or a yes can change who is best to ask, so the asking waits until that's done.
   forget_removed_duties(edit db, date)
   proof only_yeses_count(old db, db, date)
+  spec tidied = db
   settle(edit db, date, today)
   spec settled = db
+  proof only_bookings_fill(tidied, settled, old db, settled, date)
   prove is_replanned(old db, settled, date)
   ask(edit db, date, today)
   proof only_yeses_count(settled, db, date)
+  proof only_bookings_fill(old db, settled, old db, db, date)
 }
 
 // A no is otherwise kept, though nothing needs the person.
@@ -209,6 +212,7 @@ fn settle(edit db: State, date: Date, today: Date) {
     booked.has(shift) == (shift.0 == date and db.stand_ins.row(shift) == :booked)
   }
 
+  prove has_bookings(db, date, booked)
   prove if db.books_once(date) { are_apart(booked) }
   spec is_owed_cover = db.is_covered(date) or has_agreed_cover(db, date)
   var count = agreed.size, fewest = agreed.size
@@ -256,6 +260,10 @@ fn book_or_let_off(edit db: State, date: Date, today: Date, agreed: [Shift], boo
     shift.0 != date or not db.is_deserted_by(date, shift.1, shift.2)
   }
 
+  claim every earlier: State {
+    if has_bookings(earlier, date, booked) { db.fills_as_much_as(earlier, date) }
+  }
+
   claim if (old db).is_covered(date) or has_agreed_cover(old db, date) { db.is_covered(date) }
 
   facts = schedule.day(db, date, today)
@@ -265,36 +273,60 @@ fn book_or_let_off(edit db: State, date: Date, today: Date, agreed: [Shift], boo
     if db.is_covered_by(date, people) { facts.is_covered_by(people) }
   }
 
-  save_yeses(edit db, facts, plan, agreed, booked)
+  keys = booked.filter(shift => shift.0 == date).map(shift => (copy shift.1, copy shift.2))
+  rota = facts.rota(keys)
+  sent_back = facts.sent_back(plan, rota)
+  posts = facts.firm_posts(plan, rota, sent_back)
+  save_yeses(edit db, facts, posts, wanted_for(facts, plan), agreed, booked)
 
   prove every duty_id: Text, person_id: Text {
-    follows(facts, plan, booked, (date, duty_id, person_id), db.is_booked(date, duty_id, person_id))
+    follows(
+      facts,
+      posts,
+      booked,
+      (date, duty_id, person_id),
+      db.is_booked(date, duty_id, person_id),
+    )
   } by {
     cases agreed.has((date, duty_id, person_id))
   }
 
-  prove is_round(old db, db, date, facts, plan, booked)
-  proof round_books_the_able(old db, db, date, facts, plan, booked)
-  proof round_books_once(old db, db, date, facts, plan, booked)
-  proof round_keeps_bookings(old db, db, date, facts, plan, booked)
-  proof round_covers(old db, db, date, facts, plan, booked)
+  prove is_round(old db, db, date, facts, posts, booked)
+  proof round_books_the_able(old db, db, date, facts, posts, booked)
+  proof round_books_once(old db, db, date, facts, posts, booked)
+  proof round_keeps_bookings(old db, db, date, facts, posts, booked)
+  proof round_covers(old db, db, date, facts, posts, booked)
+  prove every key: (Text, Text) { keys.has(key) == booked.has((date, key.0, key.1)) }
+  prove every earlier: State {
+    if has_bookings(earlier, date, booked) { db.fills_as_much_as(earlier, date) }
+  } by {
+    if has_bookings(earlier, date, booked) {
+      round_fills_as_much(earlier, old db, db, date, facts, posts, booked, keys, rota, sent_back)
+    }
+  }
 }
 
-fn save_yeses(edit db: State, facts: Day, plan: Plan, agreed: [Shift], booked: [Shift]) {
-  proved require plan.posts.size == facts.needs.size and facts.lists_each_duty_once()
+fn save_yeses(
+  edit db: State,
+  facts: Day,
+  posts: [Post],
+  causes: Map<(Text, Text), Cause>,
+  agreed: [Shift],
+  booked: [Shift],
+) {
+  proved require posts.size == facts.needs.size and facts.lists_each_duty_once()
   claim changes_only(old db, db, agreed)
   claim every shift in agreed {
-    follows(facts, plan, booked, shift, db.stand_ins.row(shift) == :booked)
+    follows(facts, posts, booked, shift, db.stand_ins.row(shift) == :booked)
   }
 
-  causes = wanted_for(facts, plan)
   for done, shift in agreed {
     invariant changes_only(old db, db, agreed)
     invariant every i in 0..done {
-      follows(facts, plan, booked, agreed[i], db.stand_ins.row(agreed[i]) == :booked)
+      follows(facts, posts, booked, agreed[i], db.stand_ins.row(agreed[i]) == :booked)
     }
 
-    if facts.relies_on(plan, shift.1, shift.2, was_booked: booked.has(shift)) {
+    if facts.relies_on(posts, shift.1, shift.2, was_booked: booked.has(shift)) {
       db.stand_ins.put(shift, :booked)
     } else if causes.has((shift.1, shift.2)) and db.stand_ins.has(shift) {
       db.stand_ins.put(shift, :accepted)

@@ -5,7 +5,7 @@ import random
 import server/scenarios { wait }
 import ./absences
 import ./account { signed_in }
-import ./calendar { CalendarDay }
+import ./calendar { Assignment, CalendarDay }
 import ./chasing
 import ./cover
 import ./desk
@@ -61,6 +61,23 @@ test "someone who is sent back to their own duty isn't left booked for another" 
   replan_day(edit db, march(2), march(1))
   expect not db.stand_ins.has((march(2), "phones", "meg"))
   expect db.stand_ins.get((march(2), "payroll", "meg")) == :asked
+}
+
+test "when the last of a chain of stand-ins can't be replaced, the holders all go back at once" {
+  var db = State {}
+  for name in ["ann", "bo", "cy", "ed"] {
+    db.people.insert(name, state.Person { name, has_left: name is "bo" | "cy" })
+  }
+
+  for (name, holder_id, stand_in) in [
+    ("payroll", "bo", "ann"), ("reception", "ann", "ed"), ("post", "ed", "cy"),
+  ] {
+    db.duties.insert(name, state.Duty { name, holder_id, trained_ids: [stand_in] })
+    db.stand_ins.put((march(2), name, stand_in), :booked)
+  }
+
+  replan_day(edit db, march(2), march(1))
+  expect db.stand_ins.size() == 0
 }
 
 // Only the first five are in the office at first. Meg is a manager, who works as the others do.
@@ -321,27 +338,60 @@ fn can_be_filled(trained: [List<Text>], taken: List<Text>) -> Bool {
   first.any(name => not taken.has(name) and can_be_filled(trained[1..], taken + [name]))
 }
 
-// The stand-ins who are booked are those on the calendar who have said yes, and those who were
-// booked, can still do it, and have neither been replaced nor gone to another duty. That may be
-// their own, if nobody is booked for it, even though the calendar now asks them to move again.
+// The stand-ins who are booked are those on the calendar who have said yes and can be spared, and
+// those who were booked, can still do it, and have neither been replaced nor gone to another duty.
+// That may be their own, if nobody is booked for it, even though the calendar now asks them to move
+// again.
 fn Story.check_bookings(self, day: CalendarDay, replies: Replies, earlier: Replies) {
-  settled = (day.cover?.assignments else []).filter(
-    it => it.filling is :holder | :stand_in(:accepted | :booked)
-  )
-  var expected = settled
-    .filter(it => it.filling is not :holder)
-    .map(it => (Text(it.person else ""), copy it.duty))
-  booked = booked_on(day.date, replies)
-  for (name, duty) in booked_on(day.date, earlier) {
+  (booked, were_booked) = (booked_on(day.date, replies), booked_on(day.date, earlier))
+  firm = (day.cover?.assignments else []).filter(it => @is_firm(day, were_booked, it, waiting: []))
+  var expected =
+    firm.filter(it => it.filling is not :holder).map(it => (Text(it.person else ""), copy it.duty))
+  for (name, duty) in were_booked {
     can_still = @can_stand_in(day, name, duty)
     went_back = replies.get((name, duty, day.date)) != :booked
-      and @trained.any((own, trained) => trained[0] == name and not booked.any(it => it.1 == own))
-    if can_still and not went_back and not settled.any(it => it.duty == duty or it.person == name) {
+      and @trained.any(
+        (own, trained) => trained[0] == name
+          and @on_duty(day, were_booked, own) is none
+          and not booked.any(it => it.1 == own)
+      )
+    if can_still and not went_back and not firm.any(it => it.duty == duty or it.person == name) {
       expected.push((name, duty))
     }
   }
 
   expect booked.sorted() == expected.sorted()
+}
+
+// The person has agreed, and so has whoever would take over from them, and so on. `waiting` has the
+// duties so far in that chain, which may be a ring.
+fn Story.is_firm(
+  self,
+  day: CalendarDay,
+  booked: [(Text, Text)],
+  next: Assignment,
+  waiting: List<Text>,
+) -> Bool {
+  if next.filling is not (:holder | :stand_in(:accepted | :booked)) { return false }
+  if @is_sent_back(day, booked, next, steps: @trained.size) { return true }
+  vacated = (day.cover?.assignments else []).first_where(
+    it => @on_duty(day, booked, it.duty) == next.person
+  ) else return true
+  waiting.has(vacated.duty) or @is_firm(day, booked, vacated, waiting + [next.duty])
+}
+
+fn Story.is_sent_back(
+  self,
+  day: CalendarDay,
+  booked: [(Text, Text)],
+  next: Assignment,
+  steps: Int,
+) -> Bool {
+  if next.filling is not :holder or steps == 0 { return false }
+  other = @on_duty(day, booked, next.duty) else return true
+  (day.cover?.assignments else []).any(
+    it => it.person == other and @is_sent_back(day, booked, it, steps - 1)
+  )
 }
 
 // Who would do a duty, given these bookings by name and duty.

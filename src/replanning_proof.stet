@@ -36,11 +36,11 @@ spec fn are_apart(shifts: [Shift]) -> Bool {
 // ## One round of booking
 
 // A shift is booked just when the plan calls for that.
-spec fn follows(facts: Day, plan: Plan, booked: [Shift], shift: Shift, is_booked: Bool) -> Bool {
+spec fn follows(facts: Day, posts: [Post], booked: [Shift], shift: Shift, is_booked: Bool) -> Bool {
   (not is_booked or any i in 0..facts.needs.size { facts.needs[i].duty_id == shift.1 })
     and every i in 0..facts.needs.size {
       facts.needs[i].duty_id != shift.1
-        or is_booked == facts.books(plan.posts, i, shift.2, booked.has(shift))
+        or is_booked == facts.books(posts, i, shift.2, booked.has(shift))
     }
 }
 
@@ -50,23 +50,19 @@ spec fn is_round(
   after: State,
   date: Date,
   facts: Day,
-  plan: Plan,
+  posts: [Post],
   booked: [Shift],
 ) -> Bool {
   schedule.describes(facts, before, date)
-    and facts.has_sound_posts(plan.posts)
+    and facts.has_sound_posts(posts)
     and changes_only_stand_ins(before, after)
     and every duty_id: Text, person_id: Text {
       if after.is_booked(date, duty_id, person_id) { after.duties.row(duty_id) is not none }
     }
     and every i in 0..facts.needs.size {
       every person_id: Text {
-        after.is_booked(date, facts.needs[i].duty_id, person_id) == facts.books(
-          plan.posts,
-          i,
-          person_id,
-          booked.has((date, facts.needs[i].duty_id, person_id)),
-        )
+        after.is_booked(date, facts.needs[i].duty_id, person_id)
+          == facts.books(posts, i, person_id, booked.has((date, facts.needs[i].duty_id, person_id)))
       }
     }
 }
@@ -76,10 +72,10 @@ proof fn round_books_the_able(
   after: State,
   date: Date,
   facts: Day,
-  plan: Plan,
+  posts: [Post],
   booked: [Shift],
 ) {
-  require is_round(before, after, date, facts, plan, booked)
+  require is_round(before, after, date, facts, posts, booked)
   claim after.books_the_able(date)
 }
 
@@ -88,10 +84,10 @@ proof fn round_books_once(
   after: State,
   date: Date,
   facts: Day,
-  plan: Plan,
+  posts: [Post],
   booked: [Shift],
 ) {
-  require is_round(before, after, date, facts, plan, booked)
+  require is_round(before, after, date, facts, posts, booked)
   claim if are_apart(booked) { after.books_once(date) }
 }
 
@@ -100,16 +96,16 @@ proof fn round_keeps_bookings(
   after: State,
   date: Date,
   facts: Day,
-  plan: Plan,
+  posts: [Post],
   booked: [Shift],
 ) {
-  require is_round(before, after, date, facts, plan, booked)
+  require is_round(before, after, date, facts, posts, booked)
   claim every shift in booked {
     shift.0 != date or not after.is_deserted_by(date, shift.1, shift.2)
   }
 
-  prove every i in 0..plan.posts.size {
-    if plan.posts[i].is_settled() and plan.posts[i].person_id is some(person_id) {
+  prove every i in 0..posts.size {
+    if posts[i].is_settled() and posts[i].person_id is some(person_id) {
       after.falls_to(date, facts.needs[i].duty_id, person_id)
         and not after.is_absent(date, person_id)
         and every other: Text {
@@ -118,14 +114,14 @@ proof fn round_keeps_bookings(
     }
   }
 
-  prove every i in 0..plan.posts.size {
+  prove every i in 0..posts.size {
     every person_id: Text {
       if booked.has((date, facts.needs[i].duty_id, person_id)) {
         not after.is_deserted_by(date, facts.needs[i].duty_id, person_id)
       }
     }
   } by {
-    cases plan.posts[i].is_settled()
+    cases posts[i].is_settled()
   }
 }
 
@@ -134,11 +130,108 @@ proof fn round_covers(
   after: State,
   date: Date,
   facts: Day,
-  plan: Plan,
+  posts: [Post],
   booked: [Shift],
 ) {
-  require is_round(before, after, date, facts, plan, booked)
-  claim if every post in plan.posts { post.is_settled() } { after.is_covered(date) }
+  require is_round(before, after, date, facts, posts, booked)
+  claim if every post in posts { post.is_settled() } { after.is_covered(date) }
+}
+
+spec fn has_bookings(db: State, date: Date, booked: [Shift]) -> Bool {
+  every duty_id: Text, person_id: Text {
+    db.is_booked(date, duty_id, person_id) == booked.has((date, duty_id, person_id))
+  }
+}
+
+// `earlier` has the bookings that the day began with, from which `rota` was worked out.
+proof fn round_fills_as_much(
+  earlier: State,
+  before: State,
+  after: State,
+  date: Date,
+  facts: Day,
+  posts: [Post],
+  booked: [Shift],
+  keys: [(Text, Text)],
+  rota: [Text?],
+  sent_back: List<Text>,
+) {
+  require is_round(before, after, date, facts, posts, booked)
+    and has_bookings(earlier, date, booked)
+  require every key: (Text, Text) { keys.has(key) == booked.has((date, key.0, key.1)) }
+  require facts.is_rota(rota, keys) and facts.sends_back(posts, rota, sent_back)
+  require cover.empties_no_duty(posts, rota, sent_back)
+  claim after.fills_as_much_as(earlier, date)
+
+  needs = facts.needs
+  prove every i in 0..needs.size {
+    every person_id: Text {
+      after.would_keep(earlier, date, needs[i].duty_id, person_id)
+        == facts.can_keep(keys, needs[i], person_id)
+    }
+  }
+
+  prove every i in 0..needs.size {
+    every person_id: Text {
+      after.would_have_on(earlier, date, needs[i].duty_id, person_id)
+        == facts.is_on(keys, i, person_id)
+    }
+  }
+
+  prove every i in 0..needs.size {
+    after.would_fill(earlier, date, needs[i].duty_id) == (rota[i] is not none)
+  }
+
+  // Whoever has a firm post is on it.
+  prove every i in 0..needs.size {
+    if posts[i].is_settled() and posts[i].person_id is some(person_id) {
+      after.would_have_on(after, date, needs[i].duty_id, person_id)
+    }
+  }
+
+  prove after.sends_back(earlier, date, sent_back)
+  prove every i in 0..needs.size {
+    after.keeps_filled(earlier, date, needs[i].duty_id, sent_back)
+  } by {
+    if rota[i] is some(person_id) and not posts[i].is_settled() and has_no_post(posts, person_id) {
+      stays_put(earlier, before, after, date, facts, posts, booked, i, person_id)
+    }
+  }
+
+  prove every duty_id: Text { after.keeps_filled(earlier, date, duty_id, sent_back) }
+}
+
+spec fn has_no_post(posts: [Post], person_id: Text) -> Bool {
+  every i in 0..posts.size { not posts[i].is_settled() or posts[i].person_id != person_id }
+}
+
+// Someone who is neither moved nor replaced is still on their duty.
+proof fn stays_put(
+  earlier: State,
+  before: State,
+  after: State,
+  date: Date,
+  facts: Day,
+  posts: [Post],
+  booked: [Shift],
+  i: Int,
+  person_id: Text,
+) {
+  require is_round(before, after, date, facts, posts, booked)
+    and has_bookings(earlier, date, booked)
+  require 0 <= i < posts.size and not posts[i].is_settled() and has_no_post(posts, person_id)
+  require after.would_have_on(earlier, date, facts.needs[i].duty_id, person_id)
+  claim after.would_have_on(after, date, facts.needs[i].duty_id, person_id)
+
+  prove every j in 0..posts.size {
+    if after.is_booked(date, facts.needs[j].duty_id, person_id) {
+      earlier.is_booked(date, facts.needs[j].duty_id, person_id)
+    }
+  }
+
+  prove every duty_id: Text {
+    if after.is_booked(date, duty_id, person_id) { earlier.is_booked(date, duty_id, person_id) }
+  }
 }
 
 // On a covered day, those to whom the duties fall are an assignment that everyone has agreed to.
@@ -187,6 +280,38 @@ proof fn only_yeses_count(a: State, b: State, date: Date) {
   }
 }
 
+// Whether as much is filled depends on no stand-in's row but the day's bookings.
+proof fn only_bookings_fill(earlier_a: State, a: State, earlier_b: State, b: State, date: Date) {
+  require has_same_bookings(earlier_a, earlier_b, date) and a.fills_as_much_as(earlier_a, date)
+  require changes_only_stand_ins(a, b) and has_same_bookings(a, b, date)
+  claim b.fills_as_much_as(earlier_b, date)
+
+  only_bookings_place(earlier_a, a, earlier_b, b, date)
+  only_bookings_place(a, a, b, b, date)
+}
+
+proof fn same_bookings_fill_as_much(db: State, date: Date) {
+  claim db.fills_as_much_as(db, date)
+
+  prove db.sends_back(db, date, List<Text>())
+}
+
+proof fn only_bookings_place(rota_a: State, a: State, rota_b: State, b: State, date: Date) {
+  require changes_only_stand_ins(a, b) and has_same_bookings(rota_a, rota_b, date)
+  claim every duty_id: Text, person_id: Text {
+    a.would_have_on(rota_a, date, duty_id, person_id)
+      == b.would_have_on(rota_b, date, duty_id, person_id)
+  }
+
+  claim every duty_id: Text {
+    a.would_fill(rota_a, date, duty_id) == b.would_fill(rota_b, date, duty_id)
+  }
+
+  prove every duty_id: Text, person_id: Text {
+    a.would_keep(rota_a, date, duty_id, person_id) == b.would_keep(rota_b, date, duty_id, person_id)
+  }
+}
+
 // A day has been planned again if it's done, and is otherwise as it was.
 spec fn has_reached(start: State, now: State, date: Date, is_done: Bool) -> Bool {
   opaque
@@ -209,8 +334,10 @@ proof fn one_more_day(
 
   if date == planned {
     only_yeses_count(start, was, date)
+    only_bookings_fill(was, now, start, now, date)
   } else {
     only_yeses_count(was, now, date)
+    if is_done { only_bookings_fill(start, was, start, now, date) }
   }
 }
 
@@ -218,5 +345,9 @@ proof fn no_day_is_worse(start: State, now: State, date: Date, is_done: Bool) {
   require has_reached(start, now, date, is_done)
   claim is_no_worse(start, now, date)
 
-  if not is_done { only_yeses_count(start, now, date) }
+  if not is_done {
+    only_yeses_count(start, now, date)
+    same_bookings_fill_as_much(now, date)
+    only_bookings_fill(now, now, start, now, date)
+  }
 }

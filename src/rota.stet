@@ -46,15 +46,14 @@ fn State.is_left_undone(self, shift: Shift) -> Bool {
     and not is_on_own_duty
 }
 
-// Each duty that the earlier bookings would still fill is filled, unless its stand-in has gone back
-// to their own duty, which would have had nobody.
+// The earlier bookings would fill no more duties, and any other that they would fill has lost its
+// stand-in to their own duty.
 fn State.empties_no_duty(self, earlier: State, date: Date) -> Bool {
   (was, now) = (@on_duty(earlier.bookings(date), date), @on_duty(@bookings(date), date))
-  was.all((duty_id, person_id) => {
+  was.size <= now.size and was.all((duty_id, person_id) => {
     now.has(duty_id)
       or (@duties.find(it => it.holder, person_id) is some((own_id, _))
-        and now.get(own_id) == person_id
-        and not was.has(own_id))
+        and now.get(own_id) == person_id)
   })
 }
 

@@ -134,18 +134,38 @@ pub spec fn State.would_fill(self, rota: State, date: Date, duty_id: Text) -> Bo
 }
 
 // Rule 6. Each duty that the earlier bookings would still fill is filled, unless its stand-in has
-// gone back to their own duty, which would have had nobody.
+// been sent back.
 pub spec fn State.fills_as_much_as(self, earlier: State, date: Date) -> Bool {
   opaque
 
-  every duty_id: Text {
-    if @is_workday(date) and @would_fill(earlier, date, duty_id) {
-      @would_fill(self, date, duty_id) or any own_id: Text {
-        @duties.row(own_id) is some(own)
-          and @would_have_on(earlier, date, duty_id, own.holder_id)
-          and @would_have_on(self, date, own_id, own.holder_id)
-          and not @would_fill(earlier, date, own_id)
-      }
+  not @is_workday(date) or any sent_back: List<Text> {
+    @sends_back(earlier, date, sent_back)
+      and every duty_id: Text { @keeps_filled(earlier, date, duty_id, sent_back) }
+  }
+}
+
+pub spec fn State.keeps_filled(
+  self,
+  earlier: State,
+  date: Date,
+  duty_id: Text,
+  sent_back: [Text],
+) -> Bool {
+  if @would_fill(earlier, date, duty_id) {
+    @would_fill(self, date, duty_id)
+      or any person_id in sent_back { @would_have_on(earlier, date, duty_id, person_id) }
+  }
+}
+
+// Each of these people is on their own duty, which would have had nobody but one of them.
+pub spec fn State.sends_back(self, earlier: State, date: Date, people: [Text]) -> Bool {
+  every person_id in people {
+    any own_id: Text {
+      @duties.row(own_id)?.holder_id == person_id
+        and @would_have_on(self, date, own_id, person_id)
+        and every other: Text {
+          people.has(other) or not @would_have_on(earlier, date, own_id, other)
+        }
     }
   }
 }

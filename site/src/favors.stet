@@ -75,7 +75,9 @@ pub view AnsweredFavor(favor: Favor, today: Date) {
     <div>
       {favor.duty}
       <small class="when">{dates.runs(favor.dates, today)}</small>
-      if favor.reply is :accepted {
+      if favor.reply is :accepted and favor.depends_on.is_empty() {
+        <small>"Once someone takes over the duty that you're on"</small>
+      } else if favor.reply is :accepted {
         <small>"For {locale.list(favor.depends_on, :disjunction)}"</small>
       }
     </div>
@@ -87,7 +89,9 @@ pub view AnsweredFavor(favor: Favor, today: Date) {
       }
       else => {
         <button class="small" on.click={await answer(:decline)}>"Back out"</button>
-        <span class="badge warning">"If approved"</span>
+        <span class="badge warning">
+          if favor.depends_on.is_empty() { "On hold" } else { "If approved" }
+        </span>
       }
     }
   </li>
