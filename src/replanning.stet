@@ -200,9 +200,14 @@ fn settle(edit db: State, date: Date, today: Date) {
   claim invents_nothing(old db, db) and changes_only_day(old db, db, date)
   claim is_replanned(old db, db, date)
 
+  proof same_bookings_fill_as_much(db, date)
   agreed = yeses(db, date)
   if not is_in_play(db, date, today) {
     let_off(edit db, agreed)
+    prove db.fills_as_much_as(old db, date) by {
+      if db.is_workday(date) { only_bookings_fill(old db, old db, old db, db, date) }
+    }
+
     return
   }
 

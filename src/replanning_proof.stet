@@ -160,7 +160,7 @@ proof fn round_fills_as_much(
     and has_bookings(earlier, date, booked)
   require every key: (Text, Text) { keys.has(key) == booked.has((date, key.0, key.1)) }
   require facts.is_rota(rota, keys) and facts.sends_back(posts, rota, sent_back)
-  require cover.empties_no_duty(posts, rota, sent_back)
+  require cover.empties_no_duty(posts, rota, sent_back) and sent_back.size <= Size.max_items()
   claim after.fills_as_much_as(earlier, date)
 
   needs = facts.needs

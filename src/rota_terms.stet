@@ -157,14 +157,14 @@ pub spec fn State.keeps_filled(
   }
 }
 
-// Each of these people is on their own duty, which would have had nobody but one of them.
+// Each of these people is on their own duty, which would have had nobody, or one of them.
 pub spec fn State.sends_back(self, earlier: State, date: Date, people: [Text]) -> Bool {
   every person_id in people {
     any own_id: Text {
       @duties.row(own_id)?.holder_id == person_id
         and @would_have_on(self, date, own_id, person_id)
-        and every other: Text {
-          people.has(other) or not @would_have_on(earlier, date, own_id, other)
+        and if @would_fill(earlier, date, own_id) {
+          any other in people { @would_have_on(earlier, date, own_id, other) }
         }
     }
   }

@@ -83,9 +83,13 @@ fn save_reply(edit db: State, shifts: [Shift], reply: Reply) {
   claim identical(db, State { ..old db, stand_ins: db.stand_ins })
   claim every shift: Shift {
     db.stand_ins.row(shift) == (old db).stand_ins.row(shift)
-      or (shifts.has(shift)
-        and (old db).stand_ins.row(shift) != :booked
-        and (not reply.is_yes() or (old db).stand_ins.row(shift) is some(:asked | :accepted)))
+      or (shifts.has(shift) and (old db).stand_ins.row(shift) != :booked)
+  }
+
+  claim every shift: Shift {
+    if db.stand_ins.row(shift) is some(:accepted | :booked) {
+      (old db).stand_ins.row(shift) is some(:asked | :accepted | :booked)
+    }
   }
 
   for shift in shifts {
