@@ -72,6 +72,7 @@ fn withdraw_lapsed(edit db: State, new: Request) {
         and identical(db.requests.row(id), some(Request { ..was, status: :withdrawn })))
   }
 
+  // A lapsed request began earlier, so if it has any of the new one's days, it has the first.
   for (id, other) in db.requests.all_with_key(it => it.open_on, new.first).to_list() {
     if other.person_id == new.person_id and other.status is :pending {
       db.requests.put(id, Request { ..other, status: :withdrawn })
