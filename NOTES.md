@@ -3,9 +3,13 @@
 ## Open questions about the spec
 - **Is someone who has declined still "available"?** We say yes. A day that only lacks their yes is shown as "Declined", and never as "Uncoverable". It can't be approved either way.
 - **Who signs a manager's leave?** We say another manager, so a department with one manager needs a deputy.
+- **May a manager record their own absence?** We say yes, so that a lone manager can be ill. But that lets them take up to a year with no signature and no cover. The alternative is to limit its length, or to need another manager.
 - **What if cover breaks after approval,** through sickness, a leaver or a changed duty? We keep the leave approved, ask new stand-ins, and show the managers any day that's left open.
+- **What if a closed day is reopened, or a weekday added, inside approved leave?** We do the same. So two approved requests can together leave a gap on a day that wasn't worked when they were signed. The alternative is to refuse to open that day.
 - **May leave be approved on a day that already has an unrelated gap?** We say no: every duty has to be filled.
 - **If a day can't be filled, which duty is left empty?** We say the one that has lost its person, so nobody moves until their present duty is taken over. The exception is a holder who stands in elsewhere: if their own duty loses its stand-in, they may be sent back to it, even from covering approved leave. The alternative is to let the manager rank the duties.
+- **May two people have the same name?** We say yes, and people choose their own. So an employee can take a colleague's, and only the People screen tells them apart. The alternative is that only managers rename people.
+- **May a stand-in be passed over twice?** We say no. Once everyone has been, the question stays with the first on the list until they answer. The alternative is to go round again.
 
 ## Rules that always hold
 
@@ -16,7 +20,7 @@
 4. Leave is approved only if, counting all other approved leave, every duty is filled on each of its working days, by its usual holder or by a stand-in who has agreed. So two requests that together leave a gap are never both approved.
 5. Nobody accepts or declines in someone else's name, or accepts what they aren't being asked.
 6. A stand-in can't back out once they're booked. While someone can still do the duty that they're on and it needs doing, they're moved off it only if it's filled without them, or to go back to their own duty when that has nobody. This holds on a day that has a gap too.
-7. Nothing that an employee does opens a gap on a day that was covered. Nor does anything that a manager does, except recording an absence on that day, marking someone as having left, or adding or editing a duty.
+7. Nothing that an employee does opens a gap on a day that was covered. Nor, on a day that was being worked, does anything that a manager does, except recording an absence on that day, marking someone as having left, or adding or editing a duty.
 8. Nobody is the usual holder of two duties.
 
 ### Requests
@@ -39,7 +43,7 @@
 - Those who have already said yes are used first. After that the app asks as few people as it can, in the order listed on the duty, but avoids anyone who wants that day off or has answered about another duty on it.
 - Each waiting request is planned against approved leave and absences, and not against other waiting requests.
 - A request that can't be covered can still be sent, in case things change. Nobody is asked about its uncoverable days.
-- A yes is for one duty on one day, whoever's absence needs it, and is final once it's booked for any. It's forgotten as soon as none could need it.
+- A yes is for one duty on one day, whoever's absence needs it, and is final once it's booked for any. It's forgotten within the hour, and usually at once, when none could need it.
 - A holder or a booked stand-in may be asked to move to another duty. Their yes is on hold, and can be taken back, until someone else takes over the first. Meanwhile the calendar shows the move that's proposed, and who is on each duty for now. A holder can be sent back to their own duty without being asked.
 - A no is remembered for that duty and day until it's taken back. Taking it back displaces nobody.
 - The person who asked, or a manager, can pass over a stand-in who hasn't answered. They're asked again if there's nobody else.
@@ -51,4 +55,4 @@
 - A past day shows who was away, but not who covered. A request's count of working days follows the present working week.
 - A note or a reply that's being typed isn't stored on the device, so a reload loses it.
 - "Today" is the date in the department's time zone, which is UTC until a manager sets it.
-- Stand-ins are mailed when they're asked, confirmed or let off. A request's person is mailed when it's decided or gets stuck, and managers when one is ready to sign or a day has nobody left to ask. Nobody is mailed about their own action, and notes are never mailed.
+- Stand-ins are mailed when they're asked, confirmed or let off. A request's person is mailed when it's decided, ended by a manager or gets stuck, and managers when one is ready to sign or a day has nobody left to ask. Nobody is mailed about their own action, and notes are never mailed.

@@ -20,29 +20,33 @@ The numbers are those of the rules in NOTES.md.
 
 **Proved, for every mutation and job** (src/rules.stet and cover_rules.stet). Here a day is covered if each duty has a booked stand-in, or else its holder, who is trained, at work and on no other duty:
 - No change books a person for two duties on one day, or two people for one duty (1). From today on, none leaves a person booked who is away, has left or isn't trained (2).
-- Leave is approved only if each of its working days is then covered, counting all other leave and absences. So two requests that together leave a gap are never both approved (4).
+- Leave is approved only if each of its working days is then covered, counting all other leave and absences. So two requests that together leave a gap are never both approved (4). That says nothing of a day that becomes a working day afterward.
 - Nobody accepts or declines in someone else's name, a yes only follows a question, and a booking never turns into a no (5).
-- While a duty needs doing and its booked stand-in can do it, the booking ends only if the duty is filled without them, or they go to another duty, which may be their own (6).
+- While a duty needs doing and its booked stand-in can do it, the booking ends only if the duty is filled without them, or they go to another duty (part of 6).
 - A covered working day stays covered, whoever acts, unless the change records an absence on it, marks someone as having left, or adds or edits a duty (7).
 - People ask for leave and withdraw it only for themselves. Only a manager decides, and never their own request (9, 10).
 - A request never gains days, changes hands or reopens. Leave isn't asked for or approved once its first day has passed (11, 12).
 - Only a manager changes the duties, the working days or who works here, or records an absence.
 - A request's notes belong to its person. It's also proved that they're opened only for that person and for managers, and only to show or decide a request (13).
 
+**Proved, for replanning,** which is the only code that books anyone (src/moves.stet and replanning.stet):
+- Even on a day that has a gap, nobody is moved off a duty that would then be empty, except a holder who goes back to their own because it would have nobody (6).
+
 **Where the proofs stop.** These are only tested:
 - Working out today's date, and which days are working days. The code and the claims share those two functions.
 - Turning a plan into a calendar, a request's stage or a mail.
-- That the search and the replanning end, that everyone whom a plan needs is asked, and that no more people are asked, or stay booked, than have to.
+- That the search and the replanning end, that everyone whom a plan needs is asked, that a yes is booked on a day that still has another gap, and that no more people are asked, or stay booked, than have to.
+- That a no is remembered until it's taken back.
 - That the two exports which open notes do so as the real caller, and pass the text to nobody else. The leak tests change a request's note, a manager's reply, an absence's note or an email address, and compare what a colleague and a visitor are then sent.
 
 The proofs trust Stet's store. They're about this program's changes, and say nothing of rows that got there another way, as from an older release.
 
-**Checked on every change, and not proved:** nobody asks twice for one day (9), or is the usual holder of two duties (8). A change that fails saves nothing. The rules that are proved for every mutation are checked in this way too, by code that doesn't use the planner.
+**Checked on every change, and not proved:** nobody asks twice for one day (9), or is the usual holder of two duties (8). A change that fails saves nothing. The rules that are proved for every mutation, or for replanning, are checked in this way too, by code that doesn't use the planner.
 
 **Only tested:** everything else, including the screens and the mail. The tests compare the planner with trying every assignment, race two managers, lose replies and crash the server. They play random stories in random departments, where people fall ill or leave, duties are edited and days are closed. test/large_department.py runs 80 people and 50 duties through the built program.
 
 ## Reading the code
-In src/, read matching and cover, which plan one day, then state and rules, and then replanning, which asks, books and lets off the stand-ins. rota_terms and cover_rules say what's proved of the bookings, and you can skip the files whose names end in _proof. access says who may do what. Most other files export what the screens in site/src/ call, and office.tests has the department that most tests are set in.
+In src/, read matching and cover, which plan one day, and moves, which says how much of a plan is acted on. Then read state and rules, and then replanning, which asks, books and lets off the stand-ins. rota_terms and cover_rules say what's proved of the bookings, and you can skip the files whose names end in _proof. access says who may do what. Most other files export what the screens in site/src/ call, and office.tests has the department that most tests are set in.
 
 The page uses Stet's look, data table, dialogs, toasts, tabs, menus, tooltips and comboboxes. The calendar's weeks are drawn by hand, since this copy of Stet has no part for them. We left out extra/sortable, since a duty's few stand-ins are put in order as they're chosen, and widgets/shortcuts, since a visit is usually one or two clicks.
 
