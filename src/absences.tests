@@ -102,10 +102,17 @@ test "a holder who agrees to move stays on their own duty until someone takes it
     tab = office.ann.client.open_tab("/")
     tab.click("Accept")
     expect tab.texts(css("#my-cover :is(small, .badge)"))
-      == ["Mar 2", "Once someone takes over the duty that you're on", "On hold"]
+      == ["Mar 2", "Once your duty is taken over", "On hold"]
     tab.click("Calendar")
     expect shown_on(tab, 2)
-      == "Needs a yes / Bo away / Cy on Reception / Ann on Payroll / Ann on Reception for now"
+      == "Needs a yes / Bo away / Cy on Reception / Ann would move to Payroll / Ann on Reception for now"
+    tab.click("Tuesday, March 2, 2027")
+    expect tab.texts(css("dialog small"))
+      == ["Usually Ann", "Ann does it for now", "Usually Bo", "Nobody does it for now"]
+    tab.click("Close")
+    tab.click("By duty")
+    expect tab.texts(css("td div.muted")) == ["Ann for now", "Nobody for now"]
+
     office.cy.say(:accept)
     expect office.ann.favors() == ["Payroll booked 2"]
       and office.cy.favors() == ["Reception booked 2"]

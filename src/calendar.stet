@@ -11,7 +11,8 @@ pub data Assignment {
   holder: Text,
   person: Text?,
   filling: Filling,
-  for_now: Text?,  // Who is on the duty, while it's only proposed that `person` takes it over.
+  for_now: Text?,    // Who is on the duty, while it's only proposed that `person` takes it over.
+  is_on_hold: Bool,  // `person` would do it, but is still needed on another duty.
 }
 
 // These duties have only these people between them, which is one too few.
@@ -88,6 +89,7 @@ fn Cover.new(db: State, facts: Day, is_real: Bool) -> Cover {
   rota = facts.rota(facts.replies.keys().filter(key => facts.replies[key] is :booked))
   assignments = List.filled_by(plan.posts.size, i => {
     post = plan.posts[i]
+    is_proposed = is_real and rota[i] != post.person_id
     duty = db.duties.get(post.duty_id) else panic("the plan was made from the saved duties")
     Assignment {
       duty_id: post.duty_id,
@@ -95,11 +97,8 @@ fn Cover.new(db: State, facts: Day, is_real: Bool) -> Cover {
       holder: db.name_of(duty.holder_id),
       person: post.person_id.map(id => db.name_of(id)),
       filling: post.filling,
-      for_now: if is_real and rota[i] != post.person_id {
-        rota[i].map(id => db.name_of(id))
-      } else {
-        none
-      },
+      is_on_hold: is_proposed and post.is_settled() and rota.has(post.person_id),
+      for_now: if is_proposed { rota[i].map(id => db.name_of(id)) } else { none },
     }
   })
 

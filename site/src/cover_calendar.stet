@@ -84,7 +84,13 @@ view DayCell(day: CalendarDay, today: Date, on.open) {
         <p class="line away"><Icon name={icons.user_minus}/><span>"{name} away"</span></p>
       }
       for assignment in day.cover?.assignments else [] if assignment.filling is not :holder {
-        verb = if assignment.filling is :stand_in(:declined) { "declined" } else { "on" }
+        verb = if assignment.filling is :stand_in(:declined) {
+          "declined"
+        } else if assignment.is_on_hold {
+          "would move to"
+        } else {
+          "on"
+        }
         <p class="line">
           <FillingMark filling={assignment.filling}/>
           <span>

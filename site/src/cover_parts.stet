@@ -66,7 +66,11 @@ pub view Lineup(planned: Cover) {
         <div>
           {assignment.duty}
           if assignment.filling is not :holder { <small>"Usually {assignment.holder}"</small> }
-          if assignment.for_now is some(name) { <small>"{name} does it for now"</small> }
+          if assignment.for_now is some(name) {
+            <small>"{name} does it for now"</small>
+          } else if assignment.is_on_hold {
+            <small>"Nobody does it for now"</small>
+          }
         </div>
         <Assignee assignment={assignment}/>
       </li>

@@ -40,7 +40,11 @@ pub view CoverTable(days: List<CalendarDay>) {
         "verdict" => <VerdictMark verdict={planned.verdict}/>
         else => for assignment in planned.assignments if assignment.duty_id == field {
           <Assignee assignment={assignment}/>
-          if assignment.for_now is some(name) { <div class="muted">"{name} for now"</div> }
+          if assignment.for_now is some(name) {
+            <div class="muted">"{name} for now"</div>
+          } else if assignment.is_on_hold {
+            <div class="muted">"Nobody for now"</div>
+          }
         }
       }
     }

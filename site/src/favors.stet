@@ -76,7 +76,7 @@ pub view AnsweredFavor(favor: Favor, today: Date) {
       {favor.duty}
       <small class="when">{dates.runs(favor.dates, today)}</small>
       if favor.reply is :accepted and favor.depends_on.is_empty() {
-        <small>"Once someone takes over the duty that you're on"</small>
+        <small>"Once your duty is taken over"</small>
       } else if favor.reply is :accepted {
         <small>"For {locale.list(favor.depends_on, :disjunction)}"</small>
       }
