@@ -1,7 +1,10 @@
 import test_tabs { css }
 import server/scenarios
+import ./absences
 import ./account { signed_in }
+import ./calendar { shown_on }
 import ./main { play }
+import ./office { Office, march }
 
 with scenarios
 
@@ -41,4 +44,67 @@ test "a week needs a working day and a real time zone" {
       Server.workdays.set_workweek(Edit.of(Workweek { weekdays: [1, 2, 3, 4, 5] }, wrong))
     ) fails e and e.kind is :invalid
   })
+}
+
+// ## Opening a day that's inside someone's leave
+
+test "a day stays closed while approved leave would make it uncoverable" with test_tabs {
+  play(() => {
+    office = Office()
+    office.manager.send(Server.workdays.close(march(10), "Fair"))
+    (_, bos) = (office.grant(office.ann, 8, 10), office.grant(office.bo, 10, 12))
+    tab = office.manager.open_tab("/workdays")
+    tab.click("Reopen 2027-03-10")
+    expect tab.is_visible(refusal("Wed, Mar 10", "Ann and Bo"))
+    expect office.manager.send(Server.workdays.upcoming()).closed_days.size == 1
+
+    office.bo.withdraw(bos)
+    tab.click("Reopen 2027-03-10")
+    expect tab.count(css(".list small")) == 0
+    expect office.cy.favors() == ["Reception booked 8 9", "Reception asked 10"]
+  })
+}
+
+test "a weekday isn't added if approved leave would make one of them uncoverable" with test_tabs {
+  play(() => {
+    office = Office()
+    _ = (office.grant(office.ann, 11, 13), office.grant(office.bo, 13, 16))
+    tab = office.manager.open_tab("/workdays")
+    tab.click("Saturday")
+    tab.type("Time zone", "new york")
+    tab.click(css("[role=option]", text: "America/New_York"))
+    tab.click("Save")
+    expect tab.is_visible(refusal("Sat, Mar 13", "Ann and Bo"))
+    expect office.manager.send(Server.workdays.upcoming()).workweek == five_days
+
+    _ = office.manager.send(adding(7))
+    expect office.ann.favors() == ["Payroll asked 14", "Payroll booked 15 16"]
+    expect office.cy.favors() == ["Reception booked 11 12 15 16", "Reception asked 14"]
+  })
+}
+
+test "sickness doesn't keep a day closed, even on top of approved leave" with test_tabs {
+  play(() => {
+    office = Office()
+    office.manager.send(Server.workdays.close(march(10), "Fair"))
+    if each(false, true) {
+      _ = office.grant(office.ann, 8, 10)
+    } else {
+      _ = office.manager.send(Server.absences.record(office.ann.id, march(8), march(10), ""))
+    }
+
+    _ = office.manager.send(Server.absences.record(office.bo.id, march(8), march(10), ""))
+    office.manager.send(Server.workdays.reopen(march(10)))
+    expect shown_on(office.manager.open_tab("/calendar"), 10).starts_with("Uncoverable")
+  })
+}
+
+const five_days = Workweek { weekdays: [1, 2, 3, 4, 5] }
+
+fn adding(weekday: Weekday) -> calls.ExportCall<Workweek> {
+  Server.workdays.set_workweek(Edit.of(five_days, Workweek { weekdays: [1, 2, 3, 4, 5, weekday] }))
+}
+
+fn refusal(day: Str, people: Str) -> Text {
+  "{day} would be uncoverable, with {people} on approved leave. Train someone else, or ask for leave to be withdrawn."
 }
