@@ -1,5 +1,6 @@
 // The rules of cover, as they're proved of every mutation and job. rules.stet also checks each of
-// them as the server runs, by separate code. None of this is built into the program.
+// them as the server runs, by separate code, except the one about opening a day. None of this is
+// built into the program.
 part of state
 
 // Rules 1 and 2 hold of a new server, and each change keeps them.
@@ -28,6 +29,15 @@ spec fn covers_what_it_approves(before: State, after: State) -> Bool {
   every id: Text, date: Date {
     if after.has_leave(id, :approved, date) and before.requests.row(id)?.status != :approved {
       after.is_covered(date) or not after.is_workday(date)
+    }
+  }
+}
+
+// Rule 4, for a day that becomes a working day after the approvals.
+spec fn opens_no_day_blocked_by_leave(before: State, after: State, now: Moment) -> Bool {
+  every date: Date {
+    if date >= after.today(now) and after.is_workday(date) and not before.is_workday(date) {
+      not after.is_blocked_by_leave(date)
     }
   }
 }

@@ -38,6 +38,18 @@ test "the rules hold in any department, as duties are edited, people leave and d
   })
 }
 
+test "days are opened unless approved leave alone makes one of them uncoverable" with scenarios {
+  set_time_limit(5m)
+  seed = each(0..24)
+  play(() => {
+    var story = Story(seed, has_sickness: true)
+    story.plan_leave_around_closed_days()
+    story.set_weekdays([1, 2, 3, 4, 5])
+    for day in story.closed_days.keys() { story.reopen(day) }
+    story.check(may_open_gap: true)
+  })
+}
+
 // While Meg is booked, the plan puts her on her own duty. Once she isn't, it asks her to move,
 // which would have let her keep the booking. She mustn't be left both booked and shown on her own
 // duty.
@@ -203,26 +215,76 @@ fn Story.reorganize(edit self) {
 }
 
 fn Story.upset(edit self) {
-  manager = copy @office.manager
   (duty_name, day) = (duty_names[@rng.below(duty_names.size)], @today + @rng.below(6 - @today))
   match @rng.below(10) {
     0..=3 => @draw_up_duty(duty_name)
     4 => if @trained.has(duty_name) { @remove_duty(duty_name) }
     5..=6 => @leave_or_return()
-    7..=8 => if @closed_days.has(day) {
-      manager.send(Server.workdays.reopen(march(day)))
-      _ = @closed_days.swap_remove(day)
-    } else {
-      manager.send(Server.workdays.close(march(day), "Fair"))
-      @closed_days.add(day)
-    }
+    7..=8 => if @closed_days.has(day) { @reopen(day) } else { @close(day) }
     else => {
-      was = Workweek { weekdays: @weekdays }
-      @weekdays = [1, 2, 3, 4, 5]
-      if was.weekdays.size == 5 { @weekdays.retain(weekday => weekday != day) }
-      _ = manager.send(Server.workdays.set_workweek(Edit.of(was, Workweek { weekdays: @weekdays })))
+      var weekdays: List<state.Weekday> = [1, 2, 3, 4, 5]
+      if @weekdays.size == 5 { weekdays.retain(weekday => weekday != day) }
+      @set_weekdays(weekdays)
     }
   }
+}
+
+// Any leave is approved while there are no duties, so they're drawn up afterward.
+fn Story.plan_leave_around_closed_days(edit self) {
+  @reorganize()
+  for name in @trained.keys() { @remove_duty(name) }
+  for worker in copy @workers {
+    first = 1 + @rng.below(4)
+    if @rng.below(3) > 0 { @office.approve(worker.ask(first, first + @rng.below(2))) }
+    if @rng.below(4) == 0 {
+      _ = @office.manager.send(Server.absences.record(worker.id, march(first), march(5), ""))
+    }
+  }
+
+  @set_weekdays([1, 5])
+  for _ in 0..2 { @close(1 + @rng.below(5)) }
+  for name in duty_names { @draw_up_duty(name) }
+  for _ in 0..@rng.below(3) { @leave_or_return() }
+  if @rng.below(3) == 0 {
+    wait(48h)
+    @today += 2
+  }
+}
+
+fn Story.close(edit self, day: Int) {
+  @office.manager.send(Server.workdays.close(march(day), "Fair"))
+  @closed_days.add(day)
+}
+
+fn Story.reopen(edit self, day: Int) {
+  opened = @weekdays.filter(weekday => weekday == day)
+  if @opens(opened, Server.workdays.reopen(march(day))) { _ = @closed_days.swap_remove(day) }
+}
+
+fn Story.set_weekdays(edit self, weekdays: List<state.Weekday>) {
+  opened = weekdays.filter(day => not @weekdays.has(day) and not @closed_days.has(day))
+  change = Edit.of(Workweek { weekdays: @weekdays }, Workweek { weekdays })
+  if @opens(opened, Server.workdays.set_workweek(change)) { @weekdays = weekdays }
+}
+
+// Makes a call that would open these days, and checks that it's refused just when it should be.
+fn Story.opens<T: Owned>(self, days: [state.Weekday], opening: calls.ExportCall<T>) -> Bool {
+  (trained, leavers) = (@trained.values(), @leavers.keys())
+  requests = @office.manager.send(Server.desk.all_requests())
+  for day in days.filter(it => it >= @today) {
+    on_leave = requests
+      .filter(it => it.stage is :approved and it.first <= march(day) <= it.last)
+      .map(it => copy it.person)
+    if can_be_filled(trained, leavers) and not can_be_filled(trained, leavers + on_leave) {
+      expect @office.manager.send(opening) fails e
+        and e.message.contains("Mar {day} would be uncoverable")
+        and names.all(it => e.message.contains(it) == (on_leave.has(it) and not leavers.has(it)))
+      return false
+    }
+  }
+
+  _ = @office.manager.send(opening)
+  true
 }
 
 // Adds the duty, or gives it a new holder and new stand-ins.

@@ -43,6 +43,30 @@ pub spec fn State.can_spare(self, date: Date, person_id: Text) -> Bool {
   any people: List<Text> { @is_covered_by(date, people) and not people.has(person_id) }
 }
 
+// Rule 4. The staff could fill every duty, but not without someone who has approved leave that day.
+// Unplanned absences play no part in this.
+pub spec fn State.is_blocked_by_leave(self, date: Date) -> Bool {
+  any people: List<Text> { @is_staffed_by(people) } and every people: List<Text> {
+    if @is_staffed_by(people) {
+      any person_id in people { @has_approved_leave(date, person_id) }
+    }
+  }
+}
+
+// `people` has a different trained person for each duty, and none of them has left.
+pub spec fn State.is_staffed_by(self, people: [Text]) -> Bool {
+  duties = @duties.entries()
+  people.size == duties.size and every i in 0..people.size {
+    (people[i] == duties[i].1.holder_id or duties[i].1.trained_ids.has(people[i]))
+      and @people.row(people[i])?.has_left != true
+      and every j in 0..people.size { i == j or people[i] != people[j] }
+  }
+}
+
+pub spec fn State.has_approved_leave(self, date: Date, person_id: Text) -> Bool {
+  any id: Text { @has_leave(id, :approved, date) and @requests.row(id)?.person_id == person_id }
+}
+
 pub spec fn State.is_booked(self, date: Date, duty_id: Text, person_id: Text) -> Bool {
   @stand_ins.row((date, duty_id, person_id)) == :booked
 }
