@@ -5,7 +5,6 @@
 - **Who signs a manager's leave?** We say another manager, so a department with one manager needs a deputy.
 - **May a manager record their own absence?** We say yes, so that a lone manager can be ill. But that lets them take up to a year with no signature and no cover. The alternative is to limit its length, or to need another manager.
 - **What if cover breaks after approval,** through sickness, a leaver or a changed duty? We keep the leave approved, ask new stand-ins, and show the managers any day that's left open.
-- **What if a closed day is reopened, or a weekday added, inside approved leave?** We do the same. So two approved requests can together leave a gap on a day that wasn't worked when they were signed. The alternative is to refuse to open that day.
 - **May leave be approved on a day that already has an unrelated gap?** We say no: every duty has to be filled.
 - **If a day can't be filled, which duty is left empty?** We say the one that has lost its person, so nobody moves until their present duty is taken over. The exception is a holder who stands in elsewhere: if their own duty loses its stand-in, they may be sent back to it, even from covering approved leave. The alternative is to let the manager rank the duties.
 - **May two people have the same name?** We say yes, and people choose their own. So an employee can take a colleague's, and only the People screen tells them apart. The alternative is that only managers rename people.
@@ -17,7 +16,7 @@
 1. Nobody covers two duties on one day, or is booked for two.
 2. A duty only goes to someone who is trained for it and is at work that day. From today on, nobody else is booked for it, and it has one booking at most.
 3. A day is called uncoverable only when no assignment of the available people fills every duty.
-4. Leave is approved only if, counting all other approved leave, every duty is filled on each of its working days, by its usual holder or by a stand-in who has agreed. So two requests that together leave a gap are never both approved.
+4. Leave is approved only if, counting all other approved leave, every duty is filled on each of its working days, by its usual holder or by a stand-in who has agreed. So two requests that together leave a gap are never both approved. Nor does reopening a day, or adding a weekday, open a day from today on that's uncoverable but wouldn't be with those on approved leave at work. Unplanned absences are left out of both halves of that test.
 5. Nobody accepts or declines in someone else's name, or accepts what they aren't being asked.
 6. A stand-in can't back out once they're booked. While someone can still do the duty that they're on and it needs doing, they're moved off it only if it's filled without them, or to go back to their own duty when that has nobody. This holds on a day that has a gap too.
 7. Nothing that an employee does opens a gap on a day that was covered. Nor, on a day that was being worked, does anything that a manager does, except recording an absence on that day, marking someone as having left, or adding or editing a duty.
@@ -52,6 +51,7 @@
 - Leave that has begun can be ended from today, and keeps the days already taken.
 - An unplanned absence begins today or within a week, needs no approval, and can be ended by its person or a manager. A manager may record their own. Colleagues see only that someone is away.
 - If a duty's holder has left, stand-ins are asked 14 days ahead, and for any later day that a request touches. The duty can be edited without naming a new holder.
+- A refusal to open a day saves nothing, and names the earliest such day and who has approved leave on it, other than leavers. Whether a day has passed goes by the time zone that's being saved. A day that only lacks a yes is opened, and its stand-ins are asked.
 - A past day shows who was away, but not who covered. A request's count of working days follows the present working week.
 - A note or a reply that's being typed isn't stored on the device, so a reload loses it.
 - "Today" is the date in the department's time zone, which is UTC until a manager sets it.

@@ -20,7 +20,8 @@ The numbers are those of the rules in NOTES.md.
 
 **Proved, for every mutation and job** (src/rules.stet and cover_rules.stet). Here a day is covered if each duty has a booked stand-in, or else its holder, who is trained, at work and on no other duty:
 - No change books a person for two duties on one day, or two people for one duty (1). From today on, none leaves a person booked who is away, has left or isn't trained (2).
-- Leave is approved only if each of its working days is then covered, counting all other leave and absences. So two requests that together leave a gap are never both approved (4). That says nothing of a day that becomes a working day afterward.
+- Leave is approved only if each of its working days is then covered, counting all other leave and absences. So two requests that together leave a gap are never both approved (4).
+- No change makes a working day of one, from today on, whose duties the staff could fill, but not without someone who has approved leave on it (4). The check of such a day refuses in just that case. The day may still lack a stand-in's yes, or have a gap through sickness.
 - Nobody accepts or declines in someone else's name, a yes only follows a question, and a booking never turns into a no (5).
 - While a duty needs doing and its booked stand-in can do it, the booking ends only if the duty is filled without them, or they go to another duty (part of 6).
 - A covered working day stays covered, whoever acts, unless the change records an absence on it, marks someone as having left, or adds or edits a duty (7).
@@ -41,7 +42,7 @@ The numbers are those of the rules in NOTES.md.
 
 The proofs trust Stet's store. They're about this program's changes, and say nothing of rows that got there another way, as from an older release.
 
-**Checked on every change, and not proved:** nobody asks twice for one day (9), or is the usual holder of two duties (8). A change that fails saves nothing. The rules that are proved for every mutation, or for replanning, are checked in this way too, by code that doesn't use the planner.
+**Checked on every change, and not proved:** nobody asks twice for one day (9), or is the usual holder of two duties (8). A change that fails saves nothing. The rules that are proved for every mutation, or for replanning, are checked in this way too, by code that doesn't use the planner, except the one about opening a day.
 
 **Only tested:** everything else, including the screens and the mail. The tests compare the planner with trying every assignment, race two managers, lose replies and crash the server. They play random stories in random departments, where people fall ill or leave, duties are edited and days are closed. test/large_department.py runs 80 people and 50 duties through the built program.
 

@@ -64,7 +64,9 @@ pub spec fn State.is_staffed_by(self, people: [Text]) -> Bool {
 }
 
 pub spec fn State.has_approved_leave(self, date: Date, person_id: Text) -> Bool {
-  any id: Text { @has_leave(id, :approved, date) and @requests.row(id)?.person_id == person_id }
+  any id: Text {
+    @has_leave(id, :approved, date) and @requests.row(id)?.person_id == person_id
+  }
 }
 
 pub spec fn State.is_booked(self, date: Date, duty_id: Text, person_id: Text) -> Bool {

@@ -54,14 +54,45 @@ fn needs_of(db: State) -> List<Need> {
 fn absent_on(db: State, date: Date) -> Set<Text> {
   claim every person_id: Text { result.has(person_id) == db.is_absent(date, person_id) }
 
-  people = db.people.all().to_list()
-  leavers = people.filter(((_, person)) => person.has_left).map(((id, _)) => copy id)
-  prove every id: Text { leavers.has(id) == (db.people.row(id)?.has_left == true) }
   away = open_requests(db, date)
     .filter(((_, request)) => request.is_away())
     .map(((_, request)) => copy request.person_id)
   prove every id: Text { away.has(id) == db.is_on_leave(date, id) }
-  Set.of(leavers + away)
+  Set.of(leavers(db) + away)
+}
+
+fn leavers(db: State) -> List<Text> {
+  claim every id: Text { result.has(id) == (db.people.row(id)?.has_left == true) }
+
+  db.people.all().to_list().filter(((_, person)) => person.has_left).map(((id, _)) => copy id)
+}
+
+pub fn on_approved_leave(db: State, date: Date) -> List<Text> {
+  claim every id: Text { result.has(id) == db.has_approved_leave(date, id) }
+
+  open_requests(db, date)
+    .filter(((_, request)) => request.status is :approved)
+    .map(((_, request)) => copy request.person_id)
+}
+
+// Whether the staff could fill every duty without these people, if nobody else were away.
+pub fn can_fill_without(db: State, away: [Text]) -> Bool {
+  claim result == any people: List<Text> {
+    db.is_staffed_by(people) and every person_id in people { not away.has(person_id) }
+  }
+
+  facts = Day { needs: needs_of(db), absent: Set.of(leavers(db) + away) }
+  prove every people: List<Text> {
+    facts.is_filled_by(people)
+      == (db.is_staffed_by(people) and every person_id in people { not away.has(person_id) })
+  }
+
+  plan = facts.plan()
+  prove if plan.verdict is not :uncoverable {
+    facts.is_filled_by(plan.posts.map(post => post.person_id else ""))
+  }
+
+  plan.verdict is not :uncoverable
 }
 
 fn open_requests(db: State, date: Date) -> List<(Text, Request)> {

@@ -1,4 +1,4 @@
-// Dates as the server writes them, in refusals and in mail.
+// Dates and lists as the server writes them, in refusals and in mail.
 import time { Date }
 import zone
 
@@ -11,3 +11,10 @@ pub fn day(date: Date, today: Date) -> Text {
 pub fn period(first: Date, last: Date, today: Date) -> Text {
   if first == last { day(first, today) } else { "{day(first, today)} to {day(last, today)}" }
 }
+
+pub fn list(names: [Text]) -> Text {
+  if names.size < 3 { return names.join(" and ") }
+  "{names[..names.size - 1].join(", ")} and {names[names.size - 1]}"
+}
+
+expect list(["Ann"]) == "Ann" and list(["Ann", "Bo", "Cy"]) == "Ann, Bo and Cy"

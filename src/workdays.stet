@@ -5,7 +5,9 @@ import time { Date }
 import tzdata
 import server/backend { Now, Staff, Tx }
 import ./replanning
+import ./schedule
 import ./state { Occasion, State, Weekday }
+import ./wording
 
 pub data Workweek { weekdays: List<Weekday>, time_zone: Text? = none }
 pub data ClosedDay { key date: Date, occasion: Text }
@@ -40,8 +42,18 @@ export mutation set_workweek(
     fail calls.invalid("Choose a time zone from the list.")
   }
 
+  days_off = days_of_leave(db).filter(date => not db.is_workday(date))
   db.weekdays = workweek.weekdays
   db.time_zone = workweek.time_zone
+  check_opening(db, days_off, db.today(tx.now))
+  prove every date: Date {
+    if db.is_blocked_by_leave(date) and not (old db).is_workday(date) { days_off.has(date) }
+  } by {
+    if db.is_blocked_by_leave(date) {
+      prove any person_id: Text { db.has_approved_leave(date, person_id) }
+    }
+  }
+
   replanning.replan_all(edit db, edit tx)
   workweek
 }
@@ -56,6 +68,48 @@ export mutation close(_: Staff, edit db: State, edit tx: Tx, date: Date, occasio
 }
 
 export mutation reopen(_: Staff, edit db: State, edit tx: Tx, date: Date) {
+  was_closed = db.closed_days.has(date)
   db.closed_days.remove(date)
+  if was_closed { check_opening(db, [date], db.today(tx.now)) }
   replanning.replan(edit db, edit tx, [date])
+}
+
+// The days on which anyone has approved leave, in order.
+fn days_of_leave(db: State) -> List<Date> {
+  claim every date: Date, person_id: Text {
+    if db.has_approved_leave(date, person_id) { result.has(date) }
+  }
+
+  var dates = Set<Date>()
+  requests = db.requests.all().to_list()
+  for done, (_, request) in requests {
+    invariant every i in 0..done {
+      every date: Date {
+        if requests[i].1.status is :approved and requests[i].1.first <= date <= requests[i].1.last {
+          dates.has(date)
+        }
+      }
+    }
+
+    if request.status is :approved { dates.extend(request.days()) }
+  }
+
+  dates.into_list().sorted()
+}
+
+// Leave needs no cover on the department's days off, so any that are now worked have to be checked.
+fn check_opening(db: State, days_off: [Date], today: Date) {
+  claim fails == any date in days_off {
+    date >= today and db.is_workday(date) and db.is_blocked_by_leave(date)
+  }
+
+  for date in days_off {
+    if date < today or not db.is_workday(date) { continue }
+    away = schedule.on_approved_leave(db, date)
+    if schedule.can_fill_without(db, away) or not schedule.can_fill_without(db, []) { continue }
+    names = away.filter(id => db.is_employed(id)).map(id => db.name_of(id)).sorted()
+    fail calls.invalid(
+      "{wording.day(date, today)} would be uncoverable, with {wording.list(names)} on approved leave. Train someone else, or ask for leave to be withdrawn."
+    )
+  }
 }

@@ -1,10 +1,12 @@
+import tasks
 import test_tabs { css }
-import server/scenarios
+import server/scenarios { wait }
 import ./absences
 import ./account { signed_in }
 import ./calendar { shown_on }
 import ./main { play }
 import ./office { Office, march }
+import ./people { invited }
 
 with scenarios
 
@@ -96,6 +98,35 @@ test "sickness doesn't keep a day closed, even on top of approved leave" with te
     _ = office.manager.send(Server.absences.record(office.bo.id, march(8), march(10), ""))
     office.manager.send(Server.workdays.reopen(march(10)))
     expect shown_on(office.manager.open_tab("/calendar"), 10).starts_with("Uncoverable")
+  })
+}
+
+test "whether a day has passed goes by the time zone that's being saved" {
+  play(() => {
+    office = Office()
+    _ = (office.grant(office.ann, 5, 6), office.grant(office.bo, 6, 8))
+    wait(24h * 5 + 16h)  // It's Sunday, March 7 in UTC, and still Saturday in New York.
+    six_days = Workweek { weekdays: [1, 2, 3, 4, 5, 6], time_zone: "America/New_York" }
+    expect office.manager.send(Server.workdays.set_workweek(Edit.of(five_days, six_days))) fails e
+      and e.message == refusal("Sat, Mar 6", "Ann and Bo")
+    _ = office.manager.send(adding(6))
+  })
+}
+
+test "a day is reopened as leave for it is approved, and only one of those succeeds" {
+  play(() => {
+    office = Office()
+    managers = [copy office.manager, invited("Flo", :manager).0]
+    office.manager.send(Server.workdays.close(march(10), "Fair"))
+    (_, bos) = (office.grant(office.ann, 8, 10), office.bo.ask(10, 12))
+    office.all_accept()
+    changes = [office.approval(bos), Server.workdays.reopen(march(10))]
+    simulate(only: [], () => {
+      replies = tasks.map_index(2, i => managers[i].post_call(changes[i]))
+      expect replies.count(reply => reply.status() == 200) == 1
+      closed_days = office.manager.send(Server.workdays.upcoming()).closed_days
+      expect (office.stage(bos) is :approved) == (closed_days.size == 1)
+    })
   })
 }
 
