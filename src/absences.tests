@@ -4,7 +4,9 @@ import ./calendar { shown_on }
 import ./chasing
 import ./main { play }
 import ./office { Office, hired, march }
+import ./people { invited }
 import ./stand_ins { Answer }
+import ./request_views
 
 with scenarios
 
@@ -42,6 +44,27 @@ test "an absence is recorded once, by a manager, and only for the coming days" {
     expect office.manager.send(
       Server.absences.record(office.ann.id, march(9), march(9), "")
     ) fails e and e.message.contains("within a week")
+  })
+}
+
+const too_long =
+  "Your own absence has to end by Sun, Mar 14. Another manager can record a longer one."
+
+test "a manager's own absence ends within 13 days, but another manager can record a longer one"
+    with test_tabs {
+  play(() => {
+    (office, (flo, flo_id)) = (Office(), invited("Flo", :manager))
+    tab = flo.open_tab("/requests")
+    tab.click("Record an absence")
+    tab.type("Who is away", "Flo")
+    tab.type("First day", each("2027-03-01", "2027-03-08"))
+    tab.type("Last day", "2027-03-15")
+    tab.click("Record")
+    expect tab.is_visible(too_long)
+    expect flo.send(Server.request_views.mine()).is_empty()
+
+    id = office.manager.send(Server.absences.record(flo_id, march(1), march(31), ""))
+    expect office.stage(id) is :unplanned
   })
 }
 

@@ -3,6 +3,7 @@ import server/scenarios { checkpoint, wait }
 import ./absences
 import ./main { play }
 import ./office { Office, march }
+import ./people { invited }
 import ./requests
 
 with scenarios
@@ -12,7 +13,7 @@ fn mail_from<E>(step: fn() fails E) -> List<Text> fails E {
   since = checkpoint()
   step()
   wait(1m)
-  names: [Str] = ["admin", "ann", "bo", "cy", "di", "ed"]
+  names: [Str] = ["admin", "ann", "bo", "cy", "di", "ed", "flo"]
   names.flat_map(name => since.outgoing_calls("MAIL {name}@").map(sent => {
     Text(
       "{name}: {sent.body.lines().filter(line => not line.is_blank() and not line.starts_with("https://")).join(" ")}"
@@ -61,6 +62,15 @@ test "when the last stand-in declines, the person hears of it, or the managers i
     ]
     expect mail_from(() => office.cy.say(:decline))
       == ["admin: There's nobody left to ask for a duty on: Tue, Mar 2"]
+  })
+}
+
+test "the other managers hear of an absence that a manager records for themselves" {
+  play(() => {
+    (_, (flo, flo_id)) = (Office(), invited("Flo", :manager))
+    recording = Server.absences.record(flo_id, march(1), march(14), "Shingles")
+    expect mail_from(() => { _ = flo.send(recording) })
+      == ["admin: Flo has recorded their own absence: Mon, Mar 1 to Sun, Mar 14."]
   })
 }
 
