@@ -1,9 +1,10 @@
 import calls { Seen }
 import server/scenarios { checkpoint, wait }
 import ./absences
+import ./account { signed_in }
 import ./main { play }
 import ./office { Office, march }
-import ./people { invited }
+import ./people { id_of, invited }
 import ./requests
 
 with scenarios
@@ -71,6 +72,22 @@ test "the other managers hear of an absence that a manager records for themselve
     recording = Server.absences.record(flo_id, march(1), march(14), "Shingles")
     expect mail_from(() => { _ = flo.send(recording) })
       == ["admin: Flo has recorded their own absence: Mon, Mar 1 to Sun, Mar 14."]
+  })
+}
+
+test "whoever records an absence, a second manager knows of it if it's their own" {
+  (recorder, absentee) = (each("admin", "flo"), each("admin", "flo", "di"))
+  play(() => {
+    (office, _) = (Office(), invited("Flo", :manager))
+    (client, id) = (signed_in(recorder), id_of(office.manager, absentee))
+    mails = mail_from(() => {
+      _ = client.send(Server.absences.record(id, march(6), march(7), "Shingles"))
+    })
+
+    other = if recorder == "flo" { "admin" } else { "flo" }
+    expect mails.map(mail => Text(mail.cut(':').0))
+      == [if absentee == recorder { other } else { absentee }]
+    expect mails[0].contains("Sat, Mar 6 to Sun, Mar 7") and not mails[0].contains("Shingles")
   })
 }
 

@@ -60,6 +60,15 @@ pub State is saved_state.Stored {
     )
     proved require kept_deadline
 
+    kept_own_absence = tx.keeps_rule(
+      "nobody records their own absence for a day more than 13 days ahead",
+      requests.all_changes(
+        before.requests,
+        (_, was, now) => was is not none or not is_long_own_absence(now, user_id, today),
+      ),
+    )
+    proved require kept_own_absence
+
     kept_notes = tx.keeps_rule(
       "only a manager adds to someone's notes",
       is_manager
@@ -234,6 +243,13 @@ fn is_in_time(was: Request?, now: Request?, today: Date) -> Bool {
   was?.status == request.status
     or request.status is not (:pending | :approved)
     or request.first >= today
+}
+
+fn is_long_own_absence(now: Request?, user_id: Str, today: Date) -> Bool {
+  now is some(request)
+    and request.status is :unplanned
+    and request.person_id == user_id
+    and time.days_between(today, request.last) > 13
 }
 
 fn is_theirs_to_do(was: Request?, now: Request?, user_id: Str, is_manager: Bool) -> Bool {

@@ -89,6 +89,20 @@ test "only a manager records an unplanned absence" {
     == (role == as_manager)
 }
 
+test "nobody records their own absence for a day more than 13 days ahead" {
+  (user_id, last) = (each("cy", "meg"), each(15, 16))
+  absence = leave("cy", :unplanned, 9, last)
+  expect is_allowed(user_id, as_manager, db => db.requests.put("flu", absence))
+    == (user_id == "meg" or last == 15)
+}
+
+test "a long absence can still be cut short by its person" {
+  var db = sample()
+  db.requests.put("flu", leave("cy", :unplanned, 1, 31))
+  shorter = each(leave("cy", :unplanned, 1, 1), leave("cy", :unplanned, 1, 20))
+  expect is_allowed_from(db, "cy", as_manager, next => next.requests.put("flu", shorter))
+}
+
 test "a closed request stays closed" {
   var closed = sample()
   closed.requests.put("cy", leave("cy", each(:withdrawn, :turned_down)))
