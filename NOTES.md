@@ -3,7 +3,6 @@
 ## Open questions about the spec
 - **Is someone who has declined still "available"?** We say yes. A day that only lacks their yes is shown as "Declined", and never as "Uncoverable". It can't be approved either way.
 - **Who signs a manager's leave?** We say another manager, so a department with one manager needs a deputy.
-- **May a manager record their own absence?** We say yes, so that a lone manager can be ill. But that lets them take up to a year with no signature and no cover. The alternative is to limit its length, or to need another manager.
 - **What if cover breaks after approval,** through sickness, a leaver or a changed duty? We keep the leave approved, ask new stand-ins, and show the managers any day that's left open.
 - **May leave be approved on a day that already has an unrelated gap?** We say no: every duty has to be filled.
 - **If a day can't be filled, which duty is left empty?** We say the one that has lost its person, so nobody moves until their present duty is taken over. The exception is a holder who stands in elsewhere: if their own duty loses its stand-in, they may be sent back to it, even from covering approved leave. The alternative is to let the manager rank the duties.
@@ -24,7 +23,7 @@
 
 ### Requests
 9. Nobody asks for leave in someone else's name, or twice for the same day.
-10. Only a manager approves or turns down a request, and never their own.
+10. Only a manager approves or turns down a request, and never their own. Nobody records their own absence for a day more than 13 days ahead.
 11. A request never gains days or changes hands, and one that's closed stays closed.
 12. Leave isn't asked for or approved once its first day has passed.
 
@@ -49,7 +48,7 @@
 - A request is for whole days, lasts up to 366 of them, begins within two years and has at least one working day. It can't be edited.
 - A request lapses if its first day passes undecided, or while its person is marked as having left. Asking again for any of its days withdraws it.
 - Leave that has begun can be ended from today, and keeps the days already taken.
-- An unplanned absence begins today or within a week, needs no approval, and can be ended by its person or a manager. A manager may record their own. Colleagues see only that someone is away.
+- An unplanned absence begins today or within a week, needs no approval, and can be ended by its person or a manager. A manager may record their own, and a further one if they're still ill. The other managers are then mailed the name and the dates. Colleagues see only that someone is away.
 - If a duty's holder has left, stand-ins are asked 14 days ahead, and for any later day that a request touches. The duty can be edited without naming a new holder.
 - A refusal to open a day saves nothing, and names the earliest such day and who has approved leave on it, other than leavers. Whether a day has passed goes by the time zone that's being saved. A day that only lacks a yes is opened, and its stand-ins are asked.
 - A past day shows who was away, but not who covered. A request's count of working days follows the present working week.

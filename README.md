@@ -26,6 +26,7 @@ The numbers are those of the rules in NOTES.md.
 - While a duty needs doing and its booked stand-in can do it, the booking ends only if the duty is filled without them, or they go to another duty (part of 6).
 - A covered working day stays covered, whoever acts, unless the change records an absence on it, marks someone as having left, or adds or edits a duty (7).
 - People ask for leave and withdraw it only for themselves. Only a manager decides, and never their own request (9, 10).
+- Nobody records their own absence for a day more than 13 days ahead (10).
 - A request never gains days, changes hands or reopens. Leave isn't asked for or approved once its first day has passed (11, 12).
 - Only a manager changes the duties, the working days or who works here, or records an absence.
 - A request's notes belong to its person. It's also proved that they're opened only for that person and for managers, and only to show or decide a request (13).

@@ -4,6 +4,7 @@ import calls
 import time { Date }
 import server/backend { Staff, Tx }
 import server/private_rows { Private }
+import ./access
 import ./replanning
 import ./requests
 import ./state { Note, Notes, Request, State }
@@ -26,6 +27,7 @@ export mutation record(
     )
   }
 
+  access.check_may_record(tx.user_id, person_id, last, today)
   requests.check_length(first, last)
   absence = Request {
     person_id,

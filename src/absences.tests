@@ -1,10 +1,11 @@
 import test_tabs { css }
-import server/scenarios
+import server/scenarios { wait }
+import ./account { signed_in }
 import ./calendar { shown_on }
 import ./chasing
 import ./main { play }
 import ./office { Office, hired, march }
-import ./people { invited }
+import ./people { id_of, invited }
 import ./stand_ins { Answer }
 import ./request_views
 
@@ -47,9 +48,6 @@ test "an absence is recorded once, by a manager, and only for the coming days" {
   })
 }
 
-const too_long =
-  "Your own absence has to end by Sun, Mar 14. Another manager can record a longer one."
-
 test "a manager's own absence ends within 13 days, but another manager can record a longer one"
     with test_tabs {
   play(() => {
@@ -60,11 +58,26 @@ test "a manager's own absence ends within 13 days, but another manager can recor
     tab.type("First day", each("2027-03-01", "2027-03-08"))
     tab.type("Last day", "2027-03-15")
     tab.click("Record")
-    expect tab.is_visible(too_long)
+    expect tab.is_visible(
+      "Your own absence has to end by Sun, Mar 14. Another manager can record a longer one."
+    )
     expect flo.send(Server.request_views.mine()).is_empty()
 
     id = office.manager.send(Server.absences.record(flo_id, march(1), march(31), ""))
     expect office.stage(id) is :unplanned
+  })
+}
+
+test "a lone manager who is still ill records a further absence" {
+  play(() => {
+    admin = signed_in("admin")
+    id = id_of(admin, "admin")
+    a_year_on = Date.of(2028, 3, 31) else never
+    expect admin.send(Server.absences.record(id, march(1), a_year_on, "")) fails e
+      and e.message.contains("Another manager can record a longer one")
+    _ = admin.send(Server.absences.record(id, march(1), march(14), ""))
+    wait(24h * 13)
+    _ = signed_in("admin").send(Server.absences.record(id, march(15), march(27), ""))
   })
 }
 

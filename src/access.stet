@@ -7,6 +7,7 @@ import server/private_rows { Private }
 import ./cover { Reply }
 import ./roles { Role }
 import ./state { Notes, Request, Shift, State }
+import ./wording
 
 pub fn is_manager(user: User) -> Bool { user.role >= Role.manager.rank() }
 pub fn is_admin(user: User) -> Bool { user.role >= Role.admin.rank() }
@@ -57,6 +58,18 @@ pub fn decision_refusal(db: State, user: User, saved: Request, today: Date) -> L
   if saved.status is not :pending { return "That request has already been decided or withdrawn." }
   if not db.is_waiting(saved, today) { return "That request has lapsed." }
   none
+}
+
+// Nobody signs an absence, so a manager's own can't reach far ahead.
+const own_absence_days_ahead = 13
+
+pub fn check_may_record(user_id: Str, person_id: Str, last: Date, today: Date) {
+  if person_id == user_id and time.days_between(today, last) > own_absence_days_ahead {
+    latest = today.plus_days(own_absence_days_ahead) else panic("the last day is later still")
+    fail calls.invalid(
+      "Your own absence has to end by {wording.day(latest, today)}. Another manager can record a longer one."
+    )
+  }
 }
 
 // Says why the user can't withdraw a request, if they can't. The page offers only what this allows.

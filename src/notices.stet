@@ -15,6 +15,7 @@ pub fn send(before: State, after: State, edit tx: Tx) {
   dates = changed_days(before, after, today)
   tell_stand_ins(before, after, edit tx, today)
   tell_of_decisions(before, after, edit tx, today)
+  tell_of_own_absences(before, after, edit tx, today)
   tell_of_progress(before, after, edit tx, dates, today)
   tell_of_gaps(before, after, edit tx, dates, today)
 }
@@ -90,6 +91,17 @@ fn tell_of_decisions(before: State, after: State, edit tx: Tx, today: Date) {
     changed = changed_part(before.requests.get(id), request)
     notice = about(id, changed, decision_news(changed.status), today)
     notice_mail.tell(edit tx, request.person_id, notice)
+  }
+}
+
+// Nobody signs an absence, so the other managers hear when one of them records their own.
+fn tell_of_own_absences(before: State, after: State, edit tx: Tx, today: Date) {
+  for (id, request) in changed_requests(before, after) {
+    is_new_absence = request.status is :unplanned and not before.requests.has(id)
+    if not is_new_absence or request.person_id != tx.user_id { continue }
+    name = after.name_of(request.person_id)
+    news = about(id, request, "{name} has recorded their own absence", today)
+    notice_mail.tell_managers(edit tx, Notice { ..news, subject: "A manager is away" })
   }
 }
 

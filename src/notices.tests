@@ -75,6 +75,16 @@ test "the other managers hear of an absence that a manager records for themselve
   })
 }
 
+test "the other managers aren't told again when a manager ends their own absence" {
+  play(() => {
+    (office, _) = (Office(), invited("Flo", :manager))
+    own_id = id_of(office.manager, "admin")
+    id = office.manager.send(Server.absences.record(own_id, march(1), march(5), ""))
+    wait(48h)
+    expect mail_from(() => end_absence(office, id)).is_empty()
+  })
+}
+
 test "whoever records an absence, a second manager knows of it if it's their own" {
   (recorder, absentee) = (each("admin", "flo"), each("admin", "flo", "di"))
   play(() => {
