@@ -32,3 +32,29 @@ test "nobody is passed over by a colleague, or if they've agreed or are the only
       and e.kind is :invalid
   })
 }
+
+test "once everyone has been passed over, the question goes round again" with test_tabs {
+  play(() => {
+    office = Office()
+    id = office.ann.ask(8, 8)
+    tab = office.ann.client.open_tab("/requests/{id}")
+    for (silent, next) in [("Cy", "Di"), ("Di", "Cy"), ("Cy", "Di")] {
+      tab.click("Ask someone other than {silent}")
+      expect tab.is_visible("This needs a yes from {next}.")
+    }
+
+    office.di.say(:accept)
+    expect office.stage(id) is :ready and office.cy.favors().is_empty()
+  })
+}
+
+test "going round again leaves out someone who has declined" {
+  play(() => {
+    office = Office()
+    passing = Server.chasing.pass_over(office.ann.ask(8, 8), office.cy.id)
+    office.ann.client.send(passing)
+    office.di.say(:decline)
+    expect office.ann.client.send(passing) fails e and e.message.contains("nobody else to ask")
+    expect office.cy.favors() == ["Reception asked 8"]
+  })
+}
