@@ -50,6 +50,17 @@ test "days are opened unless approved leave alone makes one of them uncoverable"
   })
 }
 
+test "however long it has gone round, silent colleagues can't hold up what the others could cover"
+    with scenarios {
+  set_time_limit(5m)
+  seed = each(0..16)
+  play(() => {
+    var story = Story(seed, has_sickness: false)
+    story.reorganize()
+    story.chase()
+  })
+}
+
 // While Meg is booked, the plan puts her on her own duty. Once she isn't, it asks her to move,
 // which would have let her keep the booking. She mustn't be left both booked and shown on her own
 // duty.
@@ -187,6 +198,45 @@ fn Story.act(edit self, edit may_open_gap: Bool) {
       @check(may_open_gap: false)
     }
   }
+}
+
+// A holder asks for a day. At first nobody answers, and then some people would say yes.
+fn Story.chase(edit self) {
+  name = copy @trained["Post"][0]
+  id = @workers[names.find(name) else never].ask(3, 3)
+  for _ in 0..12 {
+    replaceable = @office.detail(id).replaceable
+    expect replaceable.map(it => copy it.person).sorted()
+      == @asked().filter(it => @can_cover(name, without_asking: [it])).sorted()
+    awaited = pick(replaceable, edit @rng) else break
+    @office.manager.send(Server.chasing.pass_over(id, awaited.person_id))
+    expect not @asked().has(awaited.person)
+  }
+
+  silent = names.filter(_ => @rng.below(2) == 0)
+  if not @can_cover(name, without_asking: silent) { return }
+  for _ in silent {
+    who = names.find_where(it => silent.has(it) and @asked().has(it)) else break
+    @office.manager.send(Server.chasing.pass_over(id, @workers[who].id))
+  }
+
+  for (other, worker) in @staff() {
+    if @asked().has(other) and not silent.has(other) { worker.say(:accept) }
+  }
+
+  expect @office.stage(id) is :ready
+}
+
+fn Story.asked(self) -> List<Text> {
+  @staff()
+    .filter(((_, worker)) => worker.favors().any(it => it.contains("asked")))
+    .map(((name, _)) => copy name)
+}
+
+fn Story.can_cover(self, name: Text, without_asking: [Text]) -> Bool {
+  trained = @trained.values()
+    .map(people => people.filter(it => it == people[0] or not without_asking.has(it)))
+  can_be_filled(trained, [name])
 }
 
 fn Story.staff(self) -> List<(Text, Worker)> {
