@@ -7,7 +7,7 @@
 - **May leave be approved on a day that already has an unrelated gap?** We say no: every duty has to be filled.
 - **If a day can't be filled, which duty is left empty?** We say the one that has lost its person, so nobody moves until their present duty is taken over. The exception is a holder who stands in elsewhere: if their own duty loses its stand-in, they may be sent back to it, even from covering approved leave. The alternative is to let the manager rank the duties.
 - **May two people have the same name?** We say yes, and people choose their own. So an employee can take a colleague's, and only the People screen tells them apart. The alternative is that only managers rename people.
-- **May a stand-in be passed over twice?** We say no. Once everyone has been, the question stays with the first on the list until they answer. The alternative is to go round again.
+- **Should going round again give up a yes that's on hold?** Say Ann has agreed to move to Payroll, and only Cy, who is silent, can take over her own duty. Flo could do Payroll, but was passed over. We say that a yes is never displaced, so Cy can't be passed over for Flo until he declines or Ann backs out. The alternative is to ask Flo and let Ann off, which is what happens if Flo hasn't been passed over.
 
 ## Rules that always hold
 
@@ -44,7 +44,8 @@
 - A yes is for one duty on one day, whoever's absence needs it, and is final once it's booked for any. It's forgotten within the hour, and usually at once, when none could need it.
 - A holder or a booked stand-in may be asked to move to another duty. Their yes is on hold, and can be taken back, until someone else takes over the first. Meanwhile the calendar shows the move that's proposed, and who is on each duty for now. A holder can be sent back to their own duty without being asked.
 - A no is remembered for that duty and day until it's taken back. Taking it back displaces nobody.
-- The person who asked, or a manager, can pass over a stand-in who hasn't answered. They're asked again if there's nobody else.
+- The person who asked, or a manager, can pass over a stand-in who hasn't answered. That's refused if there's nobody else to ask. Once everyone who could be asked has been passed over, the question goes to the one whose latest passing over is the oldest, counting every request for that day, and they can be passed over again. Where cover takes several people, the app does without the latest if it can, then the one before, and so on.
+- Going round again never asks someone who has declined. Nor does it ask about a duty that someone has said yes to, while that yes can still be used.
 - A request is for whole days, lasts up to 366 of them, begins within two years and has at least one working day. It can't be edited.
 - A request lapses if its first day passes undecided, or while its person is marked as having left. Asking again for any of its days withdraws it.
 - Leave that has begun can be ended from today, and keeps the days already taken.

@@ -39,6 +39,7 @@ The numbers are those of the rules in NOTES.md.
 - Turning a plan into a calendar, a request's stage or a mail.
 - That the search and the replanning end, that everyone whom a plan needs is asked, that a yes is booked on a day that still has another gap, and that no more people are asked, or stay booked, than have to.
 - That a no is remembered until it's taken back.
+- Who is asked after someone is passed over.
 - That the two exports which open notes do so as the real caller, and pass the text to nobody else. The leak tests change a request's note, a manager's reply, an absence's note or an email address, and compare what a colleague and a visitor are then sent.
 
 The proofs trust Stet's store. They're about this program's changes, and say nothing of rows that got there another way, as from an older release.

@@ -26,18 +26,26 @@ pub fn replaceable(db: State, request: Request, today: Date) -> List<Awaited> {
 
 fn can_do_without(facts: Day, person_id: Str) -> Bool {
   var other = copy facts
-  other.passed_over.add(person_id)
+  other.pass_over(person_id)
   not other.plan().posts
     .any(post => post.person_id == person_id and post.filling is :stand_in(:asked))
 }
 
-// This isn't a no. They go to the back of the line, and are asked again if the others decline.
+// This isn't a no. They go to the back of the line, and are asked again when everyone ahead of them
+// has declined or been passed over.
 export mutation pass_over(user: User, edit db: State, edit tx: Tx, id: Text, person_id: Text) {
   request = access.request(db, user, id)
   if not replaceable(db, request, db.today(tx.now)).any(it => it.person_id == person_id) {
     fail calls.invalid("They've just answered, or there's nobody else to ask.")
   }
 
-  db.passed_over.put((id, person_id), tx.now)
+  // The line is ordered by these times, and the clock may stand still or be set back.
+  at = if db.passed_over.all().values().max() is some(latest) {
+    max(tx.now, latest + 1ms)
+  } else {
+    tx.now
+  }
+
+  db.passed_over.put((id, person_id), at)
   replanning.replan_request(edit db, edit tx, request)
 }

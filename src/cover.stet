@@ -14,7 +14,7 @@ pub data Day {
   needs: List<Need>,
   absent: Set<Text> = Set(),
   hoping_for_leave: Set<Text> = Set(),
-  passed_over: Set<Text> = Set(),             // They didn't answer, so others are asked first.
+  passed_over: List<Text> = [],  // They didn't answer. Each is here once, and the latest is last.
   replies: Map<(Text, Text), Reply> = Map(),  // by duty and person
 }
 
@@ -22,6 +22,12 @@ pub fn Day.without(self, person: Str) -> Day {
   var day = copy self
   day.absent.add(person)
   day
+}
+
+// Sends someone to the back of the line.
+pub fn Day.pass_over(edit self, person: Str) {
+  @passed_over.retain(other => other != person)
+  @passed_over.push(person)
 }
 
 pub type Filling = holder | stand_in(Reply) | nobody
@@ -124,11 +130,43 @@ fn Day.match_the_willing(self) -> Matching? {
   if found.lineup.all(it => it is not none) { found } else { none }
 }
 
+// If someone who was passed over has to be asked again, this does without the latest of them if it
+// can, then without the one before, and so on. Costs alone can't say that, since a chain of moves
+// may ask any number of the earlier ones.
 fn Day.match_anyone(self) -> Matching {
-  claim @allows(result.lineup)
-  claim matching.is_full(result.lineup) or every people: List<Text> { not @is_filled_by(people) }
+  claim @is_best_effort(result.lineup)
 
-  matching.cheapest(@needs.map(need => @candidates(need)))
+  var found = @match_avoiding(@passed_over), avoided = List<Text>()
+  for person in reverse @passed_over {
+    invariant @is_best_effort(found.lineup)
+
+    avoided.push(person)
+    if not @asks_any(found, avoided) { continue }
+    other = @match_avoiding(avoided)
+    if @asks_any(other, avoided) { _ = avoided.pop() } else { found = other }
+  }
+
+  found
+}
+
+fn Day.match_avoiding(self, avoided: [Text]) -> Matching {
+  claim @is_best_effort(result.lineup)
+
+  matching.cheapest(@needs.map(need => @candidates(need, avoided)))
+}
+
+// The lineup fills every duty, unless nothing could.
+spec fn Day.is_best_effort(self, lineup: [Candidate?]) -> Bool {
+  @allows(lineup)
+    and (matching.is_full(lineup) or every people: List<Text> { not @is_filled_by(people) })
+}
+
+fn Day.asks_any(self, found: Matching, people: [Text]) -> Bool {
+  any i in 0..@needs.size {
+    found.lineup[i] is some(chosen)
+      and people.has(chosen.person)
+      and @post(@needs[i], chosen).filling is :stand_in(:asked)
+  }
 }
 
 // Those who hope for the day off and could have it, as this person could, but not both together.
@@ -140,14 +178,14 @@ pub fn Day.rivals_of(self, person: Str) -> List<Text> {
 
 fn Day.can_spare(self, person: Str) -> Bool { @without(person).plan().verdict is not :uncoverable }
 
-fn Day.candidates(self, need: Need) -> List<Candidate> {
-  @available(need).map(person => Candidate { person, cost: @cost(need, person) })
+fn Day.candidates(self, need: Need, avoided: [Text]) -> List<Candidate> {
+  @available(need).map(person => Candidate { person, cost: @cost(need, person, avoided) })
 }
 
 fn Day.willing(self, need: Need) -> List<Candidate> {
   @available(need)
     .filter(person => person == need.holder_id or @reply(need, person).is_yes())
-    .map(person => Candidate { person, cost: @cost(need, person) })
+    .map(person => Candidate { person, cost: @cost(need, person, avoided: []) })
 }
 
 fn Day.available(self, need: Need) -> List<Text> {
@@ -161,17 +199,26 @@ fn Day.available(self, need: Need) -> List<Text> {
 
 // Each kind of cost dwarfs the one before, so nobody new is asked while those who have agreed will
 // do.
-fn Day.cost(self, need: Need, person: Str) -> Size {
+fn Day.cost(self, need: Need, person: Str, avoided: [Text]) -> Size {
   if person == need.holder_id { return 0 }
   kind = match @reply(need, person) {
     :booked => 1_000
     :accepted => 1_000_000
-    :asked if @passed_over.has(person) => 1_000_000_000_000
+    :asked if avoided.has(person) => 1_000_000_000_000
     :asked => if @has_other_plans(person) { 3_000_000_000 } else { 1_000_000_000 }
     :declined => 1_000_000_000_000_000
   }
 
-  kind + min(need.trained_ids.find(person) else 0, 999)
+  // This comes between asking someone who is avoided and needing someone who has declined.
+  displacing = if @would_displace(need, person) { 30_000_000_000_000 } else { 0 }
+  kind + displacing + min(need.trained_ids.find(person) else 0, 999)
+}
+
+// They'd be asked again about a duty that someone else has said yes to meanwhile.
+fn Day.would_displace(self, need: Need, person: Str) -> Bool {
+  @passed_over.has(person)
+    and @reply(need, person) is :asked
+    and @available(need).any(other => @reply(need, other) is :accepted)
 }
 
 fn Day.reply(self, need: Need, person: Str) -> Reply {

@@ -82,7 +82,7 @@ fn random_day(edit rng: random.Rng) -> Day {
 
   for _ in 0..3 {
     day.absent.add("{rng.below(8)}")
-    day.passed_over.add("{rng.below(8)}")
+    day.pass_over("{rng.below(8)}")
     day.hoping_for_leave.add("{rng.below(8)}")
   }
 
@@ -99,4 +99,44 @@ test "the verdict is the best that any assignment could get" {
   }
 
   expect seen.size == Verdict.all.size
+}
+
+// What's held against an assignment, from worst to least: the people in it who have declined, those
+// who'd be asked again for a duty that has a yes, and who'd be asked again, from the latest back.
+fn drawbacks(day: Day, people: [Text]) -> (Int, Int, List<Bool>) {
+  var declined = 0, displacing = 0, asked = List<Text>()
+  for i, need in day.needs {
+    reply = day.replies.get((need.duty_id, people[i]))
+    if reply == :declined { declined += 1 }
+    if reply != :asked or not day.passed_over.has(people[i]) { continue }
+    asked.push(people[i])
+    at_work = need.trained_ids.filter(other => not day.absent.has(other))
+    if at_work.any(other => day.replies[(need.duty_id, other)] is :accepted) { displacing += 1 }
+  }
+
+  (declined, displacing, day.passed_over.reversed().map(person => asked.has(person)))
+}
+
+fn assignments(day: Day, taken: List<Text>) -> List<List<Text>> {
+  need = day.needs.get(taken.size) else return [taken]
+  (need.trained_ids + [need.holder_id])
+    .filter(person => not taken.has(person) and not day.absent.has(person))
+    .flat_map(person => assignments(day, taken + [person]))
+}
+
+test "of any assignment, the plan's asks again those who were passed over longest ago" {
+  var rng = random.new(3), asked_again = 0
+  for _ in 0..3000 {
+    var day = random_day(edit rng)
+    for _ in 0..8 { day.pass_over("{rng.below(8)}") }
+    for key in day.replies.keys() {
+      if rng.below(2) == 0 { day.replies[key] = :asked }
+    }
+
+    best = assignments(day, []).map(people => drawbacks(day, people)).min() else continue
+    expect drawbacks(day, day.plan().posts.filter_map(post => copy post.person_id)) == best
+    if best.2.count(it => it) > 1 { asked_again += 1 }
+  }
+
+  expect asked_again > 300
 }

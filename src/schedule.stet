@@ -25,20 +25,24 @@ spec fn lists_duties(needs: [Need], db: State) -> Bool {
 pub fn day(db: State, date: Date, today: Date) -> Day {
   claim describes(result, db, date) and result.lists_each_duty_once()
 
-  var hoping_for_leave = Set<Text>(), passed_over = Set<Text>()
+  var hoping_for_leave = Set<Text>(), passings = List<(Moment, Text)>()
   for (id, request) in open_requests(db, date) {
     if not db.is_live(request, today) { continue }
     if not request.is_away() { hoping_for_leave.add(request.person_id) }
-    for (_, person_id) in db.passed_over.all().under(id).keys() { passed_over.add(person_id) }
+    for ((_, person_id), at) in db.passed_over.all().under(id).to_list() {
+      passings.push((at, person_id))
+    }
   }
 
-  Day {
+  var facts = Day {
     needs: needs_of(db),
     absent: absent_on(db, date),
     hoping_for_leave,
-    passed_over,
     replies: replies_on(db, date),
   }
+
+  for (_, person_id) in passings.sorted() { facts.pass_over(person_id) }
+  facts
 }
 
 fn needs_of(db: State) -> List<Need> {
