@@ -1,7 +1,9 @@
+import calls { Edit }
 import test_tabs { css }
-import server/scenarios { TestClient, anonymous, checkpoint }
+import server/scenarios { TestClient, anonymous, checkpoint, wait }
 import ./account { mailed_code, signed_in }
 import ./main { play }
+import ./office { Office }
 import ./people
 import ./reset
 import ./roles { Role }
@@ -62,5 +64,47 @@ test "an admin can disable another, even the first, but not themselves" with sce
     ann.send(Server.people.set_disabled(id_of(ann, "admin"), true))
     expect first.send(Server.people.list()) fails e and e.kind is :signed_out
     expect ann.send(Server.people.set_disabled(ann_id, true)) fails e and e.kind is :forbidden
+  })
+}
+
+// ## Names
+
+const name_is_taken = "Someone else already has that name. Try adding an initial."
+
+test "nobody can take a colleague's name, but they can respell their own"
+    with scenarios, test_tabs {
+  play(() => {
+    office = Office()
+    tab = office.bo.client.open_tab("/account")
+    tab.type("Your name", each("Ann", " ANN "))
+    tab.click("Save name")
+    expect tab.is_visible(name_is_taken) and office.bo.client.send(Server.account.me()).name == "Bo"
+    tab.type("Your name", "Ann B")
+    tab.click("Save name")
+    expect office.bo.client.send(Server.account.me()).name == "Ann B"
+    expect office.cy.client.send(Server.account.rename(Edit.of("Cy", "CY"))) == "CY"
+  })
+}
+
+test "nobody is invited under a colleague's name, but an invitation can be sent again"
+    with scenarios, test_tabs {
+  play(() => {
+    office = Office()
+    (tab, since) = (office.manager.open_tab("/people"), checkpoint())
+    tab.click("Invite someone")
+    tab.type("Their name", "di")
+    tab.type("Their email", "gus@example.com")
+    tab.click("Invite")
+    expect tab.is_visible(name_is_taken)
+    wait(1m)
+    expect since.outgoing_calls("MAIL gus@").is_empty()
+    expect office.manager.send(Server.people.list()).size == 6
+
+    tab.type("Their name", "Gus")
+    tab.click("Invite")
+    wait(1m)
+    office.manager.send(Server.people.invite("Gus", "gus@example.com", :employee))
+    wait(1m)
+    expect since.outgoing_calls("MAIL gus@").size == 2
   })
 }
