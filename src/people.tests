@@ -1,4 +1,5 @@
 import calls { Edit }
+import random
 import test_tabs { css }
 import server/scenarios { TestClient, anonymous, checkpoint, wait }
 import ./account { mailed_code, signed_in }
@@ -107,4 +108,57 @@ test "nobody is invited under a colleague's name, but an invitation can be sent 
     wait(1m)
     expect since.outgoing_calls("MAIL gus@").size == 2
   })
+}
+
+// Each list has several spellings of one name.
+const spellings: List<List<Text>> = [
+  ["Ann", " ANN ", "ann\t"],
+  ["Ann B", "ann   b", "Ann\u{a0}B"],
+  ["AnnB"],
+  ["Zoë", "ZOË", "Zoe\u{308}"],
+  ["Zoe"],
+  ["Admin", "admin "],
+]
+
+test "a name is refused just when someone else on the People screen has it" with scenarios {
+  set_time_limit(5m)
+  seed = each(0..6)
+  play(() => {
+    var rng = random.new(u64(seed))
+    (admin, (bo, _)) = (signed_in("admin"), invited("Bo"))
+    for _ in 0..40 {
+      who = ["admin", "bo", "cy", "di", "ed"][rng.below(5)]
+      email: Text = "{who}@example.com"
+      everyone = admin.send(Server.people.list())
+      listed = everyone.first_where(it => it.email == email)
+      if listed is some(person) and person.standing is :left {
+        if rng.below(3) == 0 { admin.send(Server.people.set_disabled(person.id, false)) }
+      } else if listed is some(person) and person.standing is :invited and rng.below(3) == 0 {
+        admin.send(
+          if rng.below(2) == 0 {
+            Server.people.withdraw(person.id)
+          } else {
+            Server.people.set_disabled(person.id, true)
+          }
+        )
+      } else {
+        same = spellings[rng.below(spellings.size)]
+        name = same[rng.below(same.size)]
+        is_taken = everyone.any(it => it.email != email and same.has(it.name))
+        expect (give_name(admin, bo, who, name) fails e and e.message == name_is_taken) == is_taken
+        saved = admin.send(Server.people.list()).first_where(it => it.email == email)?.name
+        expect saved == if is_taken { listed?.name } else { name }
+      }
+    }
+  })
+}
+
+// The admin and Bo rename themselves, and anyone else is invited.
+fn give_name(admin: TestClient, bo: TestClient, who: Str, name: Str) {
+  if who is not ("admin" | "bo") {
+    return admin.send(Server.people.invite(name, "{who}@example.com", :employee))
+  }
+
+  client = if who == "bo" { bo } else { admin }
+  _ = client.send(Server.account.rename(Edit.of(client.send(Server.account.me()).name, name)))
 }

@@ -121,6 +121,10 @@ pub State is saved_state.Stored {
     )
     proved require kept_choice
 
+    tx.guard_rule(
+      "no renaming or invitation gives someone a colleague's name",
+      takes_no_name(before, after, tx),
+    )
     tx.guard_rule("nobody asks twice for the same day", asks_once(before, after))
     tx.guard_rule(
       "leave is approved only if every duty is then filled",
@@ -171,6 +175,20 @@ fn touched_days(before: State, after: State) -> List<Date> {
   })
 
   dates.into_list()
+}
+
+// An admin whom ADMIN_EMAIL adds makes their own row, and has to get in whatever names are taken.
+// Someone whose invitation was withdrawn keeps their row, but has no account.
+fn takes_no_name(before: State, after: State, tx: saved_state.Tx) -> Bool {
+  after.people.all_changes(before.people, (id, was, now) => {
+    key = name_key(now?.name else return true)
+    if was is some(earlier) and name_key(earlier.name) == key { return true }
+    if was is none and id == tx.user_id { return true }
+    after.people.all().to_list().all(((other_id, other)) => {
+      is_colleague = not other.has_left or tx.members.get(other_id) is not none
+      other_id == id or not is_colleague or name_key(other.name) != key
+    })
+  })
 }
 
 // A lapsed request counts too, since a change of time zone can bring its first day back.

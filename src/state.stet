@@ -6,6 +6,7 @@ part rules
 
 import time { Date }
 import tzdata
+import unicode
 import server/members
 import server/private_rows { Private }
 import server/saved_state
@@ -17,6 +18,9 @@ import ./roles { Role }
 // A form shows the message that follows each `where`.
 pub type UserName = Text
   where not it.is_blank() and it.char_count() <= 100, "Enter a name of up to 100 characters."
+
+// Two names count as the same if they differ only in capitals and spacing.
+pub fn name_key(name: Str) -> Text { unicode.words(unicode.name_key(name)).join(" ") }
 
 // Someone who has left keeps their row, so that old records still have their name.
 pub data Person { name: UserName, has_left: Bool = false }

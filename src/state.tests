@@ -43,6 +43,19 @@ test "only a manager changes who is in the department" {
   expect is_allowed("meg", as_manager, db => db.people.put("ann", leaver))
 }
 
+test "no renaming or invitation gives someone a colleague's name" {
+  (id, name) = (each("cy", "new"), each("Ann", " ANN ", "Ann B"))
+  expect is_allowed("meg", as_manager, db => db.people.put(id, Person { name }))
+    == (name == "Ann B")
+}
+
+test "people who already share a name keep it" {
+  var db = sample()
+  db.people.put("cy", Person { name: "Ann" })
+  kept = each(Person { name: "ANN" }, Person { name: "Ann", has_left: true })
+  expect is_allowed_from(db, "meg", as_manager, next => next.people.put("cy", kept))
+}
+
 test "only a manager changes the duties" {
   expect is_allowed("meg", as_manager, db => db.duties.remove("desk"))
   expect not is_allowed("ann", db => db.duties.remove("desk"))
