@@ -6,7 +6,6 @@
 - **What if cover breaks after approval,** through sickness, a leaver or a changed duty? We keep the leave approved, ask new stand-ins, and show the managers any day that's left open.
 - **May leave be approved on a day that already has an unrelated gap?** We say no: every duty has to be filled.
 - **If a day can't be filled, which duty is left empty?** We say the one that has lost its person, so nobody moves until their present duty is taken over. The exception is a holder who stands in elsewhere: if their own duty loses its stand-in, they may be sent back to it, even from covering approved leave. The alternative is to let the manager rank the duties.
-- **May two people have the same name?** We say yes, and people choose their own. So an employee can take a colleague's, and only the People screen tells them apart. The alternative is that only managers rename people.
 - **Should going round again give up a yes that's on hold?** Say Ann has agreed to move to Payroll, and only Cy, who is silent, can take over her own duty. Flo could do Payroll, but was passed over. We say that a yes is never displaced, so Cy can't be passed over for Flo until he declines or Ann backs out. The alternative is to ask Flo and let Ann off, which is what happens if Flo hasn't been passed over.
 
 ## Rules that always hold
@@ -36,6 +35,7 @@
 | An admin | The same | Also gives out roles, and can demote or disable managers and other admins |
 
 13. A request's note, and the manager's reply, are read only by the person whose leave it is and by managers.
+14. No renaming or invitation gives someone a name that anyone else on the People screen has, leavers included. Capitals, spaces at either end and repeated spaces are ignored.
 
 ## Other rules that a user would notice
 - Those who have already said yes are used first. After that the app asks as few people as it can, in the order listed on the duty, but avoids anyone who wants that day off or has answered about another duty on it.
@@ -53,6 +53,7 @@
 - If a duty's holder has left, stand-ins are asked 14 days ahead, and for any later day that a request touches. The duty can be edited without naming a new holder.
 - A refusal to open a day saves nothing, and names the earliest such day and who has approved leave on it, other than leavers. Whether a day has passed goes by the time zone that's being saved. A day that only lacks a yes is opened, and its stand-ins are asked.
 - A past day shows who was away, but not who covered. A request's count of working days follows the present working week.
+- People who already share a name keep it, and can respell it or be invited again under it. Withdrawing an invitation frees its name. An admin whom ADMIN_EMAIL adds is always called "Admin" at first, even if that's taken.
 - A note or a reply that's being typed isn't stored on the device, so a reload loses it.
 - "Today" is the date in the department's time zone, which is UTC until a manager sets it.
 - Stand-ins are mailed when they're asked, confirmed or let off. A request's person is mailed when it's decided, ended by a manager or gets stuck, and managers when one is ready to sign or a day has nobody left to ask. Nobody is mailed about their own action, and notes are never mailed.

@@ -30,12 +30,14 @@ The numbers are those of the rules in NOTES.md.
 - A request never gains days, changes hands or reopens. Leave isn't asked for or approved once its first day has passed (11, 12).
 - Only a manager changes the duties, the working days or who works here, or records an absence.
 - A request's notes belong to its person. It's also proved that they're opened only for that person and for managers, and only to show or decide a request (13).
+- No renaming or invitation gives someone a name that a colleague or a leaver has (14), and the check of a name refuses no other. Letters that only look alike, such as a Latin and a Cyrillic A, count as different, and an invisible character can make a name different too.
 
 **Proved, for replanning,** which is the only code that books anyone (src/moves.stet and replanning.stet):
 - Even on a day that has a gap, nobody is moved off a duty that would then be empty, except a holder who goes back to their own because it would have nobody (6).
 
 **Where the proofs stop.** These are only tested:
-- Working out today's date, and which days are working days. The code and the claims share those two functions.
+- Working out today's date, which days are working days, and which spellings count as one name. The code and the claims share those three functions.
+- That a manager's own absence is accepted if it's within its limit.
 - Turning a plan into a calendar, a request's stage or a mail.
 - That the search and the replanning end, that everyone whom a plan needs is asked, that a yes is booked on a day that still has another gap, and that no more people are asked, or stay booked, than have to.
 - That a no is remembered until it's taken back.

@@ -130,7 +130,10 @@ fn pry(office: Office, id: Str) {
       _ = client.post_call(Server.stand_ins.answer(Seen.of(favor), favor.dates, :decline))
     }
 
-    _ = client.post_call(Server.account.rename(Edit.of("Cy", "Ann")))
+    for name in ["Ann", "Cy B"] {
+      _ = client.post_call(Server.account.rename(Edit.of("Cy", name)))
+    }
+
     retrained = Details { ..duty.details, trained_ids: [] }
     _ = client.post_call(Server.duties.update(duty.id, Edit.of(duty.details, retrained)))
     _ = client.post_call(Server.absences.record(office.ann.id, march(2), march(3), ""))

@@ -69,6 +69,7 @@ Invitation is backend.Change {
     if @role is not :employee { roles.check_may_give_roles(staff.role) }
     member = password_reset.invite(edit tx, @email, members.as_staff(staff), database)
     members.set_role(edit tx, member.id, @role.rank(), members.as_staff(staff), database)
+    account.check_name_is_free(db, tx, member.id, @name)
     db.people.put(member.id, Person { name: @name, has_left: member.disabled })
   }
 }

@@ -1,7 +1,8 @@
 import calls { Edit }
 import random
+import tasks
 import test_tabs { css }
-import server/scenarios { TestClient, anonymous, checkpoint, wait }
+import server/scenarios { TestClient, anonymous, checkpoint, start, wait }
 import ./account { mailed_code, signed_in }
 import ./main { play }
 import ./office { Office }
@@ -107,6 +108,42 @@ test "nobody is invited under a colleague's name, but an invitation can be sent 
     office.manager.send(Server.people.invite("Gus", "gus@example.com", :employee))
     wait(1m)
     expect since.outgoing_calls("MAIL gus@").size == 2
+  })
+}
+
+test "a leaver keeps their name, but a withdrawn invitation frees its own" with scenarios {
+  play(() => {
+    (admin, (_, ann_id)) = (signed_in("admin"), invited("Ann"))
+    admin.send(Server.people.set_disabled(ann_id, true))
+    expect admin.send(Server.people.invite("Ann", "ann2@example.com", :employee)) fails e
+      and e.message == name_is_taken
+
+    admin.send(Server.people.invite("Gus", "guss@example.com", :employee))
+    admin.send(Server.people.withdraw(id_of(admin, "guss")))
+    admin.send(Server.people.invite("Gus", "gus@example.com", :employee))
+  })
+}
+
+test "two people take one name at once, and only one gets it" with scenarios {
+  play(() => {
+    names = ["Ann", "Bo"]
+    clients = names.map(name => invited(name).0)
+    renamings = names.map(name => Server.account.rename(Edit.of(name, "Sam")))
+    simulate(only: [], () => {
+      replies = tasks.map_index(2, i => clients[i].post_call(renamings[i]))
+      expect replies.count(reply => reply.status() == 200) == 1
+      expect clients.count(client => client.send(Server.account.me()).name == "Sam") == 1
+    })
+  })
+}
+
+test "a new ADMIN_EMAIL gets in though its name is taken, and both admins keep that name"
+    with scenarios {
+  play(() => {
+    start(["ADMIN_EMAIL=rescue@example.com"])
+    rescue = signed_in("rescue")
+    expect rescue.send(Server.people.list()).map(it => copy it.name) == ["Admin", "Admin"]
+    expect rescue.send(Server.account.rename(Edit.of("Admin", "ADMIN"))) == "ADMIN"
   })
 }
 

@@ -39,6 +39,12 @@ pub State is saved_state.Stored {
     )
     proved require kept_department
 
+    kept_names = tx.keeps_rule(
+      "no renaming or invitation gives someone a colleague's name",
+      takes_no_name(before, after, tx),
+    )
+    proved require kept_names
+
     kept_days = tx.keeps_rule(
       "a request is never removed, and never gains days or changes hands",
       requests.all_changes(before.requests, (_, was, now) => is_within(was, now)),
@@ -121,10 +127,6 @@ pub State is saved_state.Stored {
     )
     proved require kept_choice
 
-    tx.guard_rule(
-      "no renaming or invitation gives someone a colleague's name",
-      takes_no_name(before, after, tx),
-    )
     tx.guard_rule("nobody asks twice for the same day", asks_once(before, after))
     tx.guard_rule(
       "leave is approved only if every duty is then filled",
