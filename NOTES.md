@@ -1,11 +1,6 @@
 # Notes
 
 ## Open questions about the spec
-- **Is someone who has declined still "available"?** We say yes. A day that only lacks their yes is shown as "Declined", and never as "Uncoverable". It can't be approved either way.
-- **Who signs a manager's leave?** We say another manager, so a department with one manager needs a deputy.
-- **What if cover breaks after approval,** through sickness, a leaver or a changed duty? We keep the leave approved, ask new stand-ins, and show the managers any day that's left open.
-- **May leave be approved on a day that already has an unrelated gap?** We say no: every duty has to be filled.
-- **If a day can't be filled, which duty is left empty?** We say the one that has lost its person, so nobody moves until their present duty is taken over. The exception is a holder who stands in elsewhere: if their own duty loses its stand-in, they may be sent back to it, even from covering approved leave. The alternative is to let the manager rank the duties.
 - **Should going round again give up a yes that's on hold?** Say Ann has agreed to move to Payroll, and only Cy, who is silent, can take over her own duty. Flo could do Payroll, but was passed over. We say that a yes is never displaced, so Cy can't be passed over for Flo until he declines or Ann backs out. The alternative is to ask Flo and let Ann off, which is what happens if Flo hasn't been passed over.
 
 ## Rules that always hold
@@ -13,16 +8,16 @@
 ### Cover
 1. Nobody covers two duties on one day, or is booked for two.
 2. A duty only goes to someone who is trained for it and is at work that day. From today on, nobody else is booked for it, and it has one booking at most.
-3. A day is called uncoverable only when no assignment of the available people fills every duty.
-4. Leave is approved only if, counting all other approved leave, every duty is filled on each of its working days, by its usual holder or by a stand-in who has agreed. So two requests that together leave a gap are never both approved. Nor does reopening a day, or adding a weekday, open a day from today on that's uncoverable but wouldn't be with those on approved leave at work. Unplanned absences are left out of both halves of that test.
+3. A day is called uncoverable only when no assignment of the available people fills every duty. Someone who has declined is still available, so a day that only lacks their yes is shown as "Declined".
+4. Leave is approved only if, counting all other approved leave, every duty is filled on each of its working days, by its usual holder or by a stand-in who has agreed. So it isn't approved on a day that has an unrelated gap, and two requests that together leave a gap are never both approved. Reopening a day or adding a weekday never opens a day from today on that's uncoverable but wouldn't be with those on approved leave at work. Unplanned absences are left out of both halves of that test.
 5. Nobody accepts or declines in someone else's name, or accepts what they aren't being asked.
-6. A stand-in can't back out once they're booked. While someone can still do the duty that they're on and it needs doing, they're moved off it only if it's filled without them, or to go back to their own duty when that has nobody. This holds on a day that has a gap too.
-7. Nothing that an employee does opens a gap on a day that was covered. Nor, on a day that was being worked, does anything that a manager does, except recording an absence on that day, marking someone as having left, or adding or editing a duty.
+6. A stand-in can't back out once they're booked. While someone can still do the duty that they're on and it needs doing, they're moved off it only if it's filled without them, or to go back to their own duty when that has nobody, even from covering approved leave. This holds on a day that has a gap too.
+7. Nothing that an employee does opens a gap on a day that was covered. Nor, on a day that was being worked, does anything that a manager does, except recording an absence on that day, marking someone as having left, or adding or editing a duty. When one of those breaks the cover of approved leave, the leave stays approved, new stand-ins are asked, and the managers are shown any day that's left open.
 8. Nobody is the usual holder of two duties.
 
 ### Requests
 9. Nobody asks for leave in someone else's name, or twice for the same day.
-10. Only a manager approves or turns down a request, and never their own. Nobody records their own absence for a day more than 13 days ahead.
+10. Only a manager approves or turns down a request, and never their own, so another manager signs a manager's leave. Nobody records their own absence for a day more than 13 days ahead.
 11. A request never gains days or changes hands, and one that's closed stays closed.
 12. Leave isn't asked for or approved once its first day has passed.
 
