@@ -56,6 +56,13 @@ export mutation ask(edit db: State, edit tx: Tx, first: Date, last: Date, reason
   id = tx.new_id()
   db.requests.insert(id, request)
   db.notes.insert(id, Private(tx.user_id, Notes { reason }))
+
+  // Nobody is away for having asked, so only replanning can affect the cover.
+  prove every date: Date, person_id: Text {
+    db.is_on_leave(date, person_id) == (old db).is_on_leave(date, person_id)
+  }
+
+  prove every date: Date { db.is_covered(date) == (old db).is_covered(date) }
   replanning.replan_request(edit db, edit tx, request)
   id
 }

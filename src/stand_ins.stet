@@ -76,6 +76,14 @@ export mutation answer(
     chosen.map(date => (date, copy favor.duty_id, copy tx.user_id)),
     reply_for(given),
   )
+
+  // An answer books nobody, so only replanning can affect the rules of cover.
+  prove every date: Date {
+    db.books_once(date) == (old db).books_once(date)
+      and db.books_the_able(date) == (old db).books_the_able(date)
+      and db.is_covered(date) == (old db).is_covered(date)
+  }
+
   replanning.replan(edit db, edit tx, chosen)
 }
 
@@ -90,6 +98,10 @@ fn save_reply(edit db: State, shifts: [Shift], reply: Reply) {
     if db.stand_ins.row(shift) is some(:accepted | :booked) {
       (old db).stand_ins.row(shift) is some(:asked | :accepted | :booked)
     }
+  }
+
+  claim reply is :booked or every date: Date, duty_id: Text, person_id: Text {
+    db.is_booked(date, duty_id, person_id) == (old db).is_booked(date, duty_id, person_id)
   }
 
   for shift in shifts {
