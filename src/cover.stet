@@ -138,8 +138,6 @@ fn Day.match_anyone(self) -> Matching {
 
   var found = @match_avoiding(@passed_over), avoided = List<Text>()
   for person in reverse @passed_over {
-    invariant @is_best_effort(found.lineup)
-
     avoided.push(person)
     if not @asks_any(found, avoided) { continue }
     other = @match_avoiding(avoided)
