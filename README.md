@@ -21,7 +21,7 @@ The numbers are those of the rules in NOTES.md.
 **Proved, for every mutation and job** (src/rules.stet and cover_rules.stet). Here a day is covered if each duty has a booked stand-in, or else its holder, who is trained, at work and on no other duty:
 - No change books a person for two duties on one day, or two people for one duty (1). From today on, none leaves a person booked who is away, has left or isn't trained (2).
 - Leave is approved only if each of its working days is then covered, counting all other leave and absences. So two requests that together leave a gap are never both approved (4).
-- No change makes a working day of one, from today on, whose duties the staff could fill, but not without someone who has approved leave on it (4). The check of such a day refuses in just that case. The day may still lack a stand-in's yes, or have a gap through sickness.
+- No change opens a day, from today on, that the staff could fill, but not without someone who has approved leave on it (4). The check before opening a day refuses no other, so it may still lack a stand-in's yes, or have a gap through sickness or a leaver. A day that had passed when it was opened isn't checked, even if a later change of time zone makes it today again.
 - Nobody accepts or declines in someone else's name, a yes only follows a question, and a booking never turns into a no (5).
 - While a duty needs doing and its booked stand-in can do it, the booking ends only if the duty is filled without them, or they go to another duty (part of 6).
 - A covered working day stays covered, whoever acts, unless the change records an absence on it, marks someone as having left, or adds or edits a duty (7).

@@ -101,6 +101,17 @@ test "sickness doesn't keep a day closed, even on top of approved leave" with te
   })
 }
 
+test "the refusal names the earliest day, and all who have approved leave on it" {
+  play(() => {
+    office = Office()
+    _ = (office.grant(office.ann, 19, 20), office.grant(office.bo, 20, 22))
+    _ = (office.grant(office.ed, 12, 13), office.grant(office.di, 13, 15))
+    _ = (office.grant(office.cy, 13, 15), office.ann.ask(12, 13))
+    expect office.manager.send(adding(6)) fails e
+      and e.message == refusal("Sat, Mar 13", "Cy, Di and Ed")
+  })
+}
+
 test "whether a day has passed goes by the time zone that's being saved" {
   play(() => {
     office = Office()
