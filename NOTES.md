@@ -1,19 +1,20 @@
 # Notes
 
 ## Open questions about the spec
-- **Should going round again give up a yes that's on hold?** Say Ann has agreed to move to Payroll, and only Cy, who is silent, can take over her own duty. Flo could do Payroll, but was passed over. We say that a yes is never displaced, so Cy can't be passed over for Flo until he declines or Ann backs out. The alternative is to ask Flo and let Ann off, which is what happens if Flo hasn't been passed over.
+- **Does a job share outlast its holder?** Say Ann has Fridays off, Di is her partner, and Ann leaves. We keep Ann's days off until the duty has a new holder, so Di still has it on Fridays, and is asked as a stand-in for the other days. The alternative is to ask her for Fridays too.
+- **Should a partner be mailed when their days change?** Naming a partner, or changing the holder's days off, puts the partner on duty without a question. The ticket only mails the person whose days off they are, so a partner hears only if they had agreed to stand in on such a day.
 
 ## Rules that always hold
 
 ### Cover
-1. Nobody covers two duties on one day, or is booked for two.
-2. A duty only goes to someone who is trained for it and is at work that day. From today on, nobody else is booked for it, and it has one booking at most.
+1. Nobody is on two duties on one day, as holder, partner or stand-in, or is booked for two.
+2. A duty only goes to someone who is trained for it and is at work that day. From today on, nobody else is booked for it, and it has one booking at most. Nobody is asked, booked or counted as cover on their day off.
 3. A day is called uncoverable only when no assignment of the available people fills every duty. Someone who has declined is still available, so a day that only lacks their yes is shown as "Declined".
-4. Leave is approved only if, counting all other approved leave, every duty is filled on each of its working days, by its usual holder or by a stand-in who has agreed. So it isn't approved on a day that has an unrelated gap, and two requests that together leave a gap are never both approved. Reopening a day or adding a weekday never opens a day from today on that's uncoverable but wouldn't be with those on approved leave at work. Unplanned absences are left out of both halves of that test.
+4. Leave is approved only if, counting all other approved leave, every duty is filled on each of its working days, by its usual holder or by a stand-in who has agreed. Its person's days off aren't among those days. So it isn't approved on a day that has an unrelated gap, and two requests that together leave a gap are never both approved. Reopening a day or adding a weekday never opens a day from today on that's uncoverable but wouldn't be with those on approved leave at work. Both halves of that test count days off, and leave out unplanned absences.
 5. Nobody accepts or declines in someone else's name, or accepts what they aren't being asked.
 6. A stand-in can't back out once they're booked. While someone can still do the duty that they're on and it needs doing, they're moved off it only if it's filled without them, or to go back to their own duty when that has nobody, even from covering approved leave. This holds on a day that has a gap too.
-7. Nothing that an employee does opens a gap on a day that was covered. Nor, on a day that was being worked, does anything that a manager does, except recording an absence on that day, marking someone as having left, or adding or editing a duty. When one of those breaks the cover of approved leave, the leave stays approved, new stand-ins are asked, and the managers are shown any day that's left open.
-8. Nobody is the usual holder of two duties.
+7. Nothing that an employee does opens a gap on a day that was covered. Nor, on a day that was being worked, does anything that a manager does, except recording an absence on that day, changing who is off on it, marking someone as having left, or adding or editing a duty. When one of those breaks the cover of approved leave, the leave stays approved, new stand-ins are asked, and the managers are shown any day that's left open.
+8. Nobody holds or shares more than one duty. A duty's partner is one of its trained people. On the holder's days off the partner is its usual holder, in all of these rules, and on other days an ordinary stand-in.
 
 ### Requests
 9. Nobody asks for leave in someone else's name, or twice for the same day.
@@ -25,12 +26,17 @@
 | Who | Sees | Does |
 |-|-|-|
 | A visitor | The sign-in form | Nothing. People join only by invitation |
-| An employee | The duties, and the calendar with who is away, has asked to be, stands in or has declined. Their own requests, and what they've been asked to cover | Asks for leave and withdraws it. Accepts or declines cover. Changes their own name and password |
-| A manager | Also every request with its notes, and everyone's email address | Also edits the duties and the working days, decides requests, records unplanned absences, and invites or disables employees |
+| An employee | The duties, and the calendar with who is off, is away, has asked to be, stands in or has declined. Their own requests and days off, and what they've been asked to cover | Asks for leave and withdraws it. Accepts or declines cover. Changes their own name and password |
+| A manager | Also every request with its notes, and everyone's email address and days off | Also edits the duties and the working days, decides requests, records unplanned absences, sets other people's days off, and invites or disables employees |
 | An admin | The same | Also gives out roles, and can demote or disable managers and other admins |
 
 13. A request's note, and the manager's reply, are read only by the person whose leave it is and by managers.
 14. No renaming or invitation gives someone a name that anyone else on the People screen has, leavers included. Capitals, spaces at either end and repeated spaces are ignored.
+
+### Regular days off
+15. Only a manager sets someone's days off, and never their own. Any manager may set an admin's.
+16. Past days keep the days off that they had.
+17. Changing days off never makes a working day uncoverable that could be filled before, however far ahead. That counts approved leave and everyone's days off, and leaves out unplanned absences.
 
 ## Other rules that a user would notice
 - Those who have already said yes are used first. After that the app asks as few people as it can, in the order listed on the duty, but avoids anyone who wants that day off or has answered about another duty on it.
@@ -40,15 +46,19 @@
 - A holder or a booked stand-in may be asked to move to another duty. Their yes is on hold, and can be taken back, until someone else takes over the first. Meanwhile the calendar shows the move that's proposed, and who is on each duty for now. A holder can be sent back to their own duty without being asked.
 - A no is remembered for that duty and day until it's taken back. Taking it back displaces nobody.
 - The person who asked, or a manager, can pass over a stand-in who hasn't answered. That's refused if there's nobody else to ask. Once everyone who could be asked has been passed over, the question goes to the one whose latest passing over is the oldest, counting every request for that day, and they can be passed over again. Where cover takes several people, the app does without the latest if it can, then the one before, and so on.
-- Going round again never asks someone who has declined. Nor does it put anyone in the place of a colleague who has said yes, while that yes can still be used.
-- A request is for whole days, lasts up to 366 of them, begins within two years and has at least one working day. It can't be edited.
+- Going round again never asks someone who has declined. Nor does it put anyone in the place of a colleague who has said yes, while that yes can still be used, even if it's on hold.
+- A request is for whole days, lasts up to 366 of them, begins within two years and has at least one working day that isn't its person's day off. It can't be edited.
+- A request or an absence skips its person's days off. They aren't counted, nobody is asked or passed over on them for its sake, and they can't cause a clash or hold up the approval. Two of one person's requests still can't share such a day (9). A waiting request that's left with no working day is ready to sign.
 - A request lapses if its first day passes undecided, or while its person is marked as having left. Asking again for any of its days withdraws it.
 - Leave that has begun can be ended from today, and keeps the days already taken.
 - An unplanned absence begins today or within a week, needs no approval, and can be ended by its person or a manager. A manager may record their own, and a further one if they're still ill. The other managers are then mailed the name and the dates. Colleagues see only that someone is away.
-- If a duty's holder has left, stand-ins are asked 14 days ahead, and for any later day that a request touches. The duty can be edited without naming a new holder.
-- A refusal to open a day saves nothing, and names the earliest such day and who has approved leave on it, other than leavers. Whether a day has passed goes by the time zone that's being saved. A day that only lacks a yes is opened, and its stand-ins are asked.
-- A past day shows who was away, but not who covered. A request's count of working days follows the present working week.
+- If a duty's holder has left, stand-ins are asked 14 days ahead, and for any later day that a request touches. So they are if the holder is off, and there's no partner or the partner is off too or has left. A duty can be edited without replacing a holder or a partner who has left, but a leaver can't be newly named as either.
+- Days off are whole weekdays, from a first day between today and two years ahead, and choosing none makes someone full-time. Saving replaces whatever was set from that day on. They can't take all of the department's working weekdays, though a later change to the working week isn't held to that.
+- A refusal to change days off saves nothing, and names the earliest day that would be uncoverable, and who would be off or on approved leave then, other than leavers. Any other change is accepted, even if a covered day then lacks a yes. Anyone booked on a new day off is let off, and waiting requests are planned afresh.
+- The calendar shows someone as "Off" on their day off, and not as "Away", even during their leave or an absence.
+- A refusal to open a day saves nothing, and names the earliest such day and who has approved leave on it, other than leavers and those who are off. Whether a day has passed goes by the time zone that's being saved. A day that only lacks a yes is opened, and its stand-ins are asked. So is one that days off alone make uncoverable.
+- A past day shows who was off or away, but not who covered. A request's count of working days follows the present working week.
 - People who already share a name keep it, and can respell it or be invited again under it. Withdrawing an invitation frees its name. An admin whom ADMIN_EMAIL adds is always called "Admin" at first, even if that's taken.
 - A note or a reply that's being typed isn't stored on the device, so a reload loses it.
 - "Today" is the date in the department's time zone, which is UTC until a manager sets it.
-- Stand-ins are mailed when they're asked, confirmed or let off. A request's person is mailed when it's decided, ended by a manager or gets stuck, and managers when one is ready to sign or a day has nobody left to ask. Nobody is mailed about their own action, and notes are never mailed.
+- Stand-ins are mailed when they're asked, confirmed or let off. A request's person is mailed when it's decided, ended by a manager or gets stuck, and managers when one is ready to sign or a day has nobody left to ask. Someone whose days off change is mailed the present ones and each change to come. Nobody is mailed about their own action, and notes are never mailed.
