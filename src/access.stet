@@ -60,6 +60,11 @@ pub fn decision_refusal(db: State, user: User, saved: Request, today: Date) -> L
   none
 }
 
+// Says why a manager can't set this person's days off, if they can't. Rank plays no part in it.
+pub fn days_off_refusal(manager_id: Str, person_id: Str) -> Literal? {
+  if person_id == manager_id { "Another manager has to set your own days off." } else { none }
+}
+
 // Nobody signs an absence, so a manager's own can't reach far ahead.
 const own_absence_days_ahead = 13
 

@@ -180,6 +180,7 @@ fn set_up_users(name: Str) -> Customer {
       "/_calls/desk/*",
       "/_calls/decisions/*",
       "/_calls/absences/*",
+      "/_calls/days_off/* except /_calls/days_off/mine",
       "/_calls/duties/* except /_calls/duties/roster",
     ],
     refused: [(signed_out, "/_calls/account/me"), (clerk, only_for_admins)],

@@ -56,13 +56,15 @@ spec fn keeps_days_covered(before: State, after: State) -> Bool {
   }
 }
 
-// A duty has been added or edited, someone has left, or an absence has been recorded for that day.
+// A duty has been added or edited, someone has left, an absence has been recorded for that day, or
+// who is off on it has changed.
 spec fn excuses_gap(before: State, after: State, date: Date) -> Bool {
   any id: Text {
     (after.duties.row(id) is not none
         and not identical(after.duties.row(id), before.duties.row(id)))
       or (after.people.row(id)?.has_left == true and before.people.row(id)?.has_left != true)
       or (after.has_leave(id, :unplanned, date) and before.requests.row(id) is none)
+      or after.is_off(date, id) != before.is_off(date, id)
   }
 }
 

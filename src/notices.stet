@@ -23,6 +23,7 @@ pub fn send(before: State, after: State, edit tx: Tx) {
 // The days from today on whose cover may be different now.
 fn changed_days(before: State, after: State, today: Date) -> List<Date> {
   is_same_department = after.has_workdays_of(before)
+    and after.has_days_off_of(before)
     and after.duties.all_changes(before.duties, (_, _, _) => false)
     and after.people.all_changes(
       before.people,

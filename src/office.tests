@@ -10,12 +10,14 @@ import calls { Edit, Seen }
 import time { Date }
 import server/scenarios { TestClient }
 import ./account { signed_in }
+import ./days_off { Timetable }
 import ./decisions
 import ./duties { Details }
 import ./people { invited }
 import ./request_views { Detail, Stage }
 import ./requests
 import ./stand_ins
+import ./state { Weekday }
 
 pub type Worker { pub client: TestClient, pub id: Text }
 
@@ -81,6 +83,25 @@ pub fn Office.train(self, name: Str, trained_ids: List<Text>) {
     ..duty.details,
     trained_ids,
   })))
+}
+
+pub fn Office.timetable(self, person_id: Str) -> Timetable {
+  @manager.send(Server.people.list()).first_where(it => it.id == person_id)?.days_off
+    else panic("no such person")
+}
+
+// The call that gives someone these weekdays off.
+pub fn Office.setting(
+  self,
+  person_id: Str,
+  weekdays: List<Weekday>,
+  first: Date = march(1),
+) -> calls.ExportCall<()> {
+  Server.days_off.set(Seen.of(@timetable(person_id)), first, weekdays)
+}
+
+pub fn Office.give_days_off(self, worker: Worker, weekdays: List<Weekday>, first: Date = march(1)) {
+  @manager.send(@setting(worker.id, weekdays, first))
 }
 
 // Each is a duty, a reply and some days in March, as in "Post asked 10 11".

@@ -5,11 +5,13 @@
 // Nothing here sets a password or an address, since whoever can do that can sign in as anyone, and
 // read what's private to them. People choose their own passwords, by a link that's mailed to them.
 import fields
-import server/backend { After, Staff, Tx }
+import server/backend { After, Now, Staff, Tx }
 import server/members
 import server/password_reset
+import ./access
 import ./account { UserName }
 import ./account_mail
+import ./days_off { Timetable }
 import ./replanning
 import ./roles
 import ./roles { Role }
@@ -38,19 +40,25 @@ pub data Account {
   role: Role,
   standing: Standing,
   may_change: Bool,
+  days_off: Timetable,
+  may_set_days_off: Bool,
 }
 
 pub Account is fields.Fields
 
-export query list(staff: Staff) -> List<Account> {
+export query list(staff: Staff, now: Now) -> List<Account> {
+  db = database.state()
+  today = db.today(now)
   database.members().list().items.map(member => Account {
     id: member.id,
-    name: database.state().name_of(member.id),
+    name: db.name_of(member.id),
     email: member.name,
     role: roles.with_rank(member.role),
     standing: if member.disabled { :left } else if member.invited { :invited } else { :active },
     may_change: member.role < staff.role
       or (member.role == staff.role and staff.role >= Role.admin.rank() and member.id != staff.id),
+    days_off: Timetable(db, member.id, today),
+    may_set_days_off: access.days_off_refusal(staff.id, member.id) is none,
   })
 }
 

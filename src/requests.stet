@@ -12,7 +12,7 @@ import ./wording
 
 // These keep a slip in a year from asking colleagues about thousands of days.
 const max_days = 366
-const max_days_ahead = 731
+pub const max_days_ahead = 731
 
 pub fn check_length(first: Date, last: Date) {
   if last < first {

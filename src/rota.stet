@@ -83,7 +83,9 @@ fn State.bookings(self, date: Date) -> List<Shift> {
   @stand_ins.all().under(date).keys().filter(shift => @stand_ins.get(shift) == :booked)
 }
 
+// Those who are on leave, absent or off.
 fn State.away_on(self, date: Date) -> Set<Text> {
   away = @requests.all_with_key(it => it.open_on, date).values().filter(it => it.is_away())
-  Set.of(away.map(request => copy request.person_id))
+  off = @days_off.all().keys().filter(person_id => @is_off(date, person_id))
+  Set.of(away.map(request => copy request.person_id) + off)
 }

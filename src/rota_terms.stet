@@ -13,7 +13,9 @@ pub spec fn State.is_on_leave(self, date: Date, person_id: Text) -> Bool {
 }
 
 pub spec fn State.is_absent(self, date: Date, person_id: Text) -> Bool {
-  @people.row(person_id)?.has_left == true or @is_on_leave(date, person_id)
+  @people.row(person_id)?.has_left == true
+    or @is_off(date, person_id)
+    or @is_on_leave(date, person_id)
 }
 
 pub spec fn State.can_do(self, date: Date, duty_id: Text, person_id: Text) -> Bool {

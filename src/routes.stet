@@ -7,6 +7,7 @@ import ./account
 import ./account_mail
 import ./calendar
 import ./chasing
+import ./days_off
 import ./decisions
 import ./desk
 import ./duties
@@ -33,6 +34,7 @@ pub fn add(edit router: backend.Router) {
   account.add_routes(edit router)
   calendar.add_routes(edit router)
   chasing.add_routes(edit router)
+  days_off.add_routes(edit router)
   decisions.add_routes(edit router)
   desk.add_routes(edit router)
   duties.add_routes(edit router)

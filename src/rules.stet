@@ -18,6 +18,7 @@ pub State is saved_state.Stored {
       time_zone: _,
       closed_days: _,
       people,
+      days_off,
       duties,
       requests,
       notes,
@@ -38,6 +39,17 @@ pub State is saved_state.Stored {
       is_manager or (only_own_name and same_duties and after.has_workdays_of(before)),
     )
     proved require kept_department
+
+    kept_days_off = tx.keeps_rule(
+      "only a manager sets days off, and never their own",
+      days_off.all_changes(before.days_off, (id, _, _) => is_manager and id != user_id),
+    )
+    proved require kept_days_off
+
+    tx.guard_rule(
+      "past days keep the days off that they had",
+      days_off.all_changes(before.days_off, (_, was, now) => past(was, today) == past(now, today)),
+    )
 
     kept_names = tx.keeps_rule(
       "no renaming or invitation gives someone a colleague's name",
@@ -140,7 +152,11 @@ pub State is saved_state.Stored {
       books_soundly(before, after, dates, after.today(tx.now)),
     )
     tx.guard_rule(
-      "only sickness, a leaver or a changed duty can open a gap",
+      "nobody is asked or counted on for their day off",
+      spares_days_off(before, after, after.today(tx.now)),
+    )
+    tx.guard_rule(
+      "only sickness, new days off, a leaver or a changed duty can open a gap",
       is_upheaval(before, after) or dates.all(date => opens_no_gap(before, after, date)),
     )
     tx.guard_rule(
@@ -177,6 +193,10 @@ fn touched_days(before: State, after: State) -> List<Date> {
   })
 
   dates.into_list()
+}
+
+fn past(history: List<DaysOff>?, today: Date) -> List<DaysOff> {
+  (history else []).filter(it => it.first < today)
 }
 
 // An admin whom ADMIN_EMAIL adds makes their own row, and has to get in whatever names are taken.
@@ -216,11 +236,29 @@ fn approves_with_cover(before: State, after: State) -> Bool {
 // Past days are left as they were, even if someone who was booked then has since left.
 fn books_soundly(before: State, after: State, touched: [Date], today: Date) -> Bool {
   var dates = Set.of(touched)
-  if is_upheaval(before, after) or after.duties.size() < before.duties.size() {
+  if is_upheaval(before, after)
+      or after.duties.size() < before.duties.size()
+      or not after.has_days_off_of(before) {
     for (date, _, _) in after.stand_ins.all().from(today).keys() { dates.add(date) }
   }
 
   dates.into_list().all(date => date < today or after.has_sound_bookings(date))
+}
+
+// A no is remembered, even for what has since become a day off.
+fn spares_days_off(before: State, after: State, today: Date) -> Bool {
+  after.stand_ins.all_changes(before.stand_ins, (shift, _, _) => spares(after, shift, today))
+    and after.days_off.all_changes(before.days_off, (person_id, _, _) => {
+      shifts = after.stand_ins.all_with_key(it => it.person, person_id).keys()
+      shifts.all(shift => spares(after, shift, today))
+    })
+}
+
+fn spares(db: State, shift: Shift, today: Date) -> Bool {
+  (date, _, person_id) = shift
+  date < today
+    or not db.is_off(date, person_id)
+    or db.stand_ins.get(shift) is none | some(:declined)
 }
 
 fn keeps_bookings(before: State, after: State) -> Bool {
@@ -244,7 +282,12 @@ fn opens_no_gap(before: State, after: State, date: Date) -> Bool {
     .all_with_key(it => it.open_on, date)
     .to_list()
     .any(((id, request)) => request.status is :unplanned and not before.requests.has(id))
+  has_same_people_off = after.days_off.all_changes(
+    before.days_off,
+    (id, _, _) => after.is_off(date, id) == before.is_off(date, id),
+  )
   has_new_sickness
+    or not has_same_people_off
     or not after.is_workday(date)
     or after.is_staffed(date)
     or not before.is_staffed(date)

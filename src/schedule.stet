@@ -3,7 +3,7 @@ import time { Date }
 import ./cover { Day, Need, Plan, Reply, Verdict }
 import ./state { Request, Shift, State }
 
-// The facts have just the saved duties, the people who are away or have left, and the replies.
+// The facts have just the saved duties, the people who are off, away or gone, and the replies.
 pub spec fn describes(facts: Day, db: State, date: Date) -> Bool {
   lists_duties(facts.needs, db)
     and every person_id: Text { facts.absent.has(person_id) == db.is_absent(date, person_id) }
@@ -62,7 +62,16 @@ fn absent_on(db: State, date: Date) -> Set<Text> {
     .filter(((_, request)) => request.is_away())
     .map(((_, request)) => copy request.person_id)
   prove every id: Text { away.has(id) == db.is_on_leave(date, id) }
-  Set.of(leavers(db) + away)
+  Set.of(leavers(db) + off_on(db, date) + away)
+}
+
+pub fn off_on(db: State, date: Date) -> List<Text> {
+  claim every id: Text { result.has(id) == db.is_off(date, id) }
+
+  db.days_off.all()
+    .to_list()
+    .filter(((_, history)) => state.has_day_off(history, date))
+    .map(((id, _)) => copy id)
 }
 
 fn leavers(db: State) -> List<Text> {

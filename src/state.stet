@@ -41,6 +41,9 @@ pub DutyIndexes is store.Indexes<Text, Duty> {
 // Monday is 1.
 pub type Weekday = Int where 1 <= it <= 7
 
+// The weekdays that someone doesn't work, from `first` until their next change.
+pub data DaysOff { first: Date, weekdays: List<Weekday> }
+
 pub type Occasion = Text
   where not it.is_blank() and it.char_count() <= 60, "Name the occasion, in up to 60 characters."
 
@@ -107,6 +110,7 @@ pub type State {
   pub time_zone: Text? = none,  // With none, the department goes by UTC.
   pub closed_days: store.Table<Date, Occasion> = store.Table(),
   pub people: store.Table<Text, Person> = store.Table(),  // by account id
+  pub days_off: store.Table<Text, List<DaysOff>> = store.Table(),  // by account id, earliest first
   pub duties: store.Table<Text, Duty, store.InMemory, DutyIndexes> = store.Table(),  // by id
   // by id
   pub requests: store.Table<Text, Request, store.InMemory, RequestIndexes> = store.Table(),
@@ -129,6 +133,19 @@ pub fn State.today(self, now: Moment) -> Date {
 
 pub fn State.is_workday(self, date: Date) -> Bool {
   @weekdays.has(date.weekday()) and not @closed_days.has(date)
+}
+
+pub fn State.is_off(self, date: Date, person_id: Str) -> Bool {
+  @days_off.get(person_id) is some(history) and has_day_off(history, date)
+}
+
+pub fn has_day_off(history: [DaysOff], date: Date) -> Bool {
+  history.last_where(it => it.first <= date) is some(current)
+    and current.weekdays.has(date.weekday())
+}
+
+pub fn State.has_days_off_of(self, earlier: State) -> Bool {
+  @days_off.all_changes(earlier.days_off, (_, _, _) => false)
 }
 
 pub fn State.has_workdays_of(self, earlier: State) -> Bool {

@@ -318,7 +318,7 @@ test "a stand-in who leaves their own duty empty opens a gap, even if they're a 
   expect rule_broken_by(db, "ed", each(0, as_manager), next => {
     next.stand_ins.remove(cy_on("desk"))
     next.stand_ins.put((march(10), "desk", "ed"), :booked)
-  }) == "only sickness, a leaver or a changed duty can open a gap"
+  }) == "only sickness, new days off, a leaver or a changed duty can open a gap"
 }
 
 test "sickness excuses a gap only on its own days" {
@@ -335,7 +335,7 @@ test "sickness excuses a gap only on its own days" {
     == if day == 10 {
       "nobody is moved off a duty until someone takes it over"
     } else {
-      "only sickness, a leaver or a changed duty can open a gap"
+      "only sickness, new days off, a leaver or a changed duty can open a gap"
     }
 
   expect is_allowed("ed", as_manager, next => next.requests.put("flu", leave("ann", :unplanned)))
@@ -354,4 +354,46 @@ test "only a manager passes over a stand-in for someone else's request" {
   (user_id, role) = (each("ann", "ed"), each(0, as_manager))
   expect is_allowed(user_id, role, db => db.passed_over.put(("ann", "cy"), Moment.epoch()))
     == (user_id == "ann" or role == as_manager)
+}
+
+// March 10 is a Wednesday.
+fn wednesdays_from(day: Int) -> List<DaysOff> { [DaysOff { first: march(day), weekdays: [3] }] }
+
+test "only a manager sets days off, and never their own" {
+  (user_id, role) = (each("cy", "meg"), each(0, as_manager))
+  expect is_allowed(user_id, role, db => db.days_off.put("cy", wednesdays_from(2)))
+    == (user_id == "meg" and role == as_manager)
+}
+
+test "past days keep the days off that they had" {
+  first = each(1, 2)
+  expect is_allowed("meg", as_manager, db => db.days_off.put("cy", wednesdays_from(first)))
+    == (first == 2)
+  var part_time = sample()
+  part_time.days_off.put("cy", wednesdays_from(first))
+  expect is_allowed_from(part_time, "meg", as_manager, db => db.days_off.remove("cy"))
+    == (first == 2)
+}
+
+test "nobody is asked on their day off, or is left with a question or a yes for it" {
+  var db = sample()
+  db.days_off.put("cy", wednesdays_from(2))
+  expect rule_broken_by(db, "ann", 0, next => next.stand_ins.put(cy_on("desk"), :asked))
+    == "nobody is asked or counted on for their day off"
+
+  db = sample()
+  reply = each(Reply.asked, Reply.declined, Reply.accepted, Reply.booked)
+  db.stand_ins.put(cy_on("desk"), reply)
+  expect is_allowed_from(db, "meg", as_manager, next => next.days_off.put("cy", wednesdays_from(2)))
+    == (reply is :declined)
+}
+
+test "new days off excuse a gap only on their own days" {
+  var db = sample()
+  db.duties.put("desk", Duty { name: "Desk", holder_id: "ann", trained_ids: ["ed"] })
+  db.stand_ins.put((march(10), "desk", "ed"), :booked)
+  first = each(10, 11)
+  var after = copy db
+  after.days_off.put("cy", wednesdays_from(first))
+  expect opens_no_gap(sample(), after, march(10)) == (first == 10)
 }

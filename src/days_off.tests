@@ -1,0 +1,151 @@
+import server/scenarios { wait }
+import ./main { play }
+import ./office { Office, Worker, march }
+import ./people { id_of, invited }
+import ./stand_ins
+
+with scenarios
+
+fn april(day: Int) -> Date { Date.of(2027, 4, day) else panic("April has no such day") }
+
+// ## Setting them
+
+test "any manager sets anyone else's days off, and nobody sets their own" {
+  play(() => {
+    office = Office()
+    (flo, flo_id) = invited("Flo", :manager)
+    admin_id = id_of(office.manager, "admin")
+    for (client, person_id) in [
+      (office.ann.client, office.ann.id),
+      (office.ann.client, office.cy.id),
+      (flo, flo_id),
+      (office.manager, admin_id),
+    ] {
+      expect client.send(office.setting(person_id, [5])) fails e and e.kind is :forbidden
+      expect office.timetable(person_id).present.is_empty()
+    }
+
+    flo.send(office.setting(admin_id, [5]))
+    expect office.manager.send(Server.days_off.mine()).present == [5]
+  })
+}
+
+test "days off begin between today and two years ahead" {
+  play(() => {
+    office = Office()
+    for text in ["2027-02-28", "2029-03-02", "9999-12-31"] {
+      first = Date.parse(text) else never
+      expect office.manager.send(office.setting(office.di.id, [5], first)) fails e
+        and e.message == "Choose a first day between today and two years ahead."
+    }
+
+    office.give_days_off(office.di, [5], Date.of(2029, 3, 1) else never)
+  })
+}
+
+test "days off leave at least one of the department's working weekdays" {
+  play(() => {
+    office = Office()
+    expect office.manager.send(office.setting(office.di.id, [1, 2, 3, 4, 5])) fails e
+      and e.message == "Leave them at least one of the department's working days."
+    office.give_days_off(office.di, [7, 6, 5, 4, 3, 2, 2])
+    expect office.timetable(office.di.id).present == [2, 3, 4, 5, 6, 7]
+  })
+}
+
+test "saving replaces whatever was set from its first day on, and leaves earlier days alone" {
+  play(() => {
+    office = Office()
+    di = office.di
+    office.give_days_off(di, [5])
+    office.give_days_off(di, [1], march(8))
+    office.give_days_off(di, [], april(1))
+    expect di.client.send(Server.days_off.mine()) == Timetable {
+      person_id: di.id,
+      present: [5],
+      changes: [
+        Change { first: march(8), weekdays: [1] },
+        Change { first: april(1), weekdays: [] },
+      ],
+    }
+
+    office.give_days_off(di, [2], march(8))
+    expect office.timetable(di.id).changes == [Change { first: march(8), weekdays: [2] }]
+
+    // These are the days that she'd have by then, so no change is left to come.
+    office.give_days_off(di, [5], march(3))
+    expect office.timetable(di.id) == Timetable { person_id: di.id, present: [5], changes: [] }
+
+    office.give_days_off(di, [], march(2))
+    wait(24h)
+    expect office.timetable(di.id) == Timetable { person_id: di.id, present: [], changes: [] }
+  })
+}
+
+test "a manager doesn't replace a change that they haven't seen" {
+  play(() => {
+    office = Office()
+    stale = office.setting(office.di.id, [5])
+    office.give_days_off(office.di, [1], april(1))
+    expect office.manager.send(stale) fails e and e.message.contains("changed")
+    expect office.timetable(office.di.id).changes.size == 1
+  })
+}
+
+// ## Cover
+
+test "nobody is asked or counted as cover on their day off" {
+  play(() => {
+    office = Office()
+    office.give_days_off(office.cy, [5])
+    _ = office.ann.ask(11, 12)
+    expect office.cy.favors() == ["Reception asked 11"]
+    expect office.di.favors() == ["Reception asked 12"]
+    expect office.stage(office.ed.ask(12, 12)) is :uncoverable
+  })
+}
+
+test "a holder's days off are covered 14 days ahead, and on any later day that a request touches" {
+  play(() => {
+    office = Office()
+    office.give_days_off(office.ann, [5])
+    expect office.cy.favors() == ["Reception asked 5 12"]
+    _ = office.di.ask(19, 19)
+    expect office.cy.favors() == ["Reception asked 5 12 19"]
+    expect office.stage(office.bo.ask(26, 26)) is :uncoverable
+  })
+}
+
+test "someone who is booked on a new day off is let off, and the leave stays approved" {
+  play(() => {
+    office = Office()
+    id = office.grant(office.ann, 11, 12)
+    office.give_days_off(office.cy, [5])
+    expect office.stage(id) is :approved
+    expect office.cy.favors() == ["Reception booked 11"]
+    expect office.di.favors() == ["Reception asked 12"]
+  })
+}
+
+test "waiting requests are planned afresh" {
+  play(() => {
+    office = Office()
+    id = office.ann.ask(12, 12)
+    if each(false, true) { office.cy.say(:accept) }
+    office.give_days_off(office.cy, [5])
+    expect office.cy.favors().is_empty() and office.di.favors() == ["Reception asked 12"]
+    expect office.stage(id) is :finding_cover
+  })
+}
+
+test "taking back a no doesn't get someone asked on their day off" {
+  play(() => {
+    office = Office()
+    _ = office.ed.ask(12, 12)
+    office.cy.say(:decline)
+    office.give_days_off(office.cy, [5])
+    favor = office.cy.client.send(Server.stand_ins.mine())[0]
+    office.cy.client.send(Server.stand_ins.answer(Seen.of(favor), favor.dates, :reconsider))
+    expect office.cy.favors().is_empty()
+  })
+}
