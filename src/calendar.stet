@@ -78,8 +78,10 @@ fn describe(db: State, facts: Day, date: Date, today: Date, is_real: Bool) -> Ca
     date,
     is_requested: false,
     closed_for: db.closed_days.get(date),
-    away: names(db, id => facts.absent.has(id)),
-    hoping_for_leave: names(db, id => facts.hoping_for_leave.has(id) and not facts.absent.has(id)),
+    away: db.staff_names(id => facts.absent.has(id)),
+    hoping_for_leave: db.staff_names(
+      id => facts.hoping_for_leave.has(id) and not facts.absent.has(id)
+    ),
     cover: if date >= today and db.is_workday(date) { Cover(db, facts, is_real) } else { none },
   }
 }
@@ -114,18 +116,9 @@ fn Cover.new(db: State, facts: Day, is_real: Bool) -> Cover {
 fn Shortage.new(db: State, facts: Day, needs: [Need]) -> Shortage {
   Shortage {
     duties: needs.map(need => db.duty_name(need.duty_id)),
-    people: names(
-      db,
+    people: db.staff_names(
       id => not facts.absent.has(id)
-        and needs.any(need => need.holder_id == id or need.trained_ids.has(id)),
+        and needs.any(need => need.holder_id == id or need.trained_ids.has(id))
     ),
   }
-}
-
-fn names(db: State, is_wanted: fn(Str) -> Bool) -> List<Text> {
-  db.people.all()
-    .keys()
-    .filter(id => is_wanted(id) and db.is_employed(id))
-    .map(id => db.name_of(id))
-    .sorted()
 }

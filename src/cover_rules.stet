@@ -1,5 +1,5 @@
 // The rules of cover, as they're proved of every mutation and job. rules.stet also checks each of
-// them as the server runs, by separate code, except the one about opening a day. None of this is
+// them as the server runs, by separate code, except the two about making a day uncoverable. None of this is
 // built into the program.
 part of state
 
@@ -52,6 +52,15 @@ spec fn keeps_days_covered(before: State, after: State) -> Bool {
   every date: Date {
     if before.is_covered(date) and after.is_workday(date) {
       after.is_covered(date) or excuses_gap(before, after, date)
+    }
+  }
+}
+
+// Rule 17.
+spec fn keeps_days_coverable(before: State, after: State) -> Bool {
+  every date: Date, person_id: Text {
+    if after.is_off(date, person_id) != before.is_off(date, person_id) and after.is_workday(date) {
+      after.can_be_filled(date) or not before.can_be_filled(date)
     }
   }
 }

@@ -5,7 +5,9 @@ import server/backend { Now, Staff, Tx, User }
 import ./access
 import ./replanning
 import ./requests
+import ./schedule
 import ./state { DaysOff, State, Weekday }
+import ./wording
 
 pub data Change { key first: Date, weekdays: List<Weekday> }
 
@@ -48,8 +50,45 @@ export mutation set(
   }
 
   seen.check_unchanged(Timetable(db, person_id, today))
+  check_can_be_spared(db, person_id, first, weekdays, today)
   save(edit db, person_id, first, weekdays)
   replanning.replan_all(edit db, edit tx)
+}
+
+// Only a day on which the person would be off can become uncoverable.
+fn check_can_be_spared(db: State, person_id: Str, first: Date, weekdays: [Weekday], today: Date) {
+  for date in days_to_check(db, first) {
+    if not db.is_workday(date) or not weekdays.has(date.weekday()) { continue }
+    on_leave = schedule.on_approved_leave(db, date)
+    if schedule.can_fill_without(db, date, on_leave + [person_id]) { continue }
+    if not schedule.can_fill_without(db, date, on_leave) { continue }
+    off = schedule.off_on(db, date) + [person_id]
+    fail calls.invalid(
+      "{wording.day(date, today)} would be uncoverable, with {who_is_out(db, off, on_leave)}. Train someone else, or choose other days."
+    )
+  }
+}
+
+fn who_is_out(db: State, off: [Text], on_leave: [Text]) -> Text {
+  resting: Text = "{wording.list(db.staff_names(id => off.has(id)))} off"
+  away = db.staff_names(id => on_leave.has(id) and not off.has(id))
+  if away.is_empty() { resting } else { "{resting} and {wording.list(away)} on approved leave" }
+}
+
+// Days off have no end, but once all approved leave is over and everyone's last change has begun,
+// each week is like the one before. So a later day only has to be checked if the same day of the
+// week before was closed. These are in order.
+fn days_to_check(db: State, first: Date) -> List<Date> {
+  last = last_irregular_day(db, first)
+  after_closures =
+    db.closed_days.all().keys().filter(it => it > last).filter_map(it => it.plus_days(7))
+  first.through(last.plus_days(7) else panic("nothing is planned that far ahead")) + after_closures
+}
+
+fn last_irregular_day(db: State, first: Date) -> Date {
+  changes = db.days_off.all().values().flat_map(history => history.map(it => it.first))
+  ends = db.requests.all().values().filter(it => it.status is :approved).map(it => it.last)
+  max(first, (changes + ends).max() else first)
 }
 
 const week: List<Weekday> = [1, 2, 3, 4, 5, 6, 7]

@@ -1,8 +1,14 @@
+import tasks
+import test_tabs
 import server/scenarios { wait }
+import ./absences
+import ./calendar { shown_on }
 import ./main { play }
+import ./notices { mail_from }
 import ./office { Office, Worker, march }
 import ./people { id_of, invited }
 import ./stand_ins
+import ./workdays
 
 with scenarios
 
@@ -147,5 +153,84 @@ test "taking back a no doesn't get someone asked on their day off" {
     favor = office.cy.client.send(Server.stand_ins.mine())[0]
     office.cy.client.send(Server.stand_ins.answer(Seen.of(favor), favor.dates, :reconsider))
     expect office.cy.favors().is_empty()
+  })
+}
+
+// ## Changes that would make a day uncoverable
+
+fn refusal(day: Str, people: Str) -> Text {
+  "{day} would be uncoverable, with {people}. Train someone else, or choose other days."
+}
+
+test "days off are refused if approved leave relies on the person, and sickness plays no part"
+    with test_tabs {
+  play(() => {
+    office = Office()
+    _ = office.grant(office.bo, 12, 12)
+    wait(1m)
+    expect mail_from(() => {
+      expect office.manager.send(office.setting(office.ann.id, [5])) fails e
+        and e.message == refusal("Fri, Mar 12", "Ann off and Bo on approved leave")
+    }).is_empty()
+
+    expect office.timetable(office.ann.id).present.is_empty()
+    expect office.ann.favors() == ["Payroll booked 12"]
+
+    _ = office.manager.send(Server.absences.record(office.bo.id, march(5), march(19), ""))
+    office.give_days_off(office.ann, [5], march(13))
+    expect shown_on(office.manager.open_tab("/calendar"), 19).starts_with("Uncoverable")
+  })
+}
+
+test "days off are checked against everyone's changes to come, and without those that they replace" {
+  play(() => {
+    office = Office()
+    (cy, ed) = (office.cy, office.ed)
+    office.give_days_off(ed, [1], march(8))
+    expect office.manager.send(office.setting(cy.id, [1], april(1))) fails e
+      and e.message == refusal("Mon, Apr 5", "Cy and Ed off")
+    office.give_days_off(ed, [], april(1))
+    office.give_days_off(cy, [1], april(1))
+    expect office.manager.send(office.setting(ed.id, [1], march(15))) fails again
+      and again.message == refusal("Mon, Apr 5", "Cy and Ed off")
+  })
+}
+
+test "a clash is found however far ahead it is, and however many closed days hide it" {
+  play(() => {
+    office = Office()
+    office.give_days_off(office.ed, [4], Date.of(2029, 3, 1) else never)
+    for text in ["2029-03-01", "2029-03-08", "2029-03-15", "2029-03-29", "9999-12-31"] {
+      office.manager.send(Server.workdays.close(Date.parse(text) else never, "Fair"))
+    }
+
+    expect office.manager.send(office.setting(office.cy.id, [4])) fails e
+      and e.message == refusal("Thu, Mar 22, 2029", "Cy and Ed off")
+  })
+}
+
+test "a day that was already uncoverable doesn't stop a change" {
+  play(() => {
+    office = Office()
+    for worker in [office.ed, office.cy] {
+      office.manager.send(Server.people.set_disabled(worker.id, true))
+    }
+
+    office.give_days_off(office.bo, [5])
+  })
+}
+
+test "two changes that can't both be made arrive together, and only one succeeds" {
+  play(() => {
+    office = Office()
+    managers = [copy office.manager, invited("Flo", :manager).0]
+    bos = office.bo.ask(12, 12)
+    office.all_accept()
+    rival = each(office.approval(bos), office.setting(office.bo.id, [5]))
+    changes = [office.setting(office.ann.id, [5]), rival]
+    simulate(only: [], () => {
+      replies = tasks.map_index(2, i => managers[i].post_call(changes[i]))
+      expect replies.count(reply => reply.status() == 200) == 1
+    })
   })
 }

@@ -10,7 +10,7 @@ import ./requests
 with scenarios
 
 // Returns who was mailed because of a step, and what each was told, without the link.
-fn mail_from<E>(step: fn() fails E) -> List<Text> fails E {
+pub fn mail_from<E>(step: fn() fails E) -> List<Text> fails E {
   since = checkpoint()
   step()
   wait(1m)

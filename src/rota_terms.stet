@@ -48,19 +48,30 @@ pub spec fn State.can_spare(self, date: Date, person_id: Text) -> Bool {
 // Rule 4. The staff could fill every duty, but not without someone who has approved leave that day.
 // Unplanned absences play no part in this.
 pub spec fn State.is_blocked_by_leave(self, date: Date) -> Bool {
-  any people: List<Text> { @is_staffed_by(people) } and every people: List<Text> {
-    if @is_staffed_by(people) {
+  any people: List<Text> { @is_staffed_by(date, people) } and every people: List<Text> {
+    if @is_staffed_by(date, people) {
       any person_id in people { @has_approved_leave(date, person_id) }
     }
   }
 }
 
-// `people` has a different trained person for each duty, and none of them has left.
-pub spec fn State.is_staffed_by(self, people: [Text]) -> Bool {
+// Rule 17. The day isn't uncoverable, leaving unplanned absences aside.
+pub spec fn State.can_be_filled(self, date: Date) -> Bool {
+  any people: List<Text> { @can_rely_on(date, people) }
+}
+
+pub spec fn State.can_rely_on(self, date: Date, people: [Text]) -> Bool {
+  @is_staffed_by(date, people)
+    and every person_id in people { not @has_approved_leave(date, person_id) }
+}
+
+// `people` has a different trained person for each duty, and none of them has left or is off.
+pub spec fn State.is_staffed_by(self, date: Date, people: [Text]) -> Bool {
   duties = @duties.entries()
   people.size == duties.size and every i in 0..people.size {
     (people[i] == duties[i].1.holder_id or duties[i].1.trained_ids.has(people[i]))
       and @people.row(people[i])?.has_left != true
+      and not @is_off(date, people[i])
       and every j in 0..people.size { i == j or people[i] != people[j] }
   }
 }

@@ -172,6 +172,7 @@ pub State is saved_state.Stored {
       proved require keeps_needed_bookings(before, after)
       proved require keeps_days_covered(before, after)
       proved require opens_no_day_blocked_by_leave(before, after, tx.now)
+      proved require keeps_days_coverable(before, after)
     }
   }
 }

@@ -88,16 +88,17 @@ pub fn on_approved_leave(db: State, date: Date) -> List<Text> {
     .map(((_, request)) => copy request.person_id)
 }
 
-// Whether the staff could fill every duty without these people, if nobody else were away.
-pub fn can_fill_without(db: State, away: [Text]) -> Bool {
+// Whether those who work that day could fill every duty without these people, if nobody else were
+// away.
+pub fn can_fill_without(db: State, date: Date, away: [Text]) -> Bool {
   claim result == any people: List<Text> {
-    db.is_staffed_by(people) and every person_id in people { not away.has(person_id) }
+    db.is_staffed_by(date, people) and every person_id in people { not away.has(person_id) }
   }
 
-  facts = Day { needs: needs_of(db), absent: Set.of(leavers(db) + away) }
+  facts = Day { needs: needs_of(db), absent: Set.of(leavers(db) + off_on(db, date) + away) }
   prove every people: List<Text> {
     facts.is_filled_by(people)
-      == (db.is_staffed_by(people) and every person_id in people { not away.has(person_id) })
+      == (db.is_staffed_by(date, people) and every person_id in people { not away.has(person_id) })
   }
 
   plan = facts.plan()

@@ -127,6 +127,15 @@ pub fn State.duty_name(self, duty_id: Str) -> Text { @duties.get(duty_id)?.name 
 
 pub fn State.is_employed(self, person_id: Str) -> Bool { @people.get(person_id)?.has_left == false }
 
+// In alphabetical order, and without those who have left.
+pub fn State.staff_names(self, is_wanted: fn(Str) -> Bool) -> List<Text> {
+  @people.all()
+    .keys()
+    .filter(id => is_wanted(id) and @is_employed(id))
+    .map(id => @name_of(id))
+    .sorted()
+}
+
 pub fn State.today(self, now: Moment) -> Date {
   tzdata.load(@time_zone else "UTC")?.to_local(now).date else time.date(now)
 }

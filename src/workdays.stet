@@ -42,12 +42,12 @@ export mutation set_workweek(
     fail calls.invalid("Choose a time zone from the list.")
   }
 
-  days_off = days_of_leave(db).filter(date => not db.is_workday(date))
+  unworked = days_of_leave(db).filter(date => not db.is_workday(date))
   db.weekdays = workweek.weekdays
   db.time_zone = workweek.time_zone
-  check_opening(db, days_off, db.today(tx.now))
+  check_opening(db, unworked, db.today(tx.now))
   prove every date: Date {
-    if db.is_blocked_by_leave(date) and not (old db).is_workday(date) { days_off.has(date) }
+    if db.is_blocked_by_leave(date) and not (old db).is_workday(date) { unworked.has(date) }
   } by {
     if db.is_blocked_by_leave(date) {
       prove any person_id: Text { db.has_approved_leave(date, person_id) }
@@ -97,17 +97,19 @@ fn days_of_leave(db: State) -> List<Date> {
   dates.into_list().sorted()
 }
 
-// Leave needs no cover on the department's days off, so any that are now worked have to be checked.
-fn check_opening(db: State, days_off: [Date], today: Date) {
-  claim fails == any date in days_off {
+// Leave needs no cover on days that the department doesn't work, so any that are now worked have to
+// be checked.
+fn check_opening(db: State, unworked: [Date], today: Date) {
+  claim fails == any date in unworked {
     date >= today and db.is_workday(date) and db.is_blocked_by_leave(date)
   }
 
-  for date in days_off {
+  for date in unworked {
     if date < today or not db.is_workday(date) { continue }
     away = schedule.on_approved_leave(db, date)
-    if schedule.can_fill_without(db, away) or not schedule.can_fill_without(db, []) { continue }
-    names = away.filter(id => db.is_employed(id)).map(id => db.name_of(id)).sorted()
+    if schedule.can_fill_without(db, date, away) { continue }
+    if not schedule.can_fill_without(db, date, []) { continue }
+    names = db.staff_names(id => away.has(id) and not db.is_off(date, id))
     fail calls.invalid(
       "{wording.day(date, today)} would be uncoverable, with {wording.list(names)} on approved leave. Train someone else, or ask for leave to be withdrawn."
     )

@@ -141,6 +141,26 @@ test "a day is reopened as leave for it is approved, and only one of those succe
   })
 }
 
+test "a day stays closed if approved leave and days off together would make it uncoverable" {
+  play(() => {
+    office = Office()
+    office.manager.send(Server.workdays.close(march(12), "Fair"))
+    _ = (office.grant(office.bo, 11, 12), office.grant(office.di, 11, 12))
+    for worker in [office.ann, office.di] { office.give_days_off(worker, [5]) }
+    expect office.manager.send(Server.workdays.reopen(march(12))) fails e
+      and e.message == refusal("Fri, Mar 12", "Bo")
+  })
+}
+
+test "a weekday that days off alone make uncoverable is added, whoever has leave on it" {
+  play(() => {
+    office = Office()
+    _ = (office.grant(office.ann, 11, 13), office.grant(office.bo, 13, 16))
+    for worker in [office.cy, office.ed] { office.give_days_off(worker, [6]) }
+    expect office.manager.send(adding(6)).weekdays.has(6)
+  })
+}
+
 const five_days = Workweek { weekdays: [1, 2, 3, 4, 5] }
 
 fn adding(weekday: Weekday) -> calls.ExportCall<Workweek> {
