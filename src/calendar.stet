@@ -50,7 +50,7 @@ pub fn as_it_stands(db: State, date: Date, today: Date) -> CalendarDay {
 // The weeks that a request touches. If it's waiting, they're shown as if it were approved.
 pub fn around(db: State, request: Request, today: Date) -> List<Week> {
   weeks(db, request.first, request.last, date => {
-    is_requested = request.first <= date <= request.last
+    is_requested = request.first <= date <= request.last and not db.is_off(date, request.person_id)
     var facts = schedule.day(db, date, today)
     is_real = not is_requested or request.is_away()
     if not is_real { facts = facts.without(request.person_id) }

@@ -14,7 +14,7 @@ pub data Awaited { key person_id: Text, person: Text }
 pub fn replaceable(db: State, request: Request, today: Date) -> List<Awaited> {
   if not db.is_live(request, today) { return [] }
   var found = Set<Text>()
-  for date in db.workdays(max(request.first, today), request.last) {
+  for date in db.workdays(request).filter(it => it >= today) {
     facts = schedule.day(db, date, today).without(request.person_id)
     for key in facts.plan().stand_ins() {
       if facts.replies.get(key) == :asked and can_do_without(facts, key.1) { found.add(key.1) }

@@ -1,6 +1,6 @@
 // The rules of cover, as they're proved of every mutation and job. rules.stet also checks each of
-// them as the server runs, by separate code, except the two about making a day uncoverable. None of this is
-// built into the program.
+// them as the server runs, by separate code, except the two about making a day uncoverable. None of
+// this is built into the program.
 part of state
 
 // Rules 1 and 2 hold of a new server, and each change keeps them.
@@ -28,7 +28,9 @@ spec fn still_books_the_able(before: State, after: State, now: Moment) -> Bool {
 spec fn covers_what_it_approves(before: State, after: State) -> Bool {
   every id: Text, date: Date {
     if after.has_leave(id, :approved, date) and before.requests.row(id)?.status != :approved {
-      after.is_covered(date) or not after.is_workday(date)
+      after.is_covered(date)
+        or not after.is_workday(date)
+        or (after.requests.row(id) is some(request) and after.is_off(date, request.person_id))
     }
   }
 }

@@ -3,6 +3,8 @@ import test_tabs
 import server/scenarios { wait }
 import ./absences
 import ./calendar { shown_on }
+import ./chasing
+import ./desk
 import ./main { play }
 import ./notices { mail_from }
 import ./office { Office, Worker, march }
@@ -232,5 +234,77 @@ test "two changes that can't both be made arrive together, and only one succeeds
       replies = tasks.map_index(2, i => managers[i].post_call(changes[i]))
       expect replies.count(reply => reply.status() == 200) == 1
     })
+  })
+}
+
+// ## Leave
+
+test "a day off isn't counted in a request, and can't hold up its approval" with test_tabs {
+  play(() => {
+    office = Office()
+    office.give_days_off(office.ann, [5])
+    _ = office.manager.send(Server.absences.record(office.bo.id, march(5), march(5), ""))
+    id = office.ann.ask(1, 5)
+    expect office.detail(id).summary.workdays == 4
+    expect office.cy.favors() == ["Reception asked 1 2 3 4", "Reception asked 5 12"]
+    office.cy.say(:accept)
+    tab = office.manager.open_tab("/requests/{id}")
+    expect tab.is_visible("Every duty is filled on every day, and nobody else needs to agree.")
+    tab.click("Approve")
+    expect office.stage(id) is :approved
+  })
+}
+
+test "a request that has only days off and closed days is refused" {
+  play(() => {
+    office = Office()
+    office.give_days_off(office.ann, [5])
+    expect office.ann.ask(19, each(19, 21)) fails e
+      and e.message == "You don't work on any of those days, so you don't need leave."
+  })
+}
+
+test "nobody is asked about someone's day off for the sake of their request" {
+  play(() => {
+    office = Office()
+    office.give_days_off(office.ann, [5])
+    id = office.ann.ask(18, 19)
+    expect office.cy.favors() == ["Reception asked 5 12", "Reception asked 18"]
+    office.all_accept()
+    office.approve(id)
+    expect office.cy.favors() == ["Reception booked 5 12 18"]
+    expect office.manager.send(Server.desk.waiting()).open_days.is_empty()
+  })
+}
+
+test "passing someone over for a request changes nothing on its person's days off" {
+  play(() => {
+    office = Office()
+    office.give_days_off(office.ann, [5])
+    office.manager.send(Server.chasing.pass_over(office.ann.ask(11, 12), office.cy.id))
+    expect office.cy.favors() == ["Reception asked 5 12"]
+    expect office.di.favors() == ["Reception asked 11"]
+  })
+}
+
+test "requests don't clash on a day that either person has off" {
+  play(() => {
+    office = Office()
+    office.give_days_off(office.cy, [5])
+    (cys, eds) = (office.cy.ask(11, 12), office.ed.ask(11, 12))
+    for id in [cys, eds] {
+      expect office.detail(id).clashes.flat_map(it => copy it.dates) == [march(11)]
+    }
+  })
+}
+
+test "approved leave needs cover on a day that its person no longer has off" {
+  play(() => {
+    office = Office()
+    office.give_days_off(office.ed, [5], march(22))
+    id = office.grant(office.ed, 25, 26)
+    office.give_days_off(office.ed, [])
+    expect office.detail(id).summary.workdays == 2 and office.stage(id) is :approved
+    expect office.cy.favors() == ["Post booked 25", "Post asked 26"]
   })
 }

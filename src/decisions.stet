@@ -51,12 +51,14 @@ export mutation decide(
 
 fn check_covered(db: State, request: Request, today: Date) {
   claim succeeds == every date: Date {
-    if request.first <= date <= request.last and db.is_workday(date) {
+    if request.first <= date <= request.last
+        and db.is_workday(date)
+        and not db.is_off(date, request.person_id) {
       db.can_spare(date, request.person_id)
     }
   }
 
-  for date in db.workdays(request.first, request.last) {
+  for date in db.workdays(request) {
     if objection(schedule.plan_with(db, request, date, today).verdict) is some(reason) {
       fail calls.invalid("This can't be approved, since {wording.day(date, today)} {reason}.")
     }

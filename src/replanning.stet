@@ -8,7 +8,8 @@ import ./cover { Day, Need, Plan, Post }
 import ./schedule
 import ./state { Request, Shift, State }
 
-// A duty whose holder has left needs cover with no end, so people are asked only this far ahead.
+// A duty whose holder has left, or has days off, needs cover with no end. So people are asked only
+// this far ahead.
 const vacancy_notice_days = 14
 
 // Only stand-ins have changed, and nobody has been given a yes or a no that they didn't say.
@@ -38,9 +39,9 @@ pub spec fn is_replanned(before: State, after: State, date: Date) -> Bool {
     and if before.is_workday(date) and has_agreed_cover(before, date) { after.is_covered(date) }
 }
 
-// Someone is on leave, and those who have agreed can fill every duty.
+// Someone is on leave who would have worked, and those who have agreed can fill every duty.
 pub spec fn has_agreed_cover(db: State, date: Date) -> Bool {
-  any person_id: Text { db.is_on_leave(date, person_id) }
+  any person_id: Text { db.is_on_leave(date, person_id) and not db.is_off(date, person_id) }
     and any people: List<Text> { db.is_covered_by(date, people) }
 }
 
@@ -113,13 +114,13 @@ pub fn days_in_play(db: State, today: Date) -> List<Date> {
 // Whether the stand-ins that a day needs are asked yet.
 pub fn is_in_play(db: State, date: Date, today: Date) -> Bool {
   claim if db.is_workday(date) and not result {
-    every person_id: Text { not db.is_on_leave(date, person_id) }
+    every person_id: Text { db.is_off(date, person_id) or not db.is_on_leave(date, person_id) }
       and every duty_id: Text, person_id: Text { not db.is_booked(date, duty_id, person_id) }
   }
 
   if not db.is_workday(date) { return false }
   time.days_between(today, date) <= vacancy_notice_days
-    or db.requests.count_by(it => it.open_on, date) > 0
+    or not schedule.requests_touching(db, date).is_empty()
     or schedule.stand_ins(db, date).any(((_, reply)) => reply is :booked)
 }
 

@@ -64,7 +64,7 @@ pub fn Standing.new(id: Str, request: Request) -> Standing {
 }
 
 pub fn Proposal.new(db: State, id: Str, request: Request, today: Date) -> Proposal {
-  stand_ins = db.workdays(request.first, request.last).flat_map(date => {
+  stand_ins = db.workdays(request).flat_map(date => {
     schedule.plan_with(db, request, date, today)
       .stand_ins()
       .map(((duty_id, person_id)) => (date, copy duty_id, copy person_id))
@@ -76,7 +76,7 @@ pub fn Proposal.new(db: State, id: Str, request: Request, today: Date) -> Propos
 fn clashes(db: State, request: Request, today: Date) -> List<Clash> {
   if not db.is_waiting(request, today) { return [] }
   var dates_by_rival = Map<Text, List<Date>>()
-  for date in db.workdays(request.first, request.last) {
+  for date in db.workdays(request) {
     for rival_id in schedule.day(db, date, today).rivals_of(request.person_id) {
       dates_by_rival.get_or_insert(rival_id, []).push(date)
     }
@@ -111,7 +111,7 @@ pub fn Summary.new(db: State, id: Str, request: Request, today: Date) -> Summary
     person: db.name_of(request.person_id),
     first: request.first,
     last: request.last,
-    workdays: db.workdays(request.first, request.last).size,
+    workdays: db.workdays(request).size,
     stage: stage(db, request, today),
     made_at: request.made_at,
   }

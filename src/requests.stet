@@ -34,8 +34,12 @@ fn drafted(db: State, person_id: Str, first: Date, last: Date, now: Moment) -> R
 
   check_length(first, last)
   request = Request { person_id, first, last, status: :pending, made_at: now }
-  if db.workdays(first, last).is_empty() {
+  if not request.days().any(date => db.is_workday(date)) {
     fail calls.invalid("The department is closed then, so you don't need leave.")
+  }
+
+  if db.workdays(request).is_empty() {
+    fail calls.invalid("You don't work on any of those days, so you don't need leave.")
   }
 
   if db.overlap("", request, today) is some(other) {

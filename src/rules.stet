@@ -229,8 +229,7 @@ fn approves_with_cover(before: State, after: State) -> Bool {
   after.requests.all_changes(before.requests, (_, was, now) => {
     request = now else return true
     is_approval = request.status is :approved and was?.status != :approved
-    not is_approval
-      or after.workdays(request.first, request.last).all(date => after.is_staffed(date))
+    not is_approval or after.workdays(request).all(date => after.is_staffed(date))
   })
 }
 

@@ -26,7 +26,7 @@ pub fn day(db: State, date: Date, today: Date) -> Day {
   claim describes(result, db, date) and result.lists_each_duty_once()
 
   var hoping_for_leave = Set<Text>(), passings = List<(Moment, Text)>()
-  for (id, request) in open_requests(db, date) {
+  for (id, request) in requests_touching(db, date) {
     if not db.is_live(request, today) { continue }
     if not request.is_away() { hoping_for_leave.add(request.person_id) }
     for ((_, person_id), at) in db.passed_over.all().under(id).to_list() {
@@ -107,6 +107,11 @@ pub fn can_fill_without(db: State, date: Date, away: [Text]) -> Bool {
   }
 
   plan.verdict is not :uncoverable
+}
+
+// A request doesn't touch its person's days off.
+pub fn requests_touching(db: State, date: Date) -> List<(Text, Request)> {
+  open_requests(db, date).filter(((_, request)) => not db.is_off(date, request.person_id))
 }
 
 fn open_requests(db: State, date: Date) -> List<(Text, Request)> {
@@ -201,7 +206,7 @@ spec fn is_true_to(plan: Plan, db: State, date: Date, without: Text?) -> Bool {
 
 // How the worst of a request's days would stand if it were approved.
 pub fn verdict(db: State, request: Request, today: Date) -> Verdict {
-  db.workdays(request.first, request.last)
+  db.workdays(request)
       .map(date => plan_with(db, request, date, today).verdict)
       .max_by(it => Int(it))
     else :covered

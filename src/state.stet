@@ -163,12 +163,16 @@ pub fn State.has_workdays_of(self, earlier: State) -> Bool {
     and @closed_days.all_changes(earlier.closed_days, (_, _, _) => false)
 }
 
-pub fn State.workdays(self, first: Date, last: Date) -> List<Date> {
+// A request's working days, which leave out its person's days off.
+pub fn State.workdays(self, request: Request) -> List<Date> {
   claim every date: Date {
-    result.has(date) == (first <= date <= last and @is_workday(date))
+    result.has(date)
+      == (request.first <= date <= request.last
+        and @is_workday(date)
+        and not @is_off(date, request.person_id))
   }
 
-  first.through(last).filter(date => @is_workday(date))
+  request.days().filter(date => @is_workday(date) and not @is_off(date, request.person_id))
 }
 
 // A request that hasn't been decided lapses when its first day has passed, or its person has left.

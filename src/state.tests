@@ -226,6 +226,17 @@ test "leave isn't approved on a day that already has a gap, or with only its fir
   expect lacks_cover(db, "ann", "desk")
 }
 
+test "a gap on its person's day off doesn't stop leave from being approved" {
+  var db = sample()
+  db.requests.put("flu", leave("ed", :unplanned))
+  db.requests.put("cy", leave("cy", :pending, 10, 11))
+  first = each(10, 11)
+  db.days_off.put("cy", wednesdays_from(first))
+  approved = leave("cy", :approved, 10, 11)
+  expect is_allowed_from(db, "meg", as_manager, next => next.requests.put("cy", approved))
+    == (first == 10)
+}
+
 fn lacks_cover(db: State, person_id: Str, duty_id: Str) -> Bool {
   rule_broken_by(db, "meg", as_manager, next => approve(edit next, person_id, duty_id))
     == "leave is approved only if every duty is then filled"
