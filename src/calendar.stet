@@ -24,7 +24,8 @@ pub data CalendarDay {
   key date: Date,
   is_requested: Bool,
   closed_for: Text?,
-  away: List<Text>,
+  off: List<Text>,
+  away: List<Text>,  // Nobody is away on their day off, even during their leave.
   hoping_for_leave: List<Text>,
   cover: Cover?,  // A day that's closed or past has none.
 }
@@ -74,11 +75,13 @@ fn weeks(db: State, first: Date, last: Date, describe_day: fn(Date) -> CalendarD
 }
 
 fn describe(db: State, facts: Day, date: Date, today: Date, is_real: Bool) -> CalendarDay {
+  off = schedule.off_on(db, date)
   CalendarDay {
     date,
     is_requested: false,
     closed_for: db.closed_days.get(date),
-    away: db.staff_names(id => facts.absent.has(id)),
+    off: db.staff_names(id => off.has(id)),
+    away: db.staff_names(id => facts.absent.has(id) and not off.has(id)),
     hoping_for_leave: db.staff_names(
       id => facts.hoping_for_leave.has(id) and not facts.absent.has(id)
     ),

@@ -105,3 +105,33 @@ test "a day with a gap says who is really on a duty, and not just who has been a
     expect tab.texts(css("#today small")) == ["Usually Ann", "Cy does it for now", "Usually Ed"]
   })
 }
+
+test "everyone sees who is off, apart from who is away, and even during their leave" {
+  play(() => {
+    office = Office()
+    office.give_days_off(office.cy, [5])
+    _ = (office.grant(office.cy, 4, 5), office.cy.ask(18, 19))
+    id = office.ann.ask(11, 12)
+    tab = office.ed.client.open_tab("/calendar")
+    expect shown_on(tab, 4) == "Covered / Cy away"
+    expect shown_on(tab, 5) == "Covered / Cy off" and shown_on(tab, 19) == "Covered / Cy off"
+
+    anns = office.ann.client.open_tab("/requests/{id}")
+    expect shown_on(anns, 12) == "Needs a yes / Cy off / Ann away / Di on Reception"
+    anns.click("Friday, March 12, 2027")
+    expect anns.is_visible("Off: Cy") and anns.is_visible("Away: Ann")
+  })
+}
+
+test "past days, and those before a change, keep the days off that they had" {
+  play(() => {
+    office = Office()
+    office.give_days_off(office.di, [1])
+    expect office.ed.client.open_tab("/").is_visible("Off: Di")
+    wait(48h)
+    office.give_days_off(office.di, [2], march(9))
+    tab = office.ed.client.open_tab("/calendar")
+    expect [1, 2, 8, 9, 15].map(day => shown_on(tab, day))
+      == ["Di off", "", "Covered / Di off", "Covered / Di off", "Covered"]
+  })
+}

@@ -184,7 +184,8 @@ test "days off are refused if approved leave relies on the person, and sickness 
   })
 }
 
-test "days off are checked against everyone's changes to come, and without those that they replace" {
+test "days off are checked against everyone's changes to come, and without those that they replace"
+    with test_tabs {
   play(() => {
     office = Office()
     (cy, ed) = (office.cy, office.ed)
@@ -193,6 +194,8 @@ test "days off are checked against everyone's changes to come, and without those
       and e.message == refusal("Mon, Apr 5", "Cy and Ed off")
     office.give_days_off(ed, [], april(1))
     office.give_days_off(cy, [1], april(1))
+    tab = office.di.client.open_tab("/calendar?from=2027-03-29")
+    expect shown_on(tab, 29) == "Needs a yes / Ed off / Cy on Post"
     expect office.manager.send(office.setting(ed.id, [1], march(15))) fails again
       and again.message == refusal("Mon, Apr 5", "Cy and Ed off")
   })

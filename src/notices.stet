@@ -4,15 +4,17 @@
 import time { Date }
 import server/saved_state { Tx }
 import ./cover { Reply }
+import ./days_off { Timetable }
 import ./notice_mail { Notice }
 import ./replanning
 import ./schedule
-import ./state { Request, State, Status }
+import ./state { Request, State, Status, Weekday }
 import ./wording
 
 pub fn send(before: State, after: State, edit tx: Tx) {
   today = after.today(tx.now)
   dates = changed_days(before, after, today)
+  tell_of_days_off(before, after, edit tx, today)
   tell_stand_ins(before, after, edit tx, today)
   tell_of_decisions(before, after, edit tx, today)
   tell_of_own_absences(before, after, edit tx, today)
@@ -52,6 +54,24 @@ fn changed_requests(before: State, after: State) -> List<(Text, Request)> {
   })
 
   changed
+}
+
+fn tell_of_days_off(before: State, after: State, edit tx: Tx, today: Date) {
+  _ = after.days_off.all_changes(before.days_off, (person_id, _, _) => {
+    timetable = Timetable(after, person_id, today)
+    if timetable == Timetable(before, person_id, today) { return true }
+    var text: Text = "You now {describe_week(timetable.present)}."
+    for change in timetable.changes {
+      text.add("\nFrom {wording.day(change.first, today)}, you {describe_week(change.weekdays)}.")
+    }
+
+    notice_mail.tell(edit tx, person_id, Notice { subject: "Your days off have changed", text })
+    true
+  })
+}
+
+fn describe_week(off: [Weekday]) -> Text {
+  if off.is_empty() { "work full-time" } else { "have {wording.weekdays(off)} off" }
 }
 
 table stand_in_news(was: Reply?, now: Reply?) -> Literal? {

@@ -159,3 +159,31 @@ test "each mail about a request gives the year just when it isn't this one" {
     for mail in mails { expect mail.contains("{date.year}") == (date.year != 2027) }
   })
 }
+
+test "someone is mailed their days off and each change to come, and hears that they're let off" {
+  play(() => {
+    office = Office()
+    _ = office.grant(office.ann, 11, 12)
+    wait(1m)
+    expect mail_from(() => office.give_days_off(office.cy, [5])).sorted() == [
+      "cy: You now have Fridays off.",
+      "cy: You're no longer needed for Reception on Fri, Mar 12.",
+      "di: Can you cover Reception on Fri, Mar 12?",
+    ]
+    expect mail_from(() => office.give_days_off(office.cy, [7, 1], march(15)))
+      == ["cy: You now have Fridays off. From Mon, Mar 15, you have Mondays and Sundays off."]
+    expect mail_from(() => office.give_days_off(office.cy, [], march(15)))
+      == ["cy: You now have Fridays off. From Mon, Mar 15, you work full-time."]
+    expect mail_from(() => office.give_days_off(office.bo, [])).is_empty()
+  })
+}
+
+test "days off that leave a request with no cover are accepted, and its person hears of it" {
+  play(() => {
+    office = Office()
+    _ = office.ed.ask(26, 26)
+    wait(1m)
+    expect mail_from(() => office.give_days_off(office.cy, [5]))
+      == ["cy: You now have Fridays off.", "ed: Cover can't be found for your leave: Fri, Mar 26."]
+  })
+}

@@ -18,7 +18,7 @@ view CalendarScreen(from: Date? = none) at "/calendar" in Shell {
   <header>
     <hgroup>
       <h1>"Calendar"</h1>
-      <p>"Who is away, and who stands in. Choose a day to see all of its duties."</p>
+      <p>"Who is off or away, and who stands in. Choose a day to see all of its duties."</p>
     </hgroup>
   </header>
   <CoverCalendar weeks={@weeks} today={@me.today}>

@@ -80,6 +80,9 @@ view DayCell(day: CalendarDay, today: Date, on.open) {
     if day.closed_for is some(occasion) {
       <p class="line muted">"Closed for {occasion}"</p>
     } else {
+      for i, name in day.off key i {
+        <p class="line muted"><Icon name={icons.calendar_off}/><span>"{name} off"</span></p>
+      }
       for i, name in day.away key i {
         <p class="line away"><Icon name={icons.user_minus}/><span>"{name} away"</span></p>
       }
@@ -122,6 +125,7 @@ view DaySheet(day: CalendarDay, on.close) {
         </button>
       </div>
       if day.closed_for is some(occasion) { <p>"The department is closed for {occasion}."</p> }
+      if not day.off.is_empty() { <p>"Off: {locale.list(day.off)}"</p> }
       if not day.away.is_empty() { <p>"Away: {locale.list(day.away)}"</p> }
       if not day.hoping_for_leave.is_empty() {
         <p>"Hoping for the day off: {locale.list(day.hoping_for_leave)}"</p>

@@ -57,6 +57,7 @@ view Today(day: CalendarDay) {
   if day.cover is some(planned) {
     if planned.assignments.is_empty() { <p class="muted">"No duties have been listed yet."</p> }
     <Lineup planned={planned}/>
+    if not day.off.is_empty() { <p class="muted">"Off: {locale.list(day.off)}"</p> }
     if not day.away.is_empty() { <p class="muted">"Away: {locale.list(day.away)}"</p> }
   } else {
     <p class="muted">"The department is closed today."</p>
