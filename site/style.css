@@ -34,6 +34,7 @@
 }
 .tick input { margin: 0 }
 .tick:has(:checked) { border-color: var(--primary) }
+.row.days-off { flex-wrap: nowrap }
 
 /* The home screen */
 .home { --gap: 1.25rem }

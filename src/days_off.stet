@@ -34,8 +34,8 @@ export mutation set(
   edit db: State,
   edit tx: Tx,
   seen: Seen<Timetable>,
-  first: Date,
   weekdays: List<Weekday>,
+  first: Date,
 ) {
   (person_id, today) = (seen.value.person_id, db.today(tx.now))
   if access.days_off_refusal(tx.user_id, person_id) is some(reason) { fail calls.forbidden(reason) }

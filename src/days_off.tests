@@ -1,5 +1,5 @@
 import tasks
-import test_tabs
+import test_tabs { css }
 import server/scenarios { wait }
 import ./absences
 import ./calendar { shown_on }
@@ -17,6 +17,31 @@ with scenarios
 fn april(day: Int) -> Date { Date.of(2027, 4, day) else panic("April has no such day") }
 
 // ## Setting them
+
+test "a manager sets days off on the People screen, and the person sees them at home"
+    with test_tabs {
+  play(() => {
+    office = Office()
+    (tab, cys) = (invited("Flo", :manager).0.open_tab("/people"), office.cy.client.open_tab("/"))
+    expect not cys.is_visible("Your days off") and not tab.is_visible("Set days off for Flo")
+    expect tab.is_visible("Set days off for Admin")
+    tab.click("Set days off for Cy")
+    for label in ["Friday", "Monday", "Save"] { tab.click(label) }
+
+    tab.click("Set days off for Cy")
+    for label in ["Friday", "Monday"] { tab.click(label) }
+    tab.type("First day", "2028-01-03")
+    tab.click("Save")
+    lines: List<Text> = ["Monday and Friday off", "From Mon, Jan 3, 2028: Full-time"]
+    expect tab.texts(css("tbody tr:nth-child(4) .timetable div")) == lines
+    wait(5s)
+    expect cys.texts(css("#my-days-off .timetable div")) == lines
+
+    tab.click("Set days off for Ed")
+    for label in ["Friday", "Save"] { tab.click(label) }
+    expect tab.is_visible(refusal("Fri, Mar 5", "Cy and Ed off"))
+  })
+}
 
 test "any manager sets anyone else's days off, and nobody sets their own" {
   play(() => {

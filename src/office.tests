@@ -97,7 +97,7 @@ pub fn Office.setting(
   weekdays: List<Weekday>,
   first: Date = march(1),
 ) -> calls.ExportCall<()> {
-  Server.days_off.set(Seen.of(@timetable(person_id)), first, weekdays)
+  Server.days_off.set(Seen.of(@timetable(person_id)), weekdays, first)
 }
 
 pub fn Office.give_days_off(self, worker: Worker, weekdays: List<Weekday>, first: Date = march(1)) {

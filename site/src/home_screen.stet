@@ -3,9 +3,11 @@ import icons { Icon }
 import locale
 import ../../src/account
 import ../../src/calendar { CalendarDay }
+import ../../src/days_off
 import ../../src/request_views
 import ../../src/stand_ins
 import ./cover_parts { Lineup }
+import ./days_off_parts { TimetableLines }
 import ./favors { AnsweredFavor, Question }
 import ./layout { Shell }
 import ./managers_desk { ManagersDesk }
@@ -16,6 +18,7 @@ view HomeScreen() at "/" in Shell {
   live today = await Server.calendar.current_day()
   live my_requests = await Server.request_views.mine()
   live my_favors = await Server.stand_ins.mine()
+  live my_week = await Server.days_off.mine()
   live questions = @my_favors.filter(it => it.reply is :asked)
   live answered = @my_favors.filter(it => it.reply is not :asked)
   live coming = @my_requests
@@ -40,6 +43,12 @@ view HomeScreen() at "/" in Shell {
           if @coming.is_empty() { <p class="muted">"You have no time off coming up."</p> }
           <RequestList requests={@coming} shows_names={false}/>
         </section>
+        if not @my_week.present.is_empty() or not @my_week.changes.is_empty() {
+          <section class="card stack" id="my-days-off">
+            <h2>"Your days off"</h2>
+            <TimetableLines timetable={@my_week} today={@me.today}/>
+          </section>
+        }
         <section class="card stack" id="my-cover">
           <h2>"Your cover for others"</h2>
           if @answered.is_empty() { <p class="muted">"You haven't agreed to cover anything."</p> }

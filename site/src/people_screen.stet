@@ -8,6 +8,7 @@ import widgets/toasts
 import ../../src/account
 import ../../src/people { Account }
 import ../../src/roles { Role }
+import ./days_off_parts { DaysOffDialog, TimetableLines }
 import ./layout { Field, PersonName, Shell }
 
 view PeopleScreen() at "/people" in Shell {
@@ -17,11 +18,13 @@ view PeopleScreen() at "/people" in Shell {
     data_table.column("name", "Name"),
     data_table.column("email", "Email"),
     data_table.column("role", "Role"),
+    data_table.column("timetable", "Days off", has_data: false),
     data_table.column("standing", "Account"),
     data_table.actions_column("Actions"),
   ]
   live table = data_table.table(@everyone, person => person.id, @columns, default_sort: "name")
   var is_inviting = false
+  var days_off_id: Text? = none
 
   <title>"People"</title>
   <header>
@@ -37,6 +40,18 @@ view PeopleScreen() at "/people" in Shell {
       match field {
         "name" => <PersonName name={person.name}/>
         "role" => "{role_label(person.role)}"
+        "timetable" => <div class="row days-off">
+          <TimetableLines timetable={person.days_off} today={@me.today}/>
+          if person.may_set_days_off {
+            <button
+              class="ghost icon"
+              aria-label="Set days off for {person.name}"
+              on.click={@days_off_id = person.id}
+            >
+              <Icon name={icons.pencil}/>
+            </button>
+          }
+        </div>
         "standing" => match person.standing {
           :active => <span class="status success">"Active"</span>
           :invited => <span class="status warning">"Invited"</span>
@@ -49,6 +64,14 @@ view PeopleScreen() at "/people" in Shell {
   </data_table.DataTable>
   if @is_inviting {
     <InviteDialog is_admin={@me.is_admin} on.close={@is_inviting = false}/>
+  }
+  if @everyone.first_where(person => person.id == @days_off_id) is some(person) {
+    <DaysOffDialog
+      name={person.name}
+      timetable={person.days_off}
+      today={@me.today}
+      on.close={@days_off_id = none}
+    />
   }
 }
 
