@@ -6,12 +6,24 @@ import ./replanning
 import ./state { Duty, DutyName, State }
 
 pub data Colleague { key id: Text, name: Text, has_left: Bool }
-pub data Details { name: DutyName, holder_id: Text, trained_ids: List<Text> = [] }
+
+pub data Details {
+  name: DutyName,
+  holder_id: Text,
+  trained_ids: List<Text> = [],
+  partner_id: Text? = none,
+}
+
 pub data ListedDuty { key id: Text, details: Details }
 pub data Roster { duties: List<ListedDuty>, people: List<Colleague> }
 
 fn Details.new(duty: Duty) -> Details {
-  Details { name: duty.name, holder_id: duty.holder_id, trained_ids: duty.trained_ids }
+  Details {
+    name: duty.name,
+    holder_id: duty.holder_id,
+    trained_ids: duty.trained_ids,
+    partner_id: duty.partner_id,
+  }
 }
 
 export query roster(_user: User, db: State) -> Roster {
@@ -58,7 +70,7 @@ fn saved_duty(db: State, id: Str) -> Duty {
 
 // Returns the duty to save under `id`, or tells the manager what's wrong with it.
 fn checked(db: State, id: Str, details: Details) -> Duty {
-  Details { name, holder_id, trained_ids } = details
+  Details { name, holder_id, trained_ids, partner_id } = details
 
   // A leaver's duty stays in their name until it has a new holder, and may need other stand-ins.
   is_new_holder = db.duties.get(id)?.holder_id != holder_id
@@ -70,6 +82,16 @@ fn checked(db: State, id: Str, details: Details) -> Duty {
     fail calls.invalid("Choose stand-ins from the list of people.")
   }
 
+  if partner_id is some(person_id) {
+    if person_id == holder_id or not trained_ids.has(person_id) {
+      fail calls.invalid("Choose a partner from the others who can do it.")
+    }
+
+    if db.duties.get(id)?.partner_id != person_id and not db.is_employed(person_id) {
+      fail calls.invalid("Choose a partner who works here.")
+    }
+  }
+
   for row in db.duties.all() {
     if row.key() == id { continue }
     other = row.value()
@@ -77,11 +99,8 @@ fn checked(db: State, id: Str, details: Details) -> Duty {
       fail calls.invalid("There's already a duty called {other.name}.")
     }
 
-    if other.holder_id == holder_id {
-      fail calls.invalid(
-        "{db.name_of(holder_id)} already holds {other.name}, and nobody does two duties in a day."
-      )
-    }
+    check_is_not_on(db, other, holder_id)
+    if partner_id is some(person_id) { check_is_not_on(db, other, person_id) }
   }
 
   var others = List<Text>()
@@ -89,5 +108,13 @@ fn checked(db: State, id: Str, details: Details) -> Duty {
     if person_id != holder_id and not others.has(person_id) { others.push(person_id) }
   }
 
-  Duty { name, holder_id, trained_ids: others }
+  Duty { name, holder_id, trained_ids: others, partner_id }
+}
+
+fn check_is_not_on(db: State, duty: Duty, person_id: Str) {
+  if duty.holder_id != person_id and duty.partner_id != person_id { return }
+  verb = if duty.holder_id == person_id { "holds" } else { "shares" }
+  fail calls.invalid(
+    "{db.name_of(person_id)} already {verb} {duty.name}, and nobody does two duties in a day."
+  )
 }

@@ -113,3 +113,59 @@ test "whoever has left, each duty can keep its people, and no other can be hande
     }
   })
 }
+
+// ## Partners
+
+test "a manager names a duty's partner, and later ends the job share" with test_tabs {
+  play(() => {
+    office = Office()
+    tab = office.manager.open_tab("/duties")
+    tab.click("Edit Reception")
+    expect tab.texts(css("#partner option")) == ["Nobody", "Cy", "Di"]
+    tab.type("Job share partner", "Di")
+    tab.click("Save")
+    expect office.bo.client.open_tab("/duties").texts(css("td.partner :is(.name, .muted)"))
+      == ["Di", "None", "None"]
+
+    tab.click("Edit Reception")
+    tab.type("Job share partner", "Nobody")
+    tab.click("Save")
+    expect office.duty("Reception").details.partner_id is none
+  })
+}
+
+test "a partner is trained for the duty, and nobody holds or shares more than one" {
+  play(() => {
+    office = Office()
+    (flo_id, post) = (invited("Flo", :manager).1, office.duty("Post"))
+    office.share("Reception", office.di)
+    handover = Edit.of(post.details, Details { ..post.details, holder_id: office.di.id })
+    for (change, message) in [
+      (Server.duties.update(post.id, handover), "Di already shares Reception, and"),
+      (office.sharing("Payroll", office.ann.id), "Ann already holds Reception, and"),
+      (office.sharing("Post", flo_id), "Choose a partner from the others who can do it."),
+      (office.sharing("Post", office.ed.id), "Choose a partner from the others who can do it."),
+    ] {
+      expect office.manager.send(change) fails e and e.message.starts_with(message)
+    }
+
+    office.share("Post", office.cy)
+    expect office.manager.send(office.sharing("Reception", office.cy.id)) fails e
+      and e.message == "Cy already shares Post, and nobody does two duties in a day."
+  })
+}
+
+test "a partner who has left can be kept, but a leaver can't be named" with test_tabs {
+  play(() => {
+    office = Office()
+    office.share("Reception", office.di)
+    for worker in [office.cy, office.di] {
+      office.manager.send(Server.people.set_disabled(worker.id, true))
+    }
+
+    office.train("Reception", [office.cy.id, office.di.id, office.bo.id])
+    expect office.manager.open_tab("/duties").texts(css("td.partner .badge")) == ["Di has left"]
+    expect office.manager.send(office.sharing("Reception", office.cy.id)) fails e
+      and e.message == "Choose a partner who works here."
+  })
+}

@@ -35,8 +35,8 @@ fn State.is_left_undone(self, shift: Shift) -> Bool {
   (date, duty_id, person_id) = shift
   duty = @duties.get(duty_id) else return false
   (booked, away) = (@bookings(date), @away_on(date))
-  is_on_own_duty = @duties.find(it => it.holder, person_id) is some((own_id, _))
-    and not booked.any(it => it.1 == own_id)
+  is_on_own_duty =
+    @own_duty(date, person_id) is some(own_id) and not booked.any(it => it.1 == own_id)
 
   @is_workday(date)
     and not booked.any(it => it.1 == duty_id)
@@ -52,8 +52,7 @@ fn State.empties_no_duty(self, earlier: State, date: Date) -> Bool {
   (was, now) = (@on_duty(earlier.bookings(date), date), @on_duty(@bookings(date), date))
   was.size <= now.size and was.all((duty_id, person_id) => {
     now.has(duty_id)
-      or (@duties.find(it => it.holder, person_id) is some((own_id, _))
-        and now.get(own_id) == person_id)
+      or (@own_duty(date, person_id) is some(own_id) and now.get(own_id) == person_id)
   })
 }
 
@@ -73,6 +72,11 @@ fn State.on_duty(self, bookings: [Shift], date: Date) -> Map<Text, Text> {
   }
 
   people
+}
+
+fn State.own_duty(self, _date: Date, person_id: Str) -> Text? {
+  (duty_id, duty) = try @duties.find(it => it.holder, person_id)
+  if duty.holder_id == person_id { duty_id } else { none }
 }
 
 fn State.is_unbooked_at_work(self, person_id: Str, booked: [Shift], away: Set<Text>) -> Bool {

@@ -29,13 +29,21 @@ pub type DutyName = Text
   where not it.is_blank() and it.char_count() <= 60, "Name the duty, in up to 60 characters."
 
 // `trained_ids` are the others who can do it, in the order that the manager would ask them.
-pub data Duty { name: DutyName, holder_id: Text, trained_ids: List<Text> = [] }
+pub data Duty {
+  name: DutyName,
+  holder_id: Text,
+  trained_ids: List<Text> = [],
+  partner_id: Text? = none,
+} where partner_id is not some(id) or trained_ids.has(id)
 
 pub data DutyIndexes { holder: store.Index<Text> }
 
 pub DutyIndexes is store.Indexes<Text, Duty> {
-  // Nobody is the usual holder of two duties.
-  fn add_keys(edit self, _id: Text, duty: Duty) { @holder.add_unique(duty.holder_id) }
+  // Nobody holds or shares more than one duty.
+  fn add_keys(edit self, _id: Text, duty: Duty) {
+    @holder.add_unique(duty.holder_id)
+    if duty.partner_id is some(partner_id) { @holder.add_unique(partner_id) }
+  }
 }
 
 // Monday is 1.

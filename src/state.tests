@@ -170,6 +170,20 @@ test "nobody is the usual holder of two duties" {
     == (holder_id == "ann")
 }
 
+test "nobody both holds and shares a duty, or shares two" {
+  var db = sample()
+  db.duties.put("desk", Duty {
+    name: "Desk",
+    holder_id: "ann",
+    trained_ids: ["cy"],
+    partner_id: "cy",
+  })
+
+  (holder_id, partner_id) = (each("cy", "di"), each("cy", "ed", "flo"))
+  phones = Duty { name: "Phones", holder_id, trained_ids: [partner_id], partner_id }
+  expect db.duties.has_conflict("phones", phones) == (holder_id == "cy" or partner_id != "flo")
+}
+
 fn cy_on(duty_id: Str) -> Shift { (march(10), Text(duty_id), Text("cy")) }
 
 test "nobody accepts or declines in someone else's name" {

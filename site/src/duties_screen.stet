@@ -13,6 +13,8 @@ data DutyRow {
   name: Text,
   holder: Text,
   is_vacant: Bool,
+  partner: Text,
+  has_partner_left: Bool,
   stand_ins: List<Text>,
   depth: Int,
 }
@@ -21,6 +23,7 @@ DutyRow is fields.Fields
 
 fn DutyRow.new(roster: Roster, duty: ListedDuty) -> DutyRow {
   holder = roster.people.first_where(person => person.id == duty.details.holder_id)
+  partner = roster.people.first_where(person => person.id == duty.details.partner_id)
   stand_ins: List<Text> = duty.details.trained_ids.filter_map(id => {
     roster.people.first_where(person => person.id == id and not person.has_left)?.name
   })
@@ -30,6 +33,8 @@ fn DutyRow.new(roster: Roster, duty: ListedDuty) -> DutyRow {
     name: duty.details.name,
     holder: holder?.name else "",
     is_vacant: holder?.has_left != false,
+    partner: partner?.name else "",
+    has_partner_left: partner?.has_left == true,
     depth: stand_ins.size,
     stand_ins,
   }
@@ -42,6 +47,7 @@ view DutiesScreen() at "/duties" in Shell {
   live columns = [
     data_table.column("name", "Duty"),
     data_table.column("holder", "Usual holder", cell_class: "holder"),
+    data_table.column("partner", "Partner", cell_class: "partner"),
     data_table.column("stand_ins", "Also trained", sortable: false, cell_class: "trained"),
     data_table.column("depth", "Backup", cell_class: "depth"),
     data_table.actions_column("Actions"),
@@ -85,6 +91,13 @@ view DutyCell(row: DutyRow, field: Str) {
       <span class="badge danger">"{row.holder} has left"</span>
     } else {
       <PersonName name={row.holder}/>
+    }
+    "partner" => if row.has_partner_left {
+      <span class="badge danger">"{row.partner} has left"</span>
+    } else if row.partner.is_empty() {
+      <span class="muted">"None"</span>
+    } else {
+      <PersonName name={row.partner}/>
     }
     "stand_ins" => <span class="chips">
       for i, name in row.stand_ins key i { <span class="badge">{name}</span> }

@@ -88,6 +88,11 @@ view DutyFields(edit duty: Draft<Details>, people: List<Colleague>) {
     )
     .map(option_for)
 
+  live possible_partners = people.filter(person => {
+    person.id == @duty.partner_id.text()
+      or (not person.has_left and @chosen.any(option => option.value == person.id))
+  })
+
   <Field label="Name of the duty" value={edit @duty.name} required autocomplete="off"/>
   <label>
     "Usually done by"
@@ -108,5 +113,15 @@ view DutyFields(edit duty: Draft<Details>, people: List<Colleague>) {
       on.change={@duty.trained_ids.set(value.map(option => option.value))}
     />
     <small class="muted">"When there's a choice, they're asked in this order."</small>
+  </div>
+  <div class="field-group">
+    <label for="partner">"Job share partner"</label>
+    <select id="partner" value={edit @duty.partner_id}>
+      <option value="">"Nobody"</option>
+      for person in @possible_partners {
+        <option value={person.id}>{option_for(person).label}</option>
+      }
+    </select>
+    <small class="muted">"One of those who can do it. It's theirs on the holder's days off."</small>
   </div>
 }
