@@ -44,7 +44,7 @@
 - A request that can't be covered can still be sent, in case things change. Nobody is asked about its uncoverable days.
 - A yes is for one duty on one day, whoever's absence needs it, and is final once it's booked for any. It's forgotten within the hour, and usually at once, when none could need it.
 - A holder or a booked stand-in may be asked to move to another duty. Their yes is on hold, and can be taken back, until someone else takes over the first. Meanwhile the calendar shows the move that's proposed, and who is on each duty for now. A holder can be sent back to their own duty without being asked.
-- A no is remembered for that duty and day until it's taken back. Taking it back displaces nobody.
+- A no is remembered for that duty and day until it's taken back, though it isn't shown to a partner who has since become that day's usual holder. Taking it back displaces nobody.
 - The person who asked, or a manager, can pass over a stand-in who hasn't answered. That's refused if there's nobody else to ask. Once everyone who could be asked has been passed over, the question goes to the one whose latest passing over is the oldest, counting every request for that day, and they can be passed over again. Where cover takes several people, the app does without the latest if it can, then the one before, and so on.
 - Going round again never asks someone who has declined. Nor does it put anyone in the place of a colleague who has said yes, while that yes can still be used, even if it's on hold.
 - A request is for whole days, lasts up to 366 of them, begins within two years and has at least one working day that isn't its person's day off. It can't be edited.

@@ -95,11 +95,10 @@ fn Cover.new(db: State, facts: Day, is_real: Bool) -> Cover {
   assignments = List.filled_by(plan.posts.size, i => {
     post = plan.posts[i]
     is_proposed = is_real and rota[i] != post.person_id
-    duty = db.duties.get(post.duty_id) else panic("the plan was made from the saved duties")
     Assignment {
       duty_id: post.duty_id,
-      duty: duty.name,
-      holder: db.name_of(duty.holder_id),
+      duty: db.duty_name(post.duty_id),
+      holder: db.name_of(facts.needs[i].holder_id),
       person: post.person_id.map(id => db.name_of(id)),
       filling: post.filling,
       is_on_hold: is_proposed and post.is_settled() and rota.has(post.person_id),

@@ -336,3 +336,105 @@ test "approved leave needs cover on a day that its person no longer has off" {
     expect office.cy.favors() == ["Post booked 25", "Post asked 26"]
   })
 }
+
+// ## Job shares
+
+// Di has Reception on Fridays, which are Ann's days off.
+fn job_share() -> Office {
+  office = Office()
+  office.share("Reception", office.di)
+  office.give_days_off(office.ann, [5])
+  office
+}
+
+test "a partner is on the duty on the holder's days off, without being asked" with test_tabs {
+  play(() => {
+    office = job_share()
+    expect office.workers().all(worker => worker.favors().is_empty())
+    tab = office.ed.client.open_tab("/calendar")
+    for day in [5, 12, 19, 26] { expect shown_on(tab, day) == "Covered / Ann off" }
+    tab.click("By duty")
+    expect tab.texts(css("tbody tr:nth-child(4) .name")) == ["Ann", "Bo", "Ed"]
+    expect tab.texts(css("tbody tr:nth-child(5) .name")) == ["Di", "Bo", "Ed"]
+  })
+}
+
+test "in a job share, each person's leave needs cover only on their own days" with test_tabs {
+  play(() => {
+    office = job_share()
+    id = office.ann.ask(1, 5)
+    expect office.detail(id).summary.workdays == 4
+    expect office.cy.favors() == ["Reception asked 1 2 3 4"]
+    office.cy.say(:accept)
+    _ = office.manager.send(Server.absences.record(office.bo.id, march(5), march(5), ""))
+    office.approve(id)
+    expect office.ann.ask(19, 19) fails e and e.kind is :invalid
+
+    dis = office.di.ask(18, 19)
+    expect office.cy.favors() == ["Reception booked 1 2 3 4", "Reception asked 19"]
+    expect office.cy.client.open_tab("/").is_visible("Di would like time off.")
+    expect office.approve(dis) fails early and early.message.contains("Mar 19 still needs")
+    tab = office.manager.open_tab("/requests/{dis}")
+    tab.click("Friday, March 19, 2027")
+    expect tab.texts(css("dialog small")) == ["Usually Di"]
+  })
+}
+
+test "on the holder's working days, a partner is an ordinary stand-in" {
+  play(() => {
+    office = job_share()
+    _ = office.ann.ask(11, 12)
+    expect office.di.favors().is_empty()
+    office.cy.say(:decline)
+    expect office.di.favors() == ["Reception asked 11"]
+  })
+}
+
+test "stand-ins are asked if the partner is off too, or has left" {
+  play(() => {
+    office = job_share()
+    if each(false, true) {
+      office.give_days_off(office.di, [5])
+    } else {
+      office.manager.send(Server.people.set_disabled(office.di.id, true))
+    }
+
+    expect office.cy.favors() == ["Reception asked 5 12"]
+  })
+}
+
+test "a partner keeps their days after the holder has left" {
+  play(() => {
+    office = job_share()
+    office.manager.send(Server.people.set_disabled(office.ann.id, true))
+    expect office.cy.favors() == ["Reception asked 1 2 3 4 8 9 10 11 15"]
+  })
+}
+
+test "a partner who was booked elsewhere goes to their own duty, and is never on both" {
+  play(() => {
+    office = Office()
+    office.train("Post", [office.di.id, office.cy.id])
+    office.train("Reception", [office.di.id])
+    office.share("Reception", office.di)
+    _ = office.grant(office.ed, 11, 12)
+    office.give_days_off(office.ann, [5])
+    expect office.di.favors() == ["Post booked 11"] and office.cy.favors() == ["Post asked 12"]
+  })
+}
+
+test "a partner whose answer no longer matters isn't led to think that they're free" {
+  play(() => {
+    office = Office()
+    office.train("Reception", [office.di.id, office.cy.id])
+    office.share("Reception", office.di)
+    _ = (office.grant(office.ann, 11, 12), office.ann.ask(18, 19))
+    office.di.say(:decline)
+    wait(1m)
+    expect mail_from(() => office.give_days_off(office.ann, [5])) == [
+      "ann: You now have Fridays off.",
+      "di: As its partner, you're now the usual holder of Reception on Fri, Mar 12.",
+    ]
+    expect office.di.favors() == ["Reception booked 11", "Reception declined 18"]
+  })
+}

@@ -82,11 +82,21 @@ table stand_in_news(was: Reply?, now: Reply?) -> Literal? {
   _                                | _               => none
 }
 
+// Their yes is no longer needed, but they are.
+fn takes_over(db: State, date: Date, duty_id: Str, person_id: Str) -> Bool {
+  duty = db.duties.get(duty_id) else return false
+  db.holds_as_partner(date, duty, person_id) and not db.is_off(date, person_id)
+}
+
 // Each person gets one mail, with a line for each day.
 fn tell_stand_ins(before: State, after: State, edit tx: Tx, today: Date) {
   var lines = Map<Text, List<Text>>(), asked = Set<Text>()
   _ = after.stand_ins.all_changes(before.stand_ins, ((date, duty_id, person_id), was, now) => {
-    news = stand_in_news(was, now) else return true
+    var news = stand_in_news(was, now) else return true
+    if now is none and takes_over(after, date, duty_id, person_id) {
+      news = "As its partner, you're now the usual holder of"
+    }
+
     duty = if now is none { before.duty_name(duty_id) } else { after.duty_name(duty_id) }
     lines.get_or_insert(person_id, [])
       .push("{news} {duty} on {wording.day(date, today)}{if now == :asked { "?" } else { "." }}")

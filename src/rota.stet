@@ -7,7 +7,7 @@ fn State.is_staffed(self, date: Date) -> Bool {
   booked = @bookings(date)
   var taken = @away_on(date)
   for (duty_id, duty) in @duties.all().to_list() {
-    person_id = booked.first_where(shift => shift.1 == duty_id)?.2 else duty.holder_id
+    person_id = booked.first_where(shift => shift.1 == duty_id)?.2 else @falls_back_to(date, duty)
     is_trained = person_id == duty.holder_id or duty.trained_ids.has(person_id)
     if not is_trained or not @is_employed(person_id) or taken.has(person_id) { return false }
     taken.add(person_id)
@@ -21,7 +21,7 @@ fn State.has_sound_bookings(self, date: Date) -> Bool {
   var taken = @away_on(date), filled = Set<Text>()
   for (_, duty_id, person_id) in @bookings(date) {
     duty = @duties.get(duty_id) else return false
-    if not duty.trained_ids.has(person_id) or not @is_employed(person_id) { return false }
+    if not @is_stand_in(date, duty, person_id) or not @is_employed(person_id) { return false }
     if taken.has(person_id) or filled.has(duty_id) { return false }
     taken.add(person_id)
     filled.add(duty_id)
@@ -40,7 +40,7 @@ fn State.is_left_undone(self, shift: Shift) -> Bool {
 
   @is_workday(date)
     and not booked.any(it => it.1 == duty_id)
-    and not @is_unbooked_at_work(duty.holder_id, booked, away)
+    and not @is_unbooked_at_work(@falls_back_to(date, duty), booked, away)
     and duty.trained_ids.has(person_id)
     and @is_unbooked_at_work(person_id, booked, away)
     and not is_on_own_duty
@@ -60,23 +60,34 @@ fn State.empties_no_duty(self, earlier: State, date: Date) -> Bool {
 fn State.on_duty(self, bookings: [Shift], date: Date) -> Map<Text, Text> {
   away = @away_on(date)
   usable = bookings.filter(((_, duty_id, person_id)) => {
-    is_trained = @duties.get(duty_id) is some(duty) and duty.trained_ids.has(person_id)
+    is_trained = @duties.get(duty_id) is some(duty) and @is_stand_in(date, duty, person_id)
     is_trained and @is_employed(person_id) and not away.has(person_id)
   })
 
   var people = Map.of(usable, ((_, duty_id, person_id)) => (copy duty_id, copy person_id))
   for (duty_id, duty) in @duties.all().to_list() {
-    if not people.has(duty_id) and @is_unbooked_at_work(duty.holder_id, usable, away) {
-      people[duty_id] = duty.holder_id
+    holder_id = @falls_back_to(date, duty)
+    if not people.has(duty_id) and @is_unbooked_at_work(holder_id, usable, away) {
+      people[duty_id] = holder_id
     }
   }
 
   people
 }
 
-fn State.own_duty(self, _date: Date, person_id: Str) -> Text? {
+// The day's usual holder.
+fn State.falls_back_to(self, date: Date, duty: Duty) -> Text {
+  partner_id = duty.partner_id else return duty.holder_id
+  if @is_off(date, duty.holder_id) { partner_id } else { duty.holder_id }
+}
+
+fn State.is_stand_in(self, date: Date, duty: Duty, person_id: Text) -> Bool {
+  duty.trained_ids.has(person_id) and person_id != @falls_back_to(date, duty)
+}
+
+fn State.own_duty(self, date: Date, person_id: Str) -> Text? {
   (duty_id, duty) = try @duties.find(it => it.holder, person_id)
-  if duty.holder_id == person_id { duty_id } else { none }
+  if @falls_back_to(date, duty) == person_id { duty_id } else { none }
 }
 
 fn State.is_unbooked_at_work(self, person_id: Str, booked: [Shift], away: Set<Text>) -> Bool {

@@ -18,6 +18,15 @@ pub spec fn State.is_absent(self, date: Date, person_id: Text) -> Bool {
     or @is_on_leave(date, person_id)
 }
 
+// Rule 8. Wherever a term below speaks of a duty's holder, it means this person.
+pub spec fn State.usual_holder(self, date: Date, duty: Duty) -> Text {
+  if @is_off(date, duty.holder_id) { duty.partner_id else duty.holder_id } else { duty.holder_id }
+}
+
+pub spec fn State.holds(self, date: Date, duty_id: Text, person_id: Text) -> Bool {
+  @duties.row(duty_id) is some(duty) and @usual_holder(date, duty) == person_id
+}
+
 pub spec fn State.can_do(self, date: Date, duty_id: Text, person_id: Text) -> Bool {
   @duties.row(duty_id) is some(duty)
     and (person_id == duty.holder_id or duty.trained_ids.has(person_id))
@@ -35,7 +44,7 @@ pub spec fn State.is_filled_by(self, date: Date, people: [Text]) -> Bool {
 // Each of them is also the duty's holder, or has said yes to it.
 pub spec fn State.is_covered_by(self, date: Date, people: [Text]) -> Bool {
   @is_filled_by(date, people) and every i in 0..people.size {
-    people[i] == @duties.entries()[i].1.holder_id
+    people[i] == @usual_holder(date, @duties.entries()[i].1)
       or @stand_ins.row((date, @duties.entries()[i].0, people[i])) is some(:accepted | :booked)
   }
 }
@@ -90,7 +99,7 @@ pub spec fn State.is_booked(self, date: Date, duty_id: Text, person_id: Text) ->
 pub spec fn State.falls_to(self, date: Date, duty_id: Text, person_id: Text) -> Bool {
   @duties.row(duty_id) is some(duty)
     and (@is_booked(date, duty_id, person_id)
-      or (person_id == duty.holder_id
+      or (person_id == @usual_holder(date, duty)
         and every other: Text { not @is_booked(date, duty_id, other) }))
 }
 
@@ -126,8 +135,8 @@ pub spec fn State.is_deserted_by(self, date: Date, duty_id: Text, person_id: Tex
   @is_workday(date)
     and @duties.row(duty_id) is some(duty)
     and every other: Text { not @is_booked(date, duty_id, other) }
-    and (@is_absent(date, duty.holder_id)
-      or any other: Text { @is_booked(date, other, duty.holder_id) })
+    and (@is_absent(date, @usual_holder(date, duty))
+      or any other: Text { @is_booked(date, other, @usual_holder(date, duty)) })
     and @can_do(date, duty_id, person_id)
     and every other: Text { not @falls_to(date, other, person_id) }
 }
@@ -148,12 +157,9 @@ pub spec fn State.would_have_on(
   person_id: Text,
 ) -> Bool {
   @would_keep(rota, date, duty_id, person_id)
-    or (@duties.row(duty_id)?.holder_id == person_id
-      and not @is_absent(date, person_id)
-      and every other: Text {
-        not @would_keep(rota, date, duty_id, other)
-          and not @would_keep(rota, date, other, person_id)
-      })
+    or (@holds(date, duty_id, person_id) and not @is_absent(date, person_id) and every other: Text {
+      not @would_keep(rota, date, duty_id, other) and not @would_keep(rota, date, other, person_id)
+    })
 }
 
 pub spec fn State.would_keep(
@@ -165,7 +171,7 @@ pub spec fn State.would_keep(
 ) -> Bool {
   rota.is_booked(date, duty_id, person_id)
     and @can_do(date, duty_id, person_id)
-    and @duties.row(duty_id)?.holder_id != person_id
+    and not @holds(date, duty_id, person_id)
 }
 
 pub spec fn State.would_fill(self, rota: State, date: Date, duty_id: Text) -> Bool {
@@ -200,7 +206,7 @@ pub spec fn State.keeps_filled(
 pub spec fn State.sends_back(self, earlier: State, date: Date, people: [Text]) -> Bool {
   every person_id in people {
     any own_id: Text {
-      @duties.row(own_id)?.holder_id == person_id
+      @holds(date, own_id, person_id)
         and @would_have_on(self, date, own_id, person_id)
         and if @would_fill(earlier, date, own_id) {
           any other in people { @would_have_on(earlier, date, own_id, other) }

@@ -5,18 +5,18 @@ import ./state { Request, Shift, State }
 
 // The facts have just the saved duties, the people who are off, away or gone, and the replies.
 pub spec fn describes(facts: Day, db: State, date: Date) -> Bool {
-  lists_duties(facts.needs, db)
+  lists_duties(facts.needs, db, date)
     and every person_id: Text { facts.absent.has(person_id) == db.is_absent(date, person_id) }
     and every key: (Text, Text) {
       facts.replies.get(key) == db.stand_ins.row((date, key.0, key.1))
     }
 }
 
-spec fn lists_duties(needs: [Need], db: State) -> Bool {
+spec fn lists_duties(needs: [Need], db: State, date: Date) -> Bool {
   duties = db.duties.entries()
   needs.size == duties.size and every i in 0..needs.size {
     needs[i].duty_id == duties[i].0
-      and needs[i].holder_id == duties[i].1.holder_id
+      and needs[i].holder_id == db.usual_holder(date, duties[i].1)
       and needs[i].trained_ids == duties[i].1.trained_ids
   }
 }
@@ -35,7 +35,7 @@ pub fn day(db: State, date: Date, today: Date) -> Day {
   }
 
   var facts = Day {
-    needs: needs_of(db),
+    needs: needs_of(db, date),
     absent: absent_on(db, date),
     hoping_for_leave,
     replies: replies_on(db, date),
@@ -45,12 +45,12 @@ pub fn day(db: State, date: Date, today: Date) -> Day {
   facts
 }
 
-fn needs_of(db: State) -> List<Need> {
-  claim lists_duties(result, db)
+fn needs_of(db: State, date: Date) -> List<Need> {
+  claim lists_duties(result, db, date)
 
   db.duties.all().to_list().map(((duty_id, duty)) => Need {
     duty_id,
-    holder_id: duty.holder_id,
+    holder_id: db.holder_on(date, duty),
     trained_ids: duty.trained_ids,
   })
 }
@@ -95,7 +95,7 @@ pub fn can_fill_without(db: State, date: Date, away: [Text]) -> Bool {
     db.is_staffed_by(date, people) and every person_id in people { not away.has(person_id) }
   }
 
-  facts = Day { needs: needs_of(db), absent: Set.of(leavers(db) + off_on(db, date) + away) }
+  facts = Day { needs: needs_of(db, date), absent: Set.of(leavers(db) + off_on(db, date) + away) }
   prove every people: List<Text> {
     facts.is_filled_by(people)
       == (db.is_staffed_by(date, people) and every person_id in people { not away.has(person_id) })

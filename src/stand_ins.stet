@@ -26,17 +26,21 @@ fn favors(db: State, person_id: Str, today: Date) -> List<Favor> {
   var grouped = Map<Text, Favor>()
   for ((date, duty_id, _), reply) in access.own_stand_ins(db, person_id, today) {
     duty = db.duties.get(duty_id) else continue
+
+    // An earlier no would suggest that they aren't on it.
+    if db.holds_as_partner(date, duty, person_id) { continue }
+    holder_id = db.holder_on(date, duty)
     hopefuls: List<Text> = match replanning.wanted(db, date, today).get((duty_id, person_id)) {
       some(:leave_for(people)) if reply is not :booked => people
       else => []
     }
 
-    id: Text = "{duty_id} {reply.name} {hopefuls.join(" ")}"
+    id: Text = "{duty_id} {holder_id} {reply.name} {hopefuls.join(" ")}"
     favor = Favor {
       id,
       duty_id,
       duty: duty.name,
-      holder: db.name_of(duty.holder_id),
+      holder: db.name_of(holder_id),
       depends_on: hopefuls.map(it => db.name_of(it)),
       reply,
     }

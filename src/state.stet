@@ -161,6 +161,16 @@ pub fn has_day_off(history: [DaysOff], date: Date) -> Bool {
     and current.weekdays.has(date.weekday())
 }
 
+// On the holder's days off, a duty's partner is its usual holder.
+pub fn State.holder_on(self, date: Date, duty: Duty) -> Text {
+  if duty.partner_id is some(partner_id) and @is_off(date, duty.holder_id) { return partner_id }
+  duty.holder_id
+}
+
+pub fn State.holds_as_partner(self, date: Date, duty: Duty, person_id: Str) -> Bool {
+  duty.partner_id == person_id and @holder_on(date, duty) == person_id
+}
+
 pub fn State.has_days_off_of(self, earlier: State) -> Bool {
   @days_off.all_changes(earlier.days_off, (_, _, _) => false)
 }

@@ -422,3 +422,22 @@ test "new days off excuse a gap only on their own days" {
   after.days_off.put("cy", wednesdays_from(first))
   expect opens_no_gap(sample(), after, march(10)) == (first == 10)
 }
+
+test "a partner's leave needs cover just on the holder's days off, and they aren't booked then" {
+  var db = sample()
+  desk = Duty { name: "Desk", holder_id: "ann", trained_ids: ["cy"], partner_id: "cy" }
+  db.duties.put("desk", desk)
+  db.requests.put("cy", leave("cy", :pending))
+  db.stand_ins.put(cy_on("desk"), :accepted)
+  first = each(10, 11)
+  db.days_off.put("ann", wednesdays_from(first))
+  expect db.is_staffed(march(10))
+  expect is_allowed_from(
+    db,
+    "meg",
+    as_manager,
+    next => next.requests.put("cy", leave("cy", :approved)),
+  ) == (first == 11)
+  db.stand_ins.put(cy_on("desk"), :booked)
+  expect db.has_sound_bookings(march(10)) == (first == 11)
+}
