@@ -41,8 +41,9 @@ pub spec fn is_replanned(before: State, after: State, date: Date) -> Bool {
 
 // Someone is on leave who would have worked, and those who have agreed can fill every duty.
 pub spec fn has_agreed_cover(db: State, date: Date) -> Bool {
-  any person_id: Text { db.is_on_leave(date, person_id) and not db.is_off(date, person_id) }
-    and any people: List<Text> { db.is_covered_by(date, people) }
+  any person_id: Text {
+    db.is_on_leave(date, person_id) and not db.is_off(date, person_id)
+  } and any people: List<Text> { db.is_covered_by(date, people) }
 }
 
 pub fn replan(edit db: State, edit tx: Tx, dates: [Date]) {
@@ -114,8 +115,9 @@ pub fn days_in_play(db: State, today: Date) -> List<Date> {
 // Whether the stand-ins that a day needs are asked yet.
 pub fn is_in_play(db: State, date: Date, today: Date) -> Bool {
   claim if db.is_workday(date) and not result {
-    every person_id: Text { db.is_off(date, person_id) or not db.is_on_leave(date, person_id) }
-      and every duty_id: Text, person_id: Text { not db.is_booked(date, duty_id, person_id) }
+    every person_id: Text {
+      db.is_off(date, person_id) or not db.is_on_leave(date, person_id)
+    } and every duty_id: Text, person_id: Text { not db.is_booked(date, duty_id, person_id) }
   }
 
   if not db.is_workday(date) { return false }

@@ -38,6 +38,34 @@ test "the rules hold in any department, as duties are edited, people leave and d
   })
 }
 
+test "the rules hold with part-time weeks and job shares, as those change too" with scenarios {
+  set_time_limit(10m)
+  seed = each(24..40)
+  play(() => {
+    var story = Story(seed, has_sickness: true)
+    story.has_part_timers = true
+    story.reorganize()
+    for _ in 0..6 { story.change_days_off() }
+    story.tell(has_upheavals: true)
+  })
+}
+
+test "days off are refused just if they'd make a day uncoverable, and count when a day is opened"
+    with scenarios {
+  set_time_limit(5m)
+  seed = each(0..24)
+  play(() => {
+    var story = Story(seed, has_sickness: true)
+    story.has_part_timers = true
+    story.plan_leave_around_closed_days()
+    for _ in 0..6 { story.change_days_off() }
+    story.set_weekdays([1, 2, 3, 4, 5])
+    for day in story.closed_days.keys() { story.reopen(day) }
+    for _ in 0..10 { story.change_days_off() }
+    story.check(may_open_gap: true)
+  })
+}
+
 test "days are opened unless approved leave alone makes one of them uncoverable" with scenarios {
   set_time_limit(5m)
   seed = each(0..24)
@@ -117,11 +145,31 @@ type Story {
   rng: random.Rng,
   has_sickness: Bool,
   trained: Map<Text, List<Text>>,  // Who can do each duty, beginning with its holder.
+  has_part_timers: Bool = false,
+  partners: Map<Text, Text> = Map(),  // by duty
+  days_off: List<Saving> = [],        // in the order that they were saved
   leavers: Set<Text> = Set(),
   closed_days: Set<Int> = Set(),
   weekdays: List<state.Weekday> = [1, 2, 3, 4, 5],
   today: Int = 1,
   last_seen: Week = Week {},
+}
+
+data Saving { name: Text, first: Int, weekdays: List<state.Weekday> }
+
+fn weekday_of(day: Int) -> Int { (day - 1) % 7 + 1 }
+
+// Who has a day in March off. The latest saving that reaches it decides.
+fn off_on(savings: [Saving], day: Int) -> List<Text> {
+  names.filter(name => {
+    savings.last_where(it => it.name == name and it.first <= day) is some(saving)
+      and saving.weekdays.any(it => it == weekday_of(day))
+  })
+}
+
+fn Story.holder(self, duty: Str, day: Int) -> Text {
+  holder = @trained[duty][0]
+  if off_on(@days_off, day).has(holder) { @partners.get(duty) else holder } else { holder }
 }
 
 fn Story.new(seed: Int, has_sickness: Bool) -> Story {
@@ -171,7 +219,10 @@ fn Story.act(edit self, edit may_open_gap: Bool) {
         == (request.stage is not :ready)
       for day in @days() {
         is_granted = request.stage is :ready and request.first <= day.date <= request.last
-        if is_granted and day.cover is some(planned) { expect planned.verdict is :covered }
+        is_off = day.off.has(request.person)
+        if is_granted and not is_off and day.cover is some(planned) {
+          expect planned.verdict is :covered
+        }
       }
     }
     7 if @has_sickness => {
@@ -265,6 +316,7 @@ fn Story.reorganize(edit self) {
 }
 
 fn Story.upset(edit self) {
+  if @has_part_timers and @rng.below(2) == 0 { return @change_days_off() }
   (duty_name, day) = (duty_names[@rng.below(duty_names.size)], @today + @rng.below(6 - @today))
   match @rng.below(10) {
     0..=3 => @draw_up_duty(duty_name)
@@ -319,16 +371,14 @@ fn Story.set_weekdays(edit self, weekdays: List<state.Weekday>) {
 
 // Makes a call that would open these days, and checks that it's refused just when it should be.
 fn Story.opens<T: Owned>(self, days: [state.Weekday], opening: calls.ExportCall<T>) -> Bool {
-  (trained, leavers) = (@trained.values(), @leavers.keys())
+  trained = @trained.values()
   requests = @office.manager.send(Server.desk.all_requests())
   for day in days.filter(it => it >= @today) {
-    on_leave = requests
-      .filter(it => it.stage is :approved and it.first <= march(day) <= it.last)
-      .map(it => copy it.person)
-    if can_be_filled(trained, leavers) and not can_be_filled(trained, leavers + on_leave) {
+    (out, on_leave) = (@leavers.keys() + off_on(@days_off, day), on_leave_on(requests, day))
+    if can_be_filled(trained, out) and not can_be_filled(trained, out + on_leave) {
       expect @office.manager.send(opening) fails e
         and e.message.contains("Mar {day} would be uncoverable")
-        and names.all(it => e.message.contains(it) == (on_leave.has(it) and not leavers.has(it)))
+        and names.all(it => e.message.contains(it) == (on_leave.has(it) and not out.has(it)))
       return false
     }
   }
@@ -337,16 +387,67 @@ fn Story.opens<T: Owned>(self, days: [state.Weekday], opening: calls.ExportCall<
   true
 }
 
+fn on_leave_on(requests: [Summary], day: Int) -> List<Text> {
+  requests
+    .filter(it => it.stage is :approved and it.first <= march(day) <= it.last)
+    .map(it => copy it.person)
+}
+
+// Gives someone new days off, and checks that it's refused just when it should be. All that a story
+// arranges has begun by March 14, so the rest of the month stands for all later days.
+fn Story.change_days_off(edit self) {
+  who = @rng.below(names.size)
+  first = @today + if @rng.below(3) == 0 { @rng.below(12) } else { 0 }
+  weekdays = @weekdays[..].filter(_ => @rng.below(3) == 0)
+  savings = @days_off + [Saving { name: names[who], first, weekdays }]
+  setting = @office.setting(@workers[who].id, weekdays, march(first))
+  if weekdays == @weekdays {
+    expect @office.manager.send(setting) fails e and e.message.contains("at least one")
+    return
+  }
+
+  requests = @office.manager.send(Server.desk.all_requests())
+  for day in @today..=31 {
+    if @closed_days.has(day) or not @weekdays.any(it => it == weekday_of(day)) { continue }
+    away = @leavers.keys() + on_leave_on(requests, day)
+    out = away + off_on(savings, day)
+    could_be_filled = can_be_filled(@trained.values(), away + off_on(@days_off, day))
+    if could_be_filled and not can_be_filled(@trained.values(), out) {
+      expect @office.manager.send(setting) fails e
+        and e.message.contains("Mar {day} would be uncoverable")
+        and names.all(it => e.message.contains(it) == (out.has(it) and not @leavers.has(it)))
+      return
+    }
+  }
+
+  @office.manager.send(setting)
+  @days_off = savings
+}
+
+fn Story.has_other_duty(self, person: Str, than: Str) -> Bool {
+  @trained.any((duty, people) => {
+    duty != than and (people[0] == person or @partners.get(duty) == person)
+  })
+}
+
 // Adds the duty, or gives it a new holder and new stand-ins.
 fn Story.draw_up_duty(edit self, name: Str) {
   var staff = @staff()
   @rng.shuffle(edit staff)
-  (holder_name, holder) = staff.first_where(((person, _)) => {
-    not @trained.any((duty, people) => duty != name and people[0] == person)
-  }) else return
+  (holder_name, holder) =
+    staff.first_where(((person, _)) => not @has_other_duty(person, than: name)) else return
 
   others = staff.filter(((person, _)) => person != holder_name and @rng.below(2) == 0)
-  details = Details { name, holder_id: holder.id, trained_ids: others.map(it => copy it.1.id) }
+  partner = others.first_where(
+    ((person, _)) => @has_part_timers and not @has_other_duty(person, than: name)
+  )
+  details = Details {
+    name,
+    holder_id: holder.id,
+    trained_ids: others.map(it => copy it.1.id),
+    partner_id: partner?.1.id,
+  }
+
   if @trained.has(name) {
     duty = @office.duty(name)
     _ = @office.manager.send(Server.duties.update(duty.id, Edit.of(duty.details, details)))
@@ -356,6 +457,11 @@ fn Story.draw_up_duty(edit self, name: Str) {
 
   @trained[name] = [holder_name]
   @trained[name].extend(others.map(it => copy it.0))
+  if partner is some((person, _)) {
+    @partners[name] = person
+  } else {
+    _ = @partners.swap_remove(name)
+  }
 }
 
 fn Story.remove_duty(edit self, name: Str) {
@@ -404,8 +510,14 @@ fn Story.checked_week(self) -> Week {
   for day in @days() {
     away =
       requests.filter(it => it.stage is :approved | :unplanned and it.first <= day.date <= it.last)
-    expect Set.of(day.away)
-      == Set.of(away.map(it => copy it.person).filter(name => not @leavers.has(name)))
+    off = off_on(@days_off, day.date.day)
+    expect day.off == off.filter(name => not @leavers.has(name))
+    expect Set.of(day.away) == Set.of(
+      away.map(it => copy it.person).filter(name => not @leavers.has(name) and not off.has(name))
+    )
+    expect week.replies.all(
+      ((name, _, date), reply) => date != day.date or not off.has(name) or reply is :declined
+    )
     expect (day.cover is none) == (day.date.day < @today or @closed_days.has(day.date.day))
     @check_day(day, week.replies, asks_on_gaps: true)
     @check_bookings(day, week.replies, @last_seen.replies)
@@ -419,6 +531,12 @@ fn Story.checked_week(self) -> Week {
   }
 
   for request in requests.filter(is_waiting) {
+    expect request.workdays == request.first.through(request.last).count(date => {
+      @weekdays.any(it => it == date.day)
+        and not @closed_days.has(date.day)
+        and not off_on(@days_off, date.day).has(request.person)
+    })
+
     for day in @office.detail(request.id).weeks[0].days {
       @check_day(day, week.replies, asks_on_gaps: false)
     }
@@ -429,12 +547,13 @@ fn Story.checked_week(self) -> Week {
 
 fn Story.check_day(self, day: CalendarDay, replies: Replies, asks_on_gaps: Bool) {
   planned = day.cover else return
-  var taken = day.away + @leavers.keys()
+  var taken = day.away + day.off + @leavers.keys()
   expect (planned.verdict is :uncoverable) == not can_be_filled(@trained.values(), taken)
   expect planned.assignments.map(it => copy it.duty).sorted() == @trained.keys().sorted()
   for assignment in planned.assignments {
     name = assignment.person else continue
     expect @trained[assignment.duty].has(name) and not taken.has(name)
+    expect (assignment.filling is :holder) == (name == @holder(assignment.duty, day.date.day))
     taken.push(name)
 
     // Whoever a calendar is waiting for has really been asked.
@@ -463,7 +582,7 @@ fn Story.check_bookings(self, day: CalendarDay, replies: Replies, earlier: Repli
     can_still = @can_stand_in(day, name, duty)
     went_back = replies.get((name, duty, day.date)) != :booked
       and @trained.any(
-        (own, trained) => trained[0] == name
+        (own, _) => @holder(own, day.date.day) == name
           and @on_duty(day, were_booked, own) is none
           and not booked.any(it => it.1 == own)
       )
@@ -510,16 +629,19 @@ fn Story.is_sent_back(
 fn Story.on_duty(self, day: CalendarDay, booked: [(Text, Text)], duty: Str) -> Text? {
   usable = booked.filter(it => @can_stand_in(day, it.0, it.1))
   if usable.first_where(it => it.1 == duty) is some((name, _)) { return name }
-  holder = @trained[duty][0]
+  holder = @holder(duty, day.date.day)
   if @is_at_work(day, holder) and not usable.any(it => it.0 == holder) { holder } else { none }
 }
 
 fn Story.can_stand_in(self, day: CalendarDay, name: Str, duty: Str) -> Bool {
-  @trained.get(duty) is some(people) and people[1..].has(name) and @is_at_work(day, name)
+  @trained.get(duty) is some(people)
+    and people[1..].has(name)
+    and name != @holder(duty, day.date.day)
+    and @is_at_work(day, name)
 }
 
 fn Story.is_at_work(self, day: CalendarDay, name: Str) -> Bool {
-  day.cover is not none and not day.away.has(name) and not @leavers.has(name)
+  day.cover is not none and not (day.away + day.off).has(name) and not @leavers.has(name)
 }
 
 fn booked_on(date: Date, replies: Replies) -> List<(Text, Text)> {
