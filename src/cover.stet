@@ -8,7 +8,8 @@ pub type Reply = asked | declined | accepted | booked
 
 pub fn Reply.is_yes(self) -> Bool { self is :accepted | :booked }
 
-// `holder_id` is that day's usual holder, who may be the duty's partner, and so in `trained_ids` too.
+// `holder_id` is that day's usual holder, who may be the duty's partner, and so in `trained_ids`
+// too.
 pub data Need { duty_id: Text, holder_id: Text, trained_ids: List<Text> }
 
 pub data Day {

@@ -24,6 +24,15 @@ spec fn still_books_the_able(before: State, after: State, now: Moment) -> Bool {
   }
 }
 
+// Rule 2, for those who are only asked.
+spec fn still_spares_days_off(before: State, after: State, now: Moment) -> Bool {
+  every shift: Shift {
+    if shift.0 >= after.today(now) and after.asks_on_day_off(shift) {
+      shift.0 >= before.today(now) and before.asks_on_day_off(shift)
+    }
+  }
+}
+
 // Rule 4.
 spec fn covers_what_it_approves(before: State, after: State) -> Bool {
   every id: Text, date: Date {
@@ -55,6 +64,13 @@ spec fn keeps_days_covered(before: State, after: State) -> Bool {
     if before.is_covered(date) and after.is_workday(date) {
       after.is_covered(date) or excuses_gap(before, after, date)
     }
+  }
+}
+
+// Rule 16.
+spec fn keeps_past_days_off(before: State, after: State, now: Moment) -> Bool {
+  every date: Date, person_id: Text {
+    date >= before.today(now) or after.is_off(date, person_id) == before.is_off(date, person_id)
   }
 }
 

@@ -1,9 +1,13 @@
 // Why an approval leaves its days covered. None of this is built into the program.
 part of decisions
 
+spec fn is_requested(db: State, request: Request, date: Date) -> Bool {
+  request.first <= date <= request.last and not db.is_off(date, request.person_id)
+}
+
 // A working day is covered if it's one of the request's, or if it was covered before.
 spec fn is_covered_if_due(before: State, after: State, request: Request, date: Date) -> Bool {
-  if after.is_workday(date) and (request.first <= date <= request.last or before.is_covered(date)) {
+  if after.is_workday(date) and (is_requested(before, request, date) or before.is_covered(date)) {
     after.is_covered(date)
   }
 }
@@ -24,7 +28,7 @@ proof fn approval_is_covered(
   require replanning.invents_nothing(decided, after)
   require every date: Date { replanning.is_no_worse(decided, after, date) }
   require every date: Date {
-    if request.first <= date <= request.last {
+    if is_requested(before, request, date) {
       replanning.is_replanned(decided, after, date)
         and (before.can_spare(date, request.person_id) or not before.is_workday(date))
     }
@@ -45,7 +49,7 @@ proof fn approval_is_covered(
   }
 
   prove every date: Date {
-    if request.first <= date <= request.last and before.is_workday(date) {
+    if is_requested(before, request, date) and before.is_workday(date) {
       replanning.has_agreed_cover(decided, date)
     }
   } by {
@@ -54,16 +58,16 @@ proof fn approval_is_covered(
   }
 
   prove every date: Date {
-    if not (request.first <= date <= request.last) and before.is_covered(date) {
+    if not is_requested(before, request, date) and before.is_covered(date) {
       decided.is_covered(date)
     }
   } by {
-    same_leave_same_cover(before, decided, date)
+    same_absences_same_cover(before, decided, date)
   }
 }
 
-proof fn same_leave_same_cover(before: State, after: State, date: Date) {
+proof fn same_absences_same_cover(before: State, after: State, date: Date) {
   require identical(after, State { ..before, requests: after.requests, notes: after.notes })
-  require every id: Text { after.is_on_leave(date, id) == before.is_on_leave(date, id) }
+  require every id: Text { after.is_absent(date, id) == before.is_absent(date, id) }
   claim after.is_covered(date) == before.is_covered(date)
 }

@@ -91,7 +91,9 @@ pub fn Office.sharing(self, name: Str, partner_id: Text?) -> calls.ExportCall<De
   Server.duties.update(duty.id, Edit.of(duty.details, Details { ..duty.details, partner_id }))
 }
 
-pub fn Office.share(self, name: Str, partner: Worker) { _ = @manager.send(@sharing(name, partner.id)) }
+pub fn Office.share(self, name: Str, partner: Worker) {
+  _ = @manager.send(@sharing(name, partner.id))
+}
 
 pub fn Office.timetable(self, person_id: Str) -> Timetable {
   @manager.send(Server.people.list()).first_where(it => it.id == person_id)?.days_off

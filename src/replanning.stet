@@ -53,12 +53,22 @@ pub fn replan(edit db: State, edit tx: Tx, dates: [Date]) {
     date < (old db).today(tx.now) or is_replanned(old db, db, date)
   }
 
+  claim every shift: Shift {
+    if db.asks_on_day_off(shift) {
+      (old db).asks_on_day_off(shift)
+        and (shift.0 < (old db).today(tx.now) or not dates.has(shift.0))
+    }
+  }
+
   today = db.today(tx.now)
   var done = Set<Date>()
   for at, day in dates {
     invariant invents_nothing(old db, db)
     invariant every date: Date { has_reached(old db, db, date, done.has(date)) }
     invariant every i in 0..at { dates[i] < today or done.has(dates[i]) }
+    invariant every shift: Shift {
+      if db.asks_on_day_off(shift) { (old db).asks_on_day_off(shift) and not done.has(shift.0) }
+    }
 
     if day < today or done.has(day) { continue }
     spec was = db
@@ -84,6 +94,9 @@ pub fn replan_all(edit db: State, edit tx: Tx) {
   claim invents_nothing(old db, db)
   claim every date: Date { is_no_worse(old db, db, date) }
   claim every date: Date { date < (old db).today(tx.now) or db.books_the_able(date) }
+  claim every shift: Shift {
+    shift.0 < (old db).today(tx.now) or not db.asks_on_day_off(shift)
+  }
 
   dates = days_in_play(db, db.today(tx.now))
   replan(edit db, edit tx, dates)
@@ -131,12 +144,17 @@ pub type Cause = absence | leave_for(List<Text>)
 
 // The stand-ins that a day's plans have, by duty and person.
 pub fn wanted(db: State, date: Date, today: Date) -> Map<(Text, Text), Cause> {
+  claim every key, _ in result { not db.is_off(date, key.1) }
+
   if not is_in_play(db, date, today) { return Map() }
   facts = schedule.day(db, date, today)
   wanted_for(facts, facts.plan())
 }
 
 fn wanted_for(facts: Day, as_it_stands: Plan) -> Map<(Text, Text), Cause> {
+  proved require facts.has_sound_posts(as_it_stands.posts)
+  claim every key, _ in result { not facts.absent.has(key.1) }
+
   var causes = Map<(Text, Text), Cause>()
   for key in as_it_stands.stand_ins() { causes[key] = :absence }
   for person_id in facts.hoping_for_leave {
@@ -155,6 +173,7 @@ fn wanted_for(facts: Day, as_it_stands: Plan) -> Map<(Text, Text), Cause> {
 fn replan_day(edit db: State, date: Date, today: Date) {
   claim invents_nothing(old db, db) and changes_only_day(old db, db, date)
   claim is_replanned(old db, db, date)
+  claim every shift: Shift { shift.0 != date or not db.asks_on_day_off(shift) }
 
   // Dropping a no or a yes can change who is best to ask, so the asking waits until that's done.
   forget_removed_duties(edit db, date)
@@ -185,13 +204,23 @@ fn forget_removed_duties(edit db: State, date: Date) {
 fn ask(edit db: State, date: Date, today: Date) {
   claim invents_nothing(old db, db) and changes_only_day(old db, db, date)
   claim has_same_bookings(old db, db, date)
+  claim every shift: Shift { shift.0 != date or not db.asks_on_day_off(shift) }
 
   causes = wanted(db, date, today)
-  for (key, reply) in schedule.stand_ins(db, date) {
+  rows = schedule.stand_ins(db, date)
+  for done, (key, reply) in rows {
+    invariant every shift: Shift {
+      if db.stand_ins.row(shift) == :asked { (old db).stand_ins.row(shift) == :asked }
+    }
+
+    invariant every i in 0..done { not db.asks_on_day_off(rows[i].0) }
+
     if reply is :asked and not causes.has((key.1, key.2)) { db.stand_ins.remove(key) }
   }
 
   for (duty_id, person_id) in causes.keys() {
+    invariant every shift: Shift { shift.0 != date or not db.asks_on_day_off(shift) }
+
     key = (date, duty_id, person_id)
     if not db.stand_ins.has(key) { db.stand_ins.put(key, :asked) }
   }

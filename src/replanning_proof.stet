@@ -288,6 +288,14 @@ proof fn only_bookings_fill(earlier_a: State, a: State, earlier_b: State, b: Sta
 
   only_bookings_place(earlier_a, a, earlier_b, b, date)
   only_bookings_place(a, a, b, b, date)
+  prove every people: List<Text> {
+    a.sends_back(earlier_a, date, people) == b.sends_back(earlier_b, date, people)
+  }
+
+  prove every duty_id: Text, people: List<Text> {
+    a.keeps_filled(earlier_a, date, duty_id, people)
+      == b.keeps_filled(earlier_b, date, duty_id, people)
+  }
 }
 
 proof fn same_bookings_fill_as_much(db: State, date: Date) {

@@ -108,5 +108,12 @@ export mutation withdraw(user: User, edit db: State, edit tx: Tx, seen: Seen<Sta
   }
 
   db.requests.put(id, request)
+
+  // Nobody new is away, so only replanning can affect the cover.
+  prove every date: Date, person_id: Text {
+    (old db).is_absent(date, person_id) or not db.is_absent(date, person_id)
+  }
+
+  prove every date: Date { db.is_covered(date) or not (old db).is_covered(date) }
   replanning.replan(edit db, edit tx, dates)
 }

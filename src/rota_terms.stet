@@ -130,6 +130,11 @@ pub spec fn State.books_the_able(self, date: Date) -> Bool {
   }
 }
 
+// Rule 2. The person has an open question about one of their days off.
+pub spec fn State.asks_on_day_off(self, shift: Shift) -> Bool {
+  @stand_ins.row(shift) == :asked and @is_off(shift.0, shift.2)
+}
+
 // Rule 6. On a working day the duty has nobody, though this person could do it and has no other.
 pub spec fn State.is_deserted_by(self, date: Date, duty_id: Text, person_id: Text) -> Bool {
   @is_workday(date)

@@ -168,10 +168,12 @@ pub State is saved_state.Stored {
     if not tx.skips_proof {
       proved require still_books_once(before, after)
       proved require still_books_the_able(before, after, tx.now)
+      proved require still_spares_days_off(before, after, tx.now)
       proved require covers_what_it_approves(before, after)
       proved require keeps_needed_bookings(before, after)
       proved require keeps_days_covered(before, after)
       proved require opens_no_day_blocked_by_leave(before, after, tx.now)
+      proved require keeps_past_days_off(before, after, tx.now)
       proved require keeps_days_coverable(before, after)
     }
   }

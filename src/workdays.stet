@@ -71,7 +71,13 @@ export mutation reopen(_: Staff, edit db: State, edit tx: Tx, date: Date) {
   was_closed = db.closed_days.has(date)
   db.closed_days.remove(date)
   if was_closed { check_opening(db, [date], db.today(tx.now)) }
+  spec opened = db
   replanning.replan(edit db, edit tx, [date])
+  prove every people: List<Text> {
+    db.is_staffed_by(date, people) == opened.is_staffed_by(date, people)
+  }
+
+  prove db.is_blocked_by_leave(date) == opened.is_blocked_by_leave(date)
 }
 
 // The days on which anyone has approved leave, in order.

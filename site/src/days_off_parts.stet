@@ -41,13 +41,18 @@ pub view DaysOffDialog(name: Str, timetable: Timetable, today: Date, on.close) {
       <TimetableLines timetable={timetable} today={today}/>
       <div class="field-group">
         <div class="chips" role="group" aria-label="Days that they don't work">
-          for weekday in 1..=7 {
+          for number in 1..=7 {
+            weekday = Weekday(number)
             <label class="tick">
               <input
                 type="checkbox"
                 checked={@weekdays.has(weekday)}
                 on.change={
-                  if checked { @weekdays.push(weekday) } else { @weekdays.retain(it => it != weekday) }
+                  if checked {
+                    @weekdays.push(weekday)
+                  } else {
+                    @weekdays.retain(it => it != weekday)
+                  }
                 }
               />
               {locale.weekday_name(weekday)}
