@@ -1,11 +1,12 @@
 #!/usr/bin/env python3
 """Runs a large department through the built server: 80 people, 50 duties and a year of requests.
+Then some of them go part-time, and share duties.
 
 It fails if a call is refused unexpectedly or takes far too long, and prints the slowest of each kind.
 """
 import datetime, json, os, random, re, subprocess, time, urllib.error, urllib.request, uuid
 
-PEOPLE, DUTIES, REQUESTS_EACH, MAX_SECONDS = 80, 50, 2, 10
+PEOPLE, DUTIES, JOB_SHARES, REQUESTS_EACH, MAX_SECONDS = 80, 50, 3, 2, 10
 URL, PASSWORD = os.environ["URL"], "a-long-password"
 slowest = {}
 
@@ -68,6 +69,27 @@ def approve_if_ready(manager, request_id):
     return is_ready
 
 
+def set_days_off(manager, person_id, weekdays, days_ahead):
+    seen = next(person["days_off"] for person in call(manager, "people/list") if person["id"] == person_id)
+    first = datetime.date.today() + datetime.timedelta(days_ahead)
+    call(manager, "days_off/set", seen=seen, weekdays=weekdays, first=str(first))
+
+
+def go_part_time(manager, ids):
+    # A change that's two years ahead gives each later one the most days to check.
+    set_days_off(manager, ids[-1], [1], 730)
+    call(manager, "workdays/close", date="9999-12-31", occasion="The last day")
+    for duty, partner_id in zip(call(manager, "duties/roster")["duties"][1:JOB_SHARES + 1], ids[DUTIES:]):
+        was = duty["details"]
+        now = was | {"trained_ids": was["trained_ids"] + [partner_id], "partner_id": partner_id}
+        call(manager, "duties/update", id=duty["id"], change={"was": was, "now": now})
+        set_days_off(manager, was["holder_id"], [2, 3, 4, 5], 1)
+
+    # This holder has no partner, so stand-ins are asked for every day that a request touches.
+    set_days_off(manager, ids[JOB_SHARES + 1], [2, 3, 4, 5], 1)
+    assert call(manager, "desk/waiting")["open_days"] != []
+
+
 def play():
     eventually(lambda: new_client().open(f"{URL}/healthz"))
     manager = signed_in("admin@example.com")
@@ -93,6 +115,7 @@ def play():
     print(f"{approved} of {len(requests)} requests were approved")
     assert approved > len(requests) / 4
     assert call(manager, "desk/waiting")["open_days"] == []
+    go_part_time(manager, ids)
     call(manager, "calendar/four_weeks", **{"from": None})
 
 
