@@ -326,6 +326,16 @@ test "requests don't clash on a day that either person has off" {
   })
 }
 
+test "a waiting request that's left with no working day asks nobody, and is ready to sign" {
+  play(() => {
+    office = Office()
+    id = office.ed.ask(26, 26)
+    office.give_days_off(office.ed, [5], march(22))
+    expect office.cy.favors().is_empty() and office.detail(id).summary.workdays == 0
+    expect office.stage(id) is :ready
+  })
+}
+
 test "approved leave needs cover on a day that its person no longer has off" {
   play(() => {
     office = Office()
