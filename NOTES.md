@@ -55,6 +55,7 @@
 - If a duty's holder has left, stand-ins are asked 14 days ahead, and for any later day that a request touches. So they are if the holder is off, and there's no partner or the partner is off too or has left. A duty can be edited without replacing a holder or a partner who has left, but a leaver can't be newly named as either.
 - Days off are whole weekdays, from a first day between today and two years ahead, and choosing none makes someone full-time. Saving replaces whatever was set from that day on. They can't take all of the department's working weekdays, though a later change to the working week isn't held to that.
 - A refusal to change days off saves nothing, and names the earliest day that would be uncoverable, and who would be off or on approved leave then, other than leavers. Any other change is accepted, even if a covered day then lacks a yes. Anyone booked on a new day off is let off, and waiting requests are planned afresh.
+- People see their own days off on their home screen, if they have any now or to come. A manager's save is stopped if someone else has changed that person's days off since they looked. A save that changes nothing isn't mailed.
 - The calendar shows someone as "Off" on their day off, and not as "Away", even during their leave or an absence.
 - A refusal to open a day saves nothing, and names the earliest such day and who has approved leave on it, other than leavers and those who are off. Whether a day has passed goes by the time zone that's being saved. A day that only lacks a yes is opened, and its stand-ins are asked. So is one that days off alone make uncoverable.
 - A past day shows who was off or away, but not who covered. A request's count of working days follows the present working week.
