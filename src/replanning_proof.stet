@@ -182,7 +182,16 @@ proof fn round_fills_as_much(
     after.would_fill(earlier, date, needs[i].duty_id) == (rota[i] is not none)
   }
 
-  // Whoever has a firm post is on it.
+  // Whoever has a firm post is booked for no other duty, and so is on it.
+  prove every i in 0..needs.size {
+    every other: Text {
+      if posts[i].is_settled() and posts[i].person_id is some(person_id) {
+        not after.is_booked(date, other, person_id)
+          or (other == needs[i].duty_id and person_id != needs[i].holder_id)
+      }
+    }
+  }
+
   prove every i in 0..needs.size {
     if posts[i].is_settled() and posts[i].person_id is some(person_id) {
       after.would_have_on(after, date, needs[i].duty_id, person_id)
