@@ -11,7 +11,8 @@ pub data Assignment {
   holder: Text,
   person: Text?,
   filling: Filling,
-  for_now: Text?,    // Who is on the duty, while it's only proposed that `person` takes it over.
+  is_partners_day: Bool,  // `holder` is the duty's partner.
+  for_now: Text?,  // Who is on the duty, while it's only proposed that `person` takes it over.
   is_on_hold: Bool,  // `person` would do it, but is still needed on another duty.
 }
 
@@ -101,6 +102,7 @@ fn Cover.new(db: State, facts: Day, is_real: Bool) -> Cover {
       holder: db.name_of(facts.needs[i].holder_id),
       person: post.person_id.map(id => db.name_of(id)),
       filling: post.filling,
+      is_partners_day: db.duties.get(post.duty_id)?.partner_id == facts.needs[i].holder_id,
       is_on_hold: is_proposed and post.is_settled() and rota.has(post.person_id),
       for_now: if is_proposed { rota[i].map(id => db.name_of(id)) } else { none },
     }

@@ -362,10 +362,25 @@ test "a partner is on the duty on the holder's days off, without being asked" wi
     office = job_share()
     expect office.workers().all(worker => worker.favors().is_empty())
     tab = office.ed.client.open_tab("/calendar")
-    for day in [5, 12, 19, 26] { expect shown_on(tab, day) == "Covered / Ann off" }
+    for day in [5, 12, 19, 26] {
+      expect shown_on(tab, day) == "Covered / Ann off / Di on Reception"
+    }
+
+    expect shown_on(tab, 4) == "Covered"
     tab.click("By duty")
     expect tab.texts(css("tbody tr:nth-child(4) .name")) == ["Ann", "Bo", "Ed"]
     expect tab.texts(css("tbody tr:nth-child(5) .name")) == ["Di", "Bo", "Ed"]
+  })
+}
+
+test "the calendar doesn't name a partner who is away, or is covering another duty" with test_tabs {
+  play(() => {
+    office = job_share()
+    office.train("Post", [office.di.id])
+    _ = (office.grant(office.di, 12, 12), office.grant(office.ed, 19, 19))
+    tab = office.ed.client.open_tab("/calendar")
+    expect shown_on(tab, 12) == "Covered / Ann off / Di away / Cy on Reception"
+    expect shown_on(tab, 19) == "Covered / Ann off / Ed away / Cy on Reception / Di on Post"
   })
 }
 

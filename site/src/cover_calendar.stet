@@ -86,7 +86,8 @@ view DayCell(day: CalendarDay, today: Date, on.open) {
       for i, name in day.away key i {
         <p class="line away"><Icon name={icons.user_minus}/><span>"{name} away"</span></p>
       }
-      for assignment in day.cover?.assignments else [] if assignment.filling is not :holder {
+      for assignment in day.cover?.assignments else [] {
+        if assignment.filling is :holder and not assignment.is_partners_day { continue }
         verb = if assignment.filling is :stand_in(:declined) {
           "declined"
         } else if assignment.is_on_hold {
@@ -95,6 +96,7 @@ view DayCell(day: CalendarDay, today: Date, on.open) {
           "on"
         }
         <p class="line">
+          if assignment.filling is :holder { <Icon name={icons.users}/> }
           <FillingMark filling={assignment.filling}/>
           <span>
             {assignment.person else "Nobody"}<span class="muted">" {verb} {assignment.duty}"</span>
