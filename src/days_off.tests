@@ -458,6 +458,7 @@ test "a partner whose answer no longer matters isn't led to think that they're f
     wait(1m)
     expect mail_from(() => office.give_days_off(office.ann, [5])) == [
       "ann: You now have Fridays off.",
+      "di: Ann's days off have changed. Reception is yours on Fridays.",
       "di: As its partner, you're now the usual holder of Reception on Fri, Mar 12.",
     ]
     expect office.di.favors() == ["Reception booked 11", "Reception declined 18"]

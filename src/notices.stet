@@ -8,13 +8,14 @@ import ./days_off { Timetable }
 import ./notice_mail { Notice }
 import ./replanning
 import ./schedule
-import ./state { Request, State, Status, Weekday }
+import ./state { Duty, Request, State, Status, Weekday }
 import ./wording
 
 pub fn send(before: State, after: State, edit tx: Tx) {
   today = after.today(tx.now)
   dates = changed_days(before, after, today)
   tell_of_days_off(before, after, edit tx, today)
+  tell_partners(before, after, edit tx, today)
   tell_stand_ins(before, after, edit tx, today)
   tell_of_decisions(before, after, edit tx, today)
   tell_of_own_absences(before, after, edit tx, today)
@@ -72,6 +73,72 @@ fn tell_of_days_off(before: State, after: State, edit tx: Tx, today: Date) {
 
 fn describe_week(off: [Weekday]) -> Text {
   if off.is_empty() { "work full-time" } else { "have {wording.weekdays(off)} off" }
+}
+
+fn tell_partners(before: State, after: State, edit tx: Tx, today: Date) {
+  has_same_duties = after.duties.all_changes(before.duties, (_, _, _) => false)
+  if has_same_duties and after.has_days_off_of(before) { return }
+  subject = "Your job share has changed"
+  for (id, was) in before.duties.all().to_list() {
+    (partner_id, now) = (was.partner_id else continue, after.duties.get(id))
+    if now?.partner_id == partner_id { continue }
+    share = if now?.holder_id == partner_id {
+      "You're now its holder, so it's yours on every day that you work."
+    } else {
+      "It's now yours only on days when you stand in."
+    }
+
+    text: Text = "You're no longer the partner for {was.name}.\n{share}"
+    notice_mail.tell(edit tx, partner_id, Notice { subject, text })
+  }
+
+  for (id, duty) in after.duties.all().to_list() {
+    partner_id = duty.partner_id else continue
+    news = partner_news(before, after, id, duty, today) else continue
+    text: Text = "{news}\n{describe_share(after, duty, partner_id, today)}"
+    notice_mail.tell(edit tx, partner_id, Notice { subject, text })
+  }
+}
+
+// A new holder brings their own days off.
+fn partner_news(before: State, after: State, duty_id: Str, duty: Duty, today: Date) -> Text? {
+  if before.duties.get(duty_id) is not some(earlier) or earlier.partner_id != duty.partner_id {
+    return "You're now the partner for {duty.name}."
+  }
+
+  (was, now) =
+    (Timetable(before, earlier.holder_id, today), Timetable(after, duty.holder_id, today))
+  if now.present == was.present and now.changes == was.changes { return none }
+  holder = after.name_of(duty.holder_id)
+  if duty.holder_id != earlier.holder_id { return "{holder} now holds {duty.name}." }
+  "{holder}'s days off have changed."
+}
+
+// The weekdays on which a duty is its partner's, and each change to come.
+fn describe_share(db: State, duty: Duty, partner_id: Str, today: Date) -> Text {
+  changes = Timetable(db, duty.holder_id, today).changes + Timetable(db, partner_id, today).changes
+  var weekdays = shared_weekdays(db, duty, partner_id, today)
+  var text: Text = "{duty.name} {describe_ownership(weekdays)}."
+  for first in changes.map(it => it.first).sorted() {
+    next = shared_weekdays(db, duty, partner_id, first)
+    if next == weekdays { continue }
+    text.add("\nFrom {wording.day(first, today)}, it {describe_ownership(next)}.")
+    weekdays = next
+  }
+
+  text
+}
+
+// If the partner is off too, stand-ins are asked.
+fn shared_weekdays(db: State, duty: Duty, partner_id: Str, date: Date) -> List<Weekday> {
+  own_days_off = Timetable(db, partner_id, date).present
+  Timetable(db, duty.holder_id, date).present
+    .filter(weekday => db.weekdays.has(weekday) and not own_days_off.has(weekday))
+}
+
+fn describe_ownership(weekdays: [Weekday]) -> Text {
+  if weekdays.is_empty() { return "isn't yours on any weekday" }
+  "is yours on {wording.weekdays(weekdays)}"
 }
 
 table stand_in_news(was: Reply?, now: Reply?) -> Literal? {

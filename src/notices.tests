@@ -1,7 +1,10 @@
-import calls { Seen }
+import calls { Edit, Seen }
+import test_tabs
 import server/scenarios { checkpoint, wait }
 import ./absences
 import ./account { signed_in }
+import ./calendar { shown_on }
+import ./duties { Details }
 import ./main { play }
 import ./office { Office, march }
 import ./people { id_of, invited }
@@ -185,5 +188,91 @@ test "days off that leave a request with no cover are accepted, and its person h
     wait(1m)
     expect mail_from(() => office.give_days_off(office.cy, [5]))
       == ["cy: You now have Fridays off.", "ed: Cover can't be found for your leave: Fri, Mar 26."]
+  })
+}
+
+// ## Job shares
+
+test "a partner hears when they're named, given days and dropped, and outlasts the holder"
+    with test_tabs {
+  play(() => {
+    office = Office()
+    wait(1m)
+    expect mail_from(() => office.share("Reception", office.di))
+      == ["di: You're now the partner for Reception. Reception isn't yours on any weekday."]
+    expect mail_from(() => office.give_days_off(office.ann, [5])) == [
+      "ann: You now have Fridays off.",
+      "di: Ann's days off have changed. Reception is yours on Fridays.",
+    ]
+    expect shown_on(office.ed.client.open_tab("/calendar"), 5)
+      == "Covered / Ann off / Di on Reception"
+
+    office.manager.send(Server.people.set_disabled(office.ann.id, true))
+    expect shown_on(office.ed.client.open_tab("/calendar"), 5) == "Covered / Di on Reception"
+    expect office.di.favors().is_empty()
+    expect office.cy.favors() == ["Reception asked 1 2 3 4 8 9 10 11 15"]
+    wait(1m)
+    expect mail_from(() => { _ = office.manager.send(office.sharing("Reception", none)) }) == [
+      "cy: Can you cover Reception on Fri, Mar 5? Can you cover Reception on Fri, Mar 12?",
+      "di: You're no longer the partner for Reception. It's now yours only on days when you stand in.",
+    ]
+  })
+}
+
+test "a partner is told of each change to come, and not of days that they or nobody works" {
+  play(() => {
+    office = Office()
+    office.give_days_off(office.ann, [4, 5, 6])
+    office.give_days_off(office.ann, [4], march(22))
+    office.give_days_off(office.di, [1], march(8))
+    office.give_days_off(office.di, [4], march(15))
+    wait(1m)
+    expect mail_from(() => office.share("Reception", office.di)) == [
+      "di: You're now the partner for Reception. Reception is yours on Thursdays and Fridays. From Mon, Mar 15, it is yours on Fridays. From Mon, Mar 22, it isn't yours on any weekday.",
+    ]
+  })
+}
+
+test "a partner hears of a new holder's days off, and of nothing that leaves those as they were" {
+  play(() => {
+    (office, flo_id) = (Office(), invited("Flo", :manager).1)
+    office.share("Reception", office.di)
+    office.manager.send(office.setting(flo_id, [2]))
+    wait(1m)
+    expect mail_from(() => {
+      office.train("Reception", [office.di.id, office.cy.id])
+      office.give_days_off(office.ann, [])
+      hand_reception_to(office, office.cy.id, office.di.id)
+    }).is_empty()
+
+    expect mail_from(() => hand_reception_to(office, flo_id, office.di.id))
+      == ["di: Flo now holds Reception. Reception is yours on Tuesdays."]
+    expect mail_from(() => hand_reception_to(office, office.di.id, none)) == [
+      "di: You're no longer the partner for Reception. You're now its holder, so it's yours on every day that you work.",
+    ]
+  })
+}
+
+fn hand_reception_to(office: Office, holder_id: Str, partner_id: Text?) {
+  duty = office.duty("Reception")
+  details = Details { ..duty.details, holder_id, partner_id }
+  _ = office.manager.send(Server.duties.update(duty.id, Edit.of(duty.details, details)))
+}
+
+test "partners hear when their duty is added or removed, and when one replaces another" {
+  play(() => {
+    (office, flo_id) = (Office(), invited("Flo", :manager).1)
+    trained_ids = [office.cy.id, office.di.id]
+    details = Details { name: "Phones", holder_id: flo_id, trained_ids, partner_id: office.cy.id }
+    named = "You're now the partner for Phones. Phones isn't yours on any weekday."
+    dropped =
+      "You're no longer the partner for Phones. It's now yours only on days when you stand in."
+    wait(1m)
+    expect mail_from(() => { _ = office.manager.send(Server.duties.add(details)) })
+      == ["cy: {named}"]
+    expect mail_from(() => office.share("Phones", office.di)) == ["cy: {dropped}", "di: {named}"]
+    expect mail_from(
+      () => office.manager.send(Server.duties.remove(Seen.of(office.duty("Phones"))))
+    ) == ["di: {dropped}"]
   })
 }
