@@ -6,7 +6,7 @@ import server/backend { Staff, User }
 import server/private_rows { Private }
 import ./cover { Reply }
 import ./roles { Role }
-import ./state { Notes, Request, Shift, State }
+import ./state { Notes, Offer, Request, Shift, State }
 import ./wording
 
 pub fn is_manager(user: User) -> Bool { user.role >= Role.manager.rank() }
@@ -22,6 +22,31 @@ pub fn own_requests(db: State, user: User) -> List<(Text, Request)> {
 
 pub fn own_stand_ins(db: State, user_id: Str, today: Date) -> List<(Shift, Reply)> {
   db.stand_ins.all_with_key(it => it.person, user_id).from(today).to_list()
+}
+
+pub fn check_own_booking(db: State, user_id: Str, date: Date, duty_id: Str, today: Date) {
+  if date < today or db.stand_ins.get((date, duty_id, user_id)) != :booked {
+    fail calls.not_found("You can only offer a day that you're booked for, from today on.")
+  }
+}
+
+// Only its two people see an offer. The stand-in can take it back, and the colleague can answer it.
+pub type Side = made | received
+
+fn party(saved: Offer, side: Side) -> Text {
+  if side is :made { saved.stand_in_id } else { saved.colleague_id }
+}
+
+pub fn offers(db: State, user_id: Str, side: Side, today: Date) -> List<((Date, Text), Offer)> {
+  db.offers.all().from(today).to_list().filter(((_, it)) => party(it, side) == user_id)
+}
+
+pub fn offer(db: State, user_id: Str, side: Side, key: (Date, Text), today: Date) -> Offer {
+  if key.0 >= today and db.offers.get(key) is some(found) and party(found, side) == user_id {
+    return found
+  }
+
+  fail calls.not_found("That offer is no longer open.")
 }
 
 // A request is opened only by the person whose it is, and by managers.

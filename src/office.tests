@@ -13,6 +13,7 @@ import ./account { signed_in }
 import ./days_off { Timetable }
 import ./decisions
 import ./duties { Details }
+import ./offers { OpenOffer }
 import ./people { invited }
 import ./request_views { Detail, Stage }
 import ./requests
@@ -127,6 +128,26 @@ pub fn Worker.say(self, answer: stand_ins.Answer) {
   favor = @client.send(Server.stand_ins.mine()).first_where(it => it.reply is :asked)
     else panic("they haven't been asked")
   @client.send(Server.stand_ins.answer(Seen.of(favor), favor.dates, answer))
+}
+
+// Offers a day in March that they're booked for.
+pub fn Office.offer(self, worker: Worker, day: Int, to: Worker, duty: Str = "Reception") {
+  worker.client.send(Server.offers.make(march(day), @duty(duty).id, to.id))
+}
+
+// Those that they've made, and then those that they've been made, as in "Post 10 from Cy to Di".
+pub fn Worker.offers(self) -> List<Text> {
+  mine = @client.send(Server.offers.mine())
+  (mine.made + mine.received).map(
+    it => Text("{it.duty} {it.date.day} from {it.stand_in} to {it.colleague}")
+  )
+}
+
+pub fn Worker.offer_of(self, day: Int) -> Seen<OpenOffer> {
+  mine = @client.send(Server.offers.mine())
+  Seen.of(
+    (mine.made + mine.received).first_where(it => it.date == march(day)) else panic("no such offer")
+  )
 }
 
 pub fn Office.workers(self) -> List<Worker> { [@ann, @bo, @cy, @di, @ed] }

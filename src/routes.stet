@@ -12,6 +12,7 @@ import ./decisions
 import ./desk
 import ./duties
 import ./notice_mail
+import ./offers
 import ./people
 import ./replanning
 import ./request_views
@@ -38,6 +39,7 @@ pub fn add(edit router: backend.Router) {
   decisions.add_routes(edit router)
   desk.add_routes(edit router)
   duties.add_routes(edit router)
+  offers.add_routes(edit router)
   people.add_routes(edit router)
   request_views.add_routes(edit router)
   requests.add_routes(edit router)

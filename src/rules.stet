@@ -8,6 +8,7 @@ pub State is saved_state.Stored {
   staff_role = Role.manager.rank()  // The lowest rank for an export that takes `Staff`.
 
   fn add_to_change(before: State, edit after: State, edit tx: saved_state.Tx) {
+    offers.end_stale(edit after, max(before.today(tx.now), after.today(tx.now)))
     notices.send(before, after, edit tx)
   }
 
@@ -24,6 +25,7 @@ pub State is saved_state.Stored {
       notes,
       stand_ins,
       passed_over,
+      offers: _,
     } = after
 
     (user_id, today) = (copy tx.user_id, before.today(tx.now))
@@ -139,6 +141,16 @@ pub State is saved_state.Stored {
     )
     proved require kept_choice
 
+    kept_offers = tx.keeps_rule(
+      "only its stand-in offers a booking, and to one colleague at a time",
+      after.offers.all_changes(
+        before.offers,
+        (_, was, now) => now is none or (was is none and now?.stand_in_id == user_id),
+      ),
+    )
+    proved require kept_offers
+
+    tx.guard_rule("an offer ends when its booking does", offers_only_bookings(after))
     tx.guard_rule("nobody asks twice for the same day", asks_once(before, after))
     tx.guard_rule(
       "leave is approved only if every duty is then filled",
@@ -268,6 +280,12 @@ fn keeps_bookings(before: State, after: State) -> Bool {
     before.stand_ins,
     (shift, was, _) => was != :booked or not after.is_left_undone(shift),
   )
+}
+
+fn offers_only_bookings(db: State) -> Bool {
+  db.offers.all().to_list().all((((date, duty_id), offer)) => {
+    db.stand_ins.get((date, duty_id, offer.stand_in_id)) == :booked
+  })
 }
 
 // A duty has been added or edited, or someone has left.

@@ -55,7 +55,7 @@ fn needs_of(db: State, date: Date) -> List<Need> {
   })
 }
 
-fn absent_on(db: State, date: Date) -> Set<Text> {
+pub fn absent_on(db: State, date: Date) -> Set<Text> {
   claim every person_id: Text { result.has(person_id) == db.is_absent(date, person_id) }
 
   away = open_requests(db, date)

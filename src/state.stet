@@ -13,6 +13,7 @@ import server/saved_state
 import server/store
 import ./cover { Reply }
 import ./notices
+import ./offers
 import ./roles { Role }
 
 // A form shows the message that follows each `where`.
@@ -113,6 +114,9 @@ pub StandInIndexes is store.Indexes<Shift, Reply> {
   fn add_keys(edit self, shift: Shift, _reply: Reply) { @person.add(shift.2) }
 }
 
+// A booked stand-in would like a colleague to take over the day.
+pub data Offer { stand_in_id: Text, colleague_id: Text }
+
 pub type State {
   pub weekdays: List<Weekday> = [1, 2, 3, 4, 5],
   pub time_zone: Text? = none,  // With none, the department goes by UTC.
@@ -125,6 +129,7 @@ pub type State {
   pub notes: store.Table<Text, Private<Notes>> = store.Table(),  // by request id
   pub stand_ins: store.Table<Shift, Reply, store.InMemory, StandInIndexes> = store.Table(),
   pub passed_over: store.Table<(Text, Text), Moment> = store.Table(),  // by request and stand-in
+  pub offers: store.Table<(Date, Text), Offer> = store.Table(),        // by day and duty
 }
 
 pub State is store.Tables

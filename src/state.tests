@@ -441,3 +441,33 @@ test "a partner's leave needs cover just on the holder's days off, and they aren
   db.stand_ins.put(cy_on("desk"), :booked)
   expect db.has_sound_bookings(march(10)) == (first == 11)
 }
+
+// ## Offers
+
+const desk_day: (Date, Text) = (Date.of(2027, 3, 10) else never, "desk")
+
+// Cy is booked for the desk, and Di could do it too.
+fn with_di_trained() -> State {
+  var db = with_cy_booked()
+  db.people.insert("di", Person { name: "di" })
+  db.duties.put("desk", Duty { name: "Desk", holder_id: "ann", trained_ids: ["cy", "di"] })
+  db
+}
+
+fn offer_to(colleague_id: Str) -> Offer { Offer { stand_in_id: "cy", colleague_id } }
+
+test "only its stand-in offers a booking, and to one colleague at a time" {
+  var db = with_di_trained()
+  (user_id, is_second) = (each("cy", "di", "meg"), each(false, true))
+  if is_second { db.offers.put(desk_day, offer_to("ed")) }
+  expect is_allowed_from(db, user_id, as_manager, next => next.offers.put(desk_day, offer_to("di")))
+    == (user_id == "cy" and not is_second)
+}
+
+test "an offer ends when its booking does" {
+  var db = with_di_trained()
+  db.offers.put(desk_day, offer_to("di"))
+  expect offers_only_bookings(db)
+  db.stand_ins.put(cy_on("desk"), :accepted)
+  expect not offers_only_bookings(db)
+}
