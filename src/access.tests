@@ -9,6 +9,7 @@ import ./chasing
 import ./decisions
 import ./duties { Details }
 import ./main { play }
+import ./offers
 import ./office { Office, hired, march }
 import ./people { invited }
 import ./requests
@@ -130,6 +131,11 @@ fn pry(office: Office, id: Str) {
       _ = client.post_call(Server.stand_ins.answer(Seen.of(favor), favor.dates, :decline))
     }
 
+    _ = client.post_call(Server.offers.make(detail.summary.first, duty.id, office.di.id))
+    for offer in office.cy.client.send(Server.offers.mine()).made {
+      _ = client.post_call(Server.offers.take_back(Seen.of(offer)))
+    }
+
     for name in ["Ann", "Cy B"] {
       _ = client.post_call(Server.account.rename(Edit.of("Cy", name)))
     }
@@ -156,7 +162,7 @@ fn set_up_users(name: Str) -> Customer {
   ((clerk, _), (leaver, leaver_id)) =
     (invited("clerk-{name[..1]}", :manager), invited("left-{name[..1]}", :manager))
 
-  // The user agrees to stand in for a colleague, who also has a request turned down.
+  // The user agrees to stand in for a colleague.
   (colleague, silent) = (hired("pal-{name}"), hired("mute-{name}"))
   duty = Details {
     name: "Desk of {name}",
@@ -164,15 +170,30 @@ fn set_up_users(name: Str) -> Customer {
     trained_ids: [silent.id, user.id],
   }
 
-  _ = admin.send(Server.duties.add(duty))
+  duty_id = admin.send(Server.duties.add(duty))
   colleague.client.send(Server.chasing.pass_over(colleague.ask(10, 10), silent.id))
   user.say(:accept)
+
+  // The colleague falls ill, and the two stand-ins pass the days between them.
+  _ = admin.send(Server.absences.record(colleague.id, march(3), march(4), "Flu, says {name}"))
+  silent.say(:accept)
+  silent.client.send(Server.offers.make(march(3), duty_id, user.id))
+  user.decline_offer(3)
+  for day in [3, 4] {
+    silent.client.send(Server.offers.make(march(day), duty_id, user.id))
+  }
+
+  user.accept_offer(3)
+  user.client.send(Server.offers.make(march(3), duty_id, silent.id))
+  user.client.send(Server.offers.take_back(user.offer_of(3)))
+
+  // The colleague also has a request turned down.
   id = colleague.ask(11, 11)
   proposal = admin.send(Server.request_views.one(id)).proposal
   admin.send(Server.decisions.decide(Seen.of(proposal), :turn_down, "Sorry, {name}"))
 
   Customer {
-    people: [user.client, colleague.client],
+    people: [user.client, colleague.client, silent.client],
     staff: [copy admin, copy clerk],  // They may see every user's data.
     staff_only: [
       "/_calls/people/*",

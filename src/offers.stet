@@ -3,9 +3,9 @@ import calls { Seen }
 import time { Date }
 import server/backend { Now, Tx, User }
 import ./access
+import ./replanning
 import ./schedule
-import ./state { Offer, State }
-import ./wording
+import ./state { Offer, Shift, State }
 
 pub data OpenOffer {
   key id: Text,
@@ -39,31 +39,31 @@ fn listed(db: State, user: User, side: access.Side, today: Date) -> List<OpenOff
   access.offers(db, user.id, side, today).map(((key, offer)) => OpenOffer(db, key, offer))
 }
 
-// Says why someone can't take over a duty on a day, if they can't. Their answers about it play no
-// part.
+// Says why a colleague can't take over a duty on a day, if they can't. A no that they've said plays
+// no part.
 pub fn obstacle(db: State, date: Date, duty_id: Text, person_id: Text) -> Literal? {
-  duty = db.duties.get(duty_id) else return "isn't needed"
-  if person_id != duty.holder_id and not duty.trained_ids.has(person_id) { return "isn't trained" }
+  duty = db.duties.get(duty_id) else return "That duty has been removed."
+  if person_id != duty.holder_id and not duty.trained_ids.has(person_id) {
+    return "Choose a colleague who is trained for that duty."
+  }
 
-  if schedule.absent_on(db, date).has(person_id) { return "won't be at work" }
-  if db.holder_on(date, duty) == person_id { return "is the usual holder" }
-  if is_on_duty(db, date, person_id) { return "already has a duty" }
+  if schedule.absent_on(db, date).has(person_id) { return "They won't be at work that day." }
+  if db.holder_on(date, duty) == person_id { return "They're its usual holder that day." }
+  if is_on_duty(db, date, person_id) { return "They already have a duty that day." }
   none
 }
 
 fn is_on_duty(db: State, date: Date, person_id: Text) -> Bool {
-  booked = schedule.stand_ins(db, date).filter(((_, reply)) => reply is :booked)
-  if booked.any(((shift, _)) => shift.2 == person_id) { return true }
+  booked = bookings(db, date)
+  if booked.any(shift => shift.2 == person_id) { return true }
   (own_id, own) = db.duties.find(it => it.holder, person_id) else return false
-  db.holder_on(date, own) == person_id and not booked.any(((shift, _)) => shift.1 == own_id)
+  db.holder_on(date, own) == person_id and not booked.any(shift => shift.1 == own_id)
 }
 
-fn check_can_take(db: State, date: Date, duty_id: Text, person_id: Text, today: Date) {
-  if obstacle(db, date, duty_id, person_id) is some(reason) {
-    fail calls.invalid(
-      "{db.name_of(person_id)} {reason}, so can't take {db.duty_name(duty_id)} on {wording.day(date, today)}."
-    )
-  }
+fn bookings(db: State, date: Date) -> List<Shift> {
+  schedule.stand_ins(db, date)
+    .filter(((_, reply)) => reply is :booked)
+    .map(((shift, _)) => copy shift)
 }
 
 export mutation make(edit db: State, edit tx: Tx, date: Date, duty_id: Text, colleague_id: Text) {
@@ -73,16 +73,43 @@ export mutation make(edit db: State, edit tx: Tx, date: Date, duty_id: Text, col
     fail calls.invalid("You've already offered that day. Take that offer back first.")
   }
 
-  if colleague_id == tx.user_id or not db.is_employed(colleague_id) {
-    fail calls.invalid("Choose a colleague who works here.")
-  }
-
-  check_can_take(db, date, duty_id, colleague_id, today)
+  if colleague_id == tx.user_id { fail calls.invalid("Choose someone other than yourself.") }
+  if obstacle(db, date, duty_id, colleague_id) is some(reason) { fail calls.invalid(reason) }
   db.offers.insert((date, duty_id), Offer { stand_in_id: tx.user_id, colleague_id })
 }
 
 export mutation take_back(edit db: State, edit tx: Tx, seen: Seen<OpenOffer>) {
   _ = close(edit db, tx, :made, seen)
+}
+
+// This no is only about the offer, so it isn't saved.
+export mutation decline(edit db: State, edit tx: Tx, seen: Seen<OpenOffer>) {
+  _ = close(edit db, tx, :received, seen)
+}
+
+export mutation accept(edit db: State, edit tx: Tx, seen: Seen<OpenOffer>) {
+  (date, duty_id) = (seen.value.date, copy seen.value.duty_id)
+  offer = close(edit db, tx, :received, seen)
+  hand_over(edit db, date, duty_id, offer)
+  replanning.replan(edit db, edit tx, [date])
+
+  // On a day with a gap, replanning may send a holder straight back to their own duty.
+  if not has_somebody(db, date, duty_id) {
+    fail calls.invalid("You're needed on your own duty that day, so you can't take this one.")
+  }
+}
+
+fn hand_over(edit db: State, date: Date, duty_id: Text, offer: Offer) {
+  if not can_be_accepted(db, date, duty_id, offer) { panic("the offer would have ended") }
+  db.stand_ins.remove((date, duty_id, offer.stand_in_id))
+  db.stand_ins.put((date, duty_id, offer.colleague_id), :booked)
+}
+
+fn has_somebody(db: State, date: Date, duty_id: Text) -> Bool {
+  booked = bookings(db, date)
+  if booked.any(shift => shift.1 == duty_id) { return true }
+  holder_id = db.holder_on(date, db.duties.get(duty_id) else return false)
+  not schedule.absent_on(db, date).has(holder_id) and not booked.any(shift => shift.2 == holder_id)
 }
 
 // Removes an offer for one of its two people, and returns it.
@@ -97,10 +124,11 @@ fn close(edit db: State, tx: Tx, side: access.Side, seen: Seen<OpenOffer>) -> Of
 // This follows every change, so each offer that's open can be accepted.
 pub fn end_stale(edit db: State, today: Date) {
   for (key, offer) in db.offers.all().to_list() {
-    (date, duty_id) = key
-    is_open = date >= today
-      and db.stand_ins.get((date, duty_id, offer.stand_in_id)) == :booked
-      and obstacle(db, date, duty_id, offer.colleague_id) is none
-    if not is_open { db.offers.remove(key) }
+    if key.0 < today or not can_be_accepted(db, key.0, key.1, offer) { db.offers.remove(key) }
   }
+}
+
+fn can_be_accepted(db: State, date: Date, duty_id: Text, offer: Offer) -> Bool {
+  db.stand_ins.get((date, duty_id, offer.stand_in_id)) == :booked
+    and obstacle(db, date, duty_id, offer.colleague_id) is none
 }

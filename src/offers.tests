@@ -1,5 +1,9 @@
-import server/scenarios { wait }
+import tasks
+import test_tabs
+import server/scenarios { kill, start, wait }
 import ./absences
+import ./calendar { shown_on }
+import ./desk
 import ./main { play }
 import ./office { Office, hired, march }
 import ./people
@@ -13,6 +17,13 @@ pub fn with_cy_booked() -> (Office, Text) {
   id = office.grant(office.ann, 11, 12)
   wait(1m)
   (office, id)
+}
+
+fn on_calendar(office: Office, day: Int) -> Text {
+  tab = office.ed.client.open_tab("/calendar")
+  shown = shown_on(tab, day)
+  tab.close()
+  shown
 }
 
 // ## Making an offer
@@ -32,9 +43,13 @@ test "a booking has one offer at a time, which only its two people see, until it
       expect other.send(taking_back) fails refusal and refusal.kind is :not_found
     }
 
+    accepting = Server.offers.accept(di.offer_of(11))
     cy.client.send(taking_back)
+    expect di.client.send(accepting) fails late and late.message == "That offer is no longer open."
     expect di.offers() == ["Reception 12 from Cy to Di"]
     expect cy.favors() == ["Reception booked 11 12"] and di.favors().is_empty()
+    di.accept_offer(12)
+    expect cy.favors() == ["Reception booked 11"] and di.favors() == ["Reception booked 12"]
   })
 }
 
@@ -43,9 +58,9 @@ test "only a stand-in who is booked offers the day, and only to a trained collea
     (office, _) = with_cy_booked()
     (cy, di) = (office.cy, office.di)
     expect office.offer(cy, 11, cy) fails own
-      and own.message == "Choose a colleague who works here."
+      and own.message == "Choose someone other than yourself."
     expect office.offer(cy, 11, office.bo) fails untrained
-      and untrained.message == "Bo isn't trained, so can't take Reception on Thu, Mar 11."
+      and untrained.message == "Choose a colleague who is trained for that duty."
     offering = Server.offers.make(march(11), office.duty("Reception").id, di.id)
     for other in [di.client, office.manager] {
       expect other.send(offering) fails refusal and refusal.kind is :not_found
@@ -95,7 +110,186 @@ test "a day isn't offered to someone who can't work it, and an offer ends when t
   }
 }
 
+// ## Answering it
+
+test "a yes books the colleague in the stand-in's place, whatever the order on the duty"
+    with test_tabs {
+  play(() => {
+    (office, id) = with_cy_booked()
+    (cy, di) = (office.cy, office.di)
+    office.offer(cy, 11, di)
+    expect on_calendar(office, 11) == "Covered / Ann away / Cy on Reception"
+    di.accept_offer(11)
+    for _ in 0..2 {
+      expect di.favors() == ["Reception booked 11"] and cy.favors() == ["Reception booked 12"]
+      expect office.stage(id) is :approved and cy.offers().is_empty()
+      expect on_calendar(office, 11) == "Covered / Ann away / Di on Reception"
+      expect on_calendar(office, 12) == "Covered / Ann away / Cy on Reception"
+      wait(24h)
+    }
+  })
+}
+
+test "a no isn't remembered, and a day can be offered again, and back" with test_tabs {
+  play(() => {
+    (office, _) = with_cy_booked()
+    (cy, di) = (office.cy, office.di)
+    office.offer(cy, 11, di)
+    di.decline_offer(11)
+    expect cy.favors() == ["Reception booked 11 12"] and di.favors().is_empty()
+    expect on_calendar(office, 11) == "Covered / Ann away / Cy on Reception"
+    office.offer(cy, 11, di)
+    di.accept_offer(11)
+    office.offer(di, 11, cy)
+    cy.accept_offer(11)
+    expect cy.favors() == ["Reception booked 11 12"] and di.favors().is_empty()
+  })
+}
+
+test "nobody answers an offer in the colleague's name" {
+  play(() => {
+    (office, _) = with_cy_booked()
+    office.offer(office.cy, 11, office.di)
+    seen = office.di.offer_of(11)
+    for other in [office.cy.client, office.manager, office.ann.client] {
+      for answer in [Server.offers.accept(seen), Server.offers.decline(seen)] {
+        expect other.send(answer) fails e and e.kind is :not_found
+      }
+    }
+
+    expect office.cy.favors() == ["Reception booked 11 12"] and office.di.offers().size == 1
+  })
+}
+
+test "an earlier no doesn't stop an offer, and only a yes replaces it" with test_tabs {
+  play(() => {
+    office = Office()
+    (cy, di, id) = (office.cy, office.di, office.ann.ask(18, 18))
+    cy.say(:decline)
+    di.say(:accept)
+    office.approve(id)
+    office.offer(di, 18, cy)
+    cy.decline_offer(18)
+    expect cy.favors() == ["Reception declined 18"]
+    office.offer(di, 18, cy)
+    cy.accept_offer(18)
+    expect cy.favors() == ["Reception booked 18"] and di.favors().is_empty()
+    expect on_calendar(office, 18) == "Covered / Ann away / Cy on Reception"
+  })
+}
+
+test "a no to an offer doesn't answer a question about that day, and a yes does" {
+  play(() => {
+    (office, _) = with_cy_booked()
+    (cy, di, id) = (office.cy, office.di, office.cy.ask(11, 11))
+    office.offer(cy, 11, di)
+    di.decline_offer(11)
+    expect di.favors() == ["Reception asked 11"]
+    office.offer(cy, 11, di)
+    di.accept_offer(11)
+    expect di.favors() == ["Reception booked 11"] and office.stage(id) is :ready
+  })
+}
+
+test "someone who hands over a day is free to fill a gap that they had agreed to" {
+  play(() => {
+    (office, _) = with_cy_booked()
+    _ = office.manager.send(Server.absences.record(office.ed.id, march(5), march(11), ""))
+    office.cy.say(:accept)
+    expect office.cy.favors().has("Post accepted 11")
+    office.offer(office.cy, 11, office.di)
+    office.di.accept_offer(11)
+    expect office.cy.favors() == ["Post booked 5 8 9 10 11", "Reception booked 12"]
+    expect office.manager.send(Server.desk.waiting()).open_days.is_empty()
+  })
+}
+
+test "a holder whose own duty has been taken over is free to take another" {
+  play(() => {
+    office = Office()
+    (ann, flo, gus) = (office.ann, hired("Flo"), hired("Gus"))
+    office.add_duty("Phones", gus, [flo.id, ann.id])
+    _ = office.manager.send(Server.absences.record(gus.id, march(2), march(2), ""))
+    flo.say(:accept)
+    _ = office.manager.send(Server.absences.record(office.bo.id, march(2), march(2), ""))
+    expect office.offer(flo, 2, ann, duty: "Phones") fails e and e.message.contains("already have")
+    office.cy.say(:accept)
+    expect office.offer(office.cy, 2, ann) fails own and own.message.contains("usual holder")
+    office.offer(flo, 2, ann, duty: "Phones")
+    ann.accept_offer(2)
+    expect ann.favors().has("Phones booked 2") and office.cy.favors() == ["Reception booked 2"]
+  })
+}
+
+// ## At the same time
+
+test "a yes and its taking back arrive together, and only one succeeds" {
+  play(() => {
+    (office, _) = with_cy_booked()
+    office.offer(office.cy, 11, office.di)
+    seen = office.di.offer_of(11)
+    clients = [copy office.di.client, copy office.cy.client]
+    changes = [Server.offers.accept(seen), Server.offers.take_back(seen)]
+    simulate(only: [], () => {
+      statuses = tasks.map_index(2, i => clients[i].post_call(changes[i]).status())
+      expect statuses.sorted() == [200, 404]
+      expect (office.di.favors() == ["Reception booked 11"]) == (statuses[0] == 200)
+      expect (office.cy.favors() == ["Reception booked 11 12"]) == (statuses[1] == 200)
+    })
+  })
+}
+
+test "someone who accepts two duties for one day at once gets only one" {
+  play(() => {
+    (office, _) = with_cy_booked()
+    (di, flo) = (office.di, hired("Flo"))
+    office.train("Post", [flo.id, di.id])
+    id = office.ed.ask(11, 11)
+    flo.say(:accept)
+    office.approve(id)
+    office.offer(office.cy, 11, di)
+    office.offer(flo, 11, di, duty: "Post")
+    yeses =
+      di.client.send(Server.offers.mine()).received.map(it => Server.offers.accept(Seen.of(it)))
+    simulate(only: [], () => {
+      expect tasks.map_index(2, i => di.client.post_call(yeses[i]).status()).sorted() == [200, 404]
+    })
+
+    expect di.favors().size == 1 and di.offers().is_empty()
+    expect office.manager.send(Server.desk.waiting()).open_days.is_empty()
+  })
+}
+
 // ## How it ends
+
+test "an offer outlasts a restart, and ends when its day has passed or its leave is cut short" {
+  play(() => {
+    (office, id) = with_cy_booked()
+    (cy, di) = (office.cy, office.di)
+    for day in [11, 12] { office.offer(cy, day, di) }
+    yeses = [11, 12].map(day => Server.offers.accept(di.offer_of(day)))
+    kill()
+    start([])
+    wait(24h * 10 + 15h)  // It's just after midnight on March 12.
+    expect di.offers() == ["Reception 12 from Cy to Di"] and cy.offers() == di.offers()
+    expect di.client.send(yeses[0]) fails past and past.kind is :not_found
+    expect office.offer(cy, 11, di) fails late and late.kind is :not_found
+
+    office.ann.withdraw(id)
+    expect cy.favors().is_empty() and cy.offers().is_empty() and di.offers().is_empty()
+    expect di.client.send(yeses[1]) fails gone and gone.kind is :not_found
+  })
+}
+
+test "a day can be handed over on the day itself" {
+  play(() => {
+    office = Office()
+    _ = office.grant(office.ann, 1, 1)
+    office.offer(office.cy, 1, office.di)
+    office.di.accept_offer(1)
+    expect office.di.favors() == ["Reception booked 1"]
+  })
+}
 
 test "an offer ends with its booking, and doesn't come back with a new one" {
   play(() => {

@@ -150,6 +150,9 @@ pub fn Worker.offer_of(self, day: Int) -> Seen<OpenOffer> {
   )
 }
 
+pub fn Worker.accept_offer(self, day: Int) { @client.send(Server.offers.accept(@offer_of(day))) }
+pub fn Worker.decline_offer(self, day: Int) { @client.send(Server.offers.decline(@offer_of(day))) }
+
 pub fn Office.workers(self) -> List<Worker> { [@ann, @bo, @cy, @di, @ed] }
 
 // Everyone says yes until nobody has a question left.

@@ -116,11 +116,12 @@ pub State is saved_state.Stored {
     proved require kept_answers
 
     kept_questions = tx.keeps_rule(
-      "a yes answers a question that's open",
+      "a yes answers a question or an offer that's open",
       stand_ins.all_changes(
         before.stand_ins,
-        (_, was, now) => now is not some(:accepted | :booked)
-          or was is some(:asked | :accepted | :booked),
+        (shift, was, now) => now is not some(:accepted | :booked)
+          or was is some(:asked | :accepted | :booked)
+          or (shift.0 >= today and before.offers.get((shift.0, shift.1))?.colleague_id == shift.2),
       ),
     )
     proved require kept_questions

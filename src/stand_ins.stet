@@ -111,7 +111,7 @@ fn save_reply(edit db: State, shifts: [Shift], reply: Reply) {
   for shift in shifts {
     if db.stand_ins.get(shift) == :booked {
       fail calls.forbidden(
-        "A colleague's leave now relies on you. If you can't be there, ask for that day off."
+        "A colleague's leave now relies on you. If you can't be there, offer the day to a colleague, or ask for it off."
       )
     }
 

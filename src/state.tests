@@ -194,12 +194,12 @@ test "nobody accepts or declines in someone else's name" {
     == (user_id == "cy")
 }
 
-test "a yes answers a question that's open" {
+test "a yes answers a question or an offer that's open" {
   var db = sample()
   if each(false, true) { db.stand_ins.put(cy_on("desk"), :declined) }
   yes = each(Reply.accepted, Reply.booked)
   expect rule_broken_by(db, "cy", 0, next => next.stand_ins.put(cy_on("desk"), yes))
-    == "a yes answers a question that's open"
+    == "a yes answers a question or an offer that's open"
 }
 
 test "a booked stand-in can't decline" {
@@ -470,4 +470,15 @@ test "an offer ends when its booking does" {
   expect offers_only_bookings(db)
   db.stand_ins.put(cy_on("desk"), :accepted)
   expect not offers_only_bookings(db)
+}
+
+test "nobody takes over a booked day without their own yes, to an offer that names them" {
+  var db = with_di_trained()
+  (user_id, offered_to) = (each("cy", "di", "meg"), each("di", "ed", ""))
+  if not offered_to.is_empty() { db.offers.put(desk_day, offer_to(offered_to)) }
+  expect is_allowed_from(db, user_id, as_manager, next => {
+    next.offers.remove(desk_day)
+    next.stand_ins.remove(cy_on("desk"))
+    next.stand_ins.put((march(10), "desk", "di"), :booked)
+  }) == (user_id == "di" and offered_to == "di")
 }
