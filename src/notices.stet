@@ -6,9 +6,10 @@ import server/saved_state { Tx }
 import ./cover { Reply }
 import ./days_off { Timetable }
 import ./notice_mail { Notice }
+import ./offers
 import ./replanning
 import ./schedule
-import ./state { Duty, Request, State, Status, Weekday }
+import ./state { Duty, Offer, Request, State, Status, Weekday }
 import ./wording
 
 pub fn send(before: State, after: State, edit tx: Tx) {
@@ -145,6 +146,7 @@ table stand_in_news(was: Reply?, now: Reply?) -> Literal? {
   none                             | some(:asked)    => "Can you cover"
   some(:accepted)                  | some(:booked)   => "You're confirmed for"
   some(:booked)                    | some(:accepted) => "It now depends on a manager's decision whether you're needed for"
+  some(:booked)                    | some(:asked)    => "You're let off, but may be needed again. Can you cover"
   some(:accepted) or some(:booked) | none            => "You're no longer needed for"
   _                                | _               => none
 }
@@ -155,9 +157,41 @@ fn takes_over(db: State, date: Date, duty_id: Str, person_id: Str) -> Bool {
   db.holds_as_partner(date, duty, person_id) and not db.is_off(date, person_id)
 }
 
+// What a stand-in is told when their offer has ended. If their booking has gone to nobody, or to
+// someone else, they only hear that they're let off.
+fn offer_outcome(db: State, user_id: Str, key: (Date, Text), offer: Offer, today: Date) -> Text? {
+  ((date, duty_id), colleague) = (key, db.name_of(offer.colleague_id))
+  shift: Text = "{db.duty_name(duty_id)} on {wording.day(date, today)}"
+  if db.stand_ins.get((date, duty_id, offer.colleague_id)) == :booked {
+    return "{colleague} has taken over {shift}."
+  }
+
+  if db.stand_ins.get((date, duty_id, offer.stand_in_id)) != :booked { return none }
+  if offers.obstacle(db, date, duty_id, offer.colleague_id) is not none {
+    return "{colleague} can no longer take over {shift}, so you're still booked."
+  }
+
+  if user_id != offer.colleague_id { return none }
+  "{colleague} has declined to take over {shift}, so you're still booked."
+}
+
 // Each person gets one mail, with a line for each day.
 fn tell_stand_ins(before: State, after: State, edit tx: Tx, today: Date) {
   var lines = Map<Text, List<Text>>(), asked = Set<Text>()
+  _ = after.offers.all_changes(before.offers, ((date, duty_id), was, now) => {
+    if now is some(offer) {
+      lines.get_or_insert(offer.colleague_id, []).push(
+        "Can you take over {after.duty_name(duty_id)} from {after.name_of(offer.stand_in_id)} on {wording.day(date, today)}?"
+      )
+      asked.add(offer.colleague_id)
+    } else if was is some(offer) and date >= today {
+      news = offer_outcome(after, tx.user_id, (date, duty_id), offer, today) else return true
+      lines.get_or_insert(offer.stand_in_id, []).push(news)
+    }
+
+    true
+  })
+
   _ = after.stand_ins.all_changes(before.stand_ins, ((date, duty_id, person_id), was, now) => {
     var news = stand_in_news(was, now) else return true
     if now is none and takes_over(after, date, duty_id, person_id) {

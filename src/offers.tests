@@ -5,6 +5,7 @@ import ./absences
 import ./calendar { shown_on }
 import ./desk
 import ./main { play }
+import ./notices { mail_from }
 import ./office { Office, hired, march }
 import ./people
 import ./workdays
@@ -103,7 +104,9 @@ test "a day isn't offered to someone who can't work it, and an offer ends when t
       office = Office()
       _ = office.grant(office.ann, 5, 5)
       office.offer(office.cy, 5, office.di)
-      hinder_di(office, hindrance)
+      wait(1m)
+      expect mail_from(() => hinder_di(office, hindrance)).filter(it => it.starts_with("cy:"))
+        == ["cy: Di can no longer take over Reception on Fri, Mar 5, so you're still booked."]
       expect office.cy.offers().is_empty() and office.cy.favors() == ["Reception booked 5"]
       expect office.offer(office.cy, 5, office.di) fails e and e.kind is :invalid
     })
@@ -218,6 +221,49 @@ test "a holder whose own duty has been taken over is free to take another" {
     office.offer(flo, 2, ann, duty: "Phones")
     ann.accept_offer(2)
     expect ann.favors().has("Phones booked 2") and office.cy.favors() == ["Reception booked 2"]
+  })
+}
+
+// ## Mail
+
+test "the colleague is mailed an offer, and the stand-in its answer" {
+  play(() => {
+    (office, _) = with_cy_booked()
+    (cy, di) = (office.cy, office.di)
+    offered = "di: Can you take over Reception from Cy on Thu, Mar 11?"
+    expect mail_from(() => office.offer(cy, 11, di)) == [offered]
+    expect mail_from(() => di.decline_offer(11))
+      == ["cy: Di has declined to take over Reception on Thu, Mar 11, so you're still booked."]
+    expect mail_from(() => office.offer(cy, 11, di)) == [offered]
+    expect mail_from(() => di.accept_offer(11)) == [
+      "cy: Di has taken over Reception on Thu, Mar 11. You're no longer needed for Reception on Thu, Mar 11.",
+    ]
+  })
+}
+
+test "nobody is mailed about an offer that's taken back, lapses or ends with its booking" {
+  play(() => {
+    office = Office()
+    (cy, id) = (office.cy, office.grant(office.ann, 1, 3))
+    for day in 1..=3 { office.offer(cy, day, office.di) }
+    wait(1m)
+    expect mail_from(() => cy.client.send(Server.offers.take_back(cy.offer_of(2)))).is_empty()
+    expect mail_from(() => wait(48h)).is_empty()
+    expect mail_from(() => office.ann.withdraw(id))
+      == ["cy: You're no longer needed for Reception on Wed, Mar 3."]
+  })
+}
+
+test "someone who is let off and at once asked again hears of both" {
+  play(() => {
+    (office, _) = with_cy_booked()
+    _ = office.di.ask(11, 11)
+    office.offer(office.cy, 11, office.di)
+    wait(1m)
+    expect mail_from(() => office.di.accept_offer(11)) == [
+      "cy: Di has taken over Reception on Thu, Mar 11. You're let off, but may be needed again. Can you cover Reception on Thu, Mar 11?",
+    ]
+    expect office.cy.favors() == ["Reception asked 11", "Reception booked 12"]
   })
 }
 
