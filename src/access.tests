@@ -131,6 +131,7 @@ fn pry(office: Office, id: Str) {
       _ = client.post_call(Server.stand_ins.answer(Seen.of(favor), favor.dates, :decline))
     }
 
+    _ = client.post_call(Server.offers.takers(detail.summary.first, duty.id))
     _ = client.post_call(Server.offers.make(detail.summary.first, duty.id, office.di.id))
     for offer in office.cy.client.send(Server.offers.mine()).made {
       _ = client.post_call(Server.offers.take_back(Seen.of(offer)))
@@ -184,6 +185,7 @@ fn set_up_users(name: Str) -> Customer {
   }
 
   user.accept_offer(3)
+  _ = user.client.send(Server.offers.takers(march(3), duty_id))
   user.client.send(Server.offers.make(march(3), duty_id, silent.id))
   user.client.send(Server.offers.take_back(user.offer_of(3)))
 

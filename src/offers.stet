@@ -39,6 +39,16 @@ fn listed(db: State, user: User, side: access.Side, today: Date) -> List<OpenOff
   access.offers(db, user.id, side, today).map(((key, offer)) => OpenOffer(db, key, offer))
 }
 
+pub data Taker { key id: Text, name: Text }
+
+// Those to whom the user can offer one of their booked days.
+export query takers(user: User, db: State, now: Now, date: Date, duty_id: Text) -> List<Taker> {
+  access.check_own_booking(db, user.id, date, duty_id, db.today(now))
+  (db.duties.get(duty_id)?.trained_ids else [])
+    .filter(id => obstacle(db, date, duty_id, id) is none)
+    .map(id => Taker { id, name: db.name_of(id) })
+}
+
 // Says why a colleague can't take over a duty on a day, if they can't. A no that they've said plays
 // no part.
 pub fn obstacle(db: State, date: Date, duty_id: Text, person_id: Text) -> Literal? {

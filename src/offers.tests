@@ -1,5 +1,5 @@
 import tasks
-import test_tabs
+import test_tabs { css }
 import server/scenarios { kill, start, wait }
 import ./absences
 import ./calendar { shown_on }
@@ -221,6 +221,58 @@ test "a holder whose own duty has been taken over is free to take another" {
     office.offer(flo, 2, ann, duty: "Phones")
     ann.accept_offer(2)
     expect ann.favors().has("Phones booked 2") and office.cy.favors() == ["Reception booked 2"]
+  })
+}
+
+// ## The home screen
+
+test "days are offered, accepted, declined and taken back on the home screen" with test_tabs {
+  play(() => {
+    (office, _) = with_cy_booked()
+    (cys, dis) = (office.cy.client.open_tab("/"), office.di.client.open_tab("/"))
+    for day in ["Fri, Mar 12", "Thu, Mar 11"] { offer_to_di(cys, day) }
+    expect cys.texts(css("#my-cover .offer small")) == ["Offered to Di", "Offered to Di"]
+    expect not cys.is_visible("Offer a day of Reception")
+    wait(5s)
+    expect dis.texts(css("#questions h3")) == [
+      "Can you take over Reception on Thu, Mar 11?",
+      "Can you take over Reception on Fri, Mar 12?",
+    ]
+    expect dis.texts(css("#questions p"))[0] == "Cy is booked for it, and is offering it to you."
+
+    dis.click("Decline Reception on Fri, Mar 12")
+    dis.click("Accept Reception on Thu, Mar 11")
+    wait(5s)
+    expect dis.texts(css("#my-cover .when")) == ["Mar 11"] and dis.count(css(".offer")) == 0
+    expect cys.texts(css("#my-cover .when")) == ["Mar 12"] and cys.count(css(".offer")) == 0
+
+    offer_to_di(cys, "Fri, Mar 12")
+    cys.click("Take back Reception on Fri, Mar 12")
+    expect office.di.offers().is_empty() and office.cy.favors() == ["Reception booked 12"]
+  })
+}
+
+fn offer_to_di(tab: test_tabs.BrowserTab, day: Str) {
+  tab.click("Offer a day of Reception")
+  tab.type("Day", day)
+  tab.type("Colleague", "Di")
+  tab.click("Offer")
+}
+
+test "the choice is of booked days that aren't on offer, and of those who are free on each"
+    with test_tabs {
+  play(() => {
+    office = Office()
+    office.give_days_off(office.di, [5])
+    _ = (office.grant(office.ann, 10, 12), office.ann.ask(18, 18))
+    office.cy.say(:accept)
+    office.offer(office.cy, 10, office.di)
+    tab = office.cy.client.open_tab("/")
+    tab.click("Offer a day of Reception")
+    expect tab.texts(css("dialog option")) == ["Thu, Mar 11", "Fri, Mar 12", "Choose someone", "Di"]
+    tab.type("Day", "Fri, Mar 12")
+    expect tab.texts(css("[name=colleague_id] option")) == ["Choose someone"]
+    expect tab.is_visible("Nobody else who is trained for it is free that day.")
   })
 }
 

@@ -2,8 +2,10 @@
 import calls
 import locale
 import time { Date }
+import ../../src/offers { OpenOffer }
 import ../../src/stand_ins { Answer, Favor }
 import ./dates
+import ./offer_parts { OfferDialog }
 
 fn reason_for(favor: Favor) -> Text {
   if favor.depends_on.is_empty() {
@@ -64,8 +66,10 @@ pub view Question(favor: Favor, today: Date) {
   </article>
 }
 
-pub view AnsweredFavor(favor: Favor, today: Date) {
+pub view AnsweredFavor(favor: Favor, offers_made: List<OpenOffer>, today: Date) {
   live decision = calls.deciding_on(favor)
+  live unoffered = favor.dates.filter(date => not offers_made.any(it => it.date == date))
+  var is_offering = false
 
   fn answer(given: Answer) {
     await Server.stand_ins.answer(@decision.seen, favor.dates, given)
@@ -82,7 +86,14 @@ pub view AnsweredFavor(favor: Favor, today: Date) {
       }
     </div>
     match favor.reply {
-      :booked => <span class="badge success">"Confirmed"</span>
+      :booked => {
+        if not @unoffered.is_empty() {
+          <button class="small" aria-label="Offer a day of {favor.duty}" on.click={@is_offering = true}>
+            "Offer a day"
+          </button>
+        }
+        <span class="badge success">"Confirmed"</span>
+      }
       :declined => {
         <button class="small" on.click={await answer(:reconsider)}>"I'm free after all"</button>
         <span class="badge">"Declined"</span>
@@ -93,6 +104,9 @@ pub view AnsweredFavor(favor: Favor, today: Date) {
           if favor.depends_on.is_empty() { "On hold" } else { "If approved" }
         </span>
       }
+    }
+    if @is_offering {
+      <OfferDialog favor={favor} days={@unoffered} today={today} on.close={@is_offering = false}/>
     }
   </li>
 }

@@ -4,6 +4,7 @@ import locale
 import ../../src/account
 import ../../src/calendar { CalendarDay }
 import ../../src/days_off
+import ../../src/offers
 import ../../src/request_views
 import ../../src/stand_ins
 import ./cover_parts { Lineup }
@@ -11,6 +12,7 @@ import ./days_off_parts { TimetableLines }
 import ./favors { AnsweredFavor, Question }
 import ./layout { Shell }
 import ./managers_desk { ManagersDesk }
+import ./offer_parts { MadeOffer, ReceivedOffer }
 import ./request_parts { RequestList }
 
 view HomeScreen() at "/" in Shell {
@@ -18,6 +20,7 @@ view HomeScreen() at "/" in Shell {
   live today = await Server.calendar.current_day()
   live my_requests = await Server.request_views.mine()
   live my_favors = await Server.stand_ins.mine()
+  live my_offers = await Server.offers.mine()
   live my_week = await Server.days_off.mine()
   live questions = @my_favors.filter(it => it.reply is :asked)
   live answered = @my_favors.filter(it => it.reply is not :asked)
@@ -30,9 +33,10 @@ view HomeScreen() at "/" in Shell {
     <a class="button primary" href="/ask"><Icon name={icons.tree_palm}/>"Ask for leave"</a>
   </header>
   <div class="stack home">
-    if not @questions.is_empty() {
+    if not @questions.is_empty() or not @my_offers.received.is_empty() {
       <div id="questions">
         for favor in @questions { <Question favor={favor} today={@me.today}/> }
+        for offer in @my_offers.received { <ReceivedOffer offer={offer} today={@me.today}/> }
       </div>
     }
     if @me.is_manager { <ManagersDesk/> }
@@ -53,7 +57,8 @@ view HomeScreen() at "/" in Shell {
           <h2>"Your cover for others"</h2>
           if @answered.is_empty() { <p class="muted">"You haven't agreed to cover anything."</p> }
           <ul class="list">
-            for favor in @answered { <AnsweredFavor favor={favor} today={@me.today}/> }
+            for favor in @answered { <AnsweredFavor favor={favor} offers_made={@my_offers.made} today={@me.today}/> }
+            for offer in @my_offers.made { <MadeOffer offer={offer} today={@me.today}/> }
           </ul>
         </section>
       </div>
