@@ -11,6 +11,7 @@ import ./cover
 import ./desk
 import ./duties { Details }
 import ./main { play }
+import ./offers
 import ./office { Office, Worker, hired, march }
 import ./people { invited }
 import ./request_views { Summary }
@@ -46,6 +47,17 @@ test "the rules hold with part-time weeks and job shares, as those change too" w
     story.has_part_timers = true
     story.reorganize()
     for _ in 0..6 { story.change_days_off() }
+    story.tell(has_upheavals: true)
+  })
+}
+
+test "the rules hold as booked days are offered and handed over" with scenarios {
+  set_time_limit(10m)
+  seed = each(40..56)
+  play(() => {
+    var story = Story(seed, has_sickness: true)
+    (story.has_offers, story.has_part_timers) = (true, seed % 2 == 0)
+    story.reorganize()
     story.tell(has_upheavals: true)
   })
 }
@@ -148,12 +160,16 @@ type Story {
   has_part_timers: Bool = false,
   partners: Map<Text, Text> = Map(),  // by duty
   days_off: List<Saving> = [],        // in the order that they were saved
+  has_offers: Bool = false,
+  offers: List<Offered> = [],
   leavers: Set<Text> = Set(),
   closed_days: Set<Int> = Set(),
   weekdays: List<state.Weekday> = [1, 2, 3, 4, 5],
   today: Int = 1,
   last_seen: Week = Week {},
 }
+
+data Offered { date: Date, duty: Text, from: Text, to: Text }
 
 data Saving { name: Text, first: Int, weekdays: List<state.Weekday> }
 
@@ -197,6 +213,7 @@ fn Story.tell(edit self, has_upheavals: Bool) {
     }
 
     @check(may_open_gap)
+    if @has_offers { @trade() }
   }
 }
 
@@ -249,6 +266,51 @@ fn Story.act(edit self, edit may_open_gap: Bool) {
       @check(may_open_gap: false)
     }
   }
+}
+
+// Someone who is booked offers the day, or their offer is answered or taken back.
+fn Story.trade(edit self) {
+  replies = copy @last_seen.replies
+  (name, duty, date) =
+    pick(replies.keys().filter(it => replies[it] is :booked), edit @rng) else return
+  stand_in = copy @workers[names.find(name) else never]
+  var expected = booked_on(date, replies), is_exact = true
+  if @offers.find_where(it => it.date == date and it.duty == duty) is some(at) {
+    to = @offers.remove(at).to
+    colleague = copy @workers[names.find(to) else never]
+    match @rng.below(4) {
+      0 => stand_in.client.send(Server.offers.take_back(stand_in.offer_of(date.day)))
+      1 => colleague.client.send(Server.offers.decline(stand_in.offer_of(date.day)))
+      else => {
+        colleague.client.send(Server.offers.accept(stand_in.offer_of(date.day)))
+        _ = @last_seen.replies.swap_remove((name, duty, date))
+        @last_seen.replies[(to, duty, date)] = :booked
+        expected = booked_on(date, @last_seen.replies)
+        is_exact = @last_seen.covered.has(date)  // Otherwise the gap may be filled afresh too.
+      }
+    }
+  } else {
+    to = pick(@trained[duty] + [names[@rng.below(names.size)]], edit @rng) else never
+    offer = Offered { date, duty, from: name, to }
+    colleague = copy @workers[names.find(to) else never]
+    is_possible = @is_possible(offer, replies)
+    expect (@office.offer(stand_in, date.day, colleague, duty) fails e and e.kind is :invalid)
+      == not is_possible
+    if is_possible { @offers.push(offer) }
+  }
+
+  @check(may_open_gap: false)
+  expect not is_exact or booked_on(date, @last_seen.replies).sorted() == expected.sorted()
+}
+
+// The booking stands, and the colleague is trained, at work and on no duty.
+fn Story.is_possible(self, offer: Offered, replies: Replies) -> Bool {
+  week = copy @office.manager.send(Server.calendar.four_weeks(offer.date))[0]
+  day = week.days.first_where(it => it.date == offer.date) else return false
+  booked = booked_on(offer.date, replies)
+  booked.has((offer.from, offer.duty))
+    and @can_stand_in(day, offer.to, offer.duty)
+    and @trained.keys().all(duty => @on_duty(day, booked, duty) != offer.to)
 }
 
 // A holder asks for a day. At first nobody answers, and then some people would say yes.
@@ -495,7 +557,19 @@ fn Story.check(edit self, may_open_gap: Bool) {
     expect may_open_gap or date.day < @today or week.covered.has(date)
   }
 
+  if @has_offers { @check_offers(week.replies) }
   @last_seen = week
+}
+
+fn Story.check_offers(edit self, replies: Replies) {
+  @offers = @offers.filter(it => @is_possible(it, replies))
+  for (name, worker) in @staff() {
+    expect worker.offers().sorted()
+      == @offers
+        .filter(it => it.from == name or it.to == name)
+        .map(it => Text("{it.duty} {it.date.day} from {it.from} to {it.to}"))
+        .sorted()
+  }
 }
 
 fn Story.checked_week(self) -> Week {
