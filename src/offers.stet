@@ -131,7 +131,7 @@ fn close(edit db: State, tx: Tx, side: access.Side, seen: Seen<OpenOffer>) -> Of
   offer
 }
 
-// This follows every change, so each offer that's open can be accepted.
+// This follows every change, so no offer outlasts its booking, or its colleague's being free.
 pub fn end_stale(edit db: State, today: Date) {
   for (key, offer) in db.offers.all().to_list() {
     if key.0 < today or not can_be_accepted(db, key.0, key.1, offer) { db.offers.remove(key) }

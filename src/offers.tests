@@ -224,6 +224,26 @@ test "a holder whose own duty has been taken over is free to take another" {
   })
 }
 
+test "a yes is refused if the colleague would be sent back to their own duty, and leave this empty" {
+  play(() => {
+    office = Office()
+    (cy, di, ed, flo, gus) = (office.cy, office.di, office.ed, hired("Flo"), hired("Gus"))
+    office.train("Reception", [cy.id, ed.id, di.id])
+    office.train("Payroll", [ed.id, cy.id])
+    office.train("Post", [flo.id])
+    office.add_duty("Phones", flo, [gus.id, di.id])
+    _ = office.grant(office.ann, 2, 2)
+
+    // Ed is asked to cover Bo, and is relieved by Flo, who is relieved by Gus, who then falls ill.
+    _ = office.manager.send(Server.absences.record(office.bo.id, march(2), march(2), ""))
+    for worker in [gus, flo] { worker.say(:accept) }
+    _ = office.manager.send(Server.absences.record(gus.id, march(2), march(2), ""))
+    office.offer(cy, 2, ed)
+    expect ed.accept_offer(2) fails e and e.message.starts_with("You're needed on your own duty")
+    expect cy.favors() == ["Reception booked 2"] and flo.favors() == ["Post booked 2"]
+  })
+}
+
 // ## The home screen
 
 test "days are offered, accepted, declined and taken back on the home screen" with test_tabs {
