@@ -47,6 +47,18 @@ export mutation record(
   id = tx.new_id()
   db.requests.insert(id, absence)
   db.notes.insert(id, Private(person_id, Notes { reply: note }))
+
+  // Nobody new is away on any other day.
+  prove every date: Date, other_id: Text {
+    first <= date <= last or db.is_absent(date, other_id) == (old db).is_absent(date, other_id)
+  }
+
+  prove every date: Date {
+    first <= date <= last
+      or (db.books_the_able(date) == (old db).books_the_able(date)
+        and db.is_covered(date) == (old db).is_covered(date))
+  }
+
   replanning.replan_request(edit db, edit tx, absence)
   id
 }

@@ -83,6 +83,17 @@ spec fn keeps_days_coverable(before: State, after: State) -> Bool {
   }
 }
 
+// Rule 20, and rule 2 for those who are offered a day.
+spec fn ends_stale_offers(after: State, now: Moment) -> Bool {
+  every key: (Date, Text) {
+    if after.offers.row(key) is some(offer) {
+      key.0 >= after.today(now)
+        and after.is_booked(key.0, key.1, offer.stand_in_id)
+        and after.can_do(key.0, key.1, offer.colleague_id)
+    }
+  }
+}
+
 // A duty has been added or edited, someone has left, an absence has been recorded for that day, or
 // who is off on it has changed.
 spec fn excuses_gap(before: State, after: State, date: Date) -> Bool {

@@ -53,6 +53,17 @@ export mutation set(
   seen.check_unchanged(Timetable(db, person_id, today))
   check_can_be_spared(db, person_id, first, weekdays, today)
   save(edit db, person_id, first, weekdays)
+  prove every date: Date {
+    if db.is_off(date, person_id) == (old db).is_off(date, person_id) {
+      db.is_covered(date) == (old db).is_covered(date)
+    }
+  } by {
+    if db.is_off(date, person_id) == (old db).is_off(date, person_id) {
+      prove every id: Text { db.is_off(date, id) == (old db).is_off(date, id) }
+      prove every id: Text { db.is_absent(date, id) == (old db).is_absent(date, id) }
+    }
+  }
+
   replanning.replan_all(edit db, edit tx)
   prove every date: Date { stays_coverable(old db, db, date) } by {
     only_their_days_are_at_risk(old db, db, date, person_id)

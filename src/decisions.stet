@@ -41,6 +41,16 @@ export mutation decide(
   db.requests.put(id, request)
   db.notes.put(id, Private(request.person_id, Notes { ..access.notes_on(db, user, id), reply }))
   spec decided = db
+  prove if decision is :turn_down {
+    every date: Date, person_id: Text {
+      db.is_absent(date, person_id) == before.is_absent(date, person_id)
+    }
+  }
+
+  prove if decision is :turn_down {
+    every date: Date { db.is_covered(date) == before.is_covered(date) }
+  }
+
   replanning.replan_request(edit db, edit tx, request)
   prove if decision is :approve {
     every date: Date { is_covered_if_due(before, db, request, date) }

@@ -1,5 +1,6 @@
 // The duties that have to be filled on every working day, and who can do each.
 import calls { Edit, Seen }
+import time { Date }
 import unicode
 import server/backend { Staff, Tx, User }
 import ./replanning
@@ -53,6 +54,10 @@ export mutation update(
 ) -> Details {
   duty = checked(db, id, change.over(Details(saved_duty(db, id))))
   db.duties.put(id, duty)
+  prove if identical(db.duties.row(id), (old db).duties.row(id)) {
+    every date: Date { db.is_covered(date) == (old db).is_covered(date) }
+  }
+
   replanning.replan_all(edit db, edit tx)
   Details(duty)
 }
@@ -61,6 +66,7 @@ export mutation remove(_: Staff, edit db: State, edit tx: Tx, seen: Seen<ListedD
   id = seen.value.id
   seen.check_unchanged(ListedDuty { id, details: Details(saved_duty(db, id)) })
   db.duties.remove(id)
+  prove every date: Date { db.is_covered(date) or not (old db).is_covered(date) }
   replanning.replan_all(edit db, edit tx)
 }
 

@@ -49,9 +49,20 @@ export query takers(user: User, db: State, now: Now, date: Date, duty_id: Text) 
     .map(id => Taker { id, name: db.name_of(id) })
 }
 
+// They're trained for the duty, at work and on no duty, and this one isn't their own.
+spec fn is_free_for(db: State, date: Date, duty_id: Text, person_id: Text) -> Bool {
+  db.can_do(date, duty_id, person_id)
+    and not db.holds(date, duty_id, person_id)
+    and every other: Text {
+      not db.is_booked(date, other, person_id) and not db.falls_to(date, other, person_id)
+    }
+}
+
 // Says why a colleague can't take over a duty on a day, if they can't. A no that they've said plays
 // no part.
 pub fn obstacle(db: State, date: Date, duty_id: Text, person_id: Text) -> Literal? {
+  claim (result is none) == is_free_for(db, date, duty_id, person_id)
+
   duty = db.duties.get(duty_id) else return "That duty has been removed."
   if person_id != duty.holder_id and not duty.trained_ids.has(person_id) {
     return "Choose a colleague who is trained for that duty."
@@ -71,12 +82,28 @@ fn is_on_duty(db: State, date: Date, person_id: Text) -> Bool {
 }
 
 fn bookings(db: State, date: Date) -> List<Shift> {
+  claim every shift: Shift {
+    result.has(shift) == (shift.0 == date and db.stand_ins.row(shift) == :booked)
+  }
+
   schedule.stand_ins(db, date)
     .filter(((_, reply)) => reply is :booked)
     .map(((shift, _)) => copy shift)
 }
 
+// Rule 19.
+spec fn changes_only_offers(before: State, after: State) -> Bool {
+  identical(after, State { ..before, offers: after.offers })
+}
+
 export mutation make(edit db: State, edit tx: Tx, date: Date, duty_id: Text, colleague_id: Text) {
+  claim changes_only_offers(old db, db)
+  claim succeeds
+    == (date >= (old db).today(tx.now)
+      and (old db).is_booked(date, duty_id, tx.user_id)
+      and (old db).offers.row((date, duty_id)) is none
+      and is_free_for(old db, date, duty_id, colleague_id))
+
   today = db.today(tx.now)
   access.check_own_booking(db, tx.user_id, date, duty_id, today)
   if db.offers.has((date, duty_id)) {
@@ -89,17 +116,26 @@ export mutation make(edit db: State, edit tx: Tx, date: Date, duty_id: Text, col
 }
 
 export mutation take_back(edit db: State, edit tx: Tx, seen: Seen<OpenOffer>) {
+  claim changes_only_offers(old db, db)
+  claim fails
+    or (old db).offers.row((seen.value.date, seen.value.duty_id))?.stand_in_id == tx.user_id
+
   _ = close(edit db, tx, :made, seen)
 }
 
 // This no is only about the offer, so it isn't saved.
 export mutation decline(edit db: State, edit tx: Tx, seen: Seen<OpenOffer>) {
+  claim changes_only_offers(old db, db)
+  claim fails
+    or (old db).offers.row((seen.value.date, seen.value.duty_id))?.colleague_id == tx.user_id
+
   _ = close(edit db, tx, :received, seen)
 }
 
 export mutation accept(edit db: State, edit tx: Tx, seen: Seen<OpenOffer>) {
   (date, duty_id) = (seen.value.date, copy seen.value.duty_id)
   offer = close(edit db, tx, :received, seen)
+  prove has_same_cover(old db, db)
   hand_over(edit db, date, duty_id, offer)
   replanning.replan(edit db, edit tx, [date])
 
@@ -107,15 +143,41 @@ export mutation accept(edit db: State, edit tx: Tx, seen: Seen<OpenOffer>) {
   if not has_somebody(db, date, duty_id) {
     fail calls.invalid("You're needed on your own duty that day, so you can't take this one.")
   }
+
+  prove every day: Date {
+    if (old db).is_covered(day) and db.is_workday(day) { db.is_covered(day) }
+  }
 }
 
 fn hand_over(edit db: State, date: Date, duty_id: Text, offer: Offer) {
+  claim identical(db, State { ..old db, stand_ins: db.stand_ins })
+  claim every shift: Shift {
+    db.stand_ins.row(shift)
+      == if shift == (date, duty_id, offer.colleague_id) {
+        some(:booked)
+      } else if shift == (date, duty_id, offer.stand_in_id) {
+        none
+      } else {
+        (old db).stand_ins.row(shift)
+      }
+  }
+
+  claim every day: Date {
+    (db.books_once(day) or not (old db).books_once(day))
+      and (db.books_the_able(day) or not (old db).books_the_able(day))
+      and (db.is_covered(day) or not (old db).is_covered(day))
+  }
+
   if not can_be_accepted(db, date, duty_id, offer) { panic("the offer would have ended") }
   db.stand_ins.remove((date, duty_id, offer.stand_in_id))
   db.stand_ins.put((date, duty_id, offer.colleague_id), :booked)
 }
 
 fn has_somebody(db: State, date: Date, duty_id: Text) -> Bool {
+  claim if result {
+    every person_id: Text { not db.is_deserted_by(date, duty_id, person_id) }
+  }
+
   booked = bookings(db, date)
   if booked.any(shift => shift.1 == duty_id) { return true }
   holder_id = db.holder_on(date, db.duties.get(duty_id) else return false)
@@ -133,8 +195,33 @@ fn close(edit db: State, tx: Tx, side: access.Side, seen: Seen<OpenOffer>) -> Of
 
 // This follows every change, so no offer outlasts its booking, or its colleague's being free.
 pub fn end_stale(edit db: State, today: Date) {
+  claim changes_only_offers(old db, db) and has_same_cover(old db, db)
+  claim every key: (Date, Text) {
+    if db.offers.row(key) is some(offer) {
+      identical((old db).offers.row(key), some(offer))
+        and key.0 >= today
+        and db.is_booked(key.0, key.1, offer.stand_in_id)
+        and db.can_do(key.0, key.1, offer.colleague_id)
+    }
+  }
+
   for (key, offer) in db.offers.all().to_list() {
     if key.0 < today or not can_be_accepted(db, key.0, key.1, offer) { db.offers.remove(key) }
+  }
+}
+
+// Offers play no part in the rules of cover.
+spec fn has_same_cover(before: State, after: State) -> Bool {
+  every date: Date {
+    after.books_once(date) == before.books_once(date)
+      and after.books_the_able(date) == before.books_the_able(date)
+      and after.is_covered(date) == before.is_covered(date)
+      and after.is_blocked_by_leave(date) == before.is_blocked_by_leave(date)
+      and after.can_be_filled(date) == before.can_be_filled(date)
+      and every duty_id: Text, person_id: Text {
+        after.is_deserted_by(date, duty_id, person_id)
+          == before.is_deserted_by(date, duty_id, person_id)
+      }
   }
 }
 

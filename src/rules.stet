@@ -188,6 +188,7 @@ pub State is saved_state.Stored {
       proved require opens_no_day_blocked_by_leave(before, after, tx.now)
       proved require keeps_past_days_off(before, after, tx.now)
       proved require keeps_days_coverable(before, after)
+      proved require ends_stale_offers(after, tx.now)
     }
   }
 }

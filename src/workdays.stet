@@ -54,6 +54,7 @@ export mutation set_workweek(
     }
   }
 
+  prove every day: Date { db.is_covered(day) == (old db).is_covered(day) }
   replanning.replan_all(edit db, edit tx)
   workweek
 }
@@ -64,6 +65,7 @@ export mutation close(_: Staff, edit db: State, edit tx: Tx, date: Date, occasio
   }
 
   db.closed_days.put(date, occasion)
+  prove every day: Date { db.is_covered(day) == (old db).is_covered(day) }
   replanning.replan(edit db, edit tx, [date])
 }
 
@@ -71,6 +73,7 @@ export mutation reopen(_: Staff, edit db: State, edit tx: Tx, date: Date) {
   was_closed = db.closed_days.has(date)
   db.closed_days.remove(date)
   if was_closed { check_opening(db, [date], db.today(tx.now)) }
+  prove every day: Date { db.is_covered(day) == (old db).is_covered(day) }
   spec opened = db
   replanning.replan(edit db, edit tx, [date])
   prove every people: List<Text> {

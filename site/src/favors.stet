@@ -88,7 +88,11 @@ pub view AnsweredFavor(favor: Favor, offers_made: List<OpenOffer>, today: Date) 
     match favor.reply {
       :booked => {
         if not @unoffered.is_empty() {
-          <button class="small" aria-label="Offer a day of {favor.duty}" on.click={@is_offering = true}>
+          <button
+            class="small"
+            aria-label="Offer a day of {favor.duty}"
+            on.click={@is_offering = true}
+          >
             "Offer a day"
           </button>
         }

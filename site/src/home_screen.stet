@@ -57,7 +57,9 @@ view HomeScreen() at "/" in Shell {
           <h2>"Your cover for others"</h2>
           if @answered.is_empty() { <p class="muted">"You haven't agreed to cover anything."</p> }
           <ul class="list">
-            for favor in @answered { <AnsweredFavor favor={favor} offers_made={@my_offers.made} today={@me.today}/> }
+            for favor in @answered {
+              <AnsweredFavor favor={favor} offers_made={@my_offers.made} today={@me.today}/>
+            }
             for offer in @my_offers.made { <MadeOffer offer={offer} today={@me.today}/> }
           </ul>
         </section>

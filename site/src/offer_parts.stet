@@ -60,6 +60,7 @@ pub view OfferDialog(favor: Favor, days: List<Date>, today: Date, on.close) {
     <form
       on.submit={
         date = @chosen else return
+        // allow(unchecked-edit): This adds an offer, and is refused if the day already has one.
         await Server.offers.make(date, favor.duty_id, form)
         toasts.show("Your offer has been sent.", kind: :success)
         on.close()
