@@ -1,6 +1,6 @@
 #!/usr/bin/env python3
 """Runs a large department through the built server: 80 people, 50 duties and a year of requests.
-Then some of them go part-time, and share duties.
+Then booked days are handed over, and some people go part-time and share duties.
 
 It fails if a call is refused unexpectedly or takes far too long, and prints the slowest of each kind.
 """
@@ -69,6 +69,25 @@ def approve_if_ready(manager, request_id):
     return is_ready
 
 
+def hand_over_days(staff):
+    # Every booked day that anyone could take is on offer at once, and some of those stay open.
+    for client in staff:
+        for favor in call(client, "stand_ins/mine"):
+            for date in favor["dates"] if favor["reply"] == "booked" else []:
+                shift = {"date": date, "duty_id": favor["duty_id"]}
+                if takers := call(client, "offers/takers", **shift):
+                    call(client, "offers/make", colleague_id=takers[-1]["id"], **shift)
+    print(sum(len(call(client, "offers/mine")["made"]) for client in staff), "days are on offer")
+
+    answered = set()
+    for client in staff:
+        for name, side in [("accept", "received"), ("decline", "received"), ("take_back", "made")]:
+            for offer in call(client, "offers/mine")[side][:1]:
+                call(client, f"offers/{name}", seen=offer)
+                answered.add(name)
+    assert len(answered) == 3
+
+
 def set_days_off(manager, person_id, weekdays, days_ahead):
     seen = next(person["days_off"] for person in call(manager, "people/list") if person["id"] == person_id)
     first = datetime.date.today() + datetime.timedelta(days_ahead)
@@ -114,6 +133,8 @@ def play():
     approved = sum(approve_if_ready(manager, request_id) for request_id in requests)
     print(f"{approved} of {len(requests)} requests were approved")
     assert approved > len(requests) / 4
+    assert call(manager, "desk/waiting")["open_days"] == []
+    hand_over_days(staff)
     assert call(manager, "desk/waiting")["open_days"] == []
     go_part_time(manager, ids)
     call(manager, "calendar/four_weeks", **{"from": None})
