@@ -177,16 +177,17 @@ fn offer_outcome(db: State, user_id: Str, key: (Date, Text), offer: Offer, today
 
 // Each person gets one mail, with a line for each day.
 fn tell_stand_ins(before: State, after: State, edit tx: Tx, today: Date) {
-  var lines = Map<Text, List<Text>>(), asked = Set<Text>()
+  var lines = Map<Text, List<Text>>(), subjects = Map<Text, Literal>()
   _ = after.offers.all_changes(before.offers, ((date, duty_id), was, now) => {
     if now is some(offer) {
       lines.get_or_insert(offer.colleague_id, []).push(
         "Can you take over {after.duty_name(duty_id)} from {after.name_of(offer.stand_in_id)} on {wording.day(date, today)}?"
       )
-      asked.add(offer.colleague_id)
+      subjects[offer.colleague_id] = "Can you stand in?"
     } else if was is some(offer) and date >= today {
       news = offer_outcome(after, tx.user_id, (date, duty_id), offer, today) else return true
       lines.get_or_insert(offer.stand_in_id, []).push(news)
+      _ = subjects.get_or_insert(offer.stand_in_id, "About the day that you offered")
     }
 
     true
@@ -201,12 +202,12 @@ fn tell_stand_ins(before: State, after: State, edit tx: Tx, today: Date) {
     duty = if now is none { before.duty_name(duty_id) } else { after.duty_name(duty_id) }
     lines.get_or_insert(person_id, [])
       .push("{news} {duty} on {wording.day(date, today)}{if now == :asked { "?" } else { "." }}")
-    if now == :asked { asked.add(person_id) }
+    if now == :asked { subjects[person_id] = "Can you stand in?" }
     true
   })
 
   for person_id, news in lines {
-    subject = if asked.has(person_id) { "Can you stand in?" } else { "Your cover has changed" }
+    subject = subjects.get(person_id) else "Your cover has changed"
     notice_mail.tell(edit tx, person_id, Notice { subject, text: news.join("\n") })
   }
 }

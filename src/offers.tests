@@ -1,6 +1,6 @@
 import tasks
 import test_tabs { css }
-import server/scenarios { kill, start, wait }
+import server/scenarios { checkpoint, kill, start, wait }
 import ./absences
 import ./calendar { shown_on }
 import ./desk
@@ -310,6 +310,18 @@ test "the colleague is mailed an offer, and the stand-in its answer" {
     expect mail_from(() => di.accept_offer(11)) == [
       "cy: Di has taken over Reception on Thu, Mar 11. You're no longer needed for Reception on Thu, Mar 11.",
     ]
+  })
+}
+
+test "the subject of a no doesn't suggest that the stand-in's cover has changed" {
+  play(() => {
+    (office, _) = with_cy_booked()
+    since = checkpoint()
+    office.offer(office.cy, 11, office.di)
+    office.di.decline_offer(11)
+    wait(1m)
+    expect since.outgoing_calls("MAIL di@")[0].header("subject") == "Can you stand in?"
+    expect since.outgoing_calls("MAIL cy@")[0].header("subject") == "About the day that you offered"
   })
 }
 
