@@ -133,6 +133,9 @@ export mutation decline(edit db: State, edit tx: Tx, seen: Seen<OpenOffer>) {
 }
 
 export mutation accept(edit db: State, edit tx: Tx, seen: Seen<OpenOffer>) {
+  claim fails
+    or (old db).offers.row((seen.value.date, seen.value.duty_id))?.colleague_id == tx.user_id
+
   (date, duty_id) = (seen.value.date, copy seen.value.duty_id)
   offer = close(edit db, tx, :received, seen)
   prove has_same_cover(old db, db)
