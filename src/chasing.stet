@@ -47,5 +47,10 @@ export mutation pass_over(user: User, edit db: State, edit tx: Tx, id: Text, per
   }
 
   db.passed_over.put((id, person_id), at)
+  prove every date: Date {
+    db.is_covered(date) == (old db).is_covered(date)
+      and db.books_the_able(date) == (old db).books_the_able(date)
+  }
+
   replanning.replan_request(edit db, edit tx, request)
 }

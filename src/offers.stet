@@ -120,7 +120,8 @@ export mutation take_back(edit db: State, edit tx: Tx, seen: Seen<OpenOffer>) {
   claim fails
     or (old db).offers.row((seen.value.date, seen.value.duty_id))?.stand_in_id == tx.user_id
 
-  _ = close(edit db, tx, :made, seen)
+  _ = shown(db, tx, :made, seen)
+  db.offers.remove((seen.value.date, seen.value.duty_id))
 }
 
 // This no is only about the offer, so it isn't saved.
@@ -129,16 +130,20 @@ export mutation decline(edit db: State, edit tx: Tx, seen: Seen<OpenOffer>) {
   claim fails
     or (old db).offers.row((seen.value.date, seen.value.duty_id))?.colleague_id == tx.user_id
 
-  _ = close(edit db, tx, :received, seen)
+  _ = shown(db, tx, :received, seen)
+  db.offers.remove((seen.value.date, seen.value.duty_id))
 }
 
+// The offer then ends, since its booking has.
 export mutation accept(edit db: State, edit tx: Tx, seen: Seen<OpenOffer>) {
   claim fails
     or (old db).offers.row((seen.value.date, seen.value.duty_id))?.colleague_id == tx.user_id
+  claim fails or every day: Date {
+    keeps_cover(old db, db, day) and db.keeps_bookings_of(old db, day)
+  }
 
   (date, duty_id) = (seen.value.date, copy seen.value.duty_id)
-  offer = close(edit db, tx, :received, seen)
-  prove has_same_cover(old db, db)
+  offer = shown(db, tx, :received, seen)
   hand_over(edit db, date, duty_id, offer)
   replanning.replan(edit db, edit tx, [date])
 
@@ -146,10 +151,13 @@ export mutation accept(edit db: State, edit tx: Tx, seen: Seen<OpenOffer>) {
   if not has_somebody(db, date, duty_id) {
     fail calls.invalid("You're needed on your own duty that day, so you can't take this one.")
   }
+}
 
-  prove every day: Date {
-    if (old db).is_covered(day) and db.is_workday(day) { db.is_covered(day) }
-  }
+// Rules 1, 2 and 7 still hold for the day, if they did.
+spec fn keeps_cover(before: State, after: State, date: Date) -> Bool {
+  (after.books_once(date) or not before.books_once(date))
+    and (after.books_the_able(date) or not before.books_the_able(date))
+    and if before.is_workday(date) and before.is_covered(date) { after.is_covered(date) }
 }
 
 fn hand_over(edit db: State, date: Date, duty_id: Text, offer: Offer) {
@@ -165,11 +173,7 @@ fn hand_over(edit db: State, date: Date, duty_id: Text, offer: Offer) {
       }
   }
 
-  claim every day: Date {
-    (db.books_once(day) or not (old db).books_once(day))
-      and (db.books_the_able(day) or not (old db).books_the_able(day))
-      and (db.is_covered(day) or not (old db).is_covered(day))
-  }
+  claim every day: Date { keeps_cover(old db, db, day) }
 
   if not can_be_accepted(db, date, duty_id, offer) { panic("the offer would have ended") }
   db.stand_ins.remove((date, duty_id, offer.stand_in_id))
@@ -187,12 +191,11 @@ fn has_somebody(db: State, date: Date, duty_id: Text) -> Bool {
   not schedule.absent_on(db, date).has(holder_id) and not booked.any(shift => shift.2 == holder_id)
 }
 
-// Removes an offer for one of its two people, and returns it.
-fn close(edit db: State, tx: Tx, side: access.Side, seen: Seen<OpenOffer>) -> Offer {
+// The offer that one of its two people is looking at, if it's still open.
+fn shown(db: State, tx: Tx, side: access.Side, seen: Seen<OpenOffer>) -> Offer {
   key = (seen.value.date, copy seen.value.duty_id)
   offer = access.offer(db, tx.user_id, side, key, db.today(tx.now))
   seen.check_unchanged(OpenOffer(db, key, offer))
-  db.offers.remove(key)
   offer
 }
 
@@ -208,8 +211,26 @@ pub fn end_stale(edit db: State, today: Date) {
     }
   }
 
-  for (key, offer) in db.offers.all().to_list() {
-    if key.0 < today or not can_be_accepted(db, key.0, key.1, offer) { db.offers.remove(key) }
+  stale = db.offers.all()
+    .to_list()
+    .filter(((key, offer)) => key.0 < today or not can_be_accepted(db, key.0, key.1, offer))
+    .map(((key, _)) => copy key)
+  prove every key: (Date, Text) {
+    if db.offers.row(key) is some(offer) and not stale.has(key) {
+      key.0 >= today
+        and db.is_booked(key.0, key.1, offer.stand_in_id)
+        and db.can_do(key.0, key.1, offer.colleague_id)
+    }
+  }
+
+  for done, key in stale {
+    invariant every i in 0..done { db.offers.row(stale[i]) is none }
+
+    db.offers.remove(key)
+  }
+
+  prove every date: Date, duty_id: Text, person_id: Text {
+    db.can_do(date, duty_id, person_id) == (old db).can_do(date, duty_id, person_id)
   }
 }
 
@@ -221,14 +242,17 @@ spec fn has_same_cover(before: State, after: State) -> Bool {
       and after.is_covered(date) == before.is_covered(date)
       and after.is_blocked_by_leave(date) == before.is_blocked_by_leave(date)
       and after.can_be_filled(date) == before.can_be_filled(date)
-      and every duty_id: Text, person_id: Text {
-        after.is_deserted_by(date, duty_id, person_id)
-          == before.is_deserted_by(date, duty_id, person_id)
-      }
   }
+    and every earlier: State, date: Date {
+      after.keeps_bookings_of(earlier, date) == before.keeps_bookings_of(earlier, date)
+    }
 }
 
 fn can_be_accepted(db: State, date: Date, duty_id: Text, offer: Offer) -> Bool {
+  claim result
+    == (db.is_booked(date, duty_id, offer.stand_in_id)
+      and is_free_for(db, date, duty_id, offer.colleague_id))
+
   db.stand_ins.get((date, duty_id, offer.stand_in_id)) == :booked
     and obstacle(db, date, duty_id, offer.colleague_id) is none
 }

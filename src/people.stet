@@ -5,6 +5,7 @@
 // Nothing here sets a password or an address, since whoever can do that can sign in as anyone, and
 // read what's private to them. People choose their own passwords, by a link that's mailed to them.
 import fields
+import time { Date }
 import server/backend { After, Now, Staff, Tx }
 import server/members
 import server/password_reset
@@ -79,6 +80,8 @@ Invitation is backend.Change {
     members.set_role(edit tx, member.id, @role.rank(), members.as_staff(staff), database)
     account.check_name_is_free(db, tx, member.id, @name)
     db.people.put(member.id, Person { name: @name, has_left: member.disabled })
+    prove every date: Date, id: Text { (old db).is_absent(date, id) or not db.is_absent(date, id) }
+    prove every date: Date { db.books_the_able(date) or not (old db).books_the_able(date) }
   }
 }
 
