@@ -11,54 +11,62 @@ Open http://127.0.0.1:8080 and sign in. Then invite your people and list the dut
 NOTES.md has the rules, and who may see and do what. Any admin can demote or disable another.
 
 ## What's proved, and what isn't
-The numbers are those of the rules in NOTES.md. Throughout, a duty's holder is its partner on the holder's days off (8), and a request's working days leave out its person's days off.
+The numbers are those of the rules in NOTES.md. Throughout, a duty's holder is its partner on the holder's days off (8), and a request's working days leave out its person's days off. A day is *covered* if every duty has its holder or a stand-in who has agreed, and each of them is trained, at work and on no other duty. It's *uncoverable* if no assignment of the available people could fill every duty, even if they all agreed.
 
 **Proved, for the plan of any day,** as it stands or with a request's person away. The proof starts from the saved duties, people, days off, leave and answers (src/matching.stet, cover.stet and schedule.stet):
 - Nobody is on two duties, as holder, partner or stand-in. Everyone on a duty is trained for it and at work, so it isn't their day off (1, 2).
-- A day is called uncoverable exactly when no assignment of the available people fills every duty (3).
-- A day is called covered exactly when the usual holders and those who have said yes can fill every duty. The check of cover before an approval passes exactly when that's so on each of the request's working days.
+- A day is called uncoverable exactly when it is (3).
+- A day is called covered exactly when the holders and those who have said yes can fill every duty. An approval is refused for lack of cover exactly when that fails on one of the request's working days.
 
-**Proved, for every mutation and job** (src/rules.stet and cover_rules.stet). Here a day is covered if each duty has a booked stand-in, or else its holder, who is trained, at work and on no other duty:
-- No change books a person for two duties on one day, or two people for one duty (1). From today on, none leaves a person booked who is off, is away, has left or isn't trained, or leaves them with a question about their day off (2).
-- Leave is approved only if each of its working days is then covered, counting all other leave and absences. So two requests that together leave a gap are never both approved (4).
-- No change opens a day, from today on, that those who aren't off could fill, but not without someone who has approved leave on it (4). The check before opening a day refuses no other, so it may still lack a stand-in's yes, or have a gap through sickness, days off or a leaver. A day that had passed when it was opened isn't checked, even if a later change of time zone makes it today again.
-- Nobody accepts or declines in someone else's name, a yes only follows a question or an offer to that person, and a booking never turns into a no (5). So nobody takes over a booked day unless they've already said yes to it, or make that change themselves (18).
-- While a duty needs doing and its booked stand-in can do it, the booking ends only if the duty is filled without them, or they go to another duty (part of 6). For a yes to an offer, that holds because it's checked on every call, after replanning.
+**Proved, for every change that the server makes** (src/rules.stet and cover_rules.stet). Here a stand-in counts only once they're booked:
+- Nobody is booked for two duties on one day, and no duty has two bookings (1). From today on, nobody stays booked who is off, is away, has left or isn't trained, and nobody is asked about their day off (2).
+- Leave is approved only if each of its working days is then covered, counting all other leave and absences. So of two requests that together leave a gap, the second is refused (4).
+- Reopening a day or adding a weekday is refused for lack of cover exactly when approved leave is what would make a day uncoverable, from today on (4). So an opened day may still lack a yes, or have a gap through sickness, days off or a leaver. A day is checked only as it's opened, and not again if a leaver returns or a change of time zone brings it back from the past.
+- Nobody accepts or declines in someone else's name, a yes only follows a question or an offer to that person, and a booking never turns into a no (5). So nobody takes over a booked day without their own yes to that duty on that day (18).
+- While a duty needs doing and its booked stand-in can do it, the booking ends only if the duty is filled without them, or they go to another duty (part of 6). For a yes to an offer, this is checked on every call, and the yes is refused if it fails.
 - A covered working day stays covered, whoever acts, unless the change records an absence on it, changes who is off on it, marks someone as having left, or adds or edits a duty (7).
-- Only its stand-in offers a booking, which has one offer at a time. No change leaves an offer whose booking has ended or whose day has passed, or one to a colleague who is off, is away, has left or isn't trained (2, 20).
+- Only its stand-in offers a booking, to one colleague at a time. No change leaves an offer whose booking has ended or whose day has passed, or one to a colleague who is off, is away, has left or isn't trained (2, 20).
 - People ask for leave and withdraw it only for themselves. Only a manager decides, and never their own request (9, 10).
 - Nobody records their own absence for a day more than 13 days ahead (10).
 - A request never gains days, changes hands or reopens. Leave isn't asked for or approved once its first day has passed (11, 12).
-- Only a manager changes the duties, the working days or who works here, or records an absence.
+- Only a manager changes the duties or the working days, adds a person, marks them as having left or brings them back, or records an absence.
 - Only a manager sets days off, and never their own. Past days keep those that they had (15, 16).
-- No change of days off makes a working day uncoverable that could be filled before, however far ahead, counting approved leave and leaving out unplanned absences (17). The check before such a change refuses no other. Saving gives the person just the chosen weekdays off from its first day on, and changes nobody else's.
-- A request's notes belong to its person. It's also proved that they're opened only for that person and for managers, and only to show or decide a request (13).
-- No renaming or invitation gives someone a name that a colleague or a leaver has (14), and the check of a name refuses no other. Letters that only look alike, such as a Latin and a Cyrillic A, count as different, and an invisible character can make a name different too.
+- A change of days off is refused for lack of cover exactly when it would make a working day uncoverable that could be filled before, however far ahead. That counts approved leave, and leaves out unplanned absences (17). Saving gives the person just the chosen weekdays off from its first day on, and changes nobody else's.
+- A request's notes are opened only for its person and for managers, and only to show or decide a request (13).
+- No renaming or invitation gives someone a name that a colleague or a leaver has (14), and no other name is refused as taken. Two names can still look the same, through an invisible character or a letter such as a Cyrillic A.
 
 **Proved, for offers** (src/offers.stet):
 - Making, declining or taking back an offer changes nothing but the offers, so no booking changes and the no isn't saved (19).
-- Only its stand-in takes an offer back, and only the colleague whom it names accepts or declines it (20).
-- An offer is made exactly when the day is today or later, its stand-in is booked and hasn't an offer open for it, and the colleague is trained, at work, on no duty and not that day's holder of this one.
-- Handing over books the colleague, lets off the stand-in and touches no other booking or answer. The day is then replanned, which is outside this claim.
+- Taking an offer back is refused for anyone but its stand-in, and answering it for anyone but the colleague whom it names (20).
+- A stand-in may offer a day exactly when it's today or later, they're booked for it and it isn't on offer already. The colleague has to be trained, at work, on no duty and not that day's holder of this one.
+- A yes begins by swapping the stand-in's booking for the colleague's, and that step touches no other booking or answer. It isn't proved that the colleague stays booked, since the day is then replanned. On a covered day that's tested. On a day that has a gap, the duty may go straight to someone else who has said yes, or to its holder.
 
-**Proved, for replanning,** which is the only other code that books anyone (src/moves.stet and replanning.stet):
+**Proved, for replanning,** which books and lets off stand-ins after a change (src/moves.stet and replanning.stet):
 - Even on a day that has a gap, nobody is moved off a duty that would then be empty, except a holder who goes back to their own because it would have nobody (6).
 
-**Where the proofs stop.** These are only tested:
+**Where the proofs stop.** They don't say that a day with a gap is made the best of. On such a day a free colleague can go unasked, a yes can be lost, and a stand-in can stay booked while the holder has no duty. REVIEWS.md has an example of each.
+
+These are only tested:
 - Working out today's date, which days are working days, and which spellings count as one name. The code and the claims share those three functions.
 - That a manager's own absence is accepted if it's within its limit.
 - The limits on the first day of someone's days off and on how many they take, and which day and people a refusal names.
 - That a request gets nobody asked, and causes no clash, on its person's day off.
 - Turning a plan into a calendar, a request's stage or a mail.
 - That the search and the replanning end, that everyone whom a plan needs is asked, that a yes is booked on a day that still has another gap, and that no more people are asked, or stay booked, than have to.
-- That a no to a question is remembered until it's taken back.
-- That a yes to an open offer goes through, and that on a covered day replanning then leaves the colleague booked. That an offer doesn't end early, and who is shown it.
+- That a yes which isn't booked yet is kept while it's needed, and that a no to a question is remembered until it's taken back.
+- That an offer is saved for the chosen colleague and shown to just those two, that a yes to it goes through, and that it ends on a no or when it's taken back, but not early.
 - Who is asked after someone is passed over.
+- Who may give out roles, and demote or disable whom.
 - That the two exports which open notes do so as the real caller, and pass the text to nobody else. The leak tests change a request's note, a manager's reply, an absence's note or an email address, and compare what a colleague and a visitor are then sent.
 
 The proofs trust Stet's store. They're about this program's changes, and say nothing of rows that got there another way, as from an older release.
 
-**Checked on every change, and not proved:** nobody asks twice for one day (9), holds or shares more than one duty, or is the partner of one that they aren't trained for (8), or is left with a yes that's on hold for their day off (2). A change that fails saves nothing. The rules that are proved for every mutation, or for replanning, are checked in this way too, by code that doesn't use the planner, except those about opening a day, about days off making one uncoverable, and about an offer's day and colleague.
+**Checked on every change, and not proved.** A change that breaks one of these saves nothing:
+- Nobody asks twice for one day (9).
+- Nobody holds or shares more than one duty, or is the partner of one that they aren't trained for (8).
+- Nobody is left with a yes that's on hold for their day off (2).
+
+The rules that are proved for every change, or for replanning, are checked in this way too, by code that doesn't use the planner. The exceptions are those about opening a day, about days off making one uncoverable, and about an offer's day and colleague.
 
 **Only tested:** everything else, including the screens and the mail. The tests compare the planner with trying every assignment, race two managers, race a yes with its offer's taking back, lose replies and crash the server. They play random stories in random departments, where people fall ill, leave or change their days off, duties are edited or shared, days are closed and bookings are handed over. test/large_department.py runs 80 people and 50 duties through the built program.
 
