@@ -191,6 +191,55 @@ test "days off that leave a request with no cover are accepted, and its person h
   })
 }
 
+// ## A new holder
+
+test "a booked stand-in who is made the holder hears that, and not that he isn't needed" {
+  play(() => {
+    office = Office()
+    id = office.grant(office.ann, 10, 11)
+    wait(1m)
+    expect mail_from(() => hand_reception_to(office, office.cy.id, none)) == [
+      "cy: You're now the usual holder of Reception on Wed, Mar 10. You're now the usual holder of Reception on Thu, Mar 11.",
+    ]
+    for day in office.detail(id).weeks[0].days.filter(it => it.is_requested) {
+      expect day.cover?.verdict == :covered and day.cover?.assignments[0].person == "Cy"
+    }
+
+    expect office.stage(id) is :approved
+  })
+}
+
+test "someone who is given the leaver's duty that he covers hears that of each day, today included" {
+  play(() => {
+    office = Office()
+    office.manager.send(Server.people.set_disabled(office.ann.id, true))
+    office.cy.say(:accept)
+    expect office.cy.favors() == ["Reception booked 1 2 3 4 5 8 9 10 11 12 15"]
+    wait(1m)
+    lines = [1, 2, 3, 4, 5, 8, 9, 10, 11, 12, 15].map(
+      day => Text(
+        "You're now the usual holder of Reception on {wording.day(march(day), march(1))}."
+      )
+    )
+    expect mail_from(() => hand_reception_to(office, office.cy.id, none))
+      == ["cy: {lines.join(" ")}"]
+  })
+}
+
+test "a yes that isn't booked yet counts too, and the mail has the duty's new name" {
+  play(() => {
+    office = Office()
+    _ = office.ann.ask(10, 10)
+    office.cy.say(:accept)
+    duty = office.duty("Reception")
+    details = Details { ..duty.details, name: "Front desk", holder_id: office.cy.id }
+    wait(1m)
+    expect mail_from(() => {
+      _ = office.manager.send(Server.duties.update(duty.id, Edit.of(duty.details, details)))
+    }) == ["cy: You're now the usual holder of Front desk on Wed, Mar 10."]
+  })
+}
+
 // ## Job shares
 
 test "a partner hears when they're named, given days and dropped, and outlasts the holder"
