@@ -9,7 +9,7 @@ import ./notice_mail { Notice }
 import ./offers
 import ./replanning
 import ./schedule
-import ./state { Duty, Offer, Request, State, Status, Weekday }
+import ./state { Duty, Offer, Request, Shift, State, Status, Weekday }
 import ./wording
 
 pub fn send(before: State, after: State, edit tx: Tx) {
@@ -142,13 +142,31 @@ fn describe_ownership(weekdays: [Weekday]) -> Text {
   "is yours on {wording.weekdays(weekdays)}"
 }
 
-table stand_in_news(was: Reply?, now: Reply?) -> Literal? {
+const not_needed: Literal = "You're no longer needed for"
+
+table reply_news(was: Reply?, now: Reply?) -> Literal? {
   none                             | some(:asked)    => "Can you cover"
   some(:accepted)                  | some(:booked)   => "You're confirmed for"
   some(:booked)                    | some(:accepted) => "It now depends on a manager's decision whether you're needed for"
   some(:booked)                    | some(:asked)    => "You're let off, but may be needed again. Can you cover"
-  some(:accepted) or some(:booked) | none            => "You're no longer needed for"
+  some(:accepted) or some(:booked) | none            => not_needed
   _                                | _               => none
+}
+
+// What someone is told of a shift whose row has changed.
+fn stand_in_news(db: State, shift: Shift, was: Reply?) -> Literal? {
+  // Nobody is told that they aren't needed for a duty on a day when it's still theirs.
+  claim if result == not_needed {
+    not db.falls_to(shift.0, shift.1, shift.2) or db.is_absent(shift.0, shift.2)
+  }
+
+  (date, duty_id, person_id) = shift
+  news = try reply_news(was, db.stand_ins.get(shift))
+  if news == not_needed and takes_over(db, date, duty_id, person_id) {
+    return "As its partner, you're now the usual holder of"
+  }
+
+  news
 }
 
 // Their yes is no longer needed, but they are.
@@ -193,12 +211,9 @@ fn tell_stand_ins(before: State, after: State, edit tx: Tx, today: Date) {
     true
   })
 
-  _ = after.stand_ins.all_changes(before.stand_ins, ((date, duty_id, person_id), was, now) => {
-    var news = stand_in_news(was, now) else return true
-    if now is none and takes_over(after, date, duty_id, person_id) {
-      news = "As its partner, you're now the usual holder of"
-    }
-
+  _ = after.stand_ins.all_changes(before.stand_ins, (shift, was, now) => {
+    (date, duty_id, person_id) = shift
+    news = stand_in_news(after, shift, was) else return true
     duty = if now is none { before.duty_name(duty_id) } else { after.duty_name(duty_id) }
     lines.get_or_insert(person_id, [])
       .push("{news} {duty} on {wording.day(date, today)}{if now == :asked { "?" } else { "." }}")

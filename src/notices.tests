@@ -1,6 +1,6 @@
 import calls { Edit, Seen }
 import test_tabs
-import server/scenarios { checkpoint, wait }
+import server/scenarios { Checkpoint, checkpoint, wait }
 import ./absences
 import ./account { signed_in }
 import ./calendar { shown_on }
@@ -16,8 +16,12 @@ with scenarios
 pub fn mail_from<E>(step: fn() fails E) -> List<Text> fails E {
   since = checkpoint()
   step()
+  mail_since(since)
+}
+
+pub fn mail_since(since: Checkpoint) -> List<Text> {
   wait(1m)
-  names: [Str] = ["admin", "ann", "bo", "cy", "di", "ed", "flo"]
+  names: [Str] = ["admin", "ann", "bo", "cy", "di", "ed", "flo", "meg"]
   names.flat_map(name => since.outgoing_calls("MAIL {name}@").map(sent => {
     Text(
       "{name}: {sent.body.lines().filter(line => not line.is_blank() and not line.starts_with("https://")).join(" ")}"

@@ -2,7 +2,7 @@
 // tries every assignment.
 import calls { Edit, Seen }
 import random
-import server/scenarios { wait }
+import server/scenarios { Checkpoint, checkpoint, wait }
 import ./absences
 import ./account { signed_in }
 import ./calendar { Assignment, CalendarDay }
@@ -11,11 +11,13 @@ import ./cover
 import ./desk
 import ./duties { Details }
 import ./main { play }
+import ./notices { mail_since }
 import ./offers
 import ./office { Office, Worker, hired, march }
 import ./people { invited }
 import ./request_views { Summary }
 import ./stand_ins { Answer }
+import ./wording
 import ./workdays { Workweek }
 
 test "whatever people do, approved leave stays covered, and no request is left stranded"
@@ -58,6 +60,18 @@ test "the rules hold as booked days are offered and handed over" with scenarios 
     var story = Story(seed, has_sickness: true)
     (story.has_offers, story.has_part_timers) = (true, seed % 2 == 0)
     story.reorganize()
+    story.tell(has_upheavals: true)
+  })
+}
+
+test "whatever changes, the mail agrees with the calendar" with scenarios {
+  set_time_limit(10m)
+  seed = each(56..68)
+  play(() => {
+    var story = Story(seed, has_sickness: true)
+    story.has_part_timers = seed % 2 == 0
+    story.reorganize()
+    story.unread = checkpoint()
     story.tell(has_upheavals: true)
   })
 }
@@ -167,6 +181,7 @@ type Story {
   weekdays: List<state.Weekday> = [1, 2, 3, 4, 5],
   today: Int = 1,
   last_seen: Week = Week {},
+  unread: Checkpoint? = none,  // Where the new mail begins, in a story that reads it.
 }
 
 data Offered { date: Date, duty: Text, from: Text, to: Text }
@@ -203,6 +218,7 @@ fn Story.tell(edit self, has_upheavals: Bool) {
     if step % 30 == 0 {
       wait(24h)
       @today += 1
+      if @unread is not none { @check(may_open_gap: false) }
     }
 
     var may_open_gap = has_upheavals and @rng.below(5) == 0
@@ -558,7 +574,31 @@ fn Story.check(edit self, may_open_gap: Bool) {
   }
 
   if @has_offers { @check_offers(week.replies) }
+  if @unread is some(since) {
+    mails = mail_since(since)
+    @unread = checkpoint()
+    @check_news_of_yeses(mails, week.replies)
+  }
+
   @last_seen = week
+}
+
+// Someone whose yes has gone is told that they're the duty's holder if they are, and never that
+// they aren't needed while they're on it.
+fn Story.check_news_of_yeses(self, mails: [Text], replies: Replies) {
+  for day in @days().filter(it => it.cover is not none) {
+    for (name, _) in @staff() {
+      own = mails.filter(it => it.starts_with("{name.lower_ascii()}:")).join(" ")
+      for duty in @trained.keys() {
+        shift: Text = "{duty} on {wording.day(day.date, march(1))}."
+        had_agreed = @last_seen.replies.get((name, duty, day.date)) is some(:accepted | :booked)
+        is_on_it = @on_duty(day, booked_on(day.date, replies), duty) == name
+        expect not is_on_it or not own.contains("no longer needed for {shift}")
+        expect own.contains("now the usual holder of {shift}")
+          == (had_agreed and @holder(duty, day.date.day) == name)
+      }
+    }
+  }
 }
 
 fn Story.check_offers(edit self, replies: Replies) {
