@@ -42,6 +42,9 @@
 19. Making, declining or taking back an offer changes no booking.
 20. A booking has one offer at a time. Only its stand-in makes it or takes it back, and only the colleague whom it names answers it. It ends when its booking does, or when its day has passed.
 
+### Asking and telling
+21. No change tells someone that they aren't needed for a duty on a day when it's still theirs.
+
 ## Other rules that a user would notice
 - Those who have already said yes are used first. After that the app asks as few people as it can, in the order listed on the duty, but avoids anyone who wants that day off or has answered about another duty on it.
 - Each waiting request is planned against approved leave and absences, and not against other waiting requests.
@@ -70,6 +73,6 @@
 - People who already share a name keep it, and can respell it or be invited again under it. Withdrawing an invitation frees its name. An admin whom ADMIN_EMAIL adds is always called "Admin" at first, even if that's taken.
 - A note or a reply that's being typed isn't stored on the device, so a reload loses it.
 - "Today" is the date in the department's time zone, which is UTC until a manager sets it.
-- Stand-ins are mailed when they're asked, confirmed or let off, or let off and at once asked again. A request's person is mailed when it's decided, ended by a manager or gets stuck, and managers when one is ready to sign or a day has nobody left to ask. Someone whose days off change is mailed the present ones and each change to come. Nobody is mailed about their own action, and notes are never mailed.
+- Stand-ins are mailed when they're asked, confirmed or let off, or let off and at once asked again. One who becomes the duty's usual holder, as its new holder or as its partner, is told that instead, for each day that they had agreed to. A request's person is mailed when it's decided, ended by a manager or gets stuck, and managers when one is ready to sign or a day has nobody left to ask. Someone whose days off change is mailed the present ones and each change to come. Nobody is mailed about their own action, and notes are never mailed.
 - A colleague is mailed an offer. Its stand-in is mailed when it's accepted or declined, or the colleague can no longer take it. The colleague isn't mailed when it's taken back or ends.
 - A partner is mailed when they're named or dropped, as they are when the duty is removed, and when the holder's days off change, as they may with a new holder. The mail gives the weekdays on which the duty is now theirs, and each change to come. Those are the working weekdays that the holder has off and the partner doesn't. A change to the working week, or to the partner's own days off, sends no such mail.

@@ -162,17 +162,13 @@ fn stand_in_news(db: State, shift: Shift, was: Reply?) -> Literal? {
 
   (date, duty_id, person_id) = shift
   news = try reply_news(was, db.stand_ins.get(shift))
-  if news == not_needed and takes_over(db, date, duty_id, person_id) {
-    return "As its partner, you're now the usual holder of"
-  }
+  if news != not_needed { return news }
+  duty = db.duties.get(duty_id) else return news
+  if db.holder_on(date, duty) != person_id or db.is_off(date, person_id) { return news }
 
-  news
-}
-
-// Their yes is no longer needed, but they are.
-fn takes_over(db: State, date: Date, duty_id: Str, person_id: Str) -> Bool {
-  duty = db.duties.get(duty_id) else return false
-  db.holds_as_partner(date, duty, person_id) and not db.is_off(date, person_id)
+  // Their yes is no longer needed, but they are.
+  if duty.partner_id == person_id { return "As its partner, you're now the usual holder of" }
+  "You're now the usual holder of"
 }
 
 // What a stand-in is told when their offer has ended. If their booking has gone to nobody, or to
@@ -214,7 +210,7 @@ fn tell_stand_ins(before: State, after: State, edit tx: Tx, today: Date) {
   _ = after.stand_ins.all_changes(before.stand_ins, (shift, was, now) => {
     (date, duty_id, person_id) = shift
     news = stand_in_news(after, shift, was) else return true
-    duty = if now is none { before.duty_name(duty_id) } else { after.duty_name(duty_id) }
+    duty = if news == not_needed { before.duty_name(duty_id) } else { after.duty_name(duty_id) }
     lines.get_or_insert(person_id, [])
       .push("{news} {duty} on {wording.day(date, today)}{if now == :asked { "?" } else { "." }}")
     if now == :asked { subjects[person_id] = "Can you stand in?" }
