@@ -4,6 +4,7 @@ import ./account { signed_in }
 import ./calendar { shown_on }
 import ./chasing
 import ./main { play }
+import ./notices { mail_from }
 import ./office { Office, hired, march }
 import ./people { id_of, invited }
 import ./stand_ins { Answer }
@@ -152,5 +153,77 @@ test "a holder who agrees to move stays on their own duty until someone takes it
     office.cy.say(:accept)
     expect office.ann.favors() == ["Payroll booked 2"]
       and office.cy.favors() == ["Reception booked 2"]
+  })
+}
+
+fn record_ann_and_ed(office: Office) {
+  for worker in [office.ann, office.ed] {
+    _ = office.manager.send(Server.absences.record(worker.id, march(2), march(2), ""))
+  }
+}
+
+test "someone who has declined one duty is asked for another that would be left empty"
+    with test_tabs {
+  play(() => {
+    office = Office()
+    record_ann_and_ed(office)
+    office.cy.say(:decline)
+    wait(1m)
+    expect mail_from(() => office.di.say(:decline))
+      == ["cy: Can you cover Reception on Tue, Mar 2?"]
+    expect office.cy.favors() == ["Reception asked 2", "Post declined 2"]
+
+    if each(true, false) {
+      office.cy.say(:accept)
+      expect office.cy.favors() == ["Reception booked 2", "Post declined 2"]
+      expect shown_on(office.manager.open_tab("/calendar"), 2)
+        == "Declined / Ann away / Ed away / Cy on Reception / Nobody on Post"
+      expect office.manager.open_tab("/").texts(css("#open-days small")) == [
+        "There's nobody left to ask for Post, and the day can't be filled unless someone changes their mind.",
+      ]
+    } else {
+      office.cy.say(:decline)
+    }
+
+    expect office.workers().all(worker => worker.favors().all(it => not it.contains("asked")))
+  })
+}
+
+test "on an uncoverable day too, a no to one duty leads to a question about another"
+    with test_tabs {
+  play(() => {
+    office = Office()
+    office.train("Reception", [office.cy.id, office.bo.id])
+    record_ann_and_ed(office)
+    expect office.cy.favors() == ["Reception asked 2"]
+    office.cy.say(:decline)
+    expect office.cy.favors() == ["Reception declined 2", "Post asked 2"]
+    office.cy.say(:accept)
+    expect office.cy.favors() == ["Reception declined 2", "Post booked 2"]
+    expect office.bo.favors().is_empty()
+    expect shown_on(office.manager.open_tab("/calendar"), 2)
+      == "Uncoverable / Ann away / Ed away / Nobody on Reception / Cy on Post"
+  })
+}
+
+test "nobody is asked for a waiting request's sake about a day that it would make uncoverable" {
+  play(() => {
+    office = Office()
+    office.train("Reception", [office.cy.id, office.bo.id])
+    _ = office.manager.send(Server.absences.record(office.ann.id, march(2), march(2), ""))
+    id = office.ed.ask(2, 2)
+    office.cy.say(:decline)
+    expect office.stage(id) is :uncoverable and office.cy.favors() == ["Reception declined 2"]
+  })
+}
+
+test "a silent stand-in can be passed over for someone who has only declined another duty" {
+  play(() => {
+    office = Office()
+    _ = office.manager.send(Server.absences.record(office.ed.id, march(2), march(2), ""))
+    id = office.manager.send(Server.absences.record(office.ann.id, march(2), march(2), ""))
+    office.cy.say(:decline)
+    office.manager.send(Server.chasing.pass_over(id, office.di.id))
+    expect office.cy.favors() == ["Reception asked 2", "Post declined 2"]
   })
 }
