@@ -1,0 +1,138 @@
+// Plays many short stories about one crowded day, to check who is asked. They call the
+// exports with no server, and the checks read only the saved rows.
+import calls { Seen }
+import random
+import time { Date }
+import server/backend { Tx }
+import server/saved_state
+import ./chasing
+import ./cover { Reply }
+import ./office { march }
+import ./replanning
+import ./stand_ins { Answer }
+import ./state { Duty, Person, Request, Shift, State, Status }
+
+test "the asking doesn't stop while a duty is empty and a free colleague hasn't declined it" {
+  var story = Story(each(0..1000))
+  for _ in 0..30 {
+    story.step()
+    expect story.unasked().is_empty() or story.has_question_for_absence()
+  }
+}
+
+// People and duties are numbered, and each duty is held by the person who has its number.
+type Story { db: State = State {}, rng: random.Rng, now: Moment }
+
+fn day() -> Date { march(2) }
+
+fn Story.new(seed: Int) -> Story {
+  var story = Story { rng: random.new(u64(seed)), now: march(1).start_of_day() }
+  duties = 3 + story.rng.below(3)
+  var people = List.filled_by(duties + 2 + story.rng.below(2), it => Text("{it}"))
+  for id in people { story.db.people.insert(id, Person { name: id }) }
+  for number in 0..duties {
+    id: Text = "{number}"
+    story.rng.shuffle(edit people)
+    trained_ids = people.filter(other => other != id and story.rng.below(2) == 0)
+    story.db.duties.insert(id, Duty { name: id, holder_id: id, trained_ids })
+  }
+
+  for _ in 0..1 + story.rng.below(3) { story.add_request(:unplanned) }
+  story
+}
+
+fn Story.pick<T: Copy + Owned>(edit self, items: [T]) -> T? {
+  if items.is_empty() { none } else { items[@rng.below(items.size)] }
+}
+
+// ## What people do
+
+fn Story.tx(edit self, person_id: Str) -> Tx {
+  @now += 1s
+  saved_state.fake_tx(person_id, @now)
+}
+
+fn Story.step(edit self) {
+  match @rng.below(20) {
+    0 => @add_request(:unplanned)
+    1 => @add_request(:pending)
+    2..=4 => @pass_over()
+    5..=7 => @answer(:declined, :reconsider)
+    8 => @answer(:accepted, :decline)
+    9..=14 => @answer(:asked, :decline)
+    else => @answer(:asked, :accept)
+  }
+}
+
+fn Story.add_request(edit self, status: Status) {
+  person_id = @pick(@db.duties.all().keys().filter(it => not @db.requests.has(it))) else return
+  var tx = @tx(person_id)
+  @db.requests.insert(person_id, Request {
+    person_id,
+    first: day(),
+    last: day(),
+    status,
+    made_at: @now,
+  })
+
+  replanning.replan(edit @db, edit tx, [day()])
+}
+
+fn Story.pass_over(edit self) {
+  (id, request) = @pick(@db.requests.all().to_list()) else return
+  silent = @pick(chasing.replaceable(@db, request, march(1))) else return
+  var tx = @tx(request.person_id)
+  chasing.pass_over(
+    backend.fake_user(request.person_id),
+    edit @db,
+    edit tx,
+    id,
+    silent.person_id,
+  ) catch e {
+    panic("{e}")
+  }
+}
+
+fn Story.answer(edit self, reply: Reply, given: Answer) {
+  (_, duty_id, person_id) = @pick(@shifts(reply)) else return
+  var tx = @tx(person_id)
+  favors = stand_ins.mine(backend.fake_user(person_id), @db, tx.now)
+  favor = favors.first_where(it => it.duty_id == duty_id) else never
+  stand_ins.answer(edit @db, edit tx, Seen.of(favor), [day()], given) catch e { panic("{e}") }
+}
+
+// ## What the rows say
+
+fn Story.shifts(self, reply: Reply) -> List<Shift> {
+  @db.stand_ins.all().keys().filter(shift => @db.stand_ins.get(shift) == reply)
+}
+
+fn Story.is_at_work(self, person_id: Str) -> Bool {
+  @db.requests.get(person_id)?.status != :unplanned
+}
+
+fn Story.on_duty(self, duty_id: Str) -> Text? {
+  booked = @shifts(:booked)
+  if booked.first_where(it => it.1 == duty_id) is some(shift) { return shift.2 }
+  if @is_at_work(duty_id) and not booked.any(it => it.2 == duty_id) { duty_id } else { none }
+}
+
+// The colleagues who are free, and haven't declined an empty duty that they're trained for.
+fn Story.unasked(self) -> List<Text> {
+  busy = @db.duties.all().keys().filter_map(id => @on_duty(id))
+  @db.duties.all().to_list().filter(((id, _)) => @on_duty(id) is none).flat_map(((id, duty)) => {
+    duty.trained_ids.filter(person_id => {
+      @is_at_work(person_id)
+        and not busy.has(person_id)
+        and @db.stand_ins.get((day(), id, person_id)) != :declined
+    })
+  })
+}
+
+// Someone is being asked, and not just in case a waiting request is approved.
+fn Story.has_question_for_absence(self) -> Bool {
+  @shifts(:asked).any(((_, _, person_id)) => {
+    stand_ins.mine(backend.fake_user(person_id), @db, @now)
+      .any(it => it.reply is :asked and it.depends_on.is_empty())
+  })
+}
