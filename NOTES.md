@@ -44,9 +44,11 @@
 
 ### Asking and telling
 21. No change tells someone that they aren't needed for a duty on a day when it's still theirs.
+22. Once stand-ins are being asked for a day, the asking doesn't stop while a duty is empty and a trained colleague, at work and on no duty, hasn't declined it.
 
 ## Other rules that a user would notice
 - Those who have already said yes are used first. After that the app asks as few people as it can, in the order listed on the duty, but avoids anyone who wants that day off or has answered about another duty on it.
+- A no is for one duty. On a day that's declined or uncoverable, as many duties are filled as can be without a no, so someone who has declined one may be asked for another. The duty that they declined then shows "Nobody", and the day keeps its verdict. This goes for a waiting request's declined days too.
 - Each waiting request is planned against approved leave and absences, and not against other waiting requests.
 - A request that can't be covered can still be sent, in case things change. Nobody is asked about its uncoverable days.
 - A yes is for one duty on one day, whoever's absence needs it, and is final once it's booked for any. It's forgotten within the hour, and usually at once, when none could need it.

@@ -95,14 +95,17 @@ test "a day with a gap says who is really on a duty, and not just who has been a
     _ = office.grant(office.ann, 1, 1)
     id = office.manager.send(Server.absences.record(office.ed.id, march(1), march(1), ""))
     office.cy.say(:decline)
-    office.di.say(:decline)
-    expect office.cy.favors() == ["Reception booked 1", "Post declined 1"]
-
-    tab = office.manager.open_tab(each(Text("/calendar"), "/requests/{id}"))
+    path = each(Text("/calendar"), "/requests/{id}")
+    tab = office.manager.open_tab(path)
     expect shown_on(tab, 1)
-      == "Declined / Ann away / Ed away / Di declined Reception / Cy declined Post / Cy on Reception for now"
+      == "Declined / Ann away / Ed away / Di on Reception / Cy declined Post / Cy on Reception for now"
     tab.click("Home")
     expect tab.texts(css("#today small")) == ["Usually Ann", "Cy does it for now", "Usually Ed"]
+
+    office.di.say(:decline)
+    expect office.cy.favors() == ["Reception booked 1", "Post declined 1"]
+    expect shown_on(office.manager.open_tab(path), 1)
+      == "Declined / Ann away / Ed away / Cy on Reception / Nobody on Post"
   })
 }
 

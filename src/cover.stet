@@ -1,7 +1,7 @@
 // Works out who does what on one day, from plain facts about that day.
 part moves
 
-import ./matching { Candidate, Matching }
+import ./matching { Candidate, Lineup, Matching }
 
 // Where a stand-in stands on one duty for one day. A yes is `booked` once an absence relies on it.
 pub type Reply = asked | declined | accepted | booked
@@ -89,22 +89,74 @@ pub spec fn Day.has_sound_posts(self, posts: [Post]) -> Bool {
   }
 }
 
+// An uncoverable day has an empty duty, and the only other day that may have one is declined.
+pub spec fn Plan.shows_its_gaps(self) -> Bool {
+  if any post in @posts { post.person_id is none } {
+    @verdict.is_stuck()
+  } else {
+    @verdict is not :uncoverable
+  }
+}
+
 pub fn Day.plan(self) -> Plan {
   claim @has_sound_posts(result.posts)
 
-  // A day is uncoverable just when a duty is left empty, and then no assignment fills them all.
-  claim (result.verdict is :uncoverable) == any post in result.posts { post.person_id is none }
-  claim if result.verdict is :uncoverable {
-    every people: List<Text> { not @is_filled_by(people) }
-  }
+  // A day is uncoverable just when no assignment fills every duty.
+  claim (result.verdict is :uncoverable) == every people: List<Text> { not @is_filled_by(people) }
+  claim result.shows_its_gaps()
 
   // A day is covered just when every post is settled, and it is if those who have agreed will do.
   claim (result.verdict is :covered) == every post in result.posts { post.is_settled() }
   claim result.verdict is :covered or every people: List<Text> { not @is_covered_by(people) }
 
-  found = @match_the_willing() else @match_anyone()
-  posts = List.filled_by(@needs.size, i => @post(@needs[i], found.lineup[i]))
-  Plan { verdict: verdict_on(posts), posts, bottleneck: found.bottleneck.map(i => copy @needs[i]) }
+  found = @match_the_willing() else @match_anyone(Map())
+  posts = @posts(if @has_a_no(found.lineup) { @fill_gaps(found.lineup) } else { found.lineup })
+  verdict = if found.lineup.has(none) { :uncoverable } else { verdict_on(posts) }
+  Plan { verdict, posts, bottleneck: found.bottleneck.map(i => copy @needs[i]) }
+}
+
+fn Day.posts(self, lineup: [Candidate?]) -> List<Post> {
+  List.filled_by(@needs.size, i => @post(@needs[i], lineup[i]))
+}
+
+fn Day.has_a_no(self, lineup: [Candidate?]) -> Bool {
+  @posts(lineup).any(post => post.filling is :stand_in(:declined))
+}
+
+// Someone who has declined their post won't do it, and may be the only one who could fill another.
+// So this fills as many duties as it can without a no, and changes the rest of the lineup only as
+// far as that takes. A duty that's left still shows who declined it, unless they have another.
+fn Day.fill_gaps(self, lineup: [Candidate?]) -> Lineup {
+  proved require @allows(lineup)
+  claim @allows(result)
+
+  posts = @posts(lineup)
+  var staying = Map<Text, Text>()
+  for post in posts {
+    person = post.person_id else continue
+    is_awaited = post.filling is :stand_in(:asked) and not @passed_over.has(person)
+    if post.is_settled() or is_awaited { staying[post.duty_id] = person }
+  }
+
+  var filled = @without_decliners().match_anyone(staying).lineup
+  for i, post in posts {
+    invariant @allows(filled)
+
+    if filled[i] is none and not filled.any(it => it is not none and it?.person == post.person_id) {
+      filled[i] = lineup[i]
+    }
+  }
+
+  filled
+}
+
+fn Day.without_decliners(self) -> Day {
+  needs = @needs.map(need => Need {
+    ..need,
+    trained_ids: need.trained_ids.filter(person => @reply(need, person) is not :declined),
+  })
+
+  Day { ..self, needs }
 }
 
 spec fn Day.allows(self, lineup: [Candidate?]) -> Bool {
@@ -135,24 +187,24 @@ fn Day.match_the_willing(self) -> Matching? {
 // If someone who was passed over has to be asked again, this does without the latest of them if it
 // can, then without the one before, and so on. Costs alone can't say that, since a chain of moves
 // may ask any number of the earlier ones.
-fn Day.match_anyone(self) -> Matching {
+fn Day.match_anyone(self, staying: Map<Text, Text>) -> Matching {
   claim @is_best_effort(result.lineup)
 
-  var found = @match_avoiding(@passed_over), avoided = List<Text>()
+  var found = @match_avoiding(@passed_over, staying), avoided = List<Text>()
   for person in reverse @passed_over {
     avoided.push(person)
     if not @asks_any(found, avoided) { continue }
-    other = @match_avoiding(avoided)
+    other = @match_avoiding(avoided, staying)
     if @asks_any(other, avoided) { _ = avoided.pop() } else { found = other }
   }
 
   found
 }
 
-fn Day.match_avoiding(self, avoided: [Text]) -> Matching {
+fn Day.match_avoiding(self, avoided: [Text], staying: Map<Text, Text>) -> Matching {
   claim @is_best_effort(result.lineup)
 
-  matching.cheapest(@needs.map(need => @candidates(need, avoided)))
+  matching.cheapest(@needs.map(need => @candidates(need, avoided, staying.get(need.duty_id))))
 }
 
 // The lineup fills every duty, unless nothing could.
@@ -178,8 +230,14 @@ pub fn Day.rivals_of(self, person: Str) -> List<Text> {
 
 fn Day.can_spare(self, person: Str) -> Bool { @without(person).plan().verdict is not :uncoverable }
 
-fn Day.candidates(self, need: Need, avoided: [Text]) -> List<Candidate> {
-  @available(need).map(person => Candidate { person, cost: @cost(need, person, avoided) })
+// Whoever is `staying` on the duty costs less than anyone, so they're moved only to fill another.
+fn Day.candidates(self, need: Need, avoided: [Text], staying: Text?) -> List<Candidate> {
+  has_a_yes = staying is some(person) and @reply(need, person).is_yes()
+  replacing = if has_a_yes { displacing_cost } else { 1 }
+  @available(need).map(person => Candidate {
+    person,
+    cost: if staying == person { 0 } else { replacing + @cost(need, person, avoided) },
+  })
 }
 
 fn Day.willing(self, need: Need) -> List<Candidate> {
@@ -197,6 +255,9 @@ fn Day.available(self, need: Need) -> List<Text> {
   everyone
 }
 
+// This comes between asking someone who is avoided and needing someone who has declined.
+const displacing_cost = 30_000_000_000_000
+
 // Each kind of cost dwarfs the one before, so nobody new is asked while those who have agreed will
 // do.
 fn Day.cost(self, need: Need, person: Str, avoided: [Text]) -> Size {
@@ -209,8 +270,7 @@ fn Day.cost(self, need: Need, person: Str, avoided: [Text]) -> Size {
     :declined => 1_000_000_000_000_000
   }
 
-  // This comes between asking someone who is avoided and needing someone who has declined.
-  displacing = if @would_displace(need, person) { 30_000_000_000_000 } else { 0 }
+  displacing = if @would_displace(need, person) { displacing_cost } else { 0 }
   kind + displacing + min(need.trained_ids.find(person) else 0, 999)
 }
 
@@ -243,9 +303,9 @@ fn Day.post(self, need: Need, chosen: Candidate?) -> Post {
   Post { duty_id: need.duty_id, person_id: person, filling }
 }
 
+// For a day on which every duty could be filled.
 fn verdict_on(posts: [Post]) -> Verdict {
-  if posts.any(post => post.filling is :nobody) { return :uncoverable }
-  if posts.any(post => post.filling is :stand_in(:declined)) { return :declined }
+  if posts.any(post => post.filling is :nobody | :stand_in(:declined)) { return :declined }
   if posts.any(post => post.filling is :stand_in(:asked)) { return :waiting }
   :covered
 }

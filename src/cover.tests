@@ -101,6 +101,34 @@ test "the verdict is the best that any assignment could get" {
   expect seen.size == Verdict.all.size
 }
 
+// The most duties, from `first` on, that could be filled by people who haven't declined them.
+fn most_filled(day: Day, first: Int, taken: List<Text>) -> Int {
+  need = day.needs.get(first) else return 0
+  var most = most_filled(day, first + 1, taken)
+  for person in need.trained_ids + [need.holder_id] {
+    has_declined = day.replies.get((need.duty_id, person)) == :declined
+    if has_declined or taken.has(person) or day.absent.has(person) { continue }
+    most = max(most, 1 + most_filled(day, first + 1, taken + [person]))
+  }
+
+  most
+}
+
+test "a plan fills as many duties as can be filled without a no, and changes nothing for less" {
+  var rng = random.new(4), bettered = 0
+  for _ in 0..3000 {
+    day = Day { ..random_day(edit rng), passed_over: [] }
+    (posts, first_try) = (day.plan().posts, day.posts(day.match_anyone(Map()).lineup))
+    most = most_filled(day, 0, [])
+    expect posts.count(is_hopeful) == most
+    if first_try.count(is_hopeful) < most { bettered += 1 } else { expect posts == first_try }
+  }
+
+  expect bettered > 30
+}
+
+fn is_hopeful(post: Post) -> Bool { post.is_settled() or post.filling is :stand_in(:asked) }
+
 // What's held against an assignment, from worst to least: the people in it who have declined, those
 // who'd be asked again for a duty that has a yes, and who'd be asked again, from the latest back.
 fn drawbacks(day: Day, people: [Text]) -> (Int, Int, List<Bool>) {
@@ -134,7 +162,10 @@ test "of any assignment, the plan's asks again those who were passed over longes
     }
 
     best = assignments(day, []).map(people => drawbacks(day, people)).min() else continue
-    expect drawbacks(day, day.plan().posts.filter_map(post => copy post.person_id)) == best
+
+    // A plan that needs a no begins from the best assignment, and then fills what it can without.
+    posts = if best.0 == 0 { day.plan().posts } else { day.posts(day.match_anyone(Map()).lineup) }
+    expect drawbacks(day, posts.filter_map(post => copy post.person_id)) == best
     if best.2.count(it => it) > 1 { asked_again += 1 }
   }
 

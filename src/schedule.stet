@@ -183,8 +183,7 @@ pub proof fn a_day_as_it_stands_is_true_to_the_rows(db: State, date: Date, today
 }
 
 // Rules 1 to 3, by the saved rows: whoever is on a duty is trained, at work and on no other, and
-// the day is uncoverable just when a duty is empty, in which case no assignment could fill them
-// all.
+// the day is uncoverable just when no assignment could fill every duty, in which case one is empty.
 spec fn is_true_to(plan: Plan, db: State, date: Date, without: Text?) -> Bool {
   (duties, posts) = (db.duties.entries(), plan.posts)
   posts.size == duties.size
@@ -196,12 +195,10 @@ spec fn is_true_to(plan: Plan, db: State, date: Date, without: Text?) -> Bool {
             and every j in 0..posts.size { i == j or posts[j].person_id != person_id }
         }
     }
-    and (plan.verdict is :uncoverable) == any post in posts { post.person_id is none }
-    and if plan.verdict is :uncoverable {
-      every people: List<Text> {
-        not db.is_filled_by(date, people) or (without is some(person_id) and people.has(person_id))
-      }
+    and (plan.verdict is :uncoverable) == every people: List<Text> {
+      not db.is_filled_by(date, people) or (without is some(person_id) and people.has(person_id))
     }
+    and plan.shows_its_gaps()
 }
 
 // How the worst of a request's days would stand if it were approved.

@@ -43,8 +43,14 @@ pub view Assignee(assignment: Assignment) {
 // Says what stands in a day's way, if it's more than a question that's still open.
 pub fn obstacle(planned: Cover) -> Text? {
   if planned.shortage is some(shortage) { return explain(shortage) }
-  refused = try planned.assignments.first_where(it => it.filling is :stand_in(:declined))
-  "{refused.person else ""} has declined {refused.duty}, and the day can't be filled unless someone changes their mind."
+  gap = try planned.assignments.first_where(it => it.filling is :stand_in(:declined) | :nobody)
+  reason: Text = if gap.person is some(name) {
+    "{name} has declined {gap.duty}"
+  } else {
+    "There's nobody left to ask for {gap.duty}"
+  }
+
+  "{reason}, and the day can't be filled unless someone changes their mind."
 }
 
 fn explain(shortage: Shortage) -> Text {
