@@ -109,10 +109,53 @@ pub fn Day.plan(self) -> Plan {
   claim (result.verdict is :covered) == every post in result.posts { post.is_settled() }
   claim result.verdict is :covered or every people: List<Text> { not @is_covered_by(people) }
 
-  found = @match_the_willing() else @match_anyone(Map())
-  posts = @posts(if @has_a_no(found.lineup) { @fill_gaps(found.lineup) } else { found.lineup })
+  if @match_the_willing() is some(willing) {
+    return Plan { verdict: :covered, posts: @posts(willing.lineup), bottleneck: [] }
+  }
+
+  day = @narrowed()
+  found = day.match_anyone(Map())
+  posts = @posts(if @has_a_no(found.lineup) { day.fill_gaps(found.lineup) } else { found.lineup })
   verdict = if found.lineup.has(none) { :uncoverable } else { verdict_on(posts) }
   Plan { verdict, posts, bottleneck: found.bottleneck.map(i => copy @needs[i]) }
+}
+
+// A day is planned once for each request on it, and most duties just keep their holder. So this
+// leaves out the stand-ins of every duty that no gap could move to.
+fn Day.narrowed(self) -> Day {
+  unsettled = @unsettled()
+  Day {
+    needs: @needs.map(need => if unsettled.has(need.holder_id) {
+      need
+    } else {
+      Need { duty_id: need.duty_id, holder_id: need.holder_id, trained_ids: [] }
+    }),
+    absent: @absent,
+    hoping_for_leave: @hoping_for_leave,
+    passed_over: @passed_over,
+    replies: @replies,
+  }
+}
+
+// Those who are absent or hold two duties, whoever could stand in for one of them, and so on.
+fn Day.unsettled(self) -> Set<Text> {
+  var people = copy @absent, holders = Set<Text>()
+  for need in @needs {
+    if holders.has(need.holder_id) { people.add(need.holder_id) }
+    holders.add(need.holder_id)
+  }
+
+  var is_open = List.filled(@needs.size, false)
+  loop {
+    count = people.size
+    for i, need in @needs {
+      if is_open[i] or not people.has(need.holder_id) { continue }
+      is_open[i] = true
+      for person in need.trained_ids { people.add(person) }
+    }
+
+    if people.size == count { return people }
+  }
 }
 
 fn Day.posts(self, lineup: [Candidate?]) -> List<Post> {
@@ -178,9 +221,8 @@ fn Day.match_the_willing(self) -> Matching? {
     every people: List<Text> { not @is_covered_by(people) }
   }
 
-  willing = @needs.map(need => @willing(need))
-  if willing.any(it => it.is_empty()) { return none }
-  found = matching.cheapest(willing)
+  if @needs.any(need => @absent.has(need.holder_id) and @willing(need).is_empty()) { return none }
+  found = matching.cheapest(@needs.map(need => @willing(need)))
   if found.lineup.all(it => it is not none) { found } else { none }
 }
 

@@ -101,6 +101,18 @@ test "the verdict is the best that any assignment could get" {
   expect seen.size == Verdict.all.size
 }
 
+test "leaving out the stand-ins that no gap could need changes no matching" {
+  var rng = random.new(5), narrower = 0
+  for _ in 0..3000 {
+    var day = random_day(edit rng)
+    if rng.below(10) == 0 { day.needs[0].holder_id = day.needs[1].holder_id }
+    expect day.narrowed().match_anyone(Map()) == day.match_anyone(Map())
+    if day.narrowed().needs != day.needs { narrower += 1 }
+  }
+
+  expect narrower > 300
+}
+
 // The most duties, from `first` on, that could be filled by people who haven't declined them.
 fn most_filled(day: Day, first: Int, taken: List<Text>) -> Int {
   need = day.needs.get(first) else return 0

@@ -271,8 +271,9 @@ fn tell_of_progress(before: State, after: State, edit tx: Tx, dates: [Date], tod
   ) {
     request = after.requests.get(id) else continue
     if not after.is_waiting(request, today) { continue }
-    was = before.requests.get(id).map(earlier => schedule.verdict(before, earlier, today))
     now = schedule.verdict(after, request, today)
+    if now is :waiting { continue }
+    was = before.requests.get(id).map(earlier => schedule.verdict(before, earlier, today))
     if now is :covered and was != :covered {
       news = about(
         id,
