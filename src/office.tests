@@ -130,6 +130,13 @@ pub fn Worker.say(self, answer: stand_ins.Answer) {
   @client.send(Server.stand_ins.answer(Seen.of(favor), favor.dates, answer))
 }
 
+// Presses "I'm free after all" on their first no.
+pub fn Worker.take_back_no(self) {
+  favor = @client.send(Server.stand_ins.mine()).first_where(it => it.reply is :declined)
+    else panic("they haven't declined")
+  @client.send(Server.stand_ins.answer(Seen.of(favor), favor.dates, :reconsider))
+}
+
 // Offers a day in March that they're booked for.
 pub fn Office.offer(self, worker: Worker, day: Int, to: Worker, duty: Str = "Reception") {
   worker.client.send(Server.offers.make(march(day), @duty(duty).id, to.id))

@@ -2,8 +2,10 @@ import test_tabs { css }
 import server/scenarios { wait }
 import ./absences
 import ./calendar { shown_on }
+import ./chasing
 import ./main { play }
-import ./office { Office, march }
+import ./notices { mail_from }
+import ./office { Office, Worker, hired, march }
 import ./workdays
 import ./duties
 import ./people
@@ -202,5 +204,84 @@ test "whoever is ill and whoever asks for leave, a stand-in who is told they can
         }
       }
     }
+  })
+}
+
+// ## Taking back a no
+
+// Covering Bo takes one move with Flo, and two without her.
+fn with_flo_on_payroll() -> (Office, Worker) {
+  (office, flo) = (Office(), hired("Flo"))
+  office.train("Payroll", [office.ann.id, flo.id])
+  (office, flo)
+}
+
+test "taking back a no leaves a colleague's yes standing, until it can't be used" {
+  play(() => {
+    (office, flo) = with_flo_on_payroll()
+    id = office.bo.ask(10, 10)
+    flo.say(:decline)
+    office.ann.say(:accept)
+    wait(1m)
+    expect mail_from(() => {
+      flo.take_back_no()
+      wait(3h)
+    }).is_empty()
+
+    expect office.ann.favors() == ["Payroll accepted 10"] and flo.favors().is_empty()
+    expect office.cy.favors() == ["Reception asked 10"]
+
+    if each(true, false) {
+      office.cy.say(:accept)
+      expect office.stage(id) is :ready
+    } else {
+      office.cy.say(:decline)
+      expect office.di.favors() == ["Reception asked 10"] and flo.favors().is_empty()
+      office.di.say(:decline)
+      expect flo.favors() == ["Payroll asked 10"]
+    }
+  })
+}
+
+test "taking back a no leaves a colleague's booking standing" with test_tabs {
+  play(() => {
+    (office, flo) = with_flo_on_payroll()
+    _ = office.manager.send(Server.absences.record(office.bo.id, march(2), march(2), ""))
+    flo.say(:decline)
+    office.cy.say(:accept)
+    wait(1m)
+    expect mail_from(() => flo.take_back_no()).is_empty()
+    expect office.cy.favors() == ["Reception booked 2"] and flo.favors().is_empty()
+    office.ann.say(:accept)
+    expect shown_on(office.manager.open_tab("/calendar"), 2)
+      == "Covered / Bo away / Cy on Reception / Ann on Payroll"
+  })
+}
+
+test "a silent colleague can still be passed over for someone who has taken back their no" {
+  play(() => {
+    (office, flo) = with_flo_on_payroll()
+    id = office.manager.send(Server.absences.record(office.bo.id, march(2), march(2), ""))
+    flo.say(:decline)
+    office.cy.say(:accept)
+    flo.take_back_no()
+    office.manager.send(Server.chasing.pass_over(id, office.ann.id))
+    expect flo.favors() == ["Payroll asked 2"] and office.cy.favors() == ["Reception booked 2"]
+    flo.say(:accept)
+    expect flo.favors() == ["Payroll booked 2"] and office.cy.favors().is_empty()
+  })
+}
+
+test "someone who takes back a no is asked in their turn, if that costs nobody a yes" {
+  play(() => {
+    (office, flo) = with_flo_on_payroll()
+    _ = (office.bo.ask(10, 10), office.ed.ask(10, 10))
+    flo.say(:decline)
+    office.cy.say(:decline)
+    office.cy.say(:accept)
+    expect office.ann.favors() == ["Payroll asked 10"]
+    flo.take_back_no()
+    expect flo.favors() == ["Payroll asked 10"] and office.ann.favors().is_empty()
+    expect office.cy.favors() == ["Reception declined 10", "Post accepted 10"]
   })
 }
