@@ -9,6 +9,7 @@ import ./chasing
 import ./cover { Reply }
 import ./office { march }
 import ./replanning
+import ./schedule
 import ./stand_ins { Answer }
 import ./state { Duty, Person, Request, Shift, State, Status }
 
@@ -17,6 +18,19 @@ test "the asking doesn't stop while a duty is empty and a free colleague hasn't 
   for _ in 0..30 {
     story.step()
     expect story.unasked().is_empty() or story.has_question_for_absence()
+  }
+}
+
+test "taking back a no costs no colleague a yes or a booking that can still be used" {
+  var story = Story(each(0..1000))
+  for _ in 0..30 {
+    story.step()
+    for no in story.shifts(:declined) {
+      var after = copy story
+      after.answer_for(no, :reconsider)
+      after.replan()  // The server does this every hour.
+      expect story.wasted(after, no.2).is_empty()
+    }
   }
 }
 
@@ -66,7 +80,6 @@ fn Story.step(edit self) {
 
 fn Story.add_request(edit self, status: Status) {
   person_id = @pick(@db.duties.all().keys().filter(it => not @db.requests.has(it))) else return
-  var tx = @tx(person_id)
   @db.requests.insert(person_id, Request {
     person_id,
     first: day(),
@@ -75,6 +88,11 @@ fn Story.add_request(edit self, status: Status) {
     made_at: @now,
   })
 
+  @replan()
+}
+
+fn Story.replan(edit self) {
+  var tx = @tx("")
   replanning.replan(edit @db, edit tx, [day()])
 }
 
@@ -94,7 +112,11 @@ fn Story.pass_over(edit self) {
 }
 
 fn Story.answer(edit self, reply: Reply, given: Answer) {
-  (_, duty_id, person_id) = @pick(@shifts(reply)) else return
+  @answer_for(@pick(@shifts(reply)) else return, given)
+}
+
+fn Story.answer_for(edit self, shift: Shift, given: Answer) {
+  (_, duty_id, person_id) = shift
   var tx = @tx(person_id)
   favors = stand_ins.mine(backend.fake_user(person_id), @db, tx.now)
   favor = favors.first_where(it => it.duty_id == duty_id) else never
@@ -105,6 +127,10 @@ fn Story.answer(edit self, reply: Reply, given: Answer) {
 
 fn Story.shifts(self, reply: Reply) -> List<Shift> {
   @db.stand_ins.all().keys().filter(shift => @db.stand_ins.get(shift) == reply)
+}
+
+fn Story.has_yes(self, shift: Shift) -> Bool {
+  @db.stand_ins.get(shift) is some(:accepted | :booked)
 }
 
 fn Story.is_at_work(self, person_id: Str) -> Bool {
@@ -134,5 +160,54 @@ fn Story.has_question_for_absence(self) -> Bool {
   @shifts(:asked).any(((_, _, person_id)) => {
     stand_ins.mine(backend.fake_user(person_id), @db, @now)
       .any(it => it.reply is :asked and it.depends_on.is_empty())
+  })
+}
+
+// Every way to put people on the duties after these, or leave them empty, that needs no no.
+fn Story.lineups(self, away: Text?, so_far: List<Text?>) -> List<List<Text?>> {
+  duty_id: Text = "{so_far.size}"
+  duty = @db.duties.get(duty_id) else return [so_far]
+  choices = (duty.trained_ids + [duty.holder_id]).filter(person_id => {
+    @is_at_work(person_id)
+      and away != person_id
+      and not so_far.has(person_id)
+      and @db.stand_ins.get((day(), duty_id, person_id)) != :declined
+  })
+
+  (choices.map(it => some(copy it)) + [none]).flat_map(it => @lineups(away, so_far + [it]))
+}
+
+// The yeses that the day rests on as it stands, or would with a waiting request's person away.
+fn Story.yeses_in_use(self, away: Text?) -> List<Shift> {
+  facts = schedule.day(@db, day(), march(1))
+  plan = if away is some(person_id) { facts.without(person_id).plan() } else { facts.plan() }
+  if away is not none and plan.verdict is :uncoverable { return [] }
+  planned = plan.stand_ins().map(((duty_id, person_id)) => (day(), copy duty_id, copy person_id))
+  (planned + if away is none { @shifts(:booked) } else { [] }).filter(it => @has_yes(it))
+}
+
+// Some lineup has them all, leaves no holder idle, and fills as many duties as any.
+fn Story.can_use(self, yeses: [Shift], away: Text?) -> Bool {
+  lineups = @lineups(away, [])
+  gaps = lineups.map(lineup => lineup.count(it => it is none)).min()
+  holders = @db.duties.all().keys().filter(id => @is_at_work(id) and away != id)
+  lineups.any(lineup => {
+    lineup.count(it => it is none) == gaps
+      and holders.all(id => lineup.has(id))
+      and yeses.all(((_, duty_id, person_id)) => lineup[duty_id.to_int() else never] == person_id)
+  })
+}
+
+// What someone's taking back has cost their colleagues, though it could still have been used.
+fn Story.wasted(self, after: Story, person_id: Str) -> List<Shift> {
+  hopefuls = @db.requests.all().values().filter(it => it.status is :pending)
+  (hopefuls.map(it => some(copy it.person_id)) + [none]).flat_map(away => {
+    yeses = @yeses_in_use(away)
+    lost = yeses.filter(it => {
+      is_unbooked = @shifts(:booked).has(it) and not after.shifts(:booked).has(it)
+      it.2 != person_id and (not after.has_yes(it) or (is_unbooked and away is none))
+    })
+
+    if lost.is_empty() or after.can_use(yeses, away) { lost } else { [] }
   })
 }
