@@ -45,6 +45,7 @@
 ### Asking and telling
 21. No change tells someone that they aren't needed for a duty on a day when it's still theirs.
 22. Once stand-ins are being asked for a day, the asking doesn't stop while a duty is empty and a trained colleague, at work and on no duty, hasn't declined it.
+23. Taking back a no costs no colleague a yes or a booking that can still be used.
 
 ## Other rules that a user would notice
 - Those who have already said yes are used first. After that the app asks as few people as it can, in the order listed on the duty, but avoids anyone who wants that day off or has answered about another duty on it.
@@ -56,7 +57,8 @@
 - A booked day, from today on, can be offered to a colleague who is trained for the duty, at work and on no duty that day. An earlier no doesn't stop an offer, and a yes replaces it. The offer ends if the colleague stops being able to take it.
 - A yes to an offer books the colleague and lets off the first stand-in, whatever the order listed on the duty, and no manager signs. A no leaves them booked, isn't remembered or shown, and answers no other question about that day.
 - A booking that's been handed over is like any other. So the first stand-in can be asked about that day again, and on a day that has a gap the colleague may at once be relieved, or asked to move. Their yes is refused if they'd be sent straight back to their own duty and leave this one empty (6).
-- A no to a question is remembered for that duty and day until it's taken back, though it isn't shown to a partner who has since become that day's usual holder. Taking it back displaces nobody.
+- A no to a question is remembered for that duty and day until it's taken back, though it isn't shown to a partner who has since become that day's usual holder.
+- Someone who takes back a no is asked in their turn, unless that would cost a colleague's yes. Then they're asked once that yes can't be used, which is when keeping it would leave more duties empty. They can also be asked in place of someone who is passed over, if the yes can stay.
 - The person who asked, or a manager, can pass over a stand-in who hasn't answered. That's refused if there's nobody else to ask. Once everyone who could be asked has been passed over, the question goes to the one whose latest passing over is the oldest, counting every request for that day, and they can be passed over again. Where cover takes several people, the app does without the latest if it can, then the one before, and so on.
 - Going round again never asks someone who has declined. Nor does it put anyone in the place of a colleague who has said yes, while that yes can still be used, even if it's on hold.
 - A request is for whole days, lasts up to 366 of them, begins within two years and has at least one working day that isn't its person's day off. It can't be edited.

@@ -18,6 +18,7 @@ pub data Day {
   hoping_for_leave: Set<Text> = Set(),
   passed_over: List<Text> = [],  // They didn't answer. Each is here once, and the latest is last.
   replies: Map<(Text, Text), Reply> = Map(),  // by duty and person
+  taken_back: List<(Text, Text)> = [],  // The keys that used to have a no. The latest is last.
 }
 
 pub fn Day.without(self, person: Str) -> Day {
@@ -115,7 +116,7 @@ pub fn Day.plan(self) -> Plan {
 
   day = @narrowed()
   found = day.match_anyone(Map())
-  posts = @posts(if @has_a_no(found.lineup) { day.fill_gaps(found.lineup) } else { found.lineup })
+  posts = @posts(day.keep_yeses(day.work_round_noes(found.lineup)))
   verdict = if found.lineup.has(none) { :uncoverable } else { verdict_on(posts) }
   Plan { verdict, posts, bottleneck: found.bottleneck.map(i => copy @needs[i]) }
 }
@@ -134,6 +135,7 @@ fn Day.narrowed(self) -> Day {
     hoping_for_leave: @hoping_for_leave,
     passed_over: @passed_over,
     replies: @replies,
+    taken_back: @taken_back,
   }
 }
 
@@ -162,14 +164,89 @@ fn Day.posts(self, lineup: [Candidate?]) -> List<Post> {
   List.filled_by(@needs.size, i => @post(@needs[i], lineup[i]))
 }
 
-fn Day.has_a_no(self, lineup: [Candidate?]) -> Bool {
-  @posts(lineup).any(post => post.filling is :stand_in(:declined))
+fn Day.work_round_noes(self, lineup: [Candidate?]) -> Lineup {
+  proved require @allows(lineup)
+  claim @allows(result)
+
+  has_a_no = @posts(lineup).any(post => post.filling is :stand_in(:declined))
+  if has_a_no { @fill_gaps(lineup, Map()) } else { lineup }
+}
+
+// Asking someone who has taken back a no may take fewer moves than finishing what a colleague's yes
+// has begun. So this plans the day as if each such no still stood, and then lifts them in turn.
+fn Day.keep_yeses(self, lineup: [Candidate?]) -> Lineup {
+  proved require @allows(lineup)
+  claim @allows(result)
+
+  lifted = @taken_back.filter(key => @replies.get(key) is none | some(:asked))
+  if lifted.is_empty() or not @leaves_out_a_yes(lineup) { return lineup }
+  var day = copy self
+  for key in lifted { day.replies[key] = :declined }
+  var kept = day.work_round_noes(day.match_anyone(Map()).lineup)
+  for at, key in lifted {
+    day.replies[key] = :asked
+
+    // A no to a duty that's settled only puts its person last, as any later no of theirs still
+    // does.
+    is_settled = not @needs.any(need => need.duty_id == key.0 and need.trained_ids.has(key.1))
+    if is_settled and lifted[at + 1..].any(later => later.1 == key.1) { continue }
+    kept = day.follow(kept)
+  }
+
+  kept
+}
+
+fn Day.leaves_out_a_yes(self, lineup: [Candidate?]) -> Bool {
+  any i in 0..@needs.size {
+    @available(@needs[i]).any(it => @reply(@needs[i], it).is_yes() and lineup[i]?.person != it)
+  }
+}
+
+// Plans afresh, but keeps each yes that an earlier lineup rests on, unless that would leave a gap.
+fn Day.follow(self, earlier: [Candidate?]) -> Lineup {
+  proved require @allows(earlier)
+  claim @allows(result)
+
+  var best = @work_round_noes(@match_anyone(Map()).lineup), held = Map<Text, Text>()
+  yeses = @yeses_under(earlier)
+  if yeses.all(
+    ((i, person)) => best[i]?.person == person or best[i]?.person == earlier[i]?.person
+  ) {
+    return best
+  }
+
+  for (i, person) in yeses {
+    held[@needs[i].duty_id] = person
+    other = @fill_gaps(earlier, held)
+    if @gaps(other) <= @gaps(best) { best = other } else { _ = held.swap_remove(@needs[i].duty_id) }
+  }
+
+  best
+}
+
+// The position and person of each yes in a lineup, and then of each booking that it hasn't
+// replaced.
+fn Day.yeses_under(self, lineup: [Candidate?]) -> List<(Int, Text)> {
+  var planned = List<(Int, Text)>(), standing = List<(Int, Text)>()
+  for i, post in @posts(lineup) {
+    for person in @available(@needs[i]) {
+      reply = @reply(@needs[i], person)
+      if reply.is_yes() and post.person_id == person { planned.push((i, person)) }
+      if reply is :booked and not post.is_settled() { standing.push((i, person)) }
+    }
+  }
+
+  planned + standing
+}
+
+fn Day.gaps(self, lineup: [Candidate?]) -> Int {
+  @posts(lineup).count(post => post.filling is :nobody | :stand_in(:declined))
 }
 
 // Someone who has declined their post won't do it, and may be the only one who could fill another.
 // So this fills as many duties as it can without a no, and changes the rest of the lineup only as
 // far as that takes. A duty that's left still shows who declined it, unless they have another.
-fn Day.fill_gaps(self, lineup: [Candidate?]) -> Lineup {
+fn Day.fill_gaps(self, lineup: [Candidate?], held: Map<Text, Text>) -> Lineup {
   proved require @allows(lineup)
   claim @allows(result)
 
@@ -181,7 +258,7 @@ fn Day.fill_gaps(self, lineup: [Candidate?]) -> Lineup {
     if post.is_settled() or is_awaited { staying[post.duty_id] = person }
   }
 
-  var filled = @without_decliners().match_anyone(staying).lineup
+  var filled = @without_decliners(held).match_anyone(staying).lineup
   for i, post in posts {
     invariant @allows(filled)
 
@@ -193,10 +270,14 @@ fn Day.fill_gaps(self, lineup: [Candidate?]) -> Lineup {
   filled
 }
 
-fn Day.without_decliners(self) -> Day {
-  needs = @needs.map(need => Need {
-    ..need,
-    trained_ids: need.trained_ids.filter(person => @reply(need, person) is not :declined),
+// A duty that's `held` for someone can go to nobody else.
+fn Day.without_decliners(self, held: Map<Text, Text>) -> Day {
+  needs = @needs.map(need => {
+    if held.get(need.duty_id) is some(person) and need.trained_ids.has(person) {
+      return Need { duty_id: need.duty_id, holder_id: person, trained_ids: [] }
+    }
+
+    Need { ..need, trained_ids: need.trained_ids.filter(it => @reply(need, it) is not :declined) }
   })
 
   Day { ..self, needs }
@@ -274,11 +355,9 @@ fn Day.can_spare(self, person: Str) -> Bool { @without(person).plan().verdict is
 
 // Whoever is `staying` on the duty costs less than anyone, so they're moved only to fill another.
 fn Day.candidates(self, need: Need, avoided: [Text], staying: Text?) -> List<Candidate> {
-  has_a_yes = staying is some(person) and @reply(need, person).is_yes()
-  replacing = if has_a_yes { displacing_cost } else { 1 }
   @available(need).map(person => Candidate {
     person,
-    cost: if staying == person { 0 } else { replacing + @cost(need, person, avoided) },
+    cost: if staying == person { 0 } else { 1 + @cost(need, person, avoided) },
   })
 }
 
@@ -297,9 +376,6 @@ fn Day.available(self, need: Need) -> List<Text> {
   everyone
 }
 
-// This comes between asking someone who is avoided and needing someone who has declined.
-const displacing_cost = 30_000_000_000_000
-
 // Each kind of cost dwarfs the one before, so nobody new is asked while those who have agreed will
 // do.
 fn Day.cost(self, need: Need, person: Str, avoided: [Text]) -> Size {
@@ -312,7 +388,8 @@ fn Day.cost(self, need: Need, person: Str, avoided: [Text]) -> Size {
     :declined => 1_000_000_000_000_000
   }
 
-  displacing = if @would_displace(need, person) { displacing_cost } else { 0 }
+  // This comes between asking someone who is avoided and needing someone who has declined.
+  displacing = if @would_displace(need, person) { 30_000_000_000_000 } else { 0 }
   kind + displacing + min(need.trained_ids.find(person) else 0, 999)
 }
 

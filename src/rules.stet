@@ -26,6 +26,7 @@ pub State is saved_state.Stored {
       stand_ins,
       passed_over,
       offers: _,
+      taken_back,
     } = after
 
     (user_id, today) = (copy tx.user_id, before.today(tx.now))
@@ -114,6 +115,11 @@ pub State is saved_state.Stored {
       ),
     )
     proved require kept_answers
+
+    tx.guard_rule(
+      "nobody takes back someone else's no",
+      taken_back.all_changes(before.taken_back, (_, _, now) => now?.last()?.1 == user_id),
+    )
 
     kept_questions = tx.keeps_rule(
       "a yes answers a question or an offer that's open",

@@ -39,6 +39,7 @@ pub fn day(db: State, date: Date, today: Date) -> Day {
     absent: absent_on(db, date),
     hoping_for_leave,
     replies: replies_on(db, date),
+    taken_back: db.taken_back.get(date) else [],
   }
 
   for (_, person_id) in passings.sorted() { facts.pass_over(person_id) }

@@ -84,6 +84,10 @@ export mutation answer(
     fail calls.invalid("Choose from the days that you were asked about.")
   }
 
+  if given is :reconsider and favor.reply is :declined {
+    for date in chosen { note_taking_back(edit db, date, favor.duty_id, tx.user_id) }
+  }
+
   save_reply(
     edit db,
     chosen.map(date => (date, copy favor.duty_id, copy tx.user_id)),
@@ -98,6 +102,14 @@ export mutation answer(
   }
 
   replanning.replan(edit db, edit tx, chosen)
+}
+
+// The planner has to know of the no, so that it doesn't give up a colleague's yes to ask them.
+fn note_taking_back(edit db: State, date: Date, duty_id: Text, person_id: Text) {
+  rows = schedule.stand_ins(db, date)
+  if not rows.any(((shift, reply)) => reply.is_yes() and shift.2 != person_id) { return }
+  others = (db.taken_back.get(date) else []).filter(it => it != (duty_id, person_id))
+  db.taken_back.put(date, others + [(duty_id, person_id)])
 }
 
 fn save_reply(edit db: State, shifts: [Shift], reply: Reply) {

@@ -130,6 +130,9 @@ pub type State {
   pub stand_ins: store.Table<Shift, Reply, store.InMemory, StandInIndexes> = store.Table(),
   pub passed_over: store.Table<(Text, Text), Moment> = store.Table(),  // by request and stand-in
   pub offers: store.Table<(Date, Text), Offer> = store.Table(),        // by day and duty
+
+  // By day, the duty and person of each no that was taken back after a colleague's yes, in order.
+  pub taken_back: store.Table<Date, List<(Text, Text)>> = store.Table(),
 }
 
 pub State is store.Tables

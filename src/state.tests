@@ -56,6 +56,12 @@ test "people who already share a name keep it" {
   expect is_allowed_from(db, "meg", as_manager, next => next.people.put("cy", kept))
 }
 
+test "nobody takes back someone else's no" {
+  user_id = each("cy", "ann")
+  expect is_allowed(user_id, db => db.taken_back.put(march(10), [("desk", "cy")]))
+    == (user_id == "cy")
+}
+
 test "only a manager changes the duties" {
   expect is_allowed("meg", as_manager, db => db.duties.remove("desk"))
   expect not is_allowed("ann", db => db.duties.remove("desk"))
