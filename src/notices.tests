@@ -135,6 +135,46 @@ test "whenever an absence is ended, its person is told of just the days that it 
   })
 }
 
+test "the managers hear of a request that's ready to sign since an absence has ended early" {
+  play(() => {
+    office = Office()
+    absence = office.manager.send(Server.absences.record(office.ed.id, march(1), march(12), ""))
+    office.cy.say(:decline)
+    id = office.di.ask(10, 10)
+    expect office.stage(id) is :declined
+    wait(48h)
+    expect mail_from(() => {
+      office.ed.withdraw(absence)
+      wait(3h)
+    }) == ["admin: A request from Di is ready to sign: Wed, Mar 10."]
+
+    office.approve(id)
+  })
+}
+
+test "they hear too if it was approved leave that ended early" {
+  play(() => {
+    office = Office()
+    leave = office.grant(office.ed, 1, 12)
+    office.train("Post", [])
+    _ = office.di.ask(10, 10)
+    wait(48h)
+    expect mail_from(() => office.ed.withdraw(leave))
+      == ["admin: A request from Di is ready to sign: Wed, Mar 10."]
+  })
+}
+
+test "they hear too if it had only lapsed while its person was marked as having left" {
+  play(() => {
+    (office, _) = (Office(), invited("Flo", :manager))
+    _ = office.di.ask(10, 10)
+    office.manager.send(Server.people.set_disabled(office.di.id, true))
+    wait(1m)
+    expect mail_from(() => office.manager.send(Server.people.set_disabled(office.di.id, false)))
+      == ["flo: A request from Di is ready to sign: Wed, Mar 10."]
+  })
+}
+
 test "a mail about a day in another year says so" {
   play(() => {
     (office, date) = (Office(), Date.of(2028, 3, 10) else never)
