@@ -21,7 +21,7 @@ pub fn mail_from<E>(step: fn() fails E) -> List<Text> fails E {
 
 pub fn mail_since(since: Checkpoint) -> List<Text> {
   wait(1m)
-  names: [Str] = ["admin", "ann", "bo", "cy", "di", "ed", "flo", "meg"]
+  names: [Str] = ["admin", "ann", "bo", "cy", "di", "ed", "flo", "gil", "meg"]
   names.flat_map(name => since.outgoing_calls("MAIL {name}@").map(sent => {
     Text(
       "{name}: {sent.body.lines().filter(line => not line.is_blank() and not line.starts_with("https://")).join(" ")}"

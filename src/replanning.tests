@@ -71,8 +71,19 @@ test "whatever changes, the mail agrees with the calendar" with scenarios {
     var story = Story(seed, has_sickness: true)
     story.has_part_timers = seed % 2 == 0
     story.reorganize()
-    story.unread = checkpoint()
+    story.read_mail()
     story.tell(has_upheavals: true)
+  })
+}
+
+test "the mail agrees with the requests' stages, as absences and leave end early" with scenarios {
+  set_time_limit(5m)
+  seed = each(0..12)
+  play(() => {
+    var story = Story(seed, has_sickness: true)
+    story.reorganize()
+    story.read_mail()
+    story.come_back_early()
   })
 }
 
@@ -230,6 +241,49 @@ fn Story.tell(edit self, has_upheavals: Bool) {
 
     @check(may_open_gap)
     if @has_offers { @trade() }
+  }
+}
+
+// Gil is a manager who never acts, and so is mailed everything that managers are.
+fn Story.read_mail(edit self) {
+  _ = invited("Gil", :manager)
+  wait(1m)
+  @unread = checkpoint()
+}
+
+// Some are away for the week, and others ask for its end. Most questions get a no, and then the
+// first come back, one by one.
+fn Story.come_back_early(edit self) {
+  var away = List<(Worker, Text)>()
+  for worker in copy @workers {
+    match @rng.below(3) {
+      0 => _ = worker.ask(4 + @rng.below(2), 5)
+      1 => away.push(
+        (worker, @office.manager.send(Server.absences.record(worker.id, march(1), march(5), "")))
+      )
+      else => {
+        id = worker.ask(1, 5)
+        @check(may_open_gap: false)
+        if @office.stage(id) is :ready { @office.approve(id) }
+        away.push((worker, id))
+      }
+    }
+
+    @check(may_open_gap: true)
+  }
+
+  for _ in 0..12 {
+    name = pick(@asked(), edit @rng) else break
+    @workers[names.find(name) else never].say(if @rng.below(4) == 0 { :accept } else { :decline })
+    @check(may_open_gap: false)
+  }
+
+  wait(24h)
+  @today += 1
+  @check(may_open_gap: false)
+  for (worker, id) in away {
+    worker.withdraw(id)
+    @check(may_open_gap: false)
   }
 }
 
@@ -561,7 +615,7 @@ fn Story.leave_or_return(edit self) {
 
 // ## What has to be true after each step
 
-data Week { covered: List<Date> = [], replies: Replies = Map() }
+data Week { covered: List<Date> = [], replies: Replies = Map(), ready: List<Summary> = [] }
 
 fn Story.days(self) -> List<CalendarDay> {
   copy @office.manager.send(Server.calendar.four_weeks(none))[0].days
@@ -578,6 +632,7 @@ fn Story.check(edit self, may_open_gap: Bool) {
     mails = mail_since(since)
     @unread = checkpoint()
     @check_news_of_yeses(mails, week.replies)
+    @check_news_of_requests(mails, week.ready)
   }
 
   @last_seen = week
@@ -601,6 +656,17 @@ fn Story.check_news_of_yeses(self, mails: [Text], replies: Replies) {
   }
 }
 
+// The managers hear once of each request that has become ready to sign, whatever made it so.
+fn Story.check_news_of_requests(self, mails: [Text], ready: [Summary]) {
+  expected = ready.filter(it => not @last_seen.ready.any(was => was.id == it.id)).map(it => {
+    period = wording.period(it.first, it.last, march(1))
+    Text("gil: A request from {it.person} is ready to sign: {period}.")
+  })
+
+  heard = mails.filter(it => it.starts_with("gil:") and it.contains("ready to sign"))
+  expect heard.sorted() == expected.sorted()
+}
+
 fn Story.check_offers(edit self, replies: Replies) {
   @offers = @offers.filter(it => @is_possible(it, replies))
   for (name, worker) in @staff() {
@@ -621,6 +687,7 @@ fn Story.checked_week(self) -> Week {
   }
 
   requests = @office.manager.send(Server.desk.all_requests())
+  week.ready = requests.filter(it => it.stage is :ready)
   for day in @days() {
     away =
       requests.filter(it => it.stage is :approved | :unplanned and it.first <= day.date <= it.last)
