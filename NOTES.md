@@ -77,6 +77,6 @@
 - People who already share a name keep it, and can respell it or be invited again under it. Withdrawing an invitation frees its name. An admin whom ADMIN_EMAIL adds is always called "Admin" at first, even if that's taken.
 - A note or a reply that's being typed isn't stored on the device, so a reload loses it.
 - "Today" is the date in the department's time zone, which is UTC until a manager sets it.
-- Stand-ins are mailed when they're asked, confirmed or let off, or let off and at once asked again. One who becomes the duty's usual holder, as its new holder or as its partner, is told that instead, for each day that they had agreed to. A request's person is mailed when it's decided, ended by a manager or gets stuck, and managers when one is ready to sign or a day has nobody left to ask. Someone whose days off change is mailed the present ones and each change to come. Nobody is mailed about their own action, and notes are never mailed.
+- Stand-ins are mailed when they're asked, confirmed or let off, or let off and at once asked again. One who becomes the duty's usual holder, as its new holder or as its partner, is told that instead, for each day that they had agreed to. A request's person is mailed when it's decided, ended by a manager or gets stuck, and managers when one becomes ready to sign, whatever made it so, or a day has nobody left to ask. Someone whose days off change is mailed the present ones and each change to come. Nobody is mailed about their own action, and notes are never mailed.
 - A colleague is mailed an offer. Its stand-in is mailed when it's accepted or declined, or the colleague can no longer take it. The colleague isn't mailed when it's taken back or ends.
 - A partner is mailed when they're named or dropped, as they are when the duty is removed, and when the holder's days off change, as they may with a new holder. The mail gives the weekdays on which the duty is now theirs, and each change to come. Those are the working weekdays that the holder has off and the partner doesn't. A change to the working week, or to the partner's own days off, sends no such mail.

@@ -41,8 +41,9 @@ fn changed_days(before: State, after: State, today: Date) -> List<Date> {
     true
   })
 
-  for (_, request) in changed_requests(before, after) {
-    for date in request.first.through(request.last) { dates.add(date) }
+  // One that's cut short changes the days that it no longer has.
+  for (id, request) in changed_requests(before, after) {
+    for date in (before.requests.get(id) else request).days() { dates.add(date) }
   }
 
   dates.into_list().filter(date => date >= today).sorted()
@@ -273,8 +274,10 @@ fn tell_of_progress(before: State, after: State, edit tx: Tx, dates: [Date], tod
     if not after.is_waiting(request, today) { continue }
     now = schedule.verdict(after, request, today)
     if now is :waiting { continue }
-    was = before.requests.get(id).map(earlier => schedule.verdict(before, earlier, today))
-    if now is :covered and was != :covered {
+    earlier = before.requests.get(id)
+    was = earlier.map(it => schedule.verdict(before, it, today))
+    was_waiting = earlier is some(it) and before.is_waiting(it, before.today(tx.now))
+    if now is :covered and not (was_waiting and was == :covered) {
       news = about(
         id,
         request,
