@@ -1,5 +1,6 @@
 // Works out who does what on one day, from plain facts about that day.
 part moves
+part noes
 
 import ./matching { Candidate, Lineup, Matching }
 
@@ -162,125 +163,6 @@ fn Day.unsettled(self) -> Set<Text> {
 
 fn Day.posts(self, lineup: [Candidate?]) -> List<Post> {
   List.filled_by(@needs.size, i => @post(@needs[i], lineup[i]))
-}
-
-fn Day.work_round_noes(self, lineup: [Candidate?]) -> Lineup {
-  proved require @allows(lineup)
-  claim @allows(result)
-
-  has_a_no = @posts(lineup).any(post => post.filling is :stand_in(:declined))
-  if has_a_no { @fill_gaps(lineup, Map()) } else { lineup }
-}
-
-// Asking someone who has taken back a no may take fewer moves than finishing what a colleague's yes
-// has begun. So this plans the day as if each such no still stood, and then lifts them in turn.
-fn Day.keep_yeses(self, lineup: [Candidate?]) -> Lineup {
-  proved require @allows(lineup)
-  claim @allows(result)
-
-  lifted = @taken_back.filter(key => @replies.get(key) is none | some(:asked))
-  if lifted.is_empty() or not @leaves_out_a_yes(lineup) { return lineup }
-  var day = copy self
-  for key in lifted { day.replies[key] = :declined }
-  var kept = day.work_round_noes(day.match_anyone(Map()).lineup)
-  for at, key in lifted {
-    day.replies[key] = :asked
-
-    // A no to a duty that's settled only puts its person last, as any later no of theirs still
-    // does.
-    is_settled = not @needs.any(need => need.duty_id == key.0 and need.trained_ids.has(key.1))
-    if is_settled and lifted[at + 1..].any(later => later.1 == key.1) { continue }
-    kept = day.follow(kept)
-  }
-
-  kept
-}
-
-fn Day.leaves_out_a_yes(self, lineup: [Candidate?]) -> Bool {
-  any i in 0..@needs.size {
-    @available(@needs[i]).any(it => @reply(@needs[i], it).is_yes() and lineup[i]?.person != it)
-  }
-}
-
-// Plans afresh, but keeps each yes that an earlier lineup rests on, unless that would leave a gap.
-fn Day.follow(self, earlier: [Candidate?]) -> Lineup {
-  proved require @allows(earlier)
-  claim @allows(result)
-
-  var best = @work_round_noes(@match_anyone(Map()).lineup), held = Map<Text, Text>()
-  yeses = @yeses_under(earlier)
-  if yeses.all(
-    ((i, person)) => best[i]?.person == person or best[i]?.person == earlier[i]?.person
-  ) {
-    return best
-  }
-
-  for (i, person) in yeses {
-    held[@needs[i].duty_id] = person
-    other = @fill_gaps(earlier, held)
-    if @gaps(other) <= @gaps(best) { best = other } else { _ = held.swap_remove(@needs[i].duty_id) }
-  }
-
-  best
-}
-
-// The position and person of each yes in a lineup, and then of each booking that it hasn't
-// replaced.
-fn Day.yeses_under(self, lineup: [Candidate?]) -> List<(Int, Text)> {
-  var planned = List<(Int, Text)>(), standing = List<(Int, Text)>()
-  for i, post in @posts(lineup) {
-    for person in @available(@needs[i]) {
-      reply = @reply(@needs[i], person)
-      if reply.is_yes() and post.person_id == person { planned.push((i, person)) }
-      if reply is :booked and not post.is_settled() { standing.push((i, person)) }
-    }
-  }
-
-  planned + standing
-}
-
-fn Day.gaps(self, lineup: [Candidate?]) -> Int {
-  @posts(lineup).count(post => post.filling is :nobody | :stand_in(:declined))
-}
-
-// Someone who has declined their post won't do it, and may be the only one who could fill another.
-// So this fills as many duties as it can without a no, and changes the rest of the lineup only as
-// far as that takes. A duty that's left still shows who declined it, unless they have another.
-fn Day.fill_gaps(self, lineup: [Candidate?], held: Map<Text, Text>) -> Lineup {
-  proved require @allows(lineup)
-  claim @allows(result)
-
-  posts = @posts(lineup)
-  var staying = Map<Text, Text>()
-  for post in posts {
-    person = post.person_id else continue
-    is_awaited = post.filling is :stand_in(:asked) and not @passed_over.has(person)
-    if post.is_settled() or is_awaited { staying[post.duty_id] = person }
-  }
-
-  var filled = @without_decliners(held).match_anyone(staying).lineup
-  for i, post in posts {
-    invariant @allows(filled)
-
-    if filled[i] is none and not filled.any(it => it is not none and it?.person == post.person_id) {
-      filled[i] = lineup[i]
-    }
-  }
-
-  filled
-}
-
-// A duty that's `held` for someone can go to nobody else.
-fn Day.without_decliners(self, held: Map<Text, Text>) -> Day {
-  needs = @needs.map(need => {
-    if held.get(need.duty_id) is some(person) and need.trained_ids.has(person) {
-      return Need { duty_id: need.duty_id, holder_id: person, trained_ids: [] }
-    }
-
-    Need { ..need, trained_ids: need.trained_ids.filter(it => @reply(need, it) is not :declined) }
-  })
-
-  Day { ..self, needs }
 }
 
 spec fn Day.allows(self, lineup: [Candidate?]) -> Bool {
