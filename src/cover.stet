@@ -1,4 +1,5 @@
 // Works out who does what on one day, from plain facts about that day.
+part cover_proof
 part moves
 part noes
 
@@ -112,12 +113,16 @@ pub fn Day.plan(self) -> Plan {
   claim result.verdict is :covered or every people: List<Text> { not @is_covered_by(people) }
 
   if @match_the_willing() is some(willing) {
+    proof full_lineup_fills(self, willing.lineup)
     return Plan { verdict: :covered, posts: @posts(willing.lineup), bottleneck: [] }
   }
 
   day = @narrowed()
   found = day.match_anyone(Map())
-  posts = @posts(day.keep_yeses(day.work_round_noes(found.lineup)))
+  lineup = day.keep_yeses(day.work_round_noes(found.lineup))
+  proof full_lineup_fills(self, found.lineup)
+  proof full_lineup_fills(self, lineup)
+  posts = @posts(lineup)
   verdict = if found.lineup.has(none) { :uncoverable } else { verdict_on(posts) }
   Plan { verdict, posts, bottleneck: found.bottleneck.map(i => copy @needs[i]) }
 }
@@ -125,8 +130,13 @@ pub fn Day.plan(self) -> Plan {
 // A day is planned once for each request on it, and most duties just keep their holder. So this
 // leaves out the stand-ins of every duty that no gap could move to.
 fn Day.narrowed(self) -> Day {
+  claim every lineup: List<Candidate?> { @allows(lineup) or not result.allows(lineup) }
+  claim if any people: List<Text> { @is_filled_by(people) } {
+    any people: List<Text> { result.is_filled_by(people) }
+  }
+
   unsettled = @unsettled()
-  Day {
+  day = Day {
     needs: @needs.map(need => if unsettled.has(need.holder_id) {
       need
     } else {
@@ -138,26 +148,48 @@ fn Day.narrowed(self) -> Day {
     replies: @replies,
     taken_back: @taken_back,
   }
+
+  // Nobody else could use the other holders, so any assignment works with them on their own duties.
+  prove every people: List<Text> {
+    not @is_filled_by(people) or day.is_filled_by(range_list(0, @needs.size).map(i => {
+      if unsettled.has(@needs[i].holder_id) { people[i] } else { @needs[i].holder_id }
+    }))
+  }
+
+  day
 }
 
 // Those who are absent or hold two duties, whoever could stand in for one of them, and so on.
 fn Day.unsettled(self) -> Set<Text> {
+  claim @has_absent_and_doubled(result, @needs.size)
+  claim every need in @needs { not result.has(need.holder_id) or has_trained(result, need) }
+
   var people = copy @absent, holders = Set<Text>()
-  for need in @needs {
+  for done, need in @needs {
+    invariant @has_absent_and_doubled(people, done)
+    invariant every i in 0..done { holders.has(@needs[i].holder_id) }
+
     if holders.has(need.holder_id) { people.add(need.holder_id) }
     holders.add(need.holder_id)
   }
 
   var is_open = List.filled(@needs.size, false)
   loop {
-    count = people.size
+    invariant @has_absent_and_doubled(people, @needs.size) and is_open.size == @needs.size
+    invariant every i in 0..@needs.size { not is_open[i] or has_trained(people, @needs[i]) }
+
+    var has_grown = false
     for i, need in @needs {
+      invariant @has_absent_and_doubled(people, @needs.size) and is_open.size == @needs.size
+      invariant every j in 0..@needs.size { not is_open[j] or has_trained(people, @needs[j]) }
+      invariant has_grown or every j in 0..i { is_open[j] or not people.has(@needs[j].holder_id) }
+
       if is_open[i] or not people.has(need.holder_id) { continue }
-      is_open[i] = true
-      for person in need.trained_ids { people.add(person) }
+      people.extend(need.trained_ids)
+      (is_open[i], has_grown) = (true, true)
     }
 
-    if people.size == count { return people }
+    if not has_grown { return people }
   }
 }
 

@@ -102,12 +102,7 @@ pub fn can_fill_without(db: State, date: Date, away: [Text]) -> Bool {
       == (db.is_staffed_by(date, people) and every person_id in people { not away.has(person_id) })
   }
 
-  plan = facts.plan()
-  prove if plan.verdict is not :uncoverable {
-    facts.is_filled_by(plan.posts.map(post => post.person_id else ""))
-  }
-
-  plan.verdict is not :uncoverable
+  facts.plan().verdict is not :uncoverable
 }
 
 // A request doesn't touch its person's days off.
@@ -167,6 +162,11 @@ pub fn plan_with(db: State, request: Request, date: Date, today: Date) -> Plan {
   prove every people: List<Text> {
     facts.is_covered_by(people)
       == (db.is_covered_by(date, people) and not people.has(request.person_id))
+  }
+
+  prove every people: List<Text> {
+    facts.is_filled_by(people)
+      == (db.is_filled_by(date, people) and not people.has(request.person_id))
   }
 
   plan = facts.plan()
