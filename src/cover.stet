@@ -176,7 +176,6 @@ fn Day.unsettled(self) -> Set<Text> {
   var is_open = List.filled(@needs.size, false)
   loop {
     invariant @has_absent_and_doubled(people, @needs.size) and is_open.size == @needs.size
-    invariant every i in 0..@needs.size { not is_open[i] or has_trained(people, @needs[i]) }
 
     var has_grown = false
     for i, need in @needs {

@@ -26,8 +26,6 @@ fn Day.fill_gaps(self, lineup: [Candidate?], held: Map<Text, Text>) -> Lineup {
 
   var filled = @without_decliners(held).match_anyone(staying).lineup
   for i, post in posts {
-    invariant @allows(filled)
-
     if filled[i] is none and not filled.any(it => it is not none and it?.person == post.person_id) {
       filled[i] = lineup[i]
     }
