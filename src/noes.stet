@@ -63,10 +63,10 @@ fn Day.keep_yeses(self, lineup: [Candidate?]) -> Lineup {
   for at, key in lifted {
     day.replies[key] = :asked
 
-    // A no to a duty that's settled only puts its person last, as any later no of theirs still
-    // does.
-    is_settled = not @needs.any(need => need.duty_id == key.0 and need.trained_ids.has(key.1))
-    if is_settled and lifted[at + 1..].any(later => later.1 == key.1) { continue }
+    // A no to a duty that keeps its holder only has its person asked last about the others. While
+    // another of theirs still does that, there's nothing new to plan.
+    is_in_reach = @needs.any(need => need.duty_id == key.0 and need.trained_ids.has(key.1))
+    if not is_in_reach and lifted[at + 1..].any(later => later.1 == key.1) { continue }
     kept = day.follow(kept)
   }
 
