@@ -1,7 +1,7 @@
 # Notes
 
 ## Open questions about the spec
-- **What if the colleague who is offered a day can't work it?** The ticket lets a day be offered to anyone who is trained, but rules 1, 2, 6 and 7 forbid booking someone who is off, away or on a duty that day. We refuse such an offer, and end an open one when that comes about, with a mail to its stand-in. So two people can't trade duties on one day. The alternative is to keep the offer open, and refuse only the yes.
+- **Should a yes that's waiting for another also outlast a colleague's becoming free in some other way?** Rule 23 is only about taking back a no. Say that Ann has agreed to move to Payroll, and Cy is still being asked for her Reception. If Flo is then trained for Payroll, or comes back from an absence, she's asked instead, since that takes fewer moves, and Ann is let off. We left that as it was.
 
 ## Rules that always hold
 
@@ -48,22 +48,22 @@
 23. Taking back a no costs no colleague a yes or a booking that can still be used.
 
 ## Other rules that a user would notice
-- Those who have already said yes are used first. After that the app asks as few people as it can, in the order listed on the duty, but avoids anyone who wants that day off or has answered about another duty on it.
+- The app asks as few people as it can, so it uses those who have already said yes where that takes no more asking. It goes in the order listed on the duty, but avoids anyone who wants that day off or has answered about another duty on it.
 - A no is for one duty. On a day that's declined or uncoverable, as many duties are filled as can be without a no, so someone who has declined one may be asked for another. The duty that they declined then shows "Nobody", and the day keeps its verdict. This goes for a waiting request's declined days too.
-- Each waiting request is planned against approved leave and absences, and not against other waiting requests.
+- Each waiting request is planned against approved leave and absences, and not against other waiting requests. Two clash only if together they'd make a day uncoverable, and not if they'd need someone who has declined.
 - A request that can't be covered can still be sent, in case things change. Nobody is asked about its uncoverable days.
 - A yes is for one duty on one day, whoever's absence needs it, and is final once it's booked for any. It's forgotten within the hour, and usually at once, when none could need it.
-- A holder or a booked stand-in may be asked to move to another duty. Their yes is on hold, and can be taken back, until someone else takes over the first. Meanwhile the calendar shows the move that's proposed, and who is on each duty for now. A holder can be sent back to their own duty without being asked.
-- A booked day, from today on, can be offered to a colleague who is trained for the duty, at work and on no duty that day. An earlier no doesn't stop an offer, and a yes replaces it. The offer ends if the colleague stops being able to take it.
+- A holder or a booked stand-in may be asked to move to another duty. Their yes is on hold, and can be taken back, until someone else takes over the first. Meanwhile the calendar shows the move that's proposed, and who is on each duty for now. A holder can be sent back to their own duty without being asked. Someone who is booked so that a holder can move may stay booked though the holder declines.
+- A booked day, from today on, can be offered to a colleague who is trained for the duty, at work, on no duty that day and not its holder. Any other offer is refused, so two people can't trade duties on one day. An earlier no doesn't stop an offer, and a yes replaces it. The offer ends if the colleague stops being able to take it.
 - A yes to an offer books the colleague and lets off the first stand-in, whatever the order listed on the duty, and no manager signs. A no leaves them booked, isn't remembered or shown, and answers no other question about that day.
 - A booking that's been handed over is like any other. So the first stand-in can be asked about that day again, and on a day that has a gap the colleague may at once be relieved, or asked to move. Their yes is refused if they'd be sent straight back to their own duty and leave this one empty (6).
-- A no to a question is remembered for that duty and day until it's taken back, though it isn't shown to a partner who has since become that day's usual holder.
+- A no to a question is remembered for that duty and day until it's taken back, though it isn't shown to a partner who has since become that day's usual holder. A new holder still sees theirs.
 - Someone who takes back a no is asked in their turn, unless that would cost a colleague's yes. Then they're asked once that yes can't be used, which is when keeping it would leave more duties empty. They can also be asked in place of someone who is passed over, if the yes can stay.
 - The person who asked, or a manager, can pass over a stand-in who hasn't answered. That's refused if there's nobody else to ask. Once everyone who could be asked has been passed over, the question goes to the one whose latest passing over is the oldest, counting every request for that day, and they can be passed over again. Where cover takes several people, the app does without the latest if it can, then the one before, and so on.
 - Going round again never asks someone who has declined. Nor does it put anyone in the place of a colleague who has said yes, while that yes can still be used, even if it's on hold.
 - A request is for whole days, lasts up to 366 of them, begins within two years and has at least one working day that isn't its person's day off. It can't be edited.
 - A request or an absence skips its person's days off. They aren't counted, nobody is asked or passed over on them for its sake, and they can't cause a clash or hold up the approval. Two of one person's requests still can't share such a day (9). A waiting request that's left with no working day is ready to sign.
-- A request lapses if its first day passes undecided, or while its person is marked as having left. Asking again for any of its days withdraws it.
+- A request lapses if its first day passes undecided, even if that isn't a working day, or while its person is marked as having left. Neither they nor the managers are mailed about that. Asking again for any of its days withdraws it.
 - Leave that has begun can be ended from today, and keeps the days already taken.
 - An unplanned absence begins today or within a week, needs no approval, and can be ended by its person or a manager. A manager may record their own, and a further one if they're still ill. The other managers are then mailed the name and the dates. Colleagues see only that someone is away.
 - A job share outlasts its holder. A leaver's days off are kept until the duty has a new holder, so the partner still has it on those days, and is an ordinary stand-in on the others.

@@ -4,7 +4,7 @@ A time-off planner for a department whose duties must be filled on every working
 
     ADMIN_EMAIL=you@example.com ADMIN_PASSWORD=a-long-password stet run
 
-Open http://127.0.0.1:8080 and sign in. Then invite your people and list the duties. `stet run` prints the mail that it would send, including each invitation's link. The tests need Node 22.15 or later, and one script needs Python.
+Open http://127.0.0.1:8080 and sign in. Then invite your people and list the duties. `stet run` prints the mail that it would send, including each invitation's link. The tests need Node 22.15 or later, and two scripts need Python.
 
     stet prove --thorough && stet test --thorough --scripts
 
@@ -44,7 +44,10 @@ The numbers are those of the rules in NOTES.md. Throughout, a duty's holder is i
 **Proved, for replanning,** which books and lets off stand-ins after a change (src/moves.stet and replanning.stet):
 - Even on a day that has a gap, nobody is moved off a duty that would then be empty, except a holder who goes back to their own because it would have nobody (6).
 
-**Where the proofs stop.** They don't say that a day with a gap is made the best of. On such a day a free colleague can go unasked, a yes can be lost, and a stand-in can stay booked while the holder has no duty. REVIEWS.md has an example of each.
+**Proved, for the mail** (src/notices.stet):
+- "You're no longer needed" is never chosen for someone to whom that duty falls on that day, and who is at work (21). That the mail then has those words, and that a new holder is told so, are only tested.
+
+**Where the proofs stop.** They don't say that a day with a gap is made the best of. On such a day a yes can be lost, and a stand-in can stay booked while the holder has no duty.
 
 These are only tested:
 - Working out today's date, which days are working days, and which spellings count as one name. The code and the claims share those three functions.
@@ -53,6 +56,7 @@ These are only tested:
 - That a request gets nobody asked, and causes no clash, on its person's day off.
 - Turning a plan into a calendar, a request's stage or a mail.
 - That the search and the replanning end, that everyone whom a plan needs is asked, that a yes is booked on a day that still has another gap, and that no more people are asked, or stay booked, than have to.
+- That the asking doesn't stop while a free colleague could fill an empty duty (22), and that taking back a no costs nobody a yes that can still be used (23).
 - That a yes which isn't booked yet is kept while it's needed, and that a no to a question is remembered until it's taken back.
 - That an offer is saved for the chosen colleague and shown to just those two, that a yes to it goes through, and that it ends on a no or when it's taken back, but not early.
 - Who is asked after someone is passed over.
@@ -65,13 +69,22 @@ The proofs trust Stet's store. They're about this program's changes, and say not
 - Nobody asks twice for one day (9).
 - Nobody holds or shares more than one duty, or is the partner of one that they aren't trained for (8).
 - Nobody is left with a yes that's on hold for their day off (2).
+- A no is noted as taken back only in the name of whoever is acting.
 
 The rules that are proved for every change, or for replanning, are checked in this way too, by code that doesn't use the planner. The exceptions are those about opening a day, about days off making one uncoverable, and about an offer's day and colleague.
 
-**Only tested:** everything else, including the screens and the mail. The tests compare the planner with trying every assignment, race two managers, race a yes with its offer's taking back, lose replies and crash the server. They play random stories in random departments, where people fall ill, leave or change their days off, duties are edited or shared, days are closed and bookings are handed over. test/large_department.py runs 80 people and 50 duties through the built program.
+**Only tested:** everything else, including the screens and the mail. The tests compare the planner with trying every assignment, race two managers, race a yes with its offer's taking back, lose replies and crash the server. They play random stories in random departments, where people fall ill, leave or change their days off, duties are edited or shared, days are closed and bookings are handed over, and some of those compare the mail with the calendar. A thousand shorter stories, each about one day, check rules 22 and 23. test/large_department.py runs 80 people and 50 duties through the built program. test/crowded_lists.py does so with 30 stand-ins who are on every list, and allows no call more than three seconds.
+
+## Known limits
+REVIEWS.md has the steps for the first three.
+- On a day that isn't covered, a yes is occasionally thrown away, and the same question may come back each time that it's accepted. That's nearly always an uncoverable day on which several people are away.
+- Managers may never be mailed about a day that has nobody left to ask, if that comes about more than 14 days ahead. The calendar shows it, and the home screen does once it's within 14 days.
+- After a mail outage, mails can arrive out of order. So a booked stand-in's last one may be an old "You're no longer needed". The home screen is right.
+- Rule 23 isn't airtight. Taking back a no may rightly end one yes, or get another booked, and the replanning that follows can then drop a further one. That's about one in 100,000 on drawn days. In src/asking.tests, which runs the first thousand, seeds 6358 and 12708 show it.
+- Answering takes longer the more requests its days have, and the longer the lists. With 50 holders asking for the same two weeks, it takes half a second if 30 spares are on every list, but 7 seconds if all 80 people are. A call is refused after 10.
 
 ## Reading the code
-In src/, read matching and cover, which plan one day, and moves, which says how much of a plan is acted on. Then read state and rules, and then replanning, which asks, books and lets off the stand-ins, and offers, which hands a booking to a colleague. rota_terms and cover_rules say what's proved of the bookings, and you can skip the files whose names end in _proof. access says who may do what. Most other files export what the screens in site/src/ call, and office.tests has the department that most tests are set in.
+In src/, read matching, cover and noes, which plan one day, and moves, which says how much of a plan is acted on. Then read state and rules, and then replanning, which asks, books and lets off the stand-ins, and offers, which hands a booking to a colleague. rota_terms and cover_rules say what's proved of the bookings, and you can skip the files whose names end in _proof. access says who may do what. Most other files export what the screens in site/src/ call, and office.tests has the department that most tests are set in.
 
 The page uses Stet's look, data table, dialogs, toasts, tabs, menus, tooltips and comboboxes. The calendar's weeks are drawn by hand, since this copy of Stet has no part for them. We left out extra/sortable, since a duty's few stand-ins are put in order as they're chosen, and widgets/shortcuts, since a visit is usually one or two clicks.
 
@@ -82,6 +95,6 @@ For a hosting service, run `stet release --verify --target x86_64-linux-gnu` and
 - HOST=0.0.0.0 serves other machines, and PORT is 8080 by default. HOSTS lists the names that people call it by, separated by commas, such as notes.example.com or a router's nas.lan or nas.fritz.box. The server refuses any other, apart from an address or a local name such as localhost.
 - STET_BEHIND_PROXY=https says that a proxy in front of it handles TLS. With no proxy, as on a local network, set it to `none`. Passwords and cookies then travel unencrypted.
 - DATA is the folder that it saves in, which has to be on a disk that lasts. After the first start, set DATA_THERE=1, so that it won't start empty if that disk is missing. Back it up with `out/backup --from FOLDER --to NEW_FOLDER`, and never with cp.
-- Data from before days off, job shares and offers opens with everyone full-time, no partners and no offers. An older release refuses data that has any of those, so back up before you upgrade.
+- Data from before days off, job shares and offers opens with everyone full-time, no partners and no offers. An older release refuses data that has any of those, or a no that was taken back after a colleague's yes, so back up before you upgrade.
 - ADMIN_EMAIL and ADMIN_PASSWORD add an admin. Without them the server starts, but nobody can sign in. Use an address that's yours, since its mail can reset the password. If no admin can sign in, a new address adds another.
 - SMTP is the mail relay's HOST:PORT, and SMTP_LOGIN is user:password@HOST if it needs a login. MAIL_FROM is the sender's address, and SITE_URL is where a mail's links lead.
