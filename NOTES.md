@@ -1,9 +1,7 @@
 # Notes
 
-## Open questions about the spec
-- **Should a yes that's waiting for another also outlast a colleague's becoming free in some other way?** Rule 23 is only about taking back a no. Say that Ann has agreed to move to Payroll, and Cy is still being asked for her Reception. If Flo is then trained for Payroll, or comes back from an absence, she's asked instead, since that takes fewer moves, and Ann is let off. We left that as it was.
-
 ## Rules that always hold
+Comments in the code cite these by number, so keep the numbers as they are.
 
 ### Cover
 1. Nobody is on two duties on one day, as holder, partner or stand-in, or is booked for two.
@@ -48,35 +46,55 @@
 23. Taking back a no costs no colleague a yes or a booking that can still be used.
 
 ## Other rules that a user would notice
-- The app asks as few people as it can, so it uses those who have already said yes where that takes no more asking. It goes in the order listed on the duty, but avoids anyone who wants that day off or has answered about another duty on it.
-- A no is for one duty. On a day that's declined or uncoverable, as many duties are filled as can be without a no, so someone who has declined one may be asked for another. The duty that they declined then shows "Nobody", and the day keeps its verdict. This goes for a waiting request's declined days too.
-- Each waiting request is planned against approved leave and absences, and not against other waiting requests. Two clash only if together they'd make a day uncoverable, and not if they'd need someone who has declined.
-- A request that can't be covered can still be sent, in case things change. Nobody is asked about its uncoverable days.
+
+### Who is asked
+- The app asks as few people as it can, and then moves as few as it can. It goes in the order listed on the duty, but avoids anyone who wants that day off or has answered about another duty on it. src/cover.stet has the whole order of preference.
+- A yes that's waiting for another gives way if a colleague becomes free, and asking them takes fewer moves. Say that Ann has agreed to move to Payroll, and Cy is still being asked for her Reception. If Flo is then trained for Payroll, or comes back from an absence, she's asked instead, Ann is let off and Cy's question goes. Only taking back a no is different (23).
+- If a duty's usual holder that day has left or is off, stand-ins are asked 14 days ahead, and for any later day that a request touches.
+- The person who asked for leave, or a manager, can pass over a stand-in who hasn't answered, unless there's nobody else to ask. Once everyone has been passed over, the question goes round again. It goes to the one whose latest passing over is the oldest, counting every request for that day. Where cover takes several people, the app does without the latest if it can, then the one before, and so on. Going round again never asks someone who has declined, or displaces a yes that can still be used, even one that's on hold.
+
+### Answers
 - A yes is for one duty on one day, whoever's absence needs it, and is final once it's booked for any. It's forgotten within the hour, and usually at once, when none could need it.
-- A holder or a booked stand-in may be asked to move to another duty. Their yes is on hold, and can be taken back, until someone else takes over the first. Meanwhile the calendar shows the move that's proposed, and who is on each duty for now. A holder can be sent back to their own duty without being asked. Someone who is booked so that a holder can move may stay booked though the holder declines.
-- A booked day, from today on, can be offered to a colleague who is trained for the duty, at work, on no duty that day and not its holder. Any other offer is refused, so two people can't trade duties on one day. An earlier no doesn't stop an offer, and a yes replaces it. The offer ends if the colleague stops being able to take it.
-- A yes to an offer books the colleague and lets off the first stand-in, whatever the order listed on the duty, and no manager signs. A no leaves them booked, isn't remembered or shown, and answers no other question about that day.
-- A booking that's been handed over is like any other. So the first stand-in can be asked about that day again, and on a day that has a gap the colleague may at once be relieved, or asked to move. Their yes is refused if they'd be sent straight back to their own duty and leave this one empty (6).
-- A no to a question is remembered for that duty and day until it's taken back, though it isn't shown to a partner who has since become that day's usual holder. A new holder still sees theirs.
-- Someone who takes back a no is asked in their turn, unless that would cost a colleague's yes. Then they're asked once that yes can't be used, which is when keeping it would leave more duties empty. They can also be asked in place of someone who is passed over, if the yes can stay.
-- The person who asked, or a manager, can pass over a stand-in who hasn't answered. That's refused if there's nobody else to ask. Once everyone who could be asked has been passed over, the question goes to the one whose latest passing over is the oldest, counting every request for that day, and they can be passed over again. Where cover takes several people, the app does without the latest if it can, then the one before, and so on.
-- Going round again never asks someone who has declined. Nor does it put anyone in the place of a colleague who has said yes, while that yes can still be used, even if it's on hold.
-- A request is for whole days, lasts up to 366 of them, begins within two years and has at least one working day that isn't its person's day off. It can't be edited.
-- A request or an absence skips its person's days off. They aren't counted, nobody is asked or passed over on them for its sake, and they can't cause a clash or hold up the approval. Two of one person's requests still can't share such a day (9). A waiting request that's left with no working day is ready to sign.
-- A request lapses if its first day passes undecided, even if that isn't a working day, or while its person is marked as having left. Neither they nor the managers are mailed about that. Asking again for any of its days withdraws it.
-- Leave that has begun can be ended from today, and keeps the days already taken.
-- An unplanned absence begins today or within a week, needs no approval, and can be ended by its person or a manager. A manager may record their own, and a further one if they're still ill. The other managers are then mailed the name and the dates. Colleagues see only that someone is away.
-- A job share outlasts its holder. A leaver's days off are kept until the duty has a new holder, so the partner still has it on those days, and is an ordinary stand-in on the others.
-- If a duty's holder has left, stand-ins are asked 14 days ahead, and for any later day that a request touches. So they are if the holder is off, and there's no partner or the partner is off too or has left. A duty can be edited without replacing a holder or a partner who has left, but a leaver can't be newly named as either.
-- Days off are whole weekdays, from a first day between today and two years ahead, and choosing none makes someone full-time. Saving replaces whatever was set from that day on. They can't take all of the department's working weekdays, though a later change to the working week isn't held to that.
-- A refusal to change days off saves nothing, and names the earliest day that would be uncoverable, and who would be off or on approved leave then, other than leavers. Any other change is accepted, even if a covered day then lacks a yes. Anyone booked on a new day off is let off, and waiting requests are planned afresh.
-- People see their own days off on their home screen, if they have any now or to come. A manager's save is stopped if someone else has changed that person's days off since they looked. A save that changes nothing isn't mailed.
-- The calendar shows someone as "Off" on their day off, and not as "Away", even during their leave or an absence. From today on, its weeks name a partner on the days when the duty is theirs.
-- A refusal to open a day saves nothing, and names the earliest such day and who has approved leave on it, other than leavers and those who are off. Whether a day has passed goes by the time zone that's being saved. A day that only lacks a yes is opened, and its stand-ins are asked. So is one that days off alone make uncoverable.
-- A past day shows who was off or away, but not who covered. A request's count of working days follows the present working week.
-- People who already share a name keep it, and can respell it or be invited again under it. Withdrawing an invitation frees its name. An admin whom ADMIN_EMAIL adds is always called "Admin" at first, even if that's taken.
+- A holder or a booked stand-in may be asked to move to another duty. Their yes is on hold, and can be taken back, until someone else takes over the first. A holder can be sent back to their own duty without being asked. Someone who is booked so that a holder can move may stay booked though the holder declines.
+- A no is for one duty on one day, and is remembered until it's taken back. It's hidden only from a partner who has since become that day's usual holder.
+- On a day that's declined or uncoverable, or that a waiting request would make declined, as many duties are filled as can be without a no. So someone who has declined one may be asked for another. The duty that they declined then shows "Nobody", and the day keeps its verdict.
+- Someone who takes back a no is asked in their turn, unless that would cost a colleague's yes (23). Then they're asked once keeping that yes would leave more duties empty. They can also be asked in place of someone who is passed over, if the yes can stay.
+
+### Offers
+- A booked day, from today on, can be offered only to a colleague who is trained for the duty, at work, on no duty that day and not its holder. So two people can't trade duties on one day. An earlier no doesn't stop an offer. The offer ends if the colleague stops being able to take it.
+- A yes to an offer books the colleague and lets off the first stand-in, whatever the order listed on the duty. It replaces an earlier no, and no manager signs. It's refused if the colleague would be sent straight back to their own duty and leave this one empty (6). Afterward the first stand-in can be asked about that day again, and on a day that has a gap the colleague may at once be relieved, or asked to move.
+- A no to an offer isn't remembered or shown, and answers no other question about that day.
+
+### Leave and absences
+- A request is for whole days, lasts up to 366 of them, begins within two years and has at least one working day that isn't its person's day off. It can't be edited. Leave that has begun can be ended from today, and keeps the days already taken.
+- Each waiting request is planned against approved leave and absences, and not against other waiting requests. Two clash only if together they'd make a day uncoverable, and not if they'd need someone who has declined. One that can't be covered can still be sent, but nobody is asked about its uncoverable days.
+- A request lapses if its first day passes undecided, even if that isn't a working day, or while its person is marked as having left. Asking again for any of its days withdraws it.
+- An unplanned absence begins today or within a week, needs no approval, and can be ended by its person or a manager. A manager may record their own, and a further one if they're still ill. Colleagues see only that someone is away.
 - A note or a reply that's being typed isn't stored on the device, so a reload loses it.
-- "Today" is the date in the department's time zone, which is UTC until a manager sets it.
-- Stand-ins are mailed when they're asked, confirmed or let off, or let off and at once asked again. One who becomes the duty's usual holder, as its new holder or as its partner, is told that instead, for each day that they had agreed to. A request's person is mailed when it's decided, ended by a manager or gets stuck, and managers when one becomes ready to sign, whatever made it so, or a day has nobody left to ask. Someone whose days off change is mailed the present ones and each change to come. Nobody is mailed about their own action, and notes are never mailed.
-- A colleague is mailed an offer. Its stand-in is mailed when it's accepted or declined, or the colleague can no longer take it. The colleague isn't mailed when it's taken back or ends.
-- A partner is mailed when they're named or dropped, as they are when the duty is removed, and when the holder's days off change, as they may with a new holder. The mail gives the weekdays on which the duty is now theirs, and each change to come. Those are the working weekdays that the holder has off and the partner doesn't. A change to the working week, or to the partner's own days off, sends no such mail.
+
+### Days off and job shares
+- Days off are whole weekdays, from a first day between today and two years ahead, and choosing none makes someone full-time. They can't take all of the department's working weekdays, though a later change to the working week isn't held to that.
+- Saving replaces whatever was set from its first day on, and is stopped if someone else has changed that person's days off since the manager looked. Anyone booked on a new day off is let off, and waiting requests are planned afresh, even if a covered day then lacks a yes.
+- A request or an absence skips its person's days off, except under rule 9. They aren't counted, nobody is asked or passed over on them for its sake, and they can't cause a clash or hold up the approval. A waiting request that's left with no working day is ready to sign.
+- A duty can be edited without replacing a holder or a partner who has left, but a leaver can't be newly named as either. Until it has a new holder, the partner still has it on the leaver's days off.
+
+### Working days
+- "Today" is the date in the department's time zone, which is UTC until a manager sets it. When a day is being opened, whether it has passed goes by the time zone that's being saved.
+- A refusal to open a day (4) or to change days off (17) saves nothing, and names the earliest day that would be uncoverable. The first names who has approved leave then, other than those who are off. The second names who would be off or on approved leave. Neither names a leaver.
+
+### Names
+- People who already share a name keep it, and can respell it or be invited again under it. Withdrawing an invitation frees its name. An admin whom ADMIN_EMAIL adds is always called "Admin" at first, even if that's taken.
+
+### The screens
+- The calendar shows someone as "Off" on their day off, and not as "Away", even during their leave or an absence. People also see their own days off on their home screen, if they have any now or to come.
+- From today on, the calendar's weeks name a partner on the days when the duty is theirs. While a move is only proposed, they show it, and who is on each duty for now. A past day shows who was off or away, but not who covered.
+- A request's count of working days follows the present working week.
+
+### Mail
+- Nobody is mailed about their own action, and no note or reply is ever mailed.
+- A stand-in is mailed when they're asked, confirmed or let off, when they're let off and at once asked again, and when a booking comes to depend on a manager's decision. One who becomes the duty's usual holder, as its new holder or as its partner, is told that instead, for each day that they had agreed to.
+- A colleague is mailed an offer, but not its taking back or its end. Its stand-in is mailed when it's accepted or declined, or the colleague can no longer take it.
+- A request's person is mailed when it's decided, is ended by a manager or gets stuck, and managers when it becomes ready to sign, whatever made it so. Neither is mailed when it lapses.
+- Managers are also mailed when a day has nobody left to ask, and the name and the dates when another manager records their own absence.
+- Someone whose days off change is mailed the present ones and each change to come. A save that changes nothing isn't mailed.
+- A partner is mailed only when they're named or dropped, as they are when the duty is removed, and when the holder's days off change, as they may with a new holder. The mail gives the weekdays on which the duty is now theirs, and each change to come. Those are the working weekdays that the holder has off and the partner doesn't.
