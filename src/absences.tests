@@ -5,7 +5,7 @@ import ./calendar { shown_on }
 import ./chasing
 import ./main { play }
 import ./notices { mail_from }
-import ./office { Office, hired, march }
+import ./office { Office, hired, march, recording }
 import ./people { id_of, invited }
 import ./stand_ins { Answer }
 import ./request_views
@@ -38,14 +38,13 @@ test "a sick stand-in is replaced where that's possible, and the gap is shown wh
 test "an absence is recorded once, by a manager, and only for the coming days" {
   play(() => {
     office = Office()
-    recording = Server.absences.record(office.bo.id, march(8), march(9), "")
-    expect office.bo.client.send(recording) fails e and e.kind is :forbidden
-    _ = office.manager.send(recording)
-    expect office.manager.send(recording) fails e
+    call = recording(office.bo.id, 8, 9)
+    expect office.bo.client.send(call) fails e and e.kind is :forbidden
+    _ = office.manager.send(call)
+    expect office.manager.send(call) fails e
       and e.message == "An absence is already recorded for Mon, Mar 8 to Tue, Mar 9."
-    expect office.manager.send(
-      Server.absences.record(office.ann.id, march(9), march(9), "")
-    ) fails e and e.message.contains("within a week")
+    expect office.manager.send(recording(office.ann.id, 9, 9)) fails e
+      and e.message.contains("within a week")
   })
 }
 
@@ -64,7 +63,7 @@ test "a manager's own absence ends within 13 days, but another manager can recor
     )
     expect flo.send(Server.request_views.mine()).is_empty()
 
-    id = office.manager.send(Server.absences.record(flo_id, march(1), march(31), ""))
+    id = office.manager.send(recording(flo_id, 1, 31))
     expect office.stage(id) is :unplanned
   })
 }
@@ -76,9 +75,9 @@ test "a lone manager who is still ill records a further absence" {
     a_year_on = Date.of(2028, 3, 31) else never
     expect admin.send(Server.absences.record(id, march(1), a_year_on, "")) fails e
       and e.message.contains("Another manager can record a longer one")
-    _ = admin.send(Server.absences.record(id, march(1), march(14), ""))
+    _ = admin.send(recording(id, 1, 14))
     wait(24h * 13)
-    _ = signed_in("admin").send(Server.absences.record(id, march(15), march(27), ""))
+    _ = signed_in("admin").send(recording(id, 15, 27))
   })
 }
 
@@ -86,7 +85,7 @@ test "a stand-in who is asked to move for someone's sickness stays booked until 
   play(() => {
     office = Office()
     _ = office.grant(office.ann, 2, 2)
-    _ = office.manager.send(Server.absences.record(office.ed.id, march(2), march(2), ""))
+    _ = office.record_absence(office.ed, 2, 2)
     expect office.cy.favors() == ["Reception booked 2", "Post asked 2"]
     expect office.di.favors() == ["Reception asked 2"]
 
@@ -106,7 +105,7 @@ test "a booked stand-in can't get out of it by passing over a colleague" {
     office.train("Post", [flo.id, office.cy.id, office.di.id])
     office.train("Reception", [office.cy.id, hired("Gus").id])
     _ = office.grant(office.ann, 2, 2)
-    sickness = office.manager.send(Server.absences.record(office.ed.id, march(2), march(2), ""))
+    sickness = office.record_absence(office.ed, 2, 2)
     office.manager.send(Server.chasing.pass_over(sickness, flo.id))
     id = office.cy.ask(2, 3)
     expect office.cy.favors() == ["Reception booked 2"]
@@ -123,7 +122,7 @@ test "one person's sickness doesn't cost approved leave its cover too" {
     office.train("Payroll", [office.ann.id, flo.id])
 
     // Only Cy can do the Post, and he'd be free if Flo took over from Ann.
-    _ = office.manager.send(Server.absences.record(office.ed.id, march(2), march(2), ""))
+    _ = office.record_absence(office.ed, 2, 2)
     office.cy.say(:decline)
     flo.say(:decline)
     expect office.ann.favors() == ["Payroll booked 2"]
@@ -135,7 +134,7 @@ test "a holder who agrees to move stays on their own duty until someone takes it
     with test_tabs {
   play(() => {
     office = Office()
-    _ = office.manager.send(Server.absences.record(office.bo.id, march(2), march(2), ""))
+    _ = office.record_absence(office.bo, 2, 2)
     tab = office.ann.client.open_tab("/")
     tab.click("Accept")
     expect tab.texts(css("#my-cover :is(small, .badge)"))
@@ -157,9 +156,7 @@ test "a holder who agrees to move stays on their own duty until someone takes it
 }
 
 fn record_ann_and_ed(office: Office) {
-  for worker in [office.ann, office.ed] {
-    _ = office.manager.send(Server.absences.record(worker.id, march(2), march(2), ""))
-  }
+  for worker in [office.ann, office.ed] { _ = office.record_absence(worker, 2, 2) }
 }
 
 test "someone who has declined one duty is asked for another that would be left empty"
@@ -210,7 +207,7 @@ test "nobody is asked for a waiting request's sake about a day that it would mak
   play(() => {
     office = Office()
     office.train("Reception", [office.cy.id, office.bo.id])
-    _ = office.manager.send(Server.absences.record(office.ann.id, march(2), march(2), ""))
+    _ = office.record_absence(office.ann, 2, 2)
     id = office.ed.ask(2, 2)
     office.cy.say(:decline)
     expect office.stage(id) is :uncoverable and office.cy.favors() == ["Reception declined 2"]
@@ -220,8 +217,8 @@ test "nobody is asked for a waiting request's sake about a day that it would mak
 test "a silent stand-in can be passed over for someone who has only declined another duty" {
   play(() => {
     office = Office()
-    _ = office.manager.send(Server.absences.record(office.ed.id, march(2), march(2), ""))
-    id = office.manager.send(Server.absences.record(office.ann.id, march(2), march(2), ""))
+    _ = office.record_absence(office.ed, 2, 2)
+    id = office.record_absence(office.ann, 2, 2)
     office.cy.say(:decline)
     office.manager.send(Server.chasing.pass_over(id, office.di.id))
     expect office.cy.favors() == ["Reception asked 2", "Post declined 2"]

@@ -3,14 +3,13 @@ import test_tabs
 import server/access_test { Customer }
 import server/scenarios { TestClient, anonymous }
 import server/two_worlds
-import ./absences
 import ./account { signed_in }
 import ./chasing
 import ./decisions
 import ./duties { Details }
 import ./main { play }
 import ./offers
-import ./office { Office, hired, march }
+import ./office { Office, hired, march, recording }
 import ./people { invited }
 import ./requests
 import ./request_views
@@ -89,8 +88,8 @@ test "a colleague can't tell what's in the note on an absence" with scenarios {
     _ = worlds.secretly_either(
       owner: ann.client,
       outsiders: outsiders(office),
-      () => manager.post_call(Server.absences.record(ann.id, march(2), march(3), "Migraine")),
-      () => manager.post_call(Server.absences.record(ann.id, march(2), march(3), "")),
+      () => manager.post_call(recording(ann.id, 2, 3, "Migraine")),
+      () => manager.post_call(recording(ann.id, 2, 3)),
     )
     pry(office, ann.client.send(Server.request_views.mine())[0].id)
   })
@@ -141,9 +140,8 @@ fn pry(office: Office, id: Str) {
       _ = client.post_call(Server.account.rename(Edit.of("Cy", name)))
     }
 
-    retrained = Details { ..duty.details, trained_ids: [] }
-    _ = client.post_call(Server.duties.update(duty.id, Edit.of(duty.details, retrained)))
-    _ = client.post_call(Server.absences.record(office.ann.id, march(2), march(3), ""))
+    _ = client.post_call(office.editing("Reception", it => { it.trained_ids = [] }))
+    _ = client.post_call(recording(office.ann.id, 2, 3))
   }
 }
 
@@ -176,7 +174,7 @@ fn set_up_users(name: Str) -> Customer {
   user.say(:accept)
 
   // The colleague falls ill, and the two stand-ins pass the days between them.
-  _ = admin.send(Server.absences.record(colleague.id, march(3), march(4), "Flu, says {name}"))
+  _ = admin.send(recording(colleague.id, 3, 4, "Flu, says {name}"))
   silent.say(:accept)
   silent.client.send(Server.offers.make(march(3), duty_id, user.id))
   user.decline_offer(3)

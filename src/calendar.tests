@@ -1,6 +1,5 @@
 import test_tabs { BrowserTab, css }
 import server/scenarios { wait }
-import ./absences
 import ./main { play }
 import ./office { Office, march }
 import ./workdays
@@ -93,7 +92,7 @@ test "a day with a gap says who is really on a duty, and not just who has been a
   play(() => {
     office = Office()
     _ = office.grant(office.ann, 1, 1)
-    id = office.manager.send(Server.absences.record(office.ed.id, march(1), march(1), ""))
+    id = office.record_absence(office.ed, 1, 1)
     office.cy.say(:decline)
     path = each(Text("/calendar"), "/requests/{id}")
     tab = office.manager.open_tab(path)

@@ -1,13 +1,12 @@
 import tasks
 import test_tabs { css }
 import server/scenarios { wait }
-import ./absences
 import ./calendar { shown_on }
 import ./chasing
 import ./desk
 import ./main { play }
 import ./notices { mail_from }
-import ./office { Office, Worker, march }
+import ./office { Office, march }
 import ./people { id_of, invited }
 import ./stand_ins
 import ./workdays
@@ -203,7 +202,7 @@ test "days off are refused if approved leave relies on the person, and sickness 
     expect office.timetable(office.ann.id).present.is_empty()
     expect office.ann.favors() == ["Payroll booked 12"]
 
-    _ = office.manager.send(Server.absences.record(office.bo.id, march(5), march(19), ""))
+    _ = office.record_absence(office.bo, 5, 19)
     office.give_days_off(office.ann, [5], march(13))
     expect shown_on(office.manager.open_tab("/calendar"), 19).starts_with("Uncoverable")
   })
@@ -271,7 +270,7 @@ test "a day off isn't counted in a request, and can't hold up its approval" with
   play(() => {
     office = Office()
     office.give_days_off(office.ann, [5])
-    _ = office.manager.send(Server.absences.record(office.bo.id, march(5), march(5), ""))
+    _ = office.record_absence(office.bo, 5, 5)
     id = office.ann.ask(1, 5)
     expect office.detail(id).summary.workdays == 4
     expect office.cy.favors() == ["Reception asked 1 2 3 4", "Reception asked 5 12"]
@@ -391,7 +390,7 @@ test "in a job share, each person's leave needs cover only on their own days" wi
     expect office.detail(id).summary.workdays == 4
     expect office.cy.favors() == ["Reception asked 1 2 3 4"]
     office.cy.say(:accept)
-    _ = office.manager.send(Server.absences.record(office.bo.id, march(5), march(5), ""))
+    _ = office.record_absence(office.bo, 5, 5)
     office.approve(id)
     expect office.ann.ask(19, 19) fails e and e.kind is :invalid
 

@@ -67,8 +67,7 @@ test "an employee can read the duties, but not change them" with test_tabs {
       and not tab.is_visible("Edit Post")
       and not tab.is_visible("Add a duty")
     expect ann.send(Server.duties.add(post.details)) fails e and e.kind is :forbidden
-    expect ann.send(Server.duties.update(post.id, Edit.of(post.details, post.details))) fails e
-      and e.kind is :forbidden
+    expect ann.send(office.editing("Post", _ => {})) fails e and e.kind is :forbidden
     expect ann.send(Server.duties.remove(Seen.of(post))) fails e and e.kind is :forbidden
   })
 }
@@ -102,13 +101,12 @@ test "whoever has left, each duty can keep its people, and no other can be hande
     for id in leaver_ids { office.manager.send(Server.people.set_disabled(id, true)) }
     for duty in office.manager.send(Server.duties.roster()).duties {
       for holder_id in leaver_ids.keys().filter(id => id != duty.details.holder_id) {
-        handover = Edit.of(duty.details, Details { ..duty.details, holder_id })
-        expect office.manager.send(Server.duties.update(duty.id, handover)) fails e
+        expect office.edit_duty(duty.details.name, it => { it.holder_id = holder_id }) fails e
           and e.message == "Choose a usual holder who works here."
       }
 
       renamed = Details { ..duty.details, name: "New {duty.details.name}" }
-      expect office.manager.send(Server.duties.update(duty.id, Edit.of(duty.details, renamed)))
+      expect office.manager.send(office.editing(duty.details.name, it => { it = renamed }))
         == renamed
     }
   })
@@ -137,11 +135,11 @@ test "a manager names a duty's partner, and later ends the job share" with test_
 test "a partner is trained for the duty, and nobody holds or shares more than one" {
   play(() => {
     office = Office()
-    (flo_id, post) = (invited("Flo", :manager).1, office.duty("Post"))
+    flo_id = invited("Flo", :manager).1
     office.share("Reception", office.di)
-    handover = Edit.of(post.details, Details { ..post.details, holder_id: office.di.id })
+    handover = office.editing("Post", duty => { duty.holder_id = office.di.id })
     for (change, message) in [
-      (Server.duties.update(post.id, handover), "Di already shares Reception, and"),
+      (handover, "Di already shares Reception, and"),
       (office.sharing("Payroll", office.ann.id), "Ann already holds Reception, and"),
       (office.sharing("Post", flo_id), "Choose a partner from the others who can do it."),
       (office.sharing("Post", office.ed.id), "Choose a partner from the others who can do it."),

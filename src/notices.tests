@@ -1,12 +1,11 @@
-import calls { Edit, Seen }
+import calls { Seen }
 import test_tabs
 import server/scenarios { Checkpoint, checkpoint, wait }
-import ./absences
 import ./account { signed_in }
 import ./calendar { shown_on }
 import ./duties { Details }
 import ./main { play }
-import ./office { Office, march }
+import ./office { Office, march, recording }
 import ./people { id_of, invited }
 import ./requests
 
@@ -63,8 +62,8 @@ test "when the last stand-in declines, the person hears of it, or the managers i
     expect mail_from(() => office.cy.say(:decline))
       == ["ed: Cover can't be found for your leave: Wed, Mar 10."]
 
-    recording = Server.absences.record(office.ed.id, march(2), march(2), "Flu")
-    expect mail_from(() => { _ = office.manager.send(recording) }) == [
+    call = recording(office.ed.id, 2, 2, "Flu")
+    expect mail_from(() => { _ = office.manager.send(call) }) == [
       "cy: Can you cover Post on Tue, Mar 2?",
       "ed: Your absence has been recorded: Tue, Mar 2.",
     ]
@@ -76,8 +75,8 @@ test "when the last stand-in declines, the person hears of it, or the managers i
 test "the other managers hear of an absence that a manager records for themselves" {
   play(() => {
     (_, (flo, flo_id)) = (Office(), invited("Flo", :manager))
-    recording = Server.absences.record(flo_id, march(1), march(14), "Shingles")
-    expect mail_from(() => { _ = flo.send(recording) })
+    call = recording(flo_id, 1, 14, "Shingles")
+    expect mail_from(() => { _ = flo.send(call) })
       == ["admin: Flo has recorded their own absence: Mon, Mar 1 to Sun, Mar 14."]
   })
 }
@@ -86,7 +85,7 @@ test "the other managers aren't told again when a manager ends their own absence
   play(() => {
     (office, _) = (Office(), invited("Flo", :manager))
     own_id = id_of(office.manager, "admin")
-    id = office.manager.send(Server.absences.record(own_id, march(1), march(5), ""))
+    id = office.manager.send(recording(own_id, 1, 5))
     wait(48h)
     expect mail_from(() => end_absence(office, id)).is_empty()
   })
@@ -97,9 +96,7 @@ test "whoever records an absence, a second manager knows of it if it's their own
   play(() => {
     (office, _) = (Office(), invited("Flo", :manager))
     (client, id) = (signed_in(recorder), id_of(office.manager, absentee))
-    mails = mail_from(() => {
-      _ = client.send(Server.absences.record(id, march(6), march(7), "Shingles"))
-    })
+    mails = mail_from(() => { _ = client.send(recording(id, 6, 7, "Shingles")) })
 
     other = if recorder == "flo" { "admin" } else { "flo" }
     expect mails.map(mail => Text(mail.cut(':').0))
@@ -115,7 +112,7 @@ fn end_absence(office: Office, id: Str) {
 test "someone whose absence a manager cuts short hears which days it no longer has" {
   play(() => {
     office = Office()
-    id = office.manager.send(Server.absences.record(office.di.id, march(1), march(5), ""))
+    id = office.record_absence(office.di, 1, 5)
     wait(48h)
     expect mail_from(() => end_absence(office, id))
       == ["di: Your absence has been canceled: Wed, Mar 3 to Fri, Mar 5."]
@@ -126,7 +123,7 @@ test "whenever an absence is ended, its person is told of just the days that it 
   (first, today) = (each(1, 3), each(1..=4))
   play(() => {
     office = Office()
-    id = office.manager.send(Server.absences.record(office.di.id, march(first), march(4), ""))
+    id = office.record_absence(office.di, first, 4)
     wait(24h * (today - 1))
     from = ["Mon, Mar 1 to ", "Tue, Mar 2 to ", "Wed, Mar 3 to ", ""][max(first, today) - 1]
     wait(1m)
@@ -138,7 +135,7 @@ test "whenever an absence is ended, its person is told of just the days that it 
 test "the managers hear of a request that's ready to sign since an absence has ended early" {
   play(() => {
     office = Office()
-    absence = office.manager.send(Server.absences.record(office.ed.id, march(1), march(12), ""))
+    absence = office.record_absence(office.ed, 1, 12)
     office.cy.say(:decline)
     id = office.di.ask(10, 10)
     expect office.stage(id) is :declined
@@ -275,12 +272,14 @@ test "a yes that isn't booked yet counts too, and the mail has the duty's new na
     office = Office()
     _ = office.ann.ask(10, 10)
     office.cy.say(:accept)
-    duty = office.duty("Reception")
-    details = Details { ..duty.details, name: "Front desk", holder_id: office.cy.id }
+    call = office.editing("Reception", duty => {
+      duty.name = "Front desk"
+      duty.holder_id = office.cy.id
+    })
+
     wait(1m)
-    expect mail_from(() => {
-      _ = office.manager.send(Server.duties.update(duty.id, Edit.of(duty.details, details)))
-    }) == ["cy: You're now the usual holder of Front desk on Wed, Mar 10."]
+    expect mail_from(() => { _ = office.manager.send(call) })
+      == ["cy: You're now the usual holder of Front desk on Wed, Mar 10."]
   })
 }
 
@@ -347,9 +346,10 @@ test "a partner hears of a new holder's days off, and of nothing that leaves tho
 }
 
 fn hand_reception_to(office: Office, holder_id: Str, partner_id: Text?) {
-  duty = office.duty("Reception")
-  details = Details { ..duty.details, holder_id, partner_id }
-  _ = office.manager.send(Server.duties.update(duty.id, Edit.of(duty.details, details)))
+  office.edit_duty("Reception", duty => {
+    duty.holder_id = holder_id
+    duty.partner_id = partner_id
+  })
 }
 
 test "partners hear when their duty is added or removed, and when one replaces another" {

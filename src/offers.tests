@@ -1,7 +1,6 @@
 import tasks
 import test_tabs { css }
 import server/scenarios { checkpoint, kill, start, wait }
-import ./absences
 import ./calendar { shown_on }
 import ./desk
 import ./main { play }
@@ -82,7 +81,7 @@ fn hinder_di(office: Office, hindrance: Hindrance) {
   match hindrance {
     :off => office.give_days_off(di, [5])
     :on_leave => _ = office.grant(di, 5, 5)
-    :sick => _ = office.manager.send(Server.absences.record(di.id, march(5), march(5), ""))
+    :sick => _ = office.record_absence(di, 5, 5)
     :left => office.manager.send(Server.people.set_disabled(di.id, true))
     :untrained => office.train("Reception", [office.cy.id])
     :own_duty => office.add_duty("Archive", di, [])
@@ -197,7 +196,7 @@ test "a no to an offer doesn't answer a question about that day, and a yes does"
 test "someone who hands over a day is free to fill a gap that they had agreed to" {
   play(() => {
     (office, _) = with_cy_booked()
-    _ = office.manager.send(Server.absences.record(office.ed.id, march(5), march(11), ""))
+    _ = office.record_absence(office.ed, 5, 11)
     office.cy.say(:accept)
     expect office.cy.favors().has("Post accepted 11")
     office.offer(office.cy, 11, office.di)
@@ -212,9 +211,9 @@ test "a holder whose own duty has been taken over is free to take another" {
     office = Office()
     (ann, flo, gus) = (office.ann, hired("Flo"), hired("Gus"))
     office.add_duty("Phones", gus, [flo.id, ann.id])
-    _ = office.manager.send(Server.absences.record(gus.id, march(2), march(2), ""))
+    _ = office.record_absence(gus, 2, 2)
     flo.say(:accept)
-    _ = office.manager.send(Server.absences.record(office.bo.id, march(2), march(2), ""))
+    _ = office.record_absence(office.bo, 2, 2)
     expect office.offer(flo, 2, ann, duty: "Phones") fails e and e.message.contains("already have")
     office.cy.say(:accept)
     expect office.offer(office.cy, 2, ann) fails own and own.message.contains("usual holder")
@@ -235,9 +234,9 @@ test "a yes is refused if the colleague would be sent back to their own duty, an
     _ = office.grant(office.ann, 2, 2)
 
     // Ed is asked to cover Bo, and is relieved by Flo, who is relieved by Gus, who then falls ill.
-    _ = office.manager.send(Server.absences.record(office.bo.id, march(2), march(2), ""))
+    _ = office.record_absence(office.bo, 2, 2)
     for worker in [gus, flo] { worker.say(:accept) }
-    _ = office.manager.send(Server.absences.record(gus.id, march(2), march(2), ""))
+    _ = office.record_absence(gus, 2, 2)
     office.offer(cy, 2, ed)
     expect ed.accept_offer(2) fails e and e.message.starts_with("You're needed on your own duty")
     expect cy.favors() == ["Reception booked 2"] and flo.favors() == ["Post booked 2"]

@@ -9,6 +9,7 @@
 import calls { Edit, Seen }
 import time { Date }
 import server/scenarios { TestClient }
+import ./absences
 import ./account { signed_in }
 import ./days_off { Timetable }
 import ./decisions
@@ -78,18 +79,35 @@ pub fn Worker.withdraw(self, id: Str) {
 pub fn Office.detail(self, id: Str) -> Detail { @manager.send(Server.request_views.one(id)) }
 pub fn Office.stage(self, id: Str) -> Stage { @detail(id).summary.stage }
 
-pub fn Office.train(self, name: Str, trained_ids: List<Text>) {
+// The call that records an unplanned absence on these days in March.
+pub fn recording(person_id: Str, first: Int, last: Int, note: Str = "") -> calls.ExportCall<Text> {
+  Server.absences.record(person_id, march(first), march(last), note)
+}
+
+// The manager records an absence, and this returns its id.
+pub fn Office.record_absence(self, worker: Worker, first: Int, last: Int) -> Text {
+  @manager.send(recording(worker.id, first, last))
+}
+
+// The call that makes a change to a duty, as it now stands.
+pub fn Office.editing(self, name: Str, change: fn(edit Details)) -> calls.ExportCall<Details> {
   duty = @duty(name)
-  _ = @manager.send(Server.duties.update(duty.id, Edit.of(duty.details, Details {
-    ..duty.details,
-    trained_ids,
-  })))
+  var details = copy duty.details
+  change(edit details)
+  Server.duties.update(duty.id, Edit.of(duty.details, details))
+}
+
+pub fn Office.edit_duty(self, name: Str, change: fn(edit Details)) {
+  _ = @manager.send(@editing(name, change))
+}
+
+pub fn Office.train(self, name: Str, trained_ids: List<Text>) {
+  @edit_duty(name, duty => { duty.trained_ids = trained_ids })
 }
 
 // The call that names a duty's partner.
 pub fn Office.sharing(self, name: Str, partner_id: Text?) -> calls.ExportCall<Details> {
-  duty = @duty(name)
-  Server.duties.update(duty.id, Edit.of(duty.details, Details { ..duty.details, partner_id }))
+  @editing(name, duty => { duty.partner_id = partner_id })
 }
 
 pub fn Office.share(self, name: Str, partner: Worker) {

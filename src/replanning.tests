@@ -3,7 +3,6 @@
 import calls { Edit, Seen }
 import random
 import server/scenarios { Checkpoint, checkpoint, wait }
-import ./absences
 import ./account { signed_in }
 import ./calendar { Assignment, CalendarDay }
 import ./chasing
@@ -258,9 +257,7 @@ fn Story.come_back_early(edit self) {
   for worker in copy @workers {
     match @rng.below(3) {
       0 => _ = worker.ask(4 + @rng.below(2), 5)
-      1 => away.push(
-        (worker, @office.manager.send(Server.absences.record(worker.id, march(1), march(5), "")))
-      )
+      1 => away.push((worker, @office.record_absence(worker, 1, 5)))
       else => {
         id = worker.ask(1, 5)
         @check(may_open_gap: false)
@@ -313,7 +310,7 @@ fn Story.act(edit self, edit may_open_gap: Bool) {
       }
     }
     7 if @has_sickness => {
-      _ = office.manager.send(Server.absences.record(worker.id, march(first), march(first), ""))
+      _ = office.record_absence(worker, first, first)
       may_open_gap = true
     }
     8 => if pick(requests, edit @rng) is some(request)
@@ -470,9 +467,7 @@ fn Story.plan_leave_around_closed_days(edit self) {
   for worker in copy @workers {
     first = 1 + @rng.below(4)
     if @rng.below(3) > 0 { @office.approve(worker.ask(first, first + @rng.below(2))) }
-    if @rng.below(4) == 0 {
-      _ = @office.manager.send(Server.absences.record(worker.id, march(first), march(5), ""))
-    }
+    if @rng.below(4) == 0 { _ = @office.record_absence(worker, first, 5) }
   }
 
   @set_weekdays([1, 5])
@@ -581,8 +576,7 @@ fn Story.draw_up_duty(edit self, name: Str) {
   }
 
   if @trained.has(name) {
-    duty = @office.duty(name)
-    _ = @office.manager.send(Server.duties.update(duty.id, Edit.of(duty.details, details)))
+    @office.edit_duty(name, duty => { duty = details })
   } else {
     _ = @office.manager.send(Server.duties.add(details))
   }

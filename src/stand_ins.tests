@@ -1,6 +1,5 @@
 import test_tabs { css }
 import server/scenarios { wait }
-import ./absences
 import ./calendar { shown_on }
 import ./chasing
 import ./main { play }
@@ -174,7 +173,7 @@ test "a stand-in isn't told that they can back out of a yes that would book them
     with test_tabs {
   play(() => {
     office = Office()
-    _ = office.manager.send(Server.absences.record(office.ann.id, march(2), march(2), ""))
+    _ = office.record_absence(office.ann, 2, 2)
     _ = office.ed.ask(2, 2)  // Di is asked for Ed's sake, but Ann's absence could use her yes too.
     tab = office.di.client.open_tab("/")
     warning = tab.texts(css("#questions small"))
@@ -190,7 +189,7 @@ test "whoever is ill and whoever asks for leave, a stand-in who is told they can
   play(() => {
     office = Office()
     workers = office.workers()
-    _ = office.manager.send(Server.absences.record(workers[sick].id, march(2), march(2), ""))
+    _ = office.record_absence(workers[sick], 2, 2)
     _ = workers[hopeful].ask(2, 3)
     for worker in [office.di, office.cy, office.ann] {
       tab = worker.client.open_tab("/")
@@ -246,7 +245,7 @@ test "taking back a no leaves a colleague's yes standing, until it can't be used
 test "taking back a no leaves a colleague's booking standing" with test_tabs {
   play(() => {
     (office, flo) = with_flo_on_payroll()
-    _ = office.manager.send(Server.absences.record(office.bo.id, march(2), march(2), ""))
+    _ = office.record_absence(office.bo, 2, 2)
     flo.say(:decline)
     office.cy.say(:accept)
     wait(1m)
@@ -261,7 +260,7 @@ test "taking back a no leaves a colleague's booking standing" with test_tabs {
 test "a silent colleague can still be passed over for someone who has taken back their no" {
   play(() => {
     (office, flo) = with_flo_on_payroll()
-    id = office.manager.send(Server.absences.record(office.bo.id, march(2), march(2), ""))
+    id = office.record_absence(office.bo, 2, 2)
     flo.say(:decline)
     office.cy.say(:accept)
     flo.take_back_no()

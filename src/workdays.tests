@@ -1,7 +1,6 @@
 import tasks
 import test_tabs { css }
 import server/scenarios { wait }
-import ./absences
 import ./account { signed_in }
 import ./calendar { shown_on }
 import ./main { play }
@@ -92,10 +91,10 @@ test "sickness doesn't keep a day closed, even on top of approved leave" with te
     if each(false, true) {
       _ = office.grant(office.ann, 8, 10)
     } else {
-      _ = office.manager.send(Server.absences.record(office.ann.id, march(8), march(10), ""))
+      _ = office.record_absence(office.ann, 8, 10)
     }
 
-    _ = office.manager.send(Server.absences.record(office.bo.id, march(8), march(10), ""))
+    _ = office.record_absence(office.bo, 8, 10)
     office.manager.send(Server.workdays.reopen(march(10)))
     expect shown_on(office.manager.open_tab("/calendar"), 10).starts_with("Uncoverable")
   })
