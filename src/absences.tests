@@ -1,11 +1,10 @@
 import test_tabs { css }
 import server/scenarios { wait }
 import ./account { signed_in }
-import ./calendar { shown_on }
 import ./chasing
+import ./mailbox { mail_from }
 import ./main { play }
-import ./notices { mail_from }
-import ./office { Office, hired, march, recording }
+import ./office { Office, hired, march, recording, shown_on }
 import ./people { id_of, invited }
 import ./stand_ins { Answer }
 import ./request_views
@@ -165,7 +164,6 @@ test "someone who has declined one duty is asked for another that would be left 
     office = Office()
     record_ann_and_ed(office)
     office.cy.say(:decline)
-    wait(1m)
     expect mail_from(() => office.di.say(:decline))
       == ["cy: Can you cover Reception on Tue, Mar 2?"]
     expect office.cy.favors() == ["Reception asked 2", "Post declined 2"]

@@ -1,15 +1,10 @@
-import test_tabs { BrowserTab, css }
+import test_tabs { css }
 import server/scenarios { wait }
 import ./main { play }
-import ./office { Office, march }
+import ./office { Office, march, shown_on }
 import ./workdays
 
 with scenarios, test_tabs
-
-// Reads a day in March from the calendar that's on the screen.
-pub fn shown_on(tab: BrowserTab, day: Int) -> Text {
-  tab.texts(css("[data-date='{march(day)}'] :is(.status, .line)")).join(" / ")
-}
 
 test "before asking, someone sees who would stand in, and who'd cover for them in turn" {
   play(() => {

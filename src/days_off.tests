@@ -1,12 +1,11 @@
 import tasks
 import test_tabs { css }
 import server/scenarios { wait }
-import ./calendar { shown_on }
 import ./chasing
 import ./desk
+import ./mailbox { mail_from }
 import ./main { play }
-import ./notices { mail_from }
-import ./office { Office, march }
+import ./office { Office, march, shown_on }
 import ./people { id_of, invited }
 import ./stand_ins
 import ./workdays
@@ -193,7 +192,6 @@ test "days off are refused if approved leave relies on the person, and sickness 
   play(() => {
     office = Office()
     _ = office.grant(office.bo, 12, 12)
-    wait(1m)
     expect mail_from(() => {
       expect office.manager.send(office.setting(office.ann.id, [5])) fails e
         and e.message == refusal("Fri, Mar 12", "Ann off and Bo on approved leave")
@@ -454,7 +452,6 @@ test "a partner whose answer no longer matters isn't led to think that they're f
     office.share("Reception", office.di)
     _ = (office.grant(office.ann, 11, 12), office.ann.ask(18, 19))
     office.di.say(:decline)
-    wait(1m)
     expect mail_from(() => office.give_days_off(office.ann, [5])) == [
       "ann: You now have Fridays off.",
       "di: Ann's days off have changed. Reception is yours on Fridays.",

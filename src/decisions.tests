@@ -1,9 +1,8 @@
 import tasks
 import test_tabs { css }
 import server/scenarios { becomes_true, wait }
-import ./calendar { shown_on }
 import ./main { play }
-import ./office { Office, Worker, march }
+import ./office { Office, Worker, march, shown_on }
 import ./people { invited }
 import ./stand_ins
 

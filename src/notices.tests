@@ -1,32 +1,15 @@
 import calls { Seen }
 import test_tabs
-import server/scenarios { Checkpoint, checkpoint, wait }
+import server/scenarios { wait }
 import ./account { signed_in }
-import ./calendar { shown_on }
 import ./duties { Details }
+import ./mailbox { mail_from }
 import ./main { play }
-import ./office { Office, march, recording }
+import ./office { Office, march, recording, shown_on }
 import ./people { id_of, invited }
 import ./requests
 
 with scenarios
-
-// Returns who was mailed because of a step, and what each was told, without the link.
-pub fn mail_from<E>(step: fn() fails E) -> List<Text> fails E {
-  since = checkpoint()
-  step()
-  mail_since(since)
-}
-
-pub fn mail_since(since: Checkpoint) -> List<Text> {
-  wait(1m)
-  names: [Str] = ["admin", "ann", "bo", "cy", "di", "ed", "flo", "gil", "meg"]
-  names.flat_map(name => since.outgoing_calls("MAIL {name}@").map(sent => {
-    Text(
-      "{name}: {sent.body.lines().filter(line => not line.is_blank() and not line.starts_with("https://")).join(" ")}"
-    )
-  }))
-}
 
 test "each person is mailed when it's their turn" {
   play(() => {
@@ -48,7 +31,6 @@ test "a stand-in hears that they've been let off" {
   play(() => {
     office = Office()
     id = office.grant(office.ann, 10, 10)
-    wait(1m)
     expect mail_from(() => office.ann.withdraw(id))
       == ["cy: You're no longer needed for Reception on Wed, Mar 10."]
   })
@@ -58,7 +40,6 @@ test "when the last stand-in declines, the person hears of it, or the managers i
   play(() => {
     office = Office()
     _ = office.ed.ask(10, 10)
-    wait(1m)
     expect mail_from(() => office.cy.say(:decline))
       == ["ed: Cover can't be found for your leave: Wed, Mar 10."]
 
@@ -126,7 +107,6 @@ test "whenever an absence is ended, its person is told of just the days that it 
     id = office.record_absence(office.di, first, 4)
     wait(24h * (today - 1))
     from = ["Mon, Mar 1 to ", "Tue, Mar 2 to ", "Wed, Mar 3 to ", ""][max(first, today) - 1]
-    wait(1m)
     expect mail_from(() => end_absence(office, id))
       == ["di: Your absence has been canceled: {from}Thu, Mar 4."]
   })
@@ -166,7 +146,6 @@ test "they hear too if it had only lapsed while its person was marked as having 
     (office, _) = (Office(), invited("Flo", :manager))
     _ = office.di.ask(10, 10)
     office.manager.send(Server.people.set_disabled(office.di.id, true))
-    wait(1m)
     expect mail_from(() => office.manager.send(Server.people.set_disabled(office.di.id, false)))
       == ["flo: A request from Di is ready to sign: Wed, Mar 10."]
   })
@@ -208,7 +187,6 @@ test "someone is mailed their days off and each change to come, and hears that t
   play(() => {
     office = Office()
     _ = office.grant(office.ann, 11, 12)
-    wait(1m)
     expect mail_from(() => office.give_days_off(office.cy, [5])).sorted() == [
       "cy: You now have Fridays off.",
       "cy: You're no longer needed for Reception on Fri, Mar 12.",
@@ -226,7 +204,6 @@ test "days off that leave a request with no cover are accepted, and its person h
   play(() => {
     office = Office()
     _ = office.ed.ask(26, 26)
-    wait(1m)
     expect mail_from(() => office.give_days_off(office.cy, [5]))
       == ["cy: You now have Fridays off.", "ed: Cover can't be found for your leave: Fri, Mar 26."]
   })
@@ -238,7 +215,6 @@ test "a booked stand-in who is made the holder hears that, and not that he isn't
   play(() => {
     office = Office()
     id = office.grant(office.ann, 10, 11)
-    wait(1m)
     expect mail_from(() => hand_reception_to(office, office.cy.id, none)) == [
       "cy: You're now the usual holder of Reception on Wed, Mar 10. You're now the usual holder of Reception on Thu, Mar 11.",
     ]
@@ -256,7 +232,6 @@ test "someone who is given the leaver's duty that he covers hears that of each d
     office.manager.send(Server.people.set_disabled(office.ann.id, true))
     office.cy.say(:accept)
     expect office.cy.favors() == ["Reception booked 1 2 3 4 5 8 9 10 11 12 15"]
-    wait(1m)
     lines = [1, 2, 3, 4, 5, 8, 9, 10, 11, 12, 15].map(
       day => Text(
         "You're now the usual holder of Reception on {wording.day(march(day), march(1))}."
@@ -277,7 +252,6 @@ test "a yes that isn't booked yet counts too, and the mail has the duty's new na
       duty.holder_id = office.cy.id
     })
 
-    wait(1m)
     expect mail_from(() => { _ = office.manager.send(call) })
       == ["cy: You're now the usual holder of Front desk on Wed, Mar 10."]
   })
@@ -289,7 +263,6 @@ test "a partner hears when they're named, given days and dropped, and outlasts t
     with test_tabs {
   play(() => {
     office = Office()
-    wait(1m)
     expect mail_from(() => office.share("Reception", office.di))
       == ["di: You're now the partner for Reception. Reception isn't yours on any weekday."]
     expect mail_from(() => office.give_days_off(office.ann, [5])) == [
@@ -303,7 +276,6 @@ test "a partner hears when they're named, given days and dropped, and outlasts t
     expect shown_on(office.ed.client.open_tab("/calendar"), 5) == "Covered / Di on Reception"
     expect office.di.favors().is_empty()
     expect office.cy.favors() == ["Reception asked 1 2 3 4 8 9 10 11 15"]
-    wait(1m)
     expect mail_from(() => { _ = office.manager.send(office.sharing("Reception", none)) }) == [
       "cy: Can you cover Reception on Fri, Mar 5? Can you cover Reception on Fri, Mar 12?",
       "di: You're no longer the partner for Reception. It's now yours only on days when you stand in.",
@@ -318,7 +290,6 @@ test "a partner is told of each change to come, and not of days that they or nob
     office.give_days_off(office.ann, [4], march(22))
     office.give_days_off(office.di, [1], march(8))
     office.give_days_off(office.di, [4], march(15))
-    wait(1m)
     expect mail_from(() => office.share("Reception", office.di)) == [
       "di: You're now the partner for Reception. Reception is yours on Thursdays and Fridays. From Mon, Mar 15, it is yours on Fridays. From Mon, Mar 22, it isn't yours on any weekday.",
     ]
@@ -330,7 +301,6 @@ test "a partner hears of a new holder's days off, and of nothing that leaves tho
     (office, flo_id) = (Office(), invited("Flo", :manager).1)
     office.share("Reception", office.di)
     office.manager.send(office.setting(flo_id, [2]))
-    wait(1m)
     expect mail_from(() => {
       office.train("Reception", [office.di.id, office.cy.id])
       office.give_days_off(office.ann, [])
@@ -360,7 +330,6 @@ test "partners hear when their duty is added or removed, and when one replaces a
     named = "You're now the partner for Phones. Phones isn't yours on any weekday."
     dropped =
       "You're no longer the partner for Phones. It's now yours only on days when you stand in."
-    wait(1m)
     expect mail_from(() => { _ = office.manager.send(Server.duties.add(details)) })
       == ["cy: {named}"]
     expect mail_from(() => office.share("Phones", office.di)) == ["cy: {dropped}", "di: {named}"]

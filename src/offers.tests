@@ -1,21 +1,19 @@
 import tasks
 import test_tabs { css }
-import server/scenarios { checkpoint, kill, start, wait }
-import ./calendar { shown_on }
+import server/scenarios { kill, start, wait }
 import ./desk
+import ./mailbox { mail_from, mail_with_subjects_from }
 import ./main { play }
-import ./notices { mail_from }
-import ./office { Office, hired, march }
+import ./office { Office, hired, march, shown_on }
 import ./people
 import ./workdays
 
 with scenarios
 
 // Ann's leave for March 11 and 12 is approved, with Cy booked on Reception. Returns its id too.
-pub fn with_cy_booked() -> (Office, Text) {
+fn with_cy_booked() -> (Office, Text) {
   office = Office()
   id = office.grant(office.ann, 11, 12)
-  wait(1m)
   (office, id)
 }
 
@@ -103,7 +101,6 @@ test "a day isn't offered to someone who can't work it, and an offer ends when t
       office = Office()
       _ = office.grant(office.ann, 5, 5)
       office.offer(office.cy, 5, office.di)
-      wait(1m)
       expect mail_from(() => hinder_di(office, hindrance)).filter(it => it.starts_with("cy:"))
         == ["cy: Di can no longer take over Reception on Fri, Mar 5, so you're still booked."]
       expect office.cy.offers().is_empty() and office.cy.favors() == ["Reception booked 5"]
@@ -315,12 +312,14 @@ test "the colleague is mailed an offer, and the stand-in its answer" {
 test "the subject of a no doesn't suggest that the stand-in's cover has changed" {
   play(() => {
     (office, _) = with_cy_booked()
-    since = checkpoint()
-    office.offer(office.cy, 11, office.di)
-    office.di.decline_offer(11)
-    wait(1m)
-    expect since.outgoing_calls("MAIL di@")[0].header("subject") == "Can you stand in?"
-    expect since.outgoing_calls("MAIL cy@")[0].header("subject") == "About the day that you offered"
+    expect mail_with_subjects_from(() => {
+      office.offer(office.cy, 11, office.di)
+      office.di.decline_offer(11)
+    })
+      == [
+        "cy [About the day that you offered] Di has declined to take over Reception on Thu, Mar 11, so you're still booked.",
+        "di [Can you stand in?] Can you take over Reception from Cy on Thu, Mar 11?",
+      ]
   })
 }
 
@@ -329,7 +328,6 @@ test "nobody is mailed about an offer that's taken back, lapses or ends with its
     office = Office()
     (cy, id) = (office.cy, office.grant(office.ann, 1, 3))
     for day in 1..=3 { office.offer(cy, day, office.di) }
-    wait(1m)
     expect mail_from(() => cy.client.send(Server.offers.take_back(cy.offer_of(2)))).is_empty()
     expect mail_from(() => wait(48h)).is_empty()
     expect mail_from(() => office.ann.withdraw(id))
@@ -342,7 +340,6 @@ test "someone who is let off and at once asked again hears of both" {
     (office, _) = with_cy_booked()
     _ = office.di.ask(11, 11)
     office.offer(office.cy, 11, office.di)
-    wait(1m)
     expect mail_from(() => office.di.accept_offer(11)) == [
       "cy: Di has taken over Reception on Thu, Mar 11. You're let off, but may be needed again. Can you cover Reception on Thu, Mar 11?",
     ]

@@ -7,6 +7,7 @@
 //
 // So covering Bo takes two moves, and Ann and Bo can't both be away. Nor can Cy and Ed.
 import calls { Edit, Seen }
+import test_tabs { BrowserTab, css }
 import time { Date }
 import server/scenarios { TestClient }
 import ./absences
@@ -64,6 +65,11 @@ pub fn Office.duty(self, name: Str) -> duties.ListedDuty {
 
 // A scene starts on Monday, March 1.
 pub fn march(day: Int) -> Date { Date.of(2027, 3, day) else panic("March has no such day") }
+
+// Reads a day in March from the calendar that's on the screen.
+pub fn shown_on(tab: BrowserTab, day: Int) -> Text {
+  tab.texts(css("[data-date='{march(day)}'] :is(.status, .line)")).join(" / ")
+}
 
 // Asks for these days in March, and returns the request's id.
 pub fn Worker.ask(self, first: Int, last: Int) -> Text {

@@ -9,8 +9,8 @@ import ./chasing
 import ./cover
 import ./desk
 import ./duties { Details }
+import ./mailbox { Letter, letters_since }
 import ./main { play }
-import ./notices { mail_since }
 import ./offers
 import ./office { Office, Worker, hired, march }
 import ./people { invited }
@@ -246,7 +246,7 @@ fn Story.tell(edit self, has_upheavals: Bool) {
 // Gil is a manager who never acts, and so is mailed everything that managers are.
 fn Story.read_mail(edit self) {
   _ = invited("Gil", :manager)
-  wait(1m)
+  wait(1m)  // The mail from setting up goes out first.
   @unread = checkpoint()
 }
 
@@ -623,7 +623,7 @@ fn Story.check(edit self, may_open_gap: Bool) {
 
   if @has_offers { @check_offers(week.replies) }
   if @unread is some(since) {
-    mails = mail_since(since)
+    mails = letters_since(since)
     @unread = checkpoint()
     @check_news_of_yeses(mails, week.replies)
     @check_news_of_requests(mails, week.ready)
@@ -634,10 +634,10 @@ fn Story.check(edit self, may_open_gap: Bool) {
 
 // Someone whose yes has gone is told that they're the duty's holder if they are, and never that
 // they aren't needed while they're on it.
-fn Story.check_news_of_yeses(self, mails: [Text], replies: Replies) {
+fn Story.check_news_of_yeses(self, mails: [Letter], replies: Replies) {
   for day in @days().filter(it => it.cover is not none) {
     for (name, _) in @staff() {
-      own = mails.filter(it => it.starts_with("{name.lower_ascii()}:")).join(" ")
+      own = mails.filter(it => it.to == name.lower_ascii()).map(it => copy it.text).join(" ")
       for duty in @trained.keys() {
         shift: Text = "{duty} on {wording.day(day.date, march(1))}."
         had_agreed = @last_seen.replies.get((name, duty, day.date)) is some(:accepted | :booked)
@@ -651,14 +651,14 @@ fn Story.check_news_of_yeses(self, mails: [Text], replies: Replies) {
 }
 
 // The managers hear once of each request that has become ready to sign, whatever made it so.
-fn Story.check_news_of_requests(self, mails: [Text], ready: [Summary]) {
+fn Story.check_news_of_requests(self, mails: [Letter], ready: [Summary]) {
   expected = ready.filter(it => not @last_seen.ready.any(was => was.id == it.id)).map(it => {
     period = wording.period(it.first, it.last, march(1))
-    Text("gil: A request from {it.person} is ready to sign: {period}.")
+    Text("A request from {it.person} is ready to sign: {period}.")
   })
 
-  heard = mails.filter(it => it.starts_with("gil:") and it.contains("ready to sign"))
-  expect heard.sorted() == expected.sorted()
+  heard = mails.filter(it => it.to == "gil" and it.text.contains("ready to sign"))
+  expect heard.map(it => copy it.text).sorted() == expected.sorted()
 }
 
 fn Story.check_offers(edit self, replies: Replies) {

@@ -1,10 +1,9 @@
 import test_tabs { css }
 import server/scenarios { wait }
-import ./calendar { shown_on }
 import ./chasing
+import ./mailbox { mail_from }
 import ./main { play }
-import ./notices { mail_from }
-import ./office { Office, Worker, hired, march }
+import ./office { Office, Worker, hired, march, shown_on }
 import ./workdays
 import ./duties
 import ./people
@@ -221,7 +220,6 @@ test "taking back a no leaves a colleague's yes standing, until it can't be used
     id = office.bo.ask(10, 10)
     flo.say(:decline)
     office.ann.say(:accept)
-    wait(1m)
     expect mail_from(() => {
       flo.take_back_no()
       wait(3h)
@@ -248,7 +246,6 @@ test "taking back a no leaves a colleague's booking standing" with test_tabs {
     _ = office.record_absence(office.bo, 2, 2)
     flo.say(:decline)
     office.cy.say(:accept)
-    wait(1m)
     expect mail_from(() => flo.take_back_no()).is_empty()
     expect office.cy.favors() == ["Reception booked 2"] and flo.favors().is_empty()
     office.ann.say(:accept)

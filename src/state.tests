@@ -262,15 +262,15 @@ fn lacks_cover(db: State, person_id: Str, duty_id: Str) -> Bool {
     == "leave is approved only if every duty is then filled"
 }
 
-// Ann's leave is approved, and Cy is booked for the desk.
-fn with_cy_booked() -> State {
+// Cy is booked for her desk.
+fn with_anns_leave_approved() -> State {
   var db = sample()
   approve(edit db, "ann", "desk")
   db
 }
 
 test "a booking that's relied on is kept, whoever acts, and even on a day that has another gap" {
-  var db = with_cy_booked()
+  var db = with_anns_leave_approved()
   if each(false, true) { db.requests.put("flu", leave("ed", :unplanned)) }
   (user_id, role) = (each("cy", "meg"), each(0, as_manager))
   expect not is_allowed_from(db, user_id, role, next => next.stand_ins.remove(cy_on("desk")))
@@ -282,7 +282,7 @@ test "a booking that's relied on is kept, whoever acts, and even on a day that h
 type Fault = two_duties | two_stand_ins | sick | left | untrained | duty_removed
 
 test "nobody is left booked twice, or while away, or for a duty that they can't do" {
-  var db = with_cy_booked()
+  var db = with_anns_leave_approved()
   db.duties.put("desk", Duty { name: "Desk", holder_id: "ann", trained_ids: ["cy", "ed"] })
   ed_on_desk: Shift = (march(10), "desk", "ed")
   for shift in [cy_on("post"), ed_on_desk] { db.stand_ins.put(shift, :accepted) }
@@ -309,7 +309,7 @@ test "a past booking doesn't stop its stand-in from leaving" {
 type Release = holder_back | day_closed | duty_removed | untrained | sick | left | promoted
 
 test "a booking ends when it isn't needed or can't be kept, or its stand-in's own duty is empty" {
-  var db = with_cy_booked()
+  var db = with_anns_leave_approved()
   db.requests.put("flu", leave("ed", :unplanned))
   for release in Release.all {
     expect is_allowed_from(db, "ann", as_manager, next => {
@@ -328,7 +328,7 @@ test "a booking ends when it isn't needed or can't be kept, or its stand-in's ow
 }
 
 test "on a day that has a gap, nobody is moved off a duty until someone takes it over" {
-  var db = with_cy_booked()
+  var db = with_anns_leave_approved()
   db.people.insert("di", Person { name: "di" })
   db.duties.put("desk", Duty { name: "Desk", holder_id: "ann", trained_ids: ["cy", "di"] })
   db.requests.put("flu", leave("ed", :unplanned))
@@ -343,7 +343,7 @@ test "on a day that has a gap, nobody is moved off a duty until someone takes it
 }
 
 test "a stand-in who leaves their own duty empty opens a gap, even if they're a manager" {
-  var db = with_cy_booked()
+  var db = with_anns_leave_approved()
   db.duties.put("desk", Duty { name: "Desk", holder_id: "ann", trained_ids: ["cy", "ed"] })
   db.stand_ins.put((march(10), "desk", "ed"), :asked)
   expect rule_broken_by(db, "ed", each(0, as_manager), next => {
@@ -454,7 +454,7 @@ const desk_day: (Date, Text) = (Date.of(2027, 3, 10) else never, "desk")
 
 // Cy is booked for the desk, and Di could do it too.
 fn with_di_trained() -> State {
-  var db = with_cy_booked()
+  var db = with_anns_leave_approved()
   db.people.insert("di", Person { name: "di" })
   db.duties.put("desk", Duty { name: "Desk", holder_id: "ann", trained_ids: ["cy", "di"] })
   db

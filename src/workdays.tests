@@ -2,9 +2,8 @@ import tasks
 import test_tabs { css }
 import server/scenarios { wait }
 import ./account { signed_in }
-import ./calendar { shown_on }
 import ./main { play }
-import ./office { Office, march }
+import ./office { Office, march, shown_on }
 import ./people { invited }
 
 with scenarios
