@@ -201,6 +201,22 @@ test "on an uncoverable day too, a no to one duty leads to a question about anot
   })
 }
 
+test "a no to one duty leads to a question about another for a waiting request too" with test_tabs {
+  play(() => {
+    office = Office()
+    _ = office.record_absence(office.ed, 2, 2)
+    office.cy.say(:decline)
+    id = office.ann.ask(2, 2)
+    expect office.di.favors() == ["Reception asked 2"]
+    office.di.say(:decline)
+    expect office.cy.favors() == ["Reception asked 2", "Post declined 2"]
+    office.cy.say(:accept)
+    expect office.cy.favors() == ["Reception accepted 2", "Post declined 2"]
+    expect office.ann.client.open_tab("/requests/{id}").texts(css("main header .badge"))
+      == ["Stand-ins declined"]
+  })
+}
+
 test "nobody is asked for a waiting request's sake about a day that it would make uncoverable" {
   play(() => {
     office = Office()

@@ -48,6 +48,20 @@ test "when a booked stand-in leaves, the next is asked, and the day is shown as 
   })
 }
 
+test "the first five days that aren't covered are listed, with a link to the rest" {
+  play(() => {
+    office = Office()
+    office.manager.send(Server.people.set_disabled(office.ed.id, true))
+    tab = office.manager.open_tab("/")
+    expect tab.texts(css("#open-days h2")) == ["Days that aren't covered"]
+    expect tab.texts(css("#open-days li a"))
+      == ["Mon, Mar 1", "Tue, Mar 2", "Wed, Mar 3", "Thu, Mar 4", "Fri, Mar 5"]
+    expect tab.texts(css("#open-days small"))
+      == List.filled(5, Text("Cy has been asked to cover Post."))
+    expect tab.texts(css("#open-days > a")) == ["And 6 more, from Mon, Mar 8"]
+  })
+}
+
 test "a manager's own request is listed as their leave, and not as theirs to decide" {
   play(() => {
     manager = signed_in("admin")

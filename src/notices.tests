@@ -2,8 +2,9 @@ import calls { Seen }
 import test_tabs
 import server/scenarios { wait }
 import ./account { signed_in }
+import ./decisions
 import ./duties { Details }
-import ./mailbox { mail_from }
+import ./mailbox { mail_from, mail_with_subjects_from }
 import ./main { play }
 import ./office { Office, march, recording, shown_on }
 import ./people { id_of, invited }
@@ -33,6 +34,50 @@ test "a stand-in hears that they've been let off" {
     id = office.grant(office.ann, 10, 10)
     expect mail_from(() => office.ann.withdraw(id))
       == ["cy: You're no longer needed for Reception on Wed, Mar 10."]
+  })
+}
+
+test "a stand-in hears when his booking comes to depend on a manager's decision" {
+  play(() => {
+    office = Office()
+    id = office.ann.ask(2, 2)
+    absence = office.record_absence(office.ann, 2, 2)
+    office.cy.say(:accept)
+    expect office.cy.favors() == ["Reception booked 2"]
+    expect mail_with_subjects_from(() => end_absence(office, absence)) == [
+      "ann [Your absence has been canceled] Your absence has been canceled: Tue, Mar 2.",
+      "cy [Your cover has changed] It now depends on a manager's decision whether you're needed for Reception on Tue, Mar 2.",
+    ]
+    expect office.cy.favors() == ["Reception accepted 2"] and office.stage(id) is :ready
+  })
+}
+
+test "when a duty is renamed, whoever is let off gets its old name, and whoever is asked its new" {
+  play(() => {
+    office = Office()
+    _ = office.grant(office.ann, 10, 10)
+    call = office.editing("Reception", duty => {
+      duty.name = "Front desk"
+      duty.trained_ids = [office.di.id]
+    })
+
+    expect mail_with_subjects_from(() => { _ = office.manager.send(call) }) == [
+      "cy [Your cover has changed] You're no longer needed for Reception on Wed, Mar 10.",
+      "di [Can you stand in?] Can you cover Front desk on Wed, Mar 10?",
+    ]
+  })
+}
+
+test "when a request is turned down, its person and its stand-in hear, but not the reply" {
+  play(() => {
+    office = Office()
+    id = office.ann.ask(10, 10)
+    office.cy.say(:accept)
+    call = Server.decisions.decide(Seen.of(office.detail(id).proposal), :turn_down, "Stocktaking")
+    expect mail_with_subjects_from(() => office.manager.send(call)) == [
+      "ann [Your request was turned down] Your request was turned down: Wed, Mar 10.",
+      "cy [Your cover has changed] You're no longer needed for Reception on Wed, Mar 10.",
+    ]
   })
 }
 

@@ -71,6 +71,22 @@ test "only a stand-in who is booked offers the day, and only to a trained collea
   })
 }
 
+test "a refusal says why the colleague can't take the day" {
+  play(() => {
+    (office, flo) = (Office(), hired("Flo"))
+    office.train("Reception", [office.cy.id, office.di.id, office.bo.id])
+    office.give_days_off(office.di, [3])
+    _ = office.grant(office.ann, 10, 10)
+    for (colleague, reason) in [
+      (office.di, "They won't be at work that day."),
+      (office.bo, "They already have a duty that day."),
+      (flo, "Choose a colleague who is trained for that duty."),
+    ] {
+      expect office.offer(office.cy, 10, colleague) fails e and e.message == reason
+    }
+  })
+}
+
 type Hindrance = off | on_leave | sick | left | untrained | own_duty | partner | booked_elsewhere
 
 // Stops Di from taking over Reception on Friday, March 5, and leaves Cy booked for it.
@@ -320,6 +336,21 @@ test "the subject of a no doesn't suggest that the stand-in's cover has changed"
         "cy [About the day that you offered] Di has declined to take over Reception on Thu, Mar 11, so you're still booked.",
         "di [Can you stand in?] Can you take over Reception from Cy on Thu, Mar 11?",
       ]
+  })
+}
+
+test "one mail has all of someone's news, and a question in it sets the subject" {
+  play(() => {
+    (office, _) = with_cy_booked()
+    office.offer(office.cy, 11, office.di)
+    _ = office.di.ask(11, 11)
+    expect mail_with_subjects_from(() => office.di.accept_offer(11))[0]
+      .starts_with("cy [Can you stand in?] Di has taken over")
+
+    office.offer(office.cy, 12, office.di)
+    expect mail_with_subjects_from(() => office.di.accept_offer(12)) == [
+      "cy [About the day that you offered] Di has taken over Reception on Fri, Mar 12. You're no longer needed for Reception on Fri, Mar 12.",
+    ]
   })
 }
 

@@ -1,5 +1,5 @@
 import test_tabs { css }
-import server/scenarios { wait }
+import server/scenarios { kill, start, wait }
 import ./chasing
 import ./mailbox { mail_from }
 import ./main { play }
@@ -104,6 +104,21 @@ test "the questions follow the manager's changes to days and duties" {
     expect office.cy.favors().is_empty() and office.di.favors() == ["Reception asked 10 11"]
     office.manager.send(Server.duties.remove(Seen.of(office.duty("Reception"))))
     expect office.di.favors().is_empty()
+  })
+}
+
+test "a yes that's waiting for another gives way to someone newly trained, who takes fewer moves" {
+  play(() => {
+    (office, flo) = (Office(), hired("Flo"))
+    _ = office.bo.ask(10, 10)
+    office.ann.say(:accept)
+    expect office.cy.favors() == ["Reception asked 10"]
+    expect mail_from(() => office.train("Payroll", [office.ann.id, flo.id])) == [
+      "ann: You're no longer needed for Payroll on Wed, Mar 10.",
+      "flo: Can you cover Payroll on Wed, Mar 10?",
+    ]
+    expect flo.favors() == ["Payroll asked 10"]
+    expect office.ann.favors().is_empty() and office.cy.favors().is_empty()
   })
 }
 
@@ -237,6 +252,26 @@ test "taking back a no leaves a colleague's yes standing, until it can't be used
       office.di.say(:decline)
       expect flo.favors() == ["Payroll asked 10"]
     }
+  })
+}
+
+test "two noes that are taken back leave a yes standing through a restart, until it can't be used" {
+  play(() => {
+    (office, flo, gil) = (Office(), hired("Flo"), hired("Gil"))
+    office.train("Payroll", [office.ann.id, flo.id, gil.id])
+    _ = office.bo.ask(10, 10)
+    for worker in [flo, gil] { worker.say(:decline) }
+    office.ann.say(:accept)
+    for worker in [gil, flo] { worker.take_back_no() }
+    kill()
+    start([])
+    expect office.ann.favors() == ["Payroll accepted 10"]
+    expect office.cy.favors() == ["Reception asked 10"]
+    expect flo.favors().is_empty() and gil.favors().is_empty()
+
+    for worker in [office.cy, office.di] { worker.say(:decline) }
+    expect flo.favors() == ["Payroll asked 10"]
+    expect office.ann.favors().is_empty() and gil.favors().is_empty()
   })
 }
 
