@@ -48,7 +48,7 @@ Comments in the code cite these by number, so keep the numbers as they are.
 ## Other rules that a user would notice
 
 ### Who is asked
-- The app asks as few people as it can, and then moves as few as it can. It goes in the order listed on the duty, but avoids anyone who wants that day off or has answered about another duty on it. src/cover.stet has the whole order of preference.
+- The app asks as few people as it can, and then moves as few as it can. It goes in the order listed on the duty, but avoids anyone who wants that day off or has answered about another duty on it. src/preference.stet has the whole order of preference.
 - A yes that's waiting for another gives way if a colleague becomes free, and asking them takes fewer moves. Say that Ann has agreed to move to Payroll, and Cy is still being asked for her Reception. If Flo is then trained for Payroll, or comes back from an absence, she's asked instead, Ann is let off and Cy's question goes. Only taking back a no is different (23).
 - If a duty's usual holder that day has left or is off, stand-ins are asked 14 days ahead, and for any later day that a request touches.
 - The person who asked for leave, or a manager, can pass over a stand-in who hasn't answered, unless there's nobody else to ask. Once everyone has been passed over, the question goes round again. It goes to the one whose latest passing over is the oldest, counting every request for that day. Where cover takes several people, the app does without the latest if it can, then the one before, and so on. Going round again never asks someone who has declined, or displaces a yes that can still be used, even one that's on hold.

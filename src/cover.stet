@@ -1,7 +1,9 @@
-// Works out who does what on one day, from plain facts about that day.
+// Works out who does what on one day, from plain facts about that day. preference.stet says whom it
+// chooses.
 part cover_proof
 part moves
 part noes
+part preference
 
 import ./matching { Candidate, Lineup, Matching }
 
@@ -205,58 +207,6 @@ spec fn Day.allows(self, lineup: [Candidate?]) -> Bool {
   }
 }
 
-// Fills every duty with its holder or someone who has said yes, if that can be done.
-fn Day.match_the_willing(self) -> Matching? {
-  claim if result is some(found) {
-    @allows(found.lineup) and every i in 0..@needs.size {
-      found.lineup[i] is some(chosen) and @has_agreed(chosen.person, @needs[i])
-    }
-  } else {
-    every people: List<Text> { not @is_covered_by(people) }
-  }
-
-  if @needs.any(need => @absent.has(need.holder_id) and @willing(need).is_empty()) { return none }
-  found = matching.cheapest(@needs.map(need => @willing(need)))
-  if found.lineup.all(it => it is not none) { found } else { none }
-}
-
-// If someone who was passed over has to be asked again, this does without the latest of them if it
-// can, then without the one before, and so on. Costs alone can't say that, since a chain of moves
-// may ask any number of the earlier ones.
-fn Day.match_anyone(self, staying: Map<Text, Text>) -> Matching {
-  claim @is_best_effort(result.lineup)
-
-  var found = @match_avoiding(@passed_over, staying), avoided = List<Text>()
-  for person in reverse @passed_over {
-    avoided.push(person)
-    if not @asks_any(found, avoided) { continue }
-    other = @match_avoiding(avoided, staying)
-    if @asks_any(other, avoided) { _ = avoided.pop() } else { found = other }
-  }
-
-  found
-}
-
-fn Day.match_avoiding(self, avoided: [Text], staying: Map<Text, Text>) -> Matching {
-  claim @is_best_effort(result.lineup)
-
-  matching.cheapest(@needs.map(need => @candidates(need, avoided, staying.get(need.duty_id))))
-}
-
-// The lineup fills every duty, unless nothing could.
-spec fn Day.is_best_effort(self, lineup: [Candidate?]) -> Bool {
-  @allows(lineup)
-    and (matching.is_full(lineup) or every people: List<Text> { not @is_filled_by(people) })
-}
-
-fn Day.asks_any(self, found: Matching, people: [Text]) -> Bool {
-  any i in 0..@needs.size {
-    found.lineup[i] is some(chosen)
-      and people.has(chosen.person)
-      and @post(@needs[i], chosen).filling is :stand_in(:asked)
-  }
-}
-
 // Those who hope for the day off and could have it, as this person could, but not both together.
 pub fn Day.rivals_of(self, person: Str) -> List<Text> {
   if not @can_spare(person) { return [] }
@@ -265,20 +215,6 @@ pub fn Day.rivals_of(self, person: Str) -> List<Text> {
 }
 
 fn Day.can_spare(self, person: Str) -> Bool { @without(person).plan().verdict is not :uncoverable }
-
-// Whoever is `staying` on the duty costs less than anyone, so they're moved only to fill another.
-fn Day.candidates(self, need: Need, avoided: [Text], staying: Text?) -> List<Candidate> {
-  @available(need).map(person => Candidate {
-    person,
-    cost: if staying == person { 0 } else { 1 + @cost(need, person, avoided) },
-  })
-}
-
-fn Day.willing(self, need: Need) -> List<Candidate> {
-  @available(need)
-    .filter(person => person == need.holder_id or @reply(need, person).is_yes())
-    .map(person => Candidate { person, cost: @cost(need, person, avoided: []) })
-}
 
 fn Day.available(self, need: Need) -> List<Text> {
   claim every person: Text { result.has(person) == @can_do(person, need) }
@@ -289,38 +225,8 @@ fn Day.available(self, need: Need) -> List<Text> {
   everyone
 }
 
-// Each kind of cost dwarfs the one before, so nobody new is asked while those who have agreed will
-// do.
-fn Day.cost(self, need: Need, person: Str, avoided: [Text]) -> Size {
-  if person == need.holder_id { return 0 }
-  kind = match @reply(need, person) {
-    :booked => 1_000
-    :accepted => 1_000_000
-    :asked if avoided.has(person) => 1_000_000_000_000
-    :asked => if @has_other_plans(person) { 3_000_000_000 } else { 1_000_000_000 }
-    :declined => 1_000_000_000_000_000
-  }
-
-  // This comes between asking someone who is avoided and needing someone who has declined.
-  displacing = if @would_displace(need, person) { 30_000_000_000_000 } else { 0 }
-  kind + displacing + min(need.trained_ids.find(person) else 0, 999)
-}
-
-// They'd be asked again about a duty that someone else has said yes to meanwhile.
-fn Day.would_displace(self, need: Need, person: Str) -> Bool {
-  @passed_over.has(person)
-    and @reply(need, person) is :asked
-    and @available(need).any(other => @reply(need, other) is :accepted)
-}
-
 fn Day.reply(self, need: Need, person: Str) -> Reply {
   @replies.get((need.duty_id, person)) else :asked
-}
-
-// They've asked for the day off, or have already answered about another duty.
-fn Day.has_other_plans(self, person: Str) -> Bool {
-  @hoping_for_leave.has(person)
-    or @replies.any((key, reply) => key.1 == person and reply is not :asked)
 }
 
 fn Day.post(self, need: Need, chosen: Candidate?) -> Post {
