@@ -120,8 +120,9 @@ pub fn Day.plan(self) -> Plan {
   }
 
   day = @narrowed()
-  found = day.match_anyone(Map())
-  lineup = day.keep_yeses(day.work_round_noes(found.lineup))
+  draft = day.draft()
+  found = draft.matching
+  lineup = day.keep_yeses(draft.lineup)
   proof full_lineup_fills(self, found.lineup)
   proof full_lineup_fills(self, lineup)
   posts = @posts(lineup)

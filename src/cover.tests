@@ -106,7 +106,7 @@ test "leaving out the stand-ins that no gap could need changes no matching" {
   for _ in 0..3000 {
     var day = random_day(edit rng)
     if rng.below(10) == 0 { day.needs[0].holder_id = day.needs[1].holder_id }
-    expect day.narrowed().match_anyone(Map()) == day.match_anyone(Map())
+    expect day.narrowed().match_anyone() == day.match_anyone()
     if day.narrowed().needs != day.needs { narrower += 1 }
   }
 
@@ -130,7 +130,7 @@ test "a plan fills as many duties as can be filled without a no, and changes not
   var rng = random.new(4), bettered = 0
   for _ in 0..3000 {
     day = Day { ..random_day(edit rng), passed_over: [] }
-    (posts, first_try) = (day.plan().posts, day.posts(day.match_anyone(Map()).lineup))
+    (posts, first_try) = (day.plan().posts, day.posts(day.match_anyone().lineup))
     most = most_filled(day, 0, [])
     expect posts.count(is_hopeful) == most
     if first_try.count(is_hopeful) < most { bettered += 1 } else { expect posts == first_try }
@@ -176,7 +176,7 @@ test "of any assignment, the plan's asks again those who were passed over longes
     best = assignments(day, []).map(people => drawbacks(day, people)).min() else continue
 
     // A plan that needs a no begins from the best assignment, and then fills what it can without.
-    posts = if best.0 == 0 { day.plan().posts } else { day.posts(day.match_anyone(Map()).lineup) }
+    posts = if best.0 == 0 { day.plan().posts } else { day.posts(day.match_anyone().lineup) }
     expect drawbacks(day, posts.filter_map(post => copy post.person_id)) == best
     if best.2.count(it => it) > 1 { asked_again += 1 }
   }

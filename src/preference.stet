@@ -7,7 +7,7 @@
 // 3. If that asks people who were passed over, it does without the latest of them if it can, then
 //    without the one before, and so on (`match_anyone`).
 // 4. If that needs someone who has declined, it fills as many duties as it can without a no, and
-//    moves as few of the others as it can (`work_round_noes`, in noes.stet).
+//    leaves the others where they are if it can (`work_round_noes`, in noes.stet).
 // 5. If a no has been taken back, it keeps the yeses that the day would rest on if the no still
 //    stood, unless they leave more duties empty (`keep_yeses`, in noes.stet).
 part of cover
@@ -17,15 +17,20 @@ part of cover
 // cost as much as one awkward question, and each of the last two rows is about thirty of the one
 // before.
 table Drawback      | cost: Size {
-  newcomer          | 1  // In step 4, they aren't on the duty already.
-  place_on_list     | 1  // This counts once for each person listed before them.
-  booked            | 1_000  // They've agreed, but the holder would be better.
-  accepted          | 1_000_000  // They've agreed, but aren't booked yet.
-  question          | 1_000_000_000  // They'd have to be asked.
-  awkward_question  | 3_000_000_000  // They'd be asked, though they have other plans.
-  repeated_question | 1_000_000_000_000  // They'd be asked, though step 3 is avoiding them.
-  displacing        | 30_000_000_000_000  // They were passed over, and a colleague then said yes.
-  declined          | 1_000_000_000_000_000  // They've said no.
+  // They aren't the duty's incumbent. Only step 4 and step 5 have incumbents.
+  newcomer          | 1
+  // This counts once for each stand-in who is listed before them.
+  place_on_list     | 1
+  booked            | 1_000
+  accepted          | 1_000_000
+  question          | 1_000_000_000
+  // They want the day off, or have answered about another duty.
+  awkward_question  | 3_000_000_000
+  // They were passed over. Step 3 waives this for those whom it can't do without.
+  repeated_question | 1_000_000_000_000
+  // They were passed over, and a colleague has said yes. This is added to the question's cost.
+  displacing        | 30_000_000_000_000
+  declined          | 1_000_000_000_000_000
 }
 
 // However long a list is, nobody's place on it counts for as much as a booking.
@@ -84,33 +89,50 @@ fn Day.willing(self, need: Need) -> List<Candidate> {
     .map(person => Candidate { person, cost: @cost(need, person, avoided: []) })
 }
 
+// `matching` counts on those who have declined, and so shows whether the day could be filled at
+// all. `lineup` is what it becomes once their noes are worked round.
+type Draft { matching: Matching, lineup: Lineup }
+
+// Steps 2 to 4.
+fn Day.draft(self) -> Draft {
+  claim @is_best_effort(result.matching.lineup) and @allows(result.lineup)
+
+  found = @match_anyone()
+  Draft { lineup: @work_round_noes(found.lineup), matching: found }
+}
+
+// The people whom an earlier lineup had on the duties, and whom a new one would rather not move.
+type Incumbents { by_duty: Map<Text, Text> = Map() }
+
 // Costs alone can't say which of those who were passed over to do without, since a chain of moves
 // may ask any number of the earlier ones. So this tries avoiding each in turn.
-fn Day.match_anyone(self, staying: Map<Text, Text>) -> Matching {
+fn Day.match_anyone(self, incumbents: Incumbents = Incumbents {}) -> Matching {
   claim @is_best_effort(result.lineup)
 
-  var found = @match_avoiding(@passed_over, staying), avoided = List<Text>()
+  var found = @match_avoiding(@passed_over, incumbents), avoided = List<Text>()
   for person in reverse @passed_over {
     avoided.push(person)
     if not @asks_any(found, avoided) { continue }
-    other = @match_avoiding(avoided, staying)
+    other = @match_avoiding(avoided, incumbents)
     if @asks_any(other, avoided) { _ = avoided.pop() } else { found = other }
   }
 
   found
 }
 
-fn Day.match_avoiding(self, avoided: [Text], staying: Map<Text, Text>) -> Matching {
+fn Day.match_avoiding(self, avoided: [Text], incumbents: Incumbents) -> Matching {
   claim @is_best_effort(result.lineup)
 
-  matching.cheapest(@needs.map(need => @candidates(need, avoided, staying.get(need.duty_id))))
+  matching.cheapest(
+    @needs.map(need => @candidates(need, avoided, incumbents.by_duty.get(need.duty_id)))
+  )
 }
 
-// Whoever is `staying` on the duty costs less than anyone, so they're moved only to fill another.
-fn Day.candidates(self, need: Need, avoided: [Text], staying: Text?) -> List<Candidate> {
-  @available(need).map(person => Candidate {
-    person,
-    cost: if staying == person { 0 } else { Drawback.newcomer.cost + @cost(need, person, avoided) },
+// A duty's incumbent costs less than anyone, so they're moved only to fill another.
+fn Day.candidates(self, need: Need, avoided: [Text], incumbent: Text?) -> List<Candidate> {
+  @available(need).map(person => {
+    if incumbent == person { return Candidate { person, cost: 0 } }
+    Candidate { person, cost: Drawback.newcomer.cost + @cost(need, person, avoided) }
   })
 }
 
