@@ -3,6 +3,7 @@
 // mailed.
 import time { Date }
 import server/saved_state { Tx }
+import ./changes
 import ./cover { Reply }
 import ./days_off { Timetable }
 import ./notice_mail { Notice }
@@ -26,51 +27,49 @@ pub fn send(before: State, after: State, edit tx: Tx) {
 
 // The days from today on whose cover may be different now.
 fn changed_days(before: State, after: State, today: Date) -> List<Date> {
-  is_same_department = after.has_workdays_of(before)
-    and after.has_days_off_of(before)
-    and after.duties.all_changes(before.duties, (_, _, _) => false)
-    and after.people.all_changes(
-      before.people,
-      (_, was, now) => was is none or was?.has_left == now?.has_left,
-    )
-  if not is_same_department { return replanning.days_in_play(after, today) }
+  if has_department_changed(before, after) { return replanning.days_in_play(after, today) }
 
   var dates = Set<Date>()
-  _ = after.stand_ins.all_changes(before.stand_ins, ((date, _, _), _, _) => {
-    dates.add(date)
-    true
-  })
+  for ((date, _, _), _, _) in changes.between(before.stand_ins, after.stand_ins) { dates.add(date) }
 
   // One that's cut short changes the days that it no longer has.
-  for (id, request) in changed_requests(before, after) {
-    for date in (before.requests.get(id) else request).days() { dates.add(date) }
+  for (_, was, now) in changed_requests(before, after) {
+    for date in (was else now).days() { dates.add(date) }
   }
 
   dates.into_list().filter(date => date >= today).sorted()
 }
 
-fn changed_requests(before: State, after: State) -> List<(Text, Request)> {
-  var changed = List<(Text, Request)>()
-  _ = after.requests.all_changes(before.requests, (id, _, now) => {
-    if now is some(request) { changed.push((id, request)) }
-    true
-  })
+// The working days, the days off or the duties are different, or someone has left or come back.
+fn has_department_changed(before: State, after: State) -> Bool {
+  not after.has_workdays_of(before)
+    or not after.has_days_off_of(before)
+    or have_duties_changed(before, after)
+    or changes.between(before.people, after.people)
+      .any(((_, was, now)) => was is not none and was?.has_left != now?.has_left)
+}
 
-  changed
+fn have_duties_changed(before: State, after: State) -> Bool {
+  not changes.between(before.duties, after.duties).is_empty()
+}
+
+// Each one's id, what it was if it isn't new, and what it is now.
+fn changed_requests(before: State, after: State) -> List<(Text, Request?, Request)> {
+  changes.between(before.requests, after.requests)
+    .filter_map(((id, was, now)) => some((copy id, copy was, copy try now)))
 }
 
 fn tell_of_days_off(before: State, after: State, edit tx: Tx, today: Date) {
-  _ = after.days_off.all_changes(before.days_off, (person_id, _, _) => {
+  for (person_id, _, _) in changes.between(before.days_off, after.days_off) {
     timetable = Timetable(after, person_id, today)
-    if timetable == Timetable(before, person_id, today) { return true }
+    if timetable == Timetable(before, person_id, today) { continue }
     var text: Text = "You now {describe_week(timetable.present)}."
     for change in timetable.changes {
       text.add("\nFrom {wording.day(change.first, today)}, you {describe_week(change.weekdays)}.")
     }
 
     notice_mail.tell(edit tx, person_id, Notice { subject: "Your days off have changed", text })
-    true
-  })
+  }
 }
 
 fn describe_week(off: [Weekday]) -> Text {
@@ -78,8 +77,7 @@ fn describe_week(off: [Weekday]) -> Text {
 }
 
 fn tell_partners(before: State, after: State, edit tx: Tx, today: Date) {
-  has_same_duties = after.duties.all_changes(before.duties, (_, _, _) => false)
-  if has_same_duties and after.has_days_off_of(before) { return }
+  if not have_duties_changed(before, after) and after.has_days_off_of(before) { return }
   subject = "Your job share has changed"
   for (id, was) in before.duties.all().to_list() {
     (partner_id, now) = (was.partner_id else continue, after.duties.get(id))
@@ -193,30 +191,27 @@ fn offer_outcome(db: State, user_id: Str, key: (Date, Text), offer: Offer, today
 // Each person gets one mail, with a line for each day.
 fn tell_stand_ins(before: State, after: State, edit tx: Tx, today: Date) {
   var lines = Map<Text, List<Text>>(), subjects = Map<Text, Literal>()
-  _ = after.offers.all_changes(before.offers, ((date, duty_id), was, now) => {
+  for ((date, duty_id), was, now) in changes.between(before.offers, after.offers) {
     if now is some(offer) {
       lines.get_or_insert(offer.colleague_id, []).push(
         "Can you take over {after.duty_name(duty_id)} from {after.name_of(offer.stand_in_id)} on {wording.day(date, today)}?"
       )
       subjects[offer.colleague_id] = "Can you stand in?"
     } else if was is some(offer) and date >= today {
-      news = offer_outcome(after, tx.user_id, (date, duty_id), offer, today) else return true
+      news = offer_outcome(after, tx.user_id, (date, duty_id), offer, today) else continue
       lines.get_or_insert(offer.stand_in_id, []).push(news)
       _ = subjects.get_or_insert(offer.stand_in_id, "About the day that you offered")
     }
+  }
 
-    true
-  })
-
-  _ = after.stand_ins.all_changes(before.stand_ins, (shift, was, now) => {
+  for (shift, was, now) in changes.between(before.stand_ins, after.stand_ins) {
     (date, duty_id, person_id) = shift
-    news = stand_in_news(after, shift, was) else return true
+    news = stand_in_news(after, shift, was) else continue
     duty = if news == not_needed { before.duty_name(duty_id) } else { after.duty_name(duty_id) }
     lines.get_or_insert(person_id, [])
       .push("{news} {duty} on {wording.day(date, today)}{if now == :asked { "?" } else { "." }}")
     if now == :asked { subjects[person_id] = "Can you stand in?" }
-    true
-  })
+  }
 
   for person_id, news in lines {
     subject = subjects.get(person_id) else "Your cover has changed"
@@ -232,8 +227,8 @@ table decision_news(status: Status) -> Literal {
 }
 
 fn tell_of_decisions(before: State, after: State, edit tx: Tx, today: Date) {
-  for (id, request) in changed_requests(before, after) {
-    changed = changed_part(before.requests.get(id), request)
+  for (id, was, request) in changed_requests(before, after) {
+    changed = changed_part(was, request)
     notice = about(id, changed, decision_news(changed.status), today)
     notice_mail.tell(edit tx, request.person_id, notice)
   }
@@ -241,8 +236,8 @@ fn tell_of_decisions(before: State, after: State, edit tx: Tx, today: Date) {
 
 // Nobody signs an absence, so the other managers hear when one of them records their own.
 fn tell_of_own_absences(before: State, after: State, edit tx: Tx, today: Date) {
-  for (id, request) in changed_requests(before, after) {
-    is_new_absence = request.status is :unplanned and not before.requests.has(id)
+  for (id, was, request) in changed_requests(before, after) {
+    is_new_absence = was is none and request.status is :unplanned
     if not is_new_absence or request.person_id != tx.user_id { continue }
     name = after.name_of(request.person_id)
     news = about(id, request, "{name} has recorded their own absence", today)
