@@ -4,13 +4,12 @@
 import time { Date }
 import server/saved_state { Tx }
 import ./changes
-import ./cover { Reply }
 import ./days_off { Timetable }
 import ./notice_mail { Notice }
-import ./offers
 import ./replanning
 import ./schedule
-import ./state { Duty, Offer, Request, Shift, State, Status, Weekday }
+import ./stand_in_news
+import ./state { Duty, Request, State, Status, Weekday }
 import ./wording
 
 pub fn send(before: State, after: State, edit tx: Tx) {
@@ -141,81 +140,16 @@ fn describe_ownership(weekdays: [Weekday]) -> Text {
   "is yours on {wording.weekdays(weekdays)}"
 }
 
-const not_needed: Literal = "You're no longer needed for"
-
-table reply_news(was: Reply?, now: Reply?) -> Literal? {
-  none                             | some(:asked)    => "Can you cover"
-  some(:accepted)                  | some(:booked)   => "You're confirmed for"
-  some(:booked)                    | some(:accepted) => "It now depends on a manager's decision whether you're needed for"
-  some(:booked)                    | some(:asked)    => "You're let off, but may be needed again. Can you cover"
-  some(:accepted) or some(:booked) | none            => not_needed
-  _                                | _               => none
-}
-
-// What someone is told of a shift whose row has changed.
-fn stand_in_news(db: State, shift: Shift, was: Reply?) -> Literal? {
-  // Nobody is told that they aren't needed for a duty on a day when it's still theirs.
-  claim if result == not_needed {
-    not db.falls_to(shift.0, shift.1, shift.2) or db.is_absent(shift.0, shift.2)
-  }
-
-  (date, duty_id, person_id) = shift
-  news = try reply_news(was, db.stand_ins.get(shift))
-  if news != not_needed { return news }
-  duty = db.duties.get(duty_id) else return news
-  if db.holder_on(date, duty) != person_id or db.is_off(date, person_id) { return news }
-
-  // Their yes is no longer needed, but they are.
-  if duty.partner_id == person_id { return "As its partner, you're now the usual holder of" }
-  "You're now the usual holder of"
-}
-
-// What a stand-in is told when their offer has ended. If their booking has gone to nobody, or to
-// someone else, they only hear that they're let off.
-fn offer_outcome(db: State, user_id: Str, key: (Date, Text), offer: Offer, today: Date) -> Text? {
-  ((date, duty_id), colleague) = (key, db.name_of(offer.colleague_id))
-  shift: Text = "{db.duty_name(duty_id)} on {wording.day(date, today)}"
-  if db.stand_ins.get((date, duty_id, offer.colleague_id)) == :booked {
-    return "{colleague} has taken over {shift}."
-  }
-
-  if db.stand_ins.get((date, duty_id, offer.stand_in_id)) != :booked { return none }
-  if offers.obstacle(db, date, duty_id, offer.colleague_id) is not none {
-    return "{colleague} can no longer take over {shift}, so you're still booked."
-  }
-
-  if user_id != offer.colleague_id { return none }
-  "{colleague} has declined to take over {shift}, so you're still booked."
-}
-
-// Each person gets one mail, with a line for each day.
+// Each person gets one mail, with a line for each day, under the most pressing of their subjects.
 fn tell_stand_ins(before: State, after: State, edit tx: Tx, today: Date) {
-  var lines = Map<Text, List<Text>>(), subjects = Map<Text, Literal>()
-  for ((date, duty_id), was, now) in changes.between(before.offers, after.offers) {
-    if now is some(offer) {
-      lines.get_or_insert(offer.colleague_id, []).push(
-        "Can you take over {after.duty_name(duty_id)} from {after.name_of(offer.stand_in_id)} on {wording.day(date, today)}?"
-      )
-      subjects[offer.colleague_id] = "Can you stand in?"
-    } else if was is some(offer) and date >= today {
-      news = offer_outcome(after, tx.user_id, (date, duty_id), offer, today) else continue
-      lines.get_or_insert(offer.stand_in_id, []).push(news)
-      _ = subjects.get_or_insert(offer.stand_in_id, "About the day that you offered")
-    }
-  }
-
-  for (shift, was, now) in changes.between(before.stand_ins, after.stand_ins) {
-    (date, duty_id, person_id) = shift
-    news = stand_in_news(after, shift, was) else continue
-    duty = if news == not_needed { before.duty_name(duty_id) } else { after.duty_name(duty_id) }
-    lines.get_or_insert(person_id, [])
-      .push("{news} {duty} on {wording.day(date, today)}{if now == :asked { "?" } else { "." }}")
-    if now == :asked { subjects[person_id] = "Can you stand in?" }
-  }
-
-  for person_id, news in lines {
-    subject = subjects.get(person_id) else "Your cover has changed"
-    notice_mail.tell(edit tx, person_id, Notice { subject, text: news.join("\n") })
+  news = stand_in_news.of_offers(before, after, tx.user_id, today)
+    + stand_in_news.of_shifts(before, after, today)
+  var by_person = Map<Text, List<stand_in_news.Line>>()
+  for line in news { by_person.get_or_insert(line.person_id, []).push(line) }
+  for person_id, lines in by_person {
+    subject = lines.map(line => line.subject).min_by(it => Int(it)) else never
+    text = lines.map(line => copy line.text).join("\n")
+    notice_mail.tell(edit tx, person_id, Notice { subject: subject.text, text })
   }
 }
 
