@@ -6,10 +6,11 @@ import server/saved_state { Tx }
 import ./changes
 import ./days_off { Timetable }
 import ./notice_mail { Notice }
+import ./part_time_news { ShareChange }
 import ./replanning
 import ./schedule
 import ./stand_in_news
-import ./state { Duty, Request, State, Status, Weekday }
+import ./state { Duty, Request, State, Status }
 import ./wording
 
 pub fn send(before: State, after: State, edit tx: Tx) {
@@ -62,82 +63,37 @@ fn tell_of_days_off(before: State, after: State, edit tx: Tx, today: Date) {
   for (person_id, _, _) in changes.between(before.days_off, after.days_off) {
     timetable = Timetable(after, person_id, today)
     if timetable == Timetable(before, person_id, today) { continue }
-    var text: Text = "You now {describe_week(timetable.present)}."
-    for change in timetable.changes {
-      text.add("\nFrom {wording.day(change.first, today)}, you {describe_week(change.weekdays)}.")
-    }
-
-    notice_mail.tell(edit tx, person_id, Notice { subject: "Your days off have changed", text })
+    notice_mail.tell(edit tx, person_id, part_time_news.of_days_off(timetable, today))
   }
-}
-
-fn describe_week(off: [Weekday]) -> Text {
-  if off.is_empty() { "work full-time" } else { "have {wording.weekdays(off)} off" }
 }
 
 fn tell_partners(before: State, after: State, edit tx: Tx, today: Date) {
   if not have_duties_changed(before, after) and after.has_days_off_of(before) { return }
-  subject = "Your job share has changed"
   for (id, was) in before.duties.all().to_list() {
     (partner_id, now) = (was.partner_id else continue, after.duties.get(id))
     if now?.partner_id == partner_id { continue }
-    share = if now?.holder_id == partner_id {
-      "You're now its holder, so it's yours on every day that you work."
-    } else {
-      "It's now yours only on days when you stand in."
-    }
-
-    text: Text = "You're no longer the partner for {was.name}.\n{share}"
-    notice_mail.tell(edit tx, partner_id, Notice { subject, text })
+    notice = part_time_news.of_ended_share(was, is_now_holder: now?.holder_id == partner_id)
+    notice_mail.tell(edit tx, partner_id, notice)
   }
 
   for (id, duty) in after.duties.all().to_list() {
     partner_id = duty.partner_id else continue
-    news = partner_news(before, after, id, duty, today) else continue
-    text: Text = "{news}\n{describe_share(after, duty, partner_id, today)}"
-    notice_mail.tell(edit tx, partner_id, Notice { subject, text })
+    change = share_change(before, after, id, duty, today) else continue
+    notice = part_time_news.of_share(after, duty, partner_id, change, today)
+    notice_mail.tell(edit tx, partner_id, notice)
   }
 }
 
-// A new holder brings their own days off.
-fn partner_news(before: State, after: State, duty_id: Str, duty: Duty, today: Date) -> Text? {
-  if before.duties.get(duty_id) is not some(earlier) or earlier.partner_id != duty.partner_id {
-    return "You're now the partner for {duty.name}."
+// A partner hears of a new holder only if that brings different days off.
+fn share_change(before: State, after: State, id: Str, duty: Duty, today: Date) -> ShareChange? {
+  if before.duties.get(id) is not some(earlier) or earlier.partner_id != duty.partner_id {
+    return :new_partner
   }
 
-  (was, now) =
-    (Timetable(before, earlier.holder_id, today), Timetable(after, duty.holder_id, today))
+  was = Timetable(before, earlier.holder_id, today)
+  now = Timetable(after, duty.holder_id, today)
   if now.present == was.present and now.changes == was.changes { return none }
-  holder = after.name_of(duty.holder_id)
-  if duty.holder_id != earlier.holder_id { return "{holder} now holds {duty.name}." }
-  "{holder}'s days off have changed."
-}
-
-// The weekdays on which a duty is its partner's, and each change to come.
-fn describe_share(db: State, duty: Duty, partner_id: Str, today: Date) -> Text {
-  changes = Timetable(db, duty.holder_id, today).changes + Timetable(db, partner_id, today).changes
-  var weekdays = shared_weekdays(db, duty, partner_id, today)
-  var text: Text = "{duty.name} {describe_ownership(weekdays)}."
-  for first in changes.map(it => it.first).sorted() {
-    next = shared_weekdays(db, duty, partner_id, first)
-    if next == weekdays { continue }
-    text.add("\nFrom {wording.day(first, today)}, it {describe_ownership(next)}.")
-    weekdays = next
-  }
-
-  text
-}
-
-// If the partner is off too, stand-ins are asked.
-fn shared_weekdays(db: State, duty: Duty, partner_id: Str, date: Date) -> List<Weekday> {
-  own_days_off = Timetable(db, partner_id, date).present
-  Timetable(db, duty.holder_id, date).present
-    .filter(weekday => db.weekdays.has(weekday) and not own_days_off.has(weekday))
-}
-
-fn describe_ownership(weekdays: [Weekday]) -> Text {
-  if weekdays.is_empty() { return "isn't yours on any weekday" }
-  "is yours on {wording.weekdays(weekdays)}"
+  if duty.holder_id == earlier.holder_id { :new_days_off } else { :new_holder }
 }
 
 // Each person gets one mail, with a line for each day, under the most pressing of their subjects.
