@@ -4,6 +4,7 @@
 import time { Date }
 import server/saved_state { Tx }
 import ./changes
+import ./cover { Verdict }
 import ./days_off { Timetable }
 import ./notice_mail { Notice }
 import ./part_time_news { ShareChange }
@@ -24,6 +25,8 @@ pub fn send(before: State, after: State, edit tx: Tx) {
   tell_of_progress(before, after, edit tx, dates, today)
   tell_of_gaps(before, after, edit tx, dates, today)
 }
+
+// ## What has changed
 
 // The days from today on whose cover may be different now.
 fn changed_days(before: State, after: State, today: Date) -> List<Date> {
@@ -58,6 +61,8 @@ fn changed_requests(before: State, after: State) -> List<(Text, Request?, Reques
   changes.between(before.requests, after.requests)
     .filter_map(((id, was, now)) => some((copy id, copy was, copy try now)))
 }
+
+// ## Days off and job shares
 
 fn tell_of_days_off(before: State, after: State, edit tx: Tx, today: Date) {
   for (person_id, _, _) in changes.between(before.days_off, after.days_off) {
@@ -96,6 +101,8 @@ fn share_change(before: State, after: State, id: Str, duty: Duty, today: Date) -
   if duty.holder_id == earlier.holder_id { :new_days_off } else { :new_holder }
 }
 
+// ## Stand-ins
+
 // Each person gets one mail, with a line for each day, under the most pressing of their subjects.
 fn tell_stand_ins(before: State, after: State, edit tx: Tx, today: Date) {
   news = stand_in_news.of_offers(before, after, tx.user_id, today)
@@ -108,6 +115,8 @@ fn tell_stand_ins(before: State, after: State, edit tx: Tx, today: Date) {
     notice_mail.tell(edit tx, person_id, Notice { subject: subject.text, text })
   }
 }
+
+// ## Requests and absences
 
 table decision_news(status: Status) -> Literal {
   :approved    => "Your leave is approved"
@@ -150,36 +159,46 @@ fn about(id: Str, request: Request, subject: Str, today: Date) -> Notice {
   }
 }
 
-// Managers hear when a request becomes ready to sign, and its person hears if it gets stuck.
+// A change to a day can make any request that's waiting on it ready to sign, or leave it stuck.
 fn tell_of_progress(before: State, after: State, edit tx: Tx, dates: [Date], today: Date) {
-  for id in Set.of(
-    dates.flat_map(date => after.requests.all_with_key(it => it.open_on, date).keys())
-  ) {
+  ids = dates.flat_map(date => after.requests.all_with_key(it => it.open_on, date).keys())
+  for id in Set.of(ids) {
     request = after.requests.get(id) else continue
     if not after.is_waiting(request, today) { continue }
-    now = schedule.verdict(after, request, today)
-    if now is :waiting { continue }
-    earlier = before.requests.get(id)
-    was = earlier.map(it => schedule.verdict(before, it, today))
-    was_waiting = earlier is some(it) and before.is_waiting(it, before.today(tx.now))
-    if now is :covered and not (was_waiting and was == :covered) {
-      news = about(
-        id,
-        request,
-        "A request from {after.name_of(request.person_id)} is ready to sign",
-        today,
-      )
-      notice = Notice { ..news, subject: "A request is ready to sign" }
-      notice_mail.tell_managers(edit tx, notice, except_id: request.person_id)
-    } else if now.is_stuck() and was != now {
-      notice_mail.tell(
-        edit tx,
-        request.person_id,
-        about(id, request, "Cover can't be found for your leave", today),
-      )
+    verdict = schedule.verdict(after, request, today)
+    if verdict is :covered and not was_ready(before, id, tx.now, today) {
+      tell_managers_it_is_ready(after, edit tx, id, request, today)
+    } else if verdict.is_stuck() and verdict_before(before, id, today) != verdict {
+      tell_its_person_it_is_stuck(edit tx, id, request, today)
     }
   }
 }
+
+// One that had lapsed wasn't ready, however well it was covered.
+fn was_ready(before: State, id: Str, now: Moment, today: Date) -> Bool {
+  before.requests.get(id) is some(request)
+    and before.is_waiting(request, before.today(now))
+    and schedule.verdict(before, request, today) is :covered
+}
+
+// A new request has none.
+fn verdict_before(before: State, id: Str, today: Date) -> Verdict? {
+  schedule.verdict(before, try before.requests.get(id), today)
+}
+
+fn tell_managers_it_is_ready(db: State, edit tx: Tx, id: Str, request: Request, today: Date) {
+  name = db.name_of(request.person_id)
+  news = about(id, request, "A request from {name} is ready to sign", today)
+  notice = Notice { ..news, subject: "A request is ready to sign" }
+  notice_mail.tell_managers(edit tx, notice, except_id: request.person_id)
+}
+
+fn tell_its_person_it_is_stuck(edit tx: Tx, id: Str, request: Request, today: Date) {
+  notice = about(id, request, "Cover can't be found for your leave", today)
+  notice_mail.tell(edit tx, request.person_id, notice)
+}
+
+// ## Days with a gap
 
 fn tell_of_gaps(before: State, after: State, edit tx: Tx, dates: [Date], today: Date) {
   gaps = dates.filter(date => has_gap(after, date, today) and not has_gap(before, date, today))
