@@ -226,8 +226,7 @@ fn ask(edit db: State, date: Date, today: Date) {
   }
 }
 
-// Books or lets off those who have said yes. Letting one off can change the plans, so this goes
-// round until nobody else is. A round may also give back a booking, and another then follows it.
+// Books or lets off those who have said yes. That can change the plans, so it goes in rounds.
 fn settle(edit db: State, date: Date, today: Date) {
   claim invents_nothing(old db, db) and changes_only_day(old db, db, date)
   claim is_replanned(old db, db, date)
@@ -259,9 +258,22 @@ fn settle(edit db: State, date: Date, today: Date) {
 
     book_or_let_off(edit db, date, today, agreed, booked)
     count_before = replace(edit count, yeses(db, date).size)
-    if count == 0 or fewest <= count <= count_before { return }
+    if not calls_for_another_round(count_before, count, fewest) { return }
     fewest = min(fewest, count)
   }
+}
+
+// Goes by how many yeses a day had before a round, how many it has after, and the fewest that it
+// had before. The plans may be different once someone is let off, or once a booking that an earlier
+// round let go is given back. But those two could undo each other forever, so letting off only
+// counts if it leaves fewer yeses than ever.
+//
+// So the rounds end. There are only so many new lows, and between them each round has to give back
+// a booking, of which there are only so many too.
+fn calls_for_another_round(count_before: Int, count: Int, fewest: Int) -> Bool {
+  is_new_low = count < fewest
+  has_given_back = count > count_before
+  count > 0 and (is_new_low or has_given_back)
 }
 
 fn yeses(db: State, date: Date) -> List<Shift> {

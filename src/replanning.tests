@@ -125,6 +125,14 @@ test "however long it has gone round, silent colleagues can't hold up what the o
   })
 }
 
+test calls_for_another_round {
+  3, 2, 3 => true   // Someone has been let off.
+  2, 2, 2 => false  // Nobody else has.
+  2, 3, 2 => true   // Their booking has been given back.
+  3, 2, 2 => false  // They've been let off again.
+  1, 0, 1 => false  // Nobody is left.
+}
+
 // While Meg is booked, the plan puts her on her own duty. Once she isn't, it asks her to move,
 // which would have let her keep the booking. She mustn't be left both booked and shown on her own
 // duty.
