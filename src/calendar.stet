@@ -86,13 +86,17 @@ fn describe(db: State, facts: Day, date: Date, today: Date, is_real: Bool) -> Ca
     hoping_for_leave: db.staff_names(
       id => facts.hoping_for_leave.has(id) and not facts.absent.has(id)
     ),
-    cover: if date >= today and db.is_workday(date) { Cover(db, facts, is_real) } else { none },
+    cover: if date >= today and db.is_workday(date) {
+      Cover(db, facts, date, is_real)
+    } else {
+      none
+    },
   }
 }
 
-fn Cover.new(db: State, facts: Day, is_real: Bool) -> Cover {
+fn Cover.new(db: State, facts: Day, date: Date, is_real: Bool) -> Cover {
   plan = facts.plan()
-  rota = facts.rota(facts.replies.keys().filter(key => facts.replies[key] is :booked))
+  rota = facts.rota(schedule.bookings(db, date).map(shift => (copy shift.1, copy shift.2)))
   assignments = List.filled_by(plan.posts.size, i => {
     post = plan.posts[i]
     is_proposed = is_real and rota[i] != post.person_id

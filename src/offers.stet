@@ -74,21 +74,28 @@ pub fn obstacle(db: State, date: Date, duty_id: Text, person_id: Text) -> Litera
   none
 }
 
+// This is for someone who is at work.
 fn is_on_duty(db: State, date: Date, person_id: Text) -> Bool {
-  booked = bookings(db, date)
+  booked = schedule.bookings(db, date)
   if booked.any(shift => shift.2 == person_id) { return true }
   (own_id, own) = db.duties.find(it => it.holder, person_id) else return false
-  db.holder_on(date, own) == person_id and not booked.any(shift => shift.1 == own_id)
+  person_due_on(own_id, db.holder_on(date, own), booked) == person_id
 }
 
-fn bookings(db: State, date: Date) -> List<Shift> {
-  claim every shift: Shift {
-    result.has(shift) == (shift.0 == date and db.stand_ins.row(shift) == :booked)
+fn has_somebody(db: State, date: Date, duty_id: Text) -> Bool {
+  claim if result {
+    every person_id: Text { not db.is_deserted_by(date, duty_id, person_id) }
   }
 
-  schedule.stand_ins(db, date)
-    .filter(((_, reply)) => reply is :booked)
-    .map(((shift, _)) => copy shift)
+  holder_id = db.holder_on(date, db.duties.get(duty_id) else return false)
+  person_due_on(duty_id, holder_id, schedule.bookings(db, date)) is some(person_id)
+    and not schedule.absent_on(db, date).has(person_id)
+}
+
+// A duty has its booked stand-in, or else its holder, unless they're booked for another.
+fn person_due_on(duty_id: Str, holder_id: Str, booked: [Shift]) -> Text? {
+  if booked.first_where(shift => shift.1 == duty_id) is some(shift) { return shift.2 }
+  if booked.any(shift => shift.2 == holder_id) { none } else { holder_id }
 }
 
 // Rule 19.
@@ -178,17 +185,6 @@ fn hand_over(edit db: State, date: Date, duty_id: Text, offer: Offer) {
   if not can_be_accepted(db, date, duty_id, offer) { panic("the offer would have ended") }
   db.stand_ins.remove((date, duty_id, offer.stand_in_id))
   db.stand_ins.put((date, duty_id, offer.colleague_id), :booked)
-}
-
-fn has_somebody(db: State, date: Date, duty_id: Text) -> Bool {
-  claim if result {
-    every person_id: Text { not db.is_deserted_by(date, duty_id, person_id) }
-  }
-
-  booked = bookings(db, date)
-  if booked.any(shift => shift.1 == duty_id) { return true }
-  holder_id = db.holder_on(date, db.duties.get(duty_id) else return false)
-  not schedule.absent_on(db, date).has(holder_id) and not booked.any(shift => shift.2 == holder_id)
 }
 
 // The offer that one of its two people is looking at, if it's still open.

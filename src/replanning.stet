@@ -136,7 +136,7 @@ pub fn is_in_play(db: State, date: Date, today: Date) -> Bool {
   if not db.is_workday(date) { return false }
   time.days_between(today, date) <= vacancy_notice_days
     or not schedule.requests_touching(db, date).is_empty()
-    or schedule.stand_ins(db, date).any(((_, reply)) => reply is :booked)
+    or not schedule.bookings(db, date).is_empty()
 }
 
 // Why a stand-in is wanted: for the day as it stands, or only if one of these people gets leave.
@@ -243,11 +243,7 @@ fn settle(edit db: State, date: Date, today: Date) {
   }
 
   if agreed.is_empty() { return }
-  booked = agreed.filter(shift => db.stand_ins.get(shift) == :booked)
-  prove every shift: Shift {
-    booked.has(shift) == (shift.0 == date and db.stand_ins.row(shift) == :booked)
-  }
-
+  booked = schedule.bookings(db, date)
   prove has_bookings(db, date, booked)
   prove if db.books_once(date) { are_apart(booked) }
   spec is_owed_cover = db.is_covered(date) or has_agreed_cover(db, date)

@@ -153,6 +153,17 @@ pub fn stand_ins(db: State, date: Date) -> List<(Shift, Reply)> {
   db.stand_ins.all().under(date).to_list()
 }
 
+// Those of them that are booked.
+pub fn bookings(db: State, date: Date) -> List<Shift> {
+  claim every shift: Shift {
+    result.has(shift) == (shift.0 == date and db.stand_ins.row(shift) == :booked)
+  }
+
+  stand_ins(db, date)
+    .filter(((_, reply)) => reply is :booked)
+    .map(((shift, _)) => copy shift)
+}
+
 // One of a request's days, as it would be if the request were approved.
 pub fn plan_with(db: State, request: Request, date: Date, today: Date) -> Plan {
   claim is_true_to(result, db, date, without: request.person_id)
