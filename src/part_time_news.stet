@@ -24,7 +24,13 @@ const share_subject = "Your job share has changed"
 
 pub type ShareChange = new_partner | new_holder | new_days_off
 
-pub fn of_share(db: State, duty: Duty, partner_id: Str, change: ShareChange, today: Date) -> Notice {
+pub fn of_share(
+  db: State,
+  duty: Duty,
+  partner_id: Str,
+  change: ShareChange,
+  today: Date,
+) -> Notice {
   holder = db.name_of(duty.holder_id)
   news: Text = match change {
     :new_partner => "You're now the partner for {duty.name}."

@@ -159,9 +159,7 @@ pub fn bookings(db: State, date: Date) -> List<Shift> {
     result.has(shift) == (shift.0 == date and db.stand_ins.row(shift) == :booked)
   }
 
-  stand_ins(db, date)
-    .filter(((_, reply)) => reply is :booked)
-    .map(((shift, _)) => copy shift)
+  stand_ins(db, date).filter(((_, reply)) => reply is :booked).map(((shift, _)) => copy shift)
 }
 
 // One of a request's days, as it would be if the request were approved.

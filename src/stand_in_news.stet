@@ -9,9 +9,9 @@ import ./wording
 
 // These go from the most pressing to the least.
 pub table Subject | text: Literal {
-  question | "Can you stand in?"
-  own_offer | "About the day that you offered"
-  cover_change | "Your cover has changed"
+  question        | "Can you stand in?"
+  own_offer       | "About the day that you offered"
+  cover_change    | "Your cover has changed"
 }
 
 pub data Line { person_id: Text, subject: Subject, text: Text }
@@ -31,7 +31,8 @@ pub fn of_offers(before: State, after: State, user_id: Str, today: Date) -> List
 
 fn offer_question(db: State, key: (Date, Text), offer: Offer, today: Date) -> Line {
   ((date, duty_id), stand_in) = (key, db.name_of(offer.stand_in_id))
-  text: Text = "Can you take over {db.duty_name(duty_id)} from {stand_in} on {wording.day(date, today)}?"
+  text: Text =
+    "Can you take over {db.duty_name(duty_id)} from {stand_in} on {wording.day(date, today)}?"
   Line { person_id: offer.colleague_id, subject: :question, text }
 }
 
@@ -56,14 +57,14 @@ fn offer_outcome(db: State, user_id: Str, key: (Date, Text), offer: Offer, today
 // ## Questions and bookings
 
 // Each line goes on with the duty and the day.
-table News | subject: Subject | opening: Literal {
-  asked | :question | "Can you cover"
-  asked_again | :question | "You're let off, but may be needed again. Can you cover"
-  confirmed | :cover_change | "You're confirmed for"
-  unconfirmed | :cover_change | "It now depends on a manager's decision whether you're needed for"
-  not_needed | :cover_change | "You're no longer needed for"
-  now_holder | :cover_change | "You're now the usual holder of"
-  now_holder_as_partner | :cover_change | "As its partner, you're now the usual holder of"
+table News              | subject: Subject | opening: Literal {
+  asked                 | :question        | "Can you cover"
+  asked_again           | :question        | "You're let off, but may be needed again. Can you cover"
+  confirmed             | :cover_change    | "You're confirmed for"
+  unconfirmed           | :cover_change    | "It now depends on a manager's decision whether you're needed for"
+  not_needed            | :cover_change    | "You're no longer needed for"
+  now_holder            | :cover_change    | "You're now the usual holder of"
+  now_holder_as_partner | :cover_change    | "As its partner, you're now the usual holder of"
 }
 
 pub fn of_shifts(before: State, after: State, today: Date) -> List<Line> {

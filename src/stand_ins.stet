@@ -22,26 +22,27 @@ pub data Favor {
 
 pub type Answer = accept | decline | reconsider
 
-// This takes a plan for each request on the day, so it's worked out once, and not for each duty.
-type Outlook { wanted: Map<(Text, Text), Cause>, has_gap: Bool }
+// What a day needs of its stand-ins. This takes a plan for each request on the day, so it's worked
+// out once, and not for each duty.
+type Demand { wanted: Map<(Text, Text), Cause>, has_gap: Bool }
 
-fn Outlook.new(db: State, date: Date, today: Date) -> Outlook {
-  Outlook {
+fn Demand.new(db: State, date: Date, today: Date) -> Demand {
+  Demand {
     wanted: replanning.wanted(db, date, today),
     has_gap: schedule.day(db, date, today).plan().verdict is not :covered,
   }
 }
 
 fn favors(db: State, person_id: Str, today: Date) -> List<Favor> {
-  var grouped = Map<Text, Favor>(), outlooks = Map<Date, Outlook>()
+  var grouped = Map<Text, Favor>(), demands = Map<Date, Demand>()
   for ((date, duty_id, _), reply) in access.own_stand_ins(db, person_id, today) {
     duty = db.duties.get(duty_id) else continue
 
     // An earlier no would suggest that they aren't on it.
     if db.holds_as_partner(date, duty, person_id) { continue }
     holder_id = db.holder_on(date, duty)
-    if not outlooks.has(date) { outlooks[date] = Outlook(db, date, today) }
-    hopefuls: List<Text> = match outlooks[date].wanted.get((duty_id, person_id)) {
+    if not demands.has(date) { demands[date] = Demand(db, date, today) }
+    hopefuls: List<Text> = match demands[date].wanted.get((duty_id, person_id)) {
       some(:leave_for(people)) if reply is not :booked => people
       else => []
     }
@@ -58,7 +59,7 @@ fn favors(db: State, person_id: Str, today: Date) -> List<Favor> {
 
     edit group = grouped.get_or_insert(id, favor)
     group.dates.push(date)
-    if reply is :asked and outlooks[date].has_gap { group.may_be_final = true }
+    if reply is :asked and demands[date].has_gap { group.may_be_final = true }
   }
 
   grouped.values()

@@ -6,6 +6,9 @@ pub fn day(date: Date) -> Text {
   "{locale.date(date, :short_weekday)}, {locale.date(date, :month_and_day)}"
 }
 
+// A day in another year says so.
+pub fn day_as_of(date: Date, today: Date) -> Text { "{day(date)}{other_year(date, today)}" }
+
 pub fn period(first: Date, last: Date) -> Text {
   if first == last {
     "{day(first)}, {first.year}"
@@ -36,7 +39,7 @@ pub fn runs(days: [Date], today: Date) -> Text {
 }
 
 // What to write after a date that isn't in this year.
-pub fn other_year(date: Date, today: Date) -> Text {
+fn other_year(date: Date, today: Date) -> Text {
   if date.year == today.year { "" } else { ", {date.year}" }
 }
 

@@ -19,7 +19,7 @@ pub view TimetableLines(timetable: Timetable, today: Date) {
     <div>{describe(timetable.present)}</div>
     for change in timetable.changes {
       <div class="muted">
-        "From {dates.day(change.first)}{dates.other_year(change.first, today)}: {describe(change.weekdays)}"
+        "From {dates.day_as_of(change.first, today)}: {describe(change.weekdays)}"
       </div>
     }
   </div>

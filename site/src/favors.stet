@@ -44,7 +44,7 @@ pub view Question(favor: Favor, today: Date) {
               if checked { @unticked.retain(it => it != date) } else { @unticked.push(date) }
             }
           />
-          "{dates.day(date)}{dates.other_year(date, today)}"
+          {dates.day_as_of(date, today)}
         </label>
       }
     </div>

@@ -7,11 +7,9 @@ import ../../src/offers { OpenOffer }
 import ../../src/stand_ins { Favor }
 import ./dates
 
-fn day_text(date: Date, today: Date) -> Text { "{dates.day(date)}{dates.other_year(date, today)}" }
-
 pub view ReceivedOffer(offer: OpenOffer, today: Date) {
   live decision = calls.deciding_on(offer)
-  live shift = Text("{offer.duty} on {day_text(offer.date, today)}")
+  live shift = Text("{offer.duty} on {dates.day_as_of(offer.date, today)}")
 
   <article class="card stack question offer">
     <hgroup>
@@ -36,7 +34,7 @@ pub view ReceivedOffer(offer: OpenOffer, today: Date) {
 
 pub view MadeOffer(offer: OpenOffer, today: Date) {
   live decision = calls.deciding_on(offer)
-  live day = day_text(offer.date, today)
+  live day = dates.day_as_of(offer.date, today)
 
   <li class="offer">
     <div>"{offer.duty} on {@day}"<small>"Offered to {offer.colleague}"</small></div>
@@ -70,7 +68,9 @@ pub view OfferDialog(favor: Favor, days: List<Date>, today: Date, on.close) {
       <label>
         "Day"
         <select value={edit @chosen} required>
-          for date in days key date { <option value="{date}">{day_text(date, today)}</option> }
+          for date in days key date {
+            <option value="{date}">{dates.day_as_of(date, today)}</option>
+          }
         </select>
       </label>
       if @chosen is some(date) and days.has(date) {
