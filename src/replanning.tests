@@ -16,6 +16,7 @@ import ./office { Office, Worker, hired, march }
 import ./people { invited }
 import ./request_views { Summary }
 import ./stand_ins { Answer }
+import ./stories/chance { pick }
 import ./wording
 import ./workdays { Workweek }
 
@@ -431,10 +432,6 @@ fn Story.staff(self) -> List<(Text, Worker)> {
   List
     .filled_by(@workers.size, who => (copy names[who], copy @workers[who]))
     .filter(((name, _)) => not @leavers.has(name))
-}
-
-fn pick<T: Copy + Owned>(items: [T], edit rng: random.Rng) -> T? {
-  if items.is_empty() { none } else { items[rng.below(items.size)] }
 }
 
 fn is_waiting(request: Summary) -> Bool {
