@@ -6,7 +6,6 @@ import server/scenarios { Checkpoint, checkpoint, wait }
 import ./account { signed_in }
 import ./calendar { Assignment, CalendarDay }
 import ./chasing
-import ./cover
 import ./desk
 import ./duties { Details }
 import ./mailbox { Letter, letters_since }
@@ -17,6 +16,9 @@ import ./people { invited }
 import ./request_views { Summary }
 import ./stand_ins { Answer }
 import ./stories/chance { pick }
+import ./stories/model {
+  Model, Replies, Saving, booked_on, can_be_filled, duty_names, names, off_on, weekday_of,
+}
 import ./wording
 import ./workdays { Workweek }
 
@@ -97,7 +99,7 @@ test "days off are refused just if they'd make a day uncoverable, and count when
     story.plan_leave_around_closed_days()
     for _ in 0..6 { story.change_days_off() }
     story.set_weekdays([1, 2, 3, 4, 5])
-    for day in story.closed_days.keys() { story.reopen(day) }
+    for day in story.model.closed_days.keys() { story.reopen(day) }
     for _ in 0..10 { story.change_days_off() }
     story.check(may_open_gap: true)
   })
@@ -110,7 +112,7 @@ test "days are opened unless approved leave alone makes one of them uncoverable"
     var story = Story(seed, has_sickness: true)
     story.plan_leave_around_closed_days()
     story.set_weekdays([1, 2, 3, 4, 5])
-    for day in story.closed_days.keys() { story.reopen(day) }
+    for day in story.model.closed_days.keys() { story.reopen(day) }
     story.check(may_open_gap: true)
   })
 }
@@ -176,59 +178,31 @@ test "when the last of a chain of stand-ins can't be replaced, the holders all g
   expect db.stand_ins.size() == 0
 }
 
-// Only the first five are in the office at first. Meg is a manager, who works as the others do.
-const names: List<Text> = ["Ann", "Bo", "Cy", "Di", "Ed", "Flo", "Meg"]
-const duty_names: List<Text> = ["Reception", "Payroll", "Post", "Phones"]
-
-// What each person's own screen says, by name, duty and day.
-type Replies = Map<(Text, Text, Date), cover.Reply>
-
 // A story is set in the week of March 1. It keeps its own record of what the manager has arranged.
 type Story {
   office: Office,
   workers: List<Worker>,
   rng: random.Rng,
   has_sickness: Bool,
-  trained: Map<Text, List<Text>>,  // Who can do each duty, beginning with its holder.
+  model: Model,
   has_part_timers: Bool = false,
-  partners: Map<Text, Text> = Map(),  // by duty
-  days_off: List<Saving> = [],        // in the order that they were saved
   has_offers: Bool = false,
   offers: List<Offered> = [],
-  leavers: Set<Text> = Set(),
-  closed_days: Set<Int> = Set(),
-  weekdays: List<state.Weekday> = [1, 2, 3, 4, 5],
-  today: Int = 1,
   last_seen: Week = Week {},
   unread: Checkpoint? = none,  // Where the new mail begins, in a story that reads it.
 }
 
 data Offered { date: Date, duty: Text, from: Text, to: Text }
 
-data Saving { name: Text, first: Int, weekdays: List<state.Weekday> }
-
-fn weekday_of(day: Int) -> Int { (day - 1) % 7 + 1 }
-
-// Who has a day in March off. The latest saving that reaches it decides.
-fn off_on(savings: [Saving], day: Int) -> List<Text> {
-  names.filter(name => {
-    savings.last_where(it => it.name == name and it.first <= day) is some(saving)
-      and saving.weekdays.any(it => it == weekday_of(day))
-  })
-}
-
-fn Story.holder(self, duty: Str, day: Int) -> Text {
-  holder = @trained[duty][0]
-  if off_on(@days_off, day).has(holder) { @partners.get(duty) else holder } else { holder }
-}
-
 fn Story.new(seed: Int, has_sickness: Bool) -> Story {
   office = Office()
-  var trained = Map<Text, List<Text>>()
-  trained["Reception"] = ["Ann", "Cy", "Di"]
-  trained["Payroll"] = ["Bo", "Ann"]
-  trained["Post"] = ["Ed", "Cy"]
-  Story { workers: office.workers(), office, rng: random.new(u64(seed)), has_sickness, trained }
+  Story {
+    workers: office.workers(),
+    office,
+    rng: random.new(u64(seed)),
+    has_sickness,
+    model: Model(),
+  }
 }
 
 fn Story.tell(edit self, has_upheavals: Bool) {
@@ -236,7 +210,7 @@ fn Story.tell(edit self, has_upheavals: Bool) {
   for step in 1..=90 {
     if step % 30 == 0 {
       wait(24h)
-      @today += 1
+      @model.today += 1
       if @unread is not none { @check(may_open_gap: false) }
     }
 
@@ -285,7 +259,7 @@ fn Story.come_back_early(edit self) {
   }
 
   wait(24h)
-  @today += 1
+  @model.today += 1
   @check(may_open_gap: false)
   for (worker, id) in away {
     worker.withdraw(id)
@@ -297,9 +271,9 @@ fn Story.come_back_early(edit self) {
 
 fn Story.act(edit self, edit may_open_gap: Bool) {
   who = @rng.below(@workers.size)
-  if @leavers.has(names[who]) { return }
+  if @model.leavers.has(names[who]) { return }
   (office, worker) = (copy @office, copy @workers[who])
-  first = @today + @rng.below(6 - @today)
+  first = @model.today + @rng.below(6 - @model.today)
   last = min(first + @rng.below(2), 5)
   requests = office.manager.send(Server.desk.all_requests())
   match @rng.below(13) {
@@ -366,7 +340,7 @@ fn Story.trade(edit self) {
       }
     }
   } else {
-    to = pick(@trained[duty] + [names[@rng.below(names.size)]], edit @rng) else never
+    to = pick(@model.trained[duty] + [names[@rng.below(names.size)]], edit @rng) else never
     offer = Offered { date, duty, from: name, to }
     colleague = copy @workers[names.find(to) else never]
     is_possible = @is_possible(offer, replies)
@@ -385,13 +359,13 @@ fn Story.is_possible(self, offer: Offered, replies: Replies) -> Bool {
   day = week.days.first_where(it => it.date == offer.date) else return false
   booked = booked_on(offer.date, replies)
   booked.has((offer.from, offer.duty))
-    and @can_stand_in(day, offer.to, offer.duty)
-    and @trained.keys().all(duty => @on_duty(day, booked, duty) != offer.to)
+    and @model.can_stand_in(day, offer.to, offer.duty)
+    and @model.trained.keys().all(duty => @model.on_duty(day, booked, duty) != offer.to)
 }
 
 // A holder asks for a day. At first nobody answers, and then some people would say yes.
 fn Story.chase(edit self) {
-  name = copy @trained["Post"][0]
+  name = copy @model.trained["Post"][0]
   id = @workers[names.find(name) else never].ask(3, 3)
   for _ in 0..12 {
     replaceable = @office.detail(id).replaceable
@@ -423,7 +397,7 @@ fn Story.asked(self) -> List<Text> {
 }
 
 fn Story.can_cover(self, name: Text, without_asking: [Text]) -> Bool {
-  trained = @trained.values()
+  trained = @model.trained.values()
     .map(people => people.filter(it => it == people[0] or not without_asking.has(it)))
   can_be_filled(trained, [name])
 }
@@ -431,7 +405,7 @@ fn Story.can_cover(self, name: Text, without_asking: [Text]) -> Bool {
 fn Story.staff(self) -> List<(Text, Worker)> {
   List
     .filled_by(@workers.size, who => (copy names[who], copy @workers[who]))
-    .filter(((name, _)) => not @leavers.has(name))
+    .filter(((name, _)) => not @model.leavers.has(name))
 }
 
 fn is_waiting(request: Summary) -> Bool {
@@ -445,21 +419,22 @@ fn Story.reorganize(edit self) {
   @workers.push(hired("Flo"))
   (client, id) = invited("Meg", :manager)
   @workers.push(Worker { client, id })
-  for name in @trained.keys() { @remove_duty(name) }
+  for name in @model.trained.keys() { @remove_duty(name) }
   for name in duty_names[@rng.below(2)..] { @draw_up_duty(name) }
 }
 
 fn Story.upset(edit self) {
   if @has_part_timers and @rng.below(2) == 0 { return @change_days_off() }
-  (duty_name, day) = (duty_names[@rng.below(duty_names.size)], @today + @rng.below(6 - @today))
+  (duty_name, day) =
+    (duty_names[@rng.below(duty_names.size)], @model.today + @rng.below(6 - @model.today))
   match @rng.below(10) {
     0..=3 => @draw_up_duty(duty_name)
-    4 => if @trained.has(duty_name) { @remove_duty(duty_name) }
+    4 => if @model.trained.has(duty_name) { @remove_duty(duty_name) }
     5..=6 => @leave_or_return()
-    7..=8 => if @closed_days.has(day) { @reopen(day) } else { @close(day) }
+    7..=8 => if @model.closed_days.has(day) { @reopen(day) } else { @close(day) }
     else => {
       var weekdays: List<state.Weekday> = [1, 2, 3, 4, 5]
-      if @weekdays.size == 5 { weekdays.retain(weekday => weekday != day) }
+      if @model.weekdays.size == 5 { weekdays.retain(weekday => weekday != day) }
       @set_weekdays(weekdays)
     }
   }
@@ -468,7 +443,7 @@ fn Story.upset(edit self) {
 // Any leave is approved while there are no duties, so they're drawn up afterward.
 fn Story.plan_leave_around_closed_days(edit self) {
   @reorganize()
-  for name in @trained.keys() { @remove_duty(name) }
+  for name in @model.trained.keys() { @remove_duty(name) }
   for worker in copy @workers {
     first = 1 + @rng.below(4)
     if @rng.below(3) > 0 { @office.approve(worker.ask(first, first + @rng.below(2))) }
@@ -481,32 +456,33 @@ fn Story.plan_leave_around_closed_days(edit self) {
   for _ in 0..@rng.below(3) { @leave_or_return() }
   if @rng.below(3) == 0 {
     wait(48h)
-    @today += 2
+    @model.today += 2
   }
 }
 
 fn Story.close(edit self, day: Int) {
   @office.manager.send(Server.workdays.close(march(day), "Fair"))
-  @closed_days.add(day)
+  @model.closed_days.add(day)
 }
 
 fn Story.reopen(edit self, day: Int) {
-  opened = @weekdays.filter(weekday => weekday == day)
-  if @opens(opened, Server.workdays.reopen(march(day))) { _ = @closed_days.swap_remove(day) }
+  opened = @model.weekdays.filter(weekday => weekday == day)
+  if @opens(opened, Server.workdays.reopen(march(day))) { _ = @model.closed_days.swap_remove(day) }
 }
 
 fn Story.set_weekdays(edit self, weekdays: List<state.Weekday>) {
-  opened = weekdays.filter(day => not @weekdays.has(day) and not @closed_days.has(day))
-  change = Edit.of(Workweek { weekdays: @weekdays }, Workweek { weekdays })
-  if @opens(opened, Server.workdays.set_workweek(change)) { @weekdays = weekdays }
+  opened = weekdays.filter(day => not @model.weekdays.has(day) and not @model.closed_days.has(day))
+  change = Edit.of(Workweek { weekdays: @model.weekdays }, Workweek { weekdays })
+  if @opens(opened, Server.workdays.set_workweek(change)) { @model.weekdays = weekdays }
 }
 
 // Makes a call that would open these days, and checks that it's refused just when it should be.
 fn Story.opens<T: Owned>(self, days: [state.Weekday], opening: calls.ExportCall<T>) -> Bool {
-  trained = @trained.values()
+  trained = @model.trained.values()
   requests = @office.manager.send(Server.desk.all_requests())
-  for day in days.filter(it => it >= @today) {
-    (out, on_leave) = (@leavers.keys() + off_on(@days_off, day), on_leave_on(requests, day))
+  for day in days.filter(it => it >= @model.today) {
+    (out, on_leave) =
+      (@model.leavers.keys() + off_on(@model.days_off, day), on_leave_on(requests, day))
     if can_be_filled(trained, out) and not can_be_filled(trained, out + on_leave) {
       expect @office.manager.send(opening) fails e
         and e.message.contains("Mar {day} would be uncoverable")
@@ -529,37 +505,34 @@ fn on_leave_on(requests: [Summary], day: Int) -> List<Text> {
 // arranges has begun by March 14, so the rest of the month stands for all later days.
 fn Story.change_days_off(edit self) {
   who = @rng.below(names.size)
-  first = @today + if @rng.below(3) == 0 { @rng.below(12) } else { 0 }
-  weekdays = @weekdays[..].filter(_ => @rng.below(3) == 0)
-  savings = @days_off + [Saving { name: names[who], first, weekdays }]
+  first = @model.today + if @rng.below(3) == 0 { @rng.below(12) } else { 0 }
+  weekdays = @model.weekdays[..].filter(_ => @rng.below(3) == 0)
+  savings = @model.days_off + [Saving { name: names[who], first, weekdays }]
   setting = @office.setting(@workers[who].id, weekdays, march(first))
-  if weekdays == @weekdays {
+  if weekdays == @model.weekdays {
     expect @office.manager.send(setting) fails e and e.message.contains("at least one")
     return
   }
 
   requests = @office.manager.send(Server.desk.all_requests())
-  for day in @today..=31 {
-    if @closed_days.has(day) or not @weekdays.any(it => it == weekday_of(day)) { continue }
-    away = @leavers.keys() + on_leave_on(requests, day)
+  for day in @model.today..=31 {
+    if @model.closed_days.has(day) or not @model.weekdays.any(it => it == weekday_of(day)) {
+      continue
+    }
+
+    away = @model.leavers.keys() + on_leave_on(requests, day)
     out = away + off_on(savings, day)
-    could_be_filled = can_be_filled(@trained.values(), away + off_on(@days_off, day))
-    if could_be_filled and not can_be_filled(@trained.values(), out) {
+    could_be_filled = can_be_filled(@model.trained.values(), away + off_on(@model.days_off, day))
+    if could_be_filled and not can_be_filled(@model.trained.values(), out) {
       expect @office.manager.send(setting) fails e
         and e.message.contains("Mar {day} would be uncoverable")
-        and names.all(it => e.message.contains(it) == (out.has(it) and not @leavers.has(it)))
+        and names.all(it => e.message.contains(it) == (out.has(it) and not @model.leavers.has(it)))
       return
     }
   }
 
   @office.manager.send(setting)
-  @days_off = savings
-}
-
-fn Story.has_other_duty(self, person: Str, than: Str) -> Bool {
-  @trained.any((duty, people) => {
-    duty != than and (people[0] == person or @partners.get(duty) == person)
-  })
+  @model.days_off = savings
 }
 
 // Adds the duty, or gives it a new holder and new stand-ins.
@@ -567,11 +540,11 @@ fn Story.draw_up_duty(edit self, name: Str) {
   var staff = @staff()
   @rng.shuffle(edit staff)
   (holder_name, holder) =
-    staff.first_where(((person, _)) => not @has_other_duty(person, than: name)) else return
+    staff.first_where(((person, _)) => not @model.has_other_duty(person, than: name)) else return
 
   others = staff.filter(((person, _)) => person != holder_name and @rng.below(2) == 0)
   partner = others.first_where(
-    ((person, _)) => @has_part_timers and not @has_other_duty(person, than: name)
+    ((person, _)) => @has_part_timers and not @model.has_other_duty(person, than: name)
   )
   details = Details {
     name,
@@ -580,34 +553,34 @@ fn Story.draw_up_duty(edit self, name: Str) {
     partner_id: partner?.1.id,
   }
 
-  if @trained.has(name) {
+  if @model.trained.has(name) {
     @office.edit_duty(name, duty => { duty = details })
   } else {
     _ = @office.manager.send(Server.duties.add(details))
   }
 
-  @trained[name] = [holder_name]
-  @trained[name].extend(others.map(it => copy it.0))
+  @model.trained[name] = [holder_name]
+  @model.trained[name].extend(others.map(it => copy it.0))
   if partner is some((person, _)) {
-    @partners[name] = person
+    @model.partners[name] = person
   } else {
-    _ = @partners.swap_remove(name)
+    _ = @model.partners.swap_remove(name)
   }
 }
 
 fn Story.remove_duty(edit self, name: Str) {
   @office.manager.send(Server.duties.remove(Seen.of(@office.duty(name))))
-  _ = @trained.swap_remove(name)
+  _ = @model.trained.swap_remove(name)
 }
 
 fn Story.leave_or_return(edit self) {
   who = @rng.below(names.size)
-  is_leaving = not @leavers.has(names[who])
+  is_leaving = not @model.leavers.has(names[who])
   @office.manager.send(Server.people.set_disabled(@workers[who].id, is_leaving))
   if is_leaving {
-    @leavers.add(names[who])
+    @model.leavers.add(names[who])
   } else {
-    _ = @leavers.swap_remove(names[who])
+    _ = @model.leavers.swap_remove(names[who])
     @workers[who].client = signed_in(names[who])
   }
 }
@@ -623,7 +596,7 @@ fn Story.days(self) -> List<CalendarDay> {
 fn Story.check(edit self, may_open_gap: Bool) {
   week = @checked_week()
   for date in @last_seen.covered {
-    expect may_open_gap or date.day < @today or week.covered.has(date)
+    expect may_open_gap or date.day < @model.today or week.covered.has(date)
   }
 
   if @has_offers { @check_offers(week.replies) }
@@ -643,13 +616,13 @@ fn Story.check_news_of_yeses(self, mails: [Letter], replies: Replies) {
   for day in @days().filter(it => it.cover is not none) {
     for (name, _) in @staff() {
       own = mails.filter(it => it.to == name.lower_ascii()).map(it => copy it.text).join(" ")
-      for duty in @trained.keys() {
+      for duty in @model.trained.keys() {
         shift: Text = "{duty} on {wording.day(day.date, march(1))}."
         had_agreed = @last_seen.replies.get((name, duty, day.date)) is some(:accepted | :booked)
-        is_on_it = @on_duty(day, booked_on(day.date, replies), duty) == name
+        is_on_it = @model.on_duty(day, booked_on(day.date, replies), duty) == name
         expect not is_on_it or not own.contains("no longer needed for {shift}")
         expect own.contains("now the usual holder of {shift}")
-          == (had_agreed and @holder(duty, day.date.day) == name)
+          == (had_agreed and @model.holder(duty, day.date.day) == name)
       }
     }
   }
@@ -690,19 +663,22 @@ fn Story.checked_week(self) -> Week {
   for day in @days() {
     away =
       requests.filter(it => it.stage is :approved | :unplanned and it.first <= day.date <= it.last)
-    off = off_on(@days_off, day.date.day)
-    expect day.off == off.filter(name => not @leavers.has(name))
+    off = off_on(@model.days_off, day.date.day)
+    expect day.off == off.filter(name => not @model.leavers.has(name))
     expect Set.of(day.away) == Set.of(
-      away.map(it => copy it.person).filter(name => not @leavers.has(name) and not off.has(name))
+      away
+        .map(it => copy it.person)
+        .filter(name => not @model.leavers.has(name) and not off.has(name))
     )
     expect week.replies.all(
       ((name, _, date), reply) => date != day.date or not off.has(name) or reply is :declined
     )
-    expect (day.cover is none) == (day.date.day < @today or @closed_days.has(day.date.day))
+    expect (day.cover is none)
+      == (day.date.day < @model.today or @model.closed_days.has(day.date.day))
     @check_day(day, week.replies, asks_on_gaps: true)
     @check_bookings(day, week.replies, @last_seen.replies)
     for assignment in day.cover?.assignments else [] {
-      on_duty = @on_duty(day, booked_on(day.date, week.replies), assignment.duty)
+      on_duty = @model.on_duty(day, booked_on(day.date, week.replies), assignment.duty)
       expect assignment.for_now == if on_duty == assignment.person { none } else { on_duty }
     }
 
@@ -712,9 +688,9 @@ fn Story.checked_week(self) -> Week {
 
   for request in requests.filter(is_waiting) {
     expect request.workdays == request.first.through(request.last).count(date => {
-      @weekdays.any(it => it == date.day)
-        and not @closed_days.has(date.day)
-        and not off_on(@days_off, date.day).has(request.person)
+      @model.weekdays.any(it => it == date.day)
+        and not @model.closed_days.has(date.day)
+        and not off_on(@model.days_off, date.day).has(request.person)
     })
 
     for day in @office.detail(request.id).weeks[0].days {
@@ -727,13 +703,13 @@ fn Story.checked_week(self) -> Week {
 
 fn Story.check_day(self, day: CalendarDay, replies: Replies, asks_on_gaps: Bool) {
   planned = day.cover else return
-  var taken = day.away + day.off + @leavers.keys()
-  expect (planned.verdict is :uncoverable) == not can_be_filled(@trained.values(), taken)
-  expect planned.assignments.map(it => copy it.duty).sorted() == @trained.keys().sorted()
+  var taken = day.away + day.off + @model.leavers.keys()
+  expect (planned.verdict is :uncoverable) == not can_be_filled(@model.trained.values(), taken)
+  expect planned.assignments.map(it => copy it.duty).sorted() == @model.trained.keys().sorted()
   for assignment in planned.assignments {
     name = assignment.person else continue
-    expect @trained[assignment.duty].has(name) and not taken.has(name)
-    expect (assignment.filling is :holder) == (name == @holder(assignment.duty, day.date.day))
+    expect @model.trained[assignment.duty].has(name) and not taken.has(name)
+    expect (assignment.filling is :holder) == (name == @model.holder(assignment.duty, day.date.day))
     taken.push(name)
 
     // Whoever a calendar is waiting for has really been asked.
@@ -742,11 +718,6 @@ fn Story.check_day(self, day: CalendarDay, replies: Replies, asks_on_gaps: Bool)
       expect replies.get((name, assignment.duty, day.date)) == reply
     }
   }
-}
-
-fn can_be_filled(trained: [List<Text>], taken: List<Text>) -> Bool {
-  first = trained.first() else return true
-  first.any(name => not taken.has(name) and can_be_filled(trained[1..], taken + [name]))
 }
 
 // The stand-ins who are booked are those on the calendar who have said yes and can be spared, and
@@ -759,11 +730,11 @@ fn Story.check_bookings(self, day: CalendarDay, replies: Replies, earlier: Repli
   var expected =
     firm.filter(it => it.filling is not :holder).map(it => (Text(it.person else ""), copy it.duty))
   for (name, duty) in were_booked {
-    can_still = @can_stand_in(day, name, duty)
+    can_still = @model.can_stand_in(day, name, duty)
     went_back = replies.get((name, duty, day.date)) != :booked
-      and @trained.any(
-        (own, _) => @holder(own, day.date.day) == name
-          and @on_duty(day, were_booked, own) is none
+      and @model.trained.any(
+        (own, _) => @model.holder(own, day.date.day) == name
+          and @model.on_duty(day, were_booked, own) is none
           and not booked.any(it => it.1 == own)
       )
     if can_still and not went_back and not firm.any(it => it.duty == duty or it.person == name) {
@@ -784,9 +755,9 @@ fn Story.is_firm(
   waiting: List<Text>,
 ) -> Bool {
   if next.filling is not (:holder | :stand_in(:accepted | :booked)) { return false }
-  if @is_sent_back(day, booked, next, steps: @trained.size) { return true }
+  if @is_sent_back(day, booked, next, steps: @model.trained.size) { return true }
   vacated = (day.cover?.assignments else []).first_where(
-    it => @on_duty(day, booked, it.duty) == next.person
+    it => @model.on_duty(day, booked, it.duty) == next.person
   ) else return true
   waiting.has(vacated.duty) or @is_firm(day, booked, vacated, waiting + [next.duty])
 }
@@ -799,33 +770,8 @@ fn Story.is_sent_back(
   steps: Int,
 ) -> Bool {
   if next.filling is not :holder or steps == 0 { return false }
-  other = @on_duty(day, booked, next.duty) else return true
+  other = @model.on_duty(day, booked, next.duty) else return true
   (day.cover?.assignments else []).any(
     it => it.person == other and @is_sent_back(day, booked, it, steps - 1)
   )
-}
-
-// Who would do a duty, given these bookings by name and duty.
-fn Story.on_duty(self, day: CalendarDay, booked: [(Text, Text)], duty: Str) -> Text? {
-  usable = booked.filter(it => @can_stand_in(day, it.0, it.1))
-  if usable.first_where(it => it.1 == duty) is some((name, _)) { return name }
-  holder = @holder(duty, day.date.day)
-  if @is_at_work(day, holder) and not usable.any(it => it.0 == holder) { holder } else { none }
-}
-
-fn Story.can_stand_in(self, day: CalendarDay, name: Str, duty: Str) -> Bool {
-  @trained.get(duty) is some(people)
-    and people[1..].has(name)
-    and name != @holder(duty, day.date.day)
-    and @is_at_work(day, name)
-}
-
-fn Story.is_at_work(self, day: CalendarDay, name: Str) -> Bool {
-  day.cover is not none and not (day.away + day.off).has(name) and not @leavers.has(name)
-}
-
-fn booked_on(date: Date, replies: Replies) -> List<(Text, Text)> {
-  replies.keys()
-    .filter(key => key.2 == date and replies[key] is :booked)
-    .map(key => (copy key.0, copy key.1))
 }
