@@ -2,7 +2,7 @@
 // tries every assignment.
 import calls { Seen }
 import server/scenarios { Checkpoint, checkpoint, wait }
-import ./calendar { Assignment, CalendarDay }
+import ./calendar
 import ./chasing
 import ./desk
 import ./mailbox { Letter, letters_since }
@@ -13,10 +13,9 @@ import ./people { invited }
 import ./request_views { Summary }
 import ./stand_ins { Answer }
 import ./stories/chance { pick }
+import ./stories/checks { Week, checked_week, is_waiting }
 import ./stories/department { Department }
-import ./stories/model {
-  Model, Replies, Saving, booked_on, can_be_filled, duty_names, names, off_on, weekday_of,
-}
+import ./stories/model { Replies, booked_on, names }
 import ./wording
 
 test "whatever people do, approved leave stays covered, and no request is left stranded"
@@ -87,33 +86,6 @@ test "the mail agrees with the requests' stages, as absences and leave end early
     story.department.reorganize()
     story.read_mail()
     story.come_back_early()
-  })
-}
-
-test "days off are refused just if they'd make a day uncoverable, and count when a day is opened"
-    with scenarios {
-  set_time_limit(5m)
-  seed = each(0..24)
-  play(() => {
-    var story = Story { department: Department(seed, :part_time) }
-    story.department.plan_leave_around_closed_days()
-    for _ in 0..6 { story.department.change_days_off() }
-    story.department.set_weekdays([1, 2, 3, 4, 5])
-    for day in story.department.model.closed_days.keys() { story.department.reopen(day) }
-    for _ in 0..10 { story.department.change_days_off() }
-    story.check(may_open_gap: true)
-  })
-}
-
-test "days are opened unless approved leave alone makes one of them uncoverable" with scenarios {
-  set_time_limit(5m)
-  seed = each(0..24)
-  play(() => {
-    var story = Story { department: Department(seed, :turbulent) }
-    story.department.plan_leave_around_closed_days()
-    story.department.set_weekdays([1, 2, 3, 4, 5])
-    for day in story.department.model.closed_days.keys() { story.department.reopen(day) }
-    story.check(may_open_gap: true)
   })
 }
 
@@ -339,16 +311,10 @@ fn Story.is_possible(self, offer: Offered, replies: Replies) -> Bool {
       .all(duty => @department.model.on_duty(day, booked, duty) != offer.to)
 }
 
-fn is_waiting(request: Summary) -> Bool {
-  request.stage is :ready | :finding_cover | :declined | :uncoverable
-}
-
 // ## What has to be true after each step
 
-data Week { covered: List<Date> = [], replies: Replies = Map(), ready: List<Summary> = [] }
-
 fn Story.check(edit self, may_open_gap: Bool) {
-  week = @checked_week()
+  week = checked_week(@department, @last_seen)
   for date in @last_seen.covered {
     expect may_open_gap or date.day < @department.model.today or week.covered.has(date)
   }
@@ -402,133 +368,4 @@ fn Story.check_offers(edit self, replies: Replies) {
         .map(it => Text("{it.duty} {it.date.day} from {it.from} to {it.to}"))
         .sorted()
   }
-}
-
-fn Story.checked_week(self) -> Week {
-  var week = Week {}
-  for (name, worker) in @department.staff() {
-    for favor in worker.client.send(Server.stand_ins.mine()) {
-      for date in favor.dates { week.replies[(name, favor.duty, date)] = favor.reply }
-    }
-  }
-
-  requests = @department.office.manager.send(Server.desk.all_requests())
-  week.ready = requests.filter(it => it.stage is :ready)
-  for day in @department.days() {
-    away =
-      requests.filter(it => it.stage is :approved | :unplanned and it.first <= day.date <= it.last)
-    off = off_on(@department.model.days_off, day.date.day)
-    expect day.off == off.filter(name => not @department.model.leavers.has(name))
-    expect Set.of(day.away) == Set.of(
-      away
-        .map(it => copy it.person)
-        .filter(name => not @department.model.leavers.has(name) and not off.has(name))
-    )
-    expect week.replies.all(
-      ((name, _, date), reply) => date != day.date or not off.has(name) or reply is :declined
-    )
-    expect (day.cover is none)
-      == (day.date.day < @department.model.today or @department.model.closed_days.has(day.date.day))
-    @check_day(day, week.replies, asks_on_gaps: true)
-    @check_bookings(day, week.replies, @last_seen.replies)
-    for assignment in day.cover?.assignments else [] {
-      on_duty = @department.model.on_duty(day, booked_on(day.date, week.replies), assignment.duty)
-      expect assignment.for_now == if on_duty == assignment.person { none } else { on_duty }
-    }
-
-    if day.cover?.verdict == :covered { week.covered.push(day.date) }
-    expect @department.life.has_sickness or day.cover is none or week.covered.has(day.date)
-  }
-
-  for request in requests.filter(is_waiting) {
-    expect request.workdays == request.first.through(request.last).count(date => {
-      @department.model.weekdays.any(it => it == date.day)
-        and not @department.model.closed_days.has(date.day)
-        and not off_on(@department.model.days_off, date.day).has(request.person)
-    })
-
-    for day in @department.office.detail(request.id).weeks[0].days {
-      @check_day(day, week.replies, asks_on_gaps: false)
-    }
-  }
-
-  week
-}
-
-fn Story.check_day(self, day: CalendarDay, replies: Replies, asks_on_gaps: Bool) {
-  planned = day.cover else return
-  var taken = day.away + day.off + @department.model.leavers.keys()
-  expect (planned.verdict is :uncoverable)
-    == not can_be_filled(@department.model.trained.values(), taken)
-  expect planned.assignments.map(it => copy it.duty).sorted()
-    == @department.model.trained.keys().sorted()
-  for assignment in planned.assignments {
-    name = assignment.person else continue
-    expect @department.model.trained[assignment.duty].has(name) and not taken.has(name)
-    expect (assignment.filling is :holder)
-      == (name == @department.model.holder(assignment.duty, day.date.day))
-    taken.push(name)
-
-    // Whoever a calendar is waiting for has really been asked.
-    if assignment.filling is :stand_in(reply)
-        and (asks_on_gaps or planned.verdict is not :uncoverable) {
-      expect replies.get((name, assignment.duty, day.date)) == reply
-    }
-  }
-}
-
-// The stand-ins who are booked are those on the calendar who have said yes and can be spared, and
-// those who were booked, can still do it, and have neither been replaced nor gone to another duty.
-// That may be their own, if nobody is booked for it, even though the calendar now asks them to move
-// again.
-fn Story.check_bookings(self, day: CalendarDay, replies: Replies, earlier: Replies) {
-  (booked, were_booked) = (booked_on(day.date, replies), booked_on(day.date, earlier))
-  firm = (day.cover?.assignments else []).filter(it => @is_firm(day, were_booked, it, waiting: []))
-  var expected =
-    firm.filter(it => it.filling is not :holder).map(it => (Text(it.person else ""), copy it.duty))
-  for (name, duty) in were_booked {
-    can_still = @department.model.can_stand_in(day, name, duty)
-    went_back = replies.get((name, duty, day.date)) != :booked
-      and @department.model.trained.any(
-        (own, _) => @department.model.holder(own, day.date.day) == name
-          and @department.model.on_duty(day, were_booked, own) is none
-          and not booked.any(it => it.1 == own)
-      )
-    if can_still and not went_back and not firm.any(it => it.duty == duty or it.person == name) {
-      expected.push((name, duty))
-    }
-  }
-
-  expect booked.sorted() == expected.sorted()
-}
-
-// The person has agreed, and so has whoever would take over from them, and so on. `waiting` has the
-// duties so far in that chain, which may be a ring.
-fn Story.is_firm(
-  self,
-  day: CalendarDay,
-  booked: [(Text, Text)],
-  next: Assignment,
-  waiting: List<Text>,
-) -> Bool {
-  if next.filling is not (:holder | :stand_in(:accepted | :booked)) { return false }
-  if @is_sent_back(day, booked, next, steps: @department.model.trained.size) { return true }
-  vacated = (day.cover?.assignments else []).first_where(
-    it => @department.model.on_duty(day, booked, it.duty) == next.person
-  ) else return true
-  waiting.has(vacated.duty) or @is_firm(day, booked, vacated, waiting + [next.duty])
-}
-
-fn Story.is_sent_back(
-  self,
-  day: CalendarDay,
-  booked: [(Text, Text)],
-  next: Assignment,
-  steps: Int,
-) -> Bool {
-  if next.filling is not :holder or steps == 0 { return false }
-  other = @department.model.on_duty(day, booked, next.duty) else return true
-  (day.cover?.assignments else []).any(
-    it => it.person == other and @is_sent_back(day, booked, it, steps - 1)
-  )
 }

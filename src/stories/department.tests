@@ -106,17 +106,22 @@ pub fn Department.plan_leave_around_closed_days(edit self) {
   if @rng.below(3) == 0 { @let_days_pass(2) }
 }
 
+pub fn Department.open_every_day(edit self) {
+  @set_weekdays([1, 2, 3, 4, 5])
+  for day in @model.closed_days.keys() { @reopen(day) }
+}
+
 fn Department.close(edit self, day: Int) {
   @office.manager.send(Server.workdays.close(march(day), "Fair"))
   @model.closed_days.add(day)
 }
 
-pub fn Department.reopen(edit self, day: Int) {
+fn Department.reopen(edit self, day: Int) {
   opened = @model.weekdays.filter(weekday => weekday == day)
   if @opens(opened, Server.workdays.reopen(march(day))) { _ = @model.closed_days.swap_remove(day) }
 }
 
-pub fn Department.set_weekdays(edit self, weekdays: List<Weekday>) {
+fn Department.set_weekdays(edit self, weekdays: List<Weekday>) {
   opened = weekdays.filter(day => not @model.weekdays.has(day) and not @model.closed_days.has(day))
   change = Edit.of(Workweek { weekdays: @model.weekdays }, Workweek { weekdays })
   if @opens(opened, Server.workdays.set_workweek(change)) { @model.weekdays = weekdays }
