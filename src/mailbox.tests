@@ -14,10 +14,15 @@ pub fn mail_with_subjects_from<E>(step: fn() fails E) -> List<Text> fails E {
 pub data Letter { to: Text, subject: Text, text: Text }
 
 fn letters_from<E>(step: fn() fails E) -> List<Letter> fails E {
-  wait(1s)  // Otherwise the last of the set-up's mail would be taken for the step's.
-  since = checkpoint()
+  since = skip_mail()
   step()
   letters_since(since)
+}
+
+// Lets the mail so far go out, so that it isn't taken for the next step's, and marks where it ends.
+pub fn skip_mail() -> Checkpoint {
+  wait(1s)
+  checkpoint()
 }
 
 // They're in the order of their readers' names, and each reader's are in the order they were sent.

@@ -2,6 +2,18 @@ import server/scenarios
 import ../main { play }
 import ./checks { checked_week }
 import ./department { Department }
+import ./story { tell }
+
+test "the rules hold with part-time weeks and job shares, as those change too" with scenarios {
+  set_time_limit(10m)
+  seed = each(24..40)
+  play(() => {
+    var department = Department(seed, :part_time)
+    department.reorganize()
+    for _ in 0..6 { department.change_days_off() }
+    tell(department)
+  })
+}
 
 // The department itself checks each of these changes as it's made, and whether it's refused.
 test "days off are refused just if they'd make a day uncoverable, and count when a day is opened"
