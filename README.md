@@ -21,7 +21,7 @@ NOTES.md has all the rules, and says who may see and do what. Any admin can demo
 - A **stand-in** is a trained colleague who is asked to do a duty for a day, and says yes or no.
 - A stand-in who has said yes is **booked** once the day relies on them, as when the leave is approved. They can't then back out, but they can **offer** the day to a colleague.
 - An **absence** is unplanned, such as sickness. A manager records it, and it needs no approval.
-- A day is **covered** if every duty has its holder or a stand-in who has agreed. It's **uncoverable** if the people at work couldn't fill every duty even if they all agreed. A day that isn't covered has a **gap**.
+- A day is **covered** if the holders and the stand-ins who have agreed can fill every duty, one each. It's **uncoverable** if the people at work couldn't fill every duty even if they all agreed. A day that isn't covered has a **gap**.
 - A manager, or the person who asked for leave, can **pass over** a stand-in who doesn't answer, so that someone else is asked.
 
 ## What's proved, and what's only tested
@@ -32,9 +32,9 @@ This command proves the claims and runs the tests. They need Node 22.15 or later
 ### Proved
 - **Each day's plan is sound.** Nobody is on two duties, and everyone on a duty is trained for it and at work. A day is called covered, or uncoverable, exactly when it is.
 - **So are the bookings.** Nobody is booked twice on one day, and no duty has two bookings. From today on, nobody stays booked who isn't at work or isn't trained, and nobody is asked about their day off.
-- **Leave is approved only with cover.** Each working day that it takes must then be covered, counting all other approved leave and absences. So of two requests that together leave a gap, the second is refused.
-- **A covered working day stays covered,** unless a change records an absence on it, changes who is off on it, marks someone as having left, or adds or edits a duty.
-- **New working days and days off are checked first.** Opening a day from today on is refused if approved leave is what would make it uncoverable. New days off are refused if they'd make a working day uncoverable, however far ahead. Both leave absences out. A day is checked only as it's opened, and not again if a leaver returns or the time zone changes.
+- **Leave is approved only with cover.** An approval is refused for lack of cover just when one of its working days wouldn't be covered, counting all other approved leave and absences. So of two requests that together leave a gap, the second is refused.
+- **A working day that its holders and bookings cover stays covered,** unless a change records an absence on it, changes who is off on it, marks someone as having left, or adds or edits a duty.
+- **New working days and days off are checked first.** Opening a day from today on is refused for lack of cover just when approved leave is what would make it uncoverable. New days off are refused for it just when they'd make a working day uncoverable that could be filled before, however far ahead. Neither check counts absences. A day is checked only as it's opened, and not again if a leaver returns or the time zone changes.
 - **Nobody answers for anyone else.** A yes only follows a question or an offer to that person, and a booking never turns into a no. While its stand-in can do the duty and it needs doing, a booking ends only if the duty is filled without them, or they go to another. For a yes to an offer, that last rule is checked on every call.
 - **Replanning doesn't empty a duty.** Nobody is moved off one that would then have nobody, except a holder who goes back to their own because that would have nobody.
 - **An offer changes no booking until it's accepted.** Only the booked stand-in makes it or takes it back, and only the colleague whom it names answers it. That colleague has to be trained, at work and on no duty. No change leaves an offer whose booking has ended or whose day has passed.
